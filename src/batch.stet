@@ -1,0 +1,46 @@
+// A batch's way from soaking to the serving line.
+
+import ./menu { BatchSize, DishId, Recipe, Step, Time }
+import ./resources { Resources }
+
+// Batches are numbered from 1, and no number is used twice.
+pub type BatchId = Int
+
+// A batch that has been cooked.
+pub data Food { finished_at: Time }
+
+// A step that's under way holds the time that it began. Soaking is over when its time is up, but
+// preparing and cooking go on until they're reported finished.
+pub type Stage = soaking(Time) | preparing(Time) | prepared | cooking(Time) | ready(Food)
+
+pub data Batch { id: BatchId, dish: DishId, size: BatchSize, recipe: Recipe, stage: Stage }
+
+pub fn stage_of(step: Step, now: Time) -> Stage {
+  match step {
+    :soak => :soaking(now)
+    :prepare => :preparing(now)
+    :cook => :cooking(now)
+  }
+}
+
+// A batch may skip a step, but never goes back. Reheating would restart its holding time.
+pub table can_move_on(stage: Stage, step: Step) -> Bool {
+  :soaking(_)                | :prepare or :cook => true
+  :preparing(_) or :prepared | :cook             => true
+  _                          | _                 => false
+}
+
+// What the batch is keeping from other work.
+pub fn Batch.holds(self) -> Resources {
+  match @stage {
+    :preparing(_) => Resources { pots: 1, hands: @recipe.prepare_hands }
+    :cooking(_) => Resources { pots: 1, hands: @recipe.cook_hands, burners: @recipe.burners }
+    :soaking(_) | :prepared | :ready(_) => Resources { pots: 1 }
+  }
+}
+
+pub fn left_free(total: Resources, batches: [Batch]) -> Resources {
+  var free = total
+  for batch in batches { free = free.without(batch.holds()) }
+  free
+}

@@ -1,0 +1,54 @@
+// The dishes, and what each step of making one takes.
+
+// Seconds on the display's clock, which must never go back.
+pub type Time = u32
+pub type Minutes = u16
+
+// A dish's position in the menu, from 0.
+pub type DishId = u32
+
+pub type BatchSize = full | half
+
+// The steps of making a batch, in their order.
+pub type Step = soak | prepare | cook
+
+// How to make one size of batch, which stays in one pot from its first step until it's eaten.
+pub data Recipe {
+  servings: u16,
+  // This is 0 if the dish isn't soaked.
+  soak_minutes: Minutes,
+  // This is 0 if the dish needs no preparing.
+  prepare_minutes: Minutes,
+  prepare_hands: u16,
+  cook_minutes: Minutes,
+  cook_hands: u16,
+  burners: u16,
+}
+
+pub data Dish {
+  // This is over 100 if people come back for more.
+  servings_per_100_guests: u16,
+  full: Recipe,
+  half: Recipe,
+}
+
+pub fn seconds(minutes: Minutes) -> Int { Int(minutes) * 60 }
+
+pub fn Dish.recipe(self, size: BatchSize) -> Recipe {
+  match size {
+    :full => @full
+    :half => @half
+  }
+}
+
+pub fn Dish.is_valid(self) -> Bool {
+  @servings_per_100_guests > 0 and 0 < @half.servings <= @full.servings
+}
+
+pub fn Recipe.duration(self, step: Step) -> Int {
+  match step {
+    :soak => seconds(@soak_minutes)
+    :prepare => seconds(@prepare_minutes)
+    :cook => seconds(@cook_minutes)
+  }
+}

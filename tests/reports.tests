@@ -1,0 +1,68 @@
+import ../langar { Kitchen }
+import ../src/menu { Dish, Recipe }
+import ../src/resources { Resources }
+import ./sample { dal, dishes, minute, new_kitchen, rice, setup }
+
+test "a batch holds what its stage needs, and its pot until that's emptied" {
+  var kitchen = new_kitchen()
+  id = kitchen.start(0, dal, :full, :soak)
+  expect kitchen.advise(0).free == Resources { burners: 3, pots: 5, hands: 5 }
+  kitchen.move_on(minute(30), id, :prepare)
+  expect kitchen.advise(minute(50)).free == Resources { burners: 3, pots: 5, hands: 2 }
+  kitchen.finish(minute(50), id)
+  expect kitchen.advise(minute(50)).free == Resources { burners: 3, pots: 5, hands: 5 }
+  kitchen.move_on(minute(50), id, :cook)
+  expect kitchen.advise(minute(99)).free == Resources { burners: 1, pots: 5, hands: 4 }
+  kitchen.finish(minute(99), id)
+  expect kitchen.advise(minute(99)).free == Resources { burners: 3, pots: 5, hands: 5 }
+  kitchen.empty_pot(minute(99), id)
+  expect kitchen.advise(minute(99)).free == setup.resources
+}
+
+test "cooks may start more than there's room for, and it has to finish before any is free" {
+  var kitchen = new_kitchen()
+  for _ in 0..3 { _ = kitchen.start(0, dal, :full, :cook) }
+  kitchen.finish(0, 1)
+  expect kitchen.advise(0).free.burners == 0
+  kitchen.finish(0, 2)
+  expect kitchen.advise(0).free.burners == 1
+}
+
+test "volunteers and equipment come and go" {
+  var kitchen = new_kitchen()
+  _ = kitchen.start(0, dal, :full, :prepare)
+  kitchen.set_volunteers(1, 2)
+  kitchen.set_equipment(2, 1, 9)
+  expect kitchen.advise(2).free == Resources { burners: 1, pots: 8, hands: 0 }
+}
+
+test "a second press of a button is refused, and can't reach a newer batch" {
+  var kitchen = new_kitchen()
+  id = kitchen.start(0, rice, :full, :cook)
+  expect kitchen.move_on(1, id, :cook) fails :wrong_stage
+  kitchen.finish(1, id)
+  expect kitchen.finish(2, id) fails :wrong_stage
+  expect kitchen.move_on(2, id, each(:soak, :prepare, :cook)) fails :wrong_stage
+  kitchen.empty_pot(2, id)
+  expect kitchen.start(3, rice, :full, :cook) != id
+  expect kitchen.empty_pot(3, id) fails :unknown_batch
+}
+
+test "an unknown dish and an earlier time are refused" {
+  var kitchen = new_kitchen()
+  expect kitchen.start(99, 2, :full, :cook) fails :unknown_dish
+  _ = kitchen.advise(10)
+  expect kitchen.start(9, dal, :full, :cook) fails :clock_went_back
+  expect kitchen.advise(9) fails :clock_went_back
+}
+
+test "a menu that makes no sense is refused" {
+  good = dishes[0]
+  bad = each(
+    Dish { ..good, servings_per_100_guests: 0 },
+    Dish { ..good, half: Recipe { ..good.half, servings: 0 } },
+    Dish { ..good, half: good.full, full: good.half },
+  )
+  expect Kitchen.new(0, setup, [good, bad]) fails :bad_dish(1)
+  expect Kitchen.new(0, setup, []) fails :no_dishes
+}

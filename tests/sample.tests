@@ -1,0 +1,43 @@
+// A small kitchen that the tests share.
+
+import ../langar { Kitchen, Setup }
+import ../src/menu { Dish, DishId, Recipe, Time }
+import ../src/resources { Resources }
+
+pub const dal: DishId = 0
+pub const rice: DishId = 1
+
+const full_dal = Recipe {
+  servings: 120,
+  soak_minutes: 30,
+  prepare_minutes: 10,
+  prepare_hands: 3,
+  cook_minutes: 40,
+  cook_hands: 1,
+  burners: 2,
+}
+
+const full_rice = Recipe {
+  servings: 120,
+  soak_minutes: 0,
+  prepare_minutes: 0,
+  prepare_hands: 0,
+  cook_minutes: 20,
+  cook_hands: 1,
+  burners: 1,
+}
+
+pub const dishes: List<Dish> = [
+  Dish {
+    servings_per_100_guests: 100,
+    full: full_dal,
+    half: Recipe { ..full_dal, servings: 60, prepare_hands: 2, cook_minutes: 30, burners: 1 },
+  },
+  Dish { servings_per_100_guests: 50, full: full_rice, half: Recipe { ..full_rice, servings: 60 } },
+]
+
+pub const setup = Setup { resources: Resources { burners: 3, pots: 6, hands: 5 } }
+
+pub fn minute(count: u32) -> Time { count * 60 }
+
+pub fn new_kitchen() -> Kitchen { Kitchen.new(0, setup, dishes) }
