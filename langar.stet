@@ -2,12 +2,15 @@
 // buttons. It reports what happens to a Kitchen, and asks it for advice.
 
 import ./src/batch { Batch, BatchId, Food, can_move_on, left_free, stage_of }
-import ./src/menu { BatchSize, Dish, DishId, Step, Time }
+import ./src/menu { BatchSize, Dish, DishId, Minutes, Step, Time, seconds }
 import ./src/resources { Resources }
+import ./src/serving
 
 pub data Setup {
   // The burners and pots that can be used, and the volunteers on hand.
   resources: Resources,
+  // How long a batch may be served for, from when it's finished.
+  holding_minutes: Minutes,
 }
 
 pub type BadSetup = no_dishes | bad_dish(Size)
@@ -15,8 +18,18 @@ pub type BadSetup = no_dishes | bad_dish(Size)
 // Why a call was refused. The kitchen is then just as it was.
 pub type Refusal = clock_went_back | unknown_dish | unknown_batch | wrong_stage
 
+// How one dish stands.
+pub data Outlook {
+  // The batch to serve from.
+  offered: BatchId?,
+}
+
 // All that the display shows.
 pub data Advice {
+  // One for each dish, in the menu's order.
+  dishes: List<Outlook>,
+  // The batches that have reached the holding limit. Each keeps its pot until that's emptied.
+  expired: List<BatchId>,
   // Every batch that has a pot, in the order that they were started.
   batches: List<Batch>,
   // What those batches leave free.
@@ -103,7 +116,17 @@ export fn Kitchen.advise(edit self, now: Time) -> Advice fails Refusal {
   @check_clock(now)
   @clock = now
 
-  Advice { batches: @batches, free: left_free(@setup.resources, @batches) }
+  holding = seconds(@setup.holding_minutes)
+  Advice {
+    dishes: List.filled_by(@dishes.size, dish => Outlook {
+      offered: serving.offered(@batches, dish, now, holding),
+    }),
+    expired: @batches
+      .filter(batch => serving.is_expired(batch, now, holding))
+      .map(batch => batch.id),
+    batches: @batches,
+    free: left_free(@setup.resources, @batches),
+  }
 }
 
 fn Kitchen.check_clock(self, now: Time) fails Refusal {

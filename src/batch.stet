@@ -30,6 +30,11 @@ pub table can_move_on(stage: Stage, step: Step) -> Bool {
   _                          | _                 => false
 }
 
+// This is later than any Time if the batch isn't finished, so that such batches sort last.
+pub fn Batch.finished_at(self) -> Int {
+  if @stage is :ready(food) { food.finished_at } else { Int.max_value() }
+}
+
 // What the batch is keeping from other work.
 pub fn Batch.holds(self) -> Resources {
   match @stage {

@@ -4,8 +4,11 @@
 pub type Time = u32
 pub type Minutes = u16
 
+// Any number of Minutes, in seconds.
+pub type Span = Int where 0 <= it <= 65_535 * 60
+
 // A dish's position in the menu, from 0.
-pub type DishId = u32
+pub type DishId = Int
 
 pub type BatchSize = full | half
 
@@ -32,7 +35,7 @@ pub data Dish {
   half: Recipe,
 }
 
-pub fn seconds(minutes: Minutes) -> Int { Int(minutes) * 60 }
+pub fn seconds(minutes: Minutes) -> Span { Int(minutes) * 60 }
 
 pub fn Dish.recipe(self, size: BatchSize) -> Recipe {
   match size {
@@ -45,7 +48,7 @@ pub fn Dish.is_valid(self) -> Bool {
   @servings_per_100_guests > 0 and 0 < @half.servings <= @full.servings
 }
 
-pub fn Recipe.duration(self, step: Step) -> Int {
+pub fn Recipe.duration(self, step: Step) -> Span {
   match step {
     :soak => seconds(@soak_minutes)
     :prepare => seconds(@prepare_minutes)

@@ -50,7 +50,7 @@ test "a second press of a button is refused, and can't reach a newer batch" {
 
 test "an unknown dish and an earlier time are refused" {
   var kitchen = new_kitchen()
-  expect kitchen.start(99, 2, :full, :cook) fails :unknown_dish
+  expect kitchen.start(99, each(-1, 2), :full, :cook) fails :unknown_dish
   _ = kitchen.advise(10)
   expect kitchen.start(9, dal, :full, :cook) fails :clock_went_back
   expect kitchen.advise(9) fails :clock_went_back

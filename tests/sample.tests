@@ -1,6 +1,7 @@
 // A small kitchen that the tests share.
 
 import ../langar { Kitchen, Setup }
+import ../src/batch { BatchId }
 import ../src/menu { Dish, DishId, Recipe, Time }
 import ../src/resources { Resources }
 
@@ -36,8 +37,18 @@ pub const dishes: List<Dish> = [
   Dish { servings_per_100_guests: 50, full: full_rice, half: Recipe { ..full_rice, servings: 60 } },
 ]
 
-pub const setup = Setup { resources: Resources { burners: 3, pots: 6, hands: 5 } }
+pub const setup = Setup {
+  resources: Resources { burners: 3, pots: 6, hands: 5 },
+  holding_minutes: 120,
+}
 
 pub fn minute(count: u32) -> Time { count * 60 }
 
 pub fn new_kitchen() -> Kitchen { Kitchen.new(0, setup, dishes) }
+
+// Puts a full batch on the serving line.
+pub fn add_food(edit kitchen: Kitchen, now: Time, dish: DishId) -> BatchId {
+  id = kitchen.start(now, dish, :full, :cook)
+  kitchen.finish(now, id)
+  id
+}

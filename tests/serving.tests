@@ -1,0 +1,43 @@
+import ./sample { add_food, dal, minute, new_kitchen, rice }
+
+test "the batch that was finished first is served first, whichever was started first" {
+  var kitchen = new_kitchen()
+  slow = kitchen.start(0, rice, :full, :cook)
+  expect kitchen.advise(0).dishes[rice].offered is none
+  quick = add_food(edit kitchen, minute(20), rice)
+  kitchen.finish(minute(21), slow)
+  expect kitchen.advise(minute(21)).dishes.map(dish => dish.offered) == [none, some(quick)]
+  kitchen.empty_pot(minute(30), quick)
+  expect kitchen.advise(minute(30)).dishes[rice].offered == slow
+}
+
+test "of two batches that were finished together, the one that was started first is served" {
+  var kitchen = new_kitchen()
+  first = add_food(edit kitchen, 0, dal)
+  _ = add_food(edit kitchen, 0, dal)
+  expect kitchen.advise(0).dishes[dal].offered == first
+}
+
+test "a batch is withdrawn at the holding limit, and keeps its pot until that's emptied" {
+  var kitchen = new_kitchen()
+  older = add_food(edit kitchen, 0, dal)
+  newer = add_food(edit kitchen, minute(10), dal)
+  before = kitchen.advise(minute(120) - 1)
+  expect before.dishes[dal].offered == older and before.expired.is_empty()
+  after = kitchen.advise(minute(120))
+  expect after.dishes[dal].offered == newer and after.expired == [older] and after.free.pots == 4
+  expect kitchen.advise(minute(130)).dishes[dal].offered is none
+}
+
+test "setting the clock back doesn't bring a withdrawn batch out again" {
+  var kitchen = new_kitchen()
+  _ = add_food(edit kitchen, 0, dal)
+  _ = kitchen.advise(minute(120))
+  expect kitchen.advise(minute(60)) fails :clock_went_back
+}
+
+test "the holding limit works at the end of the clock's range" {
+  var kitchen = new_kitchen()
+  id = add_food(edit kitchen, u32.max_value() - 1, dal)
+  expect kitchen.advise(u32.max_value()).dishes[dal].offered == id
+}
