@@ -3,20 +3,35 @@
 
 import ./src/batch { Batch, BatchId, Food, can_move_on, left_free, stage_of }
 import ./src/menu { BatchSize, Dish, DishId, Minutes, Step, Time, seconds }
+import ./src/pace { Pace }
 import ./src/resources { Resources }
 import ./src/serving
+
+// When guests are served. A kitchen that never closes can give the largest Time.
+pub data Hours { opens_at: Time, closes_at: Time }
 
 pub data Setup {
   // The burners and pots that can be used, and the volunteers on hand.
   resources: Resources,
   // How long a batch may be served for, from when it's finished.
   holding_minutes: Minutes,
+  // How long the pace is averaged over. A longer time is steadier, and slower to notice a rush.
+  pace_minutes: Minutes,
+  // The pace to cook for until there are head counts.
+  expected_guests_per_hour: u16,
+  hours: Hours,
 }
 
-pub type BadSetup = no_dishes | bad_dish(Size)
+pub type BadSetup = no_dishes | bad_dish(Size) | no_pace_minutes | bad_hours
 
 // Why a call was refused. The kitchen is then just as it was.
-pub type Refusal = clock_went_back | unknown_dish | unknown_batch | wrong_stage
+pub type Refusal =
+  | clock_went_back
+  | unknown_dish
+  | unknown_batch
+  | wrong_stage
+  | not_open_yet
+  | bad_hours
 
 // How one dish stands.
 pub data Outlook {
@@ -26,6 +41,7 @@ pub data Outlook {
 
 // All that the display shows.
 pub data Advice {
+  guests_per_hour: Size,
   // One for each dish, in the menu's order.
   dishes: List<Outlook>,
   // The batches that have reached the holding limit. Each keeps its pot until that's emptied.
@@ -40,6 +56,7 @@ pub type Kitchen {
   setup: Setup,
   dishes: List<Dish>,
   clock: Time,
+  pace: Pace,
   batches: List<Batch> = [],
   last_id: BatchId = 0,
 }
@@ -48,8 +65,31 @@ pub type Kitchen {
 export fn Kitchen.new(now: Time, setup: Setup, dishes: [Dish]) -> Kitchen fails BadSetup {
   if dishes.is_empty() { fail :no_dishes }
   if dishes.find_where(dish => not dish.is_valid()) is some(index) { fail :bad_dish(index) }
+  if setup.pace_minutes == 0 { fail :no_pace_minutes }
+  if setup.hours.closes_at <= setup.hours.opens_at { fail :bad_hours }
 
-  Kitchen { setup, dishes, clock: now }
+  Kitchen { setup, dishes, clock: now, pace: new_pace(setup, now) }
+}
+
+// Reports roughly how many guests have come since the last count, or since the hall opened. Report
+// 0 too, since the pace stays as it was until the next count.
+export fn Kitchen.count_heads(edit self, now: Time, guests: u16) fails Refusal {
+  @check_clock(now)
+  if now < @setup.hours.opens_at { fail :not_open_yet }
+
+  _ = @pace.record(now, guests)
+  @clock = now
+}
+
+// Changes the hours. A new opening time begins a new meal, at the expected pace.
+export fn Kitchen.set_hours(edit self, now: Time, hours: Hours) fails Refusal {
+  @check_clock(now)
+  if hours.closes_at <= hours.opens_at { fail :bad_hours }
+
+  is_new_meal = hours.opens_at != @setup.hours.opens_at
+  @setup.hours = hours
+  if is_new_meal { @pace = new_pace(@setup, now) }
+  @clock = now
 }
 
 // Reports how many volunteers are on hand, including those who are busy with a batch.
@@ -118,6 +158,7 @@ export fn Kitchen.advise(edit self, now: Time) -> Advice fails Refusal {
 
   holding = seconds(@setup.holding_minutes)
   Advice {
+    guests_per_hour: @pace.guests_per_hour(),
     dishes: List.filled_by(@dishes.size, dish => Outlook {
       offered: serving.offered(@batches, dish, now, holding),
     }),
@@ -135,4 +176,12 @@ fn Kitchen.check_clock(self, now: Time) fails Refusal {
 
 fn Kitchen.position(self, id: BatchId) -> Size fails Refusal {
   @batches.find_where(batch => batch.id == id) else fail :unknown_batch
+}
+
+fn new_pace(setup: Setup, now: Time) -> Pace {
+  Pace.new(
+    max(now, setup.hours.opens_at),
+    seconds(setup.pace_minutes),
+    setup.expected_guests_per_hour,
+  )
 }

@@ -1,4 +1,4 @@
-import ../langar { Kitchen }
+import ../langar { Hours, Kitchen, Setup }
 import ../src/menu { Dish, Recipe }
 import ../src/resources { Resources }
 import ./sample { dal, dishes, minute, new_kitchen, rice, setup }
@@ -65,4 +65,31 @@ test "a menu that makes no sense is refused" {
   )
   expect Kitchen.new(0, setup, [good, bad]) fails :bad_dish(1)
   expect Kitchen.new(0, setup, []) fails :no_dishes
+}
+
+test "hours and an average that take no time are refused" {
+  hours = Hours { opens_at: 5, closes_at: 5 }
+  expect Kitchen.new(0, Setup { ..setup, pace_minutes: 0 }, dishes) fails :no_pace_minutes
+  expect Kitchen.new(0, Setup { ..setup, hours }, dishes) fails :bad_hours
+  var kitchen = new_kitchen()
+  expect kitchen.set_hours(0, hours) fails :bad_hours
+}
+
+test "the pace outlasts a silence and a later closing, but not a new meal" {
+  var kitchen = new_kitchen()
+  kitchen.count_heads(minute(10), 100)
+  kitchen.set_hours(minute(60), Hours { opens_at: 0, closes_at: minute(90) })
+  expect kitchen.advise(minute(60)).guests_per_hour == 600
+
+  kitchen.set_hours(minute(90), Hours { opens_at: minute(300), closes_at: minute(400) })
+  expect kitchen.advise(minute(90)).guests_per_hour == 120
+  expect kitchen.count_heads(minute(299), 5) fails :not_open_yet
+  kitchen.count_heads(minute(310), 50)
+  expect kitchen.advise(minute(310)).guests_per_hour == 300
+}
+
+test "a display that's switched on in the middle of a meal counts from then" {
+  var kitchen = Kitchen.new(minute(500), setup, dishes)
+  kitchen.count_heads(minute(510), 50)
+  expect kitchen.advise(minute(510)).guests_per_hour == 300
 }

@@ -1,6 +1,6 @@
 // A small kitchen that the tests share.
 
-import ../langar { Kitchen, Setup }
+import ../langar { Hours, Kitchen, Setup }
 import ../src/batch { BatchId }
 import ../src/menu { Dish, DishId, Recipe, Time }
 import ../src/resources { Resources }
@@ -40,6 +40,9 @@ pub const dishes: List<Dish> = [
 pub const setup = Setup {
   resources: Resources { burners: 3, pots: 6, hands: 5 },
   holding_minutes: 120,
+  pace_minutes: 10,
+  expected_guests_per_hour: 120,
+  hours: Hours { opens_at: 0, closes_at: 24 * 3600 },
 }
 
 pub fn minute(count: u32) -> Time { count * 60 }

@@ -1,0 +1,56 @@
+// The pace of arrivals, as a moving average of the head counts.
+
+import ./menu { Span, Time }
+
+// The guests of one head count, who are taken to have come evenly over its time.
+pub data Count { from: Time, to: Time, guests: u16 } where from <= to
+
+pub type Window = Span where it > 0
+
+pub type Pace {
+  window: Window,
+  expected_per_hour: u16,
+  began: Time,
+  pub readonly counted_until: Time,
+  // Those that reach into the window, which ends at `counted_until`.
+  counts: Deque<Count>,
+}
+
+pub fn Pace.new(began: Time, window: Window, expected_per_hour: u16) -> Pace {
+  Pace { window, expected_per_hour, began, counted_until: began, counts: Deque() }
+}
+
+// Adds the guests who came since the last count.
+pub fn Pace.record(edit self, now: Time, guests: u16) -> Count {
+  require now >= @counted_until
+
+  count = Count { from: @counted_until, to: now, guests }
+  @counts.push_back(count)
+  @counted_until = now
+  while @counts.first() is some(oldest) and oldest.to <= Int(now) - @window {
+    _ = @counts.pop_front()
+  }
+
+  count
+}
+
+// The window ends at the last count and not at the present, since a display that has gone quiet
+// doesn't mean that the hall has. The expected pace fills the part from before counting began, so
+// that one early bus isn't taken for the whole day's pace.
+pub fn Pace.guests_per_hour(self) -> Size {
+  start = Int(@counted_until) - @window
+  var total = Int(@expected_per_hour) * max(@began - start, 0)
+  for count in @counts {
+    hourly = u32(count.guests) * 3600
+    total += hourly - count.part_before(start, hourly)
+  }
+
+  total.ceil_div(@window)
+}
+
+// Returns how much of `whole` falls before `time`, when it's spread evenly over the count.
+pub fn Count.part_before(self, time: Int, whole: u32) -> u32 {
+  if time <= @from { return 0 }
+  if time >= @to { return whole }
+  u32(i128(whole) * (time - @from) / (@to - @from))
+}
