@@ -1,11 +1,12 @@
 // Tells a langar's cooks when to start each pot. The display program keeps the clock and the
 // buttons. It reports what happens to a Kitchen, and asks it for advice.
 
-import ./src/batch { Batch, BatchId, Food, can_move_on, left_free, stage_of }
+import ./src/batch { Batch, BatchId, Food, can_move_on, fresh_amount, left_free, stage_of }
 import ./src/menu { BatchSize, Dish, DishId, Minutes, Step, Time, seconds }
 import ./src/pace { Pace }
 import ./src/resources { Resources }
 import ./src/serving
+import ./src/stock
 
 // When guests are served. A kitchen that never closes can give the largest Time.
 pub data Hours { opens_at: Time, closes_at: Time }
@@ -77,7 +78,17 @@ export fn Kitchen.count_heads(edit self, now: Time, guests: u16) fails Refusal {
   @check_clock(now)
   if now < @setup.hours.opens_at { fail :not_open_yet }
 
-  _ = @pace.record(now, guests)
+  count = @pace.record(now, guests)
+  for id, dish in @dishes {
+    stock.feed(
+      edit @batches,
+      id,
+      dish.servings_per_100_guests,
+      count,
+      seconds(@setup.holding_minutes),
+    )
+  }
+
   @clock = now
 }
 
@@ -135,7 +146,11 @@ export fn Kitchen.finish(edit self, now: Time, id: BatchId) fails Refusal {
 
   @batches[at].stage = match @batches[at].stage {
     :preparing(_) => :prepared
-    :cooking(_) => :ready(Food { finished_at: now })
+    :cooking(_) => :ready(Food {
+      finished_at: now,
+      hundredths_left: fresh_amount(@batches[at].recipe),
+      as_of: now,
+    })
     :soaking(_) | :prepared | :ready(_) => fail :wrong_stage
   }
 
@@ -147,7 +162,11 @@ export fn Kitchen.empty_pot(edit self, now: Time, id: BatchId) fails Refusal {
   @check_clock(now)
   at = @position(id)
 
+  dish = @batches[at].dish
+  holding = seconds(@setup.holding_minutes)
+  was_offered = serving.offered(@batches, dish, now, holding) == id
   _ = @batches.remove(at)
+  if was_offered { stock.mark_untouched(edit @batches, dish, now, holding) }
   @clock = now
 }
 

@@ -7,13 +7,21 @@ import ./resources { Resources }
 pub type BatchId = Int
 
 // A batch that has been cooked.
-pub data Food { finished_at: Time }
+pub data Food {
+  finished_at: Time,
+  // An estimate of what was left at `as_of`, in hundredths of a serving.
+  hundredths_left: u32,
+  as_of: Time,
+}
 
 // A step that's under way holds the time that it began. Soaking is over when its time is up, but
 // preparing and cooking go on until they're reported finished.
 pub type Stage = soaking(Time) | preparing(Time) | prepared | cooking(Time) | ready(Food)
 
 pub data Batch { id: BatchId, dish: DishId, size: BatchSize, recipe: Recipe, stage: Stage }
+
+// A whole batch, in hundredths of a serving.
+pub fn fresh_amount(recipe: Recipe) -> u32 { u32(recipe.servings) * 100 }
 
 pub fn stage_of(step: Step, now: Time) -> Stage {
   match step {

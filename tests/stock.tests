@@ -1,0 +1,65 @@
+import ../langar { Kitchen }
+import ../src/menu { Time }
+import ./sample { add_food, dal, minute, new_kitchen, rice }
+
+// Returns the hundredths of a serving in each finished batch.
+fn amounts(edit kitchen: Kitchen, now: Time) -> List<u32> {
+  kitchen.advise(now).batches.filter_map(batch => {
+    if batch.stage is :ready(food) { some(food.hundredths_left) } else { none }
+  })
+}
+
+test "each dish is eaten at its own rate, down to parts of a serving" {
+  var kitchen = new_kitchen()
+  for dish in [dal, rice] { _ = add_food(edit kitchen, 0, dish) }
+  kitchen.count_heads(minute(5), 21)
+  expect amounts(edit kitchen, minute(5)) == [99_00, 109_50]
+}
+
+test "the oldest batch is eaten first, and then the next" {
+  var kitchen = new_kitchen()
+  newer = kitchen.start(0, dal, :full, :cook)
+  _ = add_food(edit kitchen, 0, dal)
+  kitchen.finish(1, newer)
+  kitchen.count_heads(minute(10), 150)
+  expect amounts(edit kitchen, minute(10)) == [90_00, 0]
+}
+
+test "a batch only feeds those who came after it was finished and before it expired" {
+  var kitchen = new_kitchen()
+  _ = add_food(edit kitchen, minute(30), dal)
+  kitchen.count_heads(minute(40), 40)
+  expect amounts(edit kitchen, minute(40)) == [110_00]
+  kitchen.count_heads(minute(260), 20)
+  expect amounts(edit kitchen, minute(260)) == [100_00]
+}
+
+test "emptying the pot that's being served puts right a count that was too high" {
+  var kitchen = new_kitchen()
+  first = add_food(edit kitchen, 0, dal)
+  _ = add_food(edit kitchen, 0, dal)
+  _ = add_food(edit kitchen, 0, rice)
+  kitchen.count_heads(minute(10), 150)
+  kitchen.empty_pot(minute(15), first)
+  expect amounts(edit kitchen, minute(15)) == [120_00, 45_00]
+
+  // Half of these came before the first pot was emptied.
+  kitchen.count_heads(minute(20), 40)
+  expect amounts(edit kitchen, minute(20)) == [100_00, 25_00]
+}
+
+test "emptying any other pot leaves the estimate alone" {
+  var kitchen = new_kitchen()
+  _ = add_food(edit kitchen, 0, dal)
+  spoiled = add_food(edit kitchen, 0, dal)
+  kitchen.count_heads(minute(10), 50)
+  kitchen.empty_pot(minute(10), spoiled)
+  expect amounts(edit kitchen, minute(10)) == [70_00]
+}
+
+test "a pot is still offered when the estimate says it's empty" {
+  var kitchen = new_kitchen()
+  id = add_food(edit kitchen, 0, dal)
+  kitchen.count_heads(0, u16.max_value())
+  expect amounts(edit kitchen, 0) == [0] and kitchen.advise(0).dishes[dal].offered == id
+}
