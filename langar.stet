@@ -7,6 +7,7 @@ import ./src/pace { Pace }
 import ./src/resources { Resources }
 import ./src/serving
 import ./src/stock
+import ./src/supply { Conditions, Supply }
 
 // When guests are served. A kitchen that never closes can give the largest Time.
 pub data Hours { opens_at: Time, closes_at: Time }
@@ -38,6 +39,9 @@ pub type Refusal =
 pub data Outlook {
   // The batch to serve from.
   offered: BatchId?,
+  // When guests will first find none, going by what's finished or cooking. This is the present if
+  // it's out already, and none if it will last until closing.
+  runs_out_at: Int?,
 }
 
 // All that the display shows.
@@ -175,17 +179,30 @@ export fn Kitchen.advise(edit self, now: Time) -> Advice fails Refusal {
   @check_clock(now)
   @clock = now
 
-  holding = seconds(@setup.holding_minutes)
+  conditions = @conditions()
+  holding = conditions.holding
   Advice {
-    guests_per_hour: @pace.guests_per_hour(),
+    guests_per_hour: conditions.guests_per_hour,
     dishes: List.filled_by(@dishes.size, dish => Outlook {
       offered: serving.offered(@batches, dish, now, holding),
+      runs_out_at: Supply(@batches, dish, @dishes[dish].servings_per_100_guests, conditions)
+        .runs_out_at(),
     }),
     expired: @batches
       .filter(batch => serving.is_expired(batch, now, holding))
       .map(batch => batch.id),
     batches: @batches,
     free: left_free(@setup.resources, @batches),
+  }
+}
+
+fn Kitchen.conditions(self) -> Conditions {
+  Conditions {
+    now: @clock,
+    opens_at: @setup.hours.opens_at,
+    closes_at: @setup.hours.closes_at,
+    holding: seconds(@setup.holding_minutes),
+    guests_per_hour: @pace.guests_per_hour(),
   }
 }
 

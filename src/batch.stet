@@ -43,6 +43,20 @@ pub fn Batch.finished_at(self) -> Int {
   if @stage is :ready(food) { food.finished_at } else { Int.max_value() }
 }
 
+// Returns the soonest that the batch could be served. A step that has overrun is expected to end
+// at any moment.
+pub fn Batch.earliest_ready(self, now: Time) -> Int {
+  prepare = @recipe.duration(:prepare)
+  cook = @recipe.duration(:cook)
+  match @stage {
+    :soaking(began) => max(Int(began) + @recipe.duration(:soak), now) + prepare + cook
+    :preparing(began) => max(Int(began) + prepare, now) + cook
+    :prepared => Int(now) + cook
+    :cooking(began) => max(Int(began) + cook, now)
+    :ready(_) => now
+  }
+}
+
 // What the batch is keeping from other work.
 pub fn Batch.holds(self) -> Resources {
   match @stage {

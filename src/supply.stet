@@ -1,0 +1,74 @@
+// Projects how long a dish's food will last.
+
+import ./batch { Batch, fresh_amount }
+import ./menu { DishId, Span, Time }
+import ./serving { expires_at }
+import ./stock
+
+// What a projection takes as given.
+pub data Conditions {
+  now: Time,
+  opens_at: Time,
+  closes_at: Time,
+  holding: Span,
+  guests_per_hour: Size,
+}
+
+// A dish's batches, laid end to end in the order that they'll be eaten.
+pub type Supply {
+  conditions: Conditions,
+  servings_per_100_guests: u16,
+  // When the last batch is eaten up or expires, which is when another is needed.
+  pub readonly lasts_until: Int,
+  // The first time that there's nothing to serve while a later batch is on its way.
+  first_gap: Int? = none,
+}
+
+// Returns the supply from a dish's finished batches, followed by those that are cooking.
+pub fn Supply.new(
+  batches: [Batch],
+  dish: DishId,
+  servings_per_100_guests: u16,
+  conditions: Conditions,
+) -> Supply {
+  var supply = Supply { conditions, servings_per_100_guests, lasts_until: conditions.opens_at }
+
+  // Guests have gone on eating since each estimate was made, so these start in the past.
+  for at in stock.oldest_first(batches, dish) {
+    if batches[at].stage is :ready(food) {
+      supply.serve(food.hundredths_left, food.as_of, expires_at(food, conditions.holding))
+    }
+  }
+
+  supply.lasts_until = max(supply.lasts_until, conditions.now)
+
+  cooking = batches.filter(batch => batch.dish == dish and batch.stage is :cooking(_))
+  for batch in cooking.sorted_by(batch => batch.earliest_ready(conditions.now)) {
+    supply.add(fresh_amount(batch.recipe), batch.earliest_ready(conditions.now))
+  }
+
+  supply
+}
+
+// Adds a batch that will be finished at `ready_at`.
+pub fn Supply.add(edit self, hundredths: u32, ready_at: Int) {
+  if ready_at > @lasts_until and @first_gap is none { @first_gap = @lasts_until }
+  @serve(hundredths, ready_at, ready_at + @conditions.holding)
+}
+
+// Returns the first time that guests would find none of the dish, or none if the hall closes first.
+pub fn Supply.runs_out_at(self) -> Int? {
+  time = @first_gap else @lasts_until
+  if time < @conditions.closes_at { time } else { none }
+}
+
+// How many seconds the guests take to eat this much. An empty hall is planned as one guest an
+// hour, so that there's something for whoever comes next.
+pub fn Supply.eating_time(self, hundredths: u32) -> Int {
+  Int(hundredths) * 3600 / @servings_per_100_guests / max(@conditions.guests_per_hour, 1)
+}
+
+fn Supply.serve(edit self, hundredths: u32, from: Int, expiry: Int) {
+  eaten_at = max(@lasts_until, from) + @eating_time(hundredths)
+  @lasts_until = max(@lasts_until, min(eaten_at, expiry))
+}
