@@ -2,6 +2,8 @@
 // buttons. It reports what happens to a Kitchen, and asks it for advice.
 
 import ./src/batch { Batch, BatchId, Food, can_move_on, fresh_amount, left_free, stage_of }
+import ./src/demand { Call, due_calls }
+import ./src/dispatch { Waiting, dispatch }
 import ./src/menu { BatchSize, Dish, DishId, Minutes, Step, Time, seconds }
 import ./src/pace { Pace }
 import ./src/resources { Resources }
@@ -17,6 +19,8 @@ pub data Setup {
   resources: Resources,
   // How long a batch may be served for, from when it's finished.
   holding_minutes: Minutes,
+  // How long before it's needed a batch should be ready. This has to be under the holding limit.
+  margin_minutes: Minutes,
   // How long the pace is averaged over. A longer time is steadier, and slower to notice a rush.
   pace_minutes: Minutes,
   // The pace to cook for until there are head counts.
@@ -24,7 +28,7 @@ pub data Setup {
   hours: Hours,
 }
 
-pub type BadSetup = no_dishes | bad_dish(Size) | no_pace_minutes | bad_hours
+pub type BadSetup = no_dishes | bad_dish(Size) | margin_too_long | no_pace_minutes | bad_hours
 
 // Why a call was refused. The kitchen is then just as it was.
 pub type Refusal =
@@ -46,6 +50,10 @@ pub data Outlook {
 
 // All that the display shows.
 pub data Advice {
+  // What to begin now, most urgent first. There's enough free to begin them all.
+  calls: List<Call>,
+  // What's due as well, but lacks burners, pots or hands. The most urgent is first.
+  waiting: List<Waiting>,
   guests_per_hour: Size,
   // One for each dish, in the menu's order.
   dishes: List<Outlook>,
@@ -70,6 +78,7 @@ pub type Kitchen {
 export fn Kitchen.new(now: Time, setup: Setup, dishes: [Dish]) -> Kitchen fails BadSetup {
   if dishes.is_empty() { fail :no_dishes }
   if dishes.find_where(dish => not dish.is_valid()) is some(index) { fail :bad_dish(index) }
+  if setup.margin_minutes >= setup.holding_minutes { fail :margin_too_long }
   if setup.pace_minutes == 0 { fail :no_pace_minutes }
   if setup.hours.closes_at <= setup.hours.opens_at { fail :bad_hours }
 
@@ -181,7 +190,17 @@ export fn Kitchen.advise(edit self, now: Time) -> Advice fails Refusal {
 
   conditions = @conditions()
   holding = conditions.holding
+  free = left_free(@setup.resources, @batches)
+  var due = List<Call>()
+  for id, dish in @dishes {
+    due.append(due_calls(id, dish, @batches, conditions, @setup.resources, free.pots))
+  }
+
+  plan = dispatch(due, free, @setup.resources)
+
   Advice {
+    calls: plan.calls,
+    waiting: plan.waiting,
     guests_per_hour: conditions.guests_per_hour,
     dishes: List.filled_by(@dishes.size, dish => Outlook {
       offered: serving.offered(@batches, dish, now, holding),
@@ -192,7 +211,7 @@ export fn Kitchen.advise(edit self, now: Time) -> Advice fails Refusal {
       .filter(batch => serving.is_expired(batch, now, holding))
       .map(batch => batch.id),
     batches: @batches,
-    free: left_free(@setup.resources, @batches),
+    free,
   }
 }
 
@@ -202,6 +221,7 @@ fn Kitchen.conditions(self) -> Conditions {
     opens_at: @setup.hours.opens_at,
     closes_at: @setup.hours.closes_at,
     holding: seconds(@setup.holding_minutes),
+    margin: seconds(@setup.margin_minutes),
     guests_per_hour: @pace.guests_per_hour(),
   }
 }

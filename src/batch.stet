@@ -57,11 +57,20 @@ pub fn Batch.earliest_ready(self, now: Time) -> Int {
   }
 }
 
+// Returns the step that the batch could begin now, or none if it's busy or finished.
+pub fn Batch.next_step(self, now: Time) -> Step? {
+  match @stage {
+    :soaking(began) if now >= Int(began) + @recipe.duration(:soak) => @recipe.step_after_soaking()
+    :prepared => :cook
+    :soaking(_) | :preparing(_) | :cooking(_) | :ready(_) => none
+  }
+}
+
 // What the batch is keeping from other work.
 pub fn Batch.holds(self) -> Resources {
   match @stage {
-    :preparing(_) => Resources { pots: 1, hands: @recipe.prepare_hands }
-    :cooking(_) => Resources { pots: 1, hands: @recipe.cook_hands, burners: @recipe.burners }
+    :preparing(_) => Resources { ..@recipe.needs(:prepare), pots: 1 }
+    :cooking(_) => Resources { ..@recipe.needs(:cook), pots: 1 }
     :soaking(_) | :prepared | :ready(_) => Resources { pots: 1 }
   }
 }

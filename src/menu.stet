@@ -1,5 +1,7 @@
 // The dishes, and what each step of making one takes.
 
+import ./resources { Resources }
+
 // Seconds on the display's clock, which must never go back.
 pub type Time = u32
 pub type Minutes = u16
@@ -53,5 +55,26 @@ pub fn Recipe.duration(self, step: Step) -> Span {
     :soak => seconds(@soak_minutes)
     :prepare => seconds(@prepare_minutes)
     :cook => seconds(@cook_minutes)
+  }
+}
+
+pub fn Recipe.total_duration(self) -> Int {
+  @duration(:soak) + @duration(:prepare) + @duration(:cook)
+}
+
+pub fn Recipe.first_step(self) -> Step {
+  if @soak_minutes > 0 { :soak } else { @step_after_soaking() }
+}
+
+pub fn Recipe.step_after_soaking(self) -> Step {
+  if @prepare_minutes > 0 { :prepare } else { :cook }
+}
+
+// What a step takes, besides the batch's pot.
+pub fn Recipe.needs(self, step: Step) -> Resources {
+  match step {
+    :soak => Resources {}
+    :prepare => Resources { hands: @prepare_hands }
+    :cook => Resources { hands: @cook_hands, burners: @burners }
   }
 }

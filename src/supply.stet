@@ -11,6 +11,7 @@ pub data Conditions {
   opens_at: Time,
   closes_at: Time,
   holding: Span,
+  margin: Span,
   guests_per_hour: Size,
 }
 

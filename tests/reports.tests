@@ -93,3 +93,7 @@ test "a display that's switched on in the middle of a meal counts from then" {
   kitchen.count_heads(minute(510), 50)
   expect kitchen.advise(minute(510)).guests_per_hour == 300
 }
+
+test "a margin that would let food expire before it's needed is refused" {
+  expect Kitchen.new(0, Setup { ..setup, margin_minutes: 120 }, dishes) fails :margin_too_long
+}

@@ -40,6 +40,7 @@ pub const dishes: List<Dish> = [
 pub const setup = Setup {
   resources: Resources { burners: 3, pots: 6, hands: 5 },
   holding_minutes: 120,
+  margin_minutes: 5,
   pace_minutes: 10,
   expected_guests_per_hour: 120,
   hours: Hours { opens_at: 0, closes_at: 24 * 3600 },

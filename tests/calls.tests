@@ -1,0 +1,107 @@
+// At the sample's 120 guests an hour, a full pot of dal lasts 60 minutes and takes 80 to make.
+// Rice lasts 120 and takes 20. The margin is 5.
+
+import ../langar { Hours, Kitchen, Setup }
+import ../src/menu { DishId, Time }
+import ../src/resources { Resources }
+import ./sample { add_food, dal, dishes, minute, new_kitchen, rice, setup }
+
+fn calls_for(edit kitchen: Kitchen, now: Time, dish: DishId) -> List<Text> {
+  calls = kitchen.advise(now).calls.filter(call => call.dish == dish)
+  calls.map(call => "{call.step.name} {call.size.name} {call.batch else 0}")
+}
+
+// Leaves both dishes out of food, with a full batch of dal that's ready to cook.
+fn with_prepared_dal() -> Kitchen {
+  var kitchen = new_kitchen()
+  kitchen.finish(0, kitchen.start(0, dal, :full, :prepare))
+  kitchen
+}
+
+test "each step is called in time for the opening, and not before" {
+  var kitchen = new_kitchen()
+  kitchen.set_hours(0, Hours { opens_at: minute(100), closes_at: minute(160) })
+  expect calls_for(edit kitchen, minute(15) - 1, dal).is_empty()
+  expect calls_for(edit kitchen, minute(15), dal) == ["soak full 0"]
+  id = kitchen.start(minute(15), dal, :full, :soak)
+  expect calls_for(edit kitchen, minute(45) - 1, dal).is_empty()
+  expect calls_for(edit kitchen, minute(45), dal) == ["prepare full 1"]
+  kitchen.move_on(minute(45), id, :prepare)
+  kitchen.finish(minute(50), id)
+  expect calls_for(edit kitchen, minute(55) - 1, dal).is_empty()
+  expect calls_for(edit kitchen, minute(55), dal) == ["cook full 1"]
+}
+
+test "food that's cooking isn't called for again" {
+  var kitchen = new_kitchen()
+  kitchen.count_heads(minute(10), 40)
+  expect calls_for(edit kitchen, minute(10), rice) == ["cook full 0"]
+  _ = kitchen.start(minute(10), rice, :full, :cook)
+  expect calls_for(edit kitchen, minute(10), rice).is_empty()
+}
+
+test "a rush calls for several batches at once" {
+  var kitchen = new_kitchen()
+  for _ in 0..2 { _ = add_food(edit kitchen, minute(10), rice) }
+  _ = add_food(edit kitchen, minute(10), dal)
+  kitchen.count_heads(minute(10), 1200)
+  advice = kitchen.advise(minute(10))
+  expect advice.calls.map(call => call.dish) == [dal, rice, dal]
+  expect advice.calls.map(call => call.spare_seconds / 60) == [-79, -16, 1]
+  expect advice.waiting.all(each => each.lacks.pots == 1)
+}
+
+test "a half is called when a full batch would expire, or outlast the meal" {
+  var quiet = new_kitchen()
+  quiet.count_heads(minute(10), 0)
+  expect calls_for(edit quiet, minute(10), dal) == ["soak half 0"]
+
+  var late = new_kitchen()
+  late.set_hours(0, Hours { opens_at: 0, closes_at: minute(100) })
+  expect calls_for(edit late, 0, dal) == ["soak half 0"]
+  late.set_hours(0, Hours { opens_at: 0, closes_at: minute(101) })
+  expect calls_for(edit late, 0, dal) == ["soak full 0"]
+  late.set_hours(0, Hours { opens_at: 0, closes_at: minute(70) })
+  expect calls_for(edit late, 0, dal).is_empty()
+}
+
+test "a half is called when there aren't the burners or the volunteers for a full batch" {
+  resources =
+    each(Resources { burners: 1, pots: 6, hands: 5 }, Resources { burners: 3, pots: 6, hands: 2 })
+  var kitchen = Kitchen.new(0, Setup { ..setup, resources }, dishes)
+  expect calls_for(edit kitchen, 0, dal) == ["soak half 0"]
+}
+
+test "the dish with the least time to spare gets the last pot, whatever the menu's order" {
+  var kitchen = Kitchen.new(0, setup, each(dishes, dishes.reversed()))
+  kitchen.set_equipment(0, 3, 1)
+  advice = kitchen.advise(0)
+  expect advice.calls.map(call => call.spare_seconds) == [-80 * 60]
+  expect advice.waiting.map(each => each.lacks) == [Resources { pots: 1 }]
+}
+
+test "a burner is kept for an urgent dish that needs two" {
+  var kitchen = with_prepared_dal()
+  other = kitchen.start(0, dal, :full, :cook)
+  kitchen.count_heads(minute(40), 2400)
+  expect calls_for(edit kitchen, minute(40), rice).is_empty()
+  expect kitchen.advise(minute(40)).waiting.any(each => each.call.batch == 1)
+  kitchen.empty_pot(minute(40), other)
+  expect calls_for(edit kitchen, minute(40), dal).has("cook full 1")
+}
+
+test "a batch that the kitchen can no longer cook doesn't hold up the others" {
+  var kitchen = with_prepared_dal()
+  kitchen.set_equipment(0, 1, 6)
+  expect kitchen.advise(0).waiting.map(each => each.lacks) == [Resources { burners: 1 }]
+  expect calls_for(edit kitchen, 0, rice) == ["cook half 0"]
+}
+
+test "a dish that's waiting for a pot doesn't stop the batch that has one" {
+  var kitchen = new_kitchen()
+  kitchen.set_equipment(0, 2, 2)
+  _ = add_food(edit kitchen, 0, dal)
+  kitchen.finish(0, kitchen.start(0, dal, :full, :prepare))
+  expect kitchen.advise(minute(15)).waiting[0].call.dish == rice
+  expect calls_for(edit kitchen, minute(15), dal) == ["cook full 2"]
+}
