@@ -46,6 +46,8 @@ pub data Outlook {
   // When guests will first find none, going by what's finished or cooking. This is the present if
   // it's out already, and none if it will last until closing.
   runs_out_at: Int?,
+  // Whether the cooks have turned down its calls for now.
+  is_put_off: Bool,
 }
 
 // All that the display shows.
@@ -72,6 +74,7 @@ pub type Kitchen {
   pace: Pace,
   batches: List<Batch> = [],
   last_id: BatchId = 0,
+  put_off_until: Map<DishId, Time> = Map(),
 }
 
 // A dish is refused if nobody takes it, or if its half batch is empty or larger than its full one.
@@ -183,6 +186,16 @@ export fn Kitchen.empty_pot(edit self, now: Time, id: BatchId) fails Refusal {
   @clock = now
 }
 
+// Turns down a dish's calls until a time, and lets the other dishes have what they would take. A
+// time that has already come brings the calls back.
+export fn Kitchen.put_off(edit self, now: Time, dish: DishId, until: Time) fails Refusal {
+  @check_clock(now)
+  if not 0 <= dish < @dishes.size { fail :unknown_dish }
+
+  @put_off_until[dish] = until
+  @clock = now
+}
+
 // Says what to do now. Ask again after each report, and as time passes.
 export fn Kitchen.advise(edit self, now: Time) -> Advice fails Refusal {
   @check_clock(now)
@@ -193,6 +206,7 @@ export fn Kitchen.advise(edit self, now: Time) -> Advice fails Refusal {
   free = left_free(@setup.resources, @batches)
   var due = List<Call>()
   for id, dish in @dishes {
+    if @is_put_off(id) { continue }
     due.append(due_calls(id, dish, @batches, conditions, @setup.resources, free.pots))
   }
 
@@ -206,6 +220,7 @@ export fn Kitchen.advise(edit self, now: Time) -> Advice fails Refusal {
       offered: serving.offered(@batches, dish, now, holding),
       runs_out_at: Supply(@batches, dish, @dishes[dish].servings_per_100_guests, conditions)
         .runs_out_at(),
+      is_put_off: @is_put_off(dish),
     }),
     expired: @batches
       .filter(batch => serving.is_expired(batch, now, holding))
@@ -213,6 +228,10 @@ export fn Kitchen.advise(edit self, now: Time) -> Advice fails Refusal {
     batches: @batches,
     free,
   }
+}
+
+fn Kitchen.is_put_off(self, dish: DishId) -> Bool {
+  @put_off_until.get(dish) is some(until) and @clock < until
 }
 
 fn Kitchen.conditions(self) -> Conditions {

@@ -105,3 +105,21 @@ test "a dish that's waiting for a pot doesn't stop the batch that has one" {
   expect kitchen.advise(minute(15)).waiting[0].call.dish == rice
   expect calls_for(edit kitchen, minute(15), dal) == ["cook full 2"]
 }
+
+test "a dish that's put off leaves its pot to the next, and is called again afterward" {
+  var kitchen = new_kitchen()
+  kitchen.set_equipment(0, 3, 1)
+  kitchen.put_off(0, dal, minute(10))
+  advice = kitchen.advise(minute(10) - 1)
+  expect advice.calls.map(call => call.dish) == [rice] and advice.waiting.is_empty()
+  expect advice.dishes[dal].is_put_off and advice.dishes[dal].runs_out_at == 10 * 60 - 1
+  expect kitchen.advise(minute(10)).calls.map(call => call.dish) == [dal]
+}
+
+test "cooks can change their minds about putting a dish off" {
+  var kitchen = new_kitchen()
+  kitchen.put_off(0, dal, minute(999))
+  kitchen.put_off(1, dal, 0)
+  expect calls_for(edit kitchen, 1, dal) == ["soak full 0"]
+  expect kitchen.put_off(1, each(-1, 2), 5) fails :unknown_dish
+}
