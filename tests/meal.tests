@@ -1,0 +1,137 @@
+// Whole meals, with cooks who do as they're told and a hall that eats real food. The library only
+// sees what a display would report: rough counts every five minutes, and the cooks' buttons.
+
+import ../langar { Hours, Kitchen, Setup }
+import ../src/batch { Batch, BatchId }
+import ../src/menu { Dish, Recipe, Time }
+import ../src/resources { Resources }
+import ./sample { dishes, minute, setup }
+
+const opens = 180
+const closes = 480
+
+const full_sabzi = Recipe {
+  servings: 120,
+  soak_minutes: 0,
+  prepare_minutes: 15,
+  prepare_hands: 2,
+  cook_minutes: 25,
+  cook_hands: 1,
+  burners: 1,
+}
+
+const three_dishes: List<Dish> = dishes + [
+  Dish {
+    servings_per_100_guests: 100,
+    full: full_sabzi,
+    half: Recipe { ..full_sabzi, servings: 60 },
+  },
+]
+
+// Amounts are in hundredths of a serving.
+type Meal {
+  kitchen: Kitchen,
+  pots: Map<BatchId, Int> = Map(),
+  cooked: Int = 0,
+  wanted: Int = 0,
+  eaten: Int = 0,
+}
+
+fn Meal.percent_fed(self) -> Int { @eaten * 100 / @wanted }
+fn Meal.percent_wasted(self) -> Int { (@cooked - @eaten) * 100 / @cooked }
+
+fn is_done(batch: Batch, now: Time) -> Bool {
+  match batch.stage {
+    :preparing(began) => now >= began + minute(batch.recipe.prepare_minutes)
+    :cooking(began) => now >= began + minute(batch.recipe.cook_minutes)
+    else => false
+  }
+}
+
+fn Meal.work(edit self, now: Time) {
+  before = @kitchen.advise(now)
+  for id in before.expired { @kitchen.empty_pot(now, id) }
+  for batch in before.batches.filter(batch => is_done(batch, now)) {
+    @kitchen.finish(now, batch.id)
+    if batch.stage is :cooking(_) {
+      @pots[batch.id] = Int(batch.recipe.servings) * 100
+      @cooked += Int(batch.recipe.servings) * 100
+    }
+  }
+
+  for call in @kitchen.advise(now).calls {
+    match call.batch {
+      some(id) => @kitchen.move_on(now, id, call.step)
+      none => _ = @kitchen.start(now, call.dish, call.size, call.step)
+    }
+  }
+}
+
+fn Meal.serve(edit self, now: Time, guests: Int) {
+  for id, dish in three_dishes {
+    var hunger = guests * dish.servings_per_100_guests
+    @wanted += hunger
+    while hunger > 0 and @kitchen.advise(now).dishes[id].offered is some(pot) {
+      left = @pots.get(pot) else panic("an offered batch was never finished")
+      portion = min(hunger, left)
+      hunger -= portion
+      @eaten += portion
+      @pots[pot] = left - portion
+      if portion == left { @kitchen.empty_pot(now, pot) }
+    }
+  }
+}
+
+// `arrivals` gives the guests in each minute since opening. The counter reports `percent_counted`
+// of them.
+fn run_meal(resources: Resources, percent_counted: Int, arrivals: fn(Int) -> Int) -> Meal {
+  plan = Setup {
+    ..setup,
+    resources,
+    margin_minutes: 15,
+    pace_minutes: 15,
+    expected_guests_per_hour: u16(arrivals(0) * 60),
+    hours: Hours { opens_at: minute(opens), closes_at: minute(closes) },
+  }
+
+  var meal = Meal { kitchen: Kitchen.new(0, plan, three_dishes) }, uncounted = 0
+  for time in 0..closes {
+    now = minute(u32(time))
+    if time > opens and time % 5 == 0 {
+      meal.kitchen.count_heads(now, u16(uncounted * percent_counted / 100))
+      uncounted = 0
+    }
+
+    meal.work(now)
+    if time >= opens {
+      meal.serve(now, arrivals(time - opens))
+      uncounted += arrivals(time - opens)
+    }
+  }
+
+  meal
+}
+
+const roomy = Resources { burners: 6, pots: 20, hands: 12 }
+
+test "at a steady pace, every guest gets every dish, even if the counts are a fifth too high" {
+  guests = each(2, 4)
+  meal = run_meal(roomy, each(100, 120), _ => guests)
+  expect meal.eaten == meal.wanted and meal.percent_wasted() <= 13
+}
+
+test "counts that are a fifth too low leave a few portions unserved" {
+  expect run_meal(roomy, 80, _ => 4).percent_fed() >= 96
+}
+
+// The first batches that are called for a rush take up to 80 minutes, so some of it goes short.
+test "the kitchen catches up with a rush that doubles the pace, and slows down after it" {
+  meal = run_meal(roomy, 100, time => if 90 <= time < 180 { 4 } else { 2 })
+  expect meal.percent_fed() >= 93 and meal.percent_wasted() <= 11
+}
+
+// This hall would keep nearly six burners going.
+test "a kitchen that's too small keeps its burners busy" {
+  meal = run_meal(Resources { ..roomy, burners: 3 }, 100, _ => 6)
+  expect meal.percent_fed() >= 58 and meal.percent_wasted() <= 2
+}
