@@ -2,8 +2,9 @@
 // buttons. It reports what happens to a Kitchen, and asks it for advice.
 
 import ./src/batch { Batch, BatchId, Food, can_move_on, fresh_amount, left_free, stage_of }
-import ./src/demand { Call, due_calls }
+import ./src/demand { Call, Job, upcoming_jobs }
 import ./src/dispatch { Waiting, dispatch }
+import ./src/lookahead
 import ./src/menu { BatchSize, Dish, DishId, Minutes, Step, Time, seconds }
 import ./src/pace { Pace }
 import ./src/resources { Resources }
@@ -204,12 +205,13 @@ export fn Kitchen.advise(edit self, now: Time) -> Advice fails Refusal {
   conditions = @conditions()
   holding = conditions.holding
   free = left_free(@setup.resources, @batches)
-  var due = List<Call>()
+  var jobs = List<Job>()
   for id, dish in @dishes {
     if @is_put_off(id) { continue }
-    due.append(due_calls(id, dish, @batches, conditions, @setup.resources, free.pots))
+    jobs.append(upcoming_jobs(id, dish, @batches, conditions, @setup.resources, free.pots))
   }
 
+  due = lookahead.due_calls(jobs, @setup.resources.burners, conditions.margin)
   plan = dispatch(due, free, @setup.resources)
 
   Advice {

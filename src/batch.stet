@@ -43,6 +43,8 @@ pub fn Batch.finished_at(self) -> Int {
   if @stage is :ready(food) { food.finished_at } else { Int.max_value() }
 }
 
+pub fn Batch.is_uncooked(self) -> Bool { @stage is :soaking(_) | :preparing(_) | :prepared }
+
 // Returns the soonest that the batch could be served. A step that has overrun is expected to end
 // at any moment.
 pub fn Batch.earliest_ready(self, now: Time) -> Int {

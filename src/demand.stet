@@ -1,7 +1,7 @@
-// Finds the work that's due for one dish, before looking at what's free to do it with.
+// Finds the work that one dish will need, before looking at what's free to do it with.
 
 import ./batch { Batch, BatchId, fresh_amount }
-import ./menu { BatchSize, Dish, DishId, Recipe, Step }
+import ./menu { BatchSize, Dish, DishId, Recipe, Span, Step }
 import ./resources { Resources }
 import ./supply { Conditions, Supply }
 
@@ -18,65 +18,87 @@ pub data Call {
   needs: Resources,
 }
 
-// Returns the steps that are due, first for batches that have a pot, and then for new ones. A rush
-// can need any number of those, so they stop at the first that there's no pot for.
-pub fn due_calls(
+// A batch that has yet to be cooked, whether or not it has been started.
+pub data Job {
+  // Its next step, or none if it's busy with one.
+  call: Call?,
+  needed_at: Int,
+  burners: u16,
+  cook_time: Span,
+  // The most that it may be brought forward to get a burner.
+  most_early: Int,
+}
+
+// Returns the batches that the dish needs before closing, first those that have a pot, and then
+// new ones. There could be any number of those, so they stop at the first that there's no pot for.
+pub fn upcoming_jobs(
   id: DishId,
   dish: Dish,
   batches: [Batch],
   conditions: Conditions,
   total: Resources,
   free_pots: u16,
-) -> List<Call> {
+) -> List<Job> {
   now = conditions.now
   var supply = Supply(batches, id, dish.servings_per_100_guests, conditions)
-  var calls = List<Call>()
+  var jobs = List<Job>()
 
-  uncooked = batches.filter(
-    batch => batch.dish == id and batch.stage is :soaking(_) | :preparing(_) | :prepared
-  )
+  uncooked = batches.filter(batch => batch.dish == id and batch.is_uncooked())
   for batch in uncooked.sorted_by(batch => batch.earliest_ready(now)) {
     ready_at = batch.earliest_ready(now)
-    if batch.next_step(now) is some(step) and is_due(supply.lasts_until, ready_at, conditions) {
-      calls.push(Call {
-        dish: id,
-        batch: batch.id,
-        step,
-        size: batch.size,
-        spare_seconds: supply.lasts_until - ready_at,
-        needs: batch.recipe.needs(step),
-      })
-    }
+    if not supply.has_use_for(ready_at) { continue }
 
-    // If it isn't needed yet, it will wait uncooked, and so its holding time won't start.
-    supply.add(fresh_amount(batch.recipe), max(ready_at, supply.lasts_until - conditions.margin))
+    spare_seconds = supply.lasts_until - ready_at
+    call = batch.next_step(now).map(step => Call {
+      dish: id,
+      batch: batch.id,
+      step,
+      size: batch.size,
+      spare_seconds,
+      needs: batch.recipe.needs(step),
+    })
+
+    jobs.push(add_job(edit supply, call, batch.recipe, ready_at, conditions))
   }
 
   for _ in 0..=Int(free_pots) {
     size = choose_size(dish, supply, conditions, total)
     recipe = dish.recipe(size)
     ready_at = Int(now) + recipe.total_duration()
-    if not is_due(supply.lasts_until, ready_at, conditions) { break }
+    if not supply.has_use_for(ready_at) { break }
 
     step = recipe.first_step()
-    calls.push(Call {
+    call = Call {
       dish: id,
       batch: none,
       step,
       size,
       spare_seconds: supply.lasts_until - ready_at,
       needs: Resources { ..recipe.needs(step), pots: 1 },
-    })
+    }
 
-    supply.add(fresh_amount(recipe), ready_at)
+    jobs.push(add_job(edit supply, call, recipe, ready_at, conditions))
   }
 
-  calls
+  jobs
 }
 
-// Work is due once it has no more than the margin to spare, unless nobody would eat it.
-fn is_due(needed_at: Int, ready_at: Int, conditions: Conditions) -> Bool {
-  needed_at - ready_at <= conditions.margin and max(needed_at, ready_at) < conditions.closes_at
+// Adds a batch that could be ready by `ready_at` to the supply, and returns the job of making it.
+fn add_job(
+  edit supply: Supply,
+  call: Call?,
+  recipe: Recipe,
+  ready_at: Int,
+  conditions: Conditions,
+) -> Job {
+  // It has to keep until it's eaten, or in a quiet hall for at least half of its time.
+  keeps = conditions.holding - conditions.margin
+  most_early = keeps - min(supply.eating_time(fresh_amount(recipe)), keeps / 2)
+  needed_at = supply.lasts_until
+
+  // If it isn't needed yet, it will wait uncooked, and so its holding time won't start.
+  supply.add(fresh_amount(recipe), max(ready_at, needed_at - conditions.margin))
+  Job { call, needed_at, burners: recipe.burners, cook_time: recipe.duration(:cook), most_early }
 }
 
 // A batch is full unless that would be wasted, or the kitchen can only manage a half.

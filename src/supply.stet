@@ -63,6 +63,11 @@ pub fn Supply.runs_out_at(self) -> Int? {
   if time < @conditions.closes_at { time } else { none }
 }
 
+// Whether a further batch that's ready at this time would be served before closing.
+pub fn Supply.has_use_for(self, ready_at: Int) -> Bool {
+  max(@lasts_until, ready_at) < @conditions.closes_at
+}
+
 // How many seconds the guests take to eat this much. An empty hall is planned as one guest an
 // hour, so that there's something for whoever comes next.
 pub fn Supply.eating_time(self, hundredths: u32) -> Int {

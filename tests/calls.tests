@@ -66,10 +66,14 @@ test "a half is called when a full batch would expire, or outlast the meal" {
 }
 
 test "a half is called when there aren't the burners or the volunteers for a full batch" {
-  resources =
-    each(Resources { burners: 1, pots: 6, hands: 5 }, Resources { burners: 3, pots: 6, hands: 2 })
-  var kitchen = Kitchen.new(0, Setup { ..setup, resources }, dishes)
+  var kitchen = new_kitchen()
+  kitchen.set_volunteers(0, 2)
   expect calls_for(edit kitchen, 0, dal) == ["soak half 0"]
+
+  // One burner can't keep up, so the second batch is brought forward too.
+  kitchen.set_volunteers(0, 5)
+  kitchen.set_equipment(0, 1, 6)
+  expect calls_for(edit kitchen, 0, dal) == ["soak half 0", "soak half 0"]
 }
 
 test "the dish with the least time to spare gets the last pot, whatever the menu's order" {
@@ -93,7 +97,8 @@ test "a burner is kept for an urgent dish that needs two" {
 test "a batch that the kitchen can no longer cook doesn't hold up the others" {
   var kitchen = with_prepared_dal()
   kitchen.set_equipment(0, 1, 6)
-  expect kitchen.advise(0).waiting.map(each => each.lacks) == [Resources { burners: 1 }]
+  waiting = kitchen.advise(0).waiting
+  expect waiting.map(each => (each.call.dish, each.lacks.burners)) == [(dal, 1), (rice, 1)]
   expect calls_for(edit kitchen, 0, rice) == ["cook half 0"]
 }
 
@@ -122,4 +127,18 @@ test "cooks can change their minds about putting a dish off" {
   kitchen.put_off(1, dal, 0)
   expect calls_for(edit kitchen, 1, dal) == ["soak full 0"]
   expect kitchen.put_off(1, each(-1, 2), 5) fails :unknown_dish
+}
+
+test "dishes that need the same burner at once are started early, as far as they'll keep" {
+  var kitchen = Kitchen.new(0, setup, [dishes[rice]; 5])
+  kitchen.set_equipment(0, 1, 6)
+  kitchen.set_hours(0, Hours { opens_at: minute(200), closes_at: minute(250) })
+
+  // Five in a row would need a head start of 80 minutes, but a half lasts 60, and keeps for 115.
+  expect kitchen.advise(minute(117)).calls.is_empty()
+  expect kitchen.advise(minute(118)).calls.map(call => call.dish) == [0]
+
+  for dish in 2..5 { kitchen.put_off(minute(118), dish, minute(999)) }
+  expect kitchen.advise(minute(155) - 1).calls.is_empty()
+  expect kitchen.advise(minute(155)).calls.map(call => call.dish) == [0]
 }

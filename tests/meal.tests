@@ -135,3 +135,14 @@ test "a kitchen that's too small keeps its burners busy" {
   meal = run_meal(Resources { ..roomy, burners: 3 }, 100, _ => 6)
   expect meal.percent_fed() >= 58 and meal.percent_wasted() <= 2
 }
+
+test "a kitchen with few burners still has every dish ready in time" {
+  (burners, guests) = each((2, 1), (3, 2), (4, 4))
+  meal = run_meal(Resources { ..roomy, burners: u16(burners) }, 100, _ => guests)
+  expect meal.eaten == meal.wanted
+}
+
+// These dishes need 65 minutes of the burner in each hour.
+test "a single burner nearly keeps up by cooking ahead" {
+  expect run_meal(Resources { ..roomy, burners: 1 }, 100, _ => 1).percent_fed() >= 99
+}
