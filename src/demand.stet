@@ -58,7 +58,12 @@ pub fn upcoming_jobs(
       needs: batch.recipe.needs(step),
     })
 
-    jobs.push(add_job(edit supply, call, batch.recipe, ready_at, conditions))
+    jobs.push(new_job(call, batch.recipe, supply, conditions))
+
+    // A full batch may have lost its burner or its volunteers. If it counted, no half would be
+    // called in its place, and the dish would stay out.
+    is_stuck = call is some(next) and not total.covers(next.needs) and can_make(dish.half, total)
+    if not is_stuck { supply.add_uncooked(fresh_amount(batch.recipe), ready_at) }
   }
 
   for _ in 0..=Int(free_pots) {
@@ -77,28 +82,25 @@ pub fn upcoming_jobs(
       needs: Resources { ..recipe.needs(step), pots: 1 },
     }
 
-    jobs.push(add_job(edit supply, call, recipe, ready_at, conditions))
+    jobs.push(new_job(call, recipe, supply, conditions))
+    supply.add_uncooked(fresh_amount(recipe), ready_at)
   }
 
   jobs
 }
 
-// Adds a batch that could be ready by `ready_at` to the supply, and returns the job of making it.
-fn add_job(
-  edit supply: Supply,
-  call: Call?,
-  recipe: Recipe,
-  ready_at: Int,
-  conditions: Conditions,
-) -> Job {
+// Returns the job of making the batch that will follow `supply`.
+fn new_job(call: Call?, recipe: Recipe, supply: Supply, conditions: Conditions) -> Job {
   // It has to keep until it's eaten, or in a quiet hall for at least half of its time.
   keeps = conditions.holding - conditions.margin
   most_early = keeps - min(supply.eating_time(fresh_amount(recipe)), keeps / 2)
-  needed_at = supply.lasts_until
-
-  // If it isn't needed yet, it will wait uncooked, and so its holding time won't start.
-  supply.add(fresh_amount(recipe), max(ready_at, needed_at - conditions.margin))
-  Job { call, needed_at, burners: recipe.burners, cook_time: recipe.duration(:cook), most_early }
+  Job {
+    call,
+    needed_at: supply.lasts_until,
+    burners: recipe.burners,
+    cook_time: recipe.duration(:cook),
+    most_early,
+  }
 }
 
 // A batch is full unless that would be wasted, or the kitchen can only manage a half.

@@ -51,8 +51,13 @@ pub fn Supply.new(
   supply
 }
 
-// Adds a batch that will be finished at `ready_at`.
-pub fn Supply.add(edit self, hundredths: u32, ready_at: Int) {
+// Adds a batch that could be finished by `earliest`. If it isn't needed by then, it will wait
+// uncooked, and so its holding time won't start.
+pub fn Supply.add_uncooked(edit self, hundredths: u32, earliest: Int) {
+  @add(hundredths, max(earliest, @lasts_until - @conditions.margin))
+}
+
+fn Supply.add(edit self, hundredths: u32, ready_at: Int) {
   if ready_at > @lasts_until and @first_gap is none { @first_gap = @lasts_until }
   @serve(hundredths, ready_at, ready_at + @conditions.holding)
 }

@@ -98,7 +98,7 @@ test "a batch that the kitchen can no longer cook doesn't hold up the others" {
   var kitchen = with_prepared_dal()
   kitchen.set_equipment(0, 1, 6)
   waiting = kitchen.advise(0).waiting
-  expect waiting.map(each => (each.call.dish, each.lacks.burners)) == [(dal, 1), (rice, 1)]
+  expect waiting.map(each => (each.call.dish, each.lacks.burners)) == [(dal, 1)]
   expect calls_for(edit kitchen, 0, rice) == ["cook half 0"]
 }
 
@@ -141,4 +141,13 @@ test "dishes that need the same burner at once are started early, as far as they
   for dish in 2..5 { kitchen.put_off(minute(118), dish, minute(999)) }
   expect kitchen.advise(minute(155) - 1).calls.is_empty()
   expect kitchen.advise(minute(155)).calls.map(call => call.dish) == [0]
+}
+
+test "a half is called in place of a full batch that has lost its burner" {
+  var kitchen = Kitchen.new(0, setup, [dishes[dal]])
+  kitchen.set_hours(0, Hours { opens_at: 0, closes_at: minute(90) })
+  kitchen.finish(0, kitchen.start(0, dal, :full, :prepare))
+  expect calls_for(edit kitchen, 0, dal) == ["cook full 1"]
+  kitchen.set_equipment(0, 1, 6)
+  expect calls_for(edit kitchen, 0, dal) == ["soak half 0"]
 }

@@ -1,0 +1,9 @@
+#!/bin/sh
+# Builds the library for C, and runs the display over the sample lunch.
+set -eu
+
+stet build --lib c langar.stet -o dist/c
+cc -Wall -Wextra -Werror -fsanitize=address,undefined -fno-sanitize-recover=all -iquote dist/c \
+  hosts/c/display.c dist/c/langar_rt.c dist/c/liblangar.a -pthread -o dist/display
+dist/display < hosts/c/lunch.txt > dist/lunch.out
+diff hosts/c/lunch.expected dist/lunch.out
