@@ -105,7 +105,8 @@ fn new_job(call: Call?, recipe: Recipe, supply: Supply, conditions: Conditions) 
 
 // A batch is full unless that would be wasted, or the kitchen can only manage a half.
 fn choose_size(dish: Dish, supply: Supply, conditions: Conditions, total: Resources) -> BatchSize {
-  served_from = max(supply.lasts_until, Int(conditions.now) + dish.half.total_duration())
+  // A full batch takes longer, so near closing less of it may be served than of a half.
+  served_from = max(supply.lasts_until, Int(conditions.now) + dish.full.total_duration())
   half_is_enough = served_from + supply.eating_time(fresh_amount(dish.half)) >= conditions.closes_at
   full_would_expire =
     supply.eating_time(fresh_amount(dish.full)) > conditions.holding - conditions.margin

@@ -57,9 +57,9 @@ test "a half is called when a full batch would expire, or outlast the meal" {
   expect calls_for(edit quiet, minute(10), dal) == ["soak half 0"]
 
   var late = new_kitchen()
-  late.set_hours(0, Hours { opens_at: 0, closes_at: minute(100) })
+  late.set_hours(0, Hours { opens_at: 0, closes_at: minute(110) })
   expect calls_for(edit late, 0, dal) == ["soak half 0"]
-  late.set_hours(0, Hours { opens_at: 0, closes_at: minute(101) })
+  late.set_hours(0, Hours { opens_at: 0, closes_at: minute(111) })
   expect calls_for(edit late, 0, dal) == ["soak full 0"]
   late.set_hours(0, Hours { opens_at: 0, closes_at: minute(70) })
   expect calls_for(edit late, 0, dal).is_empty()
@@ -150,4 +150,11 @@ test "a half is called in place of a full batch that has lost its burner" {
   expect calls_for(edit kitchen, 0, dal) == ["cook full 1"]
   kitchen.set_equipment(0, 1, 6)
   expect calls_for(edit kitchen, 0, dal) == ["soak half 0"]
+}
+
+test "a half is called when only a half would be ready before closing" {
+  var kitchen = new_kitchen()
+  kitchen.count_heads(minute(10), 600)
+  kitchen.set_hours(minute(10), Hours { opens_at: 0, closes_at: minute(85) })
+  expect calls_for(edit kitchen, minute(10), dal) == ["soak half 0"; 5]
 }
