@@ -8,6 +8,7 @@ import ./src/lookahead
 import ./src/menu { BatchSize, Dish, DishId, Minutes, Step, Time, seconds }
 import ./src/pace { Pace }
 import ./src/resources { Resources }
+import ./src/rules
 import ./src/serving
 import ./src/stock
 import ./src/supply { Conditions, Supply }
@@ -199,6 +200,19 @@ export fn Kitchen.put_off(edit self, now: Time, dish: DishId, until: Time) fails
 
 // Says what to do now. Ask again after each report, and as time passes.
 export fn Kitchen.advise(edit self, now: Time) -> Advice fails Refusal {
+  claim fails == (now < old @clock)
+  claim identical(self, Kitchen { ..old self, clock: max(now, old @clock) })
+
+  // **The calls fit.**
+  claim if succeeds { rules.calls_fit(result.calls, @batches, @setup.resources) }
+
+  // **Holding limit** and **oldest first.**
+  claim if succeeds {
+    result.dishes.size == @dishes.size and every dish, outlook in result.dishes {
+      rules.is_right_offer(outlook.offered, dish, @batches, now, @setup.holding_minutes * 60)
+    }
+  }
+
   @check_clock(now)
   @clock = now
 

@@ -2,6 +2,7 @@
 
 import ./menu { BatchSize, DishId, Recipe, Step, Time }
 import ./resources { Resources }
+import ./rules
 
 // Batches are numbered from 1, and no number is used twice.
 pub type BatchId = Int
@@ -78,6 +79,10 @@ pub fn Batch.holds(self) -> Resources {
 }
 
 pub fn left_free(total: Resources, batches: [Batch]) -> Resources {
+  claim result.burners == max(total.burners - rules.burners_in_use(batches), 0)
+  claim result.hands == max(total.hands - rules.hands_in_use(batches), 0)
+  claim result.pots == max(total.pots - batches.size, 0)
+
   var free = total
   for batch in batches { free = free.without(batch.holds()) }
   free

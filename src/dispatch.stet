@@ -14,6 +14,10 @@ pub data Plan { calls: List<Call> = [], waiting: List<Waiting> = [] }
 
 // Calls with the same time to spare stay in the order that they're given.
 pub fn dispatch(due: [Call], free: Resources, total: Resources) -> Plan {
+  claim result.calls.sum(call => call.needs.burners) <= free.burners
+  claim result.calls.sum(call => call.needs.pots) <= free.pots
+  claim result.calls.sum(call => call.needs.hands) <= free.hands
+
   var plan = Plan {}, left = free
   for call in due.sorted_by(call => call.spare_seconds) {
     if left.covers(call.needs) {

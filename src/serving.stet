@@ -2,6 +2,7 @@
 
 import ./batch { Batch, BatchId, Food }
 import ./menu { DishId, Span, Time }
+import ./rules
 
 pub fn expires_at(food: Food, holding: Span) -> Int { Int(food.finished_at) + holding }
 
@@ -12,6 +13,8 @@ pub fn is_expired(batch: Batch, now: Time, holding: Span) -> Bool {
 // Returns the oldest batch of a dish that may be served. Of two that were finished in the same
 // second, that's the one that was started first.
 pub fn offered(batches: [Batch], dish: DishId, now: Time, holding: Span) -> BatchId? {
+  claim rules.is_right_offer(result, dish, batches, now, holding)
+
   oldest = try batches
     .filter(batch => batch.dish == dish and batch.stage is :ready(_))
     .filter(batch => not is_expired(batch, now, holding))

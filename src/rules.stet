@@ -1,0 +1,52 @@
+// The kitchen's rules, as the claims use them. They're written from the spec and call none of the
+// library's code, so that one slip can't change both.
+
+import ./batch { Batch, BatchId }
+import ./demand { Call }
+import ./resources { Resources }
+
+pub spec fn burners_in_use(batches: [Batch]) -> Int {
+  batches.sum(batch => if batch.stage is :cooking(_) { Int(batch.recipe.burners) } else { 0 })
+}
+
+pub spec fn hands_in_use(batches: [Batch]) -> Int {
+  batches.sum(batch => match batch.stage {
+    :preparing(_) => Int(batch.recipe.prepare_hands)
+    :cooking(_) => Int(batch.recipe.cook_hands)
+    :soaking(_) | :prepared | :ready(_) => 0
+  })
+}
+
+// The calls together need no more than the batches leave free.
+pub spec fn calls_fit(calls: [Call], batches: [Batch], total: Resources) -> Bool {
+  calls.sum(call => call.needs.burners) <= max(total.burners - burners_in_use(batches), 0)
+    and calls.sum(call => call.needs.pots) <= max(total.pots - batches.size, 0)
+    and calls.sum(call => call.needs.hands) <= max(total.hands - hands_in_use(batches), 0)
+}
+
+pub spec fn may_serve(batch: Batch, dish: Int, now: Int, holding: Int) -> Bool {
+  batch.dish == dish and batch.stage is :ready(food) and now - food.finished_at < holding
+}
+
+pub spec fn is_older(a: Batch, b: Batch) -> Bool {
+  a.stage is :ready(first) and b.stage is :ready(second) and first.finished_at < second.finished_at
+}
+
+// What's offered is within the holding limit, and no older batch is. Nothing is offered only when
+// there's nothing to offer.
+pub spec fn is_right_offer(
+  offer: BatchId?,
+  dish: Int,
+  batches: [Batch],
+  now: Int,
+  holding: Int,
+) -> Bool {
+  match offer {
+    none => every batch in batches { not may_serve(batch, dish, now, holding) }
+    some(id) => any batch in batches {
+      batch.id == id and may_serve(batch, dish, now, holding) and every other in batches {
+        not (may_serve(other, dish, now, holding) and is_older(other, batch))
+      }
+    }
+  }
+}
