@@ -206,6 +206,12 @@ export fn Kitchen.advise(edit self, now: Time) -> Advice fails Refusal {
   // **The calls fit.**
   claim if succeeds { rules.calls_fit(result.calls, @batches, @setup.resources) }
 
+  // **Least time to spare goes first.**
+  claim if succeeds { rules.is_by_urgency(result.calls) }
+  claim if succeeds {
+    rules.nobody_cuts_in(result.calls, result.waiting, @setup.resources)
+  }
+
   // **Holding limit** and **oldest first.**
   claim if succeeds {
     result.dishes.size == @dishes.size and every dish, outlook in result.dishes {

@@ -2,6 +2,7 @@
 
 import ./demand { Call }
 import ./resources { Resources }
+import ./rules
 
 // Work that's due, but that mustn't be started yet.
 pub data Waiting {
@@ -17,9 +18,44 @@ pub fn dispatch(due: [Call], free: Resources, total: Resources) -> Plan {
   claim result.calls.sum(call => call.needs.burners) <= free.burners
   claim result.calls.sum(call => call.needs.pots) <= free.pots
   claim result.calls.sum(call => call.needs.hands) <= free.hands
+  claim rules.is_by_urgency(result.calls)
+  claim rules.nobody_cuts_in(result.calls, result.waiting, total)
+
+  // The most urgent of the waiting work really doesn't fit beside the calls.
+  claim if result.waiting.first() is some(first) {
+    rules.is_crowded_out(first.call, result.calls, free)
+  }
+
+  // Nothing that's due is dropped or made up.
+  claim result.calls.size + result.waiting.size == due.size
+  claim every call in result.calls { due.has(call) }
 
   var plan = Plan {}, left = free
-  for call in due.sorted_by(call => call.spare_seconds) {
+  by_urgency = due.sorted_by(call => call.spare_seconds)
+  for at, call in by_urgency {
+    invariant if plan.waiting.is_empty() {
+      left.burners == free.burners - plan.calls.sum(made => made.needs.burners)
+        and left.pots == free.pots - plan.calls.sum(made => made.needs.pots)
+        and left.hands == free.hands - plan.calls.sum(made => made.needs.hands)
+    } else {
+      rules.is_crowded_out(plan.waiting[0].call, plan.calls, free)
+    }
+
+    invariant every made in plan.calls {
+      every later in by_urgency[at..] { made.spare_seconds <= later.spare_seconds }
+    }
+
+    invariant every waiting in plan.waiting {
+      if total.covers(waiting.call.needs) {
+        if waiting.lacks.pots > 0 {
+          left.pots == 0
+        } else {
+          (waiting.lacks.burners == 0 or left.burners == 0)
+            and (waiting.lacks.hands == 0 or left.hands == 0)
+        }
+      }
+    }
+
     if left.covers(call.needs) {
       plan.calls.push(call)
       left = left.without(call.needs)

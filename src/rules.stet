@@ -3,6 +3,7 @@
 
 import ./batch { Batch, BatchId }
 import ./demand { Call }
+import ./dispatch { Waiting }
 import ./resources { Resources }
 
 pub spec fn burners_in_use(batches: [Batch]) -> Int {
@@ -49,4 +50,38 @@ pub spec fn is_right_offer(
       }
     }
   }
+}
+
+pub spec fn is_by_urgency(calls: [Call]) -> Bool {
+  every i in 0..calls.size {
+    every j in i..calls.size { calls[i].spare_seconds <= calls[j].spare_seconds }
+  }
+}
+
+// Whether a call takes what the waiting work is short of. Work that has no pot can only miss a
+// pot, and work that the whole kitchen is too small for misses nothing.
+pub spec fn takes_from(call: Call, waiting: Waiting, total: Resources) -> Bool {
+  needs = waiting.call.needs
+  if needs.burners > total.burners or needs.pots > total.pots or needs.hands > total.hands {
+    return false
+  }
+
+  if waiting.lacks.pots > 0 { return call.needs.pots > 0 }
+  (waiting.lacks.burners > 0 and call.needs.burners > 0)
+    or (waiting.lacks.hands > 0 and call.needs.hands > 0)
+}
+
+// Work only waits if it's short of something, and no call with more time to spare takes that.
+pub spec fn nobody_cuts_in(calls: [Call], queue: [Waiting], total: Resources) -> Bool {
+  every waiting in queue {
+    waiting.lacks.burners + waiting.lacks.pots + waiting.lacks.hands > 0 and every call in calls {
+      call.spare_seconds <= waiting.call.spare_seconds or not takes_from(call, waiting, total)
+    }
+  }
+}
+
+pub spec fn is_crowded_out(call: Call, calls: [Call], free: Resources) -> Bool {
+  call.needs.burners + calls.sum(other => other.needs.burners) > free.burners
+    or call.needs.pots + calls.sum(other => other.needs.pots) > free.pots
+    or call.needs.hands + calls.sum(other => other.needs.hands) > free.hands
 }
