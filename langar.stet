@@ -78,6 +78,25 @@ pub type Kitchen {
   last_id: BatchId = 0,
   put_off_until: Map<DishId, Time> = Map(),
 }
+  // A batch's number names just that batch.
+  claim every i in 0..@batches.size {
+    @batches[i].id <= @last_id and every j in 0..i { @batches[j].id < @batches[i].id }
+  }
+  claim @pace.counted_until <= max(@clock, @setup.hours.opens_at)
+  claim every method {
+    @clock >= old @clock and @setup.holding_minutes == old @setup.holding_minutes
+  }
+
+  // **Holding limit.** Nothing restarts a batch's holding time.
+  claim every method {
+    every before in old @batches {
+      every after in @batches {
+        if after.id == before.id and before.stage is :ready(_) {
+          rules.finish_time(after) == rules.finish_time(before)
+        }
+      }
+    }
+  }
 
 // A dish is refused if nobody takes it, or if its half batch is empty or larger than its full one.
 export fn Kitchen.new(now: Time, setup: Setup, dishes: [Dish]) -> Kitchen fails BadSetup {
@@ -93,6 +112,8 @@ export fn Kitchen.new(now: Time, setup: Setup, dishes: [Dish]) -> Kitchen fails 
 // Reports roughly how many guests have come since the last count, or since the hall opened. Report
 // 0 too, since the pace stays as it was until the next count.
 export fn Kitchen.count_heads(edit self, now: Time, guests: u16) fails Refusal {
+  claim if fails { identical(self, old self) }
+
   @check_clock(now)
   if now < @setup.hours.opens_at { fail :not_open_yet }
 
@@ -112,6 +133,8 @@ export fn Kitchen.count_heads(edit self, now: Time, guests: u16) fails Refusal {
 
 // Changes the hours. A new opening time begins a new meal, at the expected pace.
 export fn Kitchen.set_hours(edit self, now: Time, hours: Hours) fails Refusal {
+  claim if fails { identical(self, old self) }
+
   @check_clock(now)
   if hours.closes_at <= hours.opens_at { fail :bad_hours }
 
@@ -123,6 +146,8 @@ export fn Kitchen.set_hours(edit self, now: Time, hours: Hours) fails Refusal {
 
 // Reports how many volunteers are on hand, including those who are busy with a batch.
 export fn Kitchen.set_volunteers(edit self, now: Time, volunteers: u16) fails Refusal {
+  claim if fails { identical(self, old self) }
+
   @check_clock(now)
   @setup.resources.hands = volunteers
   @clock = now
@@ -130,6 +155,8 @@ export fn Kitchen.set_volunteers(edit self, now: Time, volunteers: u16) fails Re
 
 // Reports how many burners and pots can be used, including those that are in use.
 export fn Kitchen.set_equipment(edit self, now: Time, burners: u16, pots: u16) fails Refusal {
+  claim if fails { identical(self, old self) }
+
   @check_clock(now)
   @setup.resources = Resources { ..@setup.resources, burners, pots }
   @clock = now
@@ -138,6 +165,23 @@ export fn Kitchen.set_equipment(edit self, now: Time, burners: u16, pots: u16) f
 // Reports that the cooks began a new batch. It needn't have been called for, or fit what's free.
 export fn Kitchen.start(edit self, now: Time, dish: DishId, size: BatchSize, step: Step) -> BatchId
     fails Refusal {
+  claim if fails { identical(self, old self) }
+
+  // **The cooks have the last word.**
+  claim succeeds == (now >= old @clock and 0 <= dish < @dishes.size)
+  claim if succeeds {
+    @batches
+      == old @batches + [
+        Batch {
+          id: result,
+          dish,
+          size,
+          recipe: @dishes[dish].recipe(size),
+          stage: stage_of(step, now),
+        },
+      ]
+  }
+
   @check_clock(now)
   recipe = (@dishes.get(dish) else fail Refusal.unknown_dish).recipe(size)
 
@@ -149,6 +193,16 @@ export fn Kitchen.start(edit self, now: Time, dish: DishId, size: BatchSize, ste
 
 // Reports that the cooks took a batch on to a later step. That needn't have been called for either.
 export fn Kitchen.move_on(edit self, now: Time, id: BatchId, step: Step) fails Refusal {
+  claim if fails { identical(self, old self) }
+
+  // **The cooks have the last word.**
+  claim succeeds
+    == (now >= old @clock
+      and (old @batches).any(batch => batch.id == id and can_move_on(batch.stage, step)))
+  claim if succeeds {
+    @batches.any(batch => batch.id == id and batch.stage == stage_of(step, now))
+  }
+
   @check_clock(now)
   at = @position(id)
   if not can_move_on(@batches[at].stage, step) { fail :wrong_stage }
@@ -159,6 +213,15 @@ export fn Kitchen.move_on(edit self, now: Time, id: BatchId, step: Step) fails R
 
 // Reports that a batch's preparing or cooking is done, which frees its hands and burners.
 export fn Kitchen.finish(edit self, now: Time, id: BatchId) fails Refusal {
+  claim if fails { identical(self, old self) }
+
+  // **Holding limit.** It runs from this report.
+  claim if succeeds {
+    every batch in @batches {
+      if batch.id == id and batch.stage is :ready(food) { food.finished_at == now }
+    }
+  }
+
   @check_clock(now)
   at = @position(id)
 
@@ -177,6 +240,8 @@ export fn Kitchen.finish(edit self, now: Time, id: BatchId) fails Refusal {
 
 // Reports that a batch's pot is empty, whether it was eaten or thrown out, at any stage.
 export fn Kitchen.empty_pot(edit self, now: Time, id: BatchId) fails Refusal {
+  claim if fails { identical(self, old self) }
+
   @check_clock(now)
   at = @position(id)
 
@@ -191,6 +256,8 @@ export fn Kitchen.empty_pot(edit self, now: Time, id: BatchId) fails Refusal {
 // Turns down a dish's calls until a time, and lets the other dishes have what they would take. A
 // time that has already come brings the calls back.
 export fn Kitchen.put_off(edit self, now: Time, dish: DishId, until: Time) fails Refusal {
+  claim if fails { identical(self, old self) }
+
   @check_clock(now)
   if not 0 <= dish < @dishes.size { fail :unknown_dish }
 

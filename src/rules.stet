@@ -85,3 +85,14 @@ pub spec fn is_crowded_out(call: Call, calls: [Call], free: Resources) -> Bool {
     or call.needs.pots + calls.sum(other => other.needs.pots) > free.pots
     or call.needs.hands + calls.sum(other => other.needs.hands) > free.hands
 }
+
+// The batches have the same numbers, and were finished at the same times.
+pub spec fn are_same_batches(after: [Batch], before: [Batch]) -> Bool {
+  after.size == before.size and every at, batch in after {
+    batch.id == before[at].id and finish_time(batch) == finish_time(before[at])
+  }
+}
+
+pub spec fn finish_time(batch: Batch) -> Int? {
+  if batch.stage is :ready(food) { Int(food.finished_at) } else { none }
+}

@@ -3,6 +3,7 @@
 import ./batch { Batch, Food, fresh_amount }
 import ./menu { DishId, Span, Time }
 import ./pace { Count }
+import ./rules
 import ./serving { expires_at }
 
 // Takes what the guests of one count ate out of a dish's batches, oldest first. A batch only feeds
@@ -14,6 +15,8 @@ pub fn feed(
   count: Count,
   holding: Span,
 ) {
+  claim rules.are_same_batches(batches, old batches)
+
   demand = u32(count.guests) * u32(servings_per_100_guests)
   var passed: u32 = 0  // This much of the demand, from its start, has been dealt with.
   for at in oldest_first(batches, dish) {
@@ -34,6 +37,8 @@ pub fn feed(
 // When the pot that was being served is emptied, those behind it haven't been touched, whatever
 // the counts implied. Without this, a counter who always guesses high would drain every new pot.
 pub fn mark_untouched(edit batches: [Batch], dish: DishId, now: Time, holding: Span) {
+  claim rules.are_same_batches(batches, old batches)
+
   for edit batch in batches {
     if batch.dish == dish and batch.stage is :ready(food) and now < expires_at(food, holding) {
       batch.stage = :ready(Food { ..food, hundredths_left: fresh_amount(batch.recipe), as_of: now })
