@@ -272,6 +272,9 @@ export fn Kitchen.advise(edit self, now: Time) -> Advice fails Refusal {
 
   // **The calls fit.**
   claim if succeeds { rules.calls_fit(result.calls, @batches, @setup.resources) }
+  claim if succeeds {
+    every call in result.calls { rules.states_its_needs(call, @dishes, @batches) }
+  }
 
   // **Least time to spare goes first.**
   claim if succeeds { rules.is_by_urgency(result.calls) }
@@ -292,14 +295,7 @@ export fn Kitchen.advise(edit self, now: Time) -> Advice fails Refusal {
   conditions = @conditions()
   holding = conditions.holding
   free = left_free(@setup.resources, @batches)
-  var jobs = List<Job>()
-  for id, dish in @dishes {
-    if @is_put_off(id) { continue }
-    jobs.append(upcoming_jobs(id, dish, @batches, conditions, @setup.resources, free.pots))
-  }
-
-  due = lookahead.due_calls(jobs, @setup.resources.burners, conditions.margin)
-  plan = dispatch(due, free, @setup.resources)
+  plan = dispatch(@due_calls(conditions, free.pots), free, @setup.resources)
 
   Advice {
     calls: plan.calls,
@@ -317,6 +313,22 @@ export fn Kitchen.advise(edit self, now: Time) -> Advice fails Refusal {
     batches: @batches,
     free,
   }
+}
+
+fn Kitchen.due_calls(self, conditions: Conditions, free_pots: u16) -> List<Call> {
+  claim every call in result { rules.states_its_needs(call, @dishes, @batches) }
+
+  var jobs = List<Job>()
+  for id, dish in @dishes {
+    invariant every job in jobs {
+      if job.call is some(call) { rules.states_its_needs(call, @dishes, @batches) }
+    }
+
+    if @is_put_off(id) { continue }
+    jobs.append(upcoming_jobs(id, dish, @batches, conditions, @setup.resources, free_pots))
+  }
+
+  lookahead.due_calls(jobs, @setup.resources.burners, conditions.margin)
 }
 
 fn Kitchen.is_put_off(self, dish: DishId) -> Bool {

@@ -3,6 +3,7 @@
 import ./batch { Batch, BatchId, fresh_amount }
 import ./menu { BatchSize, Dish, DishId, Recipe, Span, Step }
 import ./resources { Resources }
+import ./rules
 import ./supply { Conditions, Supply }
 
 // One step that the cooks should begin.
@@ -39,6 +40,12 @@ pub fn upcoming_jobs(
   total: Resources,
   free_pots: u16,
 ) -> List<Job> {
+  claim every job in result {
+    if job.call is some(call) {
+      call.dish == id and rules.has_right_needs(call, dish, batches)
+    }
+  }
+
   now = conditions.now
   var supply = Supply(batches, id, dish.servings_per_100_guests, conditions)
   var jobs = List<Job>()

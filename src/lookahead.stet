@@ -6,6 +6,10 @@ import ./menu { Span }
 
 // Returns the calls that have no more than the margin to spare, once their queue is allowed for.
 pub fn due_calls(jobs: [Job], burners: u16, margin: Span) -> List<Call> {
+  claim every call in result {
+    any job in jobs { job.call == call }
+  }
+
   early = head_starts(jobs, burners)
   var calls = List<Call>()
   for at, job in jobs {

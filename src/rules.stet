@@ -4,6 +4,7 @@
 import ./batch { Batch, BatchId }
 import ./demand { Call }
 import ./dispatch { Waiting }
+import ./menu { Dish, Recipe }
 import ./resources { Resources }
 
 pub spec fn burners_in_use(batches: [Batch]) -> Int {
@@ -16,6 +17,28 @@ pub spec fn hands_in_use(batches: [Batch]) -> Int {
     :cooking(_) => Int(batch.recipe.cook_hands)
     :soaking(_) | :prepared | :ready(_) => 0
   })
+}
+
+spec fn needs_match(call: Call, recipe: Recipe) -> Bool {
+  match call.step {
+    :soak => call.needs.burners == 0 and call.needs.hands == 0
+    :prepare => call.needs.burners == 0 and call.needs.hands == recipe.prepare_hands
+    :cook => call.needs.burners == recipe.burners and call.needs.hands == recipe.cook_hands
+  }
+}
+
+// A call asks for all that its recipe takes, and for a pot if it starts a new batch.
+pub spec fn has_right_needs(call: Call, dish: Dish, batches: [Batch]) -> Bool {
+  match call.batch {
+    none => call.needs.pots == 1
+      and needs_match(call, if call.size is :full { dish.full } else { dish.half })
+    some(id) => call.needs.pots == 0
+      and any batch in batches { batch.id == id and needs_match(call, batch.recipe) }
+  }
+}
+
+pub spec fn states_its_needs(call: Call, dishes: [Dish], batches: [Batch]) -> Bool {
+  0 <= call.dish < dishes.size and has_right_needs(call, dishes[call.dish], batches)
 }
 
 // The calls together need no more than the batches leave free.
