@@ -19,31 +19,45 @@ pub fn due_calls(jobs: [Job], burners: u16, margin: Span) -> List<Call> {
   calls
 }
 
+// Some burners that have no booking before `until`.
+type Opening { until: Int, burners: u16 }
+
 // Returns how much earlier than it's needed each job has to be finished. It books the burners
 // backward from the future, so that each job has them as late as the jobs after it allow.
 fn head_starts(jobs: [Job], burners: u16) -> List<Int> {
   var early = List.filled(jobs.size, 0)
-  var free_until = Heap<Int>()
-  for _ in 0..burners { free_until.push(Int.max_value(), is_later) }
+  var openings = Heap<Opening>()
+  openings.push(Opening { until: Int.max_value(), burners }, is_later)
 
   by_start =
     List.filled_by(jobs.size, at => at).sorted_by(at => jobs[at].needed_at - jobs[at].cook_time)
   for at in reverse by_start {
     job = jobs[at]
-    if job.burners > burners { continue }  // It can't be cooked, so it's in nobody's way.
+    if job.burners == 0 or job.burners > burners { continue }  // It's in nobody's way.
 
-    var finish_by = job.needed_at
-    for _ in 0..job.burners {
-      finish_by = min(finish_by, free_until.pop(is_later) else panic("each burner is put back"))
-    }
-
+    finish_by = min(job.needed_at, take_latest(edit openings, job.burners))
     early[at] = min(job.needed_at - finish_by, job.most_early)
-    for _ in 0..job.burners {
-      free_until.push(job.needed_at - early[at] - job.cook_time, is_later)
-    }
+    openings.push(
+      Opening { until: job.needed_at - early[at] - job.cook_time, burners: job.burners },
+      is_later,
+    )
   }
 
   early
 }
 
-fn is_later(a: Int, b: Int) -> Bool { a > b }
+// Removes the burners that are free the longest, and returns until when all of them are free.
+fn take_latest(edit openings: Heap<Opening>, count: u16) -> Int {
+  var wanted = count
+  loop {
+    opening = openings.pop(is_later) else panic("no job takes more burners than there are")
+    if opening.burners > wanted {
+      openings.push(Opening { ..opening, burners: opening.burners - wanted }, is_later)
+    }
+
+    if opening.burners >= wanted { return opening.until }
+    wanted -= opening.burners
+  }
+}
+
+fn is_later(a: Opening, b: Opening) -> Bool { a.until > b.until }

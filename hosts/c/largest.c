@@ -1,0 +1,62 @@
+// Runs kitchens whose numbers are at the ends of their ranges, where arithmetic could overflow or
+// advice could be slow.
+#include <assert.h>
+#include <stdio.h>
+#include <time.h>
+
+#include "langar.h"
+
+enum { DISHES = 10, MOST = UINT16_MAX };
+
+static langar_Advice advise(langar_Kitchen *kitchen, uint32_t now) {
+  langar_AdviceOrRefusal advice = langar_Kitchen_advise(kitchen, now);
+  assert(advice.kind == langar_AdviceOrRefusal_ok);
+  return advice.ok;
+}
+
+static void run(uint16_t servings, uint16_t appetite, uint16_t minutes, uint16_t guests) {
+  langar_Recipe recipe = {.servings = servings, .soak_minutes = minutes, .prepare_minutes = minutes,
+                          .prepare_hands = MOST, .cook_minutes = minutes, .cook_hands = MOST,
+                          .burners = MOST};
+  langar_Dish menu[DISHES];
+  for (int i = 0; i < DISHES; i++) {
+    menu[i] = (langar_Dish){.servings_per_100_guests = appetite, .full = recipe, .half = recipe};
+  }
+  langar_Setup setup = {.resources = {.burners = MOST, .pots = MOST, .hands = MOST},
+                        .holding_minutes = MOST, .margin_minutes = MOST - 1, .pace_minutes = MOST,
+                        .expected_guests_per_hour = guests,
+                        .hours = {.opens_at = 0, .closes_at = UINT32_MAX}};
+  langar_KitchenOrBadSetup made = langar_Kitchen_new(0, &setup, (langar_DishSlice){menu, DISHES});
+  assert(made.kind == langar_KitchenOrBadSetup_ok);
+  langar_Kitchen *kitchen = &made.ok;
+
+  // A day of counts, one each second.
+  for (uint32_t now = 0; now < 86400; now++) {
+    assert(langar_Kitchen_count_heads(kitchen, now, guests).kind == langar_NothingOrRefusal_ok);
+  }
+  langar_Advice advice = advise(kitchen, 86400);
+  assert(advice.calls.size >= 1 && advice.calls.size <= MOST);
+  langar_drop_Advice(&advice);
+
+  // Every pot is filled, at the end of the clock's range.
+  for (int i = 0; i < MOST; i++) {
+    langar_IntOrRefusal id = langar_Kitchen_start(kitchen, UINT32_MAX - 1, i % DISHES,
+                                                  langar_BatchSize_full, langar_Step_cook);
+    assert(id.kind == langar_IntOrRefusal_ok);
+    if (i % 16) continue;
+    assert(langar_Kitchen_finish(kitchen, UINT32_MAX - 1, id.ok).kind == langar_NothingOrRefusal_ok);
+  }
+  assert(langar_Kitchen_count_heads(kitchen, UINT32_MAX, guests).kind == langar_NothingOrRefusal_ok);
+  advice = advise(kitchen, UINT32_MAX);
+  assert(advice.calls.size == 0 && advice.free.pots == 0 && advice.batches.size == MOST);
+  assert(advice.dishes.data[0].offered.is_some && advice.dishes.data[0].offered.value == 1);
+  langar_drop_Advice(&advice);
+  langar_drop_Kitchen(kitchen);
+}
+
+int main(void) {
+  for (int ends = 0; ends < 16; ends++) {
+    run(ends & 1 ? MOST : 1, ends & 2 ? MOST : 1, ends & 4 ? MOST : 0, ends & 8 ? MOST : 0);
+  }
+  printf("The 16 largest kitchens took %.1f s.\n", (double)clock() / CLOCKS_PER_SEC);
+}
