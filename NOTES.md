@@ -4,13 +4,40 @@
 - **When does the holding limit start?** Here, when the batch is reported finished. A pot that's
   reported late is therefore offered for longer than it should be.
 - **May a less urgent dish go ahead while the most urgent one can't start?** Here, only with what
-  the urgent one won't need, so that a two-burner dish isn't starved by one-burner dishes.
+  the urgent one won't need, so that a two-burner dish isn't starved by one-burner dishes. Nothing
+  is kept for work that isn't due, or for a batch that's still soaking or being prepared.
+- **Is a dish served from one pot at a time?** Here it is. If cooks serve from two at once,
+  emptying the older makes the library think that the other is full, and the next call may be late.
+- **Does the hall have hours?** The spec gives none, but cooking ahead of opening and tapering off
+  need them, so the setup has them. A hall that never closes gives the largest time.
 
 ## Rules that must always hold
 1. The calls on the display, taken together, never need more burners, pots or hands than are free.
 2. No food is offered once it has reached the holding limit.
 3. Of the batches of a dish that may be served, the oldest is offered.
-4. The dish with the least time to spare goes first.
-5. Food that's already on its way counts toward supply, so nobody is told to cook it twice.
+4. Of the work that's due, that with the least time to spare goes first.
+5. Food that's already cooking counts toward supply, so nobody is told to cook it twice.
 6. The cooks have the last word. What they start is recorded, whether or not it was called for.
 7. A report that's refused changes nothing.
+
+## Other rules
+- A batch has one pot from its first step until it's reported empty, even after it has expired.
+- Soaking takes no hands, and ends by the clock. Preparing and cooking keep their hands and burners
+  until they're reported finished, and one that has overrun is expected at any moment.
+- A batch keeps its size. It may skip a step, but can't go back or be cooked again.
+- The pace is averaged over `pace_minutes`, up to the last count. The expected pace stands in for
+  the time before counting began, and a new opening time starts that over.
+- Counts are refused before opening. An empty hall is planned as one guest an hour.
+- Guests who found a dish out aren't owed it later.
+- A pot is offered until it's emptied or expires, even if the estimate says that nothing is left.
+- Batches that are soaking or prepared stop new ones being called, but don't put back the time at
+  which the dish is shown to run out.
+- Work is due when it has no more than the margin to spare. If batches would queue for burners,
+  it's due sooner, as far as the food will keep. Queues for hands and pots aren't foreseen, so the
+  margin has to cover them.
+- Work with the same time to spare goes in the menu's order.
+- A batch is a half if a full one wouldn't be eaten within the holding limit, if no more than a
+  half would be served before closing, or if the kitchen only has the burners or hands for a half.
+- A batch whose next step the kitchen has become too small for stays waiting. If a half can still
+  be made, it stops counting as supply.
+- Nothing is called that would be ready, or first needed, at or after closing.
