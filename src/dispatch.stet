@@ -33,6 +33,7 @@ pub fn dispatch(due: [Call], free: Resources, total: Resources) -> Plan {
   var plan = Plan {}, left = free
   by_urgency = due.sorted_by(call => call.spare_seconds)
   for at, call in by_urgency {
+    // Nothing is kept back until some work has to wait.
     invariant if plan.waiting.is_empty() {
       left.burners == free.burners - plan.calls.sum(made => made.needs.burners)
         and left.pots == free.pots - plan.calls.sum(made => made.needs.pots)
@@ -41,10 +42,12 @@ pub fn dispatch(due: [Call], free: Resources, total: Resources) -> Plan {
       rules.is_crowded_out(plan.waiting[0].call, plan.calls, free)
     }
 
+    // The rest of the work is no more urgent than what has been called.
     invariant every made in plan.calls {
       every later in by_urgency[at..] { made.spare_seconds <= later.spare_seconds }
     }
 
+    // None is left of what waiting work is short of, so no later call can take it.
     invariant every waiting in plan.waiting {
       if total.covers(waiting.call.needs) {
         if waiting.lacks.pots > 0 {
