@@ -32,9 +32,9 @@
 - A pot is offered until it's emptied or expires, even if the estimate says that nothing is left.
 - Batches that are soaking or prepared stop new ones being called, but don't put back the time at
   which the dish is shown to run out.
-- Work is due when it has no more than the margin to spare. If batches would queue for burners,
-  it's due sooner, as far as the food will keep. Queues for hands and pots aren't foreseen, so the
-  margin has to cover them.
+- Work is due when it has no more than the margin to spare. If batches would queue for burners or
+  hands, it's due sooner, as far as the food will keep. Queues for pots aren't foreseen, and nor is
+  a wait for a step that's already under way, so the margin has to cover those.
 - Work with the same time to spare goes in the menu's order.
 - A batch is a half if a full one wouldn't be eaten within the holding limit, if no more than a
   half would be served before closing, or if the kitchen only has the burners or hands for a half.

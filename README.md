@@ -66,8 +66,10 @@ a display can log them and replay them after a restart.
 - The pace, the estimate of the food remaining, and when a dish runs out, which includes counting
   the food that's cooking. That projection is compared with a second-by-second model.
 - Which work is due, its time to spare, and whether it's a full or a half batch. Simulated meals
-  check that guests are fed with little waste. At a steady pace that the kitchen can meet, nobody
-  goes without. A sudden rush does go short until the batches called for it are ready.
+  check that guests are fed with little waste. The sample display's kitchen feeds everyone at a
+  steady 60, 120, 180 or 240 guests an hour. Not every kitchen that could keep up does, since the
+  margin has to cover any queue for pots. A sudden rush goes short until the batches called for it
+  are ready.
 - Putting a dish off, the list of batches to throw out, and the C display.
 - That the projection's arithmetic doesn't overflow. It's checked at run time, and
   [largest.c](hosts/c/largest.c) tries the ends of the ranges.

@@ -328,7 +328,7 @@ fn Kitchen.due_calls(self, conditions: Conditions, free_pots: u16) -> List<Call>
     jobs.append(upcoming_jobs(id, dish, @batches, conditions, @setup.resources, free_pots))
   }
 
-  lookahead.due_calls(jobs, @setup.resources.burners, conditions.margin)
+  lookahead.due_calls(jobs, @setup.resources, conditions.margin)
 }
 
 fn Kitchen.is_put_off(self, dish: DishId) -> Bool {

@@ -1,7 +1,7 @@
 // Finds the work that one dish will need, before looking at what's free to do it with.
 
 import ./batch { Batch, BatchId, fresh_amount }
-import ./menu { BatchSize, Dish, DishId, Recipe, Span, Step }
+import ./menu { BatchSize, Dish, DishId, Recipe, Step }
 import ./resources { Resources }
 import ./rules
 import ./supply { Conditions, Supply }
@@ -24,9 +24,10 @@ pub data Job {
   // Its next step, or none if it's busy with one.
   call: Call?,
   needed_at: Int,
-  burners: u16,
-  cook_time: Span,
-  // The most that it may be brought forward to get a burner.
+  recipe: Recipe,
+  // Whether its preparing has yet to begin.
+  needs_preparing: Bool,
+  // The most that it may be brought forward to get burners or hands.
   most_early: Int,
 }
 
@@ -65,7 +66,7 @@ pub fn upcoming_jobs(
       needs: batch.recipe.needs(step),
     })
 
-    jobs.push(new_job(call, batch.recipe, supply, conditions))
+    jobs.push(new_job(call, batch.recipe, batch.stage is :soaking(_), supply, conditions))
 
     // A full batch may have lost its burner or its volunteers. If it counted, no half would be
     // called in its place, and the dish would stay out.
@@ -89,7 +90,7 @@ pub fn upcoming_jobs(
       needs: Resources { ..recipe.needs(step), pots: 1 },
     }
 
-    jobs.push(new_job(call, recipe, supply, conditions))
+    jobs.push(new_job(call, recipe, true, supply, conditions))
     supply.add_uncooked(fresh_amount(recipe), ready_at)
   }
 
@@ -97,15 +98,21 @@ pub fn upcoming_jobs(
 }
 
 // Returns the job of making the batch that will follow `supply`.
-fn new_job(call: Call?, recipe: Recipe, supply: Supply, conditions: Conditions) -> Job {
+fn new_job(
+  call: Call?,
+  recipe: Recipe,
+  is_raw: Bool,
+  supply: Supply,
+  conditions: Conditions,
+) -> Job {
   // It has to keep until it's eaten, or in a quiet hall for at least half of its time.
   keeps = conditions.holding - conditions.margin
   most_early = keeps - min(supply.eating_time(fresh_amount(recipe)), keeps / 2)
   Job {
     call,
     needed_at: supply.lasts_until,
-    burners: recipe.burners,
-    cook_time: recipe.duration(:cook),
+    recipe,
+    needs_preparing: is_raw and recipe.prepare_minutes > 0,
     most_early,
   }
 }

@@ -1,16 +1,17 @@
 // Decides which work is due. If every dish waited until its own last moment, dishes that are
-// needed together would queue for the burners, and all but the first would be late.
+// needed together would queue for burners or hands, and all but the first would be late.
 
 import ./demand { Call, Job }
-import ./menu { Span }
+import ./menu { Span, Step }
+import ./resources { Resources }
 
 // Returns the calls that have no more than the margin to spare, once their queue is allowed for.
-pub fn due_calls(jobs: [Job], burners: u16, margin: Span) -> List<Call> {
+pub fn due_calls(jobs: [Job], total: Resources, margin: Span) -> List<Call> {
   claim every call in result {
     any job in jobs { job.call == call }
   }
 
-  early = head_starts(jobs, burners)
+  early = head_starts(jobs, total)
   var calls = List<Call>()
   for at, job in jobs {
     if job.call is some(call) and call.spare_seconds - early[at] <= margin { calls.push(call) }
@@ -19,45 +20,83 @@ pub fn due_calls(jobs: [Job], burners: u16, margin: Span) -> List<Call> {
   calls
 }
 
-// Some burners that have no booking before `until`.
-type Opening { until: Int, burners: u16 }
-
-// Returns how much earlier than it's needed each job has to be finished. It books the burners
-// backward from the future, so that each job has them as late as the jobs after it allow.
-fn head_starts(jobs: [Job], burners: u16) -> List<Int> {
+// Returns how much earlier than its own last moment each job's next step has to begin. It books the
+// burners and hands backward from the future, so that each step has them as late as the steps after
+// it allow.
+fn head_starts(jobs: [Job], total: Resources) -> List<Int> {
   var early = List.filled(jobs.size, 0)
-  var openings = Heap<Opening>()
-  openings.push(Opening { until: Int.max_value(), burners }, is_later)
+  var burners = Bookings(total.burners), hands = Bookings(total.hands)
 
-  by_start =
-    List.filled_by(jobs.size, at => at).sorted_by(at => jobs[at].needed_at - jobs[at].cook_time)
-  for at in reverse by_start {
-    job = jobs[at]
-    if job.burners == 0 or job.burners > burners { continue }  // It's in nobody's way.
+  // Preparing has no deadline until its batch's cooking has been booked.
+  var preparing = Heap<Unbooked>()
+  var cooking = List.filled_by(jobs.size, at => Unbooked {
+    job: at,
+    step: :cook,
+    start_by: jobs[at].needed_at - jobs[at].recipe.duration(:cook),
+  })
 
-    finish_by = min(job.needed_at, take_latest(edit openings, job.burners))
-    early[at] = min(job.needed_at - finish_by, job.most_early)
-    openings.push(
-      Opening { until: job.needed_at - early[at] - job.cook_time, burners: job.burners },
-      is_later,
-    )
+  cooking.sort_by_int(step => step.start_by)
+
+  while pop_latest(edit cooking, edit preparing) is some(next) {
+    job = jobs[next.job]
+    needs = job.recipe.needs(next.step)
+    if not total.covers(needs) { continue }  // It's in nobody's way.
+
+    free_until = min(burners.take_latest(needs.burners), hands.take_latest(needs.hands))
+    finish_by = next.start_by + job.recipe.duration(next.step)
+    sooner = min(finish_by - min(finish_by, free_until), job.most_early - early[next.job])
+    early[next.job] += sooner
+
+    start = next.start_by - sooner
+    burners.open_until(start, needs.burners)
+    hands.open_until(start, needs.hands)
+    if next.step is :cook and job.needs_preparing {
+      start_by = start - job.recipe.duration(:prepare)
+      preparing.push(Unbooked { job: next.job, step: :prepare, start_by }, starts_later)
+    }
   }
 
   early
 }
 
-// Removes the burners that are free the longest, and returns until when all of them are free.
-fn take_latest(edit openings: Heap<Opening>, count: u16) -> Int {
-  var wanted = count
-  loop {
-    opening = openings.pop(is_later) else panic("no job takes more burners than there are")
-    if opening.burners > wanted {
-      openings.push(Opening { ..opening, burners: opening.burners - wanted }, is_later)
-    }
+// A step of the job at this position.
+type Unbooked { job: Size, step: Step, start_by: Int }
 
-    if opening.burners >= wanted { return opening.until }
-    wanted -= opening.burners
+// Removes the step that starts last. `sorted` has its latest at the end.
+fn pop_latest(edit sorted: List<Unbooked>, edit heap: Heap<Unbooked>) -> Unbooked? {
+  is_in_heap =
+    heap.peek() is some(top) and not (sorted.last() is some(last) and starts_later(last, top))
+  if is_in_heap { heap.pop(starts_later) } else { sorted.pop() }
+}
+
+fn starts_later(a: Unbooked, b: Unbooked) -> Bool { (a.start_by, a.job) > (b.start_by, b.job) }
+
+// Until when each of the kitchen's burners, or each of its hands, has no booking.
+type Bookings { openings: Heap<Opening> = Heap() }
+type Opening { until: Int, count: u16 }
+
+fn Bookings.new(count: u16) -> Bookings {
+  var bookings = Bookings {}
+  bookings.open_until(Int.max_value(), count)
+  bookings
+}
+
+fn Bookings.open_until(edit self, until: Int, count: u16) {
+  if count > 0 { @openings.push(Opening { until, count }, is_later) }
+}
+
+// Removes those that are free the longest, and returns until when all of them are free.
+fn Bookings.take_latest(edit self, count: u16) -> Int {
+  var wanted = count, until = Int.max_value()
+  while wanted > 0 {
+    opening = @openings.pop(is_later) else panic("no step takes more than the kitchen has")
+    taken = min(wanted, opening.count)
+    @open_until(opening.until, opening.count - taken)
+    wanted -= taken
+    until = opening.until
   }
+
+  until
 }
 
 fn is_later(a: Opening, b: Opening) -> Bool { a.until > b.until }

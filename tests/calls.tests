@@ -67,10 +67,11 @@ test "a half is called when a full batch would expire, or outlast the meal" {
 
 test "a half is called when there aren't the burners or the volunteers for a full batch" {
   var kitchen = new_kitchen()
-  kitchen.set_volunteers(0, 2)
-  expect calls_for(edit kitchen, 0, dal) == ["soak half 0"]
 
-  // One burner can't keep up, so the second batch is brought forward too.
+  // Neither two volunteers nor one burner can keep up, so the second batch is brought forward too.
+  kitchen.set_volunteers(0, 2)
+  expect calls_for(edit kitchen, 0, dal) == ["soak half 0", "soak half 0"]
+
   kitchen.set_volunteers(0, 5)
   kitchen.set_equipment(0, 1, 6)
   expect calls_for(edit kitchen, 0, dal) == ["soak half 0", "soak half 0"]
@@ -141,6 +142,17 @@ test "dishes that need the same burner at once are started early, as far as they
   for dish in 2..5 { kitchen.put_off(minute(118), dish, minute(999)) }
   expect kitchen.advise(minute(155) - 1).calls.is_empty()
   expect kitchen.advise(minute(155)).calls.map(call => call.dish) == [0]
+}
+
+test "dishes that need the same hands at once are started early" {
+  var kitchen = Kitchen.new(0, setup, [dishes[dal]; 2])
+  kitchen.set_equipment(0, 4, 6)
+  kitchen.set_volunteers(0, 4)
+  kitchen.set_hours(0, Hours { opens_at: minute(200), closes_at: minute(250) })
+
+  // Each takes three volunteers to prepare, so one has to be 10 minutes ahead of the other.
+  expect kitchen.advise(minute(105) - 1).calls.is_empty()
+  expect kitchen.advise(minute(105)).calls.map(call => call.dish) == [0]
 }
 
 test "a half is called in place of a full batch that has lost its burner" {

@@ -31,6 +31,7 @@ const three_dishes: List<Dish> = dishes + [
 // Amounts are in hundredths of a serving.
 type Meal {
   kitchen: Kitchen,
+  menu: List<Dish>,
   pots: Map<BatchId, Int> = Map(),
   cooked: Int = 0,
   wanted: Int = 0,
@@ -68,7 +69,7 @@ fn Meal.work(edit self, now: Time) {
 }
 
 fn Meal.serve(edit self, now: Time, guests: Int) {
-  for id, dish in three_dishes {
+  for id, dish in @menu {
     var hunger = guests * dish.servings_per_100_guests
     @wanted += hunger
     while hunger > 0 and @kitchen.advise(now).dishes[id].offered is some(pot) {
@@ -82,8 +83,6 @@ fn Meal.serve(edit self, now: Time, guests: Int) {
   }
 }
 
-// `arrivals` gives the guests in each minute since opening. The counter reports `percent_counted`
-// of them.
 fn run_meal(resources: Resources, percent_counted: Int, arrivals: fn(Int) -> Int) -> Meal {
   plan = Setup {
     ..setup,
@@ -94,8 +93,14 @@ fn run_meal(resources: Resources, percent_counted: Int, arrivals: fn(Int) -> Int
     hours: Hours { opens_at: minute(opens), closes_at: minute(closes) },
   }
 
-  var meal = Meal { kitchen: Kitchen.new(0, plan, three_dishes) }, uncounted = 0
-  for time in 0..closes {
+  run_kitchen(plan, three_dishes, percent_counted, arrivals)
+}
+
+// `arrivals` gives the guests in each minute since opening. The counter reports `percent_counted`
+// of them.
+fn run_kitchen(plan: Setup, menu: [Dish], percent_counted: Int, arrivals: fn(Int) -> Int) -> Meal {
+  var meal = Meal { kitchen: Kitchen.new(0, plan, menu), menu }, uncounted = 0
+  for time in 0..Int(plan.hours.closes_at) / 60 {
     now = minute(u32(time))
     if time > opens and time % 5 == 0 {
       meal.kitchen.count_heads(now, u16(uncounted * percent_counted / 100))
@@ -145,4 +150,56 @@ test "a kitchen with few burners still has every dish ready in time" {
 // These dishes need 65 minutes of the burner in each hour.
 test "a single burner nearly keeps up by cooking ahead" {
   expect run_meal(Resources { ..roomy, burners: 1 }, 100, _ => 1).percent_fed() >= 99
+}
+
+// The minutes are for soaking, preparing and cooking, and the hands are for preparing.
+fn recipe(servings: u16, minutes: [u16; 3], hands: u16, burners: u16) -> Recipe {
+  Recipe {
+    servings,
+    soak_minutes: minutes[0],
+    prepare_minutes: minutes[1],
+    prepare_hands: hands,
+    cook_minutes: minutes[2],
+    cook_hands: 1,
+    burners,
+  }
+}
+
+// The dal, sabzi and rice of hosts/c/display.c.
+const display_menu: List<Dish> = [
+  Dish {
+    servings_per_100_guests: 100,
+    full: recipe(200, [30, 10, 45], 2, 2),
+    half: recipe(100, [30, 10, 35], 1, 1),
+  },
+  Dish {
+    servings_per_100_guests: 90,
+    full: recipe(160, [0, 20, 30], 4, 1),
+    half: recipe(80, [0, 15, 25], 2, 1),
+  },
+  Dish {
+    servings_per_100_guests: 60,
+    full: recipe(120, [0, 0, 25], 0, 1),
+    half: recipe(60, [0, 0, 20], 0, 1),
+  },
+]
+
+// Runs that display's three-hour lunch, with this many guests in each minute.
+fn run_lunch(volunteers: u16, guests: Int) -> Meal {
+  plan = Setup {
+    resources: Resources { burners: 4, pots: 8, hands: volunteers },
+    holding_minutes: 120,
+    margin_minutes: 10,
+    pace_minutes: 15,
+    expected_guests_per_hour: u16(guests * 60),
+    hours: Hours { opens_at: minute(opens), closes_at: minute(opens + 180) },
+  }
+
+  run_kitchen(plan, display_menu, 100, _ => guests)
+}
+
+test "the sample display's kitchen feeds everyone, though its work queues for hands" {
+  (volunteers, most_guests) = each((3, 2), (4, 3), (5, 4), (6, 4))
+  meal = run_lunch(u16(volunteers), each(1..most_guests + 1))
+  expect meal.eaten == meal.wanted
 }
