@@ -100,6 +100,19 @@ pub type Kitchen {
 
 // A dish is refused if nobody takes it, or if its half batch is empty or larger than its full one.
 export fn Kitchen.new(now: Time, setup: Setup, dishes: [Dish]) -> Kitchen fails BadSetup {
+  claim succeeds
+    == (rules.is_good_menu(dishes)
+      and setup.margin_minutes < setup.holding_minutes
+      and setup.pace_minutes > 0
+      and setup.hours.opens_at < setup.hours.closes_at)
+  claim if succeeds {
+    result.setup == setup and result.dishes == dishes and result.clock == now
+  }
+
+  claim if succeeds {
+    result.batches.is_empty() and result.put_off_until.is_empty()
+  }
+
   if dishes.is_empty() { fail :no_dishes }
   if dishes.find_where(dish => not dish.is_valid()) is some(index) { fail :bad_dish(index) }
   if setup.margin_minutes >= setup.holding_minutes { fail :margin_too_long }
@@ -113,6 +126,12 @@ export fn Kitchen.new(now: Time, setup: Setup, dishes: [Dish]) -> Kitchen fails 
 // 0 too, since the pace stays as it was until the next count.
 export fn Kitchen.count_heads(edit self, now: Time, guests: u16) fails Refusal {
   claim if fails { identical(self, old self) }
+  claim succeeds == (now >= old @clock and now >= @setup.hours.opens_at)
+  claim if succeeds {
+    identical(self, Kitchen { ..old self, clock: now, pace: @pace, batches: @batches })
+  }
+
+  claim rules.are_same_batches(@batches, old @batches)
 
   @check_clock(now)
   if now < @setup.hours.opens_at { fail :not_open_yet }
@@ -134,6 +153,12 @@ export fn Kitchen.count_heads(edit self, now: Time, guests: u16) fails Refusal {
 // Changes the hours. A new opening time begins a new meal, at the expected pace.
 export fn Kitchen.set_hours(edit self, now: Time, hours: Hours) fails Refusal {
   claim if fails { identical(self, old self) }
+  claim succeeds == (now >= old @clock and hours.opens_at < hours.closes_at)
+  claim if succeeds {
+    identical(self, Kitchen { ..old self, clock: now, setup: @setup, pace: @pace })
+  }
+
+  claim if succeeds { @setup == Setup { ..old @setup, hours } }
 
   @check_clock(now)
   if hours.closes_at <= hours.opens_at { fail :bad_hours }
@@ -147,6 +172,15 @@ export fn Kitchen.set_hours(edit self, now: Time, hours: Hours) fails Refusal {
 // Reports how many volunteers are on hand, including those who are busy with a batch.
 export fn Kitchen.set_volunteers(edit self, now: Time, volunteers: u16) fails Refusal {
   claim if fails { identical(self, old self) }
+  claim succeeds == (now >= old @clock)
+  claim if succeeds {
+    identical(self, Kitchen { ..old self, clock: now, setup: @setup })
+  }
+
+  claim @setup == Setup { ..old @setup, resources: @setup.resources }
+  claim if succeeds {
+    @setup.resources == Resources { ..old @setup.resources, hands: volunteers }
+  }
 
   @check_clock(now)
   @setup.resources.hands = volunteers
@@ -156,6 +190,15 @@ export fn Kitchen.set_volunteers(edit self, now: Time, volunteers: u16) fails Re
 // Reports how many burners and pots can be used, including those that are in use.
 export fn Kitchen.set_equipment(edit self, now: Time, burners: u16, pots: u16) fails Refusal {
   claim if fails { identical(self, old self) }
+  claim succeeds == (now >= old @clock)
+  claim if succeeds {
+    identical(self, Kitchen { ..old self, clock: now, setup: @setup })
+  }
+
+  claim @setup == Setup { ..old @setup, resources: @setup.resources }
+  claim if succeeds {
+    @setup.resources == Resources { ..old @setup.resources, burners, pots }
+  }
 
   @check_clock(now)
   @setup.resources = Resources { ..@setup.resources, burners, pots }
@@ -166,6 +209,11 @@ export fn Kitchen.set_equipment(edit self, now: Time, burners: u16, pots: u16) f
 export fn Kitchen.start(edit self, now: Time, dish: DishId, size: BatchSize, step: Step) -> BatchId
     fails Refusal {
   claim if fails { identical(self, old self) }
+  claim if succeeds {
+    identical(self, Kitchen { ..old self, clock: now, batches: @batches, last_id: result })
+  }
+
+  claim if succeeds { result > old @last_id }
 
   // **The cooks have the last word.**
   claim succeeds == (now >= old @clock and 0 <= dish < @dishes.size)
@@ -194,6 +242,11 @@ export fn Kitchen.start(edit self, now: Time, dish: DishId, size: BatchSize, ste
 // Reports that the cooks took a batch on to a later step. That needn't have been called for either.
 export fn Kitchen.move_on(edit self, now: Time, id: BatchId, step: Step) fails Refusal {
   claim if fails { identical(self, old self) }
+  claim if succeeds {
+    identical(self, Kitchen { ..old self, clock: now, batches: @batches })
+  }
+
+  claim rules.only_stage_differs(@batches, old @batches, id)
 
   // **The cooks have the last word.**
   claim succeeds
@@ -214,6 +267,21 @@ export fn Kitchen.move_on(edit self, now: Time, id: BatchId, step: Step) fails R
 // Reports that a batch's preparing or cooking is done, which frees its hands and burners.
 export fn Kitchen.finish(edit self, now: Time, id: BatchId) fails Refusal {
   claim if fails { identical(self, old self) }
+  claim if succeeds {
+    identical(self, Kitchen { ..old self, clock: now, batches: @batches })
+  }
+
+  claim rules.only_stage_differs(@batches, old @batches, id)
+  claim succeeds
+    == (now >= old @clock
+      and (old @batches).any(
+        batch => batch.id == id and batch.stage is :preparing(_) | :cooking(_)
+      ))
+  claim if succeeds {
+    every at, before in old @batches {
+      if before.id == id { rules.is_finished(@batches[at], before, now) }
+    }
+  }
 
   // **Holding limit.** It runs from this report.
   claim if succeeds {
@@ -241,6 +309,16 @@ export fn Kitchen.finish(edit self, now: Time, id: BatchId) fails Refusal {
 // Reports that a batch's pot is empty, whether it was eaten or thrown out, at any stage.
 export fn Kitchen.empty_pot(edit self, now: Time, id: BatchId) fails Refusal {
   claim if fails { identical(self, old self) }
+  claim if succeeds {
+    identical(self, Kitchen { ..old self, clock: now, batches: @batches })
+  }
+
+  claim succeeds == (now >= old @clock and (old @batches).any(batch => batch.id == id))
+  claim if succeeds {
+    any at, emptied in old @batches {
+      emptied.id == id and rules.are_same_batches(@batches, (old @batches).without(at))
+    }
+  }
 
   @check_clock(now)
   at = @position(id)
@@ -257,6 +335,15 @@ export fn Kitchen.empty_pot(edit self, now: Time, id: BatchId) fails Refusal {
 // time that has already come brings the calls back.
 export fn Kitchen.put_off(edit self, now: Time, dish: DishId, until: Time) fails Refusal {
   claim if fails { identical(self, old self) }
+  claim succeeds == (now >= old @clock and 0 <= dish < @dishes.size)
+  claim if succeeds {
+    identical(self, Kitchen { ..old self, clock: now, put_off_until: @put_off_until })
+  }
+
+  claim if succeeds { @put_off_until.get(dish) == until }
+  claim every other: DishId {
+    other == dish or @put_off_until.get(other) == (old @put_off_until).get(other)
+  }
 
   @check_clock(now)
   if not 0 <= dish < @dishes.size { fail :unknown_dish }

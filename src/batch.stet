@@ -25,6 +25,8 @@ pub data Batch { id: BatchId, dish: DishId, size: BatchSize, recipe: Recipe, sta
 pub fn fresh_amount(recipe: Recipe) -> u32 { u32(recipe.servings) * 100 }
 
 pub fn stage_of(step: Step, now: Time) -> Stage {
+  claim rules.has_just_begun(result, step, now)
+
   match step {
     :soak => :soaking(now)
     :prepare => :preparing(now)
@@ -37,6 +39,10 @@ pub table can_move_on(stage: Stage, step: Step) -> Bool {
   :soaking(_)                | :prepare or :cook => true
   :preparing(_) or :prepared | :cook             => true
   _                          | _                 => false
+}
+
+claim every stage: Stage {
+  every step: Step { can_move_on(stage, step) == rules.comes_after(step, stage) }
 }
 
 // This is later than any Time if the batch isn't finished, so that such batches sort last.

@@ -40,6 +40,8 @@ pub data Dish {
 pub fn seconds(minutes: Minutes) -> Span { Int(minutes) * 60 }
 
 pub fn Dish.recipe(self, size: BatchSize) -> Recipe {
+  claim result == if size is :full { @full } else { @half }
+
   match size {
     :full => @full
     :half => @half

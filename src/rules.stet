@@ -1,10 +1,10 @@
 // The kitchen's rules, as the claims use them. They're written from the spec and call none of the
 // library's code, so that one slip can't change both.
 
-import ./batch { Batch, BatchId }
+import ./batch { Batch, BatchId, Stage }
 import ./demand { Call }
 import ./dispatch { Waiting }
-import ./menu { Dish, Recipe }
+import ./menu { Dish, Recipe, Step }
 import ./resources { Resources }
 
 pub spec fn burners_in_use(batches: [Batch]) -> Int {
@@ -109,10 +109,51 @@ pub spec fn is_crowded_out(call: Call, calls: [Call], free: Resources) -> Bool {
     or call.needs.hands + calls.sum(other => other.needs.hands) > free.hands
 }
 
-// The batches have the same numbers, and were finished at the same times.
+pub spec fn is_good_menu(dishes: [Dish]) -> Bool {
+  dishes.size > 0 and every dish in dishes {
+    dish.servings_per_100_guests > 0 and 0 < dish.half.servings <= dish.full.servings
+  }
+}
+
+// Nothing differs but the estimates of what's left in the finished batches.
 pub spec fn are_same_batches(after: [Batch], before: [Batch]) -> Bool {
   after.size == before.size and every at, batch in after {
-    batch.id == before[at].id and finish_time(batch) == finish_time(before[at])
+    batch == Batch { ..before[at], stage: batch.stage }
+      and finish_time(batch) == finish_time(before[at])
+      and (batch.stage is :ready(_) or batch.stage == before[at].stage)
+  }
+}
+
+// Nothing differs but the stage of one batch.
+pub spec fn only_stage_differs(after: [Batch], before: [Batch], id: BatchId) -> Bool {
+  after.size == before.size and every at, batch in after {
+    batch == if batch.id == id { Batch { ..before[at], stage: batch.stage } } else { before[at] }
+  }
+}
+
+// Preparing leaves a batch ready to cook, and cooking leaves a whole batch of food.
+pub spec fn is_finished(after: Batch, before: Batch, now: Int) -> Bool {
+  if before.stage is :preparing(_) { return after.stage is :prepared }
+  after.stage is :ready(food)
+    and food.finished_at == now
+    and food.as_of == now
+    and food.hundredths_left == Int(before.recipe.servings) * 100
+}
+
+pub spec fn has_just_begun(stage: Stage, step: Step, now: Int) -> Bool {
+  match stage {
+    :soaking(began) => step is :soak and began == now
+    :preparing(began) => step is :prepare and began == now
+    :cooking(began) => step is :cook and began == now
+    :prepared | :ready(_) => false
+  }
+}
+
+pub spec fn comes_after(step: Step, stage: Stage) -> Bool {
+  match step {
+    :soak => false
+    :prepare => stage is :soaking(_)
+    :cook => not (stage is :cooking(_) | :ready(_))
   }
 }
 
