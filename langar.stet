@@ -8,7 +8,7 @@ import ./src/lookahead
 import ./src/menu { BatchSize, Dish, DishId, Minutes, Step, Time, seconds }
 import ./src/pace { Pace }
 import ./src/resources { Resources }
-import ./src/rules
+import ./src/rules { Thing }
 import ./src/serving
 import ./src/stock
 import ./src/supply { Conditions, Supply }
@@ -358,6 +358,10 @@ export fn Kitchen.advise(edit self, now: Time) -> Advice fails Refusal {
   claim identical(self, Kitchen { ..old self, clock: max(now, old @clock) })
 
   // **The calls fit.**
+  claim if succeeds {
+    result.batches == @batches and rules.is_left_free(result.free, @batches, @setup.resources)
+  }
+
   claim if succeeds { rules.calls_fit(result.calls, @batches, @setup.resources) }
   claim if succeeds {
     every call in result.calls { rules.states_its_needs(call, @dishes, @batches) }
@@ -369,11 +373,43 @@ export fn Kitchen.advise(edit self, now: Time) -> Advice fails Refusal {
     rules.nobody_cuts_in(result.calls, result.waiting, @setup.resources)
   }
 
+  claim if succeeds {
+    every thing: Thing {
+      every waiting in result.waiting {
+        if rules.is_kept_for(waiting, @setup.resources, thing) {
+          rules.leave_enough(result.calls, waiting.call, result.free, thing)
+        }
+      }
+    }
+  }
+
+  // **Work only waits if it has to.**
+  claim if succeeds {
+    rules.is_by_urgency(result.waiting.map(waiting => waiting.call))
+  }
+
+  claim if succeeds and result.waiting.first() is some(first) {
+    rules.is_crowded_out(first.call, result.calls, result.free)
+  }
+
+  claim if succeeds {
+    every thing: Thing {
+      rules.lacks_are_real(result.calls, result.waiting, result.free, thing)
+    }
+  }
+
   // **Holding limit** and **oldest first.**
   claim if succeeds {
     result.dishes.size == @dishes.size and every dish, outlook in result.dishes {
       rules.is_right_offer(outlook.offered, dish, @batches, now, @setup.holding_minutes * 60)
     }
+  }
+
+  claim if succeeds {
+    result.expired
+      == @batches
+        .filter(batch => rules.has_expired(batch, now, @setup.holding_minutes * 60))
+        .map(batch => batch.id)
   }
 
   @check_clock(now)

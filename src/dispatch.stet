@@ -2,7 +2,7 @@
 
 import ./demand { Call }
 import ./resources { Resources }
-import ./rules
+import ./rules { Thing }
 
 // Work that's due, but that mustn't be started yet.
 pub data Waiting {
@@ -20,6 +20,19 @@ pub fn dispatch(due: [Call], free: Resources, total: Resources) -> Plan {
   claim result.calls.sum(call => call.needs.hands) <= free.hands
   claim rules.is_by_urgency(result.calls)
   claim rules.nobody_cuts_in(result.calls, result.waiting, total)
+  claim every thing: Thing {
+    every waiting in result.waiting {
+      if rules.is_kept_for(waiting, total, thing) {
+        rules.leave_enough(result.calls, waiting.call, free, thing)
+      }
+    }
+  }
+
+  claim every thing: Thing {
+    rules.lacks_are_real(result.calls, result.waiting, free, thing)
+  }
+
+  claim rules.is_by_urgency(result.waiting.map(waiting => waiting.call))
 
   // The most urgent of the waiting work really doesn't fit beside the calls.
   claim if result.waiting.first() is some(first) {
@@ -57,6 +70,31 @@ pub fn dispatch(due: [Call], free: Resources, total: Resources) -> Plan {
             and (waiting.lacks.hands == 0 or left.hands == 0)
         }
       }
+    }
+
+    // What's left is what's free, less the calls and at most what the waiting work wants.
+    invariant every thing: Thing {
+      untaken = rules.amount(free, thing) - rules.taken(plan.calls, thing)
+      untaken - rules.wanted(plan.waiting, thing) <= rules.amount(left, thing) <= untaken
+    }
+
+    // Waiting work has had either its whole share set aside, or all that there was.
+    invariant every thing: Thing {
+      every waiting in plan.waiting {
+        if rules.is_kept_for(waiting, total, thing) {
+          rules.taken(plan.calls, thing)
+                + rules.amount(waiting.call.needs, thing)
+                + rules.amount(left, thing)
+              <= rules.amount(free, thing)
+            or (rules.amount(left, thing) == 0
+              and rules.no_later_call_takes(plan.calls, waiting.call, thing))
+        }
+      }
+    }
+
+    invariant every thing: Thing { rules.lacks_are_real(plan.calls, plan.waiting, free, thing) }
+    invariant every waiting in plan.waiting {
+      every later in by_urgency[at..] { waiting.call.spare_seconds <= later.spare_seconds }
     }
 
     if left.covers(call.needs) {

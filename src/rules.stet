@@ -7,6 +7,24 @@ import ./dispatch { Waiting }
 import ./menu { Dish, Recipe, Step }
 import ./resources { Resources }
 
+pub type Thing = burners | pots | hands
+
+pub spec fn amount(resources: Resources, thing: Thing) -> Int {
+  match thing {
+    :burners => resources.burners
+    :pots => resources.pots
+    :hands => resources.hands
+  }
+}
+
+pub spec fn taken(calls: [Call], thing: Thing) -> Int {
+  calls.sum(call => amount(call.needs, thing))
+}
+
+pub spec fn wanted(queue: [Waiting], thing: Thing) -> Int {
+  queue.sum(waiting => amount(waiting.call.needs, thing))
+}
+
 pub spec fn burners_in_use(batches: [Batch]) -> Int {
   batches.sum(batch => if batch.stage is :cooking(_) { Int(batch.recipe.burners) } else { 0 })
 }
@@ -17,6 +35,12 @@ pub spec fn hands_in_use(batches: [Batch]) -> Int {
     :cooking(_) => Int(batch.recipe.cook_hands)
     :soaking(_) | :prepared | :ready(_) => 0
   })
+}
+
+pub spec fn is_left_free(free: Resources, batches: [Batch], total: Resources) -> Bool {
+  free.burners == max(total.burners - burners_in_use(batches), 0)
+    and free.pots == max(total.pots - batches.size, 0)
+    and free.hands == max(total.hands - hands_in_use(batches), 0)
 }
 
 spec fn needs_match(call: Call, recipe: Recipe) -> Bool {
@@ -50,6 +74,10 @@ pub spec fn calls_fit(calls: [Call], batches: [Batch], total: Resources) -> Bool
 
 pub spec fn may_serve(batch: Batch, dish: Int, now: Int, holding: Int) -> Bool {
   batch.dish == dish and batch.stage is :ready(food) and now - food.finished_at < holding
+}
+
+pub spec fn has_expired(batch: Batch, now: Int, holding: Int) -> Bool {
+  batch.stage is :ready(food) and now - food.finished_at >= holding
 }
 
 pub spec fn is_older(a: Batch, b: Batch) -> Bool {
@@ -100,6 +128,37 @@ pub spec fn nobody_cuts_in(calls: [Call], queue: [Waiting], total: Resources) ->
     waiting.lacks.burners + waiting.lacks.pots + waiting.lacks.hands > 0 and every call in calls {
       call.spare_seconds <= waiting.call.spare_seconds or not takes_from(call, waiting, total)
     }
+  }
+}
+
+pub spec fn fits_in(needs: Resources, total: Resources) -> Bool {
+  needs.burners <= total.burners and needs.pots <= total.pots and needs.hands <= total.hands
+}
+
+// Calls with more time to spare than `urgent` only take some of a thing if, after all the calls,
+// there's still enough of it for `urgent`.
+pub spec fn leave_enough(calls: [Call], urgent: Call, free: Resources, thing: Thing) -> Bool {
+  taken(calls, thing) + amount(urgent.needs, thing) <= amount(free, thing)
+    or no_later_call_takes(calls, urgent, thing)
+}
+
+pub spec fn no_later_call_takes(calls: [Call], urgent: Call, thing: Thing) -> Bool {
+  every call in calls {
+    call.spare_seconds <= urgent.spare_seconds or amount(call.needs, thing) == 0
+  }
+}
+
+// Whether a thing is kept for waiting work, with the same two exceptions as `takes_from`.
+pub spec fn is_kept_for(waiting: Waiting, total: Resources, thing: Thing) -> Bool {
+  fits_in(waiting.call.needs, total) and (thing is :pots or waiting.lacks.pots == 0)
+}
+
+// Work is only said to lack what it needs, and what the calls and the work ahead of it don't leave.
+pub spec fn lacks_are_real(calls: [Call], queue: [Waiting], free: Resources, thing: Thing) -> Bool {
+  every at, waiting in queue {
+    lacking = amount(waiting.lacks, thing)
+    left = amount(free, thing) - taken(calls, thing) - wanted(queue[..at], thing)
+    lacking <= max(amount(waiting.call.needs, thing) - max(left, 0), 0)
   }
 }
 
