@@ -367,6 +367,19 @@ export fn Kitchen.advise(edit self, now: Time) -> Advice fails Refusal {
     every call in result.calls { rules.states_its_needs(call, @dishes, @batches) }
   }
 
+  // **Every call can be followed,** and no two are for the same batch.
+  claim if succeeds {
+    every call in result.calls {
+      0 <= call.dish < @dishes.size and rules.can_be_taken(call, @dishes[call.dish], @batches, now)
+    }
+  }
+
+  claim if succeeds {
+    every id: BatchId {
+      rules.listed(result.calls, result.waiting).count(call => call.batch == id) <= 1
+    }
+  }
+
   // **Least time to spare goes first.**
   claim if succeeds { rules.is_by_urgency(result.calls) }
   claim if succeeds {
@@ -439,18 +452,32 @@ export fn Kitchen.advise(edit self, now: Time) -> Advice fails Refusal {
 }
 
 fn Kitchen.due_calls(self, conditions: Conditions, free_pots: u16) -> List<Call> {
-  claim every call in result { rules.states_its_needs(call, @dishes, @batches) }
+  claim every call in result {
+    rules.states_its_needs(call, @dishes, @batches)
+      and rules.can_be_taken(call, @dishes[call.dish], @batches, conditions.now)
+  }
+
+  claim every named: BatchId { result.count(call => call.batch == named) <= 1 }
 
   var jobs = List<Job>()
   for id, dish in @dishes {
     invariant every job in jobs {
-      if job.call is some(call) { rules.states_its_needs(call, @dishes, @batches) }
+      if job.call is some(call) {
+        rules.states_its_needs(call, @dishes, @batches)
+          and rules.can_be_taken(call, @dishes[call.dish], @batches, conditions.now)
+      }
+    }
+
+    invariant every named: BatchId {
+      jobs.count(job => job.call is some(call) and call.batch == named)
+        <= @batches.count(batch => batch.id == named and batch.dish < id)
     }
 
     if @is_put_off(id) { continue }
     jobs.append(upcoming_jobs(id, dish, @batches, conditions, @setup.resources, free_pots))
   }
 
+  prove every named: BatchId { @batches.count(batch => batch.id == named) <= 1 }
   lookahead.due_calls(jobs, @setup.resources, conditions.margin)
 }
 

@@ -43,8 +43,15 @@ pub fn upcoming_jobs(
 ) -> List<Job> {
   claim every job in result {
     if job.call is some(call) {
-      call.dish == id and rules.has_right_needs(call, dish, batches)
+      call.dish == id
+        and rules.has_right_needs(call, dish, batches)
+        and rules.can_be_taken(call, dish, batches, conditions.now)
     }
+  }
+
+  claim every named: BatchId {
+    result.count(job => job.call is some(call) and call.batch == named)
+      <= batches.count(batch => batch.id == named and batch.dish == id)
   }
 
   now = conditions.now
@@ -52,7 +59,13 @@ pub fn upcoming_jobs(
   var jobs = List<Job>()
 
   uncooked = batches.filter(batch => batch.dish == id and batch.is_uncooked())
-  for batch in uncooked.sorted_by(batch => batch.earliest_ready(now)) {
+  queue = uncooked.sorted_by(batch => batch.earliest_ready(now))
+  for at, batch in queue {
+    invariant every named: BatchId {
+      jobs.count(job => job.call is some(made) and made.batch == named)
+        <= queue[..at].count(each => each.id == named)
+    }
+
     ready_at = batch.earliest_ready(now)
     if not supply.has_use_for(ready_at) { continue }
 
@@ -75,6 +88,11 @@ pub fn upcoming_jobs(
   }
 
   for _ in 0..=Int(free_pots) {
+    invariant every named: BatchId {
+      jobs.count(job => job.call is some(made) and made.batch == named)
+        <= queue.count(each => each.id == named)
+    }
+
     size = choose_size(dish, supply, conditions, total)
     recipe = dish.recipe(size)
     ready_at = Int(now) + recipe.total_duration()

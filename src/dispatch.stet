@@ -42,10 +42,13 @@ pub fn dispatch(due: [Call], free: Resources, total: Resources) -> Plan {
   // Nothing that's due is dropped or made up.
   claim result.calls.size + result.waiting.size == due.size
   claim every call in result.calls { due.has(call) }
+  claim is_permutation(rules.listed(result.calls, result.waiting), due)
 
   var plan = Plan {}, left = free
   by_urgency = due.sorted_by(call => call.spare_seconds)
   for at, call in by_urgency {
+    invariant is_permutation(rules.listed(plan.calls, plan.waiting), by_urgency[..at])
+
     // Nothing is kept back until some work has to wait.
     invariant if plan.waiting.is_empty() {
       left.burners == free.burners - plan.calls.sum(made => made.needs.burners)

@@ -1,6 +1,7 @@
 // Decides which work is due. If every dish waited until its own last moment, dishes that are
 // needed together would queue for burners or hands, and all but the first would be late.
 
+import ./batch { BatchId }
 import ./demand { Call, Job }
 import ./menu { Span, Step }
 import ./resources { Resources }
@@ -11,9 +12,19 @@ pub fn due_calls(jobs: [Job], total: Resources, margin: Span) -> List<Call> {
     any job in jobs { job.call == call }
   }
 
+  claim every named: BatchId {
+    result.count(call => call.batch == named)
+      <= jobs.count(job => job.call is some(call) and call.batch == named)
+  }
+
   early = head_starts(jobs, total)
   var calls = List<Call>()
   for at, job in jobs {
+    invariant every named: BatchId {
+      calls.count(call => call.batch == named)
+        <= jobs[..at].count(each => each.call is some(call) and call.batch == named)
+    }
+
     if job.call is some(call) and call.spare_seconds - early[at] <= margin { calls.push(call) }
   }
 

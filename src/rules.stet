@@ -65,6 +65,35 @@ pub spec fn states_its_needs(call: Call, dishes: [Dish], batches: [Batch]) -> Bo
   0 <= call.dish < dishes.size and has_right_needs(call, dishes[call.dish], batches)
 }
 
+// A new batch begins at its recipe's first step. Any other has to be done with the step before.
+pub spec fn can_be_taken(call: Call, dish: Dish, batches: [Batch], now: Int) -> Bool {
+  match call.batch {
+    none => {
+      recipe = if call.size is :full { dish.full } else { dish.half }
+      if recipe.soak_minutes > 0 { call.step is :soak } else { follows_soaking(call.step, recipe) }
+    }
+    some(id) => any batch in batches {
+      batch.id == id
+        and batch.dish == call.dish
+        and batch.size == call.size
+        and is_next_step(call.step, batch, now)
+    }
+  }
+}
+
+spec fn is_next_step(step: Step, batch: Batch, now: Int) -> Bool {
+  match batch.stage {
+    :soaking(began) =>
+      now - began >= Int(batch.recipe.soak_minutes) * 60 and follows_soaking(step, batch.recipe)
+    :prepared => step is :cook
+    :preparing(_) | :cooking(_) | :ready(_) => false
+  }
+}
+
+spec fn follows_soaking(step: Step, recipe: Recipe) -> Bool {
+  if recipe.prepare_minutes > 0 { step is :prepare } else { step is :cook }
+}
+
 // The calls together need no more than the batches leave free.
 pub spec fn calls_fit(calls: [Call], batches: [Batch], total: Resources) -> Bool {
   calls.sum(call => call.needs.burners) <= max(total.burners - burners_in_use(batches), 0)
@@ -101,6 +130,11 @@ pub spec fn is_right_offer(
       }
     }
   }
+}
+
+// All the work on the display.
+pub spec fn listed(calls: [Call], queue: [Waiting]) -> [Call] {
+  calls + queue.map(waiting => waiting.call)
 }
 
 pub spec fn is_by_urgency(calls: [Call]) -> Bool {
