@@ -1,9 +1,12 @@
 // Tells a langar's cooks when to start each pot. The display program keeps the clock and the
 // buttons. It reports what happens to a Kitchen, and asks it for advice.
 
-import ./src/batch { Batch, BatchId, Food, can_move_on, fresh_amount, left_free, stage_of }
+import ./src/batch {
+  Batch, BatchId, Food, can_move_on, fresh_amount, left_free, soonest_first, stage_of,
+}
 import ./src/demand { Call, Job, upcoming_jobs }
 import ./src/dispatch { Waiting, dispatch }
+import ./src/forecast { Hall }
 import ./src/lookahead
 import ./src/menu { BatchSize, Dish, DishId, Minutes, Step, Time, seconds }
 import ./src/pace { Pace }
@@ -411,6 +414,16 @@ export fn Kitchen.advise(edit self, now: Time) -> Advice fails Refusal {
     }
   }
 
+  // **Food that's cooking counts.**
+  claim if succeeds {
+    result.dishes.size == @dishes.size and every dish, outlook in result.dishes {
+      outlook.runs_out_at == forecast.runs_out_at(soonest_first(@batches, now), dish, Hall {
+        conditions: @conditions_of(result),
+        appetite: @dishes[dish].servings_per_100_guests,
+      })
+    }
+  }
+
   // **Holding limit** and **oldest first.**
   claim if succeeds {
     result.dishes.size == @dishes.size and every dish, outlook in result.dishes {
@@ -431,7 +444,8 @@ export fn Kitchen.advise(edit self, now: Time) -> Advice fails Refusal {
   conditions = @conditions()
   holding = conditions.holding
   free = left_free(@setup.resources, @batches)
-  plan = dispatch(@due_calls(conditions, free.pots), free, @setup.resources)
+  in_order = soonest_first(@batches, now)
+  plan = dispatch(@due_calls(in_order, conditions, free.pots), free, @setup.resources)
 
   Advice {
     calls: plan.calls,
@@ -439,7 +453,7 @@ export fn Kitchen.advise(edit self, now: Time) -> Advice fails Refusal {
     guests_per_hour: conditions.guests_per_hour,
     dishes: List.filled_by(@dishes.size, dish => Outlook {
       offered: serving.offered(@batches, dish, now, holding),
-      runs_out_at: Supply(@batches, dish, @dishes[dish].servings_per_100_guests, conditions)
+      runs_out_at: Supply(in_order, dish, @dishes[dish].servings_per_100_guests, conditions)
         .runs_out_at(),
       is_put_off: @is_put_off(dish),
     }),
@@ -451,10 +465,24 @@ export fn Kitchen.advise(edit self, now: Time) -> Advice fails Refusal {
   }
 }
 
-fn Kitchen.due_calls(self, conditions: Conditions, free_pots: u16) -> List<Call> {
+// The conditions that an advice is judged by: the kitchen's setup, and the pace that it shows.
+spec fn Kitchen.conditions_of(self, advice: Advice) -> Conditions {
+  Conditions {
+    now: @clock,
+    opens_at: @setup.hours.opens_at,
+    closes_at: @setup.hours.closes_at,
+    holding: @setup.holding_minutes * 60,
+    margin: @setup.margin_minutes * 60,
+    guests_per_hour: advice.guests_per_hour,
+  }
+}
+
+fn Kitchen.due_calls(self, batches: [Batch], conditions: Conditions, free_pots: u16) -> List<Call> {
+  proved require is_permutation(batches, @batches)
+  proved require forecast.is_soonest_first(batches, conditions.now)
   claim every call in result {
-    rules.states_its_needs(call, @dishes, @batches)
-      and rules.can_be_taken(call, @dishes[call.dish], @batches, conditions.now)
+    rules.states_its_needs(call, @dishes, batches)
+      and rules.can_be_taken(call, @dishes[call.dish], batches, conditions.now)
   }
 
   claim every named: BatchId { result.count(call => call.batch == named) <= 1 }
@@ -463,21 +491,21 @@ fn Kitchen.due_calls(self, conditions: Conditions, free_pots: u16) -> List<Call>
   for id, dish in @dishes {
     invariant every job in jobs {
       if job.call is some(call) {
-        rules.states_its_needs(call, @dishes, @batches)
-          and rules.can_be_taken(call, @dishes[call.dish], @batches, conditions.now)
+        rules.states_its_needs(call, @dishes, batches)
+          and rules.can_be_taken(call, @dishes[call.dish], batches, conditions.now)
       }
     }
 
     invariant every named: BatchId {
       jobs.count(job => job.call is some(call) and call.batch == named)
-        <= @batches.count(batch => batch.id == named and batch.dish < id)
+        <= batches.count(batch => batch.id == named and batch.dish < id)
     }
 
     if @is_put_off(id) { continue }
-    jobs.append(upcoming_jobs(id, dish, @batches, conditions, @setup.resources, free_pots))
+    jobs.append(upcoming_jobs(id, dish, batches, conditions, @setup.resources, free_pots))
   }
 
-  prove every named: BatchId { @batches.count(batch => batch.id == named) <= 1 }
+  prove every named: BatchId { batches.count(batch => batch.id == named) <= 1 }
   lookahead.due_calls(jobs, @setup.resources, conditions.margin)
 }
 

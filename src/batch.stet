@@ -1,5 +1,6 @@
 // A batch's way from soaking to the serving line.
 
+import ./forecast
 import ./menu { BatchSize, DishId, Recipe, Step, Time }
 import ./resources { Resources }
 import ./rules
@@ -55,6 +56,8 @@ pub fn Batch.is_uncooked(self) -> Bool { @stage is :soaking(_) | :preparing(_) |
 // Returns the soonest that the batch could be served. A step that has overrun is expected to end
 // at any moment.
 pub fn Batch.earliest_ready(self, now: Time) -> Int {
+  claim result == forecast.ready_at(self, now)
+
   prepare = @recipe.duration(:prepare)
   cook = @recipe.duration(:cook)
   match @stage {
@@ -62,8 +65,15 @@ pub fn Batch.earliest_ready(self, now: Time) -> Int {
     :preparing(began) => max(Int(began) + prepare, now) + cook
     :prepared => Int(now) + cook
     :cooking(began) => max(Int(began) + cook, now)
-    :ready(_) => now
+    :ready(food) => food.finished_at
   }
+}
+
+// Returns the batches in the order that they'll be eaten.
+pub fn soonest_first(batches: [Batch], now: Time) -> List<Batch> {
+  claim is_permutation(result, batches) and forecast.is_soonest_first(result, now)
+
+  batches.sorted_by(batch => batch.earliest_ready(now))
 }
 
 // Returns the step that the batch could begin now, or none if it's busy or finished.

@@ -1,6 +1,7 @@
 // Finds the work that one dish will need, before looking at what's free to do it with.
 
 import ./batch { Batch, BatchId, fresh_amount }
+import ./forecast
 import ./menu { BatchSize, Dish, DishId, Recipe, Step }
 import ./resources { Resources }
 import ./rules
@@ -41,6 +42,7 @@ pub fn upcoming_jobs(
   total: Resources,
   free_pots: u16,
 ) -> List<Job> {
+  proved require forecast.is_soonest_first(batches, conditions.now)
   claim every job in result {
     if job.call is some(call) {
       call.dish == id
@@ -58,8 +60,7 @@ pub fn upcoming_jobs(
   var supply = Supply(batches, id, dish.servings_per_100_guests, conditions)
   var jobs = List<Job>()
 
-  uncooked = batches.filter(batch => batch.dish == id and batch.is_uncooked())
-  queue = uncooked.sorted_by(batch => batch.earliest_ready(now))
+  queue = batches.filter(batch => batch.dish == id and batch.is_uncooked())
   for at, batch in queue {
     invariant every named: BatchId {
       jobs.count(job => job.call is some(made) and made.batch == named)

@@ -1,9 +1,9 @@
 // Projects how long a dish's food will last.
 
 import ./batch { Batch, fresh_amount }
+import ./forecast { Hall }
 import ./menu { DishId, Span, Time }
 import ./serving { expires_at }
-import ./stock
 
 // What a projection takes as given.
 pub data Conditions {
@@ -25,6 +25,10 @@ pub type Supply {
   first_gap: Int? = none,
 }
 
+pub spec fn Supply.hall(self) -> Hall {
+  Hall { conditions: @conditions, appetite: @servings_per_100_guests }
+}
+
 // Returns the supply from a dish's finished batches, followed by those that are cooking.
 pub fn Supply.new(
   batches: [Batch],
@@ -32,11 +36,23 @@ pub fn Supply.new(
   servings_per_100_guests: u16,
   conditions: Conditions,
 ) -> Supply {
+  spec hall = Hall { conditions, appetite: servings_per_100_guests }
+
+  proved require forecast.is_soonest_first(batches, conditions.now)
+  claim result.hall() == hall
+  claim result.lasts_until == forecast.food_lasts_until(batches, dish, hall)
+  claim result.runs_out_at() == forecast.runs_out_at(batches, dish, hall)
+
   var supply = Supply { conditions, servings_per_100_guests, lasts_until: conditions.opens_at }
 
   // Guests have gone on eating since each estimate was made, so these start in the past.
-  for at in stock.oldest_first(batches, dish) {
-    if batches[at].stage is :ready(food) {
+  finished = batches.filter(batch => batch.dish == dish and batch.stage is :ready(_))
+  for at, batch in finished {
+    invariant supply.hall() == hall
+    invariant supply.lasts_until
+      == forecast.with_finished(conditions.opens_at, finished[..at], hall)
+
+    if batch.stage is :ready(food) {
       supply.serve(food.hundredths_left, food.as_of, expires_at(food, conditions.holding))
     }
   }
@@ -44,7 +60,13 @@ pub fn Supply.new(
   supply.lasts_until = max(supply.lasts_until, conditions.now)
 
   cooking = batches.filter(batch => batch.dish == dish and batch.stage is :cooking(_))
-  for batch in cooking.sorted_by(batch => batch.earliest_ready(conditions.now)) {
+  spec on_hand = supply.lasts_until
+  for at, batch in cooking {
+    invariant supply.hall() == hall
+    invariant supply.lasts_until == forecast.with_cooking(on_hand, cooking[..at], hall)
+    invariant supply.first_gap == forecast.first_gap(on_hand, cooking[..at], hall)
+
+    prove cooking[..at + 1][..at] == cooking[..at]
     supply.add(fresh_amount(batch.recipe), batch.earliest_ready(conditions.now))
   }
 
@@ -76,10 +98,15 @@ pub fn Supply.has_use_for(self, ready_at: Int) -> Bool {
 // How many seconds the guests take to eat this much. An empty hall is planned as one guest an
 // hour, so that there's something for whoever comes next.
 pub fn Supply.eating_time(self, hundredths: u32) -> Int {
+  claim result == forecast.eating_time(hundredths, @hall())
+
   Int(hundredths) * 3600 / @servings_per_100_guests / max(@conditions.guests_per_hour, 1)
 }
 
 fn Supply.serve(edit self, hundredths: u32, from: Int, expiry: Int) {
+  claim @lasts_until
+    == forecast.with_pot(old @lasts_until, hundredths, from, expiry - @conditions.holding, @hall())
+
   eaten_at = max(@lasts_until, from) + @eating_time(hundredths)
   @lasts_until = max(@lasts_until, min(eaten_at, expiry))
 }

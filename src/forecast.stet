@@ -1,0 +1,139 @@
+// How long the food lasts, and what work that leaves, as the claims use them. Like rules.stet, this
+// calls none of the library's code.
+
+import ./batch { Batch }
+import ./supply { Conditions }
+
+// What one dish's forecast takes as given. `appetite` is its servings for each 100 guests.
+pub spec data Hall { conditions: Conditions, appetite: Int }
+
+pub spec fn eating_time(hundredths: Int, hall: Hall) -> Int {
+  opaque
+
+  claim result >= 0
+
+  max(hundredths, 0) * 3600 / max(hall.appetite, 1) / max(hall.conditions.guests_per_hour, 1)
+}
+
+// When a batch was finished, or else the soonest that it could be.
+pub spec fn ready_at(batch: Batch, now: Int) -> Int {
+  soak = Int(batch.recipe.soak_minutes) * 60
+  prepare = Int(batch.recipe.prepare_minutes) * 60
+  cook = Int(batch.recipe.cook_minutes) * 60
+  match batch.stage {
+    :soaking(began) => max(began + soak, now) + prepare + cook
+    :preparing(began) => max(began + prepare, now) + cook
+    :prepared => now + cook
+    :cooking(began) => max(began + cook, now)
+    :ready(food) => food.finished_at
+  }
+}
+
+// How long the food lasts with one more pot behind it. That's begun once it's there and the food
+// ahead is gone, and ends when it's eaten or expires.
+pub spec fn with_pot(lasts: Int, hundredths: Int, from: Int, finished: Int, hall: Hall) -> Int {
+  eaten_at = max(lasts, from) + eating_time(hundredths, hall)
+  max(lasts, min(eaten_at, finished + hall.conditions.holding))
+}
+
+pub spec fn with_finished(lasts: Int, pots: [Batch], hall: Hall) -> Int {
+  claim result >= lasts
+
+  last = pots.last() else return lasts
+  ahead = with_finished(lasts, pots[..pots.size - 1], hall)
+  :ready(food) = last.stage else return ahead
+  with_pot(ahead, food.hundredths_left, food.as_of, food.finished_at, hall)
+}
+
+pub spec fn with_cooking(lasts: Int, pots: [Batch], hall: Hall) -> Int {
+  claim result >= lasts
+
+  last = pots.last() else return lasts
+  ahead = with_cooking(lasts, pots[..pots.size - 1], hall)
+  done = ready_at(last, hall.conditions.now)
+  with_pot(ahead, Int(last.recipe.servings) * 100, done, done, hall)
+}
+
+// Whether batches are in the order that they'll be eaten. The functions below take them so.
+pub spec fn is_soonest_first(batches: [Batch], now: Int) -> Bool {
+  every i in 0..batches.size {
+    every j in i..batches.size { ready_at(batches[i], now) <= ready_at(batches[j], now) }
+  }
+}
+
+pub spec fn finished(batches: [Batch], dish: Int) -> [Batch] {
+  batches.filter(batch => batch.dish == dish and batch.stage is :ready(_))
+}
+
+pub spec fn cooking(batches: [Batch], dish: Int) -> [Batch] {
+  batches.filter(batch => batch.dish == dish and batch.stage is :cooking(_))
+}
+
+// When the last of a dish's finished food is gone.
+pub spec fn on_hand_until(batches: [Batch], dish: Int, hall: Hall) -> Int {
+  max(with_finished(hall.conditions.opens_at, finished(batches, dish), hall), hall.conditions.now)
+}
+
+// When the food that's cooking is gone too.
+pub spec fn food_lasts_until(batches: [Batch], dish: Int, hall: Hall) -> Int {
+  with_cooking(on_hand_until(batches, dish, hall), cooking(batches, dish), hall)
+}
+
+// The first time that the food is gone while the next pot is still cooking.
+pub spec fn first_gap(lasts: Int, pots: [Batch], hall: Hall) -> Int? {
+  last = pots.last() else return none
+  if first_gap(lasts, pots[..pots.size - 1], hall) is some(gap) { return gap }
+  ahead = with_cooking(lasts, pots[..pots.size - 1], hall)
+  if ahead < ready_at(last, hall.conditions.now) { ahead } else { none }
+}
+
+pub spec fn runs_out_at(batches: [Batch], dish: Int, hall: Hall) -> Int? {
+  gap = first_gap(on_hand_until(batches, dish, hall), cooking(batches, dish), hall)
+  time = gap else food_lasts_until(batches, dish, hall)
+  if time < hall.conditions.closes_at { time } else { none }
+}
+
+pub spec fn time_to_eat(pots: [Batch], hall: Hall) -> Int {
+  pots.sum(pot => eating_time(Int(pot.recipe.servings) * 100, hall))
+}
+
+// **Food that's cooking counts.** In whatever order the pots come, all of their servings are added
+// to the food on hand, as far ahead as the holding limit. Each counts from when it will be ready.
+pub proof fn cooking_counts(lasts: Int, pots: [Batch], hall: Hall) {
+  spec now = hall.conditions.now
+  spec holding = hall.conditions.holding
+
+  require every pot in pots { pot.stage is :cooking(_) }
+
+  claim with_cooking(lasts, pots, hall) >= min(lasts + time_to_eat(pots, hall), now + holding)
+  claim every pot in pots {
+    with_cooking(lasts, pots, hall)
+      >= ready_at(pot, now) + min(eating_time(Int(pot.recipe.servings) * 100, hall), holding)
+  }
+
+  if pots.size > 0 { cooking_counts(lasts, pots[..pots.size - 1], hall) }
+}
+
+// No food is counted on once it has expired. So a dish with no batches is needed at once.
+pub proof fn expired_food_does_not_count(batches: [Batch], dish: Int, hall: Hall, time: Int) {
+  require time >= hall.conditions.now and time >= hall.conditions.opens_at
+  require have_expired_by(time, finished(batches, dish), hall)
+  require have_expired_by(time, cooking(batches, dish), hall)
+  claim food_lasts_until(batches, dish, hall) <= time
+
+  pots_end_by(time, hall.conditions.opens_at, finished(batches, dish), hall)
+  pots_end_by(time, on_hand_until(batches, dish, hall), cooking(batches, dish), hall)
+}
+
+pub spec fn have_expired_by(time: Int, pots: [Batch], hall: Hall) -> Bool {
+  every pot in pots {
+    ready_at(pot, hall.conditions.now) + hall.conditions.holding <= time
+  }
+}
+
+proof fn pots_end_by(time: Int, lasts: Int, pots: [Batch], hall: Hall) {
+  require lasts <= time and have_expired_by(time, pots, hall)
+  claim with_finished(lasts, pots, hall) <= time and with_cooking(lasts, pots, hall) <= time
+
+  if pots.size > 0 { pots_end_by(time, lasts, pots[..pots.size - 1], hall) }
+}
