@@ -4,7 +4,7 @@
 import ./src/batch {
   Batch, BatchId, Food, can_move_on, fresh_amount, left_free, soonest_first, stage_of,
 }
-import ./src/demand { Call, Job, upcoming_jobs }
+import ./src/demand { Call, Job, times_planned, upcoming_jobs }
 import ./src/dispatch { Waiting, dispatch }
 import ./src/forecast { Hall }
 import ./src/lookahead
@@ -15,6 +15,7 @@ import ./src/rules { Thing }
 import ./src/serving
 import ./src/stock
 import ./src/supply { Conditions, Supply }
+import ./src/workload { Setting, Work }
 
 // When guests are served. A kitchen that never closes can give the largest Time.
 pub data Hours { opens_at: Time, closes_at: Time }
@@ -85,6 +86,7 @@ pub type Kitchen {
   claim every i in 0..@batches.size {
     @batches[i].id <= @last_id and every j in 0..i { @batches[j].id < @batches[i].id }
   }
+  claim @setup.margin_minutes < @setup.holding_minutes
   claim @pace.counted_until <= max(@clock, @setup.hours.opens_at)
   claim every method {
     @clock >= old @clock and @setup.holding_minutes == old @setup.holding_minutes
@@ -414,6 +416,23 @@ export fn Kitchen.advise(edit self, now: Time) -> Advice fails Refusal {
     }
   }
 
+  // **The work follows from the food,** and so does its time to spare. None that's due is left out.
+  claim if succeeds {
+    in_order = soonest_first(@batches, now)
+    every work: Work {
+      workload.is_rightly_listed(
+        work,
+        rules.listed(result.calls, result.waiting),
+        @times_needed(work, in_order, @conditions_of(result), result.free.pots),
+        @setup.margin_minutes * 60,
+      )
+    }
+  }
+
+  claim if succeeds {
+    every call in result.calls { call.spare_seconds <= @setup.holding_minutes * 60 }
+  }
+
   // **Food that's cooking counts.**
   claim if succeeds {
     result.dishes.size == @dishes.size and every dish, outlook in result.dishes {
@@ -477,7 +496,22 @@ spec fn Kitchen.conditions_of(self, advice: Advice) -> Conditions {
   }
 }
 
+// A dish that has been put off needs no work.
+spec fn Kitchen.times_needed(
+  self,
+  work: Work,
+  batches: [Batch],
+  conditions: Conditions,
+  free_pots: Int,
+) -> Int {
+  dish = @dishes.get(work.dish) else return 0
+  if @put_off_until.get(work.dish) is some(until) and until > @clock { return 0 }
+  setting = Setting { id: work.dish, dish, conditions, total: @setup.resources }
+  workload.needed(batches, free_pots, setting).count_of(work)
+}
+
 fn Kitchen.due_calls(self, batches: [Batch], conditions: Conditions, free_pots: u16) -> List<Call> {
+  proved require conditions.margin < conditions.holding
   proved require is_permutation(batches, @batches)
   proved require forecast.is_soonest_first(batches, conditions.now)
   claim every call in result {
@@ -486,6 +520,16 @@ fn Kitchen.due_calls(self, batches: [Batch], conditions: Conditions, free_pots: 
   }
 
   claim every named: BatchId { result.count(call => call.batch == named) <= 1 }
+  claim every work: Work {
+    workload.is_rightly_listed(
+      work,
+      result,
+      @times_needed(work, batches, conditions, free_pots),
+      conditions.margin,
+    )
+  }
+
+  claim every call in result { call.spare_seconds <= conditions.holding }
 
   var jobs = List<Job>()
   for id, dish in @dishes {
@@ -499,6 +543,15 @@ fn Kitchen.due_calls(self, batches: [Batch], conditions: Conditions, free_pots: 
     invariant every named: BatchId {
       jobs.count(job => job.call is some(call) and call.batch == named)
         <= batches.count(batch => batch.id == named and batch.dish < id)
+    }
+
+    invariant every job in jobs {
+      0 <= job.most_early <= conditions.holding - conditions.margin
+    }
+
+    invariant every work: Work {
+      times_planned(work, jobs)
+        == if work.dish < id { @times_needed(work, batches, conditions, free_pots) } else { 0 }
     }
 
     if @is_put_off(id) { continue }

@@ -6,6 +6,7 @@ import ./menu { BatchSize, Dish, DishId, Recipe, Step }
 import ./resources { Resources }
 import ./rules
 import ./supply { Conditions, Supply }
+import ./workload { Setting, Work }
 
 // One step that the cooks should begin.
 pub data Call {
@@ -32,6 +33,10 @@ pub data Job {
   most_early: Int,
 }
 
+pub spec fn times_planned(work: Work, jobs: [Job]) -> Int {
+  jobs.count(job => job.call is some(call) and workload.work_of(call) == work)
+}
+
 // Returns the batches that the dish needs before closing, first those that have a pot, and then
 // new ones. There could be any number of those, so they stop at the first that there's no pot for.
 pub fn upcoming_jobs(
@@ -42,6 +47,8 @@ pub fn upcoming_jobs(
   total: Resources,
   free_pots: u16,
 ) -> List<Job> {
+  spec setting = Setting { id, dish, conditions, total }
+
   proved require forecast.is_soonest_first(batches, conditions.now)
   claim every job in result {
     if job.call is some(call) {
@@ -56,17 +63,36 @@ pub fn upcoming_jobs(
       <= batches.count(batch => batch.id == named and batch.dish == id)
   }
 
+  claim every work: Work {
+    times_planned(work, result) == workload.needed(batches, free_pots, setting).count_of(work)
+  }
+
+  claim if conditions.margin < conditions.holding {
+    every job in result {
+      0 <= job.most_early <= conditions.holding - conditions.margin
+    }
+  }
+
   now = conditions.now
   var supply = Supply(batches, id, dish.servings_per_100_guests, conditions)
   var jobs = List<Job>()
 
   queue = batches.filter(batch => batch.dish == id and batch.is_uncooked())
+  spec food = supply.lasts_until
+  prove queue == workload.uncooked(batches, id)
   for at, batch in queue {
+    invariant supply.hall() == setting.hall()
+    invariant supply.lasts_until == workload.with_started(food, queue[..at], setting)
+    invariant every work: Work {
+      times_planned(work, jobs) == workload.started_work(food, queue[..at], setting).count_of(work)
+    }
+
     invariant every named: BatchId {
       jobs.count(job => job.call is some(made) and made.batch == named)
         <= queue[..at].count(each => each.id == named)
     }
 
+    prove queue[..at + 1][..at] == queue[..at]
     ready_at = batch.earliest_ready(now)
     if not supply.has_use_for(ready_at) { continue }
 
@@ -85,16 +111,27 @@ pub fn upcoming_jobs(
     // A full batch may have lost its burner or its volunteers. If it counted, no half would be
     // called in its place, and the dish would stay out.
     is_stuck = call is some(next) and not total.covers(next.needs) and can_make(dish.half, total)
+    prove is_stuck == workload.is_stuck(batch, setting)
     if not is_stuck { supply.add_uncooked(fresh_amount(batch.recipe), ready_at) }
   }
 
-  for _ in 0..=Int(free_pots) {
+  for planned in 0..Int(free_pots) + 1 {
+    invariant supply.hall() == setting.hall()
+
+    // The jobs so far and the new batches that are still to come make up all that's needed.
+    invariant every work: Work {
+      times_planned(work, jobs)
+          + workload.new_work(supply.lasts_until, free_pots + 1 - planned, setting).count_of(work)
+        == workload.needed(batches, free_pots, setting).count_of(work)
+    }
+
     invariant every named: BatchId {
       jobs.count(job => job.call is some(made) and made.batch == named)
         <= queue.count(each => each.id == named)
     }
 
     size = choose_size(dish, supply, conditions, total)
+    prove size == workload.right_size(supply.lasts_until, setting)
     recipe = dish.recipe(size)
     ready_at = Int(now) + recipe.total_duration()
     if not supply.has_use_for(ready_at) { break }

@@ -2,14 +2,22 @@
 // needed together would queue for burners or hands, and all but the first would be late.
 
 import ./batch { BatchId }
-import ./demand { Call, Job }
+import ./demand { Call, Job, times_planned }
 import ./menu { Span, Step }
 import ./resources { Resources }
+import ./workload { Work }
 
 // Returns the calls that have no more than the margin to spare, once their queue is allowed for.
 pub fn due_calls(jobs: [Job], total: Resources, margin: Span) -> List<Call> {
+  proved require every job in jobs { job.most_early >= 0 }
+  claim every work: Work {
+    workload.is_rightly_listed(work, result, times_planned(work, jobs), margin)
+  }
+
   claim every call in result {
-    any job in jobs { job.call == call }
+    any job in jobs {
+      job.call == call and call.spare_seconds <= margin + job.most_early
+    }
   }
 
   claim every named: BatchId {
@@ -20,6 +28,10 @@ pub fn due_calls(jobs: [Job], total: Resources, margin: Span) -> List<Call> {
   early = head_starts(jobs, total)
   var calls = List<Call>()
   for at, job in jobs {
+    invariant every work: Work {
+      workload.is_rightly_listed(work, calls, times_planned(work, jobs[..at]), margin)
+    }
+
     invariant every named: BatchId {
       calls.count(call => call.batch == named)
         <= jobs[..at].count(each => each.call is some(call) and call.batch == named)
@@ -35,6 +47,9 @@ pub fn due_calls(jobs: [Job], total: Resources, margin: Span) -> List<Call> {
 // burners and hands backward from the future, so that each step has them as late as the steps after
 // it allow.
 fn head_starts(jobs: [Job], total: Resources) -> List<Int> {
+  proved require every job in jobs { job.most_early >= 0 }
+  claim result.size == jobs.size and every at, job in jobs { 0 <= result[at] <= job.most_early }
+
   var early = List.filled(jobs.size, 0)
   var burners = Bookings(total.burners), hands = Bookings(total.hands)
 
