@@ -7,6 +7,7 @@ import ./src/batch {
 import ./src/demand { Call, Job, times_planned, upcoming_jobs }
 import ./src/dispatch { Waiting, dispatch }
 import ./src/forecast { Hall }
+import ./src/harms
 import ./src/lookahead
 import ./src/menu { BatchSize, Dish, DishId, Minutes, Step, Time, seconds }
 import ./src/pace { Pace }
@@ -433,6 +434,20 @@ export fn Kitchen.advise(edit self, now: Time) -> Advice fails Refusal {
     every call in result.calls { call.spare_seconds <= @setup.holding_minutes * 60 }
   }
 
+  // **Nothing is cooked twice,** and **no dish is forgotten,** unless the cooks have put it off.
+  claim if succeeds {
+    in_order = soonest_first(@batches, now)
+    every id, dish in @dishes {
+      setting = Setting { id, dish, conditions: @conditions_of(result), total: @setup.resources }
+      @is_put_off(id)
+        or harms.are_avoided(rules.listed(result.calls, result.waiting), in_order, setting)
+    }
+  }
+
+  claim if succeeds {
+    every id, outlook in result.dishes { outlook.is_put_off == @is_put_off(id) }
+  }
+
   // **Food that's cooking counts.**
   claim if succeeds {
     result.dishes.size == @dishes.size and every dish, outlook in result.dishes {
@@ -465,6 +480,21 @@ export fn Kitchen.advise(edit self, now: Time) -> Advice fails Refusal {
   free = left_free(@setup.resources, @batches)
   in_order = soonest_first(@batches, now)
   plan = dispatch(@due_calls(in_order, conditions, free.pots), free, @setup.resources)
+
+  spec listed = rules.listed(plan.calls, plan.waiting)
+  spec total = @setup.resources
+  prove every id, dish in @dishes {
+    if not @is_put_off(id) {
+      harms.are_avoided(listed, in_order, Setting { id, dish, conditions, total })
+    }
+  } by {
+    harms.right_work_avoids_them(listed, in_order, free.pots, Setting {
+      id,
+      dish,
+      conditions,
+      total,
+    })
+  }
 
   Advice {
     calls: plan.calls,
@@ -563,6 +593,8 @@ fn Kitchen.due_calls(self, batches: [Batch], conditions: Conditions, free_pots: 
 }
 
 fn Kitchen.is_put_off(self, dish: DishId) -> Bool {
+  claim result == ((@put_off_until.get(dish) else 0) > @clock)
+
   @put_off_until.get(dish) is some(until) and @clock < until
 }
 

@@ -1,0 +1,101 @@
+// What must never happen to the cooks or the guests. workload.stet restates how work is planned, so
+// it could share a mistake with the code. These only depend on how long the food lasts.
+
+import ./batch { Batch }
+import ./demand { Call }
+import ./forecast
+import ./workload { Setting, Work, making_time, recipe_for }
+
+// **Nothing is cooked twice.** A dish has no work if its finished and cooking food lasts until
+// closing, and a new batch is only ever meant for after that food is gone.
+pub spec fn is_beyond_the_food(work: Work, batches: [Batch], setting: Setting) -> Bool {
+  is_beyond(work, forecast.food_lasts_until(batches, setting.id, setting.hall()), setting)
+}
+
+spec fn is_beyond(work: Work, gone_at: Int, setting: Setting) -> Bool {
+  ready = setting.conditions.now + making_time(recipe_for(work.size, setting.dish))
+  gone_at < setting.conditions.closes_at
+    and (work.batch is not none or ready + work.spare_seconds >= gone_at)
+}
+
+// **No dish is forgotten.** This one has nothing soaking, being prepared or waiting to be cooked.
+// A new batch of either size would be ready before closing, with at most the margin to spare.
+pub spec fn is_running_out(batches: [Batch], setting: Setting) -> Bool {
+  conditions = setting.conditions
+  gone_at = forecast.food_lasts_until(batches, setting.id, setting.hall())
+  (full, half) = (making_time(setting.dish.full), making_time(setting.dish.half))
+  workload.uncooked(batches, setting.id).size == 0
+    and gone_at <= conditions.now + min(full, half) + conditions.margin
+    and max(gone_at, conditions.now + max(full, half)) < conditions.closes_at
+}
+
+pub spec fn are_avoided(listed: [Call], batches: [Batch], setting: Setting) -> Bool {
+  (every call in listed {
+    if call.dish == setting.id { is_beyond_the_food(workload.work_of(call), batches, setting) }
+  }) and (not is_running_out(batches, setting) or any call in listed { call.dish == setting.id })
+}
+
+pub proof fn right_work_avoids_them(
+  listed: [Call],
+  batches: [Batch],
+  free_pots: Int,
+  setting: Setting,
+) {
+  spec needed = workload.needed(batches, free_pots, setting)
+
+  require free_pots >= 0
+  require every work: Work {
+    if work.dish == setting.id {
+      workload.is_rightly_listed(work, listed, needed.count_of(work), setting.conditions.margin)
+    }
+  }
+
+  claim are_avoided(listed, batches, setting)
+
+  food = forecast.food_lasts_until(batches, setting.id, setting.hall())
+  started = workload.uncooked(batches, setting.id)
+  started_work_is_beyond(food, started, setting)
+  new_work_is_beyond(food, workload.with_started(food, started, setting), free_pots + 1, setting)
+  prove every work in needed { is_beyond(work, food, setting) }
+  prove every call in listed {
+    if call.dish == setting.id { needed.has(workload.work_of(call)) }
+  } by {
+    prove workload.times_listed(workload.work_of(call), listed) > 0
+    prove needed.count_of(workload.work_of(call)) > 0
+  }
+
+  if is_running_out(batches, setting) {
+    prove needed == workload.new_work(food, free_pots + 1, setting)
+    prove needed.size > 0
+      and needed[0].dish == setting.id
+      and needed[0].spare_seconds <= setting.conditions.margin
+    prove needed.count_of(needed[0]) > 0
+    prove workload.times_listed(needed[0], listed) > 0
+  }
+}
+
+proof fn started_work_is_beyond(food: Int, started: [Batch], setting: Setting) {
+  claim every work in workload.started_work(food, started, setting) {
+    is_beyond(work, food, setting)
+  }
+
+  if started.size > 0 {
+    started_work_is_beyond(food, started[..started.size - 1], setting)
+  }
+}
+
+proof fn new_work_is_beyond(food: Int, lasts: Int, count: Int, setting: Setting) {
+  require lasts >= food
+  claim every work in workload.new_work(lasts, count, setting) { is_beyond(work, food, setting) }
+
+  if count > 0 {
+    recipe = recipe_for(workload.right_size(lasts, setting), setting.dish)
+    ready = setting.conditions.now + making_time(recipe)
+    new_work_is_beyond(
+      food,
+      workload.with_uncooked(lasts, recipe, ready, setting),
+      count - 1,
+      setting,
+    )
+  }
+}
