@@ -122,6 +122,8 @@ pub proof fn expired_food_does_not_count(batches: [Batch], dish: Int, hall: Hall
   claim food_lasts_until(batches, dish, hall) <= time
 
   pots_end_by(time, hall.conditions.opens_at, finished(batches, dish), hall)
+
+  // The cooking pots then start from a time that meets the same bound.
   pots_end_by(time, on_hand_until(batches, dish, hall), cooking(batches, dish), hall)
 }
 

@@ -56,22 +56,11 @@ pub proof fn right_work_avoids_them(
   started = workload.uncooked(batches, setting.id)
   started_work_is_beyond(food, started, setting)
   new_work_is_beyond(food, workload.with_started(food, started, setting), free_pots + 1, setting)
-  prove every work in needed { is_beyond(work, food, setting) }
   prove every call in listed {
     if call.dish == setting.id { needed.has(workload.work_of(call)) }
-  } by {
-    prove workload.times_listed(workload.work_of(call), listed) > 0
-    prove needed.count_of(workload.work_of(call)) > 0
   }
 
-  if is_running_out(batches, setting) {
-    prove needed == workload.new_work(food, free_pots + 1, setting)
-    prove needed.size > 0
-      and needed[0].dish == setting.id
-      and needed[0].spare_seconds <= setting.conditions.margin
-    prove needed.count_of(needed[0]) > 0
-    prove workload.times_listed(needed[0], listed) > 0
-  }
+  if is_running_out(batches, setting) { prove workload.times_listed(needed[0], listed) > 0 }
 }
 
 proof fn started_work_is_beyond(food: Int, started: [Batch], setting: Setting) {

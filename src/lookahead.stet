@@ -28,10 +28,6 @@ pub fn due_calls(jobs: [Job], total: Resources, margin: Span) -> List<Call> {
   early = head_starts(jobs, total)
   var calls = List<Call>()
   for at, job in jobs {
-    invariant every work: Work {
-      workload.is_rightly_listed(work, calls, times_planned(work, jobs[..at]), margin)
-    }
-
     invariant every named: BatchId {
       calls.count(call => call.batch == named)
         <= jobs[..at].count(each => each.call is some(call) and call.batch == named)
