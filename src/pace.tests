@@ -22,6 +22,21 @@ test "counts in the same second add up" {
   expect pace.guests_per_hour() == 180
 }
 
+test "a count that took no time leaves the window like any other" {
+  var pace = Pace.new(0, 600, 0)
+  _ = pace.record(0, 10)
+  _ = pace.record(599, 0)
+  expect pace.guests_per_hour() == 60
+  _ = pace.record(600, 0)
+  expect pace.guests_per_hour() == 0
+}
+
+test "the pace is rounded up" {
+  var pace = Pace.new(0, 7200, 0)
+  _ = pace.record(7200, 3)
+  expect pace.guests_per_hour() == 2
+}
+
 test "a steady flow gives its own pace, however unevenly it's counted" (gaps: List<u8>) {
   var pace = Pace.new(0, 900, 120), now: Time = 0
   for minutes in gaps {

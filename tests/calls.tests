@@ -155,6 +155,15 @@ test "dishes that need the same hands at once are started early" {
   expect kitchen.advise(minute(105)).calls.map(call => call.dish) == [0]
 }
 
+test "batches that have been prepared don't queue for those hands again" {
+  var kitchen = Kitchen.new(0, setup, [dishes[dal]; 2])
+  kitchen.set_equipment(0, 4, 6)
+  kitchen.set_hours(0, Hours { opens_at: minute(200), closes_at: minute(250) })
+  for dish in 0..2 { kitchen.finish(0, kitchen.start(0, dish, :full, :prepare)) }
+  expect kitchen.advise(minute(155) - 1).calls.is_empty()
+  expect kitchen.advise(minute(155)).calls.map(call => call.dish) == [0, 1]
+}
+
 test "a half is called in place of a full batch that has lost its burner" {
   var kitchen = Kitchen.new(0, setup, [dishes[dal]])
   kitchen.set_hours(0, Hours { opens_at: 0, closes_at: minute(90) })

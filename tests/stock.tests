@@ -34,6 +34,13 @@ test "a batch only feeds those who came after it was finished and before it expi
   expect amounts(edit kitchen, minute(260)) == [100_00]
 }
 
+test "guests who came while a dish was out aren't taken from any later pot" {
+  var kitchen = new_kitchen()
+  for _ in 0..2 { _ = add_food(edit kitchen, minute(5), dal) }
+  kitchen.count_heads(minute(10), 300)
+  expect amounts(edit kitchen, minute(10)) == [0, 90_00]
+}
+
 test "emptying the pot that's being served puts right a count that was too high" {
   var kitchen = new_kitchen()
   first = add_food(edit kitchen, 0, dal)
@@ -55,6 +62,15 @@ test "emptying any other pot leaves the estimate alone" {
   kitchen.count_heads(minute(10), 50)
   kitchen.empty_pot(minute(10), spoiled)
   expect amounts(edit kitchen, minute(10)) == [70_00]
+}
+
+test "an expired pot keeps its estimate when a later one is emptied" {
+  var kitchen = new_kitchen()
+  _ = add_food(edit kitchen, 0, dal)
+  kitchen.count_heads(minute(10), 50)
+  later = add_food(edit kitchen, minute(100), dal)
+  kitchen.empty_pot(minute(120), later)
+  expect amounts(edit kitchen, minute(120)) == [70_00]
 }
 
 test "a pot is still offered when the estimate says it's empty" {
