@@ -185,9 +185,9 @@ const display_menu: List<Dish> = [
 ]
 
 // Runs that display's three-hour lunch, with this many guests in each minute.
-fn run_lunch(volunteers: u16, guests: Int) -> Meal {
+fn run_lunch(volunteers: u16, guests: Int, pots: u16 = 8) -> Meal {
   plan = Setup {
-    resources: Resources { burners: 4, pots: 8, hands: volunteers },
+    resources: Resources { burners: 4, pots, hands: volunteers },
     holding_minutes: 120,
     margin_minutes: 10,
     pace_minutes: 15,
@@ -201,5 +201,11 @@ fn run_lunch(volunteers: u16, guests: Int) -> Meal {
 test "the sample display's kitchen feeds everyone, though its work queues for hands" {
   (volunteers, most_guests) = each((3, 2), (4, 3), (5, 4), (6, 4))
   meal = run_lunch(u16(volunteers), each(1..most_guests + 1))
+  expect meal.eaten == meal.wanted
+}
+
+test "at 300 guests an hour, that kitchen needs more pots to feed everyone" {
+  expect run_lunch(6, 5).percent_fed() >= 96
+  meal = run_lunch(6, 5, pots: 12)
   expect meal.eaten == meal.wanted
 }
