@@ -8,6 +8,9 @@
   is kept for work that isn't due, or for a batch that's still soaking or being prepared.
 - **Is a dish served from one pot at a time?** Here it is. If cooks serve from two at once,
   emptying the older makes the library think that the other is full, and the next call may be late.
+- **How far ahead is "in time"?** Here, the margin, and more when a queue for burners or hands is
+  foreseen. That's not the best possible schedule. Early batches hold their pots longer, so a kitchen
+  that's short of both burners and pots can do worse for starting early.
 - **Does the hall have hours?** The spec gives none, but cooking ahead of opening and tapering off
   need them, so the setup has them. A hall that never closes gives the largest time.
 
@@ -18,7 +21,10 @@
 4. Of the work that's due, that with the least time to spare goes first.
 5. Food that's already cooking counts toward supply, so nobody is told to cook it twice.
 6. The cooks have the last word. What they start is recorded, whether or not it was called for.
-7. A report that's refused changes nothing.
+7. A report that's refused changes nothing. One that's accepted records what it says, and changes
+   no other batch's dish, recipe or stage.
+8. Work that's due is called, or else shown as waiting for something that's really short.
+9. Every call can be followed at once, and no two are for the same batch.
 
 ## Other rules
 - A batch has one pot from its first step until it's reported empty, even after it has expired.

@@ -51,25 +51,56 @@ memory, aborts the process. Nothing is saved, but the same reports always give t
 a display can log them and replay them after a restart.
 
 ## What's proved
+The proofs are about the Stet source, and the calls that return. They take the reports as true.
+
+**Reports**
+- A report is refused only for the reasons in `Refusal`, and then changes nothing.
+- One that's accepted records what it says, and leaves the other settings and batches alone. But a
+  head count or an emptied pot may change the estimates of what's left, and a head count or new
+  hours may change the pace. Those changes are only tested.
+- Cooks can start a batch or move one forward, whatever was called and whatever is free.
+
+**Serving**
+- No batch is offered at or past the holding limit, and just those are listed to be thrown out. The
+  limit runs from when the batch was reported finished, and no later report restarts it.
+- If a dish has batches that may be served, one is offered, and none of them is older.
+
+**What's needed,** given the pace and the estimates of what's left in each pot
+- A dish is shown to run out when its finished food is eaten or expires, followed by each cooking
+  pot that will be ready in time. Every serving that's cooking counts, up to the holding limit.
+- Each piece of work's size and time to spare follow from that food, and from the batches ahead of
+  it. [workload.stet](src/workload.stet) says exactly how.
+- Work with no more than the margin to spare is called or shown as waiting, unless its dish is put
+  off. A dish's new batches stop at the first that there's no pot for. No work is listed more often
+  than it's needed, and none is called with more than the holding limit to spare.
+- Nothing is cooked twice. A new batch is only ever for after the finished and cooking food is gone,
+  and a dish has no work if that lasts until closing.
+
+**Calls**
 - The calls in one advice, taken together, need no more burners, pots or hands than the recorded
   batches leave free. Each call asks for all that its recipe takes.
-- No batch is offered at or past the holding limit. That runs from when the batch was reported
-  finished, and no later report restarts it.
-- If a dish has batches that may be served, one is offered, and none of them is older.
-- Calls are listed with the least time to spare first, and none takes what waiting work with less
-  time to spare is short of. Work that has no pot only counts as short of a pot, and work that the
-  whole kitchen is too small for holds nothing up.
-- Cooks can start a batch or move one forward, whatever was called and whatever is free.
-- A refused report changes nothing.
+- Each call's step is the one that its batch can take now, and no batch is listed twice.
+- Calls, and waiting work, are listed with the least time to spare first. A call only takes burners,
+  pots or hands if each piece of waiting work with less time to spare would still have enough of
+  them. Work that has no pot only counts as needing a pot, and work that the whole kitchen is too
+  small for holds nothing up.
+- The first waiting work doesn't fit beside the calls, and the rest doesn't fit beside the calls and
+  the waiting work ahead of it.
+
+The langar.h from `stet release` lists Kitchen's two `every method` claims as "not proved". They are
+proved, once for each method: `stet prove --list-claims` gives those verdicts, and `stet prove`
+refuses a method that restarts a holding time. The header from `stet build` lists every claim as
+not proved.
 
 ## What's only tested
-- The pace, the estimate of the food remaining, and when a dish runs out, which includes counting
-  the food that's cooking. That projection is compared with a second-by-second model.
-- Which work is due, its time to spare, and whether it's a full or a half batch. Simulated meals
-  check that guests are fed with little waste. The sample display's kitchen feeds everyone at a
-  steady 60, 120, 180 or 240 guests an hour. Not every kitchen that could keep up does, since the
-  margin has to cover any queue for pots. A sudden rush goes short until the batches called for it
-  are ready.
-- Putting a dish off, the list of batches to throw out, and the C display.
+- The pace, and the estimate of what's left in each pot.
+- How much sooner than the margin work is called when it would queue for burners or hands.
+- That following the calls feeds the hall, with little waste. In simulated meals, the sample
+  display's kitchen feeds everyone at a steady 60, 120, 180 or 240 guests an hour, and up to 180 with
+  four volunteers. That's no promise for every kitchen that could keep up, since the lookahead is a
+  rule of thumb and doesn't foresee queues for pots. At 300 an hour, that kitchen leaves about 4% of
+  the portions unserved with its 8 pots, and none with 12. A sudden rush goes short until the
+  batches called for it are ready.
+- The C display, and the code that passes values to and from C.
 - That the projection's arithmetic doesn't overflow. It's checked at run time, and
   [largest.c](hosts/c/largest.c) tries the ends of the ranges.

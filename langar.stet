@@ -89,11 +89,13 @@ pub type Kitchen {
   }
   claim @setup.margin_minutes < @setup.holding_minutes
   claim @pace.counted_until <= max(@clock, @setup.hours.opens_at)
+
+  // This is proved of each method, though the C header lists it as not proved. See README.md.
   claim every method {
     @clock >= old @clock and @setup.holding_minutes == old @setup.holding_minutes
   }
 
-  // **Holding limit.** Nothing restarts a batch's holding time.
+  // **Holding limit.** Nothing restarts a batch's holding time. It's proved of each method too.
   claim every method {
     every before in old @batches {
       every after in @batches {
