@@ -57,3 +57,13 @@ test "a dish that lasts until closing doesn't run out" {
   kitchen.set_hours(0, Hours { opens_at: 0, closes_at: minute(60) })
   expect dal_runs_out(edit kitchen, 0) is none
 }
+
+test "a dish that's out stays out until its overdue pot is reported finished" {
+  var kitchen = new_kitchen()
+  kitchen.set_hours(0, Hours { opens_at: 0, closes_at: minute(100) })
+  id = kitchen.start(0, dal, :full, :cook)
+  now = minute(u32(each(39, 40, 55)))
+  expect dal_runs_out(edit kitchen, now) == Int(now)
+  kitchen.finish(minute(55), id)
+  expect dal_runs_out(edit kitchen, minute(55)) is none
+}
