@@ -460,6 +460,13 @@ export fn Kitchen.advise(edit self, now: Time) -> Advice fails Refusal {
     }
   }
 
+  // **The board doesn't hide a dish that's out,** whatever is on its way.
+  claim if succeeds and @setup.hours.opens_at <= now < @setup.hours.closes_at {
+    every outlook in result.dishes {
+      if outlook.offered is none { outlook.runs_out_at == Int(now) }
+    }
+  }
+
   // **Holding limit** and **oldest first.**
   claim if succeeds {
     result.dishes.size == @dishes.size and every dish, outlook in result.dishes {
