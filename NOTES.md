@@ -29,7 +29,8 @@
 ## Other rules
 - A batch has one pot from its first step until it's reported empty, even after it has expired.
 - Soaking takes no hands, and ends by the clock. Preparing and cooking keep their hands and burners
-  until they're reported finished, and one that has overrun is expected at any moment.
+  until they're reported finished, and one that has overrun is expected at any moment. A dish that
+  has nothing else is shown as out until then.
 - A batch keeps its size. It may skip a step, but can't go back or be cooked again.
 - The pace is averaged over `pace_minutes`, up to the last count. The expected pace stands in for
   the time before counting began, and a new opening time starts that over.

@@ -68,6 +68,7 @@ The proofs are about the Stet source, and the calls that return. They take the r
 **What's needed,** given the pace and the estimates of what's left in each pot
 - A dish is shown to run out when its finished food is eaten or expires, followed by each cooking
   pot that will be ready in time. Every serving that's cooking counts, up to the holding limit.
+- While the hall is open, a dish with nothing to offer is shown as out, whatever is cooking.
 - Each piece of work's size and time to spare follow from that food, and from the batches ahead of
   it. [workload.stet](src/workload.stet) says exactly how.
 - Work with no more than the margin to spare is called or shown as waiting, unless its dish is put

@@ -505,6 +505,21 @@ export fn Kitchen.advise(edit self, now: Time) -> Advice fails Refusal {
     })
   }
 
+  prove every id, dish in @dishes {
+    if conditions.opens_at <= now < conditions.closes_at
+        and rules.is_right_offer(none, id, @batches, now, holding) {
+      forecast.runs_out_at(in_order, id, Hall {
+        conditions,
+        appetite: dish.servings_per_100_guests,
+      }) == Int(now)
+    }
+  } by {
+    forecast.unserved_dish_is_out(in_order, id, Hall {
+      conditions,
+      appetite: dish.servings_per_100_guests,
+    })
+  }
+
   Advice {
     calls: plan.calls,
     waiting: plan.waiting,

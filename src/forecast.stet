@@ -2,6 +2,7 @@
 // calls none of the library's code.
 
 import ./batch { Batch }
+import ./rules
 import ./supply { Conditions }
 
 // What one dish's forecast takes as given. `appetite` is its servings for each 100 guests.
@@ -81,10 +82,16 @@ pub spec fn food_lasts_until(batches: [Batch], dish: Int, hall: Hall) -> Int {
 
 // The first time that the food is gone while the next pot is still cooking.
 pub spec fn first_gap(lasts: Int, pots: [Batch], hall: Hall) -> Int? {
+  claim if lasts <= hall.conditions.now and pots.size > 0 { result == lasts }
+
   last = pots.last() else return none
   if first_gap(lasts, pots[..pots.size - 1], hall) is some(gap) { return gap }
   ahead = with_cooking(lasts, pots[..pots.size - 1], hall)
-  if ahead < ready_at(last, hall.conditions.now) { ahead } else { none }
+  if ahead < max(ready_at(last, hall.conditions.now), hall.conditions.now + 1) {
+    ahead
+  } else {
+    none
+  }
 }
 
 pub spec fn runs_out_at(batches: [Batch], dish: Int, hall: Hall) -> Int? {
@@ -125,6 +132,20 @@ pub proof fn expired_food_does_not_count(batches: [Batch], dish: Int, hall: Hall
 
   // The cooking pots then start from a time that meets the same bound.
   pots_end_by(time, on_hand_until(batches, dish, hall), cooking(batches, dish), hall)
+}
+
+// A dish that has nothing to serve while the hall is open has run out, whatever is cooking.
+pub proof fn unserved_dish_is_out(batches: [Batch], dish: Int, hall: Hall) {
+  spec now = hall.conditions.now
+
+  require hall.conditions.opens_at <= now < hall.conditions.closes_at
+  require every batch in batches {
+    not rules.may_serve(batch, dish, now, hall.conditions.holding)
+  }
+
+  claim runs_out_at(batches, dish, hall) == Int(now)
+
+  pots_end_by(now, hall.conditions.opens_at, finished(batches, dish), hall)
 }
 
 pub spec fn have_expired_by(time: Int, pots: [Batch], hall: Hall) -> Bool {

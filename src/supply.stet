@@ -80,7 +80,9 @@ pub fn Supply.add_uncooked(edit self, hundredths: u32, earliest: Int) {
 }
 
 fn Supply.add(edit self, hundredths: u32, ready_at: Int) {
-  if ready_at > @lasts_until and @first_gap is none { @first_gap = @lasts_until }
+  // A pot that's overdue is expected at any moment, but that's too late if the food is gone now.
+  is_in_time = ready_at <= @lasts_until and @conditions.now < @lasts_until
+  if not is_in_time and @first_gap is none { @first_gap = @lasts_until }
   @serve(hundredths, ready_at, ready_at + @conditions.holding)
 }
 

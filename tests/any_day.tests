@@ -112,7 +112,7 @@ fn to_pot(batch: Batch, now: Int) -> Pot? {
       done = max(now, began + Int(batch.recipe.cook_minutes) * 60)
       Pot {
         order: done + 1,
-        from: done,
+        from: max(done, now + 1),  // It can't be served until it's reported finished.
         until: done + 45 * 60,
         left: Int(batch.recipe.servings) * 360_000,
       }

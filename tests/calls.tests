@@ -38,6 +38,7 @@ test "food that's cooking isn't called for again" {
   expect calls_for(edit kitchen, minute(10), rice) == ["cook full 0"]
   _ = kitchen.start(minute(10), rice, :full, :cook)
   expect calls_for(edit kitchen, minute(10), rice).is_empty()
+  expect calls_for(edit kitchen, minute(99), rice).is_empty()  // Nor is it once it's overdue.
 }
 
 test "a rush calls for several batches at once" {

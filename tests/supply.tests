@@ -40,7 +40,8 @@ test "food that will be ready too late doesn't hide the gap before it" {
 test "a pot that has overrun its cooking time is expected at any moment" {
   var kitchen = new_kitchen()
   _ = kitchen.start(0, dal, :full, :cook)
-  expect dal_runs_out(edit kitchen, minute(55)) == 115 * 60
+  _ = add_food(edit kitchen, 0, dal)
+  expect dal_runs_out(edit kitchen, minute(60) - 1) == 120 * 60
 }
 
 test "food doesn't count beyond its holding limit, even in an empty hall" {
