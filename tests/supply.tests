@@ -68,3 +68,17 @@ test "a dish that's out stays out until its overdue pot is reported finished" {
   kitchen.finish(minute(55), id)
   expect dal_runs_out(edit kitchen, minute(55)) is none
 }
+
+test "guests who ate from a pot that's thrown out aren't taken from the next one too" {
+  var kitchen = new_kitchen()
+  kitchen.set_hours(0, Hours { opens_at: minute(70), closes_at: minute(300) })
+  expired = add_food(edit kitchen, 0, dal)
+  _ = add_food(edit kitchen, minute(70), dal)
+  expect dal_runs_out(edit kitchen, minute(120)) == 180 * 60
+  kitchen.empty_pot(minute(120), expired)
+  expect dal_runs_out(edit kitchen, minute(120)) == 180 * 60
+
+  // A hundred of these came while the first pot was being served.
+  kitchen.count_heads(minute(130), 120)
+  expect dal_runs_out(edit kitchen, minute(130)) == 180 * 60
+}
