@@ -2,7 +2,7 @@
 
 import ../langar { Hours, Kitchen }
 import ../src/menu { Time }
-import ./sample { add_food, dal, minute, new_kitchen }
+import ./sample { add_food, dal, minute, new_kitchen, rice }
 
 fn dal_runs_out(edit kitchen: Kitchen, now: Time) -> Int? {
   kitchen.advise(now).dishes[dal].runs_out_at
@@ -81,4 +81,33 @@ test "guests who ate from a pot that's thrown out aren't taken from the next one
   // A hundred of these came while the first pot was being served.
   kitchen.count_heads(minute(130), 120)
   expect dal_runs_out(edit kitchen, minute(130)) == 180 * 60
+}
+
+type Minute = u32 where it <= 60
+
+// After this many minutes, a pot of one dish is finished, or else the guests are counted.
+type Report { after: Minute, is_rice: Bool, guests: u8? }
+
+test "throwing out expired food, in any order, changes no run-out time" (
+  opens: Minute,
+  reports: List<Report>,
+  picks: List<u8>,
+) {
+  var kitchen = new_kitchen(), now: Time = 0
+  kitchen.set_hours(0, Hours { opens_at: minute(opens), closes_at: u32.max_value() })
+  for report in reports {
+    now += minute(report.after)
+    match report.guests {
+      some(guests) => kitchen.count_heads(now, guests / 8) catch :not_open_yet {}
+      none => _ = add_food(edit kitchen, now, if report.is_rice { rice } else { dal })
+    }
+  }
+
+  for pick in picks {
+    now += minute(10)
+    before = kitchen.advise(now)
+    if before.expired.is_empty() { continue }
+    kitchen.empty_pot(now, before.expired[Int(pick) % before.expired.size])
+    expect kitchen.advise(now).dishes == before.dishes
+  }
 }
