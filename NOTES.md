@@ -37,6 +37,8 @@
 - Counts are refused before opening. An empty hall is planned as one guest an hour.
 - Guests who found a dish out aren't owed it later.
 - A pot is offered until it's emptied or expires, even if the estimate says that nothing is left.
+- Emptying the pot that's offered makes those behind it count as full. Throwing out one that has
+  expired changes no run-out time.
 - Batches that are soaking or prepared stop new ones being called, but don't put back the time at
   which the dish is shown to run out.
 - Work is due when it has no more than the margin to spare. If batches would queue for burners or

@@ -330,13 +330,18 @@ export fn Kitchen.empty_pot(edit self, now: Time, id: BatchId) fails Refusal {
 
   @check_clock(now)
   at = @position(id)
+  @clock = now
 
   dish = @batches[at].dish
-  holding = seconds(@setup.holding_minutes)
+  conditions = @conditions()
+  holding = conditions.holding
+  if serving.is_expired(@batches[at], now, holding) {
+    stock.allow_for_expired(edit @batches, dish, @dishes[dish].servings_per_100_guests, conditions)
+  }
+
   was_offered = serving.offered(@batches, dish, now, holding) == id
   _ = @batches.remove(at)
   if was_offered { stock.mark_untouched(edit @batches, dish, now, holding) }
-  @clock = now
 }
 
 // Turns down a dish's calls until a time, and lets the other dishes have what they would take. A

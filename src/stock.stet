@@ -4,7 +4,8 @@ import ./batch { Batch, Food, fresh_amount }
 import ./menu { DishId, Span, Time }
 import ./pace { Count }
 import ./rules
-import ./serving { expires_at }
+import ./serving { expires_at, is_expired }
+import ./supply { Conditions, served_until }
 
 // Takes what the guests of one count ate out of a dish's batches, oldest first. A batch only feeds
 // those who came while it could be served, and a guest who found nothing isn't owed anything.
@@ -42,6 +43,28 @@ pub fn mark_untouched(edit batches: [Batch], dish: DishId, now: Time, holding: S
   for edit batch in batches {
     if batch.dish == dish and batch.stage is :ready(food) and now < expires_at(food, holding) {
       batch.stage = :ready(Food { ..food, hundredths_left: fresh_amount(batch.recipe), as_of: now })
+    }
+  }
+}
+
+// A dish's expired pots may have fed guests who haven't been counted yet. Call this before one is
+// removed, or those guests would be taken from the pots behind it.
+pub fn allow_for_expired(
+  edit batches: [Batch],
+  dish: DishId,
+  servings_per_100_guests: u16,
+  conditions: Conditions,
+) {
+  claim rules.are_same_batches(batches, old batches)
+
+  (now, holding) = (conditions.now, conditions.holding)
+  expired = batches
+    .filter(batch => batch.dish == dish and is_expired(batch, now, holding))
+    .sorted_by(batch => batch.finished_at())
+  fed_until = Time(min(served_until(expired, servings_per_100_guests, conditions), now))
+  for edit batch in batches {
+    if batch.dish == dish and batch.stage is :ready(food) and now < expires_at(food, holding) {
+      batch.stage = :ready(Food { ..food, as_of: max(food.as_of, fed_until) })
     }
   }
 }

@@ -43,21 +43,9 @@ pub fn Supply.new(
   claim result.lasts_until == forecast.food_lasts_until(batches, dish, hall)
   claim result.runs_out_at() == forecast.runs_out_at(batches, dish, hall)
 
-  var supply = Supply { conditions, servings_per_100_guests, lasts_until: conditions.opens_at }
-
-  // Guests have gone on eating since each estimate was made, so these start in the past.
   finished = batches.filter(batch => batch.dish == dish and batch.stage is :ready(_))
-  for at, batch in finished {
-    invariant supply.hall() == hall
-    invariant supply.lasts_until
-      == forecast.with_finished(conditions.opens_at, finished[..at], hall)
-
-    if batch.stage is :ready(food) {
-      supply.serve(food.hundredths_left, food.as_of, expires_at(food, conditions.holding))
-    }
-  }
-
-  supply.lasts_until = max(supply.lasts_until, conditions.now)
+  lasts_until = max(served_until(finished, servings_per_100_guests, conditions), conditions.now)
+  var supply = Supply { conditions, servings_per_100_guests, lasts_until }
 
   cooking = batches.filter(batch => batch.dish == dish and batch.stage is :cooking(_))
   spec on_hand = supply.lasts_until
@@ -71,6 +59,32 @@ pub fn Supply.new(
   }
 
   supply
+}
+
+// Returns when the last of these finished batches is eaten up or expires, which may be in the past.
+// They're all of one dish, with the oldest first.
+pub fn served_until(
+  finished: [Batch],
+  servings_per_100_guests: u16,
+  conditions: Conditions,
+) -> Int {
+  spec hall = Hall { conditions, appetite: servings_per_100_guests }
+
+  claim result == forecast.with_finished(conditions.opens_at, finished, hall)
+
+  // Guests have gone on eating since each estimate was made, so these start in the past.
+  var supply = Supply { conditions, servings_per_100_guests, lasts_until: conditions.opens_at }
+  for at, batch in finished {
+    invariant supply.hall() == hall
+    invariant supply.lasts_until
+      == forecast.with_finished(conditions.opens_at, finished[..at], hall)
+
+    if batch.stage is :ready(food) {
+      supply.serve(food.hundredths_left, food.as_of, expires_at(food, conditions.holding))
+    }
+  }
+
+  supply.lasts_until
 }
 
 // Adds a batch that could be finished by `earliest`. If it isn't needed by then, it will wait
