@@ -174,6 +174,15 @@ test "a half is called in place of a full batch that has lost its burner" {
   expect calls_for(edit kitchen, 0, dal) == ["soak half 0"]
 }
 
+test "that half is called in time, and not only once the full batch is ready to cook" {
+  var kitchen = Kitchen.new(0, setup, [dishes[dal]])
+  kitchen.set_hours(0, Hours { opens_at: minute(85), closes_at: minute(115) })
+  _ = kitchen.start(0, dal, :full, each(:soak, :prepare))
+  kitchen.set_equipment(minute(1), 1, 6)
+  expect calls_for(edit kitchen, minute(10) - 1, dal).is_empty()
+  expect calls_for(edit kitchen, minute(10), dal) == ["soak half 0"]
+}
+
 test "a half is called when only a half would be ready before closing" {
   var kitchen = new_kitchen()
   kitchen.count_heads(minute(10), 600)
