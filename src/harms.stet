@@ -4,6 +4,7 @@
 import ./batch { Batch }
 import ./demand { Call }
 import ./forecast
+import ./menu { Recipe }
 import ./workload { Setting, Work, making_time, recipe_for }
 
 // **Nothing is cooked twice.** A dish has no work if its finished and cooking food lasts until
@@ -29,10 +30,42 @@ pub spec fn is_running_out(batches: [Batch], setting: Setting) -> Bool {
     and max(gone_at, conditions.now + max(full, half)) < conditions.closes_at
 }
 
+// **Nobody waits for food that can't come.** The kitchen is too small to cook any of this dish's
+// uncooked batches, but could make a new half before closing, with at most the margin to spare.
+pub spec fn needs_new_batch(batches: [Batch], setting: Setting) -> Bool {
+  conditions = setting.conditions
+  gone_at = forecast.food_lasts_until(batches, setting.id, setting.hall())
+  (full, half) = (making_time(setting.dish.full), making_time(setting.dish.half))
+  (every batch in workload.uncooked(batches, setting.id) { is_beyond_the_kitchen(batch, setting) })
+    and gone_at <= conditions.now + min(full, half) + conditions.margin
+    and max(gone_at, conditions.now + max(full, half)) < conditions.closes_at
+    and has_room_for(setting.dish.half, setting)
+}
+
+spec fn is_beyond_the_kitchen(batch: Batch, setting: Setting) -> Bool {
+  if batch.stage is :soaking(_) { return not has_room_for(batch.recipe, setting) }
+  batch.recipe.burners > setting.total.burners or batch.recipe.cook_hands > setting.total.hands
+}
+
+spec fn has_room_for(recipe: Recipe, setting: Setting) -> Bool {
+  recipe.burners <= setting.total.burners
+    and recipe.cook_hands <= setting.total.hands
+    and (recipe.prepare_minutes == 0 or recipe.prepare_hands <= setting.total.hands)
+}
+
+spec fn is_new_batch(call: Call, setting: Setting) -> Bool {
+  call.dish == setting.id
+    and call.batch is none
+    and has_room_for(recipe_for(call.size, setting.dish), setting)
+}
+
 pub spec fn are_avoided(listed: [Call], batches: [Batch], setting: Setting) -> Bool {
   (every call in listed {
     if call.dish == setting.id { is_beyond_the_food(workload.work_of(call), batches, setting) }
-  }) and (not is_running_out(batches, setting) or any call in listed { call.dish == setting.id })
+  })
+    and (not is_running_out(batches, setting) or any call in listed { call.dish == setting.id })
+    and (not needs_new_batch(batches, setting)
+      or any call in listed { is_new_batch(call, setting) })
 }
 
 pub proof fn right_work_avoids_them(
@@ -61,6 +94,29 @@ pub proof fn right_work_avoids_them(
   }
 
   if is_running_out(batches, setting) { prove workload.times_listed(needed[0], listed) > 0 }
+
+  if needs_new_batch(batches, setting) {
+    stuck_batches_add_nothing(food, started, setting)
+    first = workload.new_work(food, free_pots + 1, setting)[0]
+    prove has_room_for(recipe_for(first.size, setting.dish), setting) by {
+      unfold workload.right_size(food, setting)
+    }
+
+    prove workload.times_listed(first, listed) > 0
+  }
+}
+
+proof fn stuck_batches_add_nothing(food: Int, started: [Batch], setting: Setting) {
+  require has_room_for(setting.dish.half, setting)
+  require every batch in started {
+    batch.stage is :soaking(_) | :preparing(_) | :prepared and is_beyond_the_kitchen(batch, setting)
+  }
+
+  claim workload.with_started(food, started, setting) == food
+
+  if started.size > 0 {
+    stuck_batches_add_nothing(food, started[..started.size - 1], setting)
+  }
 }
 
 proof fn started_work_is_beyond(food: Int, started: [Batch], setting: Setting) {
