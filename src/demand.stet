@@ -110,7 +110,7 @@ pub fn upcoming_jobs(
 
     // A full batch may have lost its burner or its volunteers. If it counted, no half would be
     // called in its place, and the dish would stay out.
-    is_stuck = call is some(next) and not total.covers(next.needs) and can_make(dish.half, total)
+    is_stuck = not can_finish(batch, total) and can_make(dish.half, total)
     prove is_stuck == workload.is_stuck(batch, setting)
     if not is_stuck { supply.add_uncooked(fresh_amount(batch.recipe), ready_at) }
   }
@@ -187,4 +187,10 @@ fn choose_size(dish: Dish, supply: Supply, conditions: Conditions, total: Resour
 fn can_make(recipe: Recipe, total: Resources) -> Bool {
   total.covers(recipe.needs(:cook))
     and (recipe.prepare_minutes == 0 or total.covers(recipe.needs(:prepare)))
+}
+
+// Whether the kitchen is large enough for the steps that an uncooked batch has yet to begin.
+fn can_finish(batch: Batch, total: Resources) -> Bool {
+  if batch.stage is :soaking(_) { return can_make(batch.recipe, total) }
+  total.covers(batch.recipe.needs(:cook))
 }

@@ -78,17 +78,12 @@ pub spec fn is_idle(batch: Batch, now: Int) -> Bool {
     or (batch.stage is :soaking(began) and now - began >= Int(batch.recipe.soak_minutes) * 60)
 }
 
-// The kitchen is too small for the batch's next step, and could make a half in its place.
+// The kitchen is too small for a step that the batch has yet to begin, and could make a half in its
+// place.
 pub spec fn is_stuck(batch: Batch, setting: Setting) -> Bool {
-  can_go_on = if batch.stage is :soaking(_) and batch.recipe.prepare_minutes > 0 {
-    can_prepare(batch.recipe, setting.total)
-  } else {
-    can_cook(batch.recipe, setting.total)
-  }
-
-  is_idle(batch, setting.conditions.now)
-    and not can_go_on
-    and can_make(setting.dish.half, setting.total)
+  can_go_on = can_cook(batch.recipe, setting.total)
+    and (batch.stage is not :soaking(_) or can_prepare(batch.recipe, setting.total))
+  not can_go_on and can_make(setting.dish.half, setting.total)
 }
 
 // ---- New batches ----
