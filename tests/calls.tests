@@ -2,7 +2,7 @@
 // Rice lasts 120 and takes 20. The margin is 5.
 
 import ../langar { Hours, Kitchen, Setup }
-import ../src/menu { DishId, Time }
+import ../src/menu { Dish, DishId, Recipe, Time }
 import ../src/resources { Resources }
 import ./sample { add_food, dal, dishes, minute, new_kitchen, rice, setup }
 
@@ -188,4 +188,18 @@ test "a half is called when only a half would be ready before closing" {
   kitchen.count_heads(minute(10), 600)
   kitchen.set_hours(minute(10), Hours { opens_at: 0, closes_at: minute(85) })
   expect calls_for(edit kitchen, minute(10), dal) == ["soak half 0"; 5]
+}
+
+test "a full batch is called when only that would be ready before closing" {
+  slow_half = Recipe { ..dishes[dal].half, cook_minutes: 70 }  // It has one burner, and not two.
+  var kitchen = Kitchen.new(0, setup, [Dish { ..dishes[dal], half: slow_half }])
+  kitchen.set_hours(0, Hours { opens_at: 0, closes_at: minute(105) })
+  expect calls_for(edit kitchen, 0, dal) == ["soak full 0"]
+}
+
+test "a full batch is called when there are only the volunteers for that" {
+  by_hand = Recipe { ..dishes[rice].half, cook_hands: 2 }  // The full batch has a rice cooker.
+  var kitchen = Kitchen.new(0, setup, [Dish { ..dishes[rice], half: by_hand }])
+  kitchen.set_volunteers(0, 1)
+  expect calls_for(edit kitchen, 0, 0) == ["cook full 0"]
 }
