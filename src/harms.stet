@@ -30,16 +30,22 @@ pub spec fn is_running_out(batches: [Batch], setting: Setting) -> Bool {
     and max(gone_at, conditions.now + max(full, half)) < conditions.closes_at
 }
 
-// **Nobody waits for food that can't come.** The kitchen is too small to cook any of this dish's
-// uncooked batches, but could make a new half before closing, with at most the margin to spare.
+// **Nobody waits for food that can't come.** The kitchen is too small to finish any of this dish's
+// uncooked batches. It could make a new one of some size before closing, and neither size has more
+// than the margin to spare.
 pub spec fn needs_new_batch(batches: [Batch], setting: Setting) -> Bool {
   conditions = setting.conditions
   gone_at = forecast.food_lasts_until(batches, setting.id, setting.hall())
-  (full, half) = (making_time(setting.dish.full), making_time(setting.dish.half))
+  (full, half) = (setting.dish.full, setting.dish.half)
   (every batch in workload.uncooked(batches, setting.id) { is_beyond_the_kitchen(batch, setting) })
-    and gone_at <= conditions.now + min(full, half) + conditions.margin
-    and max(gone_at, conditions.now + max(full, half)) < conditions.closes_at
-    and has_room_for(setting.dish.half, setting)
+    and gone_at <= conditions.now + min(making_time(full), making_time(half)) + conditions.margin
+    and gone_at < conditions.closes_at
+    and (could_be_served(full, setting) or could_be_served(half, setting))
+}
+
+spec fn could_be_served(recipe: Recipe, setting: Setting) -> Bool {
+  has_room_for(recipe, setting)
+    and setting.conditions.now + making_time(recipe) < setting.conditions.closes_at
 }
 
 spec fn is_beyond_the_kitchen(batch: Batch, setting: Setting) -> Bool {
@@ -56,7 +62,7 @@ spec fn has_room_for(recipe: Recipe, setting: Setting) -> Bool {
 spec fn is_new_batch(call: Call, setting: Setting) -> Bool {
   call.dish == setting.id
     and call.batch is none
-    and has_room_for(recipe_for(call.size, setting.dish), setting)
+    and could_be_served(recipe_for(call.size, setting.dish), setting)
 }
 
 pub spec fn are_avoided(listed: [Call], batches: [Batch], setting: Setting) -> Bool {
@@ -97,17 +103,20 @@ pub proof fn right_work_avoids_them(
 
   if needs_new_batch(batches, setting) {
     stuck_batches_add_nothing(food, started, setting)
-    first = workload.new_work(food, free_pots + 1, setting)[0]
-    prove has_room_for(recipe_for(first.size, setting.dish), setting) by {
+    prove could_be_served(
+      recipe_for(workload.right_size(food, setting), setting.dish),
+      setting,
+    ) by {
       unfold workload.right_size(food, setting)
     }
 
+    first = workload.new_work(food, free_pots + 1, setting)[0]
     prove workload.times_listed(first, listed) > 0
   }
 }
 
 proof fn stuck_batches_add_nothing(food: Int, started: [Batch], setting: Setting) {
-  require has_room_for(setting.dish.half, setting)
+  require has_room_for(setting.dish.full, setting) or has_room_for(setting.dish.half, setting)
   require every batch in started {
     batch.stage is :soaking(_) | :preparing(_) | :prepared and is_beyond_the_kitchen(batch, setting)
   }
