@@ -47,6 +47,7 @@
 - Work with the same time to spare goes in the menu's order.
 - A batch is a half if a full one wouldn't be eaten within the holding limit, if no more than a
   half would be served before closing, or if the kitchen only has the burners or hands for a half.
-- A batch that the kitchen has become too small to finish waits at the step that doesn't fit. If a
-  half can still be made, it stops counting as supply at once, whatever its stage.
+  But it's full if only a full one can be made before closing.
+- A batch that the kitchen has become too small to finish waits at the step that doesn't fit. If the
+  other size can be made, it stops counting as supply at once, whatever its stage.
 - Nothing is called that would be ready, or first needed, at or after closing.

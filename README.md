@@ -76,6 +76,9 @@ The proofs are about the Stet source, and the calls that return. They take the r
   than it's needed, and none is called with more than the holding limit to spare.
 - Nothing is cooked twice. A new batch is only ever for after the finished and cooking food is gone,
   and a dish has no work if that lasts until closing.
+- Nobody waits for food that can't come. If a dish is running out, isn't put off, and has no uncooked
+  batch that the kitchen is large enough to finish, a new one is called or shown as waiting. It's of
+  a size that the kitchen can make before closing, provided that there is one.
 
 **Calls**
 - The calls in one advice, taken together, need no more burners, pots or hands than the recorded

@@ -108,9 +108,10 @@ pub fn upcoming_jobs(
 
     jobs.push(new_job(call, batch.recipe, batch.stage is :soaking(_), supply, conditions))
 
-    // A full batch may have lost its burner or its volunteers. If it counted, no half would be
-    // called in its place, and the dish would stay out.
-    is_stuck = not can_finish(batch, total) and can_make(dish.half, total)
+    // A batch may have lost its burner or its volunteers. If it counted, the other size wouldn't
+    // be called in its place, and the dish would stay out.
+    is_stuck =
+      not can_finish(batch, total) and (can_make(dish.half, total) or can_make(dish.full, total))
     prove is_stuck == workload.is_stuck(batch, setting)
     if not is_stuck { supply.add_uncooked(fresh_amount(batch.recipe), ready_at) }
   }
@@ -175,13 +176,22 @@ fn new_job(
 
 // A batch is full unless that would be wasted, or the kitchen can only manage a half.
 fn choose_size(dish: Dish, supply: Supply, conditions: Conditions, total: Resources) -> BatchSize {
-  // A full batch takes longer, so near closing less of it may be served than of a half.
+  // Nothing says that a half is the quicker or the smaller job.
+  if is_possible(dish.full, conditions, total) and not is_possible(dish.half, conditions, total) {
+    return :full
+  }
+
+  // A full batch may take longer, so near closing less of it may be served than of a half.
   served_from = max(supply.lasts_until, Int(conditions.now) + dish.full.total_duration())
   half_is_enough = served_from + supply.eating_time(fresh_amount(dish.half)) >= conditions.closes_at
   full_would_expire =
     supply.eating_time(fresh_amount(dish.full)) > conditions.holding - conditions.margin
   only_half_fits = can_make(dish.half, total) and not can_make(dish.full, total)
   if half_is_enough or full_would_expire or only_half_fits { :half } else { :full }
+}
+
+fn is_possible(recipe: Recipe, conditions: Conditions, total: Resources) -> Bool {
+  can_make(recipe, total) and Int(conditions.now) + recipe.total_duration() < conditions.closes_at
 }
 
 fn can_make(recipe: Recipe, total: Resources) -> Bool {

@@ -78,12 +78,13 @@ pub spec fn is_idle(batch: Batch, now: Int) -> Bool {
     or (batch.stage is :soaking(began) and now - began >= Int(batch.recipe.soak_minutes) * 60)
 }
 
-// The kitchen is too small for a step that the batch has yet to begin, and could make a half in its
-// place.
+// The kitchen is too small for a step that the batch has yet to begin, and could make the other
+// size in its place.
 pub spec fn is_stuck(batch: Batch, setting: Setting) -> Bool {
   can_go_on = can_cook(batch.recipe, setting.total)
     and (batch.stage is not :soaking(_) or can_prepare(batch.recipe, setting.total))
-  not can_go_on and can_make(setting.dish.half, setting.total)
+  not can_go_on
+    and (can_make(setting.dish.half, setting.total) or can_make(setting.dish.full, setting.total))
 }
 
 // ---- New batches ----
@@ -103,6 +104,11 @@ pub spec fn right_size(lasts: Int, setting: Setting) -> BatchSize {
 
   conditions = setting.conditions
   (full, half) = (setting.dish.full, setting.dish.half)
+  if can_make(full, setting.total) and conditions.now + making_time(full) < conditions.closes_at {
+    if not can_make(half, setting.total) { return :full }
+    if conditions.now + making_time(half) >= conditions.closes_at { return :full }
+  }
+
   time_left = conditions.closes_at - max(lasts, conditions.now + making_time(full))
   if eating_time(Int(half.servings) * 100, setting.hall()) >= time_left { return :half }
   if eating_time(Int(full.servings) * 100, setting.hall()) + conditions.margin
