@@ -156,6 +156,21 @@ test "dishes that need the same hands at once are started early" {
   expect kitchen.advise(minute(105)).calls.map(call => call.dish) == [0]
 }
 
+test "a dish that's started early doesn't take the last pot from a more urgent one" {
+  slow = Recipe { ..dishes[rice].full, cook_minutes: 85, cook_hands: 0 }
+  kheer = Dish { servings_per_100_guests: 100, full: slow, half: slow }
+  var kitchen = Kitchen.new(0, setup, [dishes[dal], dishes[dal], kheer])
+  kitchen.set_volunteers(0, 4)
+  kitchen.set_hours(0, Hours { opens_at: minute(200), closes_at: minute(250) })
+
+  // The first dal has 15 minutes to spare, and is due for the hands' sake. The kheer has 10.
+  kitchen.set_equipment(0, 5, 2)
+  expect kitchen.advise(minute(105)).calls.map(call => call.dish) == [0]
+  kitchen.set_equipment(minute(105), 5, 1)
+  expect kitchen.advise(minute(105)).calls.is_empty()
+  expect kitchen.advise(minute(110)).calls.map(call => call.dish) == [2]
+}
+
 test "batches that have been prepared don't queue for those hands again" {
   var kitchen = Kitchen.new(0, setup, [dishes[dal]; 2])
   kitchen.set_equipment(0, 4, 6)
