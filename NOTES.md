@@ -4,8 +4,9 @@
 - **When does the holding limit start?** Here, when the batch is reported finished. A pot that's
   reported late is therefore offered for longer than it should be.
 - **May a less urgent dish go ahead while the most urgent one can't start?** Here, only with what
-  the urgent one won't need, so that a two-burner dish isn't starved by one-burner dishes. Nothing
-  is kept for work that isn't due, or for a batch that's still soaking or being prepared.
+  the urgent one won't need, so that a two-burner dish isn't starved by one-burner dishes. Only a pot
+  is kept for more urgent work that isn't due, and nothing for a batch that's still soaking or being
+  prepared.
 - **Is a dish served from one pot at a time?** Here it is. If cooks serve from two at once,
   emptying the older makes the library think that the other is full, and the next call may be late.
 - **How far ahead is "in time"?** Here, the margin, and more when a queue for burners or hands is
@@ -18,7 +19,8 @@
 1. The calls on the display, taken together, never need more burners, pots or hands than are free.
 2. No food is offered once it has reached the holding limit.
 3. Of the batches of a dish that may be served, the oldest is offered.
-4. Of the work that's due, that with the least time to spare goes first.
+4. Of the work that's due, that with the least time to spare goes first. No call takes a pot that a
+   more urgent batch needs, even if that isn't due yet.
 5. Food that's already cooking counts toward supply, so nobody is told to cook it twice.
 6. The cooks have the last word. What they start is recorded, whether or not it was called for.
 7. A report that's refused changes nothing. One that's accepted records what it says, and changes
@@ -42,8 +44,9 @@
 - Batches that are soaking or prepared stop new ones being called, but don't put back the time at
   which the dish is shown to run out.
 - Work is due when it has no more than the margin to spare. If batches would queue for burners or
-  hands, it's due sooner, as far as the food will keep. Queues for pots aren't foreseen, and nor is
-  a wait for a step that's already under way, so the margin has to cover those.
+  hands, it's due sooner, as far as the food will keep. But a new batch is only due sooner if there's
+  a free pot for it, and for each more urgent one. Queues for pots aren't foreseen, and nor is a wait
+  for a step that's already under way, so the margin has to cover those.
 - Work with the same time to spare goes in the menu's order.
 - A batch is a half if a full one wouldn't be eaten within the holding limit, if no more than a
   half would be served before closing, or if the kitchen only has the burners or hands for a half.

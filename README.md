@@ -98,7 +98,8 @@ not proved.
 
 ## What's only tested
 - The pace, and the estimate of what's left in each pot.
-- How much sooner than the margin work is called when it would queue for burners or hands.
+- How much sooner than the margin work is called when it would queue for burners or hands, and that
+  it then leaves a pot for more urgent work that isn't listed yet.
 - That following the calls feeds the hall, with little waste. In simulated meals, the sample
   display's kitchen feeds everyone at a steady 60, 120, 180 or 240 guests an hour, and up to 180 with
   four volunteers. That's no promise for every kitchen that could keep up, since the lookahead is a

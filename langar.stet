@@ -618,7 +618,7 @@ fn Kitchen.due_calls(self, batches: [Batch], conditions: Conditions, free_pots: 
   }
 
   prove every named: BatchId { batches.count(batch => batch.id == named) <= 1 }
-  lookahead.due_calls(jobs, @setup.resources, conditions.margin)
+  lookahead.due_calls(jobs, @setup.resources, free_pots, conditions.margin)
 }
 
 fn Kitchen.is_put_off(self, dish: DishId) -> Bool {

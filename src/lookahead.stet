@@ -8,7 +8,7 @@ import ./resources { Resources }
 import ./workload { Work }
 
 // Returns the calls that have no more than the margin to spare, once their queue is allowed for.
-pub fn due_calls(jobs: [Job], total: Resources, margin: Span) -> List<Call> {
+pub fn due_calls(jobs: [Job], total: Resources, free_pots: u16, margin: Span) -> List<Call> {
   proved require every job in jobs { job.most_early >= 0 }
   claim every work: Work {
     workload.is_rightly_listed(work, result, times_planned(work, jobs), margin)
@@ -25,7 +25,7 @@ pub fn due_calls(jobs: [Job], total: Resources, margin: Span) -> List<Call> {
       <= jobs.count(job => job.call is some(call) and call.batch == named)
   }
 
-  early = head_starts(jobs, total)
+  early = head_starts(jobs, total, free_pots)
   var calls = List<Call>()
   for at, job in jobs {
     invariant every named: BatchId {
@@ -42,7 +42,7 @@ pub fn due_calls(jobs: [Job], total: Resources, margin: Span) -> List<Call> {
 // Returns how much earlier than its own last moment each job's next step has to begin. It books the
 // burners and hands backward from the future, so that each step has them as late as the steps after
 // it allow.
-fn head_starts(jobs: [Job], total: Resources) -> List<Int> {
+fn head_starts(jobs: [Job], total: Resources, free_pots: u16) -> List<Int> {
   proved require every job in jobs { job.most_early >= 0 }
   claim result.size == jobs.size and every at, job in jobs { 0 <= result[at] <= job.most_early }
 
@@ -78,7 +78,22 @@ fn head_starts(jobs: [Job], total: Resources) -> List<Int> {
     }
   }
 
+  for at in without_pots(jobs, total, free_pots) { early[at] = 0 }
   early
+}
+
+// Returns the positions of the new batches that have no pot, once the more urgent ones have theirs.
+// Starting one of those early would take a pot from work that isn't due yet, but is needed sooner.
+fn without_pots(jobs: [Job], total: Resources, free_pots: u16) -> List<Size> {
+  var queue = List<(Int, Size)>()
+  for at, job in jobs {
+    if job.call is some(call) and call.batch is none and total.covers(call.needs) {
+      queue.push((call.spare_seconds, at))
+    }
+  }
+
+  queue.sort_by_int(((spare_seconds, _)) => spare_seconds)
+  queue[min(free_pots, queue.size)..].map(((_, at)) => at)
 }
 
 // A step of the job at this position.

@@ -49,7 +49,7 @@ test "a rush calls for several batches at once" {
   advice = kitchen.advise(minute(10))
   expect advice.calls.map(call => call.dish) == [dal, rice, dal]
   expect advice.calls.map(call => call.spare_seconds / 60) == [-79, -16, 1]
-  expect advice.waiting.all(each => each.lacks.pots == 1)
+  expect not advice.waiting.is_empty() and advice.waiting.all(each => each.lacks.pots == 1)
 }
 
 test "a half is called when a full batch would expire, or outlast the meal" {

@@ -80,7 +80,6 @@
   CALL 3: cook full rice, 8 min late
   CALL 4: soak full dal, 29 min to spare
   waiting: prepare full sabzi, 26 min to spare, short of hands
-  waiting: cook full rice, 29 min to spare, short of pots hands
 > 12:10 volunteers 4
   410 guests an hour. Free: burners 4, pots 5, hands 4
   dal   serve #1, runs out 12:26 [#1 ready]
@@ -91,10 +90,6 @@
   CALL 3: soak full dal, 29 min to spare
   waiting: cook full rice, 8 min late, short of hands
   waiting: prepare full sabzi, 26 min to spare, short of hands
-  waiting: cook full rice, 29 min to spare, short of pots hands
-  waiting: prepare full sabzi, 52 min to spare, short of pots hands
-  waiting: soak full dal, 58 min to spare, short of pots
-  waiting: prepare full sabzi, 78 min to spare, short of pots hands
 > 12:11 off sabzi 12:30
   410 guests an hour. Free: burners 4, pots 5, hands 4
   dal   serve #1, runs out 12:26 [#1 ready]
@@ -118,7 +113,6 @@
   waiting: prepare full sabzi, 50 min late, short of hands
   waiting: cook full rice, 5 min to spare, short of hands
   waiting: prepare full sabzi, 26 min to spare, short of hands
-  waiting: prepare full sabzi, 52 min to spare, short of pots hands
 > 12:36 done 4
   410 guests an hour. Free: burners 4, pots 5, hands 4
   dal   serve #1, about to run out [#1 ready]
@@ -129,7 +123,6 @@
   CALL 3: soak full dal, 29 min to spare
   waiting: cook full rice, 4 min to spare, short of hands
   waiting: prepare full sabzi, 26 min to spare, short of hands
-  waiting: prepare full sabzi, 52 min to spare, short of pots hands
 > 12:41 done 3
   Refused: there's no such batch.
 > 12:41 count 70000
