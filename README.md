@@ -86,10 +86,11 @@ The proofs are about the Stet source, and the calls that return. They take the r
 - Each call's step is the one that its batch can take now, and no batch is listed twice.
 - Calls, and waiting work, are listed with the least time to spare first. A call only takes burners,
   pots or hands if each piece of waiting work with less time to spare would still have enough of
-  them. Work that has no pot only counts as needing a pot, and work that the whole kitchen is too
-  small for holds nothing up.
+  them.
 - The first waiting work doesn't fit beside the calls, and the rest doesn't fit beside the calls and
   the waiting work ahead of it.
+- In both of those, waiting work that has no pot only counts as needing a pot, and a step that the
+  whole kitchen is too small for holds nothing up.
 
 The langar.h from `stet release` lists Kitchen's two `every method` claims as "not proved". They are
 proved, once for each method: `stet prove --list-claims` gives those verdicts, and `stet prove`

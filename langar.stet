@@ -420,7 +420,7 @@ export fn Kitchen.advise(edit self, now: Time) -> Advice fails Refusal {
 
   claim if succeeds {
     every thing: Thing {
-      rules.lacks_are_real(result.calls, result.waiting, result.free, thing)
+      rules.lacks_are_real(result.calls, result.waiting, result.free, @setup.resources, thing)
     }
   }
 

@@ -29,7 +29,7 @@ pub fn dispatch(due: [Call], free: Resources, total: Resources) -> Plan {
   }
 
   claim every thing: Thing {
-    rules.lacks_are_real(result.calls, result.waiting, free, thing)
+    rules.lacks_are_real(result.calls, result.waiting, free, total, thing)
   }
 
   claim rules.is_by_urgency(result.waiting.map(waiting => waiting.call))
@@ -78,7 +78,7 @@ pub fn dispatch(due: [Call], free: Resources, total: Resources) -> Plan {
     // What's left is what's free, less the calls and at most what the waiting work wants.
     invariant every thing: Thing {
       untaken = rules.amount(free, thing) - rules.taken(plan.calls, thing)
-      untaken - rules.wanted(plan.waiting, thing) <= rules.amount(left, thing) <= untaken
+      untaken - rules.wanted(plan.waiting, total, thing) <= rules.amount(left, thing) <= untaken
     }
 
     // Waiting work has had either its whole share set aside, or all that there was.
@@ -95,7 +95,10 @@ pub fn dispatch(due: [Call], free: Resources, total: Resources) -> Plan {
       }
     }
 
-    invariant every thing: Thing { rules.lacks_are_real(plan.calls, plan.waiting, free, thing) }
+    invariant every thing: Thing {
+      rules.lacks_are_real(plan.calls, plan.waiting, free, total, thing)
+    }
+
     invariant every waiting in plan.waiting {
       every later in by_urgency[at..] { waiting.call.spare_seconds <= later.spare_seconds }
     }

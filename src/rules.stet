@@ -21,8 +21,13 @@ pub spec fn taken(calls: [Call], thing: Thing) -> Int {
   calls.sum(call => amount(call.needs, thing))
 }
 
-pub spec fn wanted(queue: [Waiting], thing: Thing) -> Int {
-  queue.sum(waiting => amount(waiting.call.needs, thing))
+// The most that may be kept back for waiting work.
+pub spec fn wanted(queue: [Waiting], total: Resources, thing: Thing) -> Int {
+  queue.sum(waiting => if is_kept_for(waiting, total, thing) {
+    amount(waiting.call.needs, thing)
+  } else {
+    0
+  })
 }
 
 pub spec fn burners_in_use(batches: [Batch]) -> Int {
@@ -188,10 +193,16 @@ pub spec fn is_kept_for(waiting: Waiting, total: Resources, thing: Thing) -> Boo
 }
 
 // Work is only said to lack what it needs, and what the calls and the work ahead of it don't leave.
-pub spec fn lacks_are_real(calls: [Call], queue: [Waiting], free: Resources, thing: Thing) -> Bool {
+pub spec fn lacks_are_real(
+  calls: [Call],
+  queue: [Waiting],
+  free: Resources,
+  total: Resources,
+  thing: Thing,
+) -> Bool {
   every at, waiting in queue {
     lacking = amount(waiting.lacks, thing)
-    left = amount(free, thing) - taken(calls, thing) - wanted(queue[..at], thing)
+    left = amount(free, thing) - taken(calls, thing) - wanted(queue[..at], total, thing)
     lacking <= max(amount(waiting.call.needs, thing) - max(left, 0), 0)
   }
 }
