@@ -45,3 +45,17 @@ test "a steady flow gives its own pace, however unevenly it's counted" (gaps: Li
     expect pace.guests_per_hour() == 120
   }
 }
+
+type Gap = u32 where it <= 400
+
+// Each count is a whole number of guests for each of its seconds.
+test "the pace agrees with adding up the window second by second" (counts: List<(Gap, u8)>) {
+  var pace = Pace.new(0, 600, 7200), arrivals = List.filled(600, 2), now: Time = 0
+  for (gap, size) in counts {
+    each_second = u16(size % 100)
+    now += gap
+    _ = pace.record(now, u16(gap) * each_second)
+    arrivals.grow_by(gap, each_second)
+    expect pace.guests_per_hour() == arrivals.last_items(600).sum() * 6
+  }
+}

@@ -79,3 +79,37 @@ test "a pot is still offered when the estimate says it's empty" {
   kitchen.count_heads(0, u16.max_value())
   expect amounts(edit kitchen, 0) == [0] and kitchen.advise(0).dishes[dal].offered == id
 }
+
+type Gap = u32 where it <= 50
+type Flow = u16 where it <= 6
+
+// Guests come at this many a minute, and a pot of dal is finished at the end of each gap.
+type Spell { guests: Flow, gaps: List<Gap>, last_gap: Gap }
+
+test "the estimates agree with serving the hall minute by minute" (spells: List<Spell>) {
+  var kitchen = new_kitchen(), now: u32 = 0, left = List<u32>(), expiries = List<u32>()
+  for spell in spells {
+    began = now
+    gaps = spell.gaps.first_items(3) + [spell.last_gap]
+    for at, gap in gaps {
+      for time in now..now + gap {
+        var hunger = u32(spell.guests) * 100
+        for pot, expiry in expiries {
+          portion = if time < expiry { min(hunger, left[pot]) } else { 0 }
+          left[pot] -= portion
+          hunger -= portion
+        }
+      }
+
+      now += gap
+      if at < gaps.size - 1 {
+        _ = add_food(edit kitchen, minute(now), dal)
+        left.push(120_00)
+        expiries.push(now + 120)
+      }
+    }
+
+    kitchen.count_heads(minute(now), spell.guests * u16(now - began))
+    expect amounts(edit kitchen, minute(now)) == left
+  }
+}
