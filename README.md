@@ -104,7 +104,7 @@ not proved.
 - That following the calls feeds the hall, with little waste. In simulated meals, the sample
   display's kitchen feeds everyone at a steady 60, 120, 180 or 240 guests an hour, and up to 180 with
   four volunteers. That's no promise for every kitchen that could keep up, since the lookahead is a
-  rule of thumb and doesn't foresee queues for pots. At 300 an hour, that kitchen leaves about 4% of
+  rule of thumb and doesn't foresee queues for pots. At 300 an hour, that kitchen leaves under 1% of
   the portions unserved with its 8 pots, and none with 12. A sudden rush goes short until the
   batches called for it are ready.
 - The C display, and the code that passes values to and from C.

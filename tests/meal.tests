@@ -205,7 +205,7 @@ test "the sample display's kitchen feeds everyone, though its work queues for ha
 }
 
 test "at 300 guests an hour, that kitchen needs more pots to feed everyone" {
-  expect run_lunch(6, 5).percent_fed() >= 96
+  expect run_lunch(6, 5).percent_fed() >= 99
   meal = run_lunch(6, 5, pots: 12)
   expect meal.eaten == meal.wanted
 }
