@@ -2,16 +2,31 @@
 
 ## Open questions about the spec
 - **When does the holding limit start?** Here, when the batch is reported finished. A pot that's
-  reported late is therefore offered for longer than it should be.
+  reported late is therefore offered for longer than it should be: rice that was due at 11:25 and
+  reported at 14:00 is offered until 16:00. It could run from when the pot was due, but then a slow
+  pot would be thrown out early. Or the report could say when the pot came off the burner.
+- **Does soaked or prepared food have a limit too?** Here it has none, so a batch that's left from
+  yesterday is still called to be cooked.
+- **Should a dish that has been out for long go ahead of a slower one?** Here it doesn't. A dish
+  that's out is only as late as it takes to make, so in a kitchen that can't keep up, the quickest
+  dish may never be cooked. With 3 burners, 5 pots, 3 volunteers and 360 guests an hour, one
+  simulated lunch had no rice at all. The time that a dish has been out could count against it.
+- **Should a batch be begun that the kitchen is too small to finish?** Here, each step that fits is
+  called, since volunteers and burners may come while it soaks. If they don't, it keeps a pot from
+  the other dishes: with one burner and 3 pots, a two-burner dal took two pots, and no rice was
+  cooked. Cooks can put the dish off. Such steps could be shown as waiting instead.
 - **May a less urgent dish go ahead while the most urgent one can't start?** Here, only with what
-  the urgent one won't need, so that a two-burner dish isn't starved by one-burner dishes. Only a pot
-  is kept for more urgent work that isn't due, and nothing for a batch that's still soaking or being
-  prepared.
+  the urgent one won't need, so that a two-burner dish isn't starved by one-burner dishes. Only a
+  pot is kept for more urgent work that isn't due, and nothing for a batch that's still soaking or
+  being prepared.
 - **Is a dish served from one pot at a time?** Here it is. If cooks serve from two at once,
   emptying the older makes the library think that the other is full, and the next call may be late.
+  The same happens if a pot is reported empty late. The head counts could be trusted instead, but
+  then counts that are too high would call for too much.
 - **How far ahead is "in time"?** Here, the margin, and more when a queue for burners or hands is
-  foreseen. That's not the best possible schedule. Early batches hold their pots longer, so a kitchen
-  that's short of both burners and pots can do worse for starting early.
+  foreseen. That's not the best possible schedule. Early batches hold their pots longer, so a
+  kitchen that's short of both burners and pots can do worse for starting early. The alternative is
+  to plan the pots as well, which needs a forecast of when each will be emptied.
 - **Does the hall have hours?** The spec gives none, but cooking ahead of opening and tapering off
   need them, so the setup has them. A hall that never closes gives the largest time.
 
@@ -20,7 +35,7 @@
 2. No food is offered once it has reached the holding limit.
 3. Of the batches of a dish that may be served, the oldest is offered.
 4. Of the work that's due, that with the least time to spare goes first. No call takes a pot that a
-   more urgent batch needs, even if that isn't due yet.
+   more urgent batch needs and the kitchen could begin, even if that isn't due yet.
 5. Food that's already cooking counts toward supply, so nobody is told to cook it twice.
 6. The cooks have the last word. What they start is recorded, whether or not it was called for.
 7. A report that's refused changes nothing. One that's accepted records what it says, and changes
@@ -44,9 +59,9 @@
 - Batches that are soaking or prepared stop new ones being called, but don't put back the time at
   which the dish is shown to run out.
 - Work is due when it has no more than the margin to spare. If batches would queue for burners or
-  hands, it's due sooner, as far as the food will keep. But a new batch is only due sooner if there's
-  a free pot for it, and for each more urgent one. Queues for pots aren't foreseen, and nor is a wait
-  for a step that's already under way, so the margin has to cover those.
+  hands, it's due sooner, as far as the food will keep. But a new batch is only due sooner if
+  there's a free pot for it, and for each more urgent one. Queues for pots aren't foreseen, and nor
+  is a wait for a step that's already under way, so the margin has to cover those.
 - Work with the same time to spare goes in the menu's order.
 - A batch is a half if a full one wouldn't be eaten within the holding limit, if no more than a
   half would be served before closing, or if the kitchen only has the burners or hands for a half.

@@ -76,9 +76,10 @@ The proofs are about the Stet source, and the calls that return. They take the r
   than it's needed, and none is called with more than the holding limit to spare.
 - Nothing is cooked twice. A new batch is only ever for after the finished and cooking food is gone,
   and a dish has no work if that lasts until closing.
-- Nobody waits for food that can't come. If a dish is running out, isn't put off, and has no uncooked
-  batch that the kitchen is large enough to finish, a new one is called or shown as waiting. It's of
-  a size that the kitchen can make before closing, provided that there is one.
+- Nobody waits for food that can't come. Say that a dish will run out, with no more than the margin
+  to spare at either size, and has no uncooked batch that the kitchen is large enough to finish. If
+  the kitchen can make either size before closing, such a batch is called or shown as waiting,
+  unless the dish is put off.
 
 **Calls**
 - The calls in one advice, taken together, need no more burners, pots or hands than the recorded
@@ -98,14 +99,15 @@ refuses a method that restarts a holding time. The header from `stet build` list
 not proved.
 
 ## What's only tested
-- The pace, and the estimate of what's left in each pot.
+- The pace, and the estimate of what's left in each pot, including that throwing out an expired pot
+  changes no run-out time.
 - How much sooner than the margin work is called when it would queue for burners or hands, and that
   it then leaves a pot for more urgent work that isn't listed yet.
 - That following the calls feeds the hall, with little waste. In simulated meals, the sample
-  display's kitchen feeds everyone at a steady 60, 120, 180 or 240 guests an hour, and up to 180 with
-  four volunteers. That's no promise for every kitchen that could keep up, since the lookahead is a
-  rule of thumb and doesn't foresee queues for pots. At 300 an hour, that kitchen leaves under 1% of
-  the portions unserved with its 8 pots, and none with 12. A sudden rush goes short until the
+  display's kitchen feeds everyone at a steady 60, 120, 180 or 240 guests an hour, and up to 180
+  with four volunteers. That's no promise for every kitchen that could keep up, since the lookahead
+  is a rule of thumb and doesn't foresee queues for pots. At 300 an hour, that kitchen leaves under
+  1% of the portions unserved with its 8 pots, and none with 12. A sudden rush goes short until the
   batches called for it are ready.
 - The C display, and the code that passes values to and from C.
 - That the projection's arithmetic doesn't overflow. It's checked at run time, and

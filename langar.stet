@@ -51,7 +51,7 @@ pub data Outlook {
   // The batch to serve from.
   offered: BatchId?,
   // When guests will first find none, going by what's finished or cooking. This is the present if
-  // it's out already, and none if it will last until closing.
+  // it's out already, and none if it will last until closing or the hall has closed.
   runs_out_at: Int?,
   // Whether the cooks have turned down its calls for now.
   is_put_off: Bool,
@@ -130,8 +130,9 @@ export fn Kitchen.new(now: Time, setup: Setup, dishes: [Dish]) -> Kitchen fails 
   Kitchen { setup, dishes, clock: now, pace: new_pace(setup, now) }
 }
 
-// Reports roughly how many guests have come since the last count, or since the hall opened. Report
-// 0 too, since the pace stays as it was until the next count.
+// Reports roughly how many guests have come since the last count, or since the hall opened. If the
+// kitchen was made, or given a new opening time, later than that, count from then. Report 0 too,
+// since the pace stays as it was until the next count.
 export fn Kitchen.count_heads(edit self, now: Time, guests: u16) fails Refusal {
   claim if fails { identical(self, old self) }
   claim succeeds == (now >= old @clock and now >= @setup.hours.opens_at)

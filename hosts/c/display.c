@@ -1,5 +1,5 @@
-// A small kitchen display. Each line of its input is a time and a button, and after each it draws
-// the board. README.md lists the buttons, and lunch.txt is a sample.
+// A small kitchen display. Each line of its input is a time and a button, and after each that it
+// accepts, it draws the board. README.md lists the buttons, and lunch.txt is a sample.
 #include <errno.h>
 #include <stdio.h>
 #include <stdlib.h>
