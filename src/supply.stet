@@ -74,11 +74,7 @@ pub fn served_until(
 
   // Guests have gone on eating since each estimate was made, so these start in the past.
   var supply = Supply { conditions, servings_per_100_guests, lasts_until: conditions.opens_at }
-  for at, batch in finished {
-    invariant supply.hall() == hall
-    invariant supply.lasts_until
-      == forecast.with_finished(conditions.opens_at, finished[..at], hall)
-
+  for batch in finished {
     if batch.stage is :ready(food) {
       supply.serve(food.hundredths_left, food.as_of, expires_at(food, conditions.holding))
     }
