@@ -1,0 +1,27 @@
+#!/bin/sh
+# Presses buttons on the sample display, and reads its board.
+set -eu
+
+stet build --lib c langar.stet -o dist/board
+cc -Wall -Wextra -Werror -fsanitize=address,undefined -fno-sanitize-recover=all -iquote dist/board \
+  hosts/c/display.c dist/board/langar_rt.c dist/board/liblangar.a -pthread -o dist/board/display
+
+# Gives a new display these lines, and keeps what it prints for the last one.
+press() {
+  printf '%s\n' "$@" | dist/board/display > dist/board/out
+  board=$(awk '/^>/ { text = ""; next } { text = text $0 "\n" } END { print text }' dist/board/out)
+}
+
+shows() {
+  for line; do
+    echo "$board" | grep -qxF "  $line" || { cat dist/board/out; echo "Expected: $line"; exit 1; }
+  done
+}
+
+# A pot that's reported late keeps for two hours from the time that the cooks give.
+press '11:00 cook full rice' '14:00 done 1 11:25'
+shows 'rice  OUT [#1 ready]' 'THROW OUT #1' '150 guests an hour. Free: burners 4, pots 7, hands 6'
+press '11:00 cook full rice' '12:10 done 1 11:25' '13:24'
+shows 'rice  serve #1, runs out 13:25 [#1 ready]'
+press '11:00 cook full rice' '12:10 done 1 11:25' '13:25'
+shows 'rice  OUT [#1 ready]' 'THROW OUT #1'
