@@ -34,7 +34,8 @@ Each line of input is a time, and then at most one button.
 | `cook full rice` | We've begun a batch, called for or not | `start` |
 | `move 1 prepare` | We've moved batch 1 on, called for or not | `move_on` |
 | `off sabzi 12:30` | Don't call for sabzi until then | `put_off` |
-| `done 1` | Batch 1's preparing or cooking is finished | `finish` |
+| `done 1` | Batch 1's preparing or cooking finished just now | `finish` |
+| `done 1 11:25` | Batch 1's cooking finished then | `finish_at` |
 | `empty 1` | Batch 1 was eaten or thrown out | `empty_pot` |
 
 ## In your own display

@@ -45,6 +45,7 @@ pub type Refusal =
   | wrong_stage
   | not_open_yet
   | bad_hours
+  | bad_finish_time
 
 // How one dish stands.
 pub data Outlook {
@@ -288,7 +289,7 @@ export fn Kitchen.finish(edit self, now: Time, id: BatchId) fails Refusal {
       ))
   claim if succeeds {
     every at, before in old @batches {
-      if before.id == id { rules.is_finished(@batches[at], before, now) }
+      if before.id == id { rules.is_finished(@batches[at], before, now, now) }
     }
   }
 
@@ -313,6 +314,36 @@ export fn Kitchen.finish(edit self, now: Time, id: BatchId) fails Refusal {
   }
 
   @clock = now
+}
+
+// Reports that a batch's cooking finished at a stated time, from when that began up to now. Its age
+// and its holding limit run from then. But it's full now, and only now frees its hands and burners.
+export fn Kitchen.finish_at(edit self, now: Time, id: BatchId, finished_at: Time) fails Refusal {
+  claim if fails { identical(self, old self) }
+  claim if succeeds {
+    identical(self, Kitchen { ..old self, clock: now, batches: @batches })
+  }
+
+  claim rules.only_stage_differs(@batches, old @batches, id)
+  claim succeeds
+    == (now >= old @clock
+      and (old @batches).any(
+        batch => batch.id == id and batch.stage is :cooking(began) and began <= finished_at <= now
+      ))
+
+  // **Holding limit.** It runs from when the cooks say that the batch finished.
+  claim if succeeds {
+    every at, before in old @batches {
+      if before.id == id { rules.is_finished(@batches[at], before, finished_at, now) }
+    }
+  }
+
+  @check_clock(now)
+  at = @position(id)
+  :cooking(began) = @batches[at].stage else fail :wrong_stage
+  if not began <= finished_at <= now { fail :bad_finish_time }
+
+  @finish(now, id)
 }
 
 // Reports that a batch's pot is empty, whether it was eaten or thrown out, at any stage.

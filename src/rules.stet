@@ -236,10 +236,10 @@ pub spec fn only_stage_differs(after: [Batch], before: [Batch], id: BatchId) -> 
 }
 
 // Preparing leaves a batch ready to cook, and cooking leaves a whole batch of food.
-pub spec fn is_finished(after: Batch, before: Batch, now: Int) -> Bool {
+pub spec fn is_finished(after: Batch, before: Batch, finished_at: Int, now: Int) -> Bool {
   if before.stage is :preparing(_) { return after.stage is :prepared }
   after.stage is :ready(food)
-    and food.finished_at == now
+    and food.finished_at == finished_at
     and food.as_of == now
     and food.hundredths_left == Int(before.recipe.servings) * 100
 }

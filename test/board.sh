@@ -25,3 +25,23 @@ press '11:00 cook full rice' '12:10 done 1 11:25' '13:24'
 shows 'rice  serve #1, runs out 13:25 [#1 ready]'
 press '11:00 cook full rice' '12:10 done 1 11:25' '13:25'
 shows 'rice  OUT [#1 ready]' 'THROW OUT #1'
+
+# The time has to be from when its cooking began, up to the report.
+begun='11:00 cook full rice
+11:00 prepare full sabzi'
+for time in 10:59 11:31; do
+  press "$begun" "11:30 done 1 $time"
+  shows 'Refused: that time is before its cooking began, or is still to come.'
+done
+press "$begun" '11:30 done 2 11:31'
+shows "Refused: that batch isn't at the right stage."
+press "$begun" '11:30 done 9 11:31'
+shows "Refused: there's no such batch."
+press "$begun" '11:30 done 1 11:60'
+shows "Refused: that line isn't understood."
+press "$begun" '11:30 done 1 11:00'
+shows 'rice  serve #1, runs out 13:00 [#1 ready]'
+press "$begun" '11:30 done 1'
+plain=$board
+press "$begun" '11:30 done 1 11:30'
+[ "$board" = "$plain" ]

@@ -56,6 +56,21 @@ test "an unknown dish and an earlier time are refused" {
   expect kitchen.advise(9) fails :clock_went_back
 }
 
+test "a stated time is checked after the clock, the batch and its stage" {
+  var kitchen = new_kitchen()
+  cooking = kitchen.start(100, rice, :full, :cook)
+  other = kitchen.start(100, dal, :full, each(:soak, :prepare))
+  before = kitchen.advise(150)
+  expect kitchen.finish_at(149, 9, 201) fails :clock_went_back
+  expect kitchen.finish_at(200, 9, 201) fails :unknown_batch
+  expect kitchen.finish_at(200, other, each(200, 201)) fails :wrong_stage
+  expect kitchen.finish_at(200, cooking, each(99, 201)) fails :bad_finish_time
+  expect kitchen.advise(150) == before
+
+  kitchen.finish_at(200, cooking, each(100, 200))
+  expect kitchen.finish_at(200, cooking, 200) fails :wrong_stage
+}
+
 test "a menu that makes no sense is refused" {
   good = dishes[0]
   bad = each(

@@ -28,6 +28,7 @@ static const char *const refusals[] = {
   [langar_Refusal_wrong_stage] = "that batch isn't at the right stage",
   [langar_Refusal_not_open_yet] = "the hall isn't open yet",
   [langar_Refusal_bad_hours] = "closing has to come after opening",
+  [langar_Refusal_bad_finish_time] = "that time is before its cooking began, or is still to come",
 };
 static const char not_understood[] = "that line isn't understood";
 
@@ -170,6 +171,9 @@ static const char *press(langar_Kitchen *kitchen, uint32_t now, const langar_Adv
       kitchen, now, &(langar_Hours){.opens_at = a, .closes_at = b}));
   if (IS("done", 1) && (a = read_number(words[1], INT64_MAX)) >= 0)
     return reason(langar_Kitchen_finish(kitchen, now, a));
+  if (IS("done", 2) && (a = read_number(words[1], INT64_MAX)) >= 0 &&
+      (b = read_time(words[2])) >= 0)
+    return reason(langar_Kitchen_finish_at(kitchen, now, a, b));
   if (IS("empty", 1) && (a = read_number(words[1], INT64_MAX)) >= 0)
     return reason(langar_Kitchen_empty_pot(kitchen, now, a));
   if (IS("off", 2) && (a = READ_NAME(words[1], dish_names)) >= 0 && (b = read_time(words[2])) >= 0)
