@@ -1,10 +1,6 @@
 # Notes
 
 ## Open questions about the spec
-- **When does the holding limit start?** Here, when the batch is reported finished. A pot that's
-  reported late is therefore offered for longer than it should be: rice that was due at 11:25 and
-  reported at 14:00 is offered until 16:00. It could run from when the pot was due, but then a slow
-  pot would be thrown out early. Or the report could say when the pot came off the burner.
 - **Does soaked or prepared food have a limit too?** Here it has none, so a batch that's left from
   yesterday is still called to be cooked.
 - **Should a dish that has been out for long go ahead of a slower one?** Here it doesn't. A dish
@@ -32,8 +28,9 @@
 
 ## Rules that must always hold
 1. The calls on the display, taken together, never need more burners, pots or hands than are free.
-2. No food is offered once it has reached the holding limit.
-3. Of the batches of a dish that may be served, the oldest is offered.
+2. No food is offered once it has reached the holding limit, counted from when the cooks say that it
+   finished.
+3. Of the batches of a dish that may be served, the oldest by that time is offered.
 4. Of the work that's due, that with the least time to spare goes first. No call takes a pot that a
    more urgent batch needs and the kitchen could begin, even if that isn't due yet.
 5. Food that's already cooking counts toward supply, so nobody is told to cook it twice.
@@ -48,6 +45,10 @@
 - Soaking takes no hands, and ends by the clock. Preparing and cooking keep their hands and burners
   until they're reported finished, and one that has overrun is expected at any moment. A dish that
   has nothing else is shown as out until then.
+- A stated finish time is refused for, in this order: a clock that went back, an unknown batch, a
+  batch that isn't cooking, and a time before its cooking began or after the report.
+- A pot that's reported late is full at the report, and frees its burners and hands then. Of two
+  pots of the same age, the one that was started first is offered.
 - A batch keeps its size. It may skip a step, but can't go back or be cooked again.
 - The pace is averaged over `pace_minutes`, up to the last count. The expected pace stands in for
   the time before counting began, and a new opening time starts that over.

@@ -274,7 +274,7 @@ export fn Kitchen.move_on(edit self, now: Time, id: BatchId, step: Step) fails R
   @clock = now
 }
 
-// Reports that a batch's preparing or cooking is done, which frees its hands and burners.
+// Reports that a batch's preparing or cooking finished just now, which frees its hands and burners.
 export fn Kitchen.finish(edit self, now: Time, id: BatchId) fails Refusal {
   claim if fails { identical(self, old self) }
   claim if succeeds {
@@ -305,11 +305,7 @@ export fn Kitchen.finish(edit self, now: Time, id: BatchId) fails Refusal {
 
   @batches[at].stage = match @batches[at].stage {
     :preparing(_) => :prepared
-    :cooking(_) => :ready(Food {
-      finished_at: now,
-      hundredths_left: fresh_amount(@batches[at].recipe),
-      as_of: now,
-    })
+    :cooking(_) => :ready(Food(@batches[at].recipe, now, now))
     :soaking(_) | :prepared | :ready(_) => fail :wrong_stage
   }
 
@@ -343,7 +339,8 @@ export fn Kitchen.finish_at(edit self, now: Time, id: BatchId, finished_at: Time
   :cooking(began) = @batches[at].stage else fail :wrong_stage
   if not began <= finished_at <= now { fail :bad_finish_time }
 
-  @finish(now, id)
+  @batches[at].stage = :ready(Food(@batches[at].recipe, finished_at, now))
+  @clock = now
 }
 
 // Reports that a batch's pot is empty, whether it was eaten or thrown out, at any stage.

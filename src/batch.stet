@@ -16,6 +16,11 @@ pub data Food {
   as_of: Time,
 }
 
+// A pot is full when it's reported, however long ago it finished.
+pub fn Food.new(recipe: Recipe, finished_at: Time, now: Time) -> Food {
+  Food { finished_at, hundredths_left: fresh_amount(recipe), as_of: now }
+}
+
 // A step that's under way holds the time that it began. Soaking is over when its time is up, but
 // preparing and cooking go on until they're reported finished.
 pub type Stage = soaking(Time) | preparing(Time) | prepared | cooking(Time) | ready(Food)

@@ -18,6 +18,15 @@ test "of two batches that were finished together, the one that was started first
   expect kitchen.advise(0).dishes[dal].offered == first
 }
 
+test "a batch that's reported late takes its place by the stated time, and ties as any other" {
+  var kitchen = new_kitchen()
+  for _ in 0..3 { _ = kitchen.start(0, rice, :full, :cook) }
+  kitchen.finish(20, 2)
+  (late, finished_at, oldest) = each((1, 21, 2), (1, 20, 1), (3, 20, 2), (3, 19, 3))
+  kitchen.finish_at(30, late, u32(finished_at))
+  expect kitchen.advise(30).dishes[rice].offered == oldest
+}
+
 test "a batch is withdrawn at the holding limit, and keeps its pot until that's emptied" {
   var kitchen = new_kitchen()
   older = add_food(edit kitchen, 0, dal)
