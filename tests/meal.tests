@@ -5,7 +5,7 @@ import ../langar { Hours, Kitchen, Setup }
 import ../src/batch { Batch, BatchId }
 import ../src/menu { Dish, Recipe, Time }
 import ../src/resources { Resources }
-import ./sample { dishes, minute, setup }
+import ./sample { dishes, display_menu, display_setup, minute, setup }
 
 const opens = 180
 const closes = 480
@@ -152,45 +152,11 @@ test "a single burner nearly keeps up by cooking ahead" {
   expect run_meal(Resources { ..roomy, burners: 1 }, 100, _ => 1).percent_fed() >= 99
 }
 
-// The minutes are for soaking, preparing and cooking, and the hands are for preparing.
-fn recipe(servings: u16, minutes: [u16; 3], hands: u16, burners: u16) -> Recipe {
-  Recipe {
-    servings,
-    soak_minutes: minutes[0],
-    prepare_minutes: minutes[1],
-    prepare_hands: hands,
-    cook_minutes: minutes[2],
-    cook_hands: 1,
-    burners,
-  }
-}
-
-// The dal, sabzi and rice of hosts/c/display.c.
-const display_menu: List<Dish> = [
-  Dish {
-    servings_per_100_guests: 100,
-    full: recipe(200, [30, 10, 45], 2, 2),
-    half: recipe(100, [30, 10, 35], 1, 1),
-  },
-  Dish {
-    servings_per_100_guests: 90,
-    full: recipe(160, [0, 20, 30], 4, 1),
-    half: recipe(80, [0, 15, 25], 2, 1),
-  },
-  Dish {
-    servings_per_100_guests: 60,
-    full: recipe(120, [0, 0, 25], 0, 1),
-    half: recipe(60, [0, 0, 20], 0, 1),
-  },
-]
-
-// Runs that display's three-hour lunch, with this many guests in each minute.
+// Runs the sample display's three-hour lunch, with this many guests in each minute.
 fn run_lunch(volunteers: u16, guests: Int, pots: u16 = 8) -> Meal {
   plan = Setup {
+    ..display_setup,
     resources: Resources { burners: 4, pots, hands: volunteers },
-    holding_minutes: 120,
-    margin_minutes: 10,
-    pace_minutes: 15,
     expected_guests_per_hour: u16(guests * 60),
     hours: Hours { opens_at: minute(opens), closes_at: minute(opens + 180) },
   }

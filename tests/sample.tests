@@ -56,3 +56,55 @@ pub fn add_food(edit kitchen: Kitchen, now: Time, dish: DishId) -> BatchId {
   kitchen.finish(now, id)
   id
 }
+
+// Returns the hundredths of a serving in each finished batch.
+pub fn amounts(edit kitchen: Kitchen, now: Time) -> List<u32> {
+  kitchen.advise(now).batches.filter_map(batch => {
+    if batch.stage is :ready(food) { some(food.hundredths_left) } else { none }
+  })
+}
+
+// ---- The kitchen of hosts/c/display.c ----
+
+// The minutes are for soaking, preparing and cooking, and the hands are for preparing.
+fn recipe(servings: u16, minutes: [u16; 3], hands: u16, burners: u16) -> Recipe {
+  Recipe {
+    servings,
+    soak_minutes: minutes[0],
+    prepare_minutes: minutes[1],
+    prepare_hands: hands,
+    cook_minutes: minutes[2],
+    cook_hands: 1,
+    burners,
+  }
+}
+
+// Dal, sabzi and rice.
+pub const display_menu: List<Dish> = [
+  Dish {
+    servings_per_100_guests: 100,
+    full: recipe(200, [30, 10, 45], 2, 2),
+    half: recipe(100, [30, 10, 35], 1, 1),
+  },
+  Dish {
+    servings_per_100_guests: 90,
+    full: recipe(160, [0, 20, 30], 4, 1),
+    half: recipe(80, [0, 15, 25], 2, 1),
+  },
+  Dish {
+    servings_per_100_guests: 60,
+    full: recipe(120, [0, 0, 25], 0, 1),
+    half: recipe(60, [0, 0, 20], 0, 1),
+  },
+]
+
+pub const display_setup = Setup {
+  resources: Resources { burners: 4, pots: 8, hands: 6 },
+  holding_minutes: 120,
+  margin_minutes: 10,
+  pace_minutes: 15,
+  expected_guests_per_hour: 150,
+  hours: Hours { opens_at: time_of(12, 0), closes_at: time_of(15, 0) },
+}
+
+pub fn time_of(hours: u32, minutes: u32) -> Time { minute(hours * 60 + minutes) }

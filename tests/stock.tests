@@ -1,13 +1,4 @@
-import ../langar { Kitchen }
-import ../src/menu { Time }
-import ./sample { add_food, dal, minute, new_kitchen, rice }
-
-// Returns the hundredths of a serving in each finished batch.
-fn amounts(edit kitchen: Kitchen, now: Time) -> List<u32> {
-  kitchen.advise(now).batches.filter_map(batch => {
-    if batch.stage is :ready(food) { some(food.hundredths_left) } else { none }
-  })
-}
+import ./sample { add_food, amounts, dal, minute, new_kitchen, rice }
 
 test "each dish is eaten at its own rate, down to parts of a serving" {
   var kitchen = new_kitchen()
