@@ -1,0 +1,63 @@
+// Pots that are reported late. The display's guests eat a half pot of rice in 40 minutes.
+
+import ../langar { Hours, Kitchen }
+import ../src/menu { DishId, Time }
+import ./sample { amounts, display_menu, display_setup, time_of }
+
+const rice: DishId = 2
+
+// Batch 1 is still down as cooking, and batch 2 is served from the opening at 12:00.
+fn with_forgotten_pot() -> Kitchen {
+  var kitchen = Kitchen.new(0, display_setup, display_menu)
+  _ = kitchen.start(time_of(11, 30), rice, :half, :cook)
+  kitchen.finish(time_of(11, 55), kitchen.start(time_of(11, 35), rice, :half, :cook))
+  kitchen
+}
+
+// Returns the batch that's offered, and when the rice runs out.
+fn outlook(edit kitchen: Kitchen, now: Time) -> Text {
+  dish = kitchen.advise(now).dishes[rice]
+  time = dish.runs_out_at else return "lasts"
+  "#{dish.offered else 0} until {time / 3600}:{(time / 60 % 60).zero_pad(2)}"
+}
+
+test "a late pot goes ahead of one that's partly served, which keeps its estimate" {
+  var kitchen = with_forgotten_pot()
+  kitchen.finish_at(time_of(12, 20), 1, time_of(11, 50))
+  expect outlook(edit kitchen, time_of(12, 20)) == "#1 until 13:20"
+  if each(true, false) {
+    kitchen.count_heads(time_of(12, 30), 75)
+    expect amounts(edit kitchen, time_of(12, 30)) == [45_00, 30_00]
+    expect outlook(edit kitchen, time_of(12, 30)) == "#1 until 13:20"
+  }
+
+  kitchen.empty_pot(time_of(13, 0), 1)
+  expect outlook(edit kitchen, time_of(13, 0)) == "#2 until 13:20"
+}
+
+test "emptying the late pot puts right a count that was too high, but refills nothing" {
+  var kitchen = with_forgotten_pot()
+  kitchen.count_heads(time_of(12, 20), 50)
+  kitchen.finish_at(time_of(12, 20), 1, time_of(11, 50))
+  kitchen.count_heads(time_of(13, 0), 125)
+  expect amounts(edit kitchen, time_of(13, 0)) == [0, 15_00]
+  kitchen.empty_pot(time_of(13, 0), 1)
+  expect amounts(edit kitchen, time_of(13, 0)) == [30_00]
+}
+
+test "a pot that had expired when it was reported fed nobody" {
+  var kitchen = with_forgotten_pot()
+  kitchen.empty_pot(time_of(13, 10), 2)
+  kitchen.finish(time_of(13, 10), kitchen.start(time_of(13, 10), rice, :half, :cook))
+  kitchen.finish_at(time_of(13, 40), 1, time_of(11, 35))
+  expect outlook(edit kitchen, time_of(13, 40)) == "#3 until 13:50"
+  kitchen.empty_pot(time_of(13, 40), 1)
+  expect outlook(edit kitchen, time_of(13, 40)) == "#3 until 13:50"
+}
+
+test "a late report takes no guests from a pot while the hall is closed" {
+  var kitchen = with_forgotten_pot()
+  kitchen.set_hours(time_of(12, 0), Hours { opens_at: time_of(12, 0), closes_at: time_of(12, 10) })
+  kitchen.finish_at(time_of(12, 30), 1, time_of(11, 50))
+  expect amounts(edit kitchen, time_of(12, 30)) == [60_00, 45_00]
+}
