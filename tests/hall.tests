@@ -1,0 +1,121 @@
+// A slow model of the serving line. It hands out dal minute by minute, from the pots that have
+// been reported by then, so no later report can change what a guest ate.
+
+import ../langar { Kitchen, Setup }
+import ../src/batch { BatchId }
+import ./sample { amounts, dal, dishes, minute, setup }
+
+const holding = 90
+
+// Times are in minutes, and amounts in servings.
+type Pot { id: BatchId, finished: u32, left: u32 = 60, left_when_last_offered: u32 = 60 }
+
+type Hall {
+  kitchen: Kitchen,
+  now: u32 = 100,
+  guests_each_minute: u16 = 2,
+  uncounted: u16 = 0,
+  cooking: List<BatchId> = [],
+  // The oldest is first.
+  pots: List<Pot> = [],
+}
+
+type Gap = u32 where it <= 20
+type Delay = u32 where it <= 100
+type Button = done(u8, Delay) | done_now(u8) | empty(u8) | empty_offered | count
+
+// A button is pressed after this many minutes.
+type Press { after: Gap, button: Button }
+
+fn Hall.new(batches: Size) -> Hall {
+  var hall = Hall { kitchen: Kitchen.new(0, Setup { ..setup, holding_minutes: holding }, dishes) }
+  for _ in 0..batches { hall.cooking.push(hall.kitchen.start(0, dal, :half, :cook)) }
+  hall.kitchen.count_heads(minute(hall.now), u16(hall.now) * hall.guests_each_minute)
+  hall
+}
+
+fn Hall.offered(self) -> Size? { @pots.find_where(pot => @now < pot.finished + holding) }
+
+// Guests who find the offered pot's estimate gone are taken from the pots behind it.
+fn Hall.serve_one_minute(edit self) {
+  var hunger = u32(@guests_each_minute)
+  now = @now
+  for edit pot in @pots {
+    portion = if now < pot.finished + holding { min(hunger, pot.left) } else { 0 }
+    pot.left -= portion
+    hunger -= portion
+  }
+
+  @now += 1
+  @uncounted += @guests_each_minute
+  if @offered() is some(at) { @pots[at].left_when_last_offered = @pots[at].left }
+}
+
+fn Hall.finish(edit self, pick: u8, delay: Delay) {
+  id = @cooking.remove(Int(pick) % @cooking.size)
+  if delay == 0 and pick % 2 == 0 {
+    @kitchen.finish(minute(@now), id)
+  } else {
+    @kitchen.finish_at(minute(@now), id, minute(@now - delay))
+  }
+
+  @pots.push(Pot { id, finished: @now - delay })
+  @pots.sort_by(pot => (pot.finished, pot.id))
+}
+
+fn Hall.empty(edit self, at: Size) {
+  if @offered() == at {
+    for edit pot in @pots[at..] { pot.left = pot.left_when_last_offered }
+  }
+
+  @kitchen.empty_pot(minute(@now), @pots.remove(at).id)
+}
+
+fn Hall.count(edit self) {
+  @kitchen.count_heads(minute(@now), @uncounted)
+  @uncounted = 0
+  expected = @pots.sorted_by(pot => pot.id).map(pot => pot.left * 100)
+  expect amounts(edit @kitchen, minute(@now)) == expected
+}
+
+fn Hall.press(edit self, press: Press) {
+  for _ in 0..press.after { @serve_one_minute() }
+  match press.button {
+    :done(pick, delay) => @finish(pick, delay)
+    :done_now(pick) => @finish(pick, 0)
+    :empty(pick) => if not @pots.is_empty() {
+      at = Int(pick) % @pots.size
+
+      // The library only takes guests from a pot that isn't offered once they've been counted.
+      if @pots[at].left < @pots[at].left_when_last_offered { @count() }
+      @empty(at)
+    }
+    :empty_offered => if @offered() is some(at) { @empty(at) }
+    :count => @count()
+  }
+
+  expect @kitchen.advise(minute(@now)).dishes[dal].offered == @offered().map(at => @pots[at].id)
+}
+
+fn Hall.runs_out_at(self) -> Int {
+  var future = copy self
+  while future.pots.any(pot => pot.left > 0 and future.now < pot.finished + holding) {
+    future.serve_one_minute()
+  }
+
+  minute(future.now)
+}
+
+test "at a steady pace, the dal runs out when the model's does" (presses: List<Press>) {
+  var hall = Hall(presses.size)
+  for press in presses {
+    hall.press(press)
+
+    // The model has no forecast for what's still cooking.
+    var kitchen = copy hall.kitchen
+    for id in hall.cooking { kitchen.empty_pot(minute(hall.now), id) }
+    expect kitchen.advise(minute(hall.now)).dishes[dal].runs_out_at == hall.runs_out_at()
+  }
+
+  hall.count()
+}
