@@ -39,6 +39,7 @@
    no other batch's dish, recipe or stage.
 8. Work that's due is called, or else shown as waiting for something that's really short.
 9. Every call can be followed at once, and no two are for the same batch.
+10. A late report never brings back food that was eaten.
 
 ## Other rules
 - A batch has one pot from its first step until it's reported empty, even after it has expired.
@@ -55,7 +56,8 @@
 - Counts are refused before opening. An empty hall is planned as one guest an hour.
 - Guests who found a dish out aren't owed it later.
 - A pot is offered until it's emptied or expires, even if the estimate says that nothing is left.
-- Emptying the pot that's offered makes those behind it count as full. Throwing out one that has
+- Emptying the pot that's offered makes those behind it count as full. But one that was partly
+  served when a late pot went ahead of it counts as what it had left then. Throwing out one that has
   expired changes no run-out time.
 - Batches that are soaking or prepared stop new ones being called, but don't put back the time at
   which the dish is shown to run out.

@@ -148,7 +148,7 @@ export fn Kitchen.count_heads(edit self, now: Time, guests: u16) fails Refusal {
 
   count = @pace.record(now, guests)
   for id, dish in @dishes {
-    stock.feed(
+    stock.feed_counted(
       edit @batches,
       id,
       dish.servings_per_100_guests,
@@ -320,7 +320,18 @@ export fn Kitchen.finish_at(edit self, now: Time, id: BatchId, finished_at: Time
     identical(self, Kitchen { ..old self, clock: now, batches: @batches })
   }
 
-  claim rules.only_stage_differs(@batches, old @batches, id)
+  claim if finished_at == now { rules.only_stage_differs(@batches, old @batches, id) }
+
+  // **No food is brought back.**
+  claim @batches.size == (old @batches).size and every at, before in old @batches {
+    if before.id == id {
+      @batches[at] == Batch { ..before, stage: @batches[at].stage }
+    } else {
+      rules.is_same_batch(@batches[at], before)
+        and rules.food_left(@batches[at]) <= rules.food_left(before)
+    }
+  }
+
   claim succeeds
     == (now >= old @clock
       and (old @batches).any(
@@ -339,8 +350,17 @@ export fn Kitchen.finish_at(edit self, now: Time, id: BatchId, finished_at: Time
   :cooking(began) = @batches[at].stage else fail :wrong_stage
   if not began <= finished_at <= now { fail :bad_finish_time }
 
-  @batches[at].stage = :ready(Food(@batches[at].recipe, finished_at, now))
   @clock = now
+
+  // The guests so far ate from the pots that were there before this one.
+  dish = @batches[at].dish
+  if finished_at < now {
+    conditions = @conditions()
+    stock.feed_uncounted(edit @batches, dish, @dishes[dish].servings_per_100_guests, conditions)
+    stock.mark_partly_served(edit @batches, dish, now, conditions.holding)
+  }
+
+  @batches[at].stage = :ready(Food(@batches[at].recipe, finished_at, now))
 }
 
 // Reports that a batch's pot is empty, whether it was eaten or thrown out, at any stage.
@@ -368,9 +388,7 @@ export fn Kitchen.empty_pot(edit self, now: Time, id: BatchId) fails Refusal {
     stock.allow_for_expired(edit @batches, dish, @dishes[dish].servings_per_100_guests, conditions)
   }
 
-  was_offered = serving.offered(@batches, dish, now, holding) == id
-  _ = @batches.remove(at)
-  if was_offered { stock.mark_untouched(edit @batches, dish, now, holding) }
+  stock.remove(edit @batches, at, now, holding)
 }
 
 // Turns down a dish's calls until a time, and lets the other dishes have what they would take. A

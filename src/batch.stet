@@ -14,11 +14,15 @@ pub data Food {
   // An estimate of what was left at `as_of`, in hundredths of a serving.
   hundredths_left: u32,
   as_of: Time,
+  // What it counts as when the pot ahead of it is emptied. That's a whole batch, or what it had
+  // left if it was being served when another pot was reported late.
+  hundredths_at_most: u32,
 }
 
 // A pot is full when it's reported, however long ago it finished.
 pub fn Food.new(recipe: Recipe, finished_at: Time, now: Time) -> Food {
-  Food { finished_at, hundredths_left: fresh_amount(recipe), as_of: now }
+  whole = fresh_amount(recipe)
+  Food { finished_at, hundredths_left: whole, as_of: now, hundredths_at_most: whole }
 }
 
 // A step that's under way holds the time that it began. Soaking is over when its time is up, but

@@ -221,11 +221,13 @@ pub spec fn is_good_menu(dishes: [Dish]) -> Bool {
 
 // Nothing differs but the estimates of what's left in the finished batches.
 pub spec fn are_same_batches(after: [Batch], before: [Batch]) -> Bool {
-  after.size == before.size and every at, batch in after {
-    batch == Batch { ..before[at], stage: batch.stage }
-      and finish_time(batch) == finish_time(before[at])
-      and (batch.stage is :ready(_) or batch.stage == before[at].stage)
-  }
+  after.size == before.size and every at, batch in after { is_same_batch(batch, before[at]) }
+}
+
+pub spec fn is_same_batch(after: Batch, before: Batch) -> Bool {
+  after == Batch { ..before, stage: after.stage }
+    and finish_time(after) == finish_time(before)
+    and (after.stage is :ready(_) or after.stage == before.stage)
 }
 
 // Nothing differs but the stage of one batch.
@@ -263,4 +265,8 @@ pub spec fn comes_after(step: Step, stage: Stage) -> Bool {
 
 pub spec fn finish_time(batch: Batch) -> Int? {
   if batch.stage is :ready(food) { Int(food.finished_at) } else { none }
+}
+
+pub spec fn food_left(batch: Batch) -> Int {
+  if batch.stage is :ready(food) { food.hundredths_left } else { 0 }
 }

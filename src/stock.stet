@@ -1,48 +1,98 @@
 // The estimate of what's left in each pot. Head counts wear it down, and emptied pots correct it.
 
-import ./batch { Batch, Food, fresh_amount }
+import ./batch { Batch, Food }
 import ./menu { DishId, Span, Time }
 import ./pace { Count }
 import ./rules
 import ./serving { expires_at, is_expired }
 import ./supply { Conditions, served_until }
 
-// Takes what the guests of one count ate out of a dish's batches, oldest first. A batch only feeds
-// those who came while it could be served, and a guest who found nothing isn't owed anything.
-pub fn feed(
+// Takes what the guests of one count ate out of a dish's batches.
+pub fn feed_counted(
   edit batches: [Batch],
   dish: DishId,
   servings_per_100_guests: u16,
   count: Count,
   holding: Span,
 ) {
-  claim rules.are_same_batches(batches, old batches)
-
   demand = u32(count.guests) * u32(servings_per_100_guests)
-  var passed: u32 = 0  // This much of the demand, from its start, has been dealt with.
+  feed(edit batches, dish, count.to, holding, time => count.part_before(time, demand))
+}
+
+// Does the same for the guests who haven't been counted yet, going by the pace.
+pub fn feed_uncounted(
+  edit batches: [Batch],
+  dish: DishId,
+  servings_per_100_guests: u16,
+  conditions: Conditions,
+) {
+  hourly = i128(conditions.guests_per_hour) * servings_per_100_guests
+  open_for = max(Int(min(conditions.now, conditions.closes_at)) - conditions.opens_at, 0)
+
+  // This works back from the present, so that rounding never brings a run-out time forward.
+  feed(edit batches, dish, conditions.now, conditions.holding, time => {
+    since = open_for - (time - conditions.opens_at).clamp(0, open_for)
+    hourly * open_for / 3600 - hourly * since / 3600
+  })
+}
+
+// Brings a dish's estimates up to `now`, oldest batch first. A batch only feeds those who came
+// while it could be served, and a guest who found nothing isn't owed anything. `demand_before`
+// gives the hundredths of a serving that guests wanted before a time.
+fn feed(
+  edit batches: [Batch],
+  dish: DishId,
+  now: Time,
+  holding: Span,
+  demand_before: fn(Int) -> i128,
+) {
+  claim rules.are_same_batches(batches, old batches)
+  claim every at, batch in batches { rules.food_left(batch) <= rules.food_left((old batches)[at]) }
+
+  var passed: i128 = 0  // This much of the demand, from its start, has been dealt with.
   for at in oldest_first(batches, dish) {
     if edit batches[at].stage is :ready(food) {
-      begin = max(passed, count.part_before(food.as_of, demand))
-      end = count.part_before(expires_at(food, holding), demand)
+      begin = max(passed, demand_before(food.as_of))
+      end = demand_before(expires_at(food, holding))
       if begin < end {
-        eaten = min(food.hundredths_left, end - begin)
+        eaten = u32(min(i128(food.hundredths_left), end - begin))
         food.hundredths_left -= eaten
         passed = begin + eaten
       }
 
-      food.as_of = count.to
+      food.as_of = now
     }
   }
 }
 
-// When the pot that was being served is emptied, those behind it haven't been touched, whatever
-// the counts implied. Without this, a counter who always guesses high would drain every new pot.
-pub fn mark_untouched(edit batches: [Batch], dish: DishId, now: Time, holding: Span) {
+// Call this before a pot may go ahead of the one that's being served, so that emptying it later
+// won't refill that one.
+pub fn mark_partly_served(edit batches: [Batch], dish: DishId, now: Time, holding: Span) {
   claim rules.are_same_batches(batches, old batches)
+  claim every at, batch in batches { rules.food_left(batch) == rules.food_left((old batches)[at]) }
+
+  offered = serving.offered(batches, dish, now, holding)
+  for edit batch in batches {
+    if offered == batch.id and batch.stage is :ready(food) {
+      batch.stage = :ready(Food { ..food, hundredths_at_most: food.hundredths_left })
+    }
+  }
+}
+
+// Removes a batch. If it was being served, those behind it haven't been touched since they were
+// last offered, whatever the counts implied. Without this, a counter who always guesses high would
+// drain every new pot.
+pub fn remove(edit batches: List<Batch>, at: Size, now: Time, holding: Span) {
+  claim rules.are_same_batches(batches, (old batches).without(at))
+
+  dish = batches[at].dish
+  was_offered = serving.offered(batches, dish, now, holding) == batches[at].id
+  _ = batches.remove(at)
+  if not was_offered { return }
 
   for edit batch in batches {
     if batch.dish == dish and batch.stage is :ready(food) and now < expires_at(food, holding) {
-      batch.stage = :ready(Food { ..food, hundredths_left: fresh_amount(batch.recipe), as_of: now })
+      batch.stage = :ready(Food { ..food, hundredths_left: food.hundredths_at_most, as_of: now })
     }
   }
 }

@@ -1,7 +1,7 @@
 // A slow model of the serving line. It hands out dal minute by minute, from the pots that have
 // been reported by then, so no later report can change what a guest ate.
 
-import ../langar { Kitchen, Setup }
+import ../langar { Hours, Kitchen, Setup }
 import ../src/batch { BatchId }
 import ./sample { amounts, dal, dishes, minute, setup }
 
@@ -28,7 +28,9 @@ type Button = done(u8, Delay) | done_now(u8) | empty(u8) | empty_offered | count
 type Press { after: Gap, button: Button }
 
 fn Hall.new(batches: Size) -> Hall {
-  var hall = Hall { kitchen: Kitchen.new(0, Setup { ..setup, holding_minutes: holding }, dishes) }
+  hours = Hours { opens_at: 0, closes_at: u32.max_value() }
+  plan = Setup { ..setup, holding_minutes: holding, hours }
+  var hall = Hall { kitchen: Kitchen.new(0, plan, dishes) }
   for _ in 0..batches { hall.cooking.push(hall.kitchen.start(0, dal, :half, :cook)) }
   hall.kitchen.count_heads(minute(hall.now), u16(hall.now) * hall.guests_each_minute)
   hall
