@@ -54,6 +54,8 @@
 - The pace is averaged over `pace_minutes`, up to the last count. The expected pace stands in for
   the time before counting began, and a new opening time starts that over.
 - Counts are refused before opening. An empty hall is planned as one guest an hour.
+- Guests who came before a late report ate from the pots that had been reported. Their number is
+  guessed from the pace until they're counted, and the guess stands if a new meal begins first.
 - Guests who found a dish out aren't owed it later.
 - A pot is offered until it's emptied or expires, even if the estimate says that nothing is left.
 - Emptying the pot that's offered makes those behind it count as full. But one that was partly

@@ -11,6 +11,7 @@ import ./src/harms
 import ./src/lookahead
 import ./src/menu { BatchSize, Dish, DishId, Minutes, Step, Time, seconds }
 import ./src/pace { Pace }
+import ./src/recount { Recount }
 import ./src/resources { Resources }
 import ./src/rules { Thing }
 import ./src/serving
@@ -83,6 +84,7 @@ pub type Kitchen {
   batches: List<Batch> = [],
   last_id: BatchId = 0,
   put_off_until: Map<DishId, Time> = Map(),
+  recount: Recount = Recount(),
 }
   // A batch's number names just that batch.
   claim every i in 0..@batches.size {
@@ -138,7 +140,13 @@ export fn Kitchen.count_heads(edit self, now: Time, guests: u16) fails Refusal {
   claim if fails { identical(self, old self) }
   claim succeeds == (now >= old @clock and now >= @setup.hours.opens_at)
   claim if succeeds {
-    identical(self, Kitchen { ..old self, clock: now, pace: @pace, batches: @batches })
+    identical(self, Kitchen {
+      ..old self,
+      clock: now,
+      pace: @pace,
+      batches: @batches,
+      recount: @recount,
+    })
   }
 
   claim rules.are_same_batches(@batches, old @batches)
@@ -147,14 +155,10 @@ export fn Kitchen.count_heads(edit self, now: Time, guests: u16) fails Refusal {
   if now < @setup.hours.opens_at { fail :not_open_yet }
 
   count = @pace.record(now, guests)
+  holding = seconds(@setup.holding_minutes)
   for id, dish in @dishes {
-    stock.feed_counted(
-      edit @batches,
-      id,
-      dish.servings_per_100_guests,
-      count,
-      seconds(@setup.holding_minutes),
-    )
+    @recount.replace_guesses(edit @batches, id, dish.servings_per_100_guests, count, holding)
+    stock.feed_counted(edit @batches, id, dish.servings_per_100_guests, count, holding)
   }
 
   @clock = now
@@ -165,7 +169,13 @@ export fn Kitchen.set_hours(edit self, now: Time, hours: Hours) fails Refusal {
   claim if fails { identical(self, old self) }
   claim succeeds == (now >= old @clock and hours.opens_at < hours.closes_at)
   claim if succeeds {
-    identical(self, Kitchen { ..old self, clock: now, setup: @setup, pace: @pace })
+    identical(self, Kitchen {
+      ..old self,
+      clock: now,
+      setup: @setup,
+      pace: @pace,
+      recount: @recount,
+    })
   }
 
   claim if succeeds { @setup == Setup { ..old @setup, hours } }
@@ -175,7 +185,11 @@ export fn Kitchen.set_hours(edit self, now: Time, hours: Hours) fails Refusal {
 
   is_new_meal = hours.opens_at != @setup.hours.opens_at
   @setup.hours = hours
-  if is_new_meal { @pace = new_pace(@setup, now) }
+  if is_new_meal {
+    @pace = new_pace(@setup, now)
+    @recount = Recount()  // The last meal's guests won't be counted now, so any guess stands.
+  }
+
   @clock = now
 }
 
@@ -278,7 +292,7 @@ export fn Kitchen.move_on(edit self, now: Time, id: BatchId, step: Step) fails R
 export fn Kitchen.finish(edit self, now: Time, id: BatchId) fails Refusal {
   claim if fails { identical(self, old self) }
   claim if succeeds {
-    identical(self, Kitchen { ..old self, clock: now, batches: @batches })
+    identical(self, Kitchen { ..old self, clock: now, batches: @batches, recount: @recount })
   }
 
   claim rules.only_stage_differs(@batches, old @batches, id)
@@ -309,6 +323,8 @@ export fn Kitchen.finish(edit self, now: Time, id: BatchId) fails Refusal {
     :soaking(_) | :prepared | :ready(_) => fail :wrong_stage
   }
 
+  batch = @batches[at]
+  if batch.stage is :ready(_) { @recount.note(batch.dish, now, :finished(batch)) }
   @clock = now
 }
 
@@ -317,7 +333,7 @@ export fn Kitchen.finish(edit self, now: Time, id: BatchId) fails Refusal {
 export fn Kitchen.finish_at(edit self, now: Time, id: BatchId, finished_at: Time) fails Refusal {
   claim if fails { identical(self, old self) }
   claim if succeeds {
-    identical(self, Kitchen { ..old self, clock: now, batches: @batches })
+    identical(self, Kitchen { ..old self, clock: now, batches: @batches, recount: @recount })
   }
 
   claim if finished_at == now { rules.only_stage_differs(@batches, old @batches, id) }
@@ -356,18 +372,20 @@ export fn Kitchen.finish_at(edit self, now: Time, id: BatchId, finished_at: Time
   dish = @batches[at].dish
   if finished_at < now {
     conditions = @conditions()
+    @recount.begin(dish, @batches)
     stock.feed_uncounted(edit @batches, dish, @dishes[dish].servings_per_100_guests, conditions)
     stock.mark_partly_served(edit @batches, dish, now, conditions.holding)
   }
 
   @batches[at].stage = :ready(Food(@batches[at].recipe, finished_at, now))
+  @recount.note(dish, now, :finished(@batches[at]))
 }
 
 // Reports that a batch's pot is empty, whether it was eaten or thrown out, at any stage.
 export fn Kitchen.empty_pot(edit self, now: Time, id: BatchId) fails Refusal {
   claim if fails { identical(self, old self) }
   claim if succeeds {
-    identical(self, Kitchen { ..old self, clock: now, batches: @batches })
+    identical(self, Kitchen { ..old self, clock: now, batches: @batches, recount: @recount })
   }
 
   claim succeeds == (now >= old @clock and (old @batches).any(batch => batch.id == id))
@@ -388,6 +406,7 @@ export fn Kitchen.empty_pot(edit self, now: Time, id: BatchId) fails Refusal {
     stock.allow_for_expired(edit @batches, dish, @dishes[dish].servings_per_100_guests, conditions)
   }
 
+  if @batches[at].stage is :ready(_) { @recount.note(dish, now, :emptied(id)) }
   stock.remove(edit @batches, at, now, holding)
 }
 

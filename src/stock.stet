@@ -7,16 +7,18 @@ import ./rules
 import ./serving { expires_at, is_expired }
 import ./supply { Conditions, served_until }
 
-// Takes what the guests of one count ate out of a dish's batches.
+// Takes what the guests of one count ate out of a dish's batches, or just those before `until`.
 pub fn feed_counted(
   edit batches: [Batch],
   dish: DishId,
   servings_per_100_guests: u16,
   count: Count,
   holding: Span,
+  until: Int = Int.max_value(),
 ) {
   demand = u32(count.guests) * u32(servings_per_100_guests)
-  feed(edit batches, dish, count.to, holding, time => count.part_before(time, demand))
+  as_of = Time(min(count.to, until))
+  feed(edit batches, dish, as_of, holding, time => count.part_before(min(time, until), demand))
 }
 
 // Does the same for the guests who haven't been counted yet, going by the pace.

@@ -15,6 +15,7 @@ type Hall {
   now: u32 = 100,
   guests_each_minute: u16 = 2,
   uncounted: u16 = 0,
+  has_late_report_since_count: Bool = false,
   cooking: List<BatchId> = [],
   // The oldest is first.
   pots: List<Pot> = [],
@@ -61,6 +62,7 @@ fn Hall.finish(edit self, pick: u8, delay: Delay) {
     @kitchen.finish_at(minute(@now), id, minute(@now - delay))
   }
 
+  if delay > 0 { @has_late_report_since_count = true }
   @pots.push(Pot { id, finished: @now - delay })
   @pots.sort_by(pot => (pot.finished, pot.id))
 }
@@ -68,14 +70,27 @@ fn Hall.finish(edit self, pick: u8, delay: Delay) {
 fn Hall.empty(edit self, at: Size) {
   if @offered() == at {
     for edit pot in @pots[at..] { pot.left = pot.left_when_last_offered }
+  } else if @needs_count_first(@pots[at]) {
+    @count()
   }
 
   @kitchen.empty_pot(minute(@now), @pots.remove(at).id)
 }
 
+// The library has to guess whom a pot has fed, if it isn't the offered one and goes before they're
+// counted. One that's behind the offered pot has fed nobody. Unless a late report has begun a log,
+// the expired pots are taken together, at the last count's pace. The model makes neither guess.
+fn Hall.needs_count_first(edit self, pot: Pot) -> Bool {
+  if @now < pot.finished + holding { return pot.left < pot.left_when_last_offered }
+  advice = @kitchen.advise(minute(@now))
+  not @has_late_report_since_count
+    and (advice.expired.size > 1 or advice.guests_per_hour != @guests_each_minute * 60)
+}
+
 fn Hall.count(edit self) {
   @kitchen.count_heads(minute(@now), @uncounted)
   @uncounted = 0
+  @has_late_report_since_count = false
   expected = @pots.sorted_by(pot => pot.id).map(pot => pot.left * 100)
   expect amounts(edit @kitchen, minute(@now)) == expected
 }
@@ -85,13 +100,7 @@ fn Hall.press(edit self, press: Press) {
   match press.button {
     :done(pick, delay) => @finish(pick, delay)
     :done_now(pick) => @finish(pick, 0)
-    :empty(pick) => if not @pots.is_empty() {
-      at = Int(pick) % @pots.size
-
-      // The library only takes guests from a pot that isn't offered once they've been counted.
-      if @pots[at].left < @pots[at].left_when_last_offered { @count() }
-      @empty(at)
-    }
+    :empty(pick) => if not @pots.is_empty() { @empty(Int(pick) % @pots.size) }
     :empty_offered => if @offered() is some(at) { @empty(at) }
     :count => @count()
   }
@@ -117,6 +126,20 @@ test "at a steady pace, the dal runs out when the model's does" (presses: List<P
     var kitchen = copy hall.kitchen
     for id in hall.cooking { kitchen.empty_pot(minute(hall.now), id) }
     expect kitchen.advise(minute(hall.now)).dishes[dal].runs_out_at == hall.runs_out_at()
+  }
+
+  hall.count()
+}
+
+type Flow = u16 where it <= 6
+
+test "when the pace changes, each count leaves what the model has" (presses: List<(Press, Flow)>) {
+  var hall = Hall(presses.size), counted_at = hall.now
+  for (press, flow) in presses {
+    // A count's guests are taken to have come evenly.
+    if counted_at == hall.now { hall.guests_each_minute = flow }
+    hall.press(press)
+    if press.button is :count { counted_at = hall.now }
   }
 
   hall.count()
