@@ -459,6 +459,13 @@ export fn Kitchen.advise(edit self, now: Time) -> Advice fails Refusal {
     }
   }
 
+  // **No food is called for that there aren't the burners to cook.**
+  claim if succeeds {
+    every call in result.calls {
+      rules.can_be_cooked(call, @dishes[call.dish], @batches, @setup.resources)
+    }
+  }
+
   // **Least time to spare goes first.**
   claim if succeeds { rules.is_by_urgency(result.calls) }
   claim if succeeds {

@@ -99,6 +99,14 @@ spec fn follows_soaking(step: Step, recipe: Recipe) -> Bool {
   if recipe.prepare_minutes > 0 { step is :prepare } else { step is :cook }
 }
 
+// The whole kitchen has the burners to cook the call's batch.
+pub spec fn can_be_cooked(call: Call, dish: Dish, batches: [Batch], total: Resources) -> Bool {
+  match call.batch {
+    none => (if call.size is :full { dish.full } else { dish.half }).burners <= total.burners
+    some(id) => any batch in batches { batch.id == id and batch.recipe.burners <= total.burners }
+  }
+}
+
 // The calls together need no more than the batches leave free.
 pub spec fn calls_fit(calls: [Call], batches: [Batch], total: Resources) -> Bool {
   calls.sum(call => call.needs.burners) <= max(total.burners - burners_in_use(batches), 0)

@@ -70,6 +70,7 @@ test "such a batch is short of just the burners that the kitchen lacks, whatever
 test "burners that are merely busy don't stop soaking or preparing" {
   var kitchen = display_kitchen()
   now = time_of(11, 0)
+  kitchen.set_volunteers(now, 8)
   for _ in 0..4 { _ = kitchen.start(now, 2, :full, :cook) }
   expect calls(kitchen.advise(now)) == ["soak full 0 #0, -25", "prepare full 1 #0, 10"]
 }

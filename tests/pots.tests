@@ -2,7 +2,7 @@
 // recipe alone, so it's known even for work that the advice doesn't list.
 
 import ../langar { Hours, Kitchen, Setup }
-import ../src/menu { Dish, Recipe }
+import ../src/menu { Dish, Recipe, Step }
 import ../src/resources { Resources }
 import ./sample { minute, setup }
 
@@ -47,5 +47,30 @@ test "the calls leave a pot for each dish with less time to spare, listed or not
     })
 
     expect advice.calls.size + passed_over <= advice.free.pots
+  }
+}
+
+test "a dish that there aren't the burners for changes no other dish's work" (
+  methods: [Method; 4],
+  spare_pots: Few,
+  begun_with: Step?,
+) {
+  plan = Setup {
+    ..setup,
+    resources: Resources { burners: 1, pots: spare_pots + 1, hands: 2 },
+    hours: Hours { opens_at: minute(240), closes_at: minute(400) },
+  }
+
+  var kitchen = Kitchen.new(0, plan, methods.map(method => method.dish()))
+  if begun_with is some(step) { _ = kitchen.start(0, 0, :full, step) }
+  var without = copy kitchen
+  for id, method in methods {
+    if method.burners > 1 { without.put_off(0, id, minute(400)) }
+  }
+
+  for time in 0..240 by 3 {
+    (advice, expected) = (kitchen.advise(minute(u32(time))), without.advise(minute(u32(time))))
+    expect advice.calls == expected.calls
+    expect advice.waiting.filter(each => methods[each.call.dish].burners <= 1) == expected.waiting
   }
 }
