@@ -7,10 +7,6 @@
   that's out is only as late as it takes to make, so in a kitchen that can't keep up, the quickest
   dish may never be cooked. With 3 burners, 5 pots, 3 volunteers and 360 guests an hour, one
   simulated lunch had no rice at all. The time that a dish has been out could count against it.
-- **Should a batch be begun that the kitchen is too small to finish?** Here, each step that fits is
-  called, since volunteers and burners may come while it soaks. If they don't, it keeps a pot from
-  the other dishes: with one burner and 3 pots, a two-burner dal took two pots, and no rice was
-  cooked. Cooks can put the dish off. Such steps could be shown as waiting instead.
 - **May a less urgent dish go ahead while the most urgent one can't start?** Here, only with what
   the urgent one won't need, so that a two-burner dish isn't starved by one-burner dishes. Only a
   pot is kept for more urgent work that isn't due, and nothing for a batch that's still soaking or
@@ -40,6 +36,7 @@
 8. Work that's due is called, or else shown as waiting for something that's really short.
 9. Every call can be followed at once, and no two are for the same batch.
 10. A late report never brings back food that was eaten.
+11. No step is called for a batch that the kitchen has too few burners to cook.
 
 ## Other rules
 - A batch has one pot from its first step until it's reported empty, even after it has expired.
@@ -68,9 +65,14 @@
   there's a free pot for it, and for each more urgent one. Queues for pots aren't foreseen, and nor
   is a wait for a step that's already under way, so the margin has to cover those.
 - Work with the same time to spare goes in the menu's order.
-- A batch is a half if a full one wouldn't be eaten within the holding limit, if no more than a
-  half would be served before closing, or if the kitchen only has the burners or hands for a half.
+- If the kitchen has the burners for only one size, a new batch is that size, however few volunteers
+  there are. Otherwise it's a half if a full one wouldn't be eaten within the holding limit, if no
+  more than a half would be served before closing, or if the kitchen only has the hands for a half.
   But it's full if only a full one can be made before closing.
-- A batch that the kitchen has become too small to finish waits at the step that doesn't fit. If the
-  other size can be made, it stops counting as supply at once, whatever its stage.
+- If a batch's cooking takes more burners than the whole kitchen has, a step that's due waits, short
+  of just the burners that the kitchen lacks. It keeps no free pot, burner or hands from other work.
+  If there are the burners for the other size, it stops counting as supply at once.
+- Busy burners don't stop soaking or preparing, and nor does a lack of volunteers for a later step.
+  A batch that there are too few volunteers to finish waits at the step that doesn't fit. If the
+  other size can be made, it stops counting as supply at once.
 - Nothing is called that would be ready, or first needed, at or after closing.

@@ -488,7 +488,7 @@ export fn Kitchen.advise(edit self, now: Time) -> Advice fails Refusal {
   }
 
   claim if succeeds and result.waiting.first() is some(first) {
-    rules.is_crowded_out(first.call, result.calls, result.free)
+    rules.has_to_wait(first.call, result.calls, result.free, @setup.resources)
   }
 
   claim if succeeds {

@@ -19,6 +19,13 @@ pub data Call {
   // negative if it's late already.
   spare_seconds: Int,
   needs: Resources,
+  // The burners that the batch's cooking takes, whichever step this is.
+  burners_to_cook: u16,
+}
+
+// Whether it could be called if nothing in the kitchen were busy.
+pub fn Call.fits_in(self, total: Resources) -> Bool {
+  total.covers(@needs) and @burners_to_cook <= total.burners
 }
 
 // A batch that has yet to be cooked, whether or not it has been started.
@@ -104,14 +111,14 @@ pub fn upcoming_jobs(
       size: batch.size,
       spare_seconds,
       needs: batch.recipe.needs(step),
+      burners_to_cook: batch.recipe.burners,
     })
 
     jobs.push(new_job(call, batch.recipe, batch.stage is :soaking(_), supply, conditions))
 
     // A batch may have lost its burner or its volunteers. If it counted, the other size wouldn't
     // be called in its place, and the dish would stay out.
-    is_stuck =
-      not can_finish(batch, total) and (can_make(dish.half, total) or can_make(dish.full, total))
+    is_stuck = should_replace(batch, dish, total)
     prove is_stuck == workload.is_stuck(batch, setting)
     if not is_stuck { supply.add_uncooked(fresh_amount(batch.recipe), ready_at) }
   }
@@ -145,6 +152,7 @@ pub fn upcoming_jobs(
       size,
       spare_seconds: supply.lasts_until - ready_at,
       needs: Resources { ..recipe.needs(step), pots: 1 },
+      burners_to_cook: recipe.burners,
     }
 
     jobs.push(new_job(call, recipe, true, supply, conditions))
@@ -176,6 +184,8 @@ fn new_job(
 
 // A batch is full unless that would be wasted, or the kitchen can only manage a half.
 fn choose_size(dish: Dish, supply: Supply, conditions: Conditions, total: Resources) -> BatchSize {
+  if only_size_with_burners(dish, total) is some(size) { return size }
+
   // Nothing says that a half is the quicker or the smaller job.
   if is_possible(dish.full, conditions, total) and not is_possible(dish.half, conditions, total) {
     return :full
@@ -190,6 +200,13 @@ fn choose_size(dish: Dish, supply: Supply, conditions: Conditions, total: Resour
   if half_is_enough or full_would_expire or only_half_fits { :half } else { :full }
 }
 
+// Returns none if the kitchen has the burners for both sizes, or for neither.
+fn only_size_with_burners(dish: Dish, total: Resources) -> BatchSize? {
+  if dish.half.burners <= total.burners < dish.full.burners { return :half }
+  if dish.full.burners <= total.burners < dish.half.burners { return :full }
+  none
+}
+
 fn is_possible(recipe: Recipe, conditions: Conditions, total: Resources) -> Bool {
   can_make(recipe, total) and Int(conditions.now) + recipe.total_duration() < conditions.closes_at
 }
@@ -197,6 +214,15 @@ fn is_possible(recipe: Recipe, conditions: Conditions, total: Resources) -> Bool
 fn can_make(recipe: Recipe, total: Resources) -> Bool {
   total.covers(recipe.needs(:cook))
     and (recipe.prepare_minutes == 0 or total.covers(recipe.needs(:prepare)))
+}
+
+// Volunteers come and go, so a batch that lacks burners is replaced however few of them there are.
+fn should_replace(batch: Batch, dish: Dish, total: Resources) -> Bool {
+  if batch.recipe.burners > total.burners {
+    return min(dish.half.burners, dish.full.burners) <= total.burners
+  }
+
+  not can_finish(batch, total) and (can_make(dish.half, total) or can_make(dish.full, total))
 }
 
 // Whether the kitchen is large enough for the steps that an uncooked batch has yet to begin.

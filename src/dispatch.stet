@@ -7,7 +7,8 @@ import ./rules { Thing }
 // Work that's due, but that mustn't be started yet.
 pub data Waiting {
   call: Call,
-  // How many more of each it would take, once more urgent work has had its share.
+  // How many more of each it would take, once more urgent work has had its share. If the whole
+  // kitchen has too few burners to cook the batch, this is just the burners that it lacks.
   lacks: Resources,
 }
 
@@ -18,6 +19,7 @@ pub fn dispatch(due: [Call], free: Resources, total: Resources) -> Plan {
   claim result.calls.sum(call => call.needs.burners) <= free.burners
   claim result.calls.sum(call => call.needs.pots) <= free.pots
   claim result.calls.sum(call => call.needs.hands) <= free.hands
+  claim every call in result.calls { call.burners_to_cook <= total.burners }
   claim rules.is_by_urgency(result.calls)
   claim rules.nobody_cuts_in(result.calls, result.waiting, total)
   claim every thing: Thing {
@@ -34,9 +36,9 @@ pub fn dispatch(due: [Call], free: Resources, total: Resources) -> Plan {
 
   claim rules.is_by_urgency(result.waiting.map(waiting => waiting.call))
 
-  // The most urgent of the waiting work really doesn't fit beside the calls.
+  // The most urgent of the waiting work really can't be cooked, or doesn't fit beside the calls.
   claim if result.waiting.first() is some(first) {
-    rules.is_crowded_out(first.call, result.calls, free)
+    rules.has_to_wait(first.call, result.calls, free, total)
   }
 
   // Nothing that's due is dropped or made up.
@@ -55,7 +57,7 @@ pub fn dispatch(due: [Call], free: Resources, total: Resources) -> Plan {
         and left.pots == free.pots - plan.calls.sum(made => made.needs.pots)
         and left.hands == free.hands - plan.calls.sum(made => made.needs.hands)
     } else {
-      rules.is_crowded_out(plan.waiting[0].call, plan.calls, free)
+      rules.has_to_wait(plan.waiting[0].call, plan.calls, free, total)
     }
 
     // The rest of the work is no more urgent than what has been called.
@@ -65,7 +67,7 @@ pub fn dispatch(due: [Call], free: Resources, total: Resources) -> Plan {
 
     // None is left of what waiting work is short of, so no later call can take it.
     invariant every waiting in plan.waiting {
-      if total.covers(waiting.call.needs) {
+      if rules.fits_in(waiting.call, total) {
         if waiting.lacks.pots > 0 {
           left.pots == 0
         } else {
@@ -103,7 +105,10 @@ pub fn dispatch(due: [Call], free: Resources, total: Resources) -> Plan {
       every later in by_urgency[at..] { waiting.call.spare_seconds <= later.spare_seconds }
     }
 
-    if left.covers(call.needs) {
+    if call.burners_to_cook > total.burners {
+      lacks = Resources { burners: call.burners_to_cook - total.burners }
+      plan.waiting.push(Waiting { call, lacks })
+    } else if left.covers(call.needs) {
       plan.calls.push(call)
       left = left.without(call.needs)
     } else {

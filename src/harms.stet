@@ -4,7 +4,7 @@
 import ./batch { Batch }
 import ./demand { Call }
 import ./forecast
-import ./menu { Recipe }
+import ./menu { BatchSize, Recipe }
 import ./workload { Setting, Work, making_time, recipe_for }
 
 // **Nothing is cooked twice.** A dish has no work if its finished and cooking food lasts until
@@ -43,6 +43,30 @@ pub spec fn needs_new_batch(batches: [Batch], setting: Setting) -> Bool {
     and (could_be_served(full, setting) or could_be_served(half, setting))
 }
 
+// **Nor do they wait for want of volunteers.** The kitchen has the burners for this size alone, and
+// for none of the dish's uncooked batches. It would be ready before closing, and is due.
+spec fn needs_size(size: BatchSize, batches: [Batch], setting: Setting) -> Bool {
+  conditions = setting.conditions
+  gone_at = forecast.food_lasts_until(batches, setting.id, setting.hall())
+  (recipe, burners) = (recipe_for(size, setting.dish), setting.total.burners)
+  ready = conditions.now + making_time(recipe)
+  recipe.burners <= burners < max(setting.dish.full.burners, setting.dish.half.burners)
+    and (every batch in workload.uncooked(batches, setting.id) { batch.recipe.burners > burners })
+    and gone_at <= ready + conditions.margin
+    and max(gone_at, ready) < conditions.closes_at
+}
+
+spec fn lists_size_if_needed(
+  size: BatchSize,
+  listed: [Call],
+  batches: [Batch],
+  setting: Setting,
+) -> Bool {
+  not needs_size(size, batches, setting) or any call in listed {
+    call.dish == setting.id and call.batch is none and call.size == size
+  }
+}
+
 spec fn could_be_served(recipe: Recipe, setting: Setting) -> Bool {
   has_room_for(recipe, setting)
     and setting.conditions.now + making_time(recipe) < setting.conditions.closes_at
@@ -72,6 +96,8 @@ pub spec fn are_avoided(listed: [Call], batches: [Batch], setting: Setting) -> B
     and (not is_running_out(batches, setting) or any call in listed { call.dish == setting.id })
     and (not needs_new_batch(batches, setting)
       or any call in listed { is_new_batch(call, setting) })
+    and lists_size_if_needed(:full, listed, batches, setting)
+    and lists_size_if_needed(:half, listed, batches, setting)
 }
 
 pub proof fn right_work_avoids_them(
@@ -113,14 +139,20 @@ pub proof fn right_work_avoids_them(
     first = workload.new_work(food, free_pots + 1, setting)[0]
     prove workload.times_listed(first, listed) > 0
   }
+
+  size: BatchSize = if setting.dish.full.burners <= setting.total.burners { :full } else { :half }
+  if needs_size(size, batches, setting) {
+    stuck_batches_add_nothing(food, started, setting)
+    prove workload.right_size(food, setting) == size by {
+      unfold workload.right_size(food, setting)
+    }
+
+    prove workload.times_listed(workload.new_work(food, free_pots + 1, setting)[0], listed) > 0
+  }
 }
 
 proof fn stuck_batches_add_nothing(food: Int, started: [Batch], setting: Setting) {
-  require has_room_for(setting.dish.full, setting) or has_room_for(setting.dish.half, setting)
-  require every batch in started {
-    batch.stage is :soaking(_) | :preparing(_) | :prepared and is_beyond_the_kitchen(batch, setting)
-  }
-
+  require every batch in started { workload.is_stuck(batch, setting) }
   claim workload.with_started(food, started, setting) == food
 
   if started.size > 0 {

@@ -87,7 +87,7 @@ fn head_starts(jobs: [Job], total: Resources, free_pots: u16) -> List<Int> {
 fn without_pots(jobs: [Job], total: Resources, free_pots: u16) -> List<Size> {
   var queue = List<(Int, Size)>()
   for at, job in jobs {
-    if job.call is some(call) and call.batch is none and total.covers(call.needs) {
+    if job.call is some(call) and call.batch is none and call.fits_in(total) {
       queue.push((call.spare_seconds, at))
     }
   }

@@ -49,7 +49,7 @@ pub spec fn is_left_free(free: Resources, batches: [Batch], total: Resources) ->
 }
 
 spec fn needs_match(call: Call, recipe: Recipe) -> Bool {
-  match call.step {
+  call.burners_to_cook == recipe.burners and match call.step {
     :soak => call.needs.burners == 0 and call.needs.hands == 0
     :prepare => call.needs.burners == 0 and call.needs.hands == recipe.prepare_hands
     :cook => call.needs.burners == recipe.burners and call.needs.hands == recipe.cook_hands
@@ -159,11 +159,7 @@ pub spec fn is_by_urgency(calls: [Call]) -> Bool {
 // Whether a call takes what the waiting work is short of. Work that has no pot can only miss a
 // pot, and work that the whole kitchen is too small for misses nothing.
 pub spec fn takes_from(call: Call, waiting: Waiting, total: Resources) -> Bool {
-  needs = waiting.call.needs
-  if needs.burners > total.burners or needs.pots > total.pots or needs.hands > total.hands {
-    return false
-  }
-
+  if not fits_in(waiting.call, total) { return false }
   if waiting.lacks.pots > 0 { return call.needs.pots > 0 }
   (waiting.lacks.burners > 0 and call.needs.burners > 0)
     or (waiting.lacks.hands > 0 and call.needs.hands > 0)
@@ -178,8 +174,11 @@ pub spec fn nobody_cuts_in(calls: [Call], queue: [Waiting], total: Resources) ->
   }
 }
 
-pub spec fn fits_in(needs: Resources, total: Resources) -> Bool {
-  needs.burners <= total.burners and needs.pots <= total.pots and needs.hands <= total.hands
+// The whole kitchen is large enough for the step, and has the burners to cook its batch.
+pub spec fn fits_in(call: Call, total: Resources) -> Bool {
+  max(call.needs.burners, call.burners_to_cook) <= total.burners
+    and call.needs.pots <= total.pots
+    and call.needs.hands <= total.hands
 }
 
 // Calls with more time to spare than `urgent` only take some of a thing if, after all the calls,
@@ -197,10 +196,11 @@ pub spec fn no_later_call_takes(calls: [Call], urgent: Call, thing: Thing) -> Bo
 
 // Whether a thing is kept for waiting work, with the same two exceptions as `takes_from`.
 pub spec fn is_kept_for(waiting: Waiting, total: Resources, thing: Thing) -> Bool {
-  fits_in(waiting.call.needs, total) and (thing is :pots or waiting.lacks.pots == 0)
+  fits_in(waiting.call, total) and (thing is :pots or waiting.lacks.pots == 0)
 }
 
 // Work is only said to lack what it needs, and what the calls and the work ahead of it don't leave.
+// A batch that can't be cooked lacks just the burners that the whole kitchen does.
 pub spec fn lacks_are_real(
   calls: [Call],
   queue: [Waiting],
@@ -211,12 +211,18 @@ pub spec fn lacks_are_real(
   every at, waiting in queue {
     lacking = amount(waiting.lacks, thing)
     left = amount(free, thing) - taken(calls, thing) - wanted(queue[..at], total, thing)
-    lacking <= max(amount(waiting.call.needs, thing) - max(left, 0), 0)
+    missing_burners = waiting.call.burners_to_cook - total.burners
+    if missing_burners > 0 {
+      lacking == if thing is :burners { missing_burners } else { 0 }
+    } else {
+      lacking <= max(amount(waiting.call.needs, thing) - max(left, 0), 0)
+    }
   }
 }
 
-pub spec fn is_crowded_out(call: Call, calls: [Call], free: Resources) -> Bool {
-  call.needs.burners + calls.sum(other => other.needs.burners) > free.burners
+pub spec fn has_to_wait(call: Call, calls: [Call], free: Resources, total: Resources) -> Bool {
+  call.burners_to_cook > total.burners
+    or call.needs.burners + calls.sum(other => other.needs.burners) > free.burners
     or call.needs.pots + calls.sum(other => other.needs.pots) > free.pots
     or call.needs.hands + calls.sum(other => other.needs.hands) > free.hands
 }

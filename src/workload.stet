@@ -79,8 +79,12 @@ pub spec fn is_idle(batch: Batch, now: Int) -> Bool {
 }
 
 // The kitchen is too small for a step that the batch has yet to begin, and could make the other
-// size in its place.
+// size in its place. If it's burners that the batch lacks, the other size only has to have those.
 pub spec fn is_stuck(batch: Batch, setting: Setting) -> Bool {
+  if not has_burners(batch.recipe, setting) {
+    return has_burners(setting.dish.half, setting) or has_burners(setting.dish.full, setting)
+  }
+
   can_go_on = can_cook(batch.recipe, setting.total)
     and (batch.stage is not :soaking(_) or can_prepare(batch.recipe, setting.total))
   not can_go_on
@@ -104,6 +108,10 @@ pub spec fn right_size(lasts: Int, setting: Setting) -> BatchSize {
 
   conditions = setting.conditions
   (full, half) = (setting.dish.full, setting.dish.half)
+  if has_burners(full, setting) != has_burners(half, setting) {
+    return if has_burners(full, setting) { :full } else { :half }
+  }
+
   if can_make(full, setting.total) and conditions.now + making_time(full) < conditions.closes_at {
     if not can_make(half, setting.total) { return :full }
     if conditions.now + making_time(half) >= conditions.closes_at { return :full }
@@ -137,6 +145,10 @@ pub spec fn recipe_for(size: BatchSize, dish: Dish) -> Recipe {
 
 pub spec fn making_time(recipe: Recipe) -> Int {
   (Int(recipe.soak_minutes) + recipe.prepare_minutes + recipe.cook_minutes) * 60
+}
+
+spec fn has_burners(recipe: Recipe, setting: Setting) -> Bool {
+  recipe.burners <= setting.total.burners
 }
 
 spec fn can_prepare(recipe: Recipe, total: Resources) -> Bool {
