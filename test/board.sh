@@ -45,3 +45,11 @@ press "$begun" '11:30 done 1'
 plain=$board
 press "$begun" '11:30 done 1 11:30'
 [ "$board" = "$plain" ]
+
+# The board says when the hall has closed.
+press '14:59'
+shows 'dal   OUT' 'sabzi OUT' 'rice  OUT'
+press '15:00'
+shows 'dal   closed' 'sabzi closed' 'rice  closed'
+press '15:00' '15:00 hours 18:00 21:00'
+shows 'dal   runs out 18:00' 'sabzi runs out 18:00' 'rice  runs out 18:00'
