@@ -53,3 +53,18 @@ press '15:00'
 shows 'dal   closed' 'sabzi closed' 'rice  closed'
 press '15:00' '15:00 hours 18:00 21:00'
 shows 'dal   runs out 18:00' 'sabzi runs out 18:00' 'rice  runs out 18:00'
+
+# Every dish is closed from the closing time that's in force, and never before, whatever its food.
+for hours in 12:00-14:30 12:00-15:30 14:10-15:10 16:00-14:20; do
+  closing=${hours#*-}
+  [ "$hours" != 16:00-14:20 ] || closing=15:00  # Those hours are refused.
+  press '14:00 cook full rice' '14:00 done 1' '14:00 cook full dal' '14:00 off sabzi 18:00' \
+    "14:00 hours ${hours%-*} ${hours#*-}" $(seq -f '14:%02g' 0 59) $(seq -f '15:%02g' 0 59)
+  awk -v closing="$closing" '
+    /^>/ { time = $2 }
+    /^  (dal|sabzi|rice) / && (time >= closing) != ($0 ~ /closed/) {
+      print "At " time ", closing at " closing ":" $0
+      exit 1
+    }' dist/board/out
+  shows 'dal   closed [#2 cooking]' 'sabzi closed, put off' 'rice  serve #1, closed [#1 ready]'
+done
