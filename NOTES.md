@@ -76,3 +76,4 @@
   A batch that there are too few volunteers to finish waits at the step that doesn't fit. If the
   other size can be made, it stops counting as supply at once.
 - Nothing is called that would be ready, or first needed, at or after closing.
+- From the closing time on, the display says `closed` for every dish, in place of a run-out time.

@@ -74,6 +74,8 @@ pub data Advice {
   batches: List<Batch>,
   // What those batches leave free.
   free: Resources,
+  // Whether the closing time has come. No dish has a run-out time then, even if it has no food.
+  has_closed: Bool,
 }
 
 pub type Kitchen {
@@ -545,6 +547,8 @@ export fn Kitchen.advise(edit self, now: Time) -> Advice fails Refusal {
     }
   }
 
+  claim if succeeds { result.has_closed == (now >= @setup.hours.closes_at) }
+
   // **Holding limit** and **oldest first.**
   claim if succeeds {
     result.dishes.size == @dishes.size and every dish, outlook in result.dishes {
@@ -613,6 +617,7 @@ export fn Kitchen.advise(edit self, now: Time) -> Advice fails Refusal {
       .map(batch => batch.id),
     batches: @batches,
     free,
+    has_closed: now >= conditions.closes_at,
   }
 }
 

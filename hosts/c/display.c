@@ -76,7 +76,7 @@ static void print_dish(const langar_Advice *advice, size_t dish, uint32_t now) {
   if (outlook->offered.is_some) printf("serve #%lld, ", (long long)outlook->offered.value);
 
   if (!outlook->runs_out_at.is_some) {
-    printf("lasts until closing");
+    printf(advice->has_closed ? "closed" : "lasts until closing");
   } else if (outlook->runs_out_at.value <= now) {
     printf(outlook->offered.is_some ? "about to run out" : "OUT");
   } else {
