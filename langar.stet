@@ -350,6 +350,23 @@ export fn Kitchen.finish_at(edit self, now: Time, id: BatchId, finished_at: Time
     }
   }
 
+  claim if succeeds and finished_at < now {
+    every late in old @batches {
+      every at, before in old @batches {
+        if late.id == id
+            and rules.is_next_to_serve(
+              before,
+              late.dish,
+              old @batches,
+              now,
+              @setup.holding_minutes * 60,
+            ) {
+          rules.food_at_most(@batches[at]) == rules.food_left(@batches[at])
+        }
+      }
+    }
+  }
+
   claim succeeds
     == (now >= old @clock
       and (old @batches).any(
@@ -395,6 +412,11 @@ export fn Kitchen.empty_pot(edit self, now: Time, id: BatchId) fails Refusal {
     any at, emptied in old @batches {
       emptied.id == id and rules.are_same_batches(@batches, (old @batches).without(at))
     }
+  }
+
+  // **No food is brought back** to a pot that a late one went ahead of.
+  claim every after in @batches {
+    any before in old @batches { rules.is_not_refilled(after, before) }
   }
 
   @check_clock(now)

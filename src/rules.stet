@@ -145,6 +145,19 @@ pub spec fn is_right_offer(
   }
 }
 
+// It may be served, and is older than every other batch that may be.
+pub spec fn is_next_to_serve(
+  batch: Batch,
+  dish: Int,
+  batches: [Batch],
+  now: Int,
+  holding: Int,
+) -> Bool {
+  may_serve(batch, dish, now, holding) and every other in batches {
+    other.id == batch.id or not may_serve(other, dish, now, holding) or is_older(batch, other)
+  }
+}
+
 // All the work on the display.
 pub spec fn listed(calls: [Call], queue: [Waiting]) -> [Call] {
   calls + queue.map(waiting => waiting.call)
@@ -258,6 +271,7 @@ pub spec fn is_finished(after: Batch, before: Batch, finished_at: Int, now: Int)
     and food.finished_at == finished_at
     and food.as_of == now
     and food.hundredths_left == Int(before.recipe.servings) * 100
+    and food.hundredths_at_most == food.hundredths_left
 }
 
 pub spec fn has_just_begun(stage: Stage, step: Step, now: Int) -> Bool {
@@ -283,4 +297,15 @@ pub spec fn finish_time(batch: Batch) -> Int? {
 
 pub spec fn food_left(batch: Batch) -> Int {
   if batch.stage is :ready(food) { food.hundredths_left } else { 0 }
+}
+
+// What a pot would count as if the one ahead of it were emptied.
+pub spec fn food_at_most(batch: Batch) -> Int {
+  if batch.stage is :ready(food) { food.hundredths_at_most } else { 0 }
+}
+
+pub spec fn is_not_refilled(after: Batch, before: Batch) -> Bool {
+  after.id == before.id
+    and food_at_most(after) == food_at_most(before)
+    and (food_left(after) == food_left(before) or food_left(after) == food_at_most(before))
 }
