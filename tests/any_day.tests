@@ -17,6 +17,7 @@ type Press =
   | start(Which, BatchSize, Step)
   | move_on(Few, Step)
   | finish(Few)
+  | finish_late(Few, u8)
   | finish_all
   | empty(Few)
   | put_off(Which, u8)
@@ -52,6 +53,11 @@ fn Day.press(edit self, press: Press) {
     }
     :finish(at) => if ids.get(at) is some(id) {
       @kitchen.finish(@now, id) catch :wrong_stage {}
+    }
+    :finish_late(at, minutes) => {
+      if advice.batches.get(at) is some(batch) and batch.stage is :cooking(began) {
+        @kitchen.finish_at(@now, batch.id, min(began + minute(minutes), @now))
+      }
     }
     :finish_all => for id in ids {
       @kitchen.finish(@now, id) catch :wrong_stage {}

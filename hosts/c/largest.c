@@ -46,6 +46,11 @@ static void run(uint16_t servings, uint16_t appetite, uint16_t minutes, uint16_t
     if (i % 16) continue;
     assert(langar_Kitchen_finish(kitchen, UINT32_MAX - 1, id.ok).kind == langar_NothingOrRefusal_ok);
   }
+  // Some are reported late, with nearly all of the clock's guests still to be counted.
+  for (int id = 2; id < MOST; id += 512) {
+    assert(langar_Kitchen_finish_at(kitchen, UINT32_MAX, id, UINT32_MAX - 1).kind ==
+           langar_NothingOrRefusal_ok);
+  }
   assert(langar_Kitchen_count_heads(kitchen, UINT32_MAX, guests).kind == langar_NothingOrRefusal_ok);
   advice = advise(kitchen, UINT32_MAX);
   assert(advice.calls.size == 0 && advice.free.pots == 0 && advice.batches.size == MOST);
