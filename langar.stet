@@ -742,8 +742,10 @@ fn Kitchen.check_clock(self, now: Time) fails Refusal {
   if now < @clock { fail :clock_went_back }
 }
 
+// The batches are in the order of their numbers.
 fn Kitchen.position(self, id: BatchId) -> Size fails Refusal {
-  @batches.find_where(batch => batch.id == id) else fail :unknown_batch
+  at = @batches.partition_point(batch => batch.id < id)
+  if @batches.get(at) is some(batch) and batch.id == id { at } else { fail :unknown_batch }
 }
 
 fn new_pace(setup: Setup, now: Time) -> Pace {
