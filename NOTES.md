@@ -1,26 +1,9 @@
 # Notes
 
 ## Open questions about the spec
-- **Does soaked or prepared food have a limit too?** Here it has none, so a batch that's left from
-  yesterday is still called to be cooked.
-- **Should a dish that has been out for long go ahead of a slower one?** Here it doesn't. A dish
-  that's out is only as late as it takes to make, so in a kitchen that can't keep up, the quickest
-  dish may never be cooked. With 3 burners, 5 pots, 3 volunteers and 360 guests an hour, one
-  simulated lunch had no rice at all. The time that a dish has been out could count against it.
-- **May a less urgent dish go ahead while the most urgent one can't start?** Here, only with what
-  the urgent one won't need, so that a two-burner dish isn't starved by one-burner dishes. Only a
-  pot is kept for more urgent work that isn't due, and nothing for a batch that's still soaking or
-  being prepared.
-- **Is a dish served from one pot at a time?** Here it is. If cooks serve from two at once,
-  emptying the older makes the library think that the other is full, and the next call may be late.
-  The same happens if a pot is reported empty late. The head counts could be trusted instead, but
-  then counts that are too high would call for too much.
-- **How far ahead is "in time"?** Here, the margin, and more when a queue for burners or hands is
-  foreseen. That's not the best possible schedule. Early batches hold their pots longer, so a
-  kitchen that's short of both burners and pots can do worse for starting early. The alternative is
-  to plan the pots as well, which needs a forecast of when each will be emptied.
-- **Does the hall have hours?** The spec gives none, but cooking ahead of opening and tapering off
-  need them, so the setup has them. A hall that never closes gives the largest time.
+- **May a count raise the estimate that a late report guessed?** Here it may. Guests who came before
+  the report are guessed from the pace. If the next count shows that fewer came, the food that they
+  didn't eat is counted again.
 
 ## Rules that must always hold
 1. The calls on the display, taken together, never need more burners, pots or hands than are free.
@@ -28,7 +11,8 @@
    finished.
 3. Of the batches of a dish that may be served, the oldest by that time is offered.
 4. Of the work that's due, that with the least time to spare goes first. No call takes a pot that a
-   more urgent batch needs and the kitchen could begin, even if that isn't due yet.
+   more urgent batch needs, even if that isn't due yet, so long as the kitchen could begin it and
+   has the burners to cook it.
 5. Food that's already cooking counts toward supply, so nobody is told to cook it twice.
 6. The cooks have the last word. What they start is recorded, whether or not it was called for.
 7. A report that's refused changes nothing. One that's accepted records what it says, and changes
@@ -39,6 +23,21 @@
 11. No step is called for a batch that the kitchen has too few burners to cook.
 
 ## Other rules
+The owner has settled these:
+- The holding limit is for cooked food. Cooks judge soaked or prepared food, and report the pot
+  empty to discard it.
+- Time spent out doesn't move a dish up. It's only as late as it takes to make, so a kitchen that
+  can't keep up may never cook its quickest dish, unless the cooks overrule.
+- A dish is served from one pot at a time, and an emptied pot should be reported promptly.
+- Queues for pots aren't foreseen.
+- Less urgent work only goes ahead with what the waiting work won't need. Only a pot is kept for
+  more urgent work that isn't due, and nothing for a batch that's still soaking or being prepared.
+- Work is due when it has no more than the margin to spare. If batches would queue for burners or
+  hands, it's due sooner, as far as the food will keep. But a new batch is only due sooner if
+  there's a free pot for it, and for each more urgent one that rule 4 keeps a pot for.
+- The hall has hours, which are part of the setup. A hall that never closes gives the largest time.
+
+And the rest:
 - A batch has one pot from its first step until it's reported empty, even after it has expired.
 - Soaking takes no hands, and ends by the clock. Preparing and cooking keep their hands and burners
   until they're reported finished, and one that has overrun is expected at any moment. A dish that
@@ -60,10 +59,7 @@
   expired changes no run-out time.
 - Batches that are soaking or prepared stop new ones being called, but don't put back the time at
   which the dish is shown to run out.
-- Work is due when it has no more than the margin to spare. If batches would queue for burners or
-  hands, it's due sooner, as far as the food will keep. But a new batch is only due sooner if
-  there's a free pot for it, and for each more urgent one. Queues for pots aren't foreseen, and nor
-  is a wait for a step that's already under way, so the margin has to cover those.
+- A wait for a step that's already under way isn't foreseen, so the margin has to cover it.
 - Work with the same time to spare goes in the menu's order.
 - If the kitchen has the burners for only one size, a new batch is that size, however few volunteers
   there are. Otherwise it's a half if a full one wouldn't be eaten within the holding limit, if no
