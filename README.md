@@ -44,12 +44,25 @@ out/langar.h documents each type and function, and [display.c](hosts/c/display.c
 2. Report each button, with the time in seconds. Use a clock that never goes back, since a time
    that's earlier than the last one is refused.
 3. Call `langar_Kitchen_advise` after each report and every few seconds, and draw what it returns.
-   A call holds nothing until you report that it was begun.
+   A call holds nothing until you report that it was begun. From the closing time on, no dish has a
+   run-out time, so look at `has_closed` before you say that one will last.
 4. Free each advice with `langar_drop_Advice`, and the kitchen with `langar_drop_Kitchen`.
 
 Use a kitchen from one thread at a time. An enum value that the header doesn't list, or a lack of
 memory, aborts the process. Nothing is saved, but the same reports always give the same kitchen, so
 a display can log them and replay them after a restart.
+
+## Limits
+- **The holding limit is only for cooked food.** A batch that was soaked or prepared yesterday is
+  still called to be cooked. Judge such food yourselves, and report its pot empty to discard it.
+- **Time spent out doesn't move a dish up.** A kitchen that can't keep up may never be told to cook
+  its quickest dish. Start that dish anyway, as with `cook full rice`, or put the others off.
+- **A dish is served from one pot at a time.** If you serve from two, or report a pot empty late,
+  the next is thought to be fuller than it is, and the next call may be late. Serve from the pot
+  that's offered, and report it as soon as it's empty.
+- **Queues for pots aren't foreseen.** Work isn't called sooner because pots will be short. Throw
+  out expired food and report empty pots promptly, or bring more pots and report them with
+  `equipment`.
 
 ## What's proved
 The proofs are about the Stet source, and the calls that return. They take the reports as true.
@@ -57,19 +70,24 @@ The proofs are about the Stet source, and the calls that return. They take the r
 **Reports**
 - A report is refused only for the reasons in `Refusal`, and then changes nothing.
 - One that's accepted records what it says, and leaves the other settings and batches alone. But a
-  head count or an emptied pot may change the estimates of what's left, and a head count or new
-  hours may change the pace. Those changes are only tested.
+  head count, an emptied pot or a late report may change the estimates of what's left, and a head
+  count or new hours may change the pace. How much they change is only tested.
+- A stated finish time is accepted for a batch that's cooking, from when that began up to the
+  report. The pot is full at the report, which raises no other pot's estimate.
+- Emptying a late pot leaves the one that it went ahead of with what that had after the report. This
+  is only tested if a head count or another late report comes between, or two pots tied for oldest.
 - Cooks can start a batch or move one forward, whatever was called and whatever is free.
 
 **Serving**
 - No batch is offered at or past the holding limit, and just those are listed to be thrown out. The
-  limit runs from when the batch was reported finished, and no later report restarts it.
-- If a dish has batches that may be served, one is offered, and none of them is older.
+  limit runs from the stated finish time, or else from the report, and no later report restarts it.
+- If a dish has batches that may be served, one is offered, and none of them is older by that time.
 
 **What's needed,** given the pace and the estimates of what's left in each pot
 - A dish is shown to run out when its finished food is eaten or expires, followed by each cooking
   pot that will be ready in time. Every serving that's cooking counts, up to the holding limit.
-- While the hall is open, a dish with nothing to offer is shown as out, whatever is cooking.
+- While the hall is open, a dish with nothing to offer is shown as out, whatever is cooking. The
+  advice says that the hall has closed from the closing time on, and never before.
 - Each piece of work's size and time to spare follow from that food, and from the batches ahead of
   it. [workload.stet](src/workload.stet) says exactly how.
 - Work with no more than the margin to spare is called or shown as waiting, unless its dish is put
@@ -81,8 +99,11 @@ The proofs are about the Stet source, and the calls that return. They take the r
   to spare at either size, and has no uncooked batch that the kitchen is large enough to finish. If
   the kitchen can make either size before closing, such a batch is called or shown as waiting,
   unless the dish is put off.
+- If the kitchen has the burners for only one size, a new batch is that size, however few volunteers
+  there are.
 
 **Calls**
+- No step is called for a batch, new or begun, that the whole kitchen has too few burners to cook.
 - The calls in one advice, taken together, need no more burners, pots or hands than the recorded
   batches leave free. Each call asks for all that its recipe takes.
 - Each call's step is the one that its batch can take now, and no batch is listed twice.
@@ -92,7 +113,8 @@ The proofs are about the Stet source, and the calls that return. They take the r
 - The first waiting work doesn't fit beside the calls, and the rest doesn't fit beside the calls and
   the waiting work ahead of it.
 - In both of those, waiting work that has no pot only counts as needing a pot, and a step that the
-  whole kitchen is too small for holds nothing up.
+  whole kitchen is too small for holds nothing up. Nor does any step of a batch that there are too
+  few burners to cook. That waits even if it fits, short of just the burners that the kitchen lacks.
 
 The langar.h from `stet release` lists Kitchen's two `every method` claims as "not proved". They are
 proved, once for each method: `stet prove --list-claims` gives those verdicts, and `stet prove`
@@ -102,8 +124,12 @@ not proved.
 ## What's only tested
 - The pace, and the estimate of what's left in each pot, including that throwing out an expired pot
   changes no run-out time.
+- That guests who came before a late report, counted yet or not, are taken from the pots that were
+  offered at the time. [hall.tests](tests/hall.tests) compares that with a slow model of the line.
+- Which reason is given for a refusal.
 - How much sooner than the margin work is called when it would queue for burners or hands, and that
-  it then leaves a pot for more urgent work that isn't listed yet.
+  it then leaves a pot for more urgent work that isn't listed yet, but none for a batch that there
+  are too few burners to cook.
 - That following the calls feeds the hall, with little waste. In simulated meals, the sample
   display's kitchen feeds everyone at a steady 60, 120, 180 or 240 guests an hour, and up to 180
   with four volunteers. That's no promise for every kitchen that could keep up, since the lookahead
