@@ -1,9 +1,10 @@
 # Notes
 
 ## Open questions about the spec
-- **May a count raise the estimate that a late report guessed?** Here it may. Guests who came before
-  the report are guessed from the pace. If the next count shows that fewer came, the food that they
-  didn't eat is counted again.
+- **Should a late report's guess take an empty hall as one guest an hour?** Here it doesn't. It uses
+  the pace as it's shown, even 0, plus the crowds, so that a kitchen with no crowds answers as before.
+- **Is a count that's a fraction of a guest over its booking "as booked"?** Here it isn't. Fractions
+  are kept, so if 16⅔ were due and 17 came, the other third is a walk-in, and raises the pace a little.
 
 ## Rules that must always hold
 1. The calls on the display, taken together, never need more burners, pots or hands than are free.
@@ -21,6 +22,9 @@
 9. Every call can be followed at once, and no two are for the same batch.
 10. A late report never brings back food that was eaten.
 11. No step is called for a batch that the kitchen has too few burners to cook.
+12. No crowd is cooked for twice: guests who come as booked don't raise the pace.
+13. Booking a crowd that's still to come never makes a dish seem to last longer.
+14. Crowds change no answer in a kitchen that never books one.
 
 ## Other rules
 The owner has settled these:
@@ -36,6 +40,24 @@ The owner has settled these:
   hands, it's due sooner, as far as the food will keep. But a new batch is only due sooner if
   there's a free pot for it, and for each more urgent one that rule 4 keeps a pot for.
 - The hall has hours, which are part of the setup. A hall that never closes gives the largest time.
+- A count may raise the estimate that a late report guessed.
+- A crowd is 1 to 65,535 guests on top of the walk-ins, served evenly from its start up to its end.
+  Its rate is in whole guests an hour, rounded up, and only applies within the current hours.
+- Crowds add up, outlast a change of hours, and may be booked or cancelled even after they've ended.
+  Neither report changes a batch or its estimate. Run-out times, calls and the pace ignore a
+  cancelled crowd.
+- Crowds are numbered from 1, apart from the batches, and no number is used twice. The advice lists
+  those whose end is still to come, by number.
+- After a clock that went back, a booking is refused if it has no guests or doesn't end after it
+  starts, and a cancellation if its number was never given or is already cancelled.
+- The planned rate is the pace, at least one an hour, plus the rates of the crowds that are due. A
+  pot lasts to the last whole second by which guests at that rate have wanted no more than it holds,
+  or until it expires.
+- A count's guests are taken to have come in proportion to the planned rate, as it stood just before
+  that count. Any guess at uncounted guests includes the crowds'.
+- The pace means walk-ins. From each count, the guests that the crowds now booked were due to bring
+  in its time are taken off, keeping fractions, and even below zero. What's left is spread evenly
+  over that time. The pace itself is never below zero.
 
 And the rest:
 - A batch has one pot from its first step until it's reported empty, even after it has expired.
@@ -49,9 +71,11 @@ And the rest:
 - A batch keeps its size. It may skip a step, but can't go back or be cooked again.
 - The pace is averaged over `pace_minutes`, up to the last count. The expected pace stands in for
   the time before counting began, and a new opening time starts that over.
-- Counts are refused before opening. An empty hall is planned as one guest an hour.
+- Counts are refused before opening. Those who are counted after closing are all walk-ins.
+- What a crowd was due to bring goes by its rounded rate. It's listed as it was booked, even if it's
+  outside the hours.
 - Guests who came before a late report ate from the pots that had been reported. Their number is
-  guessed from the pace until they're counted, and the guess stands if a new meal begins first.
+  guessed until they're counted, and the guess stands if a new meal begins first.
 - Guests who found a dish out aren't owed it later.
 - A pot is offered until it's emptied or expires, even if the estimate says that nothing is left.
 - Emptying the pot that's offered makes those behind it count as full. But one that was partly
@@ -64,7 +88,10 @@ And the rest:
 - If the kitchen has the burners for only one size, a new batch is that size, however few volunteers
   there are. Otherwise it's a half if a full one wouldn't be eaten within the holding limit, if no
   more than a half would be served before closing, or if the kitchen only has the hands for a half.
-  But it's full if only a full one can be made before closing.
+  But it's full if only a full one can be made before closing. How long either size takes to eat is
+  counted from when a full one would first be served.
+- How much sooner a batch can be made and still keep goes by how long it takes to eat from when it's
+  needed.
 - If a batch's cooking takes more burners than the whole kitchen has, a step that's due waits, short
   of just the burners that the kitchen lacks. It keeps no free pot, burner or hands from other work.
   If there are the burners for the other size, it stops counting as supply at once.
