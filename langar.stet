@@ -4,6 +4,7 @@
 import ./src/batch {
   Batch, BatchId, Food, can_move_on, fresh_amount, left_free, soonest_first, stage_of,
 }
+import ./src/crowd { Crowd, CrowdId }
 import ./src/demand { Call, Job, times_planned, upcoming_jobs }
 import ./src/dispatch { Waiting, dispatch }
 import ./src/forecast { Hall }
@@ -47,6 +48,8 @@ pub type Refusal =
   | not_open_yet
   | bad_hours
   | bad_finish_time
+  | bad_crowd
+  | unknown_crowd
 
 // How one dish stands.
 pub data Outlook {
@@ -76,6 +79,8 @@ pub data Advice {
   free: Resources,
   // Whether the closing time has come. No dish has a run-out time then, even if it has no food.
   has_closed: Bool,
+  // The booked crowds whose end is still to come, in the order of their numbers.
+  crowds: List<Crowd>,
 }
 
 pub type Kitchen {
@@ -87,10 +92,17 @@ pub type Kitchen {
   last_id: BatchId = 0,
   put_off_until: Map<DishId, Time> = Map(),
   recount: Recount = Recount(),
+  // One that has ended is kept, since it still explains the counts, and can still be cancelled.
+  crowds: List<Crowd> = [],
+  last_crowd_id: CrowdId = 0,
 }
   // A batch's number names just that batch.
   claim every i in 0..@batches.size {
     @batches[i].id <= @last_id and every j in 0..i { @batches[j].id < @batches[i].id }
+  }
+  // So does a crowd's.
+  claim every i in 0..@crowds.size {
+    @crowds[i].id <= @last_crowd_id and every j in 0..i { @crowds[j].id < @crowds[i].id }
   }
   claim @setup.margin_minutes < @setup.holding_minutes
   claim @pace.counted_until <= max(@clock, @setup.hours.opens_at)
@@ -125,6 +137,8 @@ export fn Kitchen.new(now: Time, setup: Setup, dishes: [Dish]) -> Kitchen fails 
   claim if succeeds {
     result.batches.is_empty() and result.put_off_until.is_empty()
   }
+
+  claim if succeeds { result.crowds.is_empty() and result.last_crowd_id == 0 }
 
   if dishes.is_empty() { fail :no_dishes }
   if dishes.find_where(dish => not dish.is_valid()) is some(index) { fail :bad_dish(index) }
@@ -455,6 +469,52 @@ export fn Kitchen.put_off(edit self, now: Time, dish: DishId, until: Time) fails
   @clock = now
 }
 
+// Books a crowd on top of the walk-ins, and returns its number. It needs some guests, and has to
+// end after it starts. It may have begun or ended already, to explain guests who came unannounced.
+export fn Kitchen.book_crowd(
+  edit self,
+  now: Time,
+  guests: u16,
+  starts_at: Time,
+  ends_at: Time,
+) -> CrowdId fails Refusal {
+  claim if fails { identical(self, old self) }
+  claim succeeds == (now >= old @clock and guests > 0 and starts_at < ends_at)
+  claim if succeeds {
+    identical(self, Kitchen { ..old self, clock: now, crowds: @crowds, last_crowd_id: result })
+  }
+
+  claim if succeeds {
+    result == old @last_crowd_id + 1
+      and @crowds == old @crowds + [Crowd { id: result, guests, starts_at, ends_at }]
+  }
+
+  @check_clock(now)
+  if guests == 0 or ends_at <= starts_at { fail :bad_crowd }
+
+  @last_crowd_id += 1
+  @crowds.push(Crowd { id: @last_crowd_id, guests, starts_at, ends_at })
+  @clock = now
+  @last_crowd_id
+}
+
+// Cancels a crowd, even one that has ended. Until then, one that didn't come lowers the pace.
+export fn Kitchen.cancel_crowd(edit self, now: Time, id: CrowdId) fails Refusal {
+  claim if fails { identical(self, old self) }
+  claim succeeds == (now >= old @clock and (old @crowds).any(crowd => crowd.id == id))
+  claim if succeeds {
+    identical(self, Kitchen { ..old self, clock: now, crowds: @crowds })
+  }
+
+  claim if succeeds { @crowds == (old @crowds).filter(crowd => crowd.id != id) }
+
+  @check_clock(now)
+  if not @crowds.any(crowd => crowd.id == id) { fail :unknown_crowd }
+
+  @crowds.retain(crowd => crowd.id != id)
+  @clock = now
+}
+
 // Says what to do now. Ask again after each report, and as time passes.
 export fn Kitchen.advise(edit self, now: Time) -> Advice fails Refusal {
   claim fails == (now < old @clock)
@@ -570,6 +630,9 @@ export fn Kitchen.advise(edit self, now: Time) -> Advice fails Refusal {
   }
 
   claim if succeeds { result.has_closed == (now >= @setup.hours.closes_at) }
+  claim if succeeds {
+    result.crowds == @crowds.filter(crowd => now < crowd.ends_at)
+  }
 
   // **Holding limit** and **oldest first.**
   claim if succeeds {
@@ -640,6 +703,7 @@ export fn Kitchen.advise(edit self, now: Time) -> Advice fails Refusal {
     batches: @batches,
     free,
     has_closed: now >= conditions.closes_at,
+    crowds: @crowds.filter(crowd => now < crowd.ends_at),
   }
 }
 

@@ -68,3 +68,26 @@ for hours in 12:00-14:30 12:00-15:30 14:10-15:10 16:00-14:20; do
     }' dist/board/out
   shows 'dal   closed [#2 cooking]' 'sabzi closed, put off' 'rice  serve #1, closed [#1 ready]'
 done
+
+# Crowds are listed under the pace, until they end or are cancelled.
+booked='11:00 expect 600 13:00 13:40
+11:00 expect 65535 9:00 12:05'
+press "$booked"
+[ "$(echo "$board" | sed -n 2,3p)" = '  crowd 1: 600 guests, 13:00 to 13:40
+  crowd 2: 65535 guests, 09:00 to 12:05' ]
+for line in '11:00 cancel 2' '12:05'; do
+  press "$booked" "$line"
+  [ "$(echo "$board" | grep crowd)" = '  crowd 1: 600 guests, 13:00 to 13:40' ]
+done
+for crowd in '0 13:00 13:40' '50 13:00 13:00' '50 13:40 13:00'; do
+  press "11:00 expect $crowd"
+  shows 'Refused: a crowd needs guests, and has to end after it starts.'
+done
+for crowd in '65536 13:00 13:40' '50 13:00' '50 13:00 13:60' '50 13:00 13:40 14:00'; do
+  press "11:00 expect $crowd"
+  shows "Refused: that line isn't understood."
+done
+press "$booked" '11:00 cancel 1' '11:00 cancel 1'
+shows "Refused: there's no such crowd."
+press "$booked" '10:59 cancel 9'
+shows 'Refused: the clock went back.'

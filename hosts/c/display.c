@@ -29,6 +29,8 @@ static const char *const refusals[] = {
   [langar_Refusal_not_open_yet] = "the hall isn't open yet",
   [langar_Refusal_bad_hours] = "closing has to come after opening",
   [langar_Refusal_bad_finish_time] = "that time is before its cooking began, or is still to come",
+  [langar_Refusal_bad_crowd] = "a crowd needs guests, and has to end after it starts",
+  [langar_Refusal_unknown_crowd] = "there's no such crowd",
 };
 static const char not_understood[] = "that line isn't understood";
 
@@ -70,6 +72,14 @@ static void print_call(const langar_Call *call) {
          call->spare_seconds < 0 ? "late" : "to spare");
 }
 
+static void print_crowd(const langar_Crowd *crowd) {
+  printf("  crowd %lld: %u guests, ", (long long)crowd->id, crowd->guests);
+  print_time(crowd->starts_at);
+  printf(" to ");
+  print_time(crowd->ends_at);
+  puts("");
+}
+
 static void print_dish(const langar_Advice *advice, size_t dish, uint32_t now) {
   const langar_Outlook *outlook = &advice->dishes.data[dish];
   printf("  %-6s", dish_names[dish]);
@@ -97,6 +107,7 @@ static void draw(const langar_Advice *advice, uint32_t now) {
   printf("  %lld guests an hour. Free: burners %u, pots %u, hands %u\n",
          (long long)advice->guests_per_hour, advice->free.burners, advice->free.pots,
          advice->free.hands);
+  for (size_t i = 0; i < advice->crowds.size; i++) print_crowd(&advice->crowds.data[i]);
   for (size_t dish = 0; dish < advice->dishes.size; dish++) print_dish(advice, dish, now);
   for (size_t i = 0; i < advice->expired.size; i++) {
     printf("  THROW OUT #%lld\n", (long long)advice->expired.data[i]);
@@ -181,6 +192,13 @@ static const char *press(langar_Kitchen *kitchen, uint32_t now, const langar_Adv
   if (IS("move", 2) && (a = read_number(words[1], INT64_MAX)) >= 0 &&
       (b = READ_NAME(words[2], step_names)) >= 0)
     return reason(langar_Kitchen_move_on(kitchen, now, a, b));
+  if (IS("expect", 3) && (a = read_number(words[1], UINT16_MAX)) >= 0 &&
+      (b = read_time(words[2])) >= 0 && (c = read_time(words[3])) >= 0) {
+    langar_IntOrRefusal result = langar_Kitchen_book_crowd(kitchen, now, a, b, c);
+    return result.kind == langar_IntOrRefusal_ok ? NULL : refusals[result.failed];
+  }
+  if (IS("cancel", 1) && (a = read_number(words[1], INT64_MAX)) >= 0)
+    return reason(langar_Kitchen_cancel_crowd(kitchen, now, a));
   if (count == 3 && (a = READ_NAME(words[0], step_names)) >= 0 &&
       (b = READ_NAME(words[1], size_names)) >= 0 && (c = READ_NAME(words[2], dish_names)) >= 0)
     return start(kitchen, now, c, b, a);
@@ -196,7 +214,7 @@ static const char *press(langar_Kitchen *kitchen, uint32_t now, const langar_Adv
 
 // Handles one line, and replaces the board that's `shown`.
 static const char *handle(langar_Kitchen *kitchen, langar_Advice *shown, char *line) {
-  char *words[4];
+  char *words[5];
   int count = 0;
   for (char *word = strtok(line, " \t"); word; word = strtok(NULL, " \t")) {
     if (count == COUNT(words)) return not_understood;
