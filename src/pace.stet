@@ -14,6 +14,8 @@ pub type Pace {
   pub readonly counted_until: Time,
   // Those that reach into the window, which ends at `counted_until`.
   counts: Deque<Count>,
+  // Their guests, added up.
+  guests: Int = 0,
 }
 
 pub fn Pace.new(began: Time, window: Window, expected_per_hour: u16) -> Pace {
@@ -26,8 +28,10 @@ pub fn Pace.record(edit self, now: Time, guests: u16) -> Count {
 
   count = Count { from: @counted_until, to: now, guests }
   @counts.push_back(count)
+  @guests += guests
   @counted_until = now
   while @counts.first() is some(oldest) and oldest.to <= Int(now) - @window {
+    @guests -= oldest.guests
     _ = @counts.pop_front()
   }
 
@@ -39,10 +43,11 @@ pub fn Pace.record(edit self, now: Time, guests: u16) -> Count {
 // that one early bus isn't taken for the whole day's pace.
 pub fn Pace.guests_per_hour(self) -> Size {
   start = Int(@counted_until) - @window
-  var total = Int(@expected_per_hour) * max(@began - start, 0)
-  for count in @counts {
-    hourly = u32(count.guests) * 3600
-    total += hourly - count.part_before(start, hourly)
+  var total = Int(@expected_per_hour) * max(@began - start, 0) + @guests * 3600
+
+  // Only the oldest count can be partly out of the window.
+  if @counts.first() is some(oldest) {
+    total -= oldest.part_before(start, u32(oldest.guests) * 3600)
   }
 
   total.ceil_div(@window)
