@@ -20,8 +20,7 @@ import ./src/stock
 import ./src/supply { Conditions, Supply }
 import ./src/workload { Setting, Work }
 
-// When guests are served. A kitchen that never closes can give the largest Time.
-pub data Hours { opens_at: Time, closes_at: Time }
+pub type Hours = menu.Hours
 
 pub data Setup {
   // The burners and pots that can be used, and the volunteers on hand.
@@ -32,7 +31,7 @@ pub data Setup {
   margin_minutes: Minutes,
   // How long the pace is averaged over. A longer time is steadier, and slower to notice a rush.
   pace_minutes: Minutes,
-  // The pace to cook for until there are head counts.
+  // The pace of walk-ins to cook for until there are head counts.
   expected_guests_per_hour: u16,
   hours: Hours,
 }
@@ -68,6 +67,7 @@ pub data Advice {
   calls: List<Call>,
   // What's due as well, but lacks burners, pots or hands. The most urgent is first.
   waiting: List<Waiting>,
+  // The pace of walk-ins, which leaves out the booked crowds.
   guests_per_hour: Size,
   // One for each dish, in the menu's order.
   dishes: List<Outlook>,
@@ -151,7 +151,7 @@ export fn Kitchen.new(now: Time, setup: Setup, dishes: [Dish]) -> Kitchen fails 
 
 // Reports roughly how many guests have come since the last count, or since the hall opened. If the
 // kitchen was made, or given a new opening time, later than that, count from then. Report 0 too,
-// since the pace stays as it was until the next count.
+// since the pace stays as it was until the next count. Count the booked crowds' guests as well.
 export fn Kitchen.count_heads(edit self, now: Time, guests: u16) fails Refusal {
   claim if fails { identical(self, old self) }
   claim succeeds == (now >= old @clock and now >= @setup.hours.opens_at)
@@ -798,7 +798,7 @@ fn Kitchen.conditions(self) -> Conditions {
     closes_at: @setup.hours.closes_at,
     holding: seconds(@setup.holding_minutes),
     margin: seconds(@setup.margin_minutes),
-    guests_per_hour: @pace.guests_per_hour(),
+    guests_per_hour: @pace.guests_per_hour(@crowds, @setup.hours),
   }
 }
 

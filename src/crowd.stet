@@ -1,6 +1,7 @@
-// Crowds that the kitchen has been told are coming, on top of the walk-ins.
+// Crowds that the kitchen has been told are coming, on top of the walk-ins. Guests who are due are
+// counted in 3600ths of a guest, so that an hourly rate times some seconds loses no fraction.
 
-import ./menu { Time }
+import ./menu { Hours, Time }
 
 // Crowds are numbered from 1, apart from the batches, and no number is used twice.
 pub type CrowdId = Int
@@ -8,3 +9,19 @@ pub type CrowdId = Int
 // Its guests are served evenly, from its start up to its end.
 pub data Crowd { id: CrowdId, guests: u16, starts_at: Time, ends_at: Time }
   where starts_at < ends_at
+
+pub fn Crowd.guests_per_hour(self) -> Size { (Int(@guests) * 3600).ceil_div(@ends_at - @starts_at) }
+
+// Returns the start and the end of the part of its time that's within these hours, if any is.
+pub fn Crowd.time_within(self, hours: Hours) -> (Time, Time)? {
+  (from, to) = (max(@starts_at, hours.opens_at), min(@ends_at, hours.closes_at))
+  if from < to { (from, to) } else { none }
+}
+
+// Returns the 3600ths of a guest that the crowds are due to bring within these hours.
+pub fn due_within(crowds: [Crowd], hours: Hours) -> Int {
+  crowds.sum(crowd => {
+    (from, to) = crowd.time_within(hours) else return 0
+    crowd.guests_per_hour() * (to - from)
+  })
+}

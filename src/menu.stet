@@ -9,6 +9,9 @@ pub type Minutes = u16
 // Any number of Minutes, in seconds.
 pub type Span = Int where 0 <= it <= 65_535 * 60
 
+// When guests are served. A kitchen that never closes can give the largest Time.
+pub data Hours { opens_at: Time, closes_at: Time }
+
 // A dish's position in the menu, from 0.
 pub type DishId = Int
 
@@ -38,6 +41,12 @@ pub data Dish {
 }
 
 pub fn seconds(minutes: Minutes) -> Span { Int(minutes) * 60 }
+
+// The part of the hours that's between two times. If there's none, it doesn't open before it
+// closes.
+pub fn Hours.between(self, from: Time, to: Time) -> Hours {
+  Hours { opens_at: max(@opens_at, from), closes_at: min(@closes_at, to) }
+}
 
 pub fn Dish.recipe(self, size: BatchSize) -> Recipe {
   claim result == if size is :full { @full } else { @half }

@@ -1,6 +1,7 @@
-// The pace of arrivals, as a moving average of the head counts.
+// The pace of walk-ins, as a moving average of the head counts, less the crowds that were due.
 
-import ./menu { Span, Time }
+import ./crowd { Crowd, due_within }
+import ./menu { Hours, Span, Time }
 
 // The guests of one head count, who are taken to have come evenly over its time.
 pub data Count { from: Time, to: Time, guests: u16 } where from <= to
@@ -41,16 +42,25 @@ pub fn Pace.record(edit self, now: Time, guests: u16) -> Count {
 // The window ends at the last count and not at the present, since a display that has gone quiet
 // doesn't mean that the hall has. The expected pace fills the part from before counting began, so
 // that one early bus isn't taken for the whole day's pace.
-pub fn Pace.guests_per_hour(self) -> Size {
+pub fn Pace.guests_per_hour(self, crowds: [Crowd], hours: Hours) -> Size {
   start = Int(@counted_until) - @window
-  var total = Int(@expected_per_hour) * max(@began - start, 0) + @guests * 3600
-
-  // Only the oldest count can be partly out of the window.
+  var total = Int(@expected_per_hour) * max(@began - start, 0)
   if @counts.first() is some(oldest) {
-    total -= oldest.part_before(start, u32(oldest.guests) * 3600)
+    total += @guests * 3600 - due_within(crowds, hours.between(oldest.from, @counted_until))
+
+    // Only the oldest count can be partly out of the window.
+    if oldest.from < start { total -= oldest.walk_ins_before(start, crowds, hours) }
   }
 
-  total.ceil_div(@window)
+  max(total, 0).ceil_div(@window)
+}
+
+// Returns the 3600ths of a walk-in before a time within the count, when they're spread evenly over
+// it. That's negative if fewer guests came than the crowds were due to bring.
+fn Count.walk_ins_before(self, time: Int, crowds: [Crowd], hours: Hours) -> Int {
+  walk_ins = Int(@guests) * 3600 - due_within(crowds, hours.between(@from, @to))
+  walk_ins.mul_div(time - @from, @to - @from, :floor)
+    else panic("a part is no larger than the whole")
 }
 
 // Returns how much of `whole` falls before `time`, when it's spread evenly over the count.
