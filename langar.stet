@@ -15,6 +15,7 @@ import ./src/pace { Pace }
 import ./src/recount { Recount }
 import ./src/resources { Resources }
 import ./src/rules { Thing }
+import ./src/schedule { Schedule }
 import ./src/serving
 import ./src/stock
 import ./src/supply { Conditions, Supply }
@@ -707,7 +708,8 @@ export fn Kitchen.advise(edit self, now: Time) -> Advice fails Refusal {
   }
 }
 
-// The conditions that an advice is judged by: the kitchen's setup, and the pace that it shows.
+// The conditions that an advice is judged by: the kitchen's setup and crowds, and the pace that it
+// shows.
 spec fn Kitchen.conditions_of(self, advice: Advice) -> Conditions {
   Conditions {
     now: @clock,
@@ -716,6 +718,7 @@ spec fn Kitchen.conditions_of(self, advice: Advice) -> Conditions {
     holding: @setup.holding_minutes * 60,
     margin: @setup.margin_minutes * 60,
     guests_per_hour: advice.guests_per_hour,
+    schedule: Frozen.of(Schedule(@crowds, @setup.hours)),
   }
 }
 
@@ -799,6 +802,7 @@ fn Kitchen.conditions(self) -> Conditions {
     holding: seconds(@setup.holding_minutes),
     margin: seconds(@setup.margin_minutes),
     guests_per_hour: @pace.guests_per_hour(@crowds, @setup.hours),
+    schedule: Frozen.of(Schedule(@crowds, @setup.hours)),
   }
 }
 

@@ -172,7 +172,7 @@ fn new_job(
 ) -> Job {
   // It has to keep until it's eaten, or in a quiet hall for at least half of its time.
   keeps = conditions.holding - conditions.margin
-  most_early = keeps - min(supply.eating_time(fresh_amount(recipe)), keeps / 2)
+  most_early = keeps - min(supply.eating_time(fresh_amount(recipe), supply.lasts_until), keeps / 2)
   Job {
     call,
     needed_at: supply.lasts_until,
@@ -193,9 +193,10 @@ fn choose_size(dish: Dish, supply: Supply, conditions: Conditions, total: Resour
 
   // A full batch may take longer, so near closing less of it may be served than of a half.
   served_from = max(supply.lasts_until, Int(conditions.now) + dish.full.total_duration())
-  half_is_enough = served_from + supply.eating_time(fresh_amount(dish.half)) >= conditions.closes_at
-  full_would_expire =
-    supply.eating_time(fresh_amount(dish.full)) > conditions.holding - conditions.margin
+  half_is_enough =
+    served_from + supply.eating_time(fresh_amount(dish.half), served_from) >= conditions.closes_at
+  full_would_expire = supply.eating_time(fresh_amount(dish.full), served_from)
+    > conditions.holding - conditions.margin
   only_half_fits = can_make(dish.half, total) and not can_make(dish.full, total)
   if half_is_enough or full_would_expire or only_half_fits { :half } else { :full }
 }

@@ -1,6 +1,7 @@
 // How long the food lasts, and what work that leaves, as the claims use them. Like rules.stet, this
 // calls none of the library's code.
 
+import ./arrivals { Flow }
 import ./batch { Batch }
 import ./rules
 import ./supply { Conditions }
@@ -8,12 +9,18 @@ import ./supply { Conditions }
 // What one dish's forecast takes as given. `appetite` is its servings for each 100 guests.
 pub spec data Hall { conditions: Conditions, appetite: Int }
 
-pub spec fn eating_time(hundredths: Int, hall: Hall) -> Int {
+// The last whole second by which the guests since `from` have wanted no more than this much.
+pub spec fn eaten_at(hundredths: Int, from: Int, hall: Hall) -> Int {
   opaque
 
-  claim result >= 0
+  claim result >= from
 
-  max(hundredths, 0) * 3600 / max(hall.appetite, 1) / max(hall.conditions.guests_per_hour, 1)
+  arrivals.last_second(from, max(hundredths, 0) * 3600 / max(hall.appetite, 1), hall.flow())
+}
+
+pub spec fn Hall.flow(self) -> Flow {
+  schedule = @conditions.schedule
+  Flow { pace: @conditions.guests_per_hour, crowds: schedule.crowds, hours: schedule.hours }
 }
 
 // When a batch was finished, or else the soonest that it could be.
@@ -33,8 +40,7 @@ pub spec fn ready_at(batch: Batch, now: Int) -> Int {
 // How long the food lasts with one more pot behind it. That's begun once it's there and the food
 // ahead is gone, and ends when it's eaten or expires.
 pub spec fn with_pot(lasts: Int, hundredths: Int, from: Int, finished: Int, hall: Hall) -> Int {
-  eaten_at = max(lasts, from) + eating_time(hundredths, hall)
-  max(lasts, min(eaten_at, finished + hall.conditions.holding))
+  max(lasts, min(eaten_at(hundredths, max(lasts, from), hall), finished + hall.conditions.holding))
 }
 
 pub spec fn with_finished(lasts: Int, pots: [Batch], hall: Hall) -> Int {
@@ -100,8 +106,10 @@ pub spec fn runs_out_at(batches: [Batch], dish: Int, hall: Hall) -> Int? {
   if time < hall.conditions.closes_at { time } else { none }
 }
 
-pub spec fn time_to_eat(pots: [Batch], hall: Hall) -> Int {
-  pots.sum(pot => eating_time(Int(pot.recipe.servings) * 100, hall))
+// When all of these pots would be eaten, if they were served one after another from this time.
+pub spec fn all_eaten_at(from: Int, pots: [Batch], hall: Hall) -> Int {
+  last = pots.last() else return from
+  eaten_at(Int(last.recipe.servings) * 100, all_eaten_at(from, pots[..pots.size - 1], hall), hall)
 }
 
 // **Food that's cooking counts.** In whatever order the pots come, all of their servings are added
@@ -112,10 +120,11 @@ pub proof fn cooking_counts(lasts: Int, pots: [Batch], hall: Hall) {
 
   require every pot in pots { pot.stage is :cooking(_) }
 
-  claim with_cooking(lasts, pots, hall) >= min(lasts + time_to_eat(pots, hall), now + holding)
+  claim with_cooking(lasts, pots, hall) >= min(all_eaten_at(lasts, pots, hall), now + holding)
   claim every pot in pots {
+    done = ready_at(pot, now)
     with_cooking(lasts, pots, hall)
-      >= ready_at(pot, now) + min(eating_time(Int(pot.recipe.servings) * 100, hall), holding)
+      >= min(eaten_at(Int(pot.recipe.servings) * 100, done, hall), done + holding)
   }
 
   if pots.size > 0 { cooking_counts(lasts, pots[..pots.size - 1], hall) }

@@ -10,7 +10,11 @@ type Stretch { from: Time = 0, per_hour: Int = 0, due_earlier: Int = 0 }
 fn Stretch.due_before(self, time: Int) -> Int { @due_earlier + @per_hour * (time - @from) }
 
 // The stretches are in order of time. Nobody is due before the first.
-pub type Schedule { stretches: List<Stretch> }
+pub type Schedule {
+  stretches: List<Stretch>,
+  pub readonly crowds: ProofOnly<List<Crowd>>,
+  pub readonly hours: ProofOnly<Hours>,
+}
 
 pub fn Schedule.new(crowds: [Crowd], hours: Hours) -> Schedule {
   var stretches = List<Stretch>(), last = Stretch {}
@@ -25,7 +29,7 @@ pub fn Schedule.new(crowds: [Crowd], hours: Hours) -> Schedule {
     stretches.push(last)
   }
 
-  Schedule { stretches }
+  Schedule { stretches, crowds: proof_only(crowds), hours: proof_only(hours) }
 }
 
 // Returns the guests who are planned between two times: the walk-ins at `pace`, and the crowds.

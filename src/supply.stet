@@ -3,6 +3,7 @@
 import ./batch { Batch, fresh_amount }
 import ./forecast { Hall }
 import ./menu { DishId, Span, Time }
+import ./schedule { Schedule }
 import ./serving { expires_at }
 
 // What a projection takes as given.
@@ -12,7 +13,9 @@ pub data Conditions {
   closes_at: Time,
   holding: Span,
   margin: Span,
+  // The pace of walk-ins.
   guests_per_hour: Size,
+  schedule: Frozen<Schedule>,
 }
 
 // A dish's batches, laid end to end in the order that they'll be eaten.
@@ -107,18 +110,20 @@ pub fn Supply.has_use_for(self, ready_at: Int) -> Bool {
   max(@lasts_until, ready_at) < @conditions.closes_at
 }
 
-// How many seconds the guests take to eat this much. An empty hall is planned as one guest an
-// hour, so that there's something for whoever comes next.
-pub fn Supply.eating_time(self, hundredths: u32) -> Int {
-  claim result == forecast.eating_time(hundredths, @hall())
+// How many seconds the guests take to eat this much, if it's served from that time. A hall with no
+// walk-ins is planned as having one an hour, so that there's something for whoever comes next.
+pub fn Supply.eating_time(self, hundredths: u32, from: Int) -> Int {
+  claim from + result == forecast.eaten_at(hundredths, from, @hall())
 
-  Int(hundredths) * 3600 / @servings_per_100_guests / max(@conditions.guests_per_hour, 1)
+  guests = Int(hundredths) * 3600 / @servings_per_100_guests
+  @conditions.schedule.last_second(max(@conditions.guests_per_hour, 1), from, guests) - from
 }
 
 fn Supply.serve(edit self, hundredths: u32, from: Int, expiry: Int) {
   claim @lasts_until
     == forecast.with_pot(old @lasts_until, hundredths, from, expiry - @conditions.holding, @hall())
 
-  eaten_at = max(@lasts_until, from) + @eating_time(hundredths)
+  served_from = max(@lasts_until, from)
+  eaten_at = served_from + @eating_time(hundredths, served_from)
   @lasts_until = max(@lasts_until, min(eaten_at, expiry))
 }

@@ -3,7 +3,7 @@
 
 import ./batch { Batch }
 import ./demand { Call }
-import ./forecast { Hall, eating_time, food_lasts_until, ready_at, with_pot }
+import ./forecast { Hall, eaten_at, food_lasts_until, ready_at, with_pot }
 import ./menu { BatchSize, Dish, Recipe }
 import ./resources { Resources }
 import ./supply { Conditions }
@@ -117,10 +117,13 @@ pub spec fn right_size(lasts: Int, setting: Setting) -> BatchSize {
     if conditions.now + making_time(half) >= conditions.closes_at { return :full }
   }
 
-  time_left = conditions.closes_at - max(lasts, conditions.now + making_time(full))
-  if eating_time(Int(half.servings) * 100, setting.hall()) >= time_left { return :half }
-  if eating_time(Int(full.servings) * 100, setting.hall()) + conditions.margin
-      > conditions.holding {
+  from = max(lasts, conditions.now + making_time(full))
+  if eaten_at(Int(half.servings) * 100, from, setting.hall()) >= conditions.closes_at {
+    return :half
+  }
+
+  if eaten_at(Int(full.servings) * 100, from, setting.hall()) + conditions.margin
+      > from + conditions.holding {
     return :half
   }
 

@@ -2,11 +2,15 @@
 
 import ../langar { Advice, Hours, Kitchen, Setup }
 import ../src/batch { Batch }
+import ../src/crowd { Crowd }
 import ../src/menu { BatchSize, Dish, Step, Time }
 import ./sample { dishes, minute, setup }
 
 type Few = u16 where it <= 6
 type Which = Int where 0 <= it <= 1
+
+// Its times are in steps that don't divide an hour, and it may go past closing.
+type Booking { guests: u8, start: u8, length: u8 }
 
 // A batch is named by its place on the board, so that most presses reach one.
 type Press =
@@ -21,11 +25,13 @@ type Press =
   | finish_all
   | empty(Few)
   | put_off(Which, u8)
+  | book(Booking)
+  | cancel(Few)
   | follow_calls
 
 const closes = 3 * 3600
 
-type Day { kitchen: Kitchen, now: Time = 0 }
+type Day { kitchen: Kitchen, now: Time = 0, crowds: List<Crowd> = [] }
 
 fn Day.new() -> Day {
   Day {
@@ -64,6 +70,13 @@ fn Day.press(edit self, press: Press) {
     }
     :empty(at) => if ids.get(at) is some(id) { @kitchen.empty_pot(@now, id) }
     :put_off(dish, minutes) => @kitchen.put_off(@now, dish, @now + minute(minutes))
+    :book(booking) => {
+      (guests, starts_at) = (u16(booking.guests) + 1, u32(booking.start) * 43)
+      ends_at = starts_at + u32(booking.length) * 13 + 1
+      id = @kitchen.book_crowd(@now, guests, starts_at, ends_at)
+      @crowds.push(Crowd { id, guests, starts_at, ends_at })
+    }
+    :cancel(at) => if at < @crowds.size { @kitchen.cancel_crowd(@now, @crowds.remove(at).id) }
     :follow_calls => for call in advice.calls {
       match call.batch {
         some(id) => @kitchen.move_on(@now, id, call.step)
@@ -127,15 +140,26 @@ fn to_pot(batch: Batch, now: Int) -> Pot? {
   }
 }
 
+// Returns the guests an hour who are planned for in each second until closing.
+fn planned_rates(pace: Int, crowds: [Crowd]) -> List<Int> {
+  var rates = List.filled(closes, max(pace, 1))
+  for crowd in crowds {
+    rate = (Int(crowd.guests) * 3600).ceil_div(crowd.ends_at - crowd.starts_at)
+    for second in crowd.starts_at..min(crowd.ends_at, closes) { rates[second] += rate }
+  }
+
+  rates
+}
+
 // Serves the hall one second at a time, and returns the first from `now` on when there's nothing.
-fn slow_run_out(advice: Advice, id: Int, dish: Dish, now: Int) -> Int? {
+fn slow_run_out(advice: Advice, rates: [Int], id: Int, dish: Dish, now: Int) -> Int? {
   var pots = advice.batches
     .filter(batch => batch.dish == id)
     .filter_map(batch => to_pot(batch, now))
     .sorted_by(pot => pot.order)
-  appetite = max(advice.guests_per_hour, 1) * dish.servings_per_100_guests
   var at = 0
   for second in 0..closes {
+    appetite = rates[second] * dish.servings_per_100_guests
     while at < pots.size
         and second >= pots[at].from
         and (second >= pots[at].until or pots[at].left < appetite) {
@@ -156,7 +180,8 @@ test "the projection agrees with serving the hall second by second" (presses: Li
   var day = Day()
   for press in presses { day.press(press) }
   advice = day.advice()
+  rates = planned_rates(advice.guests_per_hour, day.crowds)
   for id, dish in dishes {
-    expect advice.dishes[id].runs_out_at == slow_run_out(advice, id, dish, day.now)
+    expect advice.dishes[id].runs_out_at == slow_run_out(advice, rates, id, dish, day.now)
   }
 }

@@ -1,9 +1,24 @@
 // Booked crowds, in the sample display's kitchen.
 
 import ../langar { Hours, Kitchen }
+import ../src/menu { DishId, Time }
 import ./sample { display_menu, display_setup, time_of }
 
+const dal: DishId = 0
+const rice: DishId = 2
+
 fn display_kitchen() -> Kitchen { Kitchen.new(0, display_setup, display_menu) }
+
+fn runs_out(edit kitchen: Kitchen, now: Time, dish: DishId) -> Text {
+  time = kitchen.advise(now).dishes[dish].runs_out_at else return "lasts"
+  "{time / 3600}:{(time / 60 % 60).zero_pad(2)}:{(time % 60).zero_pad(2)}"
+}
+
+// Returns each call's step, size and seconds to spare.
+fn calls_for(edit kitchen: Kitchen, now: Time, dish: DishId) -> List<Text> {
+  calls = kitchen.advise(now).calls.filter(call => call.dish == dish)
+  calls.map(call => "{call.step.name} {call.size.name} {call.spare_seconds}")
+}
 
 // ---- The pace ----
 
@@ -28,4 +43,75 @@ test "a crowd that's booked afterward explains a count, as far as it's within th
   expect kitchen.advise(time_of(12, 41)).guests_per_hour == 150
   kitchen.set_hours(time_of(12, 41), Hours { opens_at: time_of(12, 0), closes_at: time_of(12, 35) })
   expect kitchen.advise(time_of(12, 41)).guests_per_hour == 350
+}
+
+// ---- Planning ----
+
+// Without a crowd, this rice runs out at 13:20.
+fn with_rice() -> Kitchen {
+  var kitchen = display_kitchen()
+  kitchen.finish(time_of(11, 25), kitchen.start(time_of(11, 0), rice, :full, :cook))
+  kitchen
+}
+
+test "crowds bring a run-out time forward, even once they've ended, until they're cancelled" {
+  var kitchen = with_rice()
+  expect runs_out(edit kitchen, time_of(11, 25), rice) == "13:20:00"
+  _ = kitchen.book_crowd(time_of(11, 30), 75, time_of(12, 20), time_of(12, 30))
+  expect runs_out(edit kitchen, time_of(11, 30), rice) == "12:50:00"
+  _ = kitchen.book_crowd(time_of(11, 30), 100, time_of(12, 25), time_of(12, 35))
+  expect runs_out(edit kitchen, time_of(11, 30), rice) == "12:30:00"
+  expect kitchen.advise(time_of(11, 30)).crowds.map(crowd => crowd.id) == [1, 2]
+
+  kitchen.cancel_crowd(time_of(11, 40), 1)
+  expect runs_out(edit kitchen, time_of(11, 40), rice) == "12:40:00"
+  expect kitchen.advise(time_of(12, 34)).crowds.map(crowd => crowd.id) == [2]
+  expect kitchen.advise(time_of(12, 35)).crowds.is_empty()
+  expect runs_out(edit kitchen, time_of(12, 35), rice) == "12:40:00"
+  kitchen.cancel_crowd(time_of(12, 36), 2)
+  expect runs_out(edit kitchen, time_of(12, 36), rice) == "13:20:00"
+}
+
+test "only the part of a crowd that's within the current hours is planned for" {
+  var kitchen = with_rice()
+  _ = kitchen.book_crowd(time_of(11, 30), 100, time_of(11, 50), time_of(12, 10))
+  expect runs_out(edit kitchen, time_of(11, 30), rice) == "13:00:00"
+  kitchen.set_hours(time_of(11, 40), Hours { opens_at: time_of(11, 50), closes_at: time_of(15, 0) })
+  expect kitchen.advise(time_of(11, 40)).crowds.size == 1
+  expect runs_out(edit kitchen, time_of(11, 40), rice) == "12:30:00"
+}
+
+test "a crowd's batches are called ahead of it" {
+  var kitchen = display_kitchen()
+  kitchen.set_equipment(time_of(9, 0), 20, 40)
+  kitchen.set_volunteers(time_of(9, 0), 40)
+  is_booked = each(true, false)
+  if is_booked {
+    _ = kitchen.book_crowd(time_of(9, 0), 600, time_of(13, 0), time_of(13, 40))
+  }
+
+  _ = kitchen.start(time_of(11, 5), dal, :full, :cook)
+  runs_out_at = runs_out(edit kitchen, time_of(11, 5), dal)
+  first = calls_for(edit kitchen, time_of(11, 35), dal)
+  _ = kitchen.start(time_of(11, 35), dal, :full, :soak)
+  second = calls_for(edit kitchen, time_of(11, 40), dal)
+  if is_booked {
+    expect runs_out_at == "13:02:51" and first == ["soak full 171"] and second == ["soak full 556"]
+  } else {
+    expect first.is_empty() and second.is_empty()
+  }
+}
+
+test "in a quiet hall, a batch is only full if a crowd would eat it in time" {
+  var kitchen = display_kitchen()
+  now = time_of(12, 15)
+  kitchen.count_heads(now, 5)
+  expect kitchen.advise(now).guests_per_hour == 20
+  expect calls_for(edit kitchen, now, rice) == ["cook half -1200"]
+
+  var soon = copy kitchen
+  _ = soon.book_crowd(now, 300, time_of(13, 0), time_of(13, 30))
+  expect calls_for(edit soon, now, rice)[0] == "cook full -1500"
+  _ = kitchen.book_crowd(now, 300, time_of(14, 30), time_of(15, 0))
+  expect calls_for(edit kitchen, now, rice) == ["cook half -1200"]
 }
