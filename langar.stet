@@ -11,7 +11,7 @@ import ./src/forecast { Hall }
 import ./src/harms
 import ./src/lookahead
 import ./src/menu { BatchSize, Dish, DishId, Minutes, Step, Time, seconds }
-import ./src/pace { Pace }
+import ./src/pace { Pace, Spread }
 import ./src/recount { Recount }
 import ./src/resources { Resources }
 import ./src/rules { Thing }
@@ -171,11 +171,13 @@ export fn Kitchen.count_heads(edit self, now: Time, guests: u16) fails Refusal {
   @check_clock(now)
   if now < @setup.hours.opens_at { fail :not_open_yet }
 
+  earlier_pace = @pace.guests_per_hour(@crowds, @setup.hours)
   count = @pace.record(now, guests)
+  spread = Spread(count, earlier_pace, @crowds, @setup.hours)
   holding = seconds(@setup.holding_minutes)
   for id, dish in @dishes {
-    @recount.replace_guesses(edit @batches, id, dish.servings_per_100_guests, count, holding)
-    stock.feed_counted(edit @batches, id, dish.servings_per_100_guests, count, holding)
+    @recount.replace_guesses(edit @batches, id, dish.servings_per_100_guests, spread, holding)
+    stock.feed_counted(edit @batches, id, dish.servings_per_100_guests, spread, holding)
   }
 
   @clock = now

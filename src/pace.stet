@@ -2,8 +2,9 @@
 
 import ./crowd { Crowd, due_within }
 import ./menu { Hours, Span, Time }
+import ./schedule { Schedule }
 
-// The guests of one head count, who are taken to have come evenly over its time.
+// The guests of one head count, whether they were booked or walked in.
 pub data Count { from: Time, to: Time, guests: u16 } where from <= to
 
 pub type Window = Span where it > 0
@@ -63,9 +64,29 @@ fn Count.walk_ins_before(self, time: Int, crowds: [Crowd], hours: Hours) -> Int 
     else panic("a part is no larger than the whole")
 }
 
-// Returns how much of `whole` falls before `time`, when it's spread evenly over the count.
-pub fn Count.part_before(self, time: Int, whole: u32) -> u32 {
-  if time <= @from { return 0 }
-  if time >= @to { return whole }
-  u32(i128(whole) * (time - @from) / (@to - @from))
+// A hall with no walk-ins is planned as having one an hour, so that there's something for whoever
+// comes next.
+pub fn planned_pace(pace: Size) -> Size { max(pace, 1) }
+
+// A count's guests, who are taken to have come in proportion to the rate that was planned.
+pub type Spread { pub readonly count: Count, pace: Size, schedule: Schedule }
+
+// `pace` is as it stood just before the count.
+pub fn Spread.new(count: Count, pace: Size, crowds: [Crowd], hours: Hours) -> Spread {
+  Spread {
+    count,
+    pace: planned_pace(pace),
+    schedule: Schedule(crowds, hours.between(count.from, count.to)),
+  }
+}
+
+// Returns how much of `whole` falls before `time`, when it's spread as the guests are.
+pub fn Spread.part_before(self, time: Int, whole: u32) -> u32 {
+  (from, to) = (@count.from, @count.to)
+  if time <= from { return 0 }
+  if time >= to { return whole }
+  u32(
+    i128(whole) * @schedule.guests_between(@pace, from, time)
+      / @schedule.guests_between(@pace, from, to)
+  )
 }

@@ -3,7 +3,7 @@
 
 import ./batch { Batch, BatchId, Food }
 import ./menu { DishId, Span, Time }
-import ./pace { Count }
+import ./pace { Spread }
 import ./rules
 import ./serving { is_expired }
 import ./stock
@@ -36,7 +36,7 @@ pub fn Recount.replace_guesses(
   edit batches: [Batch],
   dish: DishId,
   servings_per_100_guests: u16,
-  count: Count,
+  spread: Spread,
   holding: Span,
 ) {
   claim rules.are_same_batches(batches, old batches)
@@ -49,7 +49,7 @@ pub fn Recount.replace_guesses(
     match change {
       :finished(batch) => {
         if batch.finished_at() < time {
-          stock.feed_counted(edit pots, dish, servings_per_100_guests, count, holding, until: time)
+          stock.feed_counted(edit pots, dish, servings_per_100_guests, spread, holding, until: time)
           stock.mark_partly_served(edit pots, dish, time, holding)
         }
 
@@ -60,7 +60,7 @@ pub fn Recount.replace_guesses(
 
         // The guests that it fed mustn't be taken from the pots behind it.
         if is_expired(pots[at], time, holding) {
-          stock.feed_counted(edit pots, dish, servings_per_100_guests, count, holding, until: time)
+          stock.feed_counted(edit pots, dish, servings_per_100_guests, spread, holding, until: time)
         }
 
         stock.remove(edit pots, at, time, holding)

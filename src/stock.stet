@@ -2,7 +2,7 @@
 
 import ./batch { Batch, Food }
 import ./menu { DishId, Span, Time }
-import ./pace { Count }
+import ./pace { Spread }
 import ./rules
 import ./serving { expires_at, is_expired }
 import ./supply { Conditions, served_until }
@@ -12,13 +12,13 @@ pub fn feed_counted(
   edit batches: [Batch],
   dish: DishId,
   servings_per_100_guests: u16,
-  count: Count,
+  spread: Spread,
   holding: Span,
   until: Int = Int.max_value(),
 ) {
-  demand = u32(count.guests) * u32(servings_per_100_guests)
-  as_of = Time(min(count.to, until))
-  feed(edit batches, dish, as_of, holding, time => count.part_before(min(time, until), demand))
+  demand = u32(spread.count.guests) * u32(servings_per_100_guests)
+  as_of = Time(min(spread.count.to, until))
+  feed(edit batches, dish, as_of, holding, time => spread.part_before(min(time, until), demand))
 }
 
 // Does the same for the guests who haven't been counted yet, going by the pace.

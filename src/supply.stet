@@ -3,6 +3,7 @@
 import ./batch { Batch, fresh_amount }
 import ./forecast { Hall }
 import ./menu { DishId, Span, Time }
+import ./pace { planned_pace }
 import ./schedule { Schedule }
 import ./serving { expires_at }
 
@@ -110,13 +111,12 @@ pub fn Supply.has_use_for(self, ready_at: Int) -> Bool {
   max(@lasts_until, ready_at) < @conditions.closes_at
 }
 
-// How many seconds the guests take to eat this much, if it's served from that time. A hall with no
-// walk-ins is planned as having one an hour, so that there's something for whoever comes next.
+// How many seconds the guests take to eat this much, if it's served from that time.
 pub fn Supply.eating_time(self, hundredths: u32, from: Int) -> Int {
   claim from + result == forecast.eaten_at(hundredths, from, @hall())
 
   guests = Int(hundredths) * 3600 / @servings_per_100_guests
-  @conditions.schedule.last_second(max(@conditions.guests_per_hour, 1), from, guests) - from
+  @conditions.schedule.last_second(planned_pace(@conditions.guests_per_hour), from, guests) - from
 }
 
 fn Supply.serve(edit self, hundredths: u32, from: Int, expiry: Int) {

@@ -2,7 +2,7 @@
 
 import ../langar { Hours, Kitchen }
 import ../src/menu { DishId, Time }
-import ./sample { display_menu, display_setup, time_of }
+import ./sample { add_food, amounts, display_menu, display_setup, time_of }
 
 const dal: DishId = 0
 const rice: DishId = 2
@@ -114,4 +114,36 @@ test "in a quiet hall, a batch is only full if a crowd would eat it in time" {
   expect calls_for(edit soon, now, rice)[0] == "cook full -1500"
   _ = kitchen.book_crowd(now, 300, time_of(14, 30), time_of(15, 0))
   expect calls_for(edit kitchen, now, rice) == ["cook half -1200"]
+}
+
+// ---- What's left in the pots ----
+
+test "a count's guests came in proportion to the planned rate, and a cancellation doesn't undo that" {
+  var kitchen = display_kitchen()
+  _ = kitchen.book_crowd(time_of(11, 0), 75, time_of(12, 0), time_of(12, 10))
+  _ = kitchen.start(time_of(11, 30), rice, :half, :cook)
+  _ = kitchen.start(time_of(11, 30), rice, :full, :cook)
+  kitchen.finish(time_of(11, 50), 1)
+  kitchen.finish(time_of(11, 55), 2)
+  kitchen.empty_pot(time_of(12, 10), 1)
+  now = time_of(12, 30)
+  kitchen.count_heads(now, 150)
+  expect amounts(edit kitchen, now) == [90_00] and kitchen.advise(now).guests_per_hour == 150
+  expect runs_out(edit kitchen, now, rice) == "13:30:00"
+
+  kitchen.cancel_crowd(now, 1)
+  expect amounts(edit kitchen, now) == [90_00] and kitchen.advise(now).guests_per_hour == 300
+  expect runs_out(edit kitchen, now, rice) == "13:00:00"
+}
+
+test "that rate is the one from before the count, with at least one walk-in an hour" {
+  var kitchen = display_kitchen()
+  (earlier_guests, left) = each((75, 74_90), (0, 119_60))
+  kitchen.count_heads(time_of(12, 30), u16(earlier_guests))
+  _ = kitchen.book_crowd(time_of(12, 30), 225, time_of(12, 30), time_of(12, 40))
+  _ = add_food(edit kitchen, time_of(12, 40), rice)
+
+  // The plan had 50 in 300 coming after 12:40, or else a third of a guest in 225½.
+  kitchen.count_heads(time_of(13, 0), 451)
+  expect amounts(edit kitchen, time_of(13, 0)) == [u32(left)]
 }
