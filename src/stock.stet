@@ -21,20 +21,21 @@ pub fn feed_counted(
   feed(edit batches, dish, as_of, holding, time => spread.part_before(min(time, until), demand))
 }
 
-// Does the same for the guests who haven't been counted yet, going by the pace.
+// Does the same for the guests who haven't been counted yet, going by the pace and the crowds.
 pub fn feed_uncounted(
   edit batches: [Batch],
   dish: DishId,
   servings_per_100_guests: u16,
   conditions: Conditions,
 ) {
-  hourly = i128(conditions.guests_per_hour) * servings_per_100_guests
-  open_for = max(Int(min(conditions.now, conditions.closes_at)) - conditions.opens_at, 0)
+  (schedule, pace) = (conditions.schedule, conditions.guests_per_hour)
+  open_until = max(min(conditions.now, conditions.closes_at), conditions.opens_at)
+  guests = schedule.guests_between(pace, conditions.opens_at, open_until)
 
   // This works back from the present, so that rounding never brings a run-out time forward.
   feed(edit batches, dish, conditions.now, conditions.holding, time => {
-    since = open_for - (time - conditions.opens_at).clamp(0, open_for)
-    hourly * open_for / 3600 - hourly * since / 3600
+    since = schedule.guests_between(pace, time.clamp(conditions.opens_at, open_until), open_until)
+    guests * servings_per_100_guests / 3600 - since * servings_per_100_guests / 3600
   })
 }
 

@@ -147,3 +147,31 @@ test "that rate is the one from before the count, with at least one walk-in an h
   kitchen.count_heads(time_of(13, 0), 451)
   expect amounts(edit kitchen, time_of(13, 0)) == [u32(left)]
 }
+
+test "a late report's guess includes the crowd, and so does the count that replaces it" {
+  var kitchen = display_kitchen()
+  _ = kitchen.book_crowd(time_of(11, 0), 25, time_of(12, 5), time_of(12, 10))
+  _ = kitchen.start(time_of(11, 30), rice, :half, :cook)
+  kitchen.finish(time_of(11, 55), kitchen.start(time_of(11, 35), rice, :half, :cook))
+  kitchen.finish_at(time_of(12, 20), 1, time_of(11, 50))
+  expect kitchen.advise(time_of(12, 20)).dishes[rice].offered == 1
+  expect amounts(edit kitchen, time_of(12, 20)) == [60_00, 15_00]
+  expect runs_out(edit kitchen, time_of(12, 20), rice) == "13:10:00"
+
+  kitchen.count_heads(time_of(12, 30), 100)
+  expect amounts(edit kitchen, time_of(12, 30)) == [45_00, 15_00]
+  expect runs_out(edit kitchen, time_of(12, 30), rice) == "13:10:00"
+}
+
+test "at a pace of 0, a late report guesses that only the crowds came" {
+  var kitchen = with_rice()
+  late = kitchen.start(time_of(12, 0), rice, :half, :cook)
+  kitchen.count_heads(time_of(12, 15), 0)
+  is_booked = each(true, false)
+  if is_booked {
+    _ = kitchen.book_crowd(time_of(12, 15), 50, time_of(12, 30), time_of(12, 40))
+  }
+
+  kitchen.finish_at(time_of(13, 15), late, time_of(12, 20))
+  expect amounts(edit kitchen, time_of(13, 15))[0] == if is_booked { 90_00 } else { 120_00 }
+}

@@ -17,6 +17,8 @@ type Hall {
   uncounted: u16 = 0,
   has_late_report_since_count: Bool = false,
   cooking: List<BatchId> = [],
+  // The booked guests who come in each minute, besides the walk-ins.
+  booked: Map<u32, Int> = Map(),
   // The oldest is first.
   pots: List<Pot> = [],
 }
@@ -37,11 +39,21 @@ fn Hall.new(batches: Size) -> Hall {
   hall
 }
 
+// A crowd that begins after some minutes, and comes just as it's booked.
+type Booking { after: u8, minutes: Gap, extra: Flow }
+
+fn Hall.book(edit self, booking: Booking) {
+  (start, length, flow) = (@now + booking.after, booking.minutes + 1, booking.extra + 1)
+  _ = @kitchen.book_crowd(minute(@now), flow * u16(length), minute(start), minute(start + length))
+  for time in start..start + length { @booked.get_or_insert(time, 0) += flow }
+}
+
 fn Hall.offered(self) -> Size? { @pots.find_where(pot => @now < pot.finished + holding) }
 
 // Guests who find the offered pot's estimate gone are taken from the pots behind it.
 fn Hall.serve_one_minute(edit self) {
-  var hunger = u32(@guests_each_minute)
+  guests = @guests_each_minute + u16(@booked.get(@now) else 0)
+  var hunger = u32(guests)
   now = @now
   for edit pot in @pots {
     portion = if now < pot.finished + holding { min(hunger, pot.left) } else { 0 }
@@ -50,7 +62,7 @@ fn Hall.serve_one_minute(edit self) {
   }
 
   @now += 1
-  @uncounted += @guests_each_minute
+  @uncounted += guests
   if @offered() is some(at) { @pots[at].left_when_last_offered = @pots[at].left }
 }
 
@@ -140,6 +152,20 @@ test "when the pace changes, each count leaves what the model has" (presses: Lis
     if counted_at == hall.now { hall.guests_each_minute = flow }
     hall.press(press)
     if press.button is :count { counted_at = hall.now }
+  }
+
+  hall.count()
+}
+
+test "when crowds come as booked, each count leaves what the model has, and the same pace" (
+  bookings: List<Booking>,
+  presses: List<Press>,
+) {
+  var hall = Hall(presses.size)
+  for booking in bookings { hall.book(booking) }
+  for press in presses {
+    hall.press(press)
+    expect hall.kitchen.advise(minute(hall.now)).guests_per_hour == 120
   }
 
   hall.count()

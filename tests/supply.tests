@@ -92,9 +92,15 @@ test "throwing out expired food, in any order, changes no run-out time" (
   opens: Minute,
   reports: List<Report>,
   picks: List<u8>,
+  crowds: List<(u8, u8, Minute)>,
 ) {
   var kitchen = new_kitchen(), now: Time = 0
   kitchen.set_hours(0, Hours { opens_at: minute(opens), closes_at: u32.max_value() })
+  for (guests, start, length) in crowds {
+    starts_at = minute(u32(start) * 3)
+    _ = kitchen.book_crowd(0, u16(guests) + 1, starts_at, starts_at + minute(length + 1))
+  }
+
   for report in reports {
     now += minute(report.after)
     match report.guests {
