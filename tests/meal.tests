@@ -3,6 +3,7 @@
 
 import ../langar { Hours, Kitchen, Setup }
 import ../src/batch { Batch, BatchId }
+import ../src/crowd { Crowd }
 import ../src/menu { Dish, Recipe, Time }
 import ../src/resources { Resources }
 import ./sample { dishes, display_menu, display_setup, minute, setup }
@@ -98,8 +99,18 @@ fn run_meal(resources: Resources, percent_counted: Int, arrivals: fn(Int) -> Int
 
 // `arrivals` gives the guests in each minute since opening. The counter reports `percent_counted`
 // of them.
-fn run_kitchen(plan: Setup, menu: [Dish], percent_counted: Int, arrivals: fn(Int) -> Int) -> Meal {
+fn run_kitchen(
+  plan: Setup,
+  menu: [Dish],
+  percent_counted: Int,
+  arrivals: fn(Int) -> Int,
+  crowd: Crowd? = none,
+) -> Meal {
   var meal = Meal { kitchen: Kitchen.new(0, plan, menu), menu }, uncounted = 0
+  if crowd is some(booked) {
+    _ = meal.kitchen.book_crowd(0, booked.guests, booked.starts_at, booked.ends_at)
+  }
+
   for time in 0..Int(plan.hours.closes_at) / 60 {
     now = minute(u32(time))
     if time > opens and time % 5 == 0 {
@@ -174,4 +185,20 @@ test "at 300 guests an hour, that kitchen needs more pots to feed everyone" {
   expect run_lunch(6, 5).percent_fed() >= 99
   meal = run_lunch(6, 5, pots: 12)
   expect meal.eaten == meal.wanted
+}
+
+// An hour after opening, 600 guests eat within forty minutes, on top of 150 walk-ins an hour.
+test "booking Sunday's crowd gets it fed, with little waste" {
+  plan = Setup {
+    ..display_setup,
+    resources: Resources { burners: 10, pots: 24, hands: 20 },
+    hours: Hours { opens_at: minute(opens), closes_at: minute(opens + 180) },
+  }
+
+  crowd = Crowd { id: 1, guests: 600, starts_at: minute(opens + 60), ends_at: minute(opens + 100) }
+  arrivals = List.filled_by(180, time => 2 + time % 2 + if 60 <= time < 100 { 15 } else { 0 })
+  unbooked = run_kitchen(plan, display_menu, 100, time => arrivals[time])
+  booked = run_kitchen(plan, display_menu, 100, time => arrivals[time], crowd)
+  expect unbooked.percent_fed() <= 60
+  expect booked.eaten == booked.wanted and booked.percent_wasted() <= 3
 }

@@ -14,7 +14,13 @@ static langar_Advice advise(langar_Kitchen *kitchen, uint32_t now) {
   return advice.ok;
 }
 
-static void run(uint16_t servings, uint16_t appetite, uint16_t minutes, uint16_t guests) {
+static void book(langar_Kitchen *kitchen, uint32_t now, uint32_t starts_at, uint32_t ends_at) {
+  langar_IntOrRefusal id = langar_Kitchen_book_crowd(kitchen, now, MOST, starts_at, ends_at);
+  assert(id.kind == langar_IntOrRefusal_ok);
+}
+
+static void run(uint16_t servings, uint16_t appetite, uint16_t minutes, uint16_t guests,
+                uint32_t crowds) {
   langar_Recipe recipe = {.servings = servings, .soak_minutes = minutes, .prepare_minutes = minutes,
                           .prepare_hands = MOST, .cook_minutes = minutes, .cook_hands = MOST,
                           .burners = MOST};
@@ -30,11 +36,21 @@ static void run(uint16_t servings, uint16_t appetite, uint16_t minutes, uint16_t
   assert(made.kind == langar_KitchenOrBadSetup_ok);
   langar_Kitchen *kitchen = &made.ok;
 
+  // One crowd lasts as long as the clock does, so every count has to allow for it.
+  if (crowds) book(kitchen, 0, 0, UINT32_MAX);
+
   // A day of counts, one each second.
   for (uint32_t now = 0; now < 86400; now++) {
     assert(langar_Kitchen_count_heads(kitchen, now, guests).kind == langar_NothingOrRefusal_ok);
   }
+
+  // The rest are in no order. Half of them come in a second, and half go on to the clock's end.
+  for (uint32_t i = 1; i < crowds; i++) {
+    uint32_t starts_at = 86400 + i * 40503 % MOST * 60000;
+    book(kitchen, 86400, starts_at, i % 2 ? starts_at + 1 : UINT32_MAX);
+  }
   langar_Advice advice = advise(kitchen, 86400);
+  assert(advice.crowds.size == crowds);
   assert(advice.calls.size >= 1 && advice.calls.size <= MOST);
   langar_drop_Advice(&advice);
 
@@ -52,6 +68,9 @@ static void run(uint16_t servings, uint16_t appetite, uint16_t minutes, uint16_t
            langar_NothingOrRefusal_ok);
   }
   assert(langar_Kitchen_count_heads(kitchen, UINT32_MAX, guests).kind == langar_NothingOrRefusal_ok);
+  for (uint32_t id = 1; id <= crowds; id += 512) {
+    assert(langar_Kitchen_cancel_crowd(kitchen, UINT32_MAX, id).kind == langar_NothingOrRefusal_ok);
+  }
   advice = advise(kitchen, UINT32_MAX);
   assert(advice.calls.size == 0 && advice.free.pots == 0 && advice.batches.size == MOST);
   assert(advice.dishes.data[0].offered.is_some && advice.dishes.data[0].offered.value == 1);
@@ -60,8 +79,9 @@ static void run(uint16_t servings, uint16_t appetite, uint16_t minutes, uint16_t
 }
 
 int main(void) {
-  for (int ends = 0; ends < 16; ends++) {
-    run(ends & 1 ? MOST : 1, ends & 2 ? MOST : 1, ends & 4 ? MOST : 0, ends & 8 ? MOST : 0);
+  for (int ends = 0; ends < 32; ends++) {
+    run(ends & 1 ? MOST : 1, ends & 2 ? MOST : 1, ends & 4 ? MOST : 0, ends & 8 ? MOST : 0,
+        ends & 16 ? MOST : 0);
   }
-  printf("The 16 largest kitchens took %.1f s.\n", (double)clock() / CLOCKS_PER_SEC);
+  printf("The 32 largest kitchens took %.1f s.\n", (double)clock() / CLOCKS_PER_SEC);
 }
