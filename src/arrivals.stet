@@ -39,9 +39,63 @@ pub spec fn rate_at(time: Int, flow: Flow) -> Int {
 
 // Lets guests in second by second, for as long as there's enough for all who come in that second.
 pub spec fn last_second(from: Int, enough_for: Int, flow: Flow) -> Int {
+  opaque
+
   decreases max(enough_for, 0)
   claim result >= from
 
   rate = rate_at(from, flow)
   if rate > enough_for { from } else { last_second(from + 1, enough_for - rate, flow) }
+}
+
+// The guests who are planned from the clock's start up to this time.
+pub spec fn planned_before(time: Int, flow: Flow) -> Int {
+  max(flow.pace, 1) * time + due_before(time, flow.crowds, flow.hours)
+}
+
+pub proof fn one_more_second(time: Int, flow: Flow) {
+  claim planned_before(time + 1, flow) == planned_before(time, flow) + rate_at(time, flow)
+}
+
+pub proof fn more_are_due_later(early: Int, late: Int, crowds: [Crowd], hours: Hours) {
+  require early <= late
+  claim due_before(early, crowds, hours) <= due_before(late, crowds, hours)
+}
+
+// Going second by second reaches just the times by which no more guests are planned than that.
+pub proof fn last_second_reaches(time: Int, from: Int, enough_for: Int, flow: Flow) {
+  require enough_for >= 0
+  decreases enough_for
+  claim (time <= last_second(from, enough_for, flow))
+    == (planned_before(time, flow) - planned_before(from, flow) <= enough_for)
+
+  one_more_second(from, flow)
+  if rate_at(from, flow) <= enough_for {
+    last_second_reaches(time, from + 1, enough_for - rate_at(from, flow), flow)
+  } else if time <= from {
+    more_are_due_later(time, from, flow.crowds, flow.hours)
+  } else {
+    more_are_due_later(from + 1, time, flow.crowds, flow.hours)
+  }
+}
+
+// The second has all of the first one's guests, and perhaps more crowds.
+pub spec fn is_part_of(quiet: Flow, busy: Flow) -> Bool {
+  quiet.pace == busy.pace and quiet.hours == busy.hours and quiet.crowds.is_prefix_of(busy.crowds)
+}
+
+// Food lasts no longer for being begun sooner, or for having more crowds to feed.
+pub proof fn ends_no_later(early: Int, busy: Flow, late: Int, quiet: Flow, enough_for: Int) {
+  require early <= late and is_part_of(quiet, busy) and enough_for >= 0
+  claim last_second(early, enough_for, busy) <= last_second(late, enough_for, quiet)
+
+  end = last_second(early, enough_for, busy)
+  if end > late {
+    added = busy.crowds[quiet.crowds.size..]
+    prove busy.crowds == quiet.crowds + added
+    more_are_due_later(late, end, added, busy.hours)
+    more_are_due_later(early, late, busy.crowds, busy.hours)
+    last_second_reaches(end, early, enough_for, busy)
+    last_second_reaches(end, late, enough_for, quiet)
+  }
 }

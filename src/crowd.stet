@@ -1,6 +1,7 @@
 // Crowds that the kitchen has been told are coming, on top of the walk-ins. Guests who are due are
 // counted in 3600ths of a guest, so that an hourly rate times some seconds loses no fraction.
 
+import ./arrivals
 import ./menu { Hours, Time }
 
 // Crowds are numbered from 1, apart from the batches, and no number is used twice.
@@ -10,7 +11,11 @@ pub type CrowdId = Int
 pub data Crowd { id: CrowdId, guests: u16, starts_at: Time, ends_at: Time }
   where starts_at < ends_at
 
-pub fn Crowd.guests_per_hour(self) -> Size { (Int(@guests) * 3600).ceil_div(@ends_at - @starts_at) }
+pub fn Crowd.guests_per_hour(self) -> Size {
+  claim result == arrivals.rate_of(self)
+
+  (Int(@guests) * 3600).ceil_div(@ends_at - @starts_at)
+}
 
 // Returns the start and the end of the part of its time that's within these hours, if any is.
 pub fn Crowd.time_within(self, hours: Hours) -> (Time, Time)? {

@@ -9,13 +9,14 @@ import ./supply { Conditions }
 // What one dish's forecast takes as given. `appetite` is its servings for each 100 guests.
 pub spec data Hall { conditions: Conditions, appetite: Int }
 
+// How many 3600ths of a guest this much is enough for.
+spec fn enough_for(hundredths: Int, hall: Hall) -> Int {
+  max(hundredths, 0) * 3600 / max(hall.appetite, 1)
+}
+
 // The last whole second by which the guests since `from` have wanted no more than this much.
 pub spec fn eaten_at(hundredths: Int, from: Int, hall: Hall) -> Int {
-  opaque
-
-  claim result >= from
-
-  arrivals.last_second(from, max(hundredths, 0) * 3600 / max(hall.appetite, 1), hall.flow())
+  arrivals.last_second(from, enough_for(hundredths, hall), hall.flow())
 }
 
 pub spec fn Hall.flow(self) -> Flow {
@@ -127,7 +128,23 @@ pub proof fn cooking_counts(lasts: Int, pots: [Batch], hall: Hall) {
       >= min(eaten_at(Int(pot.recipe.servings) * 100, done, hall), done + holding)
   }
 
-  if pots.size > 0 { cooking_counts(lasts, pots[..pots.size - 1], hall) }
+  if pots.last() is some(last) {
+    ahead = pots[..pots.size - 1]
+    cooking_counts(lasts, ahead, hall)
+
+    (amount, done) = (Int(last.recipe.servings) * 100, ready_at(last, now))
+    from = max(with_cooking(lasts, ahead, hall), done)
+    is_eaten_no_later(amount, done, hall, from, hall)
+    is_eaten_no_later(amount, min(all_eaten_at(lasts, ahead, hall), from), hall, from, hall)
+  }
+}
+
+proof fn is_eaten_no_later(hundredths: Int, early: Int, busy: Hall, late: Int, quiet: Hall) {
+  require early <= late and quiet.appetite == busy.appetite
+  require arrivals.is_part_of(quiet.flow(), busy.flow())
+  claim eaten_at(hundredths, early, busy) <= eaten_at(hundredths, late, quiet)
+
+  arrivals.ends_no_later(early, busy.flow(), late, quiet.flow(), enough_for(hundredths, busy))
 }
 
 // No food is counted on once it has expired. So a dish with no batches is needed at once.

@@ -1,6 +1,7 @@
 // The crowds' rates, added up along the clock. A projection asks about every pot, so each answer is
 // a binary search, however many crowds there are. Guests are in 3600ths, as in crowd.stet.
 
+import ./arrivals { Flow }
 import ./crowd { Crowd }
 import ./menu { Hours, Time }
 
@@ -15,11 +16,24 @@ pub type Schedule {
   pub readonly crowds: ProofOnly<List<Crowd>>,
   pub readonly hours: ProofOnly<Hours>,
 }
+  claim every i in 1..@stretches.size { @stretches[i - 1].from <= @stretches[i].from }
+  claim every count in 0..=@stretches.size {
+    every instant: Instant {
+      if is_in_last_of(@stretches, count, instant.time) {
+        last_of(@stretches, count).line_at(instant.time)
+          == arrivals.due_before(instant.time, @crowds, @hours)
+      }
+    }
+  }
 
 pub fn Schedule.new(crowds: [Crowd], hours: Hours) -> Schedule {
   var stretches = List<Stretch>(), last = Stretch {}
   changes = changes_of(crowds, hours)
-  for change in changes {
+  for at, change in changes {
+    invariant stretches.size == at and last == last_of(stretches, at)
+    invariant every i in 0..at { stretches[i].from == changes[i].time }
+    invariant every i in 0..=at { follows(last_of(stretches, i), changes[..i]) }
+
     last = Stretch {
       from: change.time,
       per_hour: last.per_hour + change.per_hour,
@@ -27,6 +41,17 @@ pub fn Schedule.new(crowds: [Crowd], hours: Hours) -> Schedule {
     }
 
     stretches.push(last)
+  }
+
+  prove every count in 0..=stretches.size {
+    every instant: Instant {
+      if is_in_last_of(stretches, count, instant.time) {
+        last_of(stretches, count).line_at(instant.time)
+          == arrivals.due_before(instant.time, crowds, hours)
+      }
+    }
+  } by {
+    only_past_changes_count(count, changes, instant.time)
   }
 
   Schedule { stretches, crowds: proof_only(crowds), hours: proof_only(hours) }
@@ -39,7 +64,10 @@ pub fn Schedule.guests_between(self, pace: Size, from: Int, to: Int) -> i128 {
 
 // Returns the last whole second by which no more than `guests` are planned, counting from `from`.
 pub fn Schedule.last_second(self, pace: Size, from: Int, guests: Size) -> Int {
+  spec flow = Flow { pace, crowds: @crowds, hours: @hours }
+
   require pace > 0
+  claim result == arrivals.last_second(from, guests, flow)
 
   due_earlier = @due_before(from)
   reached = @stretches.partition_point(
@@ -47,27 +75,52 @@ pub fn Schedule.last_second(self, pace: Size, from: Int, guests: Size) -> Int {
       or i128(pace) * (stretch.from - from) + stretch.due_earlier - due_earlier <= guests
   )
 
-  stretch = @last_of(reached)
+  stretch = last_of(@stretches, reached)
   start = if reached > 0 { max(from, stretch.from) } else { from }
   left = guests - pace * (start - from) - (stretch.due_before(start) - due_earlier)
-  start + left / (pace + stretch.per_hour)
+  last = start + left / (pace + stretch.per_hour)
+
+  prove if @stretches.get(reached) is some(next) {
+    is_in_last_of(@stretches, reached, next.from)
+      and is_in_last_of(@stretches, reached + 1, next.from)
+      and next.due_earlier == stretch.line_at(next.from)
+  }
+
+  prove is_in_last_of(@stretches, reached, start) and is_in_last_of(@stretches, reached, start + 1)
+  proof arrivals.more_are_due_later(start, start + 1, @crowds, @hours)
+  prove stretch.per_hour >= 0 and left >= 0
+  prove is_in_last_of(@stretches, reached, last) and is_in_last_of(@stretches, reached, last + 1)
+  proof arrivals.last_second_reaches(last, from, guests, flow)
+  proof arrivals.last_second_reaches(last + 1, from, guests, flow)
+  last
 }
 
 fn Schedule.due_before(self, time: Int) -> Int {
-  @last_of(@stretches.partition_point(stretch => stretch.from <= time)).due_before(time)
+  claim result == arrivals.due_before(time, @crowds, @hours)
+
+  last_of(@stretches, @stretches.partition_point(stretch => stretch.from <= time)).due_before(time)
 }
 
 // Returns the last of the first `count` stretches, or else the quiet one before them all.
-fn Schedule.last_of(self, count: Size) -> Stretch {
-  if count > 0 { @stretches[count - 1] } else { Stretch {} }
+fn last_of(stretches: [Stretch], count: Size) -> Stretch {
+  if count > 0 { stretches[count - 1] } else { Stretch {} }
 }
 
 // The rate rises when a crowd starts, and falls when it ends.
 type Change { time: Time, per_hour: Int }
 
 fn changes_of(crowds: [Crowd], hours: Hours) -> List<Change> {
+  claim is_in_order(result)
+  claim every instant: Instant {
+    brought_by(result, instant.time) == arrivals.due_before(instant.time, crowds, hours)
+  }
+
   var changes = List<Change>()
-  for crowd in crowds {
+  for at, crowd in crowds {
+    invariant every instant: Instant {
+      brought_by(changes, instant.time) == arrivals.due_before(instant.time, crowds[..at], hours)
+    }
+
     (from, to) = crowd.time_within(hours) else continue
     per_hour = crowd.guests_per_hour()
     changes.push(Change { time: from, per_hour })
@@ -76,4 +129,48 @@ fn changes_of(crowds: [Crowd], hours: Hours) -> List<Change> {
 
   changes.sort_by_int(change => change.time)
   changes
+}
+
+// ---- Why a stretch gives the guests that the crowds are due to bring ----
+
+// Any time at all. An `every` over Int would leave out the second after the largest.
+spec data Instant { time: Int }
+
+spec fn Stretch.line_at(self, time: Int) -> Int { @due_earlier + @per_hour * (time - @from) }
+
+// The time is in the last of the first `count` stretches, or at its end.
+spec fn is_in_last_of(stretches: [Stretch], count: Int, time: Int) -> Bool {
+  0 <= count <= stretches.size
+    and (count == 0 or stretches[count - 1].from <= time)
+    and (count == stretches.size or time <= stretches[count].from)
+}
+
+spec fn is_in_order(changes: [Change]) -> Bool {
+  every i in 0..changes.size {
+    every j in i..changes.size { changes[i].time <= changes[j].time }
+  }
+}
+
+spec fn brought_by(changes: [Change], time: Int) -> Int {
+  changes.sum(change => change.per_hour * max(time - change.time, 0))
+}
+
+spec fn slope(changes: [Change]) -> Int { changes.sum(change => change.per_hour) }
+spec fn offset(changes: [Change]) -> Int { changes.sum(change => change.per_hour * change.time) }
+
+spec fn follows(stretch: Stretch, changes: [Change]) -> Bool {
+  stretch.per_hour == slope(changes) and stretch.line_at(0) == -offset(changes)
+}
+
+proof fn only_past_changes_count(count: Int, changes: [Change], time: Int) {
+  require 0 <= count <= changes.size
+  require every i, change in changes {
+    if i < count { change.time <= time } else { time <= change.time }
+  }
+
+  claim brought_by(changes, time) == slope(changes[..count]) * time - offset(changes[..count])
+
+  if changes.size > 0 {
+    only_past_changes_count(min(count, changes.size - 1), changes[..changes.size - 1], time)
+  }
 }
