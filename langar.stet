@@ -1,6 +1,7 @@
 // Tells a langar's cooks when to start each pot. The display program keeps the clock and the
 // buttons. It reports what happens to a Kitchen, and asks it for advice.
 
+import ./src/arrivals { Limits, came_as_booked }
 import ./src/batch {
   Batch, BatchId, Food, can_move_on, fresh_amount, left_free, soonest_first, stage_of,
 }
@@ -167,6 +168,15 @@ export fn Kitchen.count_heads(edit self, now: Time, guests: u16) fails Refusal {
   }
 
   claim rules.are_same_batches(@batches, old @batches)
+
+  // **No crowd is cooked for twice.** A count that's as booked keeps the pace within its limits.
+  claim every limits: Limits {
+    if succeeds
+        and (old @pace).is_as_booked(limits, @crowds, @setup.hours)
+        and came_as_booked(guests, old @pace.counted_until, now, limits, @crowds, @setup.hours) {
+      @pace.is_as_booked(limits, @crowds, @setup.hours)
+    }
+  }
 
   @check_clock(now)
   if now < @setup.hours.opens_at { fail :not_open_yet }
@@ -613,6 +623,13 @@ export fn Kitchen.advise(edit self, now: Time) -> Advice fails Refusal {
 
   claim if succeeds {
     every id, outlook in result.dishes { outlook.is_put_off == @is_put_off(id) }
+  }
+
+  // **No crowd is cooked for twice.** If the crowds came as booked, the pace is the walk-ins'.
+  claim every limits: Limits {
+    if succeeds and @pace.is_as_booked(limits, @crowds, @setup.hours) {
+      limits.low <= result.guests_per_hour <= limits.high
+    }
   }
 
   // **Food that's cooking counts.**

@@ -23,6 +23,29 @@ pub spec fn due_before(time: Int, crowds: [Crowd], hours: Hours) -> Int {
   crowds.sum(crowd => rate_of(crowd) * seconds_before(time, crowd, hours))
 }
 
+pub spec fn due_between(from: Int, to: Int, crowds: [Crowd], hours: Hours) -> Int {
+  due_before(to, crowds, hours) - due_before(from, crowds, hours)
+}
+
+// Limits on the walk-ins who come in an hour.
+pub spec data Limits { low: Int, high: Int }
+
+pub spec fn Limits.allow(self, walk_ins: Int, seconds: Int) -> Bool {
+  @low * seconds <= walk_ins <= @high * seconds
+}
+
+// A count's guests are those that the crowds were due to bring, and walk-ins within the limits.
+pub spec fn came_as_booked(
+  guests: Int,
+  from: Int,
+  to: Int,
+  limits: Limits,
+  crowds: [Crowd],
+  hours: Hours,
+) -> Bool {
+  limits.allow(guests * 3600 - due_between(from, to, crowds, hours), to - from)
+}
+
 // All that the planned rate depends on.
 pub spec data Flow { pace: Int, crowds: List<Crowd>, hours: Hours }
 

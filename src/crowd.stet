@@ -23,10 +23,12 @@ pub fn Crowd.time_within(self, hours: Hours) -> (Time, Time)? {
   if from < to { (from, to) } else { none }
 }
 
-// Returns the 3600ths of a guest that the crowds are due to bring within these hours.
-pub fn due_within(crowds: [Crowd], hours: Hours) -> Int {
+// Returns the 3600ths of a guest that the crowds are due to bring between two times.
+pub fn due_between(from: Time, to: Time, crowds: [Crowd], hours: Hours) -> Int {
+  claim if from <= to { result == arrivals.due_between(from, to, crowds, hours) }
+
   crowds.sum(crowd => {
-    (from, to) = crowd.time_within(hours) else return 0
-    crowd.guests_per_hour() * (to - from)
+    (start, end) = crowd.time_within(hours.between(from, to)) else return 0
+    crowd.guests_per_hour() * (end - start)
   })
 }

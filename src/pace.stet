@@ -1,6 +1,7 @@
 // The pace of walk-ins, as a moving average of the head counts, less the crowds that were due.
 
-import ./crowd { Crowd, due_within }
+import ./arrivals { Limits, came_as_booked }
+import ./crowd { Crowd, due_between }
 import ./menu { Hours, Span, Time }
 import ./schedule { Schedule }
 
@@ -19,6 +20,33 @@ pub type Pace {
   // Their guests, added up.
   guests: Int = 0,
 }
+  claim @guests == @counts.items().sum(count => count.guests)
+  claim run_up_to(@counted_until, @counts.items())
+  // They cover the window, as far back as counting began.
+  claim match @counts.items().first() {
+    some(oldest) => {
+      start = @counted_until - @window
+      @began <= oldest.from <= max(@began, start) and start < oldest.to
+    }
+    none => @counted_until == @began
+  }
+
+// Each count begins where the one before it ended, and the last ends at this time.
+spec fn run_up_to(end: Int, counts: [Count]) -> Bool {
+  every at, count in counts {
+    count.to == if at + 1 < counts.size { Int(counts[at + 1].from) } else { end }
+  }
+}
+
+// Every count in the window came as booked, with walk-ins within the limits. So is the expected
+// pace, if that still fills some of the window.
+pub spec fn Pace.is_as_booked(self, limits: Limits, crowds: [Crowd], hours: Hours) -> Bool {
+  0 <= limits.high
+    and (@began <= @counted_until - @window or limits.low <= @expected_per_hour <= limits.high)
+    and every count in @counts.items() {
+      came_as_booked(count.guests, count.from, count.to, limits, crowds, hours)
+    }
+}
 
 pub fn Pace.new(began: Time, window: Window, expected_per_hour: u16) -> Pace {
   Pace { window, expected_per_hour, began, counted_until: began, counts: Deque() }
@@ -27,12 +55,20 @@ pub fn Pace.new(began: Time, window: Window, expected_per_hour: u16) -> Pace {
 // Adds the guests who came since the last count.
 pub fn Pace.record(edit self, now: Time, guests: u16) -> Count {
   require now >= @counted_until
+  claim result == Count { from: old @counted_until, to: now, guests }
+  claim every count in @counts.items() { count == result or (old @counts).items().has(count) }
 
   count = Count { from: @counted_until, to: now, guests }
   @counts.push_back(count)
   @guests += guests
   @counted_until = now
   while @counts.first() is some(oldest) and oldest.to <= Int(now) - @window {
+    invariant @guests == @counts.items().sum(each => each.guests)
+    invariant run_up_to(now, @counts.items())
+    invariant @counts.items().first() is some(first)
+      and @began <= first.from <= max(@began, now - @window)
+    invariant every each in @counts.items() { each == count or (old @counts).items().has(each) }
+
     @guests -= oldest.guests
     _ = @counts.pop_front()
   }
@@ -44,24 +80,92 @@ pub fn Pace.record(edit self, now: Time, guests: u16) -> Count {
 // doesn't mean that the hall has. The expected pace fills the part from before counting began, so
 // that one early bus isn't taken for the whole day's pace.
 pub fn Pace.guests_per_hour(self, crowds: [Crowd], hours: Hours) -> Size {
+  claim every limits: Limits {
+    if @is_as_booked(limits, crowds, hours) { limits.low <= result <= limits.high }
+  }
+
   start = Int(@counted_until) - @window
   var total = Int(@expected_per_hour) * max(@began - start, 0)
   if @counts.first() is some(oldest) {
-    total += @guests * 3600 - due_within(crowds, hours.between(oldest.from, @counted_until))
+    total += @guests * 3600 - due_between(oldest.from, @counted_until, crowds, hours)
 
     // Only the oldest count can be partly out of the window.
     if oldest.from < start { total -= oldest.walk_ins_before(start, crowds, hours) }
   }
 
+  prove every limits: Limits {
+    if @is_as_booked(limits, crowds, hours) { limits.allow(total, @window) }
+  } by {
+    if @counts.size > 1 {
+      counts_add_up(@counted_until, @counts.items()[1..], limits, crowds, hours)
+    }
+
+    expected_for = max(@began - start, 0)
+    prove limits.allow(@expected_per_hour * expected_for, expected_for)
+    if @counts.items().first() is some(oldest) {
+      prove came_as_booked(oldest.guests, oldest.from, oldest.to, limits, crowds, hours)
+      prove came_as_booked(
+        @guests - oldest.guests,
+        oldest.to,
+        @counted_until,
+        limits,
+        crowds,
+        hours,
+      )
+      prove limits.allow(
+        total - @expected_per_hour * expected_for,
+        @counted_until - max(oldest.from, start),
+      )
+    }
+  }
+
   max(total, 0).ceil_div(@window)
+}
+
+proof fn counts_add_up(end: Int, counts: [Count], limits: Limits, crowds: [Crowd], hours: Hours) {
+  require counts.size > 0 and run_up_to(end, counts)
+  require every count in counts {
+    came_as_booked(count.guests, count.from, count.to, limits, crowds, hours)
+  }
+
+  claim came_as_booked(
+    counts.sum(count => count.guests),
+    counts[0].from,
+    end,
+    limits,
+    crowds,
+    hours,
+  )
+
+  if counts.size > 1 { counts_add_up(end, counts[1..], limits, crowds, hours) }
 }
 
 // Returns the 3600ths of a walk-in before a time within the count, when they're spread evenly over
 // it. That's negative if fewer guests came than the crowds were due to bring.
 fn Count.walk_ins_before(self, time: Int, crowds: [Crowd], hours: Hours) -> Int {
-  walk_ins = Int(@guests) * 3600 - due_within(crowds, hours.between(@from, @to))
+  spec in_all = @guests * 3600 - arrivals.due_between(@from, @to, crowds, hours)
+
+  proved require @from < time < @to
+  claim every limits: Limits {
+    if limits.allow(in_all, @to - @from) { limits.allow(in_all - result, @to - time) }
+  } by {
+    rest_is_in_proportion(in_all, @to - @from, result, time - @from, limits)
+  }
+
+  walk_ins = Int(@guests) * 3600 - due_between(@from, @to, crowds, hours)
   walk_ins.mul_div(time - @from, @to - @from, :floor)
     else panic("a part is no larger than the whole")
+}
+
+proof fn rest_is_in_proportion(whole: Int, length: Int, part: Int, passed: Int, limits: Limits) {
+  require 0 < passed < length and limits.allow(whole, length)
+  require part * length <= whole * passed < (part + 1) * length
+  claim limits.allow(whole - part, length - passed)
+
+  (rest, left) = (whole - part, length - passed)
+  prove limits.low * length * left <= whole * left <= limits.high * length * left
+  prove (limits.low * left - rest) * length <= 0
+  prove (rest - 1 - limits.high * left) * length < 0
 }
 
 // A hall with no walk-ins is planned as having one an hour, so that there's something for whoever
