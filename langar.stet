@@ -632,6 +632,10 @@ export fn Kitchen.advise(edit self, now: Time) -> Advice fails Refusal {
     }
   }
 
+  claim if succeeds {
+    result.guests_per_hour == @pace.guests_per_hour(@crowds, @setup.hours)
+  }
+
   // **Food that's cooking counts.**
   claim if succeeds {
     result.dishes.size == @dishes.size and every dish, outlook in result.dishes {
@@ -725,6 +729,50 @@ export fn Kitchen.advise(edit self, now: Time) -> Advice fails Refusal {
     has_closed: now >= conditions.closes_at,
     crowds: @crowds.filter(crowd => now < crowd.ends_at),
   }
+}
+
+// **Booking a crowd that's still to come never makes a dish seem to last longer.** This is only
+// here for its claim. It returns the advice from just before a booking, and from just after.
+pub fn advise_around_booking(
+  edit kitchen: Kitchen,
+  now: Time,
+  guests: u16,
+  starts_at: Time,
+  ends_at: Time,
+) -> (Advice, Advice) fails Refusal {
+  claim if succeeds and starts_at >= now {
+    (before, after) = result
+    after.dishes.size == before.dishes.size and every id, outlook in before.dishes {
+      forecast.is_no_later(after.dishes[id].runs_out_at, outlook.runs_out_at)
+    }
+  }
+
+  before = kitchen.advise(now)
+  spec unbooked = kitchen
+  _ = kitchen.book_crowd(now, guests, starts_at, ends_at)
+  after = kitchen.advise(now)
+
+  prove if starts_at >= now { after.guests_per_hour == before.guests_per_hour } by {
+    pace.later_crowd_is_ignored(
+      kitchen.pace,
+      unbooked.crowds,
+      kitchen.crowds[unbooked.crowds.size],
+      kitchen.setup.hours,
+    )
+  }
+
+  prove every id, dish in kitchen.dishes {
+    if starts_at >= now {
+      forecast.is_no_later(after.dishes[id].runs_out_at, before.dishes[id].runs_out_at)
+    }
+  } by {
+    appetite = dish.servings_per_100_guests
+    busy = Hall { conditions: kitchen.conditions_of(after), appetite }
+    quiet = Hall { conditions: unbooked.conditions_of(before), appetite }
+    forecast.crowds_add_no_time(soonest_first(kitchen.batches, now), id, busy, quiet)
+  }
+
+  (before, after)
 }
 
 // The conditions that an advice is judged by: the kitchen's setup and crowds, and the pace that it

@@ -122,3 +122,8 @@ pub proof fn ends_no_later(early: Int, busy: Flow, late: Int, quiet: Flow, enoug
     last_second_reaches(end, late, enough_for, quiet)
   }
 }
+
+pub proof fn none_are_due_yet(time: Int, crowds: [Crowd], later: Crowd, hours: Hours) {
+  require time <= max(later.starts_at, hours.opens_at)
+  claim due_before(time, crowds + [later], hours) == due_before(time, crowds, hours)
+}

@@ -186,3 +186,59 @@ proof fn pots_end_by(time: Int, lasts: Int, pots: [Batch], hall: Hall) {
 
   if pots.size > 0 { pots_end_by(time, lasts, pots[..pots.size - 1], hall) }
 }
+
+// A dish that had a run-out time still has one, and it's no later.
+pub spec fn is_no_later(after: Int?, before: Int?) -> Bool {
+  limit = before else return true
+  after is some(time) and time <= limit
+}
+
+// The two differ in nothing, but that the busy one may have more crowds.
+spec fn only_adds_crowds(busy: Hall, quiet: Hall) -> Bool {
+  (with_more, without) = (busy.conditions, quiet.conditions)
+  arrivals.is_part_of(quiet.flow(), busy.flow())
+    and busy.appetite == quiet.appetite
+    and identical(with_more, Conditions { ..without, schedule: with_more.schedule })
+}
+
+pub proof fn crowds_add_no_time(batches: [Batch], dish: Int, busy: Hall, quiet: Hall) {
+  require only_adds_crowds(busy, quiet)
+  claim is_no_later(runs_out_at(batches, dish, busy), runs_out_at(batches, dish, quiet))
+
+  opens_at = busy.conditions.opens_at
+  pots_end_no_later(finished(batches, dish), opens_at, busy, opens_at, quiet)
+
+  (early, late) = (on_hand_until(batches, dish, busy), on_hand_until(batches, dish, quiet))
+  pots_end_no_later(cooking(batches, dish), early, busy, late, quiet)
+}
+
+proof fn pots_end_no_later(pots: [Batch], early: Int, busy: Hall, late: Int, quiet: Hall) {
+  require early <= late and only_adds_crowds(busy, quiet)
+  claim with_finished(early, pots, busy) <= with_finished(late, pots, quiet)
+  claim with_cooking(early, pots, busy) <= with_cooking(late, pots, quiet)
+  claim is_no_later(first_gap(early, pots, busy), first_gap(late, pots, quiet))
+  claim if first_gap(early, pots, busy) is some(gap) { gap <= with_cooking(early, pots, busy) }
+
+  if pots.last() is some(last) {
+    ahead = pots[..pots.size - 1]
+    pots_end_no_later(ahead, early, busy, late, quiet)
+
+    done = ready_at(last, busy.conditions.now)
+    is_eaten_no_later(
+      Int(last.recipe.servings) * 100,
+      max(with_cooking(early, ahead, busy), done),
+      busy,
+      max(with_cooking(late, ahead, quiet), done),
+      quiet,
+    )
+    if last.stage is :ready(food) {
+      is_eaten_no_later(
+        food.hundredths_left,
+        max(with_finished(early, ahead, busy), food.as_of),
+        busy,
+        max(with_finished(late, ahead, quiet), food.as_of),
+        quiet,
+      )
+    }
+  }
+}

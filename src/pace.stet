@@ -22,6 +22,7 @@ pub type Pace {
 }
   claim @guests == @counts.items().sum(count => count.guests)
   claim run_up_to(@counted_until, @counts.items())
+  claim every count in @counts.items() { count.to <= @counted_until }
   // They cover the window, as far back as counting began.
   claim match @counts.items().first() {
     some(oldest) => {
@@ -120,6 +121,21 @@ pub fn Pace.guests_per_hour(self, crowds: [Crowd], hours: Hours) -> Size {
   }
 
   max(total, 0).ceil_div(@window)
+}
+
+pub proof fn later_crowd_is_ignored(pace: Pace, crowds: [Crowd], later: Crowd, hours: Hours) {
+  require pace.counted_until <= max(later.starts_at, hours.opens_at) and crowds.size < 1 << 48
+  claim if pace.guests_per_hour(crowds, hours) returns before
+      and pace.guests_per_hour(crowds + [later], hours) returns after {
+    after == before
+  }
+
+  if pace.counts.items().first() is some(oldest) {
+    prove oldest.to <= pace.counted_until
+    arrivals.none_are_due_yet(oldest.from, crowds, later, hours)
+    arrivals.none_are_due_yet(oldest.to, crowds, later, hours)
+    arrivals.none_are_due_yet(pace.counted_until, crowds, later, hours)
+  }
 }
 
 proof fn counts_add_up(end: Int, counts: [Count], limits: Limits, crowds: [Crowd], hours: Hours) {
