@@ -187,6 +187,19 @@ proof fn pots_end_by(time: Int, lasts: Int, pots: [Batch], hall: Hall) {
   if pots.size > 0 { pots_end_by(time, lasts, pots[..pots.size - 1], hall) }
 }
 
+// **With no crowds,** food lasts just as long as the pace says, whenever it's served.
+pub proof fn walk_ins_eat_evenly(hundredths: Int, from: Int, hall: Hall) {
+  spec pace = max(hall.conditions.guests_per_hour, 1)
+
+  require hall.flow().crowds.size == 0 and hundredths >= 0 and hall.appetite > 0
+
+  claim eaten_at(hundredths, from, hall) == from + hundredths * 3600 / hall.appetite / pace
+
+  guests = enough_for(hundredths, hall)
+  arrivals.last_second_reaches(from + guests / pace, from, guests, hall.flow())
+  arrivals.last_second_reaches(from + guests / pace + 1, from, guests, hall.flow())
+}
+
 // A dish that had a run-out time still has one, and it's no later.
 pub spec fn is_no_later(after: Int?, before: Int?) -> Bool {
   limit = before else return true
