@@ -95,9 +95,7 @@ pub proof fn last_second_reaches(time: Int, from: Int, enough_for: Int, flow: Fl
   one_more_second(from, flow)
   if rate_at(from, flow) <= enough_for {
     last_second_reaches(time, from + 1, enough_for - rate_at(from, flow), flow)
-  } else if time <= from {
-    more_are_due_later(time, from, flow.crowds, flow.hours)
-  } else {
+  } else if time > from {
     more_are_due_later(from + 1, time, flow.crowds, flow.hours)
   }
 }

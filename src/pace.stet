@@ -180,8 +180,6 @@ proof fn rest_is_in_proportion(whole: Int, length: Int, part: Int, passed: Int, 
 
   (rest, left) = (whole - part, length - passed)
   prove limits.low * length * left <= whole * left <= limits.high * length * left
-  prove (limits.low * left - rest) * length <= 0
-  prove (rest - 1 - limits.high * left) * length < 0
 }
 
 // A hall with no walk-ins is planned as having one an hour, so that there's something for whoever
