@@ -145,6 +145,17 @@ test "dishes that need the same burner at once are started early, as far as they
   expect kitchen.advise(minute(155)).calls.map(call => call.dish) == [0]
 }
 
+test "food that a crowd will eat quickly can be started earlier still" {
+  var kitchen = Kitchen.new(0, setup, [dishes[rice]; 7])
+  kitchen.set_equipment(0, 1, 7)
+  kitchen.set_hours(0, Hours { opens_at: minute(200), closes_at: minute(220) })
+  _ = kitchen.book_crowd(0, 200, minute(200), minute(220))
+
+  // Seven in a row would need a head start of 120 minutes, but each lasts 20, and keeps for 115.
+  expect kitchen.advise(minute(80) - 1).calls.is_empty()
+  expect kitchen.advise(minute(80)).calls.map(call => call.dish) == [0]
+}
+
 test "dishes that need the same hands at once are started early" {
   var kitchen = Kitchen.new(0, setup, [dishes[dal]; 2])
   kitchen.set_equipment(0, 4, 6)

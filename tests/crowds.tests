@@ -116,6 +116,15 @@ test "in a quiet hall, a batch is only full if a crowd would eat it in time" {
   expect calls_for(edit kitchen, now, rice) == ["cook half -1200"]
 }
 
+// This is an open question in NOTES.md.
+test "no pot lasts through a second in which more is wanted than it holds" {
+  var kitchen = display_kitchen()
+  (guests, runs_out_at) = each((199, "13:20:24"), (200, "12:00:00"))
+  _ = kitchen.book_crowd(0, u16(guests), time_of(12, 0), time_of(12, 0) + 1)
+  for _ in 0..2 { _ = add_food(edit kitchen, time_of(12, 0), dal) }
+  expect runs_out(edit kitchen, time_of(12, 0), dal) == runs_out_at
+}
+
 // ---- What's left in the pots ----
 
 test "a count's guests came in proportion to the planned rate, and a cancellation doesn't undo that" {
