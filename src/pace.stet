@@ -39,8 +39,8 @@ spec fn run_up_to(end: Int, counts: [Count]) -> Bool {
   }
 }
 
-// Every count in the window came as booked, with walk-ins within the limits. So is the expected
-// pace, if that still fills some of the window.
+// Every count in the window came as booked, with walk-ins within the limits. The expected pace is
+// within them too, if that still fills some of the window.
 pub spec fn Pace.is_as_booked(self, limits: Limits, crowds: [Crowd], hours: Hours) -> Bool {
   0 <= limits.high
     and (@began <= @counted_until - @window or limits.low <= @expected_per_hour <= limits.high)

@@ -13,6 +13,7 @@ fn Stretch.due_before(self, time: Int) -> Int { @due_earlier + @per_hour * (time
 // The stretches are in order of time. Nobody is due before the first.
 pub type Schedule {
   stretches: List<Stretch>,
+  // What it was made from. The forecast's claims read these, and not the stretches.
   pub readonly crowds: ProofOnly<List<Crowd>>,
   pub readonly hours: ProofOnly<Hours>,
 }
@@ -27,6 +28,8 @@ pub type Schedule {
   }
 
 pub fn Schedule.new(crowds: [Crowd], hours: Hours) -> Schedule {
+  claim result.crowds == crowds and result.hours == hours
+
   var stretches = List<Stretch>(), last = Stretch {}
   changes = changes_of(crowds, hours)
   for at, change in changes {
