@@ -1,10 +1,14 @@
 # Notes
 
 ## Open questions about the spec
+- **Should several pots be able to share one second's guests?** Here they can't, since each lasts to
+  its last whole second. So if 200 guests are booked into one second, no number of 200-serving pots
+  seems enough, and every free pot is called for, which strains rule 5. On the sample display, which
+  books whole minutes, that takes thousands of guests a minute.
 - **Should a late report's guess take an empty hall as one guest an hour?** Here it doesn't. It uses
-  the pace as it's shown, even 0, plus the crowds, so that a kitchen with no crowds answers as before.
+  the pace as it's shown, even 0, plus the crowds, so a kitchen with no crowds answers as before.
 - **Is a count that's a fraction of a guest over its booking "as booked"?** Here it isn't. Fractions
-  are kept, so if 16⅔ were due and 17 came, the other third is a walk-in, and raises the pace a little.
+  are kept, so if 16⅔ were due and 17 came, the other third is a walk-in, and raises the pace.
 
 ## Rules that must always hold
 1. The calls on the display, taken together, never need more burners, pots or hands than are free.

@@ -40,6 +40,25 @@ Each line of input is a time, and then at most one button.
 | `expect 600 13:00 13:40` | 600 guests will eat then, besides the walk-ins | `book_crowd` |
 | `cancel 1` | Crowd 1 isn't coming, or didn't come | `cancel_crowd` |
 
+## Booking a crowd
+If you know that a crowd is coming, book it, and its batches are called ahead of it.
+```text
+> 11:35 expect 600 13:00 13:40
+  150 guests an hour. Free: burners 0, pots 5, hands 3
+  crowd 1: 600 guests, 13:00 to 13:40
+  dal   runs out 13:02 [#1 cooking]
+  sabzi runs out 13:01 [#2 cooking]
+  rice  runs out 13:02 [#3 cooking]
+  CALL 1: soak full dal, 2 min to spare
+  CALL 2: soak full dal, 14 min to spare
+  CALL 3: soak full dal, 25 min to spare
+  CALL 4: soak full dal, 37 min to spare
+  waiting: prepare full sabzi, 36 min to spare, short of hands
+```
+Go on counting everybody at the door. The pace on the board is just the walk-ins, since the guests
+that a crowd was due to bring are taken off each count. You can book a crowd after it came, too, so
+that an unannounced coach isn't taken for the day's pace.
+
 ## In your own display
 out/langar.h documents each type and function, and [display.c](hosts/c/display.c) uses them all.
 1. Make a kitchen with `langar_Kitchen_new`, from a `langar_Setup` and a menu.
@@ -65,6 +84,12 @@ a display can log them and replay them after a restart.
 - **Queues for pots aren't foreseen.** Work isn't called sooner because pots will be short. Throw
   out expired food and report empty pots promptly, or bring more pots and report them with
   `equipment`.
+- **A booking is no promise that the kitchen has the pots or burners to feed it.** A crowd is
+  accepted however small the kitchen is. Work that doesn't fit only shows once it's due.
+- **A crowd that doesn't come lowers the pace, unless it's cancelled.** Its guests are still taken
+  off the counts, so too little is called for. Cancel it, even if it has ended.
+- **A crowd can't be served faster than a pot a second.** If it's booked so, no number of pots seems
+  enough. Book it over the time that serving it will really take.
 
 ## What's proved
 The proofs are about the Stet source, and the calls that return. They take the reports as true.
@@ -73,12 +98,24 @@ The proofs are about the Stet source, and the calls that return. They take the r
 - A report is refused only for the reasons in `Refusal`, and then changes nothing.
 - One that's accepted records what it says, and leaves the other settings and batches alone. But a
   head count, an emptied pot or a late report may change the estimates of what's left, and a head
-  count or new hours may change the pace. How much they change is only tested.
+  count, new hours, a booking or a cancellation may change the pace. How much they change is only
+  tested, apart from what's under Crowds.
 - A stated finish time is accepted for a batch that's cooking, from when that began up to the
   report. The pot is full at the report, which raises no other pot's estimate.
 - Emptying a late pot leaves the one that it went ahead of with what that had after the report. This
   is only tested if a head count or another late report comes between, or two pots tied for oldest.
 - Cooks can start a batch or move one forward, whatever was called and whatever is free.
+
+**Crowds**
+- Each booking gets the next number. A cancellation removes just that crowd, and neither changes a
+  batch or its estimate. The advice lists just the crowds whose end is still to come, by number.
+- Guests who come as booked don't raise the pace. Say that each count in the average has the guests
+  that the crowds were due to bring, plus walk-ins at a rate between two limits. Then the pace is
+  between those too, so long as the expected pace is, or has left the average.
+- Just after a crowd that's still to come is booked, no dish is shown to run out later than it was
+  just before, or to last until closing if it didn't.
+- With no crowds, a pot takes as long to eat as the pace alone says. That the other answers are as
+  they were before there were bookings is only tested.
 
 **Serving**
 - No batch is offered at or past the holding limit, and just those are listed to be thrown out. The
@@ -87,7 +124,10 @@ The proofs are about the Stet source, and the calls that return. They take the r
 
 **What's needed,** given the pace and the estimates of what's left in each pot
 - A dish is shown to run out when its finished food is eaten or expires, followed by each cooking
-  pot that will be ready in time. Every serving that's cooking counts, up to the holding limit.
+  pot that will be ready in time. Every pot that's cooking counts, up to the holding limit.
+- A pot is eaten at the pace, or one guest an hour if that's 0, plus the rates of the crowds that
+  are due within the hours. It lasts to the last whole second that it has enough for, or until it
+  expires.
 - While the hall is open, a dish with nothing to offer is shown as out, whatever is cooking. The
   advice says that the hall has closed from the closing time on, and never before.
 - Each piece of work's size and time to spare follow from that food, and from the batches ahead of
@@ -124,7 +164,8 @@ refuses a method that restarts a holding time. The header from `stet build` list
 not proved.
 
 ## What's only tested
-- The pace, and the estimate of what's left in each pot, including that throwing out an expired pot
+- The exact pace, and the estimate of what's left in each pot. That includes how a count's guests
+  are spread over its time, that a guess includes the crowds, and that throwing out an expired pot
   changes no run-out time.
 - That guests who came before a late report, counted yet or not, are taken from the pots that were
   offered at the time. [hall.tests](tests/hall.tests) compares that with a slow model of the line.
@@ -136,8 +177,9 @@ not proved.
   display's kitchen feeds everyone at a steady 60, 120, 180 or 240 guests an hour, and up to 180
   with four volunteers. That's no promise for every kitchen that could keep up, since the lookahead
   is a rule of thumb and doesn't foresee queues for pots. At 300 an hour, that kitchen leaves under
-  1% of the portions unserved with its 8 pots, and none with 12. A sudden rush goes short until the
-  batches called for it are ready.
+  1% of the portions unserved with its 8 pots, and none with 12. A rush that isn't booked goes short
+  until the batches called for it are ready. With 10 burners, 24 pots and 20 volunteers, a booked
+  crowd of 600 in forty minutes is all fed, as are the walk-ins, and under 4% of the food is wasted.
 - The C display, and the code that passes values to and from C.
 - That the projection's arithmetic doesn't overflow. It's checked at run time, and
   [largest.c](hosts/c/largest.c) tries the ends of the ranges.
