@@ -1,19 +1,17 @@
 # Notes
 
 ## Open questions about the spec
-- **Should several pots be able to share one second's guests?** Here they can't, since each lasts to
-  its last whole second. So if 200 guests are booked into one second, no number of 200-serving pots
-  seems enough, and every free pot is called for, which strains rule 5. On the sample display, which
-  books whole minutes, that takes thousands of guests a minute.
-- **Should a late report's guess take an empty hall as one guest an hour?** Here it doesn't. It uses
-  the pace as it's shown, even 0, plus the crowds, so a kitchen with no crowds answers as before.
-- **Is a count that's a fraction of a guest over its booking "as booked"?** Here it isn't. Fractions
-  are kept, so if 16⅔ were due and 17 came, the other third is a walk-in, and raises the pace.
+- **How old is a pot once older food is poured into it?** The ticket doesn't say. Here it's as old
+  as the older of the two, or rule 2 would be broken. So pouring expired food into a fresh pot, or
+  the other way round, is accepted, and all of it is then listed to be thrown out.
+- **What does the pot that's being served count as, if a pour puts another ahead of it?** That takes
+  pots that finished in the same second. Here it counts as what it had left at the pour, as for a
+  late report, even if it's one of the two. Counting it as full would bring back eaten food.
 
 ## Rules that must always hold
 1. The calls on the display, taken together, never need more burners, pots or hands than are free.
 2. No food is offered once it has reached the holding limit, counted from when the cooks say that it
-   finished.
+   finished, whichever pot it's in by then.
 3. Of the batches of a dish that may be served, the oldest by that time is offered.
 4. Of the work that's due, that with the least time to spare goes first. No call takes a pot that a
    more urgent batch needs, even if that isn't due yet, so long as the kitchen could begin it and
@@ -29,6 +27,8 @@
 12. No crowd is cooked for twice: guests who come as booked don't raise the pace.
 13. Booking a crowd that's still to come never makes a dish seem to last longer.
 14. Crowds change no answer in a kitchen that never books one.
+15. Pouring makes no food: a dish never has more just after a pour than just before.
+16. Pouring changes no answer in a kitchen that never pours.
 
 ## Other rules
 The owner has settled these:
@@ -44,7 +44,7 @@ The owner has settled these:
   hands, it's due sooner, as far as the food will keep. But a new batch is only due sooner if
   there's a free pot for it, and for each more urgent one that rule 4 keeps a pot for.
 - The hall has hours, which are part of the setup. A hall that never closes gives the largest time.
-- A count may raise the estimate that a late report guessed.
+- A count may raise the estimate that a late report or a pour guessed.
 - A crowd is 1 to 65,535 guests on top of the walk-ins, served evenly from its start up to its end.
   Its rate is in whole guests an hour, rounded up, and only applies within the current hours.
 - Crowds add up, outlast a change of hours, and may be booked or cancelled even after they've ended.
@@ -56,15 +56,24 @@ The owner has settled these:
   starts, and a cancellation if its number was never given or is already cancelled.
 - The planned rate is the pace, at least one an hour, plus the rates of the crowds that are due. A
   pot lasts to the last whole second by which guests at that rate have wanted no more than it holds,
-  or until it expires.
+  or until it expires. Pots don't share one second's guests.
 - A count's guests are taken to have come in proportion to the planned rate, as it stood just before
-  that count. Any guess at uncounted guests includes the crowds'.
+  that count. Any guess at uncounted guests includes the crowds', and takes a pace of 0 as 0.
 - The pace means walk-ins. From each count, the guests that the crowds now booked were due to bring
   in its time are taken off, keeping fractions, and even below zero. What's left is spread evenly
-  over that time. The pace itself is never below zero.
+  over that time. The pace itself is never below zero. A fraction of a guest over a booking is a
+  walk-in.
+- A finished batch of either size may be poured into another of its dish, being served or not. It's
+  then gone, and its pot is free. The other keeps its number and size, and has what both had left,
+  even if that's more than a full batch, up to 65,535 servings.
+- A pour makes no pot count as full. If a pot ahead is emptied later, the one that was poured into
+  counts as what the two would have counted as together, up to the same limit.
+- A pour is refused for, in this order: a clock that went back, either batch unknown, either not
+  finished cooking, and a batch poured into itself or into another dish.
 
 And the rest:
-- A batch has one pot from its first step until it's reported empty, even after it has expired.
+- A batch has one pot from its first step until it's reported empty or poured into another, even
+  after it has expired.
 - Soaking takes no hands, and ends by the clock. Preparing and cooking keep their hands and burners
   until they're reported finished, and one that has overrun is expected at any moment. A dish that
   has nothing else is shown as out until then.
@@ -78,13 +87,13 @@ And the rest:
 - Counts are refused before opening. Those who are counted after closing are all walk-ins.
 - What a crowd was due to bring goes by its rounded rate. It's listed as it was booked, even if it's
   outside the hours.
-- Guests who came before a late report ate from the pots that had been reported. Their number is
-  guessed until they're counted, and the guess stands if a new meal begins first.
+- Guests who came before a late report or a pour ate from the pots as they had been reported. Their
+  number is guessed until they're counted, and the guess stands if a new meal begins first.
 - Guests who found a dish out aren't owed it later.
 - A pot is offered until it's emptied or expires, even if the estimate says that nothing is left.
 - Emptying the pot that's offered makes those behind it count as full. But one that was partly
-  served when a late pot went ahead of it counts as what it had left then. Throwing out one that has
-  expired changes no run-out time.
+  served when a late or poured pot went ahead of it counts as what it had left then. Throwing out
+  one that has expired changes no run-out time.
 - Batches that are soaking or prepared stop new ones being called, but don't put back the time at
   which the dish is shown to run out.
 - A wait for a step that's already under way isn't foreseen, so the margin has to cover it.
