@@ -13,7 +13,7 @@ import ./src/harms
 import ./src/lookahead
 import ./src/menu { BatchSize, Dish, DishId, Minutes, Step, Time, seconds }
 import ./src/pace { Pace, Spread }
-import ./src/recount { Recount }
+import ./src/recount { Pour, Recount }
 import ./src/resources { Resources }
 import ./src/rules { Thing }
 import ./src/schedule { Schedule }
@@ -51,6 +51,7 @@ pub type Refusal =
   | bad_finish_time
   | bad_crowd
   | unknown_crowd
+  | bad_pour
 
 // How one dish stands.
 pub data Outlook {
@@ -116,6 +117,17 @@ pub type Kitchen {
 
   // **Holding limit.** Nothing restarts a batch's holding time. It's proved of each method too.
   claim every method {
+    every before in old @batches {
+      every after in @batches {
+        if after.id == before.id and before.stage is :ready(_) {
+          rules.is_no_fresher(after, before)
+        }
+      }
+    }
+  }
+
+  // Only a pour shortens it.
+  claim every method except [pour] {
     every before in old @batches {
       every after in @batches {
         if after.id == before.id and before.stage is :ready(_) {
@@ -459,6 +471,35 @@ export fn Kitchen.empty_pot(edit self, now: Time, id: BatchId) fails Refusal {
 
   if @batches[at].stage is :ready(_) { @recount.note(dish, now, :emptied(id)) }
   stock.remove(edit @batches, at, now, holding)
+}
+
+// Reports that all of one finished batch was poured into another of its dish, which frees its pot.
+// The other keeps its number and size, and has what both had left, up to 65,535 servings. Its age
+// and its holding limit run from when the older of the two finished.
+export fn Kitchen.pour(edit self, now: Time, from: BatchId, into: BatchId) fails Refusal {
+  claim if fails { identical(self, old self) }
+  claim if succeeds {
+    identical(self, Kitchen { ..old self, clock: now, batches: @batches, recount: @recount })
+  }
+
+  @check_clock(now)
+  (from_at, into_at) = (@position(from), @position(into))
+  if @batches[from_at].stage is not :ready(_) or @batches[into_at].stage is not :ready(_) {
+    fail :wrong_stage
+  }
+
+  dish = @batches[into_at].dish
+  if from == into or @batches[from_at].dish != dish { fail :bad_pour }
+
+  @clock = now
+
+  // The guests so far ate from the pots as they stood.
+  conditions = @conditions()
+  @recount.begin(dish, @batches)
+  stock.feed_uncounted(edit @batches, dish, @dishes[dish].servings_per_100_guests, conditions)
+
+  stock.pour(edit @batches, from_at, into_at, now, conditions.holding)
+  @recount.note(dish, now, :poured(Pour { from, into }))
 }
 
 // Turns down a dish's calls until a time, and lets the other dishes have what they would take. A

@@ -10,12 +10,13 @@ pub type BatchId = Int
 
 // A batch that has been cooked.
 pub data Food {
+  // If another pot was poured into it, this is the earlier of their two times.
   finished_at: Time,
   // An estimate of what was left at `as_of`, in hundredths of a serving.
   hundredths_left: u32,
   as_of: Time,
   // What it counts as when the pot ahead of it is emptied. That's a whole batch, or what it had
-  // left if it was being served when another pot was reported late.
+  // left if it was being served at a late report or a pour. Pots that are poured together add up.
   hundredths_at_most: u32,
 }
 
@@ -24,6 +25,21 @@ pub fn Food.new(recipe: Recipe, finished_at: Time, now: Time) -> Food {
   whole = fresh_amount(recipe)
   Food { finished_at, hundredths_left: whole, as_of: now, hundredths_at_most: whole }
 }
+
+// No pot counts as more than 65,535 servings.
+const most_hundredths = 65_535 * 100
+
+// Both estimates have to be as of the same time. The mix only keeps as long as its older part.
+pub fn Food.mixed_with(self, other: Food) -> Food {
+  Food {
+    finished_at: min(@finished_at, other.finished_at),
+    hundredths_left: added(@hundredths_left, other.hundredths_left),
+    as_of: @as_of,
+    hundredths_at_most: added(@hundredths_at_most, other.hundredths_at_most),
+  }
+}
+
+fn added(first: u32, second: u32) -> u32 { u32(min(Int(first) + second, most_hundredths)) }
 
 // A step that's under way holds the time that it began. Soaking is over when its time is up, but
 // preparing and cooking go on until they're reported finished.

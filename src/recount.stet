@@ -1,5 +1,6 @@
-// A late report has to guess how many guests have come since the last count. So the dish's pots are
-// logged from then on, and the next count goes through the log again with the real number.
+// A late report or a pour has to guess how many guests have come since the last count. So the
+// dish's pots are logged from then on, and the next count goes through the log again with the real
+// number.
 
 import ./batch { Batch, BatchId, Food }
 import ./menu { DishId, Span, Time }
@@ -8,12 +9,14 @@ import ./rules
 import ./serving { is_expired }
 import ./stock
 
-pub type Change = finished(Batch) | emptied(BatchId)
+pub type Change = finished(Batch) | emptied(BatchId) | poured(Pour)
+
+pub data Pour { from: BatchId, into: BatchId }
 
 // The finished batches of one dish before the first guess, and what has happened to them since.
 type Log { before: List<Batch>, changes: List<(Time, Change)> = [] }
 
-// Only a dish that has had a late report since the last count has a log.
+// Only a dish that has had a late report or a pour since the last count has a log.
 pub type Recount { logs: Map<DishId, Log> }
 
 pub fn Recount.new() -> Recount { Recount { logs: Map() } }
@@ -64,6 +67,10 @@ pub fn Recount.replace_guesses(
         }
 
         stock.remove(edit pots, at, time, holding)
+      }
+      :poured(pour) => {
+        stock.feed_counted(edit pots, dish, servings_per_100_guests, spread, holding, until: time)
+        stock.pour(edit pots, position(pots, pour.from), position(pots, pour.into), time, holding)
       }
     }
   }

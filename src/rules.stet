@@ -295,6 +295,10 @@ pub spec fn finish_time(batch: Batch) -> Int? {
   if batch.stage is :ready(food) { Int(food.finished_at) } else { none }
 }
 
+pub spec fn is_no_fresher(after: Batch, before: Batch) -> Bool {
+  after.stage is :ready(_) and before.stage is :ready(_) and not is_older(before, after)
+}
+
 pub spec fn food_left(batch: Batch) -> Int {
   if batch.stage is :ready(food) { food.hundredths_left } else { 0 }
 }

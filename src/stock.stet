@@ -100,6 +100,18 @@ pub fn remove(edit batches: List<Batch>, at: Size, now: Time, holding: Span) {
   }
 }
 
+// Pours the finished batch at one position into that at another, and removes it. Their dish's
+// estimates have to be up to `now` already.
+pub fn pour(edit batches: List<Batch>, from: Size, into: Size, now: Time, holding: Span) {
+  // Pots of the same age are offered by number, so a pour can put another ahead of the offered one.
+  mark_partly_served(edit batches, batches[into].dish, now, holding)
+
+  :ready(poured) = batches[from].stage else panic("only a finished batch is poured")
+  :ready(food) = batches[into].stage else panic("only a finished batch is poured into")
+  batches[into].stage = :ready(food.mixed_with(poured))
+  _ = batches.remove(from)
+}
+
 // A dish's expired pots may have fed guests who haven't been counted yet. Call this before one is
 // removed, or those guests would be taken from the pots behind it.
 pub fn allow_for_expired(

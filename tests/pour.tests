@@ -1,0 +1,145 @@
+// Pouring one pot into another. The display's guests eat a half pot of rice in 40 minutes.
+
+import ../langar { Kitchen }
+import ../src/batch { BatchId }
+import ../src/menu { DishId, Time }
+import ./sample { amounts, display_menu, display_setup, time_of }
+
+const dal: DishId = 0
+const sabzi: DishId = 1
+const rice: DishId = 2
+
+fn new_kitchen() -> Kitchen { Kitchen.new(0, display_setup, display_menu) }
+
+fn cook_half(edit kitchen: Kitchen, now: Time) -> BatchId { kitchen.start(now, rice, :half, :cook) }
+
+fn two_halves() -> Kitchen {
+  var kitchen = new_kitchen()
+  for minutes in [30, 35] { _ = cook_half(edit kitchen, time_of(11, u32(minutes))) }
+  kitchen.finish(time_of(11, 50), 1)
+  kitchen.finish(time_of(11, 55), 2)
+  kitchen
+}
+
+// Returns the batch that's offered, and when the rice runs out.
+fn outlook(edit kitchen: Kitchen, now: Time) -> (BatchId?, Int?) {
+  dish = kitchen.advise(now).dishes[rice]
+  (dish.offered, dish.runs_out_at)
+}
+
+fn serving(id: BatchId, until: Time) -> (BatchId?, Int?) { (id, Int(until)) }
+
+test "a pour frees a pot, and loses no food" {
+  var kitchen = two_halves()
+  now = time_of(12, 20)
+  expect kitchen.advise(now).free.pots == 6
+  expect outlook(edit kitchen, now) == serving(1, until: time_of(13, 20))
+  kitchen.pour(now, 2, 1)
+  expect kitchen.advise(now).free.pots == 7
+  expect kitchen.advise(now).batches.map(batch => (batch.id, batch.size)) == [(1, :half)]
+  expect outlook(edit kitchen, now) == serving(1, until: time_of(13, 20))
+
+  kitchen.count_heads(time_of(12, 30), 75)
+  expect amounts(edit kitchen, time_of(12, 30)) == [75_00]
+  expect outlook(edit kitchen, time_of(12, 30)) == serving(1, until: time_of(13, 20))
+  expect kitchen.empty_pot(time_of(12, 31), 2) fails :unknown_batch
+  expect cook_half(edit kitchen, time_of(12, 31)) == 3
+}
+
+test "the pot that's freed goes to the most urgent work" {
+  var kitchen = two_halves()
+  kitchen.set_equipment(time_of(11, 55), 4, 2)
+  now = time_of(12, 20)
+  before = kitchen.advise(now)
+  expect before.calls.is_empty()
+  for dish in [dal, sabzi] {
+    expect before.waiting.any(each => each.call.dish == dish and each.lacks.pots == 1)
+  }
+
+  kitchen.pour(now, 2, 1)
+  after = kitchen.advise(now)
+  expect after.calls.map(call => (call.step, call.size, call.dish)) == [(:soak, :full, dal)]
+  expect after.waiting.any(each => each.call.dish == sabzi and each.lacks.pots == 1)
+}
+
+test "when the pot ahead is emptied, two that were poured together count as both" {
+  var kitchen = two_halves()
+  kitchen.finish(time_of(12, 16), cook_half(edit kitchen, time_of(11, 56)))
+  kitchen.pour(time_of(12, 20), 3, 2)
+  now = time_of(12, 30)
+  kitchen.count_heads(now, 125)
+  expect kitchen.advise(now).dishes[rice].offered == 1
+  expect amounts(edit kitchen, now) == [0, 105_00]
+  kitchen.empty_pot(now, 1)
+  expect amounts(edit kitchen, now) == [120_00]
+  expect outlook(edit kitchen, now) == serving(2, until: time_of(13, 18))
+}
+
+test "guests who found none before a pour aren't fed by it" {
+  var kitchen = new_kitchen()
+  for hour in [11, 12] {
+    kitchen.finish(time_of(u32(hour), 50), cook_half(edit kitchen, time_of(u32(hour), 30)))
+  }
+
+  now = time_of(12, 55)
+  expect outlook(edit kitchen, now) == serving(1, until: time_of(13, 30))
+  kitchen.pour(now, 2, 1)
+  expect outlook(edit kitchen, now) == serving(1, until: time_of(13, 30))
+  kitchen.count_heads(time_of(13, 0), 150)
+  expect amounts(edit kitchen, time_of(13, 0)) == [45_00]
+}
+
+test "a pot may have more than a full batch" {
+  var kitchen = new_kitchen()
+  _ = kitchen.start(time_of(11, 30), rice, :full, :cook)
+  _ = cook_half(edit kitchen, time_of(11, 35))
+  kitchen.finish(time_of(11, 55), 1)
+  kitchen.finish(time_of(11, 56), 2)
+  kitchen.pour(time_of(11, 58), 2, 1)
+  expect amounts(edit kitchen, time_of(11, 58)) == [180_00]
+
+  now = time_of(12, 30)
+  kitchen.count_heads(now, 150)
+  expect amounts(edit kitchen, now) == [90_00] and kitchen.advise(now).guests_per_hour == 300
+  expect outlook(edit kitchen, now) == serving(1, until: time_of(13, 0))
+}
+
+test "a late pot goes ahead of two that were poured together, which keep their estimate" {
+  var kitchen = new_kitchen()
+  for minutes in [30, 35, 40] { _ = cook_half(edit kitchen, time_of(11, u32(minutes))) }
+  kitchen.finish(time_of(11, 55), 2)
+  kitchen.finish(time_of(12, 0), 3)
+  kitchen.pour(time_of(12, 10), 3, 2)
+  kitchen.finish_at(time_of(12, 20), 1, time_of(11, 50))
+  kitchen.count_heads(time_of(12, 30), 100)
+  expect amounts(edit kitchen, time_of(12, 30)) == [40_00, 80_00]
+  expect outlook(edit kitchen, time_of(12, 30)) == serving(1, until: time_of(13, 30))
+  kitchen.empty_pot(time_of(12, 35), 1)
+  expect amounts(edit kitchen, time_of(12, 35)) == [80_00]
+  expect outlook(edit kitchen, time_of(12, 35)) == serving(2, until: time_of(13, 15))
+}
+
+test "a pour is refused for the clock, the batches, their stages, and then the pair" {
+  var kitchen = two_halves()
+  _ = kitchen.start(time_of(11, 55), dal, :full, :cook)
+  _ = cook_half(edit kitchen, time_of(11, 55))
+  now = time_of(12, 40)
+  kitchen.finish(now, 3)
+  before = kitchen.advise(now)
+  expect kitchen.pour(time_of(12, 39), 9, 9) fails :clock_went_back
+  expect kitchen.pour(now, 9, 4) fails :unknown_batch
+  expect kitchen.pour(now, 4, 9) fails :unknown_batch
+  expect kitchen.pour(now, 4, each(1, 3, 4)) fails :wrong_stage
+  expect kitchen.pour(now, each(1, 3), 4) fails :wrong_stage
+  expect kitchen.pour(now, each(1, 3), 1) fails :bad_pour
+  expect kitchen.advise(now) == before
+}
+
+test "food keeps no longer for being poured into a newer pot" {
+  var kitchen = two_halves()
+  kitchen.count_heads(time_of(12, 20), 0)
+  kitchen.pour(time_of(12, 20), 1, 2)
+  expect outlook(edit kitchen, time_of(13, 50) - 1) == serving(2, until: time_of(13, 50))
+  advice = kitchen.advise(time_of(13, 50))
+  expect advice.dishes[rice].offered is none and advice.expired == [2]
+}
