@@ -37,6 +37,7 @@ Each line of input is a time, and then at most one button.
 | `done 1` | Batch 1's preparing or cooking finished just now | `finish` |
 | `done 1 11:25` | Batch 1's cooking finished then | `finish_at` |
 | `empty 1` | Batch 1 was eaten or thrown out | `empty_pot` |
+| `pour 2 1` | All of batch 2 was poured into batch 1 | `pour` |
 | `expect 600 13:00 13:40` | 600 guests will eat then, besides the walk-ins | `book_crowd` |
 | `cancel 1` | Crowd 1 isn't coming, or didn't come | `cancel_crowd` |
 

@@ -91,3 +91,32 @@ press "$booked" '11:00 cancel 1' '11:00 cancel 1'
 shows "Refused: there's no such crowd."
 press "$booked" '10:59 cancel 9'
 shows 'Refused: the clock went back.'
+
+# A pour frees a pot, and the mix is thrown out when its older part would have been.
+halves='11:30 cook half rice
+11:35 cook half rice
+11:50 done 1
+11:55 done 2'
+press "$halves" '12:20 pour 2 1'
+shows 'rice  serve #1, runs out 13:20 [#1 ready]' \
+  '150 guests an hour. Free: burners 4, pots 7, hands 6'
+press "$halves" '12:20 pour 1 2' '13:50'
+shows 'rice  OUT [#2 ready]' 'THROW OUT #2'
+
+others='11:55 cook full dal
+11:55 cook half rice
+12:40 done 3'
+press "$halves" "$others" '12:39 pour 9 9'
+shows 'Refused: the clock went back.'
+press "$halves" "$others" '12:40 pour 4 9'
+shows "Refused: there's no such batch."
+press "$halves" "$others" '12:40 pour 4 4'
+shows "Refused: that batch isn't at the right stage."
+for batches in '1 1' '3 1'; do
+  press "$halves" "$others" "12:40 pour $batches"
+  shows 'Refused: a batch can only be poured into another of the same dish.'
+done
+for batches in '2' '2 rice' '-2 1' '2 1 1'; do
+  press "$halves" "12:20 pour $batches"
+  shows "Refused: that line isn't understood."
+done

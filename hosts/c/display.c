@@ -31,6 +31,7 @@ static const char *const refusals[] = {
   [langar_Refusal_bad_finish_time] = "that time is before its cooking began, or is still to come",
   [langar_Refusal_bad_crowd] = "a crowd needs guests, and has to end after it starts",
   [langar_Refusal_unknown_crowd] = "there's no such crowd",
+  [langar_Refusal_bad_pour] = "a batch can only be poured into another of the same dish",
 };
 static const char not_understood[] = "that line isn't understood";
 
@@ -187,6 +188,9 @@ static const char *press(langar_Kitchen *kitchen, uint32_t now, const langar_Adv
     return reason(langar_Kitchen_finish_at(kitchen, now, a, b));
   if (IS("empty", 1) && (a = read_number(words[1], INT64_MAX)) >= 0)
     return reason(langar_Kitchen_empty_pot(kitchen, now, a));
+  if (IS("pour", 2) && (a = read_number(words[1], INT64_MAX)) >= 0 &&
+      (b = read_number(words[2], INT64_MAX)) >= 0)
+    return reason(langar_Kitchen_pour(kitchen, now, a, b));
   if (IS("off", 2) && (a = READ_NAME(words[1], dish_names)) >= 0 && (b = read_time(words[2])) >= 0)
     return reason(langar_Kitchen_put_off(kitchen, now, a, b));
   if (IS("move", 2) && (a = read_number(words[1], INT64_MAX)) >= 0 &&
