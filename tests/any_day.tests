@@ -24,6 +24,7 @@ type Press =
   | finish_late(Few, u8)
   | finish_all
   | empty(Few)
+  | pour(Few, Few)
   | put_off(Which, u8)
   | book(Booking)
   | cancel(Few)
@@ -69,6 +70,13 @@ fn Day.press(edit self, press: Press) {
       @kitchen.finish(@now, id) catch :wrong_stage {}
     }
     :empty(at) => if ids.get(at) is some(id) { @kitchen.empty_pot(@now, id) }
+    :pour(from, into) => {
+      finished = advice.batches.filter(batch => batch.stage is :ready(_))
+      if finished.size > 1 {
+        (poured, other) = (finished[from % finished.size], finished[into % finished.size])
+        @kitchen.pour(@now, poured.id, other.id) catch :bad_pour {}
+      }
+    }
     :put_off(dish, minutes) => @kitchen.put_off(@now, dish, @now + minute(minutes))
     :book(booking) => {
       (guests, starts_at) = (u16(booking.guests) + 1, u32(booking.start) * 43)

@@ -15,7 +15,7 @@ type Hall {
   now: u32 = 100,
   guests_each_minute: u16 = 2,
   uncounted: u16 = 0,
-  has_late_report_since_count: Bool = false,
+  has_guessed_since_count: Bool = false,
   cooking: List<BatchId> = [],
   // The booked guests who come in each minute, besides the walk-ins.
   booked: Map<u32, Int> = Map(),
@@ -25,7 +25,7 @@ type Hall {
 
 type Gap = u32 where it <= 20
 type Delay = u32 where it <= 100
-type Button = done(u8, Delay) | done_now(u8) | empty(u8) | empty_offered | count
+type Button = done(u8, Delay) | done_now(u8) | empty(u8) | empty_offered | pour(u8, u8) | count
 
 // A button is pressed after this many minutes.
 type Press { after: Gap, button: Button }
@@ -63,6 +63,10 @@ fn Hall.serve_one_minute(edit self) {
 
   @now += 1
   @uncounted += guests
+  @note_offered()
+}
+
+fn Hall.note_offered(edit self) {
   if @offered() is some(at) { @pots[at].left_when_last_offered = @pots[at].left }
 }
 
@@ -74,7 +78,7 @@ fn Hall.finish(edit self, pick: u8, delay: Delay) {
     @kitchen.finish_at(minute(@now), id, minute(@now - delay))
   }
 
-  if delay > 0 { @has_late_report_since_count = true }
+  if delay > 0 { @has_guessed_since_count = true }
   @pots.push(Pot { id, finished: @now - delay })
   @pots.sort_by(pot => (pot.finished, pot.id))
 }
@@ -89,20 +93,35 @@ fn Hall.empty(edit self, at: Size) {
   @kitchen.empty_pot(minute(@now), @pots.remove(at).id)
 }
 
+// Any pot may go into any other, even if one of them has expired.
+fn Hall.pour(edit self, from: u8, into: u8) {
+  poured = @pots.remove(Int(from) % @pots.size)
+  edit pot = @pots[Int(into) % @pots.size]
+  @kitchen.pour(minute(@now), poured.id, pot.id)
+  pot.finished = min(pot.finished, poured.finished)
+  pot.left += poured.left
+  pot.left_when_last_offered += poured.left_when_last_offered
+
+  @has_guessed_since_count = true
+  @pots.sort_by(each => (each.finished, each.id))
+  @note_offered()
+}
+
 // The library has to guess whom a pot has fed, if it isn't the offered one and goes before they're
-// counted. One that's behind the offered pot has fed nobody. Unless a late report has begun a log,
-// the expired pots are taken together, at the last count's pace. The model makes neither guess.
+// counted. One that's behind the offered pot has fed nobody. Unless a late report or a pour has
+// begun a log, the expired pots are taken together, at the last count's pace. The model makes
+// neither guess.
 fn Hall.needs_count_first(edit self, pot: Pot) -> Bool {
   if @now < pot.finished + holding { return pot.left < pot.left_when_last_offered }
   advice = @kitchen.advise(minute(@now))
-  not @has_late_report_since_count
+  not @has_guessed_since_count
     and (advice.expired.size > 1 or advice.guests_per_hour != @guests_each_minute * 60)
 }
 
 fn Hall.count(edit self) {
   @kitchen.count_heads(minute(@now), @uncounted)
   @uncounted = 0
-  @has_late_report_since_count = false
+  @has_guessed_since_count = false
   expected = @pots.sorted_by(pot => pot.id).map(pot => pot.left * 100)
   expect amounts(edit @kitchen, minute(@now)) == expected
 }
@@ -114,6 +133,7 @@ fn Hall.press(edit self, press: Press) {
     :done_now(pick) => @finish(pick, 0)
     :empty(pick) => if not @pots.is_empty() { @empty(Int(pick) % @pots.size) }
     :empty_offered => if @offered() is some(at) { @empty(at) }
+    :pour(from, into) => if @pots.size > 1 { @pour(from, into) }
     :count => @count()
   }
 

@@ -1,8 +1,8 @@
 // Pouring one pot into another. The display's guests eat a half pot of rice in 40 minutes.
 
-import ../langar { Kitchen }
+import ../langar { Hours, Kitchen }
 import ../src/batch { BatchId }
-import ../src/menu { DishId, Time }
+import ../src/menu { Dish, DishId, Recipe, Time }
 import ./sample { amounts, display_menu, display_setup, time_of }
 
 const dal: DishId = 0
@@ -142,4 +142,79 @@ test "food keeps no longer for being poured into a newer pot" {
   expect outlook(edit kitchen, time_of(13, 50) - 1) == serving(2, until: time_of(13, 50))
   advice = kitchen.advise(time_of(13, 50))
   expect advice.dishes[rice].offered is none and advice.expired == [2]
+}
+
+test "a pot goes ahead of the others when older food is poured into it" {
+  var kitchen = two_halves()
+  kitchen.finish(time_of(12, 16), cook_half(edit kitchen, time_of(11, 56)))
+  kitchen.pour(time_of(12, 20), 1, 3)
+  kitchen.count_heads(time_of(12, 30), 75)
+  expect amounts(edit kitchen, time_of(12, 30)) == [60_00, 75_00]
+  expect outlook(edit kitchen, time_of(12, 30)) == serving(3, until: time_of(13, 55))
+}
+
+test "fresh food that's mixed with expired food is thrown out with it" {
+  var kitchen = two_halves()
+  now = time_of(13, 50)
+  kitchen.count_heads(now, 0)
+  (from, into) = each((1, 2), (2, 1))
+  kitchen.pour(now, from, into)
+  expect kitchen.advise(now).expired == [into]
+  expect outlook(edit kitchen, now) == (none, Int(now))
+}
+
+// Batches 2 and 3 both finish at 11:50.
+fn with_tied_pots(first_finishes_at: Time) -> Kitchen {
+  var kitchen = new_kitchen()
+  for _ in 0..3 { _ = cook_half(edit kitchen, time_of(11, 30)) }
+  for id in [2, 3] { kitchen.finish(time_of(11, 50), id) }
+  kitchen.finish(first_finishes_at, 1)
+  kitchen
+}
+
+test "food that was eaten isn't brought back when a pour puts its pot behind one of the same age" {
+  (first_finishes_at, from, into, ahead, left) =
+    each((time_of(11, 50), 1, 3, 2, u32(90_00)), (time_of(11, 55), 3, 1, 1, u32(30_00)))
+
+  var kitchen = with_tied_pots(first_finishes_at)
+  now = time_of(12, 20)
+  kitchen.pour(now, from, into)
+  expect kitchen.advise(now).dishes[rice].offered == ahead
+  kitchen.empty_pot(now, ahead)
+  expect amounts(edit kitchen, now) == [left]
+  kitchen.count_heads(now, 50)
+  expect amounts(edit kitchen, now) == [left]
+}
+
+test "a pour doesn't put right a count that was too high" {
+  var kitchen = two_halves()
+  kitchen.finish(time_of(12, 16), cook_half(edit kitchen, time_of(11, 56)))
+  kitchen.count_heads(time_of(12, 30), 125)
+  kitchen.pour(time_of(12, 30), 1, 3)
+  expect amounts(edit kitchen, time_of(12, 30)) == [45_00, 60_00]
+}
+
+test "a pour's guess includes the crowds, and stands if a new meal begins before the count" {
+  var kitchen = two_halves()
+  now = time_of(12, 20)
+  _ = kitchen.book_crowd(now, 25, time_of(12, 0), time_of(12, 10))
+  kitchen.pour(now, 2, 1)
+  expect amounts(edit kitchen, now) == [75_00]
+  kitchen.set_hours(now, Hours { opens_at: time_of(13, 0), closes_at: time_of(15, 0) })
+  kitchen.count_heads(time_of(13, 10), 25)
+  expect amounts(edit kitchen, time_of(13, 10)) == [60_00]
+}
+
+test "a pot never counts as more than 65,535 servings" {
+  half = display_menu[rice].half
+  dish = Dish { servings_per_100_guests: 100, full: Recipe { ..half, servings: 40_000 }, half }
+  var kitchen = Kitchen.new(0, display_setup, [dish])
+  now = time_of(12, 0)
+  for _ in 0..3 { kitchen.finish(now, kitchen.start(now, 0, :full, :cook)) }
+  kitchen.pour(now, 3, 2)
+  expect amounts(edit kitchen, now) == [40_000_00, 65_535_00]
+  kitchen.count_heads(time_of(12, 10), 40_035)
+  expect amounts(edit kitchen, time_of(12, 10)) == [0, 65_500_00]
+  kitchen.empty_pot(time_of(12, 10), 1)
+  expect amounts(edit kitchen, time_of(12, 10)) == [65_535_00]
 }
