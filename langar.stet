@@ -482,6 +482,29 @@ export fn Kitchen.pour(edit self, now: Time, from: BatchId, into: BatchId) fails
     identical(self, Kitchen { ..old self, clock: now, batches: @batches, recount: @recount })
   }
 
+  claim succeeds
+    == (now >= old @clock and any poured in old @batches {
+      poured.id == from
+        and any other in old @batches { other.id == into and rules.can_be_poured(poured, other) }
+    })
+
+  // **Holding limit.** It runs from when the older food finished. No other batch's changes.
+  claim if succeeds {
+    every from_at, poured in old @batches {
+      if poured.id == from {
+        rules.are_poured_together(@batches, (old @batches).without(from_at), poured, into)
+      }
+    }
+  }
+
+  // **Pouring makes no food,** and makes none fit to serve that wasn't.
+  claim every dish: DishId {
+    holding = @setup.holding_minutes * 60
+    rules.food_of(dish, @batches) <= rules.food_of(dish, old @batches)
+      and rules.food_to_serve(dish, @batches, now, holding)
+        <= rules.food_to_serve(dish, old @batches, now, holding)
+  }
+
   @check_clock(now)
   (from_at, into_at) = (@position(from), @position(into))
   if @batches[from_at].stage is not :ready(_) or @batches[into_at].stage is not :ready(_) {

@@ -313,3 +313,44 @@ pub spec fn is_not_refilled(after: Batch, before: Batch) -> Bool {
     and food_at_most(after) == food_at_most(before)
     and (food_left(after) == food_left(before) or food_left(after) == food_at_most(before))
 }
+
+pub spec fn can_be_poured(poured: Batch, into: Batch) -> Bool {
+  poured.stage is :ready(_)
+    and into.stage is :ready(_)
+    and poured.id != into.id
+    and poured.dish == into.dish
+}
+
+// `rest` is the batches from before the pour, without the one that was poured.
+pub spec fn are_poured_together(
+  after: [Batch],
+  rest: [Batch],
+  poured: Batch,
+  into: BatchId,
+) -> Bool {
+  after.size == rest.size and every at, before in rest {
+    if before.id == into {
+      is_mix_of(after[at], before, poured)
+    } else if before.dish == poured.dish {
+      is_same_batch(after[at], before) and food_left(after[at]) <= food_left(before)
+    } else {
+      after[at] == before
+    }
+  }
+}
+
+// It's as old as the older of the two, and has no more than they had, or than 65,535 servings.
+pub spec fn is_mix_of(after: Batch, before: Batch, poured: Batch) -> Bool {
+  after == Batch { ..before, stage: after.stage }
+    and finish_time(after) == finish_time(if is_older(poured, before) { poured } else { before })
+    and food_left(after) <= min(food_left(before) + food_left(poured), 6_553_500)
+    and food_at_most(after) <= 6_553_500
+}
+
+pub spec fn food_of(dish: Int, batches: [Batch]) -> Int {
+  batches.sum(batch => if batch.dish == dish { food_left(batch) } else { 0 })
+}
+
+pub spec fn food_to_serve(dish: Int, batches: [Batch], now: Int, holding: Int) -> Int {
+  batches.sum(batch => if may_serve(batch, dish, now, holding) { food_left(batch) } else { 0 })
+}

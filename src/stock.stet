@@ -51,6 +51,7 @@ fn feed(
 ) {
   claim rules.are_same_batches(batches, old batches)
   claim every at, batch in batches { rules.food_left(batch) <= rules.food_left((old batches)[at]) }
+  claim every at, before in old batches { before.dish == dish or batches[at] == before }
 
   var passed: i128 = 0  // This much of the demand, from its start, has been dealt with.
   for at in oldest_first(batches, dish) {
@@ -103,6 +104,12 @@ pub fn remove(edit batches: List<Batch>, at: Size, now: Time, holding: Span) {
 // Pours the finished batch at one position into that at another, and removes it. Their dish's
 // estimates have to be up to `now` already.
 pub fn pour(edit batches: List<Batch>, from: Size, into: Size, now: Time, holding: Span) {
+  require from != into
+
+  // **No food is lost,** short of the limit.
+  claim rules.food_left(batches[if from < into { into - 1 } else { into }])
+    == min(rules.food_left((old batches)[from]) + rules.food_left((old batches)[into]), 6_553_500)
+
   // Pots of the same age are offered by number, so a pour can put another ahead of the offered one.
   mark_partly_served(edit batches, batches[into].dish, now, holding)
 
@@ -136,6 +143,8 @@ pub fn allow_for_expired(
 
 // Returns the positions of a dish's finished batches.
 pub fn oldest_first(batches: [Batch], dish: DishId) -> List<Size> {
+  claim every at in result { at < batches.size and batches[at].dish == dish }
+
   var positions = List<Size>()
   for at, batch in batches {
     if batch.dish == dish and batch.stage is :ready(_) { positions.push(at) }
