@@ -6,7 +6,7 @@
 
 #include "langar.h"
 
-enum { DISHES = 10, MOST = UINT16_MAX };
+enum { DISHES = 10, POURS = 16, MOST = UINT16_MAX };
 
 static langar_Advice advise(langar_Kitchen *kitchen, uint32_t now) {
   langar_AdviceOrRefusal advice = langar_Kitchen_advise(kitchen, now);
@@ -67,12 +67,18 @@ static void run(uint16_t servings, uint16_t appetite, uint16_t minutes, uint16_t
     assert(langar_Kitchen_finish_at(kitchen, UINT32_MAX, id, UINT32_MAX - 1).kind ==
            langar_NothingOrRefusal_ok);
   }
+  // Some are poured, all into one pot. Every 80th batch is a finished one of the first dish.
+  for (int i = 1; i <= POURS; i++) {
+    assert(langar_Kitchen_pour(kitchen, UINT32_MAX, 1 + 80 * i, 1).kind ==
+           langar_NothingOrRefusal_ok);
+  }
   assert(langar_Kitchen_count_heads(kitchen, UINT32_MAX, guests).kind == langar_NothingOrRefusal_ok);
   for (uint32_t id = 1; id <= crowds; id += 512) {
     assert(langar_Kitchen_cancel_crowd(kitchen, UINT32_MAX, id).kind == langar_NothingOrRefusal_ok);
   }
   advice = advise(kitchen, UINT32_MAX);
-  assert(advice.calls.size == 0 && advice.free.pots == 0 && advice.batches.size == MOST);
+  assert(advice.calls.size == 0 && advice.free.pots == POURS && advice.batches.size == MOST - POURS);
+  assert(advice.batches.data[0].stage.ready.hundredths_left <= MOST * 100);
   assert(advice.dishes.data[0].offered.is_some && advice.dishes.data[0].offered.value == 1);
   langar_drop_Advice(&advice);
   langar_drop_Kitchen(kitchen);
