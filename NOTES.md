@@ -89,6 +89,8 @@ And the rest:
   outside the hours.
 - Guests who came before a late report or a pour ate from the pots as they had been reported. Their
   number is guessed until they're counted, and the guess stands if a new meal begins first.
+- Rule 15 is about the estimates, and a pour may still put a run-out time back slightly. One pot is
+  rounded to a whole second where two were, and a guess takes a pace of 0 as 0.
 - Guests who found a dish out aren't owed it later.
 - A pot is offered until it's emptied or expires, even if the estimate says that nothing is left.
 - Emptying the pot that's offered makes those behind it count as full. But one that was partly

@@ -1,8 +1,8 @@
 # langar
 A library, called from C, that tells a gurdwara's volunteer cooks when to start each pot. The
-display program keeps the clock and the buttons, and reports head counts, emptied pots, finished
-batches and volunteers. The library projects when each dish will run out, and calls for soaking,
-preparing or cooking a full or half batch. [NOTES.md](NOTES.md) has the finer rules.
+display program keeps the clock and the buttons, and reports head counts, emptied or poured
+pots, finished batches and volunteers. The library projects when each dish will run out, and calls
+for soaking, preparing or cooking a full or half batch. [NOTES.md](NOTES.md) has the finer rules.
 
 ## Try it
 ```sh
@@ -82,6 +82,8 @@ a display can log them and replay them after a restart.
 - **A dish is served from one pot at a time.** If you serve from two, or report a pot empty late,
   the next is thought to be fuller than it is, and the next call may be late. Serve from the pot
   that's offered, and report it as soon as it's empty.
+- **Two pots that are poured together keep only as long as the older one.** That's so whichever way
+  you pour. If either has expired, all of it is listed to be thrown out.
 - **Queues for pots aren't foreseen.** Work isn't called sooner because pots will be short. Throw
   out expired food and report empty pots promptly, or bring more pots and report them with
   `equipment`.
@@ -98,14 +100,24 @@ The proofs are about the Stet source, and the calls that return. They take the r
 **Reports**
 - A report is refused only for the reasons in `Refusal`, and then changes nothing.
 - One that's accepted records what it says, and leaves the other settings and batches alone. But a
-  head count, an emptied pot or a late report may change the estimates of what's left, and a head
-  count, new hours, a booking or a cancellation may change the pace. How much they change is only
-  tested, apart from what's under Crowds.
+  head count, an emptied pot, a pour or a late report may change the estimates of what's left, and a
+  head count, new hours, a booking or a cancellation may change the pace. How much they change is
+  only tested, apart from what's under Pouring and Crowds.
 - A stated finish time is accepted for a batch that's cooking, from when that began up to the
   report. The pot is full at the report, which raises no other pot's estimate.
 - Emptying a late pot leaves the one that it went ahead of with what that had after the report. This
-  is only tested if a head count or another late report comes between, or two pots tied for oldest.
+  is only tested if a head count, a pour or another late report comes between, or two pots tied for
+  oldest.
 - Cooks can start a batch or move one forward, whatever was called and whatever is free.
+
+**Pouring**
+- Any finished batch can be poured into any other finished one of its dish, and is then gone. The
+  other keeps its number and size, and takes the earlier of their finish times.
+- A pour changes no other batch's finish time, and nothing about the other dishes' batches, the pace
+  or the crowds.
+- Pouring makes no food. Just after a pour, a dish's estimates add up to no more than just before,
+  whether you count all its pots or just those that may be served. The pot that was poured into has
+  no more than the two had, or than 65,535 servings, and no other pot's estimate rises.
 
 **Crowds**
 - Each booking gets the next number. A cancellation removes just that crowd, and neither changes a
@@ -121,6 +133,7 @@ The proofs are about the Stet source, and the calls that return. They take the r
 **Serving**
 - No batch is offered at or past the holding limit, and just those are listed to be thrown out. The
   limit runs from the stated finish time, or else from the report, and no later report restarts it.
+  Only a pour can shorten it.
 - If a dish has batches that may be served, one is offered, and none of them is older by that time.
 
 **What's needed,** given the pace and the estimates of what's left in each pot
@@ -159,7 +172,7 @@ The proofs are about the Stet source, and the calls that return. They take the r
   whole kitchen is too small for holds nothing up. Nor does any step of a batch that there are too
   few burners to cook. That waits even if it fits, short of just the burners that the kitchen lacks.
 
-The langar.h from `stet release` lists Kitchen's two `every method` claims as "not proved". They are
+The langar.h from `stet release` lists Kitchen's three `every method` claims as "not proved". They are
 proved, once for each method: `stet prove --list-claims` gives those verdicts, and `stet prove`
 refuses a method that restarts a holding time. The header from `stet build` lists every claim as
 not proved.
@@ -168,8 +181,12 @@ not proved.
 - The exact pace, and the estimate of what's left in each pot. That includes how a count's guests
   are spread over its time, that a guess includes the crowds, and that throwing out an expired pot
   changes no run-out time.
-- That guests who came before a late report, counted yet or not, are taken from the pots that were
-  offered at the time. [hall.tests](tests/hall.tests) compares that with a slow model of the line.
+- That guests who came before a late report or a pour, counted yet or not, are taken from the pots
+  that were offered at the time. [hall.tests](tests/hall.tests) compares that with a slow model of
+  the line.
+- That a pot that was poured into has all that those guests left in the two, and what it counts as
+  when a pot ahead of it is emptied.
+- That a kitchen that never pours answers as it did before there was pouring.
 - Which reason is given for a refusal.
 - How much sooner than the margin work is called when it would queue for burners or hands, and that
   it then leaves a pot for more urgent work that isn't listed yet, but none for a batch that there
