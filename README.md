@@ -172,8 +172,8 @@ The proofs are about the Stet source, and the calls that return. They take the r
   whole kitchen is too small for holds nothing up. Nor does any step of a batch that there are too
   few burners to cook. That waits even if it fits, short of just the burners that the kitchen lacks.
 
-The langar.h from `stet release` lists Kitchen's three `every method` claims as "not proved". They are
-proved, once for each method: `stet prove --list-claims` gives those verdicts, and `stet prove`
+The langar.h from `stet release` lists Kitchen's three `every method` claims as "not proved". They
+are proved, once for each method: `stet prove --list-claims` gives those verdicts, and `stet prove`
 refuses a method that restarts a holding time. The header from `stet build` lists every claim as
 not proved.
 
