@@ -1,0 +1,59 @@
+# Reviews
+
+## 2027-01-07, after pouring was added (e3971cf)
+Inputs are lines for the sample display, with its kitchen and menu unless another is given. The
+servings were read from the advice's `batches`.
+
+### Bugs
+**1. Near closing, the same batch is called again and again, until it has taken every pot.** This
+needs a menu whose half batch is quicker than the full one but takes more hands, which the library
+accepts. In display.c, change half dal's `prepare_hands` from 1 to 3. Enter `13:40 volunteers 2`,
+and then `13:40 ok 1` eight times.
+- Right: at most one half dal is soaked, and the next calls are for sabzi and rice, as they are with
+  1 or 3 volunteers. NOTES.md says that soaking batches stop new ones being called, unless the other
+  size can be made. A full dal wouldn't be ready before closing, and is never called.
+- Seen: after each `ok 1`, the first call is again `soak half dal, 75 min late`. All 8 pots end up
+  soaking 800 servings that two volunteers can't prepare, for about 13 guests between 14:55 and
+  closing. Sabzi and rice, which could have been made, stay OUT and wait for pots.
+
+**2. Throwing out an expired pot when told to changes the run-out time after the next count.** Enter
+`10:30 cook full rice`, `10:55 done 1`, `11:55 cook half rice`, `12:15 done 2`, `12:15 count 110`,
+`12:55 empty 1`, `13:00 count 90`. Pot 1 expires at 12:55.
+- Right: #2 has 54 servings, and rice runs out at 13:45, with no call for it. By the counts, #1
+  still had food when it expired, so #2 has only fed five minutes' guests. That's the answer if #1
+  is kept, or thrown out after the count. NOTES.md says that throwing out an expired pot changes no
+  run-out time.
+- Seen: #2 has 20.72 servings, rice runs out at 13:17, and the board calls `cook full rice, 7 min
+  late`. It goes the other way too. With counts of 10 and 300, rice is shown to last until 13:10 if
+  #1 was thrown out, and as about to run out if it wasn't.
+
+### For the owner to decide
+These look deliberate, but could hurt.
+- **Should correcting the opening time forget the uncounted guests?** `11:30 cook full rice`,
+  `11:55 done 1`, `12:40 hours 11:55 15:00`, `12:46 count 15`: the pot has 111 servings and lasts
+  until 13:55, though guests have been eating from it since noon. Entering all 115 guests gives the
+  true 51 servings, but a pace of 550 for 150. Counting just before the change avoids both.
+  README.md doesn't say that a new opening time starts the counting over.
+- **Should a pour that spoils fresh food be accepted with no warning?** This is NOTES.md's first
+  question. `11:25 cook full rice`, `11:50 done 1`, `13:15 cook full rice`, `13:40 done 2`,
+  `13:45 pour 1 2`: pot 1 is thought to be empty, yet at 13:50 rice is OUT, and about 100 servings
+  that are ten minutes old are to be thrown out. A pour that's pressed by mistake can't be undone.
+- **Should a pot that's hours overdue be flagged?** After `11:00 cook full rice`, the board at 14:00
+  shows rice as OUT with no call for it. A plain `14:00 done 1` then offers it as fresh.
+- **May a pour put a run-out time back by more than "slightly"?** The ticket's two halves, then
+  `12:15 count 199`, `12:30 count 0`, `13:20 pour 2 1`: rice goes from 13:30 to 13:50, and its call
+  from 10 minutes late to 10 to spare. Less than a serving is at stake, since the pace is 0.
+- Three of README.md's limits were tried, and hurt as it says. Dal that was prepared the day before
+  is called to be cooked. A pot that's reported empty 20 minutes late makes the next seem to last 20
+  minutes longer. A booked crowd that doesn't come takes the pace from 150 to 0.
+
+### What else was tried, and held
+- 150,000 random days from C, with ordinary menus, odd ones, and numbers at the ends of their
+  ranges. They mixed ties, pours, late reports, crowds, changes of hours and following the calls.
+  Nothing panicked, ties kept the menu's order, and no run-out time moved at the moment that an
+  expired pot was thrown out. 2,000 more ran clean under AddressSanitizer, with the menu freed.
+- 50,000 pairs of kitchens with the same pours, late reports and steady guests, one counted at every
+  press and one rarely. The pots that could be served always had the same estimates after a count.
+- Whole lunches with cooks who follow every call. All are fed at 60 to 240 guests an hour if the
+  expected pace is right. With the display's own 150, it's 99% at 180 and 92% at 240.
+- largest.c's 32 kitchens, which took 14 s in all.
