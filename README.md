@@ -105,9 +105,9 @@ The proofs are about the Stet source, and the calls that return. They take the r
   only tested, apart from what's under Pouring and Crowds.
 - A stated finish time is accepted for a batch that's cooking, from when that began up to the
   report. The pot is full at the report, which raises no other pot's estimate.
-- Emptying a late pot leaves the one that it went ahead of with what that had after the report. This
-  is only tested if a head count, a pour or another late report comes between, or two pots tied for
-  oldest.
+- If a late pot goes ahead of the one being served, emptying it doesn't refill that one. That's
+  proved unless two pots tied for oldest, or a head count, a pour or another late report comes
+  between. Those cases are only tested.
 - Cooks can start a batch or move one forward, whatever was called and whatever is free.
 
 **Pouring**
@@ -118,22 +118,24 @@ The proofs are about the Stet source, and the calls that return. They take the r
 - Pouring makes no food. Just after a pour, a dish's estimates add up to no more than just before,
   whether you count all its pots or just those that may be served. The pot that was poured into has
   no more than the two had, or than 65,535 servings, and no other pot's estimate rises.
+- That's about servings, and not run-out times. A pour can make a dish seem to last longer, even by
+  many minutes if the pace is 0. The next head count may also raise the estimates that it left.
 
 **Crowds**
 - Each booking gets the next number. A cancellation removes just that crowd, and neither changes a
   batch or its estimate. The advice lists just the crowds whose end is still to come, by number.
-- Guests who come as booked don't raise the pace. Say that each count in the average has the guests
-  that the crowds were due to bring, plus walk-ins at a rate between two limits. Then the pace is
-  between those too, so long as the expected pace is, or has left the average.
+- Guests who come as booked don't raise the pace. If each count in the average has the booked guests
+  plus, say, 100 to 200 walk-ins an hour, the pace is 100 to 200 too. Early in a meal, while the
+  expected pace is still part of the average, that has to be in the same range.
 - Just after a crowd that's still to come is booked, no dish is shown to run out later than it was
   just before, or to last until closing if it didn't.
 - With no crowds, a pot takes as long to eat as the pace alone says. That the other answers are as
   they were before there were bookings is only tested.
 
 **Serving**
-- No batch is offered at or past the holding limit, and just those are listed to be thrown out. The
-  limit runs from the stated finish time, or else from the report, and no later report restarts it.
-  Only a pour can shorten it.
+- A batch that has reached the holding limit is never offered, and is listed to be thrown out. No
+  other batch is listed. The limit runs from the stated finish time, or else from the report, and no
+  later report restarts it. Only a pour can shorten it.
 - If a dish has batches that may be served, one is offered, and none of them is older by that time.
 
 **What's needed,** given the pace and the estimates of what's left in each pot
@@ -149,28 +151,31 @@ The proofs are about the Stet source, and the calls that return. They take the r
 - Work with no more than the margin to spare is called or shown as waiting, unless its dish is put
   off. A dish's new batches stop at the first that there's no pot for. No work is listed more often
   than it's needed, and none is called with more than the holding limit to spare.
-- Nothing is cooked twice. A new batch is only ever for after the finished and cooking food is gone,
-  and a dish has no work if that lasts until closing.
-- Nobody waits for food that can't come. Say that a dish will run out, with no more than the margin
-  to spare at either size, and has no uncooked batch that the kitchen is large enough to finish. If
-  the kitchen can make either size before closing, such a batch is called or shown as waiting,
-  unless the dish is put off.
+- Food that's finished or cooking isn't called for again. A new batch is planned to follow it, and a
+  dish has no work if that food lasts until closing. This isn't proved of batches that are soaking
+  or prepared, and one that there are too few volunteers to finish can be called again and again
+  (see [REVIEWS.md](REVIEWS.md)).
+- A batch that the kitchen is too small to finish doesn't hold up its dish. If all of a dish's
+  uncooked batches are like that, and both sizes are due, a new batch that the kitchen can make
+  before closing is called or shown as waiting. There has to be such a size, and the dish mustn't be
+  put off.
 - If the kitchen has the burners for only one size, a new batch is that size, however few volunteers
   there are.
 
 **Calls**
 - No step is called for a batch, new or begun, that the whole kitchen has too few burners to cook.
+  A step may be called though there are too few volunteers for a later one.
 - The calls in one advice, taken together, need no more burners, pots or hands than the recorded
-  batches leave free. Each call asks for all that its recipe takes.
+  batches leave free. Each call asks for all that its step takes.
 - Each call's step is the one that its batch can take now, and no batch is listed twice.
 - Calls, and waiting work, are listed with the least time to spare first. A call only takes burners,
   pots or hands if each piece of waiting work with less time to spare would still have enough of
   them.
-- The first waiting work doesn't fit beside the calls, and the rest doesn't fit beside the calls and
-  the waiting work ahead of it.
-- In both of those, waiting work that has no pot only counts as needing a pot, and a step that the
-  whole kitchen is too small for holds nothing up. Nor does any step of a batch that there are too
-  few burners to cook. That waits even if it fits, short of just the burners that the kitchen lacks.
+- Work only waits if it doesn't fit beside the calls and the waiting work ahead of it, or if the
+  whole kitchen has too few burners to cook its batch. Such a batch is shown as short of just the
+  burners that the kitchen lacks.
+- Waiting work that has no pot keeps only a pot from other work. Nothing is kept for a step that the
+  whole kitchen is too small for, or for a batch that there are too few burners to cook.
 
 The langar.h from `stet release` lists Kitchen's three `every method` claims as "not proved". They
 are proved, once for each method: `stet prove --list-claims` gives those verdicts, and `stet prove`
@@ -180,7 +185,7 @@ not proved.
 ## What's only tested
 - The exact pace, and the estimate of what's left in each pot. That includes how a count's guests
   are spread over its time, that a guess includes the crowds, and that throwing out an expired pot
-  changes no run-out time.
+  changes no run-out time at that moment. It can after the next count (see REVIEWS.md).
 - That guests who came before a late report or a pour, counted yet or not, are taken from the pots
   that were offered at the time. [hall.tests](tests/hall.tests) compares that with a slow model of
   the line.
@@ -195,9 +200,10 @@ not proved.
   display's kitchen feeds everyone at a steady 60, 120, 180 or 240 guests an hour, and up to 180
   with four volunteers. That's no promise for every kitchen that could keep up, since the lookahead
   is a rule of thumb and doesn't foresee queues for pots. At 300 an hour, that kitchen leaves under
-  1% of the portions unserved with its 8 pots, and none with 12. A rush that isn't booked goes short
-  until the batches called for it are ready. With 10 burners, 24 pots and 20 volunteers, a booked
-  crowd of 600 in forty minutes is all fed, as are the walk-ins, and under 4% of the food is wasted.
+  1% of the portions unserved with its 8 pots, and none with 12. In all of those, the setup's
+  expected pace is the true one. A rush that isn't booked goes short until the batches called for it
+  are ready. With 10 burners, 24 pots and 20 volunteers, a booked crowd of 600 in forty minutes is
+  all fed, as are the walk-ins, and under 4% of the food is wasted.
 - The C display, and the code that passes values to and from C.
 - That the projection's arithmetic doesn't overflow. It's checked at run time, and
   [largest.c](hosts/c/largest.c) tries the ends of the ranges.
