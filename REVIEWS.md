@@ -57,3 +57,64 @@ These look deliberate, but could hurt.
 - Whole lunches with cooks who follow every call. All are fed at 60 to 240 guests an hour if the
   expected pace is right. With the display's own 150, it's 99% at 180 and 92% at 240.
 - largest.c's 32 kitchens, which took 14 s in all.
+
+## 2027-01-08, a second look at the same code (78cc351)
+This one looked at whether calls come in time, mostly with crowds booked. The two bugs above are
+still there to mend.
+
+### Bugs
+Both need a booked crowd, and a half batch that's quicker than the full one by more than the margin.
+In display.c, change half dal's `cook_minutes` from 35 to 20. Then enter `11:00 hours 12:00 18:00`,
+`11:00 off sabzi 18:00`, `11:00 off rice 18:00`, `11:30 cook full dal`, `12:15 done 1`,
+`12:15 count 10`. Dal lasts until #1 expires at 14:15. With no crowd, `soak half dal, 10 min to
+spare` is called at 13:05, which is in time.
+
+**1. Following a call that has time to spare leaves the dish out, and the call that would have
+covered it never comes.** Go on with `12:15 expect 85 14:15 14:20`, `12:15 expect 150 16:20 16:25`,
+`13:03`, `13:03 ok 1`, `13:05`, and follow each call.
+- Right: some dal is ready by 14:15, since SPEC.md has batches called in time, and every burner and
+  volunteer is free. If the cooks ignore the 13:03 call, the board at 13:05 calls both a full and a
+  half, and the half is in time.
+- Seen: the 13:03 call is `soak full dal, 9 min to spare`. Once it's begun, no half is called, and
+  its next step, at 13:33, is `13 min late`. Dal is OUT from 14:15 to 14:28, so the whole of the
+  first crowd gets none.
+
+**2. A batch's first call comes when it's already late, though nothing has changed.** Go on instead
+with `12:15 expect 300 16:10 16:25`, draw the board each minute, and follow each call.
+- Right: a full dal is called by 12:50, or a half by 13:15, and dal doesn't run out.
+- Seen: nothing is called or waiting up to 13:01. At 13:02 it's `soak full dal, 12 min late`, while
+  a half would still have 13 minutes to spare. Dal is OUT from 14:15 to 14:27, because of a booking
+  for two hours later. NOTES.md's rule for choosing a size gives this answer, but it isn't in time.
+
+In 45,000 simulated meals with ordinary random menus, more equipment and volunteers than could be
+used, the true pace and crowds that came as booked, 823 had a dish out, for up to 59 minutes. All of
+those had a crowd. The ten that I read look like these two bugs, and most of the rest look like the
+second. The sample's own menu was never out, in 5,000 such meals.
+
+### For the owner to decide
+These look deliberate, but could hurt. They use the sample display as it is.
+- **Should a crowd that's a little late be taken for walk-ins?** `11:00 expect 300 12:30 13:00`,
+  `12:30 count 75`, `12:45 count 38`, `13:00 count 187`, `13:15 count 188` is 150 walk-ins an hour,
+  and the crowd 15 minutes late. The pace goes to 0, and then to 752 once the crowd has been fed.
+- **Should one mistyped time end the day?** After `21:30` for `12:30`, all finished food is to be
+  thrown out, and every report at the true time is refused until the display is restarted.
+- **Should a pot that's emptied just as it expires leave the next one drained?** `11:00 cook half
+  rice`, `11:20 done 1`, `11:40 cook half rice`, `12:00 done 2`, `13:15 count 190`: after
+  `13:19 empty 1`, #2 has 60 servings, but after `13:20 empty 1` it has 6.
+- **How is a meal that follows closely on another to be cooked for?** A crowd that's booked for
+  16:00, after closing, is listed but gets no calls. Entering `14:25 hours 16:00 19:00` gets its dal
+  called in time, but lunch's counts are then refused, and a dish that's out shows `runs out 16:00`.
+- **Should two counts at one time add up?** `13:00 count 75` twice, as from two doors, gives a pace
+  of 375, where `13:00 count 150` gives 150.
+- A pot that's reported late is full at the report, as README.md says. After `12:00 cook half rice`,
+  `12:50 done 1 12:20`, it lasts until 13:30, though if it was served from 12:20 it's gone at 13:00.
+- README.md's rule of thumb can make a stretched kitchen do worse with more help or more notice. In
+  10,000 simulated lunches with the sample menu and limited equipment, one more burner, pot or
+  volunteer cut the share that was fed by up to 14 points, and booking the crowds by up to 16.
+
+### What else was tried, and held
+- 4,000 random days without pours printed the same boards as the build from before pouring.
+- 4,000 with pours printed the same boards when moved to near the end of the clock's range, and when
+  replayed with just the accepted reports.
+- Four kitchens that never close ran for two years each, with two crowds a day, at the same time,
+  and three of them on a new thread each day. Their calls agreed, and the process stayed under 3 MB.
