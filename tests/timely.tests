@@ -1,0 +1,84 @@
+// Calls that have to come in time, though one size takes much longer than the other.
+
+import ../langar { Hours, Kitchen }
+import ../src/demand { Call }
+import ../src/menu { Time }
+import ./sample { dal, display_menu, display_setup, time_of }
+
+// Half dal cooks in 20 minutes, and batch 1 lasts until it expires at 14:15.
+fn quiet_afternoon() -> Kitchen {
+  var dishes = copy display_menu
+  dishes[dal].half.cook_minutes = 20
+  var kitchen = Kitchen.new(0, display_setup, dishes)
+  kitchen.set_hours(time_of(11, 0), Hours { opens_at: time_of(12, 0), closes_at: time_of(18, 0) })
+  for other in [1, 2] { kitchen.put_off(time_of(11, 0), other, time_of(18, 0)) }
+  kitchen.finish(time_of(12, 15), kitchen.start(time_of(11, 30), dal, :full, :cook))
+  kitchen.count_heads(time_of(12, 15), 10)
+  kitchen
+}
+
+fn with_two_crowds() -> Kitchen {
+  var kitchen = quiet_afternoon()
+  _ = kitchen.book_crowd(time_of(12, 15), 85, time_of(14, 15), time_of(14, 20))
+  _ = kitchen.book_crowd(time_of(12, 15), 150, time_of(16, 20), time_of(16, 25))
+  kitchen
+}
+
+fn describe(call: Call) -> Text {
+  "{call.step.name} {call.size.name} #{call.batch else 0}, {call.spare_seconds / 60}"
+}
+
+fn calls_at(edit kitchen: Kitchen, now: Time) -> List<Text> {
+  kitchen.advise(now).calls.map(describe)
+}
+
+// ---- A pot that will be too late ----
+
+// Batch 2 is cooking until 14:28, and batch 3 is a half that's prepared by 13:45.
+fn cook_too_late(edit kitchen: Kitchen) {
+  _ = kitchen.start(time_of(13, 3), dal, :full, :soak)
+  _ = kitchen.start(time_of(13, 5), dal, :half, :soak)
+  kitchen.move_on(time_of(13, 33), 2, :prepare)
+  kitchen.move_on(time_of(13, 35), 3, :prepare)
+  kitchen.finish(time_of(13, 43), 2)
+  kitchen.move_on(time_of(13, 43), 2, :cook)
+  kitchen.finish(time_of(13, 45), 3)
+}
+
+test "a prepared half is called ahead of a pot that will be too late, with or without crowds" {
+  var kitchen = if each(true, false) { with_two_crowds() } else { quiet_afternoon() }
+  cook_too_late(edit kitchen)
+  now = time_of(13, 45)
+  expect calls_at(edit kitchen, now) == ["cook half #3, 10"]
+  expect kitchen.advise(now).dishes[dal].runs_out_at == Int(time_of(14, 15))
+}
+
+test "so it is if that pot would last until closing, and the pot still counts" {
+  var kitchen = quiet_afternoon()
+  cook_too_late(edit kitchen)
+  now = time_of(13, 45)
+  kitchen.set_hours(now, Hours { opens_at: time_of(12, 0), closes_at: time_of(16, 0) })
+  _ = kitchen.book_crowd(now, 150, time_of(14, 30), time_of(14, 40))
+  expect calls_at(edit kitchen, now) == ["cook half #3, 10"]
+  kitchen.move_on(now, 3, :cook)
+  expect calls_at(edit kitchen, now).is_empty()
+  expect kitchen.advise(now).dishes[dal].runs_out_at is none
+}
+
+test "a soaked half is called ahead of it too, unless there's nobody to finish it" {
+  var kitchen = quiet_afternoon()
+  _ = kitchen.start(time_of(13, 0), dal, :half, :soak)
+  _ = kitchen.start(time_of(13, 34), dal, :full, :cook)
+  expect calls_at(edit kitchen, time_of(13, 34)).is_empty()
+  now = time_of(13, 35)
+  expect calls_at(edit kitchen, now) == ["prepare half #2, 10"]
+  kitchen.set_volunteers(now, 0)
+  expect calls_at(edit kitchen, now).is_empty() and kitchen.advise(now).waiting.is_empty()
+}
+
+test "a prepared half waits behind a pot that's just in time" {
+  var kitchen = quiet_afternoon()
+  kitchen.finish(time_of(13, 30), kitchen.start(time_of(13, 20), dal, :half, :prepare))
+  _ = kitchen.start(time_of(13, 30), dal, :full, :cook)
+  expect calls_at(edit kitchen, time_of(13, 45)).is_empty()
+}
