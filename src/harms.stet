@@ -67,6 +67,22 @@ spec fn lists_size_if_needed(
   }
 }
 
+// **Nor do they go without while food stands uncooked.** The batch's next step is due, and the
+// kitchen could finish it by the time that its dish is shown to run out, whatever is cooking.
+spec fn is_due_to_cover(batch: Batch, batches: [Batch], setting: Setting) -> Bool {
+  out_at = forecast.runs_out_at(batches, setting.id, setting.hall()) else return false
+  ready = forecast.ready_at(batch, setting.conditions.now)
+  workload.is_idle(batch, setting.conditions.now)
+    and not is_beyond_the_kitchen(batch, setting)
+    and ready <= out_at <= ready + setting.conditions.margin
+}
+
+spec fn lists_soonest_if_due(listed: [Call], batches: [Batch], setting: Setting) -> Bool {
+  soonest = workload.uncooked(batches, setting.id).first() else return true
+  not is_due_to_cover(soonest, batches, setting)
+    or any call in listed { call.batch == soonest.id and call.spare_seconds >= 0 }
+}
+
 spec fn could_be_served(recipe: Recipe, setting: Setting) -> Bool {
   has_room_for(recipe, setting)
     and setting.conditions.now + making_time(recipe) < setting.conditions.closes_at
@@ -98,6 +114,7 @@ pub spec fn are_avoided(listed: [Call], batches: [Batch], setting: Setting) -> B
       or any call in listed { is_new_batch(call, setting) })
     and lists_size_if_needed(:full, listed, batches, setting)
     and lists_size_if_needed(:half, listed, batches, setting)
+    and lists_soonest_if_due(listed, batches, setting)
 }
 
 pub proof fn right_work_avoids_them(
