@@ -70,6 +70,8 @@ The owner has settled these:
   counts as what the two would have counted as together, up to the same limit.
 - A pour is refused for, in this order: a clock that went back, either batch unknown, either not
   finished cooking, and a batch poured into itself or into another dish.
+- A soaked or prepared batch that the kitchen could finish by the time that its dish runs out is
+  planned for then, if the next pot that's cooking will be too late. That pot counts after it.
 
 And the rest:
 - A batch has one pot from its first step until it's reported empty or poured into another, even

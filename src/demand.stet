@@ -2,6 +2,7 @@
 
 import ./batch { Batch, BatchId, fresh_amount }
 import ./forecast
+import ./lineup { Lineup }
 import ./menu { BatchSize, Dish, DishId, Recipe, Step }
 import ./resources { Resources }
 import ./rules
@@ -81,15 +82,15 @@ pub fn upcoming_jobs(
   }
 
   now = conditions.now
-  var supply = Supply(batches, id, dish.servings_per_100_guests, conditions)
+  var lineup = Lineup(batches, id, dish.servings_per_100_guests, conditions)
   var jobs = List<Job>()
 
   queue = batches.filter(batch => batch.dish == id and batch.is_uncooked())
-  spec food = supply.lasts_until
+  spec food = lineup.line()
   prove queue == workload.uncooked(batches, id)
   for at, batch in queue {
-    invariant supply.hall() == setting.hall()
-    invariant supply.lasts_until == workload.with_started(food, queue[..at], setting)
+    invariant lineup.supply.hall() == setting.hall()
+    invariant lineup.line() == workload.with_started(food, queue[..at], setting)
     invariant every work: Work {
       times_planned(work, jobs) == workload.started_work(food, queue[..at], setting).count_of(work)
     }
@@ -101,6 +102,8 @@ pub fn upcoming_jobs(
 
     prove queue[..at + 1][..at] == queue[..at]
     ready_at = batch.earliest_ready(now)
+    lineup.add_cooking(stand_in: if can_finish(batch, total) { ready_at } else { none })
+    supply = lineup.supply
     if not supply.has_use_for(ready_at) { continue }
 
     spare_seconds = supply.lasts_until - ready_at
@@ -120,16 +123,17 @@ pub fn upcoming_jobs(
     // be called in its place, and the dish would stay out.
     is_stuck = should_replace(batch, dish, total)
     prove is_stuck == workload.is_stuck(batch, setting)
-    if not is_stuck { supply.add_uncooked(fresh_amount(batch.recipe), ready_at) }
+    if not is_stuck { lineup.add_uncooked(batch.recipe, ready_at) }
   }
 
+  lineup.add_cooking(stand_in: none)
   for planned in 0..Int(free_pots) + 1 {
-    invariant supply.hall() == setting.hall()
+    invariant lineup.supply.hall() == setting.hall()
 
     // The jobs so far and the new batches that are still to come make up all that's needed.
     invariant every work: Work {
       times_planned(work, jobs)
-          + workload.new_work(supply.lasts_until, free_pots + 1 - planned, setting).count_of(work)
+          + workload.new_work(lineup.line(), free_pots + 1 - planned, setting).count_of(work)
         == workload.needed(batches, free_pots, setting).count_of(work)
     }
 
@@ -138,6 +142,7 @@ pub fn upcoming_jobs(
         <= queue.count(each => each.id == named)
     }
 
+    supply = lineup.supply
     size = choose_size(dish, supply, conditions, total)
     prove size == workload.right_size(supply.lasts_until, setting)
     recipe = dish.recipe(size)
@@ -156,7 +161,7 @@ pub fn upcoming_jobs(
     }
 
     jobs.push(new_job(call, recipe, true, supply, conditions))
-    supply.add_uncooked(fresh_amount(recipe), ready_at)
+    lineup.add_uncooked(recipe, ready_at)
   }
 
   jobs

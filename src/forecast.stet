@@ -139,6 +139,26 @@ pub proof fn cooking_counts(lasts: Int, pots: [Batch], hall: Hall) {
   }
 }
 
+// The pots can be taken from the front as well as from the back.
+pub proof fn first_pot_goes_first(lasts: Int, pots: [Batch], hall: Hall) {
+  require pots.size > 0
+
+  spec done = ready_at(pots[0], hall.conditions.now)
+  spec next = with_pot(lasts, Int(pots[0].recipe.servings) * 100, done, done, hall)
+
+  claim with_cooking(lasts, pots, hall) == with_cooking(next, pots[1..], hall)
+  claim if lasts < max(done, hall.conditions.now + 1) {
+    first_gap(lasts, pots, hall) == lasts
+  } else {
+    first_gap(lasts, pots, hall) == first_gap(next, pots[1..], hall)
+  }
+
+  if pots.size > 1 {
+    first_pot_goes_first(lasts, pots[..pots.size - 1], hall)
+    prove pots[..pots.size - 1][1..] == pots[1..][..pots.size - 2]
+  }
+}
+
 proof fn is_eaten_no_later(hundredths: Int, early: Int, busy: Hall, late: Int, quiet: Hall) {
   require early <= late and quiet.appetite == busy.appetite
   require arrivals.is_part_of(quiet.flow(), busy.flow())
@@ -225,7 +245,7 @@ pub proof fn crowds_add_no_time(batches: [Batch], dish: Int, busy: Hall, quiet: 
   pots_end_no_later(cooking(batches, dish), early, busy, late, quiet)
 }
 
-proof fn pots_end_no_later(pots: [Batch], early: Int, busy: Hall, late: Int, quiet: Hall) {
+pub proof fn pots_end_no_later(pots: [Batch], early: Int, busy: Hall, late: Int, quiet: Hall) {
   require early <= late and only_adds_crowds(busy, quiet)
   claim with_finished(early, pots, busy) <= with_finished(late, pots, quiet)
   claim with_cooking(early, pots, busy) <= with_cooking(late, pots, quiet)

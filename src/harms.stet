@@ -3,14 +3,18 @@
 
 import ./batch { Batch }
 import ./demand { Call }
-import ./forecast
+import ./forecast { Hall }
 import ./menu { BatchSize, Recipe }
-import ./workload { Setting, Work, making_time, recipe_for }
+import ./workload { Line, Setting, Work, making_time, recipe_for }
 
-// **Nothing is cooked twice.** A dish has no work if its finished and cooking food lasts until
-// closing, and a new batch is only ever meant for after that food is gone.
+// **Nothing is cooked twice.** A new batch is only ever meant for after the finished and cooking
+// food is gone. If that lasts until closing, the only work is a batch that's been begun, and that
+// would be in time for a gap before a pot that's cooking.
 pub spec fn is_beyond_the_food(work: Work, batches: [Batch], setting: Setting) -> Bool {
   is_beyond(work, forecast.food_lasts_until(batches, setting.id, setting.hall()), setting)
+    or (work.batch is not none
+      and work.spare_seconds >= 0
+      and forecast.runs_out_at(batches, setting.id, setting.hall()) is not none)
 }
 
 spec fn is_beyond(work: Work, gone_at: Int, setting: Setting) -> Bool {
@@ -134,18 +138,28 @@ pub proof fn right_work_avoids_them(
 
   claim are_avoided(listed, batches, setting)
 
-  food = forecast.food_lasts_until(batches, setting.id, setting.hall())
+  hall = setting.hall()
+  food = forecast.food_lasts_until(batches, setting.id, hall)
   started = workload.uncooked(batches, setting.id)
-  started_work_is_beyond(food, started, setting)
-  new_work_is_beyond(food, workload.with_started(food, started, setting), free_pots + 1, setting)
+  begun = workload.with_started(workload.line_of(batches, setting.id, hall), started, setting)
+  line = workload.with_pots(begun, none, hall)
+  started_work_is_right(batches, started, setting)
+  no_pot_is_lost(begun, none, hall)
+  new_work_is_beyond(food, line, free_pots + 1, setting)
   prove every call in listed {
     if call.dish == setting.id { needed.has(workload.work_of(call)) }
   }
 
   if is_running_out(batches, setting) { prove workload.times_listed(needed[0], listed) > 0 }
 
+  prove lists_soonest_if_due(listed, batches, setting) by {
+    if started.size > 0 and is_due_to_cover(started[0], batches, setting) {
+      prove workload.times_listed(needed[0], listed) > 0
+    }
+  }
+
   if needs_new_batch(batches, setting) {
-    stuck_batches_add_nothing(food, started, setting)
+    prove every batch in started { workload.is_stuck(batch, setting) }
     prove could_be_served(
       recipe_for(workload.right_size(food, setting), setting.dish),
       setting,
@@ -153,52 +167,91 @@ pub proof fn right_work_avoids_them(
       unfold workload.right_size(food, setting)
     }
 
-    first = workload.new_work(food, free_pots + 1, setting)[0]
+    first = workload.new_work(line, free_pots + 1, setting)[0]
     prove workload.times_listed(first, listed) > 0
   }
 
   size: BatchSize = if setting.dish.full.burners <= setting.total.burners { :full } else { :half }
   if needs_size(size, batches, setting) {
-    stuck_batches_add_nothing(food, started, setting)
+    prove every batch in started { workload.is_stuck(batch, setting) }
     prove workload.right_size(food, setting) == size by {
       unfold workload.right_size(food, setting)
     }
 
-    prove workload.times_listed(workload.new_work(food, free_pots + 1, setting)[0], listed) > 0
+    prove workload.times_listed(workload.new_work(line, free_pots + 1, setting)[0], listed) > 0
   }
 }
 
-proof fn stuck_batches_add_nothing(food: Int, started: [Batch], setting: Setting) {
-  require every batch in started { workload.is_stuck(batch, setting) }
-  claim workload.with_started(food, started, setting) == food
+// When the line's food is gone, along with the pots that are still to follow it.
+spec fn end_of(line: Line, hall: Hall) -> Int {
+  forecast.with_cooking(line.lasts, line.cooking, hall)
+}
 
-  if started.size > 0 {
-    stuck_batches_add_nothing(food, started[..started.size - 1], setting)
+spec fn first_out(line: Line, hall: Hall) -> Int {
+  forecast.first_gap(line.lasts, line.cooking, hall) else end_of(line, hall)
+}
+
+// The pots only stop at a gap that the stand-in is in time for, and the rest still count.
+proof fn no_pot_is_lost(line: Line, stand_in: Int?, hall: Hall) {
+  spec after = workload.with_pots(line, stand_in, hall)
+
+  decreases line.cooking.size
+
+  claim end_of(after, hall) == end_of(line, hall)
+  claim line.lasts <= first_out(line, hall) <= after.lasts
+  claim after.lasts == end_of(line, hall) or (stand_in is some(ready) and ready <= after.lasts)
+  claim if stand_in is some(ready) and ready <= first_out(line, hall) {
+    after.lasts == first_out(line, hall)
+  }
+
+  if line.cooking.first() is some(pot) {
+    forecast.first_pot_goes_first(line.lasts, line.cooking, hall)
+    rest = Line { ..line, cooking: line.cooking[1..] }
+    done = forecast.ready_at(pot, hall.conditions.now)
+    no_pot_is_lost(workload.with_batch(rest, pot.recipe, done, hall), stand_in, hall)
   }
 }
 
-proof fn started_work_is_beyond(food: Int, started: [Batch], setting: Setting) {
-  claim every work in workload.started_work(food, started, setting) {
-    is_beyond(work, food, setting)
+proof fn started_work_is_right(batches: [Batch], started: [Batch], setting: Setting) {
+  spec hall = setting.hall()
+  spec food = workload.line_of(batches, setting.id, hall)
+  spec line = workload.with_started(food, started, setting)
+  spec all_work = workload.started_work(food, started, setting)
+
+  claim end_of(line, hall) >= end_of(food, hall)
+  claim if (every batch in started { workload.is_stuck(batch, setting) }) {
+    end_of(line, hall) == end_of(food, hall)
   }
 
-  if started.size > 0 {
-    started_work_is_beyond(food, started[..started.size - 1], setting)
+  claim if started.size > 0 { line.lasts >= first_out(food, hall) }
+  claim every work in all_work {
+    work.dish == setting.id and is_beyond_the_food(work, batches, setting)
+  }
+
+  claim if started.size > 0 and is_due_to_cover(started[0], batches, setting) {
+    all_work.first() is some(work)
+      and work.batch == started[0].id
+      and 0 <= work.spare_seconds <= setting.conditions.margin
+  }
+
+  if started.last() is some(last) {
+    started_work_is_right(batches, started[..started.size - 1], setting)
+    before = workload.with_started(food, started[..started.size - 1], setting)
+    no_pot_is_lost(before, none, hall)
+    no_pot_is_lost(before, forecast.ready_at(last, setting.conditions.now), hall)
+    ahead = workload.ahead_of(last, before, setting)
+    forecast.pots_end_no_later(ahead.cooking, ahead.lasts, hall, line.lasts, hall)
   }
 }
 
-proof fn new_work_is_beyond(food: Int, lasts: Int, count: Int, setting: Setting) {
-  require lasts >= food
-  claim every work in workload.new_work(lasts, count, setting) { is_beyond(work, food, setting) }
+proof fn new_work_is_beyond(food: Int, line: Line, count: Int, setting: Setting) {
+  require line.lasts >= food
+  claim every work in workload.new_work(line, count, setting) { is_beyond(work, food, setting) }
 
   if count > 0 {
-    recipe = recipe_for(workload.right_size(lasts, setting), setting.dish)
+    recipe = recipe_for(workload.right_size(line.lasts, setting), setting.dish)
     ready = setting.conditions.now + making_time(recipe)
-    new_work_is_beyond(
-      food,
-      workload.with_uncooked(lasts, recipe, ready, setting),
-      count - 1,
-      setting,
-    )
+    next = workload.with_uncooked(line, recipe, ready, setting.hall())
+    new_work_is_beyond(food, next, count - 1, setting)
   }
 }

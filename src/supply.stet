@@ -21,7 +21,7 @@ pub data Conditions {
 
 // A dish's batches, laid end to end in the order that they'll be eaten.
 pub type Supply {
-  conditions: Conditions,
+  pub readonly conditions: Conditions,
   servings_per_100_guests: u16,
   // When the last batch is eaten up or expires, which is when another is needed.
   pub readonly lasts_until: Int,
@@ -47,10 +47,7 @@ pub fn Supply.new(
   claim result.lasts_until == forecast.food_lasts_until(batches, dish, hall)
   claim result.runs_out_at() == forecast.runs_out_at(batches, dish, hall)
 
-  finished = batches.filter(batch => batch.dish == dish and batch.stage is :ready(_))
-  lasts_until = max(served_until(finished, servings_per_100_guests, conditions), conditions.now)
-  var supply = Supply { conditions, servings_per_100_guests, lasts_until }
-
+  var supply = Supply.on_hand(batches, dish, servings_per_100_guests, conditions)
   cooking = batches.filter(batch => batch.dish == dish and batch.stage is :cooking(_))
   spec on_hand = supply.lasts_until
   for at, batch in cooking {
@@ -63,6 +60,18 @@ pub fn Supply.new(
   }
 
   supply
+}
+
+// Returns the supply from just the finished batches.
+pub fn Supply.on_hand(
+  batches: [Batch],
+  dish: DishId,
+  servings_per_100_guests: u16,
+  conditions: Conditions,
+) -> Supply {
+  finished = batches.filter(batch => batch.dish == dish and batch.stage is :ready(_))
+  lasts_until = max(served_until(finished, servings_per_100_guests, conditions), conditions.now)
+  Supply { conditions, servings_per_100_guests, lasts_until }
 }
 
 // Returns when the last of these finished batches is eaten up or expires, which may be in the past.
@@ -87,17 +96,14 @@ pub fn served_until(
   supply.lasts_until
 }
 
-// Adds a batch that could be finished by `earliest`. If it isn't needed by then, it will wait
-// uncooked, and so its holding time won't start.
-pub fn Supply.add_uncooked(edit self, hundredths: u32, earliest: Int) {
-  @add(hundredths, max(earliest, @lasts_until - @conditions.margin))
+pub fn Supply.add(edit self, hundredths: u32, ready_at: Int) {
+  if not @lasts_to(ready_at) and @first_gap is none { @first_gap = @lasts_until }
+  @serve(hundredths, ready_at, ready_at + @conditions.holding)
 }
 
-fn Supply.add(edit self, hundredths: u32, ready_at: Int) {
-  // A pot that's overdue is expected at any moment, but that's too late if the food is gone now.
-  is_in_time = ready_at <= @lasts_until and @conditions.now < @lasts_until
-  if not is_in_time and @first_gap is none { @first_gap = @lasts_until }
-  @serve(hundredths, ready_at, ready_at + @conditions.holding)
+// A pot that's overdue is expected at any moment, but that's too late if the food is gone now.
+pub fn Supply.lasts_to(self, ready_at: Int) -> Bool {
+  ready_at <= @lasts_until and @conditions.now < @lasts_until
 }
 
 // Returns the first time that guests would find none of the dish, or none if the hall closes first.

@@ -3,7 +3,7 @@
 
 import ./batch { Batch }
 import ./demand { Call }
-import ./forecast { Hall, eaten_at, food_lasts_until, ready_at, with_pot }
+import ./forecast { Hall, eaten_at, on_hand_until, ready_at, with_pot }
 import ./menu { BatchSize, Dish, Recipe }
 import ./resources { Resources }
 import ./supply { Conditions }
@@ -34,12 +34,37 @@ pub spec fn is_rightly_listed(work: Work, calls: [Call], times_needed: Int, marg
 }
 
 // The finished and cooking food is eaten first, then the batches that have been started, and then
-// new ones, up to the first that has no pot. Each is needed when all that's ahead of it is gone.
+// new ones, up to the first that has no pot. But a started batch may stand in for a pot that will
+// be too late. Each is needed when all that's ahead of it is gone.
 pub spec fn needed(batches: [Batch], free_pots: Int, setting: Setting) -> [Work] {
-  food = food_lasts_until(batches, setting.id, setting.hall())
+  food = line_of(batches, setting.id, setting.hall())
   started = uncooked(batches, setting.id)
-  started_work(food, started, setting)
-    + new_work(with_started(food, started, setting), free_pots + 1, setting)
+  all_begun = with_pots(with_started(food, started, setting), none, setting.hall())
+  started_work(food, started, setting) + new_work(all_begun, free_pots + 1, setting)
+}
+
+// How long the batches so far last, and the cooking pots that are still to follow them.
+pub spec data Line { lasts: Int, cooking: List<Batch> }
+
+pub spec fn line_of(batches: [Batch], dish: Int, hall: Hall) -> Line {
+  Line { lasts: on_hand_until(batches, dish, hall), cooking: forecast.cooking(batches, dish) }
+}
+
+// ---- Pots that are cooking ----
+
+// They follow in turn, up to a gap that a batch which is ready at `stand_in` would be in time for.
+pub spec fn with_pots(line: Line, stand_in: Int?, hall: Hall) -> Line {
+  decreases line.cooking.size
+  claim result.lasts >= line.lasts
+
+  pot = line.cooking.first() else return line
+  done = ready_at(pot, hall.conditions.now)
+  if stand_in is some(ready) and ready <= line.lasts < max(done, hall.conditions.now + 1) {
+    return line
+  }
+
+  rest = Line { ..line, cooking: line.cooking[1..] }
+  with_pots(with_batch(rest, pot.recipe, done, hall), stand_in, hall)
 }
 
 // ---- Batches that have been started ----
@@ -50,10 +75,10 @@ pub spec fn uncooked(batches: [Batch], dish: Int) -> [Batch] {
   )
 }
 
-pub spec fn started_work(lasts: Int, batches: [Batch], setting: Setting) -> [Work] {
+pub spec fn started_work(line: Line, batches: [Batch], setting: Setting) -> [Work] {
   last = batches.last() else return []
-  earlier = started_work(lasts, batches[..batches.size - 1], setting)
-  ahead = with_started(lasts, batches[..batches.size - 1], setting)
+  earlier = started_work(line, batches[..batches.size - 1], setting)
+  ahead = ahead_of(last, with_started(line, batches[..batches.size - 1], setting), setting).lasts
   ready = ready_at(last, setting.conditions.now)
   if is_too_late(ahead, ready, setting) or not is_idle(last, setting.conditions.now) {
     return earlier
@@ -63,14 +88,25 @@ pub spec fn started_work(lasts: Int, batches: [Batch], setting: Setting) -> [Wor
     + [Work { dish: setting.id, batch: last.id, size: last.size, spare_seconds: ahead - ready }]
 }
 
-pub spec fn with_started(lasts: Int, batches: [Batch], setting: Setting) -> Int {
-  claim result >= lasts
+pub spec fn with_started(line: Line, batches: [Batch], setting: Setting) -> Line {
+  claim result.lasts >= line.lasts
 
-  last = batches.last() else return lasts
-  ahead = with_started(lasts, batches[..batches.size - 1], setting)
+  last = batches.last() else return line
+  ahead = ahead_of(last, with_started(line, batches[..batches.size - 1], setting), setting)
   ready = ready_at(last, setting.conditions.now)
-  if is_too_late(ahead, ready, setting) or is_stuck(last, setting) { return ahead }
-  with_uncooked(ahead, last.recipe, ready, setting)
+  if is_too_late(ahead.lasts, ready, setting) or is_stuck(last, setting) { return ahead }
+  with_uncooked(ahead, last.recipe, ready, setting.hall())
+}
+
+// Only a batch that the kitchen could finish stands in for a pot.
+pub spec fn ahead_of(batch: Batch, line: Line, setting: Setting) -> Line {
+  ready = ready_at(batch, setting.conditions.now)
+  with_pots(line, if can_go_on(batch, setting.total) { ready } else { none }, setting.hall())
+}
+
+spec fn can_go_on(batch: Batch, total: Resources) -> Bool {
+  can_cook(batch.recipe, total)
+    and (batch.stage is not :soaking(_) or can_prepare(batch.recipe, total))
 }
 
 pub spec fn is_idle(batch: Batch, now: Int) -> Bool {
@@ -85,22 +121,20 @@ pub spec fn is_stuck(batch: Batch, setting: Setting) -> Bool {
     return has_burners(setting.dish.half, setting) or has_burners(setting.dish.full, setting)
   }
 
-  can_go_on = can_cook(batch.recipe, setting.total)
-    and (batch.stage is not :soaking(_) or can_prepare(batch.recipe, setting.total))
-  not can_go_on
+  not can_go_on(batch, setting.total)
     and (can_make(setting.dish.half, setting.total) or can_make(setting.dish.full, setting.total))
 }
 
 // ---- New batches ----
 
-pub spec fn new_work(lasts: Int, count: Int, setting: Setting) -> [Work] {
+pub spec fn new_work(line: Line, count: Int, setting: Setting) -> [Work] {
   if count <= 0 { return [] }
-  size = right_size(lasts, setting)
+  size = right_size(line.lasts, setting)
   recipe = recipe_for(size, setting.dish)
   ready = setting.conditions.now + making_time(recipe)
-  if is_too_late(lasts, ready, setting) { return [] }
-  [Work { dish: setting.id, batch: none, size, spare_seconds: lasts - ready }]
-    + new_work(with_uncooked(lasts, recipe, ready, setting), count - 1, setting)
+  if is_too_late(line.lasts, ready, setting) { return [] }
+  [Work { dish: setting.id, batch: none, size, spare_seconds: line.lasts - ready }]
+    + new_work(with_uncooked(line, recipe, ready, setting.hall()), count - 1, setting)
 }
 
 pub spec fn right_size(lasts: Int, setting: Setting) -> BatchSize {
@@ -133,9 +167,12 @@ pub spec fn right_size(lasts: Int, setting: Setting) -> BatchSize {
 // ---- Any batch ----
 
 // It isn't finished until the margin before it's needed.
-pub spec fn with_uncooked(lasts: Int, recipe: Recipe, ready: Int, setting: Setting) -> Int {
-  done = max(ready, lasts - setting.conditions.margin)
-  with_pot(lasts, Int(recipe.servings) * 100, done, done, setting.hall())
+pub spec fn with_uncooked(line: Line, recipe: Recipe, ready: Int, hall: Hall) -> Line {
+  with_batch(line, recipe, max(ready, line.lasts - hall.conditions.margin), hall)
+}
+
+pub spec fn with_batch(line: Line, recipe: Recipe, done: Int, hall: Hall) -> Line {
+  Line { ..line, lasts: with_pot(line.lasts, Int(recipe.servings) * 100, done, done, hall) }
 }
 
 pub spec fn is_too_late(needed_at: Int, ready: Int, setting: Setting) -> Bool {

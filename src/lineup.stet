@@ -1,0 +1,67 @@
+// Puts a dish's unfinished batches in the order that they'll be served. The pots that are cooking
+// go first, but a batch that would be in time goes ahead of one that will be too late.
+
+import ./batch { Batch, fresh_amount }
+import ./forecast { Hall }
+import ./menu { DishId, Recipe }
+import ./supply { Conditions, Supply }
+import ./workload { Line }
+
+pub type Lineup {
+  // The batches that have their places.
+  pub readonly supply: Supply,
+  // The pots that are cooking, soonest first, and how many of those have their places.
+  cooking: List<Batch>,
+  placed: Size = 0,
+} where placed <= cooking.size
+
+pub spec fn Lineup.line(self) -> Line {
+  Line { lasts: @supply.lasts_until, cooking: @cooking[@placed..] }
+}
+
+pub fn Lineup.new(
+  batches: [Batch],
+  dish: DishId,
+  servings_per_100_guests: u16,
+  conditions: Conditions,
+) -> Lineup {
+  spec hall = Hall { conditions, appetite: servings_per_100_guests }
+
+  proved require forecast.is_soonest_first(batches, conditions.now)
+  claim result.supply.hall() == hall and result.line() == workload.line_of(batches, dish, hall)
+
+  Lineup {
+    supply: Supply.on_hand(batches, dish, servings_per_100_guests, conditions),
+    cooking: batches.filter(batch => batch.dish == dish and batch.stage is :cooking(_)),
+  }
+}
+
+// Adds the pots that are cooking. If another batch could be ready at `stand_in`, this stops at the
+// first pot that will be too late where that batch wouldn't.
+pub fn Lineup.add_cooking(edit self, stand_in: Int?) {
+  claim @supply.hall() == (old self).supply.hall()
+  claim @line() == workload.with_pots((old self).line(), stand_in, @supply.hall())
+
+  while @cooking.get(@placed) is some(pot) {
+    invariant @supply.hall() == (old self).supply.hall()
+    invariant workload.with_pots(@line(), stand_in, @supply.hall())
+      == workload.with_pots((old self).line(), stand_in, @supply.hall())
+
+    ready_at = pot.earliest_ready(@supply.conditions.now)
+    if not @supply.lasts_to(ready_at) and stand_in is some(time) and time <= @supply.lasts_until {
+      return
+    }
+
+    @supply.add(fresh_amount(pot.recipe), ready_at)
+    @placed += 1
+  }
+}
+
+// Adds a batch that could be finished by `earliest`. If it isn't needed by then, it will wait
+// uncooked, and so its holding time won't start.
+pub fn Lineup.add_uncooked(edit self, recipe: Recipe, earliest: Int) {
+  claim @supply.hall() == (old self).supply.hall()
+  claim @line() == workload.with_uncooked((old self).line(), recipe, earliest, @supply.hall())
+
+  @supply.add(fresh_amount(recipe), max(earliest, @supply.lasts_until - @supply.conditions.margin))
+}
