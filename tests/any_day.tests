@@ -4,7 +4,7 @@ import ../langar { Advice, Hours, Kitchen, Setup }
 import ../src/batch { Batch }
 import ../src/crowd { Crowd }
 import ../src/menu { BatchSize, Dish, Step, Time }
-import ./sample { dishes, minute, setup }
+import ./sample { dishes, follow, minute, setup }
 
 type Few = u16 where it <= 6
 type Which = Int where 0 <= it <= 1
@@ -85,12 +85,7 @@ fn Day.press(edit self, press: Press) {
       @crowds.push(Crowd { id, guests, starts_at, ends_at })
     }
     :cancel(at) => if at < @crowds.size { @kitchen.cancel_crowd(@now, @crowds.remove(at).id) }
-    :follow_calls => for call in advice.calls {
-      match call.batch {
-        some(id) => @kitchen.move_on(@now, id, call.step)
-        none => _ = @kitchen.start(@now, call.dish, call.size, call.step)
-      }
-    }
+    :follow_calls => for call in advice.calls { follow(edit @kitchen, @now, call) }
   }
 }
 

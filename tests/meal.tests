@@ -2,11 +2,11 @@
 // sees what a display would report: rough counts every five minutes, and the cooks' buttons.
 
 import ../langar { Hours, Kitchen, Setup }
-import ../src/batch { Batch, BatchId }
+import ../src/batch { BatchId }
 import ../src/crowd { Crowd }
 import ../src/menu { Dish, Recipe, Time }
 import ../src/resources { Resources }
-import ./sample { dishes, display_menu, display_setup, minute, setup }
+import ./sample { dishes, display_menu, display_setup, follow, is_done, minute, setup }
 
 const opens = 180
 const closes = 480
@@ -42,14 +42,6 @@ type Meal {
 fn Meal.percent_fed(self) -> Int { @eaten * 100 / @wanted }
 fn Meal.percent_wasted(self) -> Int { (@cooked - @eaten) * 100 / @cooked }
 
-fn is_done(batch: Batch, now: Time) -> Bool {
-  match batch.stage {
-    :preparing(began) => now >= began + minute(batch.recipe.prepare_minutes)
-    :cooking(began) => now >= began + minute(batch.recipe.cook_minutes)
-    else => false
-  }
-}
-
 fn Meal.work(edit self, now: Time) {
   before = @kitchen.advise(now)
   for id in before.expired { @kitchen.empty_pot(now, id) }
@@ -61,12 +53,7 @@ fn Meal.work(edit self, now: Time) {
     }
   }
 
-  for call in @kitchen.advise(now).calls {
-    match call.batch {
-      some(id) => @kitchen.move_on(now, id, call.step)
-      none => _ = @kitchen.start(now, call.dish, call.size, call.step)
-    }
-  }
+  for call in @kitchen.advise(now).calls { follow(edit @kitchen, now, call) }
 }
 
 fn Meal.serve(edit self, now: Time, guests: Int) {

@@ -1,7 +1,8 @@
 // A small kitchen that the tests share.
 
 import ../langar { Hours, Kitchen, Setup }
-import ../src/batch { BatchId }
+import ../src/batch { Batch, BatchId }
+import ../src/demand { Call }
 import ../src/menu { Dish, DishId, Recipe, Time }
 import ../src/resources { Resources }
 
@@ -55,6 +56,22 @@ pub fn add_food(edit kitchen: Kitchen, now: Time, dish: DishId) -> BatchId {
   id = kitchen.start(now, dish, :full, :cook)
   kitchen.finish(now, id)
   id
+}
+
+pub fn follow(edit kitchen: Kitchen, now: Time, call: Call) {
+  match call.batch {
+    some(id) => kitchen.move_on(now, id, call.step)
+    none => _ = kitchen.start(now, call.dish, call.size, call.step)
+  }
+}
+
+// Whether the time for its preparing or cooking is up.
+pub fn is_done(batch: Batch, now: Time) -> Bool {
+  match batch.stage {
+    :preparing(began) => now >= began + minute(batch.recipe.prepare_minutes)
+    :cooking(began) => now >= began + minute(batch.recipe.cook_minutes)
+    else => false
+  }
 }
 
 // Returns the hundredths of a serving in each finished batch.

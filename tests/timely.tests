@@ -3,7 +3,7 @@
 import ../langar { Hours, Kitchen }
 import ../src/demand { Call }
 import ../src/menu { Time }
-import ./sample { dal, display_menu, display_setup, time_of }
+import ./sample { dal, display_menu, display_setup, follow, is_done, time_of }
 
 // Half dal cooks in 20 minutes, and batch 1 lasts until it expires at 14:15.
 fn quiet_afternoon() -> Kitchen {
@@ -81,4 +81,48 @@ test "a prepared half waits behind a pot that's just in time" {
   kitchen.finish(time_of(13, 30), kitchen.start(time_of(13, 20), dal, :half, :prepare))
   _ = kitchen.start(time_of(13, 30), dal, :full, :cook)
   expect calls_at(edit kitchen, time_of(13, 45)).is_empty()
+}
+
+// ---- Following the calls ----
+
+// Draws the board each minute until closing, reports the steps whose time is up, and follows the
+// first call until none is left. Returns all that went wrong.
+fn follow_calls(edit kitchen: Kitchen, from: Time) -> List<Text> {
+  var faults = List<Text>(), now = from, advice = kitchen.advise(from)
+  while not advice.has_closed {
+    for batch in advice.batches {
+      if is_done(batch, now) { kitchen.finish(now, batch.id) }
+    }
+
+    advice = kitchen.advise(now)
+    time = "{now / 3600}:{(now / 60 % 60).zero_pad(2)}"
+    while advice.calls.first() is some(call) {
+      if call.spare_seconds < 0 { faults.push("{time} late: {describe(call)}") }
+      follow(edit kitchen, now, call)
+      advice = kitchen.advise(now)
+    }
+
+    now += 60
+    if advice.dishes[0].runs_out_at is some(out_at) and out_at < now { faults.push("{time} out") }
+    advice = kitchen.advise(now)
+  }
+
+  faults
+}
+
+test "a full batch isn't called ahead of the half that's needed before it" {
+  var kitchen = with_two_crowds()
+  expect follow_calls(edit kitchen, from: time_of(12, 15)) == []
+}
+
+test "a booking for later doesn't make the next call late" {
+  var kitchen = quiet_afternoon()
+  _ = kitchen.book_crowd(time_of(12, 15), 300, time_of(16, 10), time_of(16, 25))
+  expect follow_calls(edit kitchen, from: time_of(12, 15)) == []
+}
+
+test "with no booking, that call is for a half, at the margin" {
+  var kitchen = quiet_afternoon()
+  for now in time_of(12, 15)..time_of(13, 5) by 60 { expect calls_at(edit kitchen, now).is_empty() }
+  expect calls_at(edit kitchen, time_of(13, 5)) == ["soak half #0, 10"]
 }
