@@ -1,9 +1,11 @@
 // Calls that have to come in time, though one size takes much longer than the other.
 
-import ../langar { Hours, Kitchen }
+import random { Rng }
+import ../langar { Hours, Kitchen, Setup }
 import ../src/demand { Call }
-import ../src/menu { Time }
-import ./sample { dal, display_menu, display_setup, follow, is_done, time_of }
+import ../src/menu { Dish, Recipe, Time }
+import ../src/resources { Resources }
+import ./sample { dal, display_menu, display_setup, follow, is_done, minute, time_of }
 
 // Half dal cooks in 20 minutes, and batch 1 lasts until it expires at 14:15.
 fn quiet_afternoon() -> Kitchen {
@@ -125,4 +127,52 @@ test "with no booking, that call is for a half, at the margin" {
   var kitchen = quiet_afternoon()
   for now in time_of(12, 15)..time_of(13, 5) by 60 { expect calls_at(edit kitchen, now).is_empty() }
   expect calls_at(edit kitchen, time_of(13, 5)) == ["soak half #0, 10"]
+}
+
+// Generated numbers lean toward the ends of their ranges, so these are drawn from a seed.
+fn draw(edit rng: Rng, least: Int, most: Int) -> u16 { u16(least + rng.below(most - least + 1)) }
+
+fn draw_recipe(edit rng: Rng, servings: u16) -> Recipe {
+  Recipe {
+    servings,
+    soak_minutes: draw(edit rng, 0, 1) * draw(edit rng, 1, 30),
+    prepare_minutes: draw(edit rng, 0, 1) * draw(edit rng, 1, 15),
+    prepare_hands: 1,
+    cook_minutes: draw(edit rng, 5, 50),
+    cook_hands: 1,
+    burners: 1,
+  }
+}
+
+// It has one dish, and either size may be much the quicker. Nothing has to be begun before 9:00.
+fn draw_ample_kitchen(edit rng: Rng, crowds: Int) -> Kitchen {
+  servings = draw(edit rng, 30, 120)
+  dish = Dish {
+    servings_per_100_guests: draw(edit rng, 50, 130),
+    full: draw_recipe(edit rng, servings * 2),
+    half: draw_recipe(edit rng, servings),
+  }
+
+  (noon, length) = (time_of(12, 0), draw(edit rng, 120, 360))
+  plan = Setup {
+    ..display_setup,
+    resources: Resources { burners: 999, pots: 999, hands: 999 },
+    margin_minutes: draw(edit rng, 1, 15),
+    expected_guests_per_hour: draw(edit rng, 0, 20) * draw(edit rng, 1, 20),
+    hours: Hours { opens_at: noon, closes_at: noon + minute(length) },
+  }
+
+  var kitchen = Kitchen.new(0, plan, [dish])
+  for _ in 0..crowds {
+    (guests, starts_at) = (draw(edit rng, 20, 300), noon + minute(draw(edit rng, 0, length - 1)))
+    _ = kitchen.book_crowd(0, guests, starts_at, starts_at + minute(draw(edit rng, 2, 30)))
+  }
+
+  kitchen
+}
+
+test "cooks who follow every call in an ample kitchen feed any booked crowds" (seed: u32) {
+  var rng = random.new(seed)
+  var kitchen = draw_ample_kitchen(edit rng, crowds: 1 + seed % 4)
+  expect follow_calls(edit kitchen, from: time_of(9, 0)).first() == none
 }
