@@ -107,6 +107,9 @@ And the rest:
   more than a half would be served before closing, or if the kitchen only has the hands for a half.
   But it's full if only a full one can be made before closing. How long either size takes to eat is
   counted from when a full one would first be served.
+- With a crowd booked within the hours, even one that has ended, that size gives way to the other if
+  it would be late or out of turn, and the other wouldn't and can be made before closing. It's out
+  of turn if it would be due before a batch that's needed ahead of it was due or begun.
 - How much sooner a batch can be made and still keep goes by how long it takes to eat from when it's
   needed.
 - If a batch's cooking takes more burners than the whole kitchen has, a step that's due waits, short

@@ -123,7 +123,7 @@ pub fn upcoming_jobs(
     // be called in its place, and the dish would stay out.
     is_stuck = should_replace(batch, dish, total)
     prove is_stuck == workload.is_stuck(batch, setting)
-    if not is_stuck { lineup.add_uncooked(batch.recipe, ready_at) }
+    if not is_stuck { lineup.add_begun(batch) }
   }
 
   lineup.add_cooking(stand_in: none)
@@ -143,8 +143,8 @@ pub fn upcoming_jobs(
     }
 
     supply = lineup.supply
-    size = choose_size(dish, supply, conditions, total)
-    prove size == workload.right_size(supply.lasts_until, setting)
+    size = choose_size(dish, lineup, conditions, total)
+    prove size == workload.right_size(lineup.line(), setting)
     recipe = dish.recipe(size)
     ready_at = Int(now) + recipe.total_duration()
     if not supply.has_use_for(ready_at) { break }
@@ -161,7 +161,7 @@ pub fn upcoming_jobs(
     }
 
     jobs.push(new_job(call, recipe, true, supply, conditions))
-    lineup.add_uncooked(recipe, ready_at)
+    lineup.add_new(recipe)
   }
 
   jobs
@@ -187,8 +187,20 @@ fn new_job(
   }
 }
 
+// Around a crowd, the usual size can change from one batch, or one minute, to the next. So it gives
+// way if it would be late, or be called out of turn and take the place of the batch ahead of it.
+fn choose_size(dish: Dish, lineup: Lineup, conditions: Conditions, total: Resources) -> BatchSize {
+  usual = usual_size(dish, lineup.supply, conditions, total)
+  other: BatchSize = if usual is :full { :half } else { :full }
+  gives_way = not lineup.can_be_next(dish.recipe(usual))
+    and lineup.can_be_next(dish.recipe(other))
+    and is_possible(dish.recipe(other), conditions, total)
+    and conditions.has_crowd()
+  if gives_way { other } else { usual }
+}
+
 // A batch is full unless that would be wasted, or the kitchen can only manage a half.
-fn choose_size(dish: Dish, supply: Supply, conditions: Conditions, total: Resources) -> BatchSize {
+fn usual_size(dish: Dish, supply: Supply, conditions: Conditions, total: Resources) -> BatchSize {
   if only_size_with_burners(dish, total) is some(size) { return size }
 
   // Nothing says that a half is the quicker or the smaller job.

@@ -161,10 +161,10 @@ pub proof fn right_work_avoids_them(
   if needs_new_batch(batches, setting) {
     prove every batch in started { workload.is_stuck(batch, setting) }
     prove could_be_served(
-      recipe_for(workload.right_size(food, setting), setting.dish),
+      recipe_for(workload.right_size(line, setting), setting.dish),
       setting,
     ) by {
-      unfold workload.right_size(food, setting)
+      unfold workload.right_size(line, setting)
     }
 
     first = workload.new_work(line, free_pots + 1, setting)[0]
@@ -174,8 +174,8 @@ pub proof fn right_work_avoids_them(
   size: BatchSize = if setting.dish.full.burners <= setting.total.burners { :full } else { :half }
   if needs_size(size, batches, setting) {
     prove every batch in started { workload.is_stuck(batch, setting) }
-    prove workload.right_size(food, setting) == size by {
-      unfold workload.right_size(food, setting)
+    prove workload.right_size(line, setting) == size by {
+      unfold workload.right_size(line, setting)
     }
 
     prove workload.times_listed(workload.new_work(line, free_pots + 1, setting)[0], listed) > 0
@@ -207,8 +207,7 @@ proof fn no_pot_is_lost(line: Line, stand_in: Int?, hall: Hall) {
   if line.cooking.first() is some(pot) {
     forecast.first_pot_goes_first(line.lasts, line.cooking, hall)
     rest = Line { ..line, cooking: line.cooking[1..] }
-    done = forecast.ready_at(pot, hall.conditions.now)
-    no_pot_is_lost(workload.with_batch(rest, pot.recipe, done, hall), stand_in, hall)
+    no_pot_is_lost(workload.with_cooking_pot(rest, pot, hall), stand_in, hall)
   }
 }
 
@@ -249,9 +248,7 @@ proof fn new_work_is_beyond(food: Int, line: Line, count: Int, setting: Setting)
   claim every work in workload.new_work(line, count, setting) { is_beyond(work, food, setting) }
 
   if count > 0 {
-    recipe = recipe_for(workload.right_size(line.lasts, setting), setting.dish)
-    ready = setting.conditions.now + making_time(recipe)
-    next = workload.with_uncooked(line, recipe, ready, setting.hall())
-    new_work_is_beyond(food, next, count - 1, setting)
+    recipe = recipe_for(workload.right_size(line, setting), setting.dish)
+    new_work_is_beyond(food, workload.with_new(line, recipe, setting.hall()), count - 1, setting)
   }
 }

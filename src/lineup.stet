@@ -13,10 +13,12 @@ pub type Lineup {
   // The pots that are cooking, soonest first, and how many of those have their places.
   cooking: List<Batch>,
   placed: Size = 0,
+  // A new batch that had to be begun before this would be late, or due before one that's ahead.
+  pub readonly next_start: Int,
 } where placed <= cooking.size
 
 pub spec fn Lineup.line(self) -> Line {
-  Line { lasts: @supply.lasts_until, cooking: @cooking[@placed..] }
+  Line { lasts: @supply.lasts_until, cooking: @cooking[@placed..], next_start: @next_start }
 }
 
 pub fn Lineup.new(
@@ -33,6 +35,7 @@ pub fn Lineup.new(
   Lineup {
     supply: Supply.on_hand(batches, dish, servings_per_100_guests, conditions),
     cooking: batches.filter(batch => batch.dish == dish and batch.stage is :cooking(_)),
+    next_start: conditions.now,
   }
 }
 
@@ -52,16 +55,42 @@ pub fn Lineup.add_cooking(edit self, stand_in: Int?) {
       return
     }
 
+    @note_start(pot)
     @supply.add(fresh_amount(pot.recipe), ready_at)
     @placed += 1
   }
 }
 
+// Adds a batch that has been begun, but isn't cooking yet.
+pub fn Lineup.add_begun(edit self, batch: Batch) {
+  claim @supply.hall() == (old self).supply.hall()
+  claim @line() == workload.with_begun((old self).line(), batch, @supply.hall())
+
+  @note_start(batch)
+  @add_uncooked(batch.recipe, batch.earliest_ready(@supply.conditions.now))
+}
+
+pub fn Lineup.add_new(edit self, recipe: Recipe) {
+  claim @supply.hall() == (old self).supply.hall()
+  claim @line() == workload.with_new((old self).line(), recipe, @supply.hall())
+
+  @next_start = max(@next_start, @supply.lasts_until - recipe.total_duration())
+  @add_uncooked(recipe, Int(@supply.conditions.now) + recipe.total_duration())
+}
+
+// Whether a new batch of this recipe would be in time, and in its turn.
+pub fn Lineup.can_be_next(self, recipe: Recipe) -> Bool {
+  @supply.lasts_until - recipe.total_duration() >= @next_start
+}
+
+// A batch that was begun early counts as having been due then, or it would hold up those behind it.
+fn Lineup.note_start(edit self, batch: Batch) {
+  due_for = batch.earliest_ready(@supply.conditions.now) + @supply.conditions.margin
+  @next_start = max(@next_start, min(@supply.lasts_until, due_for) - batch.recipe.total_duration())
+}
+
 // Adds a batch that could be finished by `earliest`. If it isn't needed by then, it will wait
 // uncooked, and so its holding time won't start.
-pub fn Lineup.add_uncooked(edit self, recipe: Recipe, earliest: Int) {
-  claim @supply.hall() == (old self).supply.hall()
-  claim @line() == workload.with_uncooked((old self).line(), recipe, earliest, @supply.hall())
-
+fn Lineup.add_uncooked(edit self, recipe: Recipe, earliest: Int) {
   @supply.add(fresh_amount(recipe), max(earliest, @supply.lasts_until - @supply.conditions.margin))
 }

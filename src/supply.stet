@@ -19,6 +19,11 @@ pub data Conditions {
   schedule: Frozen<Schedule>,
 }
 
+// Whether any crowd is booked within the hours, even one that has ended.
+pub fn Conditions.has_crowd(self) -> Bool {
+  @schedule.guests_between(pace: 0, from: @opens_at, to: @closes_at) > 0
+}
+
 // A dish's batches, laid end to end in the order that they'll be eaten.
 pub type Supply {
   pub readonly conditions: Conditions,

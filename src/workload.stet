@@ -1,6 +1,7 @@
 // The work that the food leaves to be done, and each piece's time to spare, as the claims use them.
 // Like rules.stet, this calls none of the library's code.
 
+import ./arrivals
 import ./batch { Batch }
 import ./demand { Call }
 import ./forecast { Hall, eaten_at, on_hand_until, ready_at, with_pot }
@@ -44,10 +45,15 @@ pub spec fn needed(batches: [Batch], free_pots: Int, setting: Setting) -> [Work]
 }
 
 // How long the batches so far last, and the cooking pots that are still to follow them.
-pub spec data Line { lasts: Int, cooking: List<Batch> }
+// `next_start` is the latest that any of them has to be begun, and no earlier than now.
+pub spec data Line { lasts: Int, cooking: List<Batch>, next_start: Int }
 
 pub spec fn line_of(batches: [Batch], dish: Int, hall: Hall) -> Line {
-  Line { lasts: on_hand_until(batches, dish, hall), cooking: forecast.cooking(batches, dish) }
+  Line {
+    lasts: on_hand_until(batches, dish, hall),
+    cooking: forecast.cooking(batches, dish),
+    next_start: hall.conditions.now,
+  }
 }
 
 // ---- Pots that are cooking ----
@@ -64,7 +70,11 @@ pub spec fn with_pots(line: Line, stand_in: Int?, hall: Hall) -> Line {
   }
 
   rest = Line { ..line, cooking: line.cooking[1..] }
-  with_pots(with_batch(rest, pot.recipe, done, hall), stand_in, hall)
+  with_pots(with_cooking_pot(rest, pot, hall), stand_in, hall)
+}
+
+pub spec fn with_cooking_pot(line: Line, pot: Batch, hall: Hall) -> Line {
+  with_food(after_begun(line, pot, hall), pot.recipe, ready_at(pot, hall.conditions.now), hall)
 }
 
 // ---- Batches that have been started ----
@@ -95,7 +105,12 @@ pub spec fn with_started(line: Line, batches: [Batch], setting: Setting) -> Line
   ahead = ahead_of(last, with_started(line, batches[..batches.size - 1], setting), setting)
   ready = ready_at(last, setting.conditions.now)
   if is_too_late(ahead.lasts, ready, setting) or is_stuck(last, setting) { return ahead }
-  with_uncooked(ahead, last.recipe, ready, setting.hall())
+  with_begun(ahead, last, setting.hall())
+}
+
+pub spec fn with_begun(line: Line, batch: Batch, hall: Hall) -> Line {
+  ready = ready_at(batch, hall.conditions.now)
+  with_uncooked(after_begun(line, batch, hall), batch.recipe, ready, hall)
 }
 
 // Only a batch that the kitchen could finish stands in for a pot.
@@ -129,24 +144,45 @@ pub spec fn is_stuck(batch: Batch, setting: Setting) -> Bool {
 
 pub spec fn new_work(line: Line, count: Int, setting: Setting) -> [Work] {
   if count <= 0 { return [] }
-  size = right_size(line.lasts, setting)
+  size = right_size(line, setting)
   recipe = recipe_for(size, setting.dish)
   ready = setting.conditions.now + making_time(recipe)
   if is_too_late(line.lasts, ready, setting) { return [] }
   [Work { dish: setting.id, batch: none, size, spare_seconds: line.lasts - ready }]
-    + new_work(with_uncooked(line, recipe, ready, setting.hall()), count - 1, setting)
+    + new_work(with_new(line, recipe, setting.hall()), count - 1, setting)
 }
 
-pub spec fn right_size(lasts: Int, setting: Setting) -> BatchSize {
+pub spec fn with_new(line: Line, recipe: Recipe, hall: Hall) -> Line {
+  ready = hall.conditions.now + making_time(recipe)
+  with_uncooked(after_start(line, line.lasts - making_time(recipe)), recipe, ready, hall)
+}
+
+pub spec fn right_size(line: Line, setting: Setting) -> BatchSize {
   opaque
 
+  conditions = setting.conditions
+  usual = usual_size(line.lasts, setting)
+  flow = setting.hall().flow()
+  booked = arrivals.due_between(conditions.opens_at, conditions.closes_at, flow.crowds, flow.hours)
+  if booked <= 0 or keeps_its_turn(recipe_for(usual, setting.dish), line) { return usual }
+
+  other: BatchSize = if usual is :half { :full } else { :half }
+  recipe = recipe_for(other, setting.dish)
+  if can_be_served(recipe, setting) and keeps_its_turn(recipe, line) { other } else { usual }
+}
+
+spec fn keeps_its_turn(recipe: Recipe, line: Line) -> Bool {
+  line.next_start + making_time(recipe) <= line.lasts
+}
+
+spec fn usual_size(lasts: Int, setting: Setting) -> BatchSize {
   conditions = setting.conditions
   (full, half) = (setting.dish.full, setting.dish.half)
   if has_burners(full, setting) != has_burners(half, setting) {
     return if has_burners(full, setting) { :full } else { :half }
   }
 
-  if can_make(full, setting.total) and conditions.now + making_time(full) < conditions.closes_at {
+  if can_be_served(full, setting) {
     if not can_make(half, setting.total) { return :full }
     if conditions.now + making_time(half) >= conditions.closes_at { return :full }
   }
@@ -167,12 +203,22 @@ pub spec fn right_size(lasts: Int, setting: Setting) -> BatchSize {
 // ---- Any batch ----
 
 // It isn't finished until the margin before it's needed.
-pub spec fn with_uncooked(line: Line, recipe: Recipe, ready: Int, hall: Hall) -> Line {
-  with_batch(line, recipe, max(ready, line.lasts - hall.conditions.margin), hall)
+spec fn with_uncooked(line: Line, recipe: Recipe, ready: Int, hall: Hall) -> Line {
+  with_food(line, recipe, max(ready, line.lasts - hall.conditions.margin), hall)
 }
 
-pub spec fn with_batch(line: Line, recipe: Recipe, done: Int, hall: Hall) -> Line {
+spec fn with_food(line: Line, recipe: Recipe, done: Int, hall: Hall) -> Line {
   Line { ..line, lasts: with_pot(line.lasts, Int(recipe.servings) * 100, done, done, hall) }
+}
+
+// One that was begun with more than the margin to spare counts as having had just the margin.
+spec fn after_begun(line: Line, batch: Batch, hall: Hall) -> Line {
+  needed_at = min(line.lasts, ready_at(batch, hall.conditions.now) + hall.conditions.margin)
+  after_start(line, needed_at - making_time(batch.recipe))
+}
+
+spec fn after_start(line: Line, start_by: Int) -> Line {
+  Line { ..line, next_start: max(line.next_start, start_by) }
 }
 
 pub spec fn is_too_late(needed_at: Int, ready: Int, setting: Setting) -> Bool {
@@ -201,4 +247,9 @@ spec fn can_cook(recipe: Recipe, total: Resources) -> Bool {
 
 spec fn can_make(recipe: Recipe, total: Resources) -> Bool {
   can_prepare(recipe, total) and can_cook(recipe, total)
+}
+
+spec fn can_be_served(recipe: Recipe, setting: Setting) -> Bool {
+  can_make(recipe, setting.total)
+    and setting.conditions.now + making_time(recipe) < setting.conditions.closes_at
 }

@@ -85,6 +85,35 @@ test "a prepared half waits behind a pot that's just in time" {
   expect calls_at(edit kitchen, time_of(13, 45)).is_empty()
 }
 
+// ---- Sizes ----
+
+test "a booking only turns a half into a full batch while that would be in time" {
+  var kitchen = quiet_afternoon()
+  (now, call) = each((time_of(12, 50), "soak full #0, 0"), (time_of(13, 5), "soak half #0, 10"))
+  _ = kitchen.book_crowd(now, 200, time_of(15, 30), time_of(15, 40))
+  expect calls_at(edit kitchen, now) == [call]
+}
+
+test "a late full batch only gives way to a half if a crowd is booked within the hours" {
+  var kitchen = Kitchen.new(0, display_setup, [display_menu[dal]])
+  now = time_of(10, 40)
+  _ = kitchen.book_crowd(now, 50, time_of(15, 0), time_of(15, 10))
+  expect calls_at(edit kitchen, now) == ["soak full #0, -5"]
+  id = kitchen.book_crowd(now, 50, time_of(14, 0), time_of(14, 10))
+  expect calls_at(edit kitchen, now) == ["soak half #0, 5"]
+  kitchen.cancel_crowd(now, id)
+  expect calls_at(edit kitchen, now) == ["soak full #0, -5"]
+}
+
+test "a half that the cooks began early doesn't turn a crowd's batches into halves" {
+  var kitchen = Kitchen.new(0, display_setup, [display_menu[dal]])
+  kitchen.set_equipment(0, 20, 8)
+  kitchen.set_volunteers(0, 20)
+  _ = kitchen.book_crowd(0, 600, time_of(12, 0), time_of(12, 40))
+  _ = kitchen.start(time_of(10, 0), dal, :half, :soak)
+  expect calls_at(edit kitchen, time_of(10, 31)) == ["soak full #0, 9"]
+}
+
 // ---- Following the calls ----
 
 // Draws the board each minute until closing, reports the steps whose time is up, and follows the
