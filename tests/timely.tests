@@ -158,6 +158,13 @@ test "with no booking, that call is for a half, at the margin" {
   expect calls_at(edit kitchen, time_of(13, 5)) == ["soak half #0, 10"]
 }
 
+test "a slow half for the end of the meal doesn't take the place of the full batch before it" {
+  dish = Dish { ..display_menu[dal], half: Recipe { ..display_menu[dal].half, cook_minutes: 90 } }
+  var kitchen = Kitchen.new(0, Setup { ..display_setup, expected_guests_per_hour: 300 }, [dish])
+  kitchen.set_equipment(0, 20, 20)
+  expect follow_calls(edit kitchen, from: time_of(9, 0)) == []
+}
+
 // Generated numbers lean toward the ends of their ranges, so these are drawn from a seed.
 fn draw(edit rng: Rng, least: Int, most: Int) -> u16 { u16(least + rng.below(most - least + 1)) }
 
