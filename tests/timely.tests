@@ -212,3 +212,9 @@ test "cooks who follow every call in an ample kitchen feed any booked crowds" (s
   var kitchen = draw_ample_kitchen(edit rng, crowds: 1 + seed % 4)
   expect follow_calls(edit kitchen, from: time_of(9, 0)).first() == none
 }
+
+test "cooks who follow every call in an ample kitchen feed a hall with no crowds" (seed: u32) {
+  var rng = random.new(seed)
+  var kitchen = draw_ample_kitchen(edit rng, crowds: 0)
+  expect follow_calls(edit kitchen, from: time_of(9, 0)).first() == none
+}
