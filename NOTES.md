@@ -110,6 +110,8 @@ And the rest:
 - With a crowd booked within the hours, even one that has ended, that size gives way to the other if
   it would be late or out of turn, and the other wouldn't and can be made before closing. It's out
   of turn if it would be due before a batch that's needed ahead of it was due or begun.
+- A dish's new batches come due in the order that they're needed. One that's ahead of a slower batch
+  with less time to spare is due a margin before that is, as far as it will keep.
 - How much sooner a batch can be made and still keep goes by how long it takes to eat from when it's
   needed.
 - If a batch's cooking takes more burners than the whole kitchen has, a step that's due waits, short

@@ -25,7 +25,7 @@ pub fn due_calls(jobs: [Job], total: Resources, free_pots: u16, margin: Span) ->
       <= jobs.count(job => job.call is some(call) and call.batch == named)
   }
 
-  early = head_starts(jobs, total, free_pots)
+  early = head_starts(jobs, total, free_pots, margin)
   var calls = List<Call>()
   for at, job in jobs {
     invariant every named: BatchId {
@@ -42,7 +42,7 @@ pub fn due_calls(jobs: [Job], total: Resources, free_pots: u16, margin: Span) ->
 // Returns how much earlier than its own last moment each job's next step has to begin. It books the
 // burners and hands backward from the future, so that each step has them as late as the steps after
 // it allow.
-fn head_starts(jobs: [Job], total: Resources, free_pots: u16) -> List<Int> {
+fn head_starts(jobs: [Job], total: Resources, free_pots: u16, margin: Span) -> List<Int> {
   proved require every job in jobs { job.most_early >= 0 }
   claim result.size == jobs.size and every at, job in jobs { 0 <= result[at] <= job.most_early }
 
@@ -78,8 +78,35 @@ fn head_starts(jobs: [Job], total: Resources, free_pots: u16) -> List<Int> {
     }
   }
 
+  keep_turns(edit early, jobs, margin)
   for at in without_pots(jobs, total, free_pots) { early[at] = 0 }
   early
+}
+
+// Whichever of a dish's new batches is begun takes the place of the first. So they have to come due
+// in the order that they're needed.
+fn keep_turns(edit early: [Int], jobs: [Job], margin: Span) {
+  proved require early.size == jobs.size
+    and every at, job in jobs { 0 <= early[at] <= job.most_early }
+  claim every at, job in jobs { 0 <= early[at] <= job.most_early }
+
+  for at in reverse 1..jobs.size {
+    slack = slack_between(jobs[at - 1], jobs[at], margin) else continue
+    early[at - 1] = max(early[at - 1], min(early[at] - slack, jobs[at - 1].most_early))
+  }
+}
+
+// Returns how much more of a head start a job may have than the one ahead of it, or none unless
+// they're new batches of one dish. If it has less time to spare, it would be listed first, so the
+// one ahead has to be due a whole margin sooner.
+fn slack_between(ahead: Job, behind: Job, margin: Span) -> Int? {
+  (first, second) = (try ahead.call, try behind.call)
+  if first.dish != second.dish or first.batch is not none or second.batch is not none {
+    return none
+  }
+
+  slack = second.spare_seconds - first.spare_seconds
+  if slack < 0 { slack - margin } else { slack }
 }
 
 // Returns the positions of the new batches that have no pot, once the more urgent ones have theirs.
