@@ -1,8 +1,10 @@
 // Throwing out expired pots. The display's guests eat a half pot of rice in 40 minutes.
 
-import ../langar { Kitchen }
-import ../src/menu { DishId }
-import ./sample { amounts, display_menu, display_setup, time_of }
+import random { Rng }
+import ../langar { Hours, Kitchen, Setup }
+import ../src/batch { Batch }
+import ../src/menu { DishId, Time }
+import ./sample { amounts, display_menu, display_setup, draw, minute, time_of }
 
 const rice: DishId = 2
 
@@ -31,4 +33,53 @@ test "a high count shows that it didn't" {
   outlook = kitchen.advise(time_of(13, 0)).dishes[rice]
   expect amounts(edit kitchen, time_of(13, 0)) == [0]
   expect outlook.offered == 2 and outlook.runs_out_at == Int(time_of(13, 0))
+}
+
+// Makes any report that bears on what's left in these batches. It may be refused.
+fn report_anything(edit kitchen: Kitchen, edit rng: Rng, now: Time, batches: [Batch]) {
+  ids = batches.map(batch => batch.id)
+  (one, other) = (rng.choice(ids) else 0, rng.choice(ids) else 0)
+  nearby = now - minute(60) + draw(edit rng, 0, 70 * 60)
+  match rng.below(12) {
+    0..=3 => kitchen.finish(now, kitchen.start(now, rice, :half, :cook))
+    4 => _ = kitchen.start(now, rice, :half, :cook)
+    5 => for batch in batches {
+      if batch.stage is :cooking(began) { kitchen.finish_at(now, batch.id, max(began, nearby)) }
+    }
+    6 => kitchen.empty_pot(now, one)
+    7 => kitchen.pour(now, one, other)
+    8 => _ = kitchen.book_crowd(now, draw(edit rng, 1, 100), nearby, nearby + minute(7))
+    else => kitchen.count_heads(now, draw(edit rng, 0, 20) * draw(edit rng, 0, 30))
+  }
+}
+
+test "after any count, the other pots have what they would if no expired pot had been thrown out" (
+  seed: u32,
+) {
+  var rng = random.new(seed), now = time_of(12, 0)
+  hours = Hours { opens_at: now, closes_at: u32.max_value() }
+  var tidy = Kitchen.new(0, Setup { ..display_setup, holding_minutes: 45, hours }, display_menu)
+  var untidy = copy tidy
+  for _ in 0..50 {
+    now += draw(edit rng, 0, 3) * draw(edit rng, 1, 500)
+    before = tidy.advise(now)
+    for id in before.expired {
+      if rng.below(2) == 0 { tidy.empty_pot(now, id) }
+    }
+
+    after = tidy.advise(now)
+    expect after.dishes == before.dishes
+
+    var same_rng = copy rng
+    report_anything(edit tidy, edit rng, now, after.batches) catch _ {}
+    report_anything(edit untidy, edit same_rng, now, after.batches) catch _ {}
+
+    var thrown = copy tidy, kept = copy untidy
+    guests = draw(edit rng, 0, 300)
+    thrown.count_heads(now, guests) catch :not_open_yet { continue }
+    kept.count_heads(now, guests)
+    (advice, expected) = (thrown.advise(now), kept.advise(now))
+    expect advice.batches.all(batch => expected.batches.has(batch))
+    expect advice.dishes == expected.dishes
+  }
 }

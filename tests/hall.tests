@@ -15,7 +15,6 @@ type Hall {
   now: u32 = 100,
   guests_each_minute: u16 = 2,
   uncounted: u16 = 0,
-  has_guessed_since_count: Bool = false,
   cooking: List<BatchId> = [],
   // The booked guests who come in each minute, besides the walk-ins.
   booked: Map<u32, Int> = Map(),
@@ -78,7 +77,6 @@ fn Hall.finish(edit self, pick: u8, delay: Delay) {
     @kitchen.finish_at(minute(@now), id, minute(@now - delay))
   }
 
-  if delay > 0 { @has_guessed_since_count = true }
   @pots.push(Pot { id, finished: @now - delay })
   @pots.sort_by(pot => (pot.finished, pot.id))
 }
@@ -102,26 +100,19 @@ fn Hall.pour(edit self, from: u8, into: u8) {
   pot.left += poured.left
   pot.left_when_last_offered += poured.left_when_last_offered
 
-  @has_guessed_since_count = true
   @pots.sort_by(each => (each.finished, each.id))
   @note_offered()
 }
 
-// The library has to guess whom a pot has fed, if it isn't the offered one and goes before they're
-// counted. One that's behind the offered pot has fed nobody. Unless a late report or a pour has
-// begun a log, the expired pots are taken together, at the last count's pace. The model makes
-// neither guess.
-fn Hall.needs_count_first(edit self, pot: Pot) -> Bool {
-  if @now < pot.finished + holding { return pot.left < pot.left_when_last_offered }
-  advice = @kitchen.advise(minute(@now))
-  not @has_guessed_since_count
-    and (advice.expired.size > 1 or advice.guests_per_hour != @guests_each_minute * 60)
+// The library has to guess whom an unexpired pot has fed, if it isn't the offered one and goes
+// before they're counted. It takes it to have fed nobody, and the model makes no such guess.
+fn Hall.needs_count_first(self, pot: Pot) -> Bool {
+  @now < pot.finished + holding and pot.left < pot.left_when_last_offered
 }
 
 fn Hall.count(edit self) {
   @kitchen.count_heads(minute(@now), @uncounted)
   @uncounted = 0
-  @has_guessed_since_count = false
   expected = @pots.sorted_by(pot => pot.id).map(pot => pot.left * 100)
   expect amounts(edit @kitchen, minute(@now)) == expected
 }

@@ -1,5 +1,6 @@
 // A small kitchen that the tests share.
 
+import random { Rng }
 import ../langar { Hours, Kitchen, Setup }
 import ../src/batch { Batch, BatchId }
 import ../src/demand { Call }
@@ -79,6 +80,11 @@ pub fn amounts(edit kitchen: Kitchen, now: Time) -> List<u32> {
   kitchen.advise(now).batches.filter_map(batch => {
     if batch.stage is :ready(food) { some(food.hundredths_left) } else { none }
   })
+}
+
+// Generated numbers lean toward the ends of their ranges, so some tests draw theirs from a seed.
+pub fn draw(edit rng: Rng, least: Int, most: Int) -> u16 {
+  u16(least + rng.below(most - least + 1))
 }
 
 // ---- The kitchen of hosts/c/display.c ----

@@ -5,7 +5,7 @@ import ../langar { Hours, Kitchen, Setup }
 import ../src/demand { Call }
 import ../src/menu { Dish, Recipe, Time }
 import ../src/resources { Resources }
-import ./sample { dal, display_menu, display_setup, follow, is_done, minute, time_of }
+import ./sample { dal, display_menu, display_setup, draw, follow, is_done, minute, time_of }
 
 // Half dal cooks in 20 minutes, and batch 1 lasts until it expires at 14:15.
 fn quiet_afternoon() -> Kitchen {
@@ -164,9 +164,6 @@ test "a slow half for the end of the meal doesn't take the place of the full bat
   kitchen.set_equipment(0, 20, 20)
   expect follow_calls(edit kitchen, from: time_of(9, 0)) == []
 }
-
-// Generated numbers lean toward the ends of their ranges, so these are drawn from a seed.
-fn draw(edit rng: Rng, least: Int, most: Int) -> u16 { u16(least + rng.below(most - least + 1)) }
 
 fn draw_recipe(edit rng: Rng, servings: u16) -> Recipe {
   Recipe {
