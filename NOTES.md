@@ -29,6 +29,9 @@
 14. Crowds change no answer in a kitchen that never books one.
 15. Pouring makes no food: a dish never has more just after a pour than just before.
 16. Pouring changes no answer in a kitchen that never pours.
+17. With ample notice, burners, pots and volunteers, the true pace, and crowds that come as booked,
+    cooks who follow every call don't run out, even if a half is much quicker than a full batch.
+18. Throwing out an expired pot changes no run-out time, at once or after a count.
 
 ## Other rules
 The owner has settled these:
@@ -72,6 +75,8 @@ The owner has settled these:
   finished cooking, and a batch poured into itself or into another dish.
 - A soaked or prepared batch that the kitchen could finish by the time that its dish runs out is
   planned for then, if the next pot that's cooking will be too late. That pot counts after it.
+- After the next count, the other pots have just what they'd have had if an expired pot that was
+  thrown out had been kept.
 
 And the rest:
 - A batch has one pot from its first step until it's reported empty or poured into another, even
@@ -96,8 +101,7 @@ And the rest:
 - Guests who found a dish out aren't owed it later.
 - A pot is offered until it's emptied or expires, even if the estimate says that nothing is left.
 - Emptying the pot that's offered makes those behind it count as full. But one that was partly
-  served when a late or poured pot went ahead of it counts as what it had left then. Throwing out
-  one that has expired changes no run-out time.
+  served when a late or poured pot went ahead of it counts as what it had left then.
 - Batches that are soaking or prepared stop new ones being called, but don't put back the time at
   which the dish is shown to run out.
 - A wait for a step that's already under way isn't foreseen, so the margin has to cover it.

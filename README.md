@@ -188,7 +188,7 @@ not proved.
 ## What's only tested
 - The exact pace, and the estimate of what's left in each pot. That includes how a count's guests
   are spread over its time, that a guess includes the crowds, and that throwing out an expired pot
-  changes no run-out time at that moment. It can after the next count (see REVIEWS.md).
+  changes no run-out time, at once or after a count.
 - That guests who came before a late report or a pour, counted yet or not, are taken from the pots
   that were offered at the time. [hall.tests](tests/hall.tests) compares that with a slow model of
   the line.

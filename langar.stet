@@ -198,8 +198,7 @@ export fn Kitchen.count_heads(edit self, now: Time, guests: u16) fails Refusal {
   spread = Spread(count, earlier_pace, @crowds, @setup.hours)
   holding = seconds(@setup.holding_minutes)
   for id, dish in @dishes {
-    @recount.replace_guesses(edit @batches, id, dish.servings_per_100_guests, spread, holding)
-    stock.feed_counted(edit @batches, id, dish.servings_per_100_guests, spread, holding)
+    @recount.feed_counted(edit @batches, id, dish.servings_per_100_guests, spread, holding)
   }
 
   @clock = now
@@ -466,10 +465,12 @@ export fn Kitchen.empty_pot(edit self, now: Time, id: BatchId) fails Refusal {
   conditions = @conditions()
   holding = conditions.holding
   if serving.is_expired(@batches[at], now, holding) {
+    @recount.begin(dish, @batches)
     stock.allow_for_expired(edit @batches, dish, @dishes[dish].servings_per_100_guests, conditions)
+  } else if @batches[at].stage is :ready(_) {
+    @recount.note(dish, now, :emptied(id))
   }
 
-  if @batches[at].stage is :ready(_) { @recount.note(dish, now, :emptied(id)) }
   stock.remove(edit @batches, at, now, holding)
 }
 

@@ -1,12 +1,11 @@
-// A late report or a pour has to guess how many guests have come since the last count. So the
-// dish's pots are logged from then on, and the next count goes through the log again with the real
-// number.
+// A late report, a pour or throwing out an expired pot has to guess how many guests have come since
+// the last count. So the dish's pots are logged from then on, and the next count goes through the
+// log again with the real number. An expired pot stays in the log, just as if it had been kept.
 
 import ./batch { Batch, BatchId, Food }
 import ./menu { DishId, Span, Time }
 import ./pace { Spread }
 import ./rules
-import ./serving { is_expired }
 import ./stock
 
 pub type Change = finished(Batch) | emptied(BatchId) | poured(Pour)
@@ -16,7 +15,7 @@ pub data Pour { from: BatchId, into: BatchId }
 // The finished batches of one dish before the first guess, and what has happened to them since.
 type Log { before: List<Batch>, changes: List<(Time, Change)> = [] }
 
-// Only a dish that has had a late report or a pour since the last count has a log.
+// Only a dish that has had a guess since the last count has a log.
 pub type Recount { logs: Map<DishId, Log> }
 
 pub fn Recount.new() -> Recount { Recount { logs: Map() } }
@@ -28,13 +27,14 @@ pub fn Recount.begin(edit self, dish: DishId, batches: [Batch]) {
   @logs[dish] = Log { before }
 }
 
-// Call this whenever a finished batch comes or goes.
+// Call this whenever a finished batch comes or goes, unless it's thrown out once it has expired.
 pub fn Recount.note(edit self, dish: DishId, now: Time, change: Change) {
   if edit @logs.get(dish) is some(log) { log.changes.push((now, change)) }
 }
 
-// Works out a dish's estimates again from a count, as far as its log goes, and ends the log.
-pub fn Recount.replace_guesses(
+// Takes what a count's guests ate out of a dish's batches, in place of any guesses, and ends its
+// log.
+pub fn Recount.feed_counted(
   edit self,
   edit batches: [Batch],
   dish: DishId,
@@ -44,7 +44,10 @@ pub fn Recount.replace_guesses(
 ) {
   claim rules.are_same_batches(batches, old batches)
 
-  log = @logs.swap_remove(dish) else return
+  log = @logs.swap_remove(dish) else {
+    stock.feed_counted(edit batches, dish, servings_per_100_guests, spread, holding)
+    return
+  }
 
   // Like the kitchen's batches, these are kept in the order of their numbers.
   var pots = copy log.before
@@ -58,16 +61,7 @@ pub fn Recount.replace_guesses(
 
         pots.insert(position(pots, batch.id), batch)
       }
-      :emptied(id) => {
-        at = position(pots, id)
-
-        // The guests that it fed mustn't be taken from the pots behind it.
-        if is_expired(pots[at], time, holding) {
-          stock.feed_counted(edit pots, dish, servings_per_100_guests, spread, holding, until: time)
-        }
-
-        stock.remove(edit pots, at, time, holding)
-      }
+      :emptied(id) => stock.remove(edit pots, position(pots, id), time, holding)
       :poured(pour) => {
         stock.feed_counted(edit pots, dish, servings_per_100_guests, spread, holding, until: time)
         stock.pour(edit pots, position(pots, pour.from), position(pots, pour.into), time, holding)
@@ -75,9 +69,11 @@ pub fn Recount.replace_guesses(
     }
   }
 
-  for pot in pots {
-    edit batch = batches[position(batches, pot.id)]
-    if batch.stage is :ready(food) and pot.stage is :ready(estimate) {
+  stock.feed_counted(edit pots, dish, servings_per_100_guests, spread, holding)
+  for edit batch in batches {
+    if batch.dish == dish
+        and batch.stage is :ready(food)
+        and pots[position(pots, batch.id)].stage is :ready(estimate) {
       batch.stage = :ready(Food { ..estimate, finished_at: food.finished_at })
     }
   }
