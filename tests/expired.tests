@@ -49,6 +49,7 @@ fn report_anything(edit kitchen: Kitchen, edit rng: Rng, now: Time, batches: [Ba
     6 => kitchen.empty_pot(now, one)
     7 => kitchen.pour(now, one, other)
     8 => _ = kitchen.book_crowd(now, draw(edit rng, 1, 100), nearby, nearby + minute(7))
+    9 => kitchen.set_hours(now, Hours { opens_at: nearby, closes_at: u32.max_value() })
     else => kitchen.count_heads(now, draw(edit rng, 0, 20) * draw(edit rng, 0, 30))
   }
 }

@@ -13,6 +13,8 @@ type Pot { id: BatchId, finished: u32, left: u32 = 60, left_when_last_offered: u
 type Hall {
   kitchen: Kitchen,
   now: u32 = 100,
+  // This is in seconds, and stays before the model begins.
+  opens_at: u32 = 0,
   guests_each_minute: u16 = 2,
   uncounted: u16 = 0,
   cooking: List<BatchId> = [],
@@ -24,7 +26,15 @@ type Hall {
 
 type Gap = u32 where it <= 20
 type Delay = u32 where it <= 100
-type Button = done(u8, Delay) | done_now(u8) | empty(u8) | empty_offered | pour(u8, u8) | count
+
+type Button =
+  | done(u8, Delay)
+  | done_now(u8)
+  | empty(u8)
+  | empty_offered
+  | pour(u8, u8)
+  | count
+  | correct_opening
 
 // A button is pressed after this many minutes.
 type Press { after: Gap, button: Button }
@@ -117,6 +127,14 @@ fn Hall.count(edit self) {
   expect amounts(edit @kitchen, minute(@now)) == expected
 }
 
+// The next count is of those who came since. The guess at the rest is only exact at the true pace.
+fn Hall.correct_opening(edit self) {
+  if @kitchen.advise(minute(@now)).guests_per_hour != @guests_each_minute * 60 { @count() }
+  @opens_at += 1
+  @kitchen.set_hours(minute(@now), Hours { opens_at: @opens_at, closes_at: u32.max_value() })
+  @uncounted = 0
+}
+
 fn Hall.press(edit self, press: Press) {
   for _ in 0..press.after { @serve_one_minute() }
   match press.button {
@@ -126,6 +144,7 @@ fn Hall.press(edit self, press: Press) {
     :empty_offered => if @offered() is some(at) { @empty(at) }
     :pour(from, into) => if @pots.size > 1 { @pour(from, into) }
     :count => @count()
+    :correct_opening => @correct_opening()
   }
 
   expect @kitchen.advise(minute(@now)).dishes[dal].offered == @offered().map(at => @pots[at].id)
