@@ -77,6 +77,9 @@ The owner has settled these:
   planned for then, if the next pot that's cooking will be too late. That pot counts after it.
 - After the next count, the other pots have just what they'd have had if an expired pot that was
   thrown out had been kept.
+- A new opening time guesses the uncounted guests as a late report does, by the new hours and the
+  pace just before the change. That guess stands, and so does any earlier one. The next count is of
+  those who came since the change. Changing only the closing time guesses nothing.
 
 And the rest:
 - A batch has one pot from its first step until it's reported empty or poured into another, even
@@ -95,7 +98,7 @@ And the rest:
 - What a crowd was due to bring goes by its rounded rate. It's listed as it was booked, even if it's
   outside the hours.
 - Guests who came before a late report or a pour ate from the pots as they had been reported. Their
-  number is guessed until they're counted, and the guess stands if a new meal begins first.
+  number is guessed until they're counted.
 - Rule 15 is about the estimates, and a pour may still put a run-out time back slightly. One pot is
   rounded to a whole second where two were, and a guess takes a pace of 0 as 0.
 - Guests who found a dish out aren't owed it later.

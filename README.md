@@ -60,6 +60,12 @@ Go on counting everybody at the door. The pace on the board is just the walk-ins
 that a crowd was due to bring are taken off each count. You can book a crowd after it came, too, so
 that an unannounced coach isn't taken for the day's pace.
 
+## Changing the hours
+**Count just before you change the opening time.** Guests who haven't been counted by then are
+guessed, as for a late report, by the new hours and the pace just before the change. That guess
+stands. The pace starts over from the expected one, and the next count is of those who came since
+the change. Changing only the closing time guesses nothing.
+
 ## In your own display
 out/langar.h documents each type and function, and [display.c](hosts/c/display.c) uses them all.
 1. Make a kitchen with `langar_Kitchen_new`, from a `langar_Setup` and a menu.
@@ -100,9 +106,9 @@ The proofs are about the Stet source, and the calls that return. They take the r
 **Reports**
 - A report is refused only for the reasons in `Refusal`, and then changes nothing.
 - One that's accepted records what it says, and leaves the other settings and batches alone. But a
-  head count, an emptied pot, a pour or a late report may change the estimates of what's left, and a
-  head count, new hours, a booking or a cancellation may change the pace. How much they change is
-  only tested, apart from what's under Pouring and Crowds.
+  head count, an emptied pot, a pour, a late report or a new opening time may change the estimates
+  of what's left, and a head count, new hours, a booking or a cancellation may change the pace. How
+  much they change is only tested, apart from what's under Pouring and Crowds.
 - A stated finish time is accepted for a batch that's cooking, from when that began up to the
   report. The pot is full at the report, which raises no other pot's estimate.
 - If a late pot goes ahead of the one being served, emptying it doesn't refill that one. That's
@@ -189,9 +195,9 @@ not proved.
 - The exact pace, and the estimate of what's left in each pot. That includes how a count's guests
   are spread over its time, that a guess includes the crowds, and that throwing out an expired pot
   changes no run-out time, at once or after a count.
-- That guests who came before a late report or a pour, counted yet or not, are taken from the pots
-  that were offered at the time. [hall.tests](tests/hall.tests) compares that with a slow model of
-  the line.
+- That guests who came before a late report, a pour or a new opening time, counted yet or not, are
+  taken from the pots that were offered at the time. [hall.tests](tests/hall.tests) compares that
+  with a slow model of the line.
 - That a pot that was poured into has all that those guests left in the two, and what it counts as
   when a pot ahead of it is emptied.
 - That a kitchen that never pours answers as it did before there was pouring.

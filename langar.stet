@@ -204,7 +204,9 @@ export fn Kitchen.count_heads(edit self, now: Time, guests: u16) fails Refusal {
   @clock = now
 }
 
-// Changes the hours. A new opening time begins a new meal, at the expected pace.
+// Changes the hours. A new opening time begins a new meal, at the expected pace. Count just before
+// that, or the uncounted guests are guessed from the new hours and the old pace, and the guess
+// stands. The next count is of those who came since the change.
 export fn Kitchen.set_hours(edit self, now: Time, hours: Hours) fails Refusal {
   claim if fails { identical(self, old self) }
   claim succeeds == (now >= old @clock and hours.opens_at < hours.closes_at)
@@ -214,23 +216,35 @@ export fn Kitchen.set_hours(edit self, now: Time, hours: Hours) fails Refusal {
       clock: now,
       setup: @setup,
       pace: @pace,
+      batches: @batches,
       recount: @recount,
     })
   }
 
   claim if succeeds { @setup == Setup { ..old @setup, hours } }
+  claim rules.are_same_batches(@batches, old @batches)
+
+  // A new closing time alone guesses nothing.
+  claim if succeeds and hours.opens_at == old @setup.hours.opens_at {
+    identical(self, Kitchen { ..old self, clock: now, setup: @setup })
+  }
 
   @check_clock(now)
   if hours.closes_at <= hours.opens_at { fail :bad_hours }
 
   is_new_meal = hours.opens_at != @setup.hours.opens_at
+  earlier_pace = @pace.guests_per_hour(@crowds, @setup.hours)
   @setup.hours = hours
-  if is_new_meal {
-    @pace = new_pace(@setup, now)
-    @recount = Recount()  // The last meal's guests won't be counted now, so any guess stands.
-  }
-
   @clock = now
+  if not is_new_meal { return }
+
+  // Counting starts over, so the guests so far will never be counted.
+  @pace = new_pace(@setup, now)
+  conditions = Conditions { ..@conditions(), guests_per_hour: earlier_pace }
+  for id, dish in @dishes {
+    @recount.feed_uncounted(edit @batches, id, dish.servings_per_100_guests, conditions)
+    @recount.keep_guesses(edit @batches, id)
+  }
 }
 
 // Reports how many volunteers are on hand, including those who are busy with a batch.
@@ -364,7 +378,10 @@ export fn Kitchen.finish(edit self, now: Time, id: BatchId) fails Refusal {
   }
 
   batch = @batches[at]
-  if batch.stage is :ready(_) { @recount.note(batch.dish, now, :finished(batch)) }
+  if batch.stage is :ready(_) {
+    @recount.note(batch.dish, now, :finished(batch), seconds(@setup.holding_minutes))
+  }
+
   @clock = now
 }
 
@@ -429,13 +446,12 @@ export fn Kitchen.finish_at(edit self, now: Time, id: BatchId, finished_at: Time
   dish = @batches[at].dish
   if finished_at < now {
     conditions = @conditions()
-    @recount.begin(dish, @batches)
-    stock.feed_uncounted(edit @batches, dish, @dishes[dish].servings_per_100_guests, conditions)
+    @recount.feed_uncounted(edit @batches, dish, @dishes[dish].servings_per_100_guests, conditions)
     stock.mark_partly_served(edit @batches, dish, now, conditions.holding)
   }
 
   @batches[at].stage = :ready(Food(@batches[at].recipe, finished_at, now))
-  @recount.note(dish, now, :finished(@batches[at]))
+  @recount.note(dish, now, :finished(@batches[at]), seconds(@setup.holding_minutes))
 }
 
 // Reports that a batch's pot is empty, whether it was eaten or thrown out, at any stage.
@@ -468,7 +484,7 @@ export fn Kitchen.empty_pot(edit self, now: Time, id: BatchId) fails Refusal {
     @recount.begin(dish, @batches)
     stock.allow_for_expired(edit @batches, dish, @dishes[dish].servings_per_100_guests, conditions)
   } else if @batches[at].stage is :ready(_) {
-    @recount.note(dish, now, :emptied(id))
+    @recount.note(dish, now, :emptied(id), holding)
   }
 
   stock.remove(edit @batches, at, now, holding)
@@ -519,11 +535,10 @@ export fn Kitchen.pour(edit self, now: Time, from: BatchId, into: BatchId) fails
 
   // The guests so far ate from the pots as they stood.
   conditions = @conditions()
-  @recount.begin(dish, @batches)
-  stock.feed_uncounted(edit @batches, dish, @dishes[dish].servings_per_100_guests, conditions)
+  @recount.feed_uncounted(edit @batches, dish, @dishes[dish].servings_per_100_guests, conditions)
 
   stock.pour(edit @batches, from_at, into_at, now, conditions.holding)
-  @recount.note(dish, now, :poured(Pour { from, into }))
+  @recount.note(dish, now, :poured(Pour { from, into }), conditions.holding)
 }
 
 // Turns down a dish's calls until a time, and lets the other dishes have what they would take. A

@@ -7,13 +7,20 @@ import ./menu { DishId, Span, Time }
 import ./pace { Spread }
 import ./rules
 import ./stock
+import ./supply { Conditions }
 
 pub type Change = finished(Batch) | emptied(BatchId) | poured(Pour)
 
 pub data Pour { from: BatchId, into: BatchId }
 
-// The finished batches of one dish before the first guess, and what has happened to them since.
-type Log { before: List<Batch>, changes: List<(Time, Change)> = [] }
+// One dish's finished batches. Like the kitchen's, they're kept in the order of their numbers.
+type Log {
+  // As they were before the first guess, and what has happened to them since.
+  before: List<Batch>,
+  changes: List<(Time, Change)> = [],
+  // As they are now, going by the guesses.
+  guessed: List<Batch>,
+}
 
 // Only a dish that has had a guess since the last count has a log.
 pub type Recount { logs: Map<DishId, Log> }
@@ -24,12 +31,41 @@ pub fn Recount.new() -> Recount { Recount { logs: Map() } }
 pub fn Recount.begin(edit self, dish: DishId, batches: [Batch]) {
   if @logs.has(dish) { return }
   before = batches.filter(batch => batch.dish == dish and batch.stage is :ready(_))
-  @logs[dish] = Log { before }
+  @logs[dish] = Log { before, guessed: before }
 }
 
 // Call this whenever a finished batch comes or goes, unless it's thrown out once it has expired.
-pub fn Recount.note(edit self, dish: DishId, now: Time, change: Change) {
-  if edit @logs.get(dish) is some(log) { log.changes.push((now, change)) }
+pub fn Recount.note(edit self, dish: DishId, now: Time, change: Change, holding: Span) {
+  edit log = @logs.get(dish) else return
+  log.changes.push((now, change))
+  apply(edit log.guessed, now, change, holding)
+}
+
+// Takes a guess at what the uncounted guests ate out of a dish's batches.
+pub fn Recount.feed_uncounted(
+  edit self,
+  edit batches: [Batch],
+  dish: DishId,
+  servings_per_100_guests: u16,
+  conditions: Conditions,
+) {
+  claim rules.are_same_batches(batches, old batches)
+  claim every id: DishId {
+    (now, holding) = (conditions.now, conditions.holding)
+    rules.food_of(id, batches) <= rules.food_of(id, old batches)
+      and rules.food_to_serve(id, batches, now, holding)
+        <= rules.food_to_serve(id, old batches, now, holding)
+  }
+
+  @begin(dish, batches)
+  edit log = @logs.get(dish) else panic("the log has just been begun")
+  stock.feed_uncounted(edit log.guessed, dish, servings_per_100_guests, conditions)
+  stock.feed_uncounted(edit batches, dish, servings_per_100_guests, conditions)
+}
+
+// Ends a dish's log without a count, so that its guesses stand.
+pub fn Recount.keep_guesses(edit self, edit batches: [Batch], dish: DishId) {
+  if @logs.swap_remove(dish) is some(log) { copy_estimates(edit batches, dish, log.guessed) }
 }
 
 // Takes what a count's guests ate out of a dish's batches, in place of any guesses, and ends its
@@ -49,27 +85,39 @@ pub fn Recount.feed_counted(
     return
   }
 
-  // Like the kitchen's batches, these are kept in the order of their numbers.
   var pots = copy log.before
   for (time, change) in log.changes {
-    match change {
-      :finished(batch) => {
-        if batch.finished_at() < time {
-          stock.feed_counted(edit pots, dish, servings_per_100_guests, spread, holding, until: time)
-          stock.mark_partly_served(edit pots, dish, time, holding)
-        }
-
-        pots.insert(position(pots, batch.id), batch)
-      }
-      :emptied(id) => stock.remove(edit pots, position(pots, id), time, holding)
-      :poured(pour) => {
-        stock.feed_counted(edit pots, dish, servings_per_100_guests, spread, holding, until: time)
-        stock.pour(edit pots, position(pots, pour.from), position(pots, pour.into), time, holding)
-      }
+    if change is :poured(_) or (change is :finished(batch) and batch.finished_at() < time) {
+      stock.feed_counted(edit pots, dish, servings_per_100_guests, spread, holding, until: time)
     }
+
+    apply(edit pots, time, change, holding)
   }
 
   stock.feed_counted(edit pots, dish, servings_per_100_guests, spread, holding)
+  copy_estimates(edit batches, dish, pots)
+}
+
+// For a late report or a pour, the estimates have to be up to `time` already.
+fn apply(edit pots: List<Batch>, time: Time, change: Change, holding: Span) {
+  match change {
+    :finished(batch) => {
+      if batch.finished_at() < time {
+        stock.mark_partly_served(edit pots, batch.dish, time, holding)
+      }
+
+      pots.insert(position(pots, batch.id), batch)
+    }
+    :emptied(id) => stock.remove(edit pots, position(pots, id), time, holding)
+    :poured(pour) =>
+      stock.pour(edit pots, position(pots, pour.from), position(pots, pour.into), time, holding)
+  }
+}
+
+// `pots` has all of the dish's finished batches, and any expired ones that were thrown out.
+fn copy_estimates(edit batches: [Batch], dish: DishId, pots: [Batch]) {
+  claim rules.are_same_batches(batches, old batches)
+
   for edit batch in batches {
     if batch.dish == dish
         and batch.stage is :ready(food)

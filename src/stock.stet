@@ -110,6 +110,24 @@ pub fn pour(edit batches: List<Batch>, from: Size, into: Size, now: Time, holdin
   claim rules.food_left(batches[if from < into { into - 1 } else { into }])
     == min(rules.food_left((old batches)[from]) + rules.food_left((old batches)[into]), 6_553_500)
 
+  // Nor is any made, or made fresher.
+  claim batches.size == (old batches).size - 1 and every at, before in (old batches).without(from) {
+    if at == (if from < into { into - 1 } else { into }) {
+      rules.is_mix_of(batches[at], before, (old batches)[from])
+    } else {
+      rules.is_same_batch(batches[at], before)
+        and rules.food_left(batches[at]) == rules.food_left(before)
+    }
+  }
+
+  claim every dish: DishId {
+    if (old batches)[from].dish == (old batches)[into].dish {
+      rules.food_of(dish, batches) <= rules.food_of(dish, old batches)
+        and rules.food_to_serve(dish, batches, now, holding)
+          <= rules.food_to_serve(dish, old batches, now, holding)
+    }
+  }
+
   // Pots of the same age are offered by number, so a pour can put another ahead of the offered one.
   mark_partly_served(edit batches, batches[into].dish, now, holding)
 
