@@ -121,6 +121,16 @@ pub spec fn are_avoided(listed: [Call], batches: [Batch], setting: Setting) -> B
     and lists_soonest_if_due(listed, batches, setting)
 }
 
+// **A batch that was called for counts.** Whichever size is called, the kitchen doesn't give up on
+// it as soon as it's begun, and call for another in its place.
+pub proof fn called_batch_counts(batch: Batch, line: Line, setting: Setting) {
+  require batch.recipe == recipe_for(workload.right_size(line, setting), setting.dish)
+  require setting.conditions.now + making_time(batch.recipe) < setting.conditions.closes_at
+  claim not workload.is_stuck(batch, setting)
+
+  unfold workload.right_size(line, setting)
+}
+
 pub proof fn right_work_avoids_them(
   listed: [Call],
   batches: [Batch],

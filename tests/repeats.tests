@@ -1,8 +1,12 @@
 // A batch that the cooks began when it was called isn't called for again.
 
-import ../langar { Kitchen }
+import random
+import ../langar { Advice, Kitchen, Setup }
+import ../src/demand { Call }
 import ../src/resources { Resources }
-import ./sample { dal, display_menu, display_setup, time_of }
+import ./sample {
+  dal, display_menu, display_setup, draw, draw_dish, follow, is_done, minute, time_of,
+}
 
 // Two volunteers can prepare a full dal, but not a half.
 fn with_too_few_for_a_half() -> Kitchen {
@@ -29,4 +33,45 @@ test "a full batch is called in its place up to the last second that it could be
   _ = kitchen.start(last, dal, :half, :soak)
   expect kitchen.advise(last).calls.any(call => call.dish == dal and call.size is :full)
   expect not kitchen.advise(last + 1).calls.any(call => call.dish == dal)
+}
+
+fn times_listed(call: Call, advice: Advice) -> Int {
+  advice.calls.count(each => each == call) + advice.waiting.count(each => each.call == call)
+}
+
+test "a call leaves the board when it's followed, in any kitchen, however far behind" (seed: u32) {
+  var rng = random.new(seed), now = time_of(10, 0) + minute(draw(edit rng, 0, 240))
+  plan = Setup {
+    ..display_setup,
+    expected_guests_per_hour: draw(edit rng, 0, 30) * draw(edit rng, 1, 30),
+  }
+
+  var kitchen = Kitchen.new(now, plan, [draw_dish(edit rng), draw_dish(edit rng)])
+  kitchen.set_equipment(now, draw(edit rng, 1, 10), draw(edit rng, 4, 30))
+  for _ in 0..seed % 4 {
+    starts_at = time_of(12, 0) + minute(draw(edit rng, 0, 179))
+    _ = kitchen.book_crowd(
+      now,
+      draw(edit rng, 20, 400),
+      starts_at,
+      starts_at + minute(draw(edit rng, 2, 30)),
+    )
+  }
+
+  while now < plan.hours.closes_at {
+    kitchen.set_volunteers(now, draw(edit rng, 1, 3) * draw(edit rng, 1, 4))
+    for batch in kitchen.advise(now).batches {
+      if is_done(batch, now) { kitchen.finish(now, batch.id) }
+    }
+
+    var before = kitchen.advise(now)
+    while before.calls.first() is some(call) {
+      follow(edit kitchen, now, call)
+      after = kitchen.advise(now)
+      expect times_listed(call, after) < times_listed(call, before)
+      before = after
+    }
+
+    now += minute(draw(edit rng, 1, 20))
+  }
 }

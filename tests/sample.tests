@@ -87,6 +87,28 @@ pub fn draw(edit rng: Rng, least: Int, most: Int) -> u16 {
   u16(least + rng.below(most - least + 1))
 }
 
+fn draw_recipe(edit rng: Rng, servings: u16) -> Recipe {
+  Recipe {
+    servings,
+    soak_minutes: draw(edit rng, 0, 1) * draw(edit rng, 1, 30),
+    prepare_minutes: draw(edit rng, 0, 1) * draw(edit rng, 1, 15),
+    prepare_hands: draw(edit rng, 1, 3),
+    cook_minutes: draw(edit rng, 5, 50),
+    cook_hands: draw(edit rng, 1, 3),
+    burners: draw(edit rng, 1, 2),
+  }
+}
+
+// Either size may be much the quicker, or the smaller job.
+pub fn draw_dish(edit rng: Rng) -> Dish {
+  servings = draw(edit rng, 30, 120)
+  Dish {
+    servings_per_100_guests: draw(edit rng, 50, 130),
+    full: draw_recipe(edit rng, servings * 2),
+    half: draw_recipe(edit rng, servings),
+  }
+}
+
 // ---- The kitchen of hosts/c/display.c ----
 
 // The minutes are for soaking, preparing and cooking, and the hands are for preparing.

@@ -5,7 +5,9 @@ import ../langar { Hours, Kitchen, Setup }
 import ../src/demand { Call }
 import ../src/menu { Dish, Recipe, Time }
 import ../src/resources { Resources }
-import ./sample { dal, display_menu, display_setup, draw, follow, is_done, minute, time_of }
+import ./sample {
+  dal, display_menu, display_setup, draw, draw_dish, follow, is_done, minute, time_of,
+}
 
 // Half dal cooks in 20 minutes, and batch 1 lasts until it expires at 14:15.
 fn quiet_afternoon() -> Kitchen {
@@ -165,27 +167,9 @@ test "a slow half for the end of the meal doesn't take the place of the full bat
   expect follow_calls(edit kitchen, from: time_of(9, 0)) == []
 }
 
-fn draw_recipe(edit rng: Rng, servings: u16) -> Recipe {
-  Recipe {
-    servings,
-    soak_minutes: draw(edit rng, 0, 1) * draw(edit rng, 1, 30),
-    prepare_minutes: draw(edit rng, 0, 1) * draw(edit rng, 1, 15),
-    prepare_hands: 1,
-    cook_minutes: draw(edit rng, 5, 50),
-    cook_hands: 1,
-    burners: 1,
-  }
-}
-
-// It has one dish, and either size may be much the quicker. Nothing has to be begun before 9:00.
+// It has one dish, and nothing has to be begun before 9:00.
 fn draw_ample_kitchen(edit rng: Rng, crowds: Int) -> Kitchen {
-  servings = draw(edit rng, 30, 120)
-  dish = Dish {
-    servings_per_100_guests: draw(edit rng, 50, 130),
-    full: draw_recipe(edit rng, servings * 2),
-    half: draw_recipe(edit rng, servings),
-  }
-
+  dish = draw_dish(edit rng)
   (noon, length) = (time_of(12, 0), draw(edit rng, 120, 360))
   plan = Setup {
     ..display_setup,
