@@ -32,6 +32,8 @@
 17. With ample notice, burners, pots and volunteers, the true pace, and crowds that come as booked,
     cooks who follow every call don't run out, even if a half is much quicker than a full batch.
 18. Throwing out an expired pot changes no run-out time, at once or after a count.
+19. A batch that the cooks began when it was called isn't called for again, unless something else
+    has changed.
 
 ## Other rules
 The owner has settled these:
@@ -125,7 +127,7 @@ And the rest:
   of just the burners that the kitchen lacks. It keeps no free pot, burner or hands from other work.
   If there are the burners for the other size, it stops counting as supply at once.
 - Busy burners don't stop soaking or preparing, and nor does a lack of volunteers for a later step.
-  A batch that there are too few volunteers to finish waits at the step that doesn't fit. If the
-  other size can be made, it stops counting as supply at once.
+  A batch that there are too few volunteers to finish waits at the step that doesn't fit. It stops
+  counting as supply only while the other size can be made and be ready before closing.
 - Nothing is called that would be ready, or first needed, at or after closing.
 - From the closing time on, the display says `closed` for every dish, in place of a run-out time.

@@ -158,9 +158,9 @@ The proofs are about the Stet source, and the calls that return. They take the r
   off. A dish's new batches stop at the first that there's no pot for. No work is listed more often
   than it's needed, and none is called with more than the holding limit to spare.
 - Food that's finished or cooking isn't called for again. A new batch is planned to follow it, and a
-  dish has no work if that food lasts until closing with no gap. This isn't proved of batches that
-  are soaking or prepared, and one that there are too few volunteers to finish can be called again
-  and again (see [REVIEWS.md](REVIEWS.md)).
+  dish has no work if that food lasts until closing with no gap.
+- A new batch that's called is never one that the kitchen would stop counting as soon as it's begun,
+  for lack of volunteers or burners. That its call then leaves the board is only tested.
 - If a dish's soonest uncooked batch is soaked or prepared, and the kitchen could finish it by the
   run-out time, it's called or shown as waiting once it has no more than the margin to spare. That's
   so whatever is cooking, unless the dish is put off.

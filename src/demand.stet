@@ -121,7 +121,7 @@ pub fn upcoming_jobs(
 
     // A batch may have lost its burner or its volunteers. If it counted, the other size wouldn't
     // be called in its place, and the dish would stay out.
-    is_stuck = should_replace(batch, dish, total)
+    is_stuck = should_replace(batch, dish, conditions, total)
     prove is_stuck == workload.is_stuck(batch, setting)
     if not is_stuck { lineup.add_begun(batch) }
   }
@@ -235,12 +235,13 @@ fn can_make(recipe: Recipe, total: Resources) -> Bool {
 }
 
 // Volunteers come and go, so a batch that lacks burners is replaced however few of them there are.
-fn should_replace(batch: Batch, dish: Dish, total: Resources) -> Bool {
+fn should_replace(batch: Batch, dish: Dish, conditions: Conditions, total: Resources) -> Bool {
   if batch.recipe.burners > total.burners {
     return min(dish.half.burners, dish.full.burners) <= total.burners
   }
 
-  not can_finish(batch, total) and (can_make(dish.half, total) or can_make(dish.full, total))
+  not can_finish(batch, total)
+    and (is_possible(dish.half, conditions, total) or is_possible(dish.full, conditions, total))
 }
 
 // Whether the kitchen is large enough for the steps that an uncooked batch has yet to begin.

@@ -130,14 +130,14 @@ pub spec fn is_idle(batch: Batch, now: Int) -> Bool {
 }
 
 // The kitchen is too small for a step that the batch has yet to begin, and could make the other
-// size in its place. If it's burners that the batch lacks, the other size only has to have those.
+// size before closing. If it's burners that the batch lacks, the other size only has to have those.
 pub spec fn is_stuck(batch: Batch, setting: Setting) -> Bool {
   if not has_burners(batch.recipe, setting) {
     return has_burners(setting.dish.half, setting) or has_burners(setting.dish.full, setting)
   }
 
   not can_go_on(batch, setting.total)
-    and (can_make(setting.dish.half, setting.total) or can_make(setting.dish.full, setting.total))
+    and (can_be_served(setting.dish.half, setting) or can_be_served(setting.dish.full, setting))
 }
 
 // ---- New batches ----
