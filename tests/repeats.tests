@@ -1,8 +1,9 @@
 // A batch that the cooks began when it was called isn't called for again.
 
 import random
-import ../langar { Advice, Kitchen, Setup }
+import ../langar { Advice, Hours, Kitchen, Setup }
 import ../src/demand { Call }
+import ../src/menu { BatchSize }
 import ../src/resources { Resources }
 import ./sample {
   dal, display_menu, display_setup, draw, draw_dish, follow, is_done, minute, time_of,
@@ -33,6 +34,43 @@ test "a full batch is called in its place up to the last second that it could be
   _ = kitchen.start(last, dal, :half, :soak)
   expect kitchen.advise(last).calls.any(call => call.dish == dal and call.size is :full)
   expect not kitchen.advise(last + 1).calls.any(call => call.dish == dal)
+}
+
+// Rice is out, and batch 1 is ready at 14:54. At 3,000 guests an hour, it lasts until 14:58.
+fn with_late_rice(walk_ins: u16) -> Kitchen {
+  plan = Setup { ..display_setup, expected_guests_per_hour: walk_ins }
+  var kitchen = Kitchen.new(0, plan, [display_menu[2]])
+  if walk_ins < 3000 {
+    _ = kitchen.book_crowd(0, 3000 - walk_ins, time_of(14, 0), time_of(15, 0))
+  }
+
+  _ = kitchen.start(time_of(14, 29), 0, :full, :cook)
+  kitchen
+}
+
+test "a crowd's last batch isn't a half that would be eaten before the late pot ahead of it" {
+  var kitchen = with_late_rice(walk_ins: 150)
+  now = time_of(14, 29)
+  calls = kitchen.advise(now).calls
+  expect calls.size == 1
+  follow(edit kitchen, now, calls[0])
+  expect kitchen.advise(now).calls.is_empty()
+}
+
+test "nor is such a half called early for the sake of a burner" {
+  var dishes = [display_menu[2]; 3]
+  dishes[0].full.cook_minutes = 60
+  dishes[0].full.burners = 0
+  var kitchen = Kitchen.new(0, Setup { ..display_setup, expected_guests_per_hour: 1200 }, dishes)
+  now = time_of(13, 45)
+  kitchen.set_equipment(now, 1, 8)
+  kitchen.set_hours(now, Hours { ..display_setup.hours, opens_at: time_of(14, 40) })
+  _ = kitchen.start(now, 0, :full, :cook)
+  for dish in [1, 2] {
+    for size in BatchSize.all { kitchen.finish(now, kitchen.start(now, dish, size, :cook)) }
+  }
+
+  expect kitchen.advise(now).calls.is_empty()
 }
 
 fn times_listed(call: Call, advice: Advice) -> Int {
