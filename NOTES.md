@@ -1,12 +1,14 @@
 # Notes
 
 ## Open questions about the spec
-- **How old is a pot once older food is poured into it?** The ticket doesn't say. Here it's as old
-  as the older of the two, or rule 2 would be broken. So pouring expired food into a fresh pot, or
-  the other way round, is accepted, and all of it is then listed to be thrown out.
-- **What does the pot that's being served count as, if a pour puts another ahead of it?** That takes
-  pots that finished in the same second. Here it counts as what it had left at the pour, as for a
-  late report, even if it's one of the two. Counting it as full would bring back eaten food.
+- **May a new batch that's due be held back until its turn?** Here it isn't, as rule 8 outranks rule
+  19. So it can take the place of a batch of the other size ahead of it, and one like it is then
+  called. That's if the other has to wait, or if its own size can't give way, as with no crowd. A
+  half behind a late full batch that will be eaten within the margin is called until the gap is filled.
+- **May the size give way with no crowd, too?** The ticket says no, so rule 17 has two holes there.
+  A full batch may not keep if it has to be begun ahead of a far slower half, one that's slower by
+  more than the holding limit less two margins. And near closing, a count or an emptied pot that
+  moves the estimates can change a batch's size to one that's already late.
 
 ## Rules that must always hold
 1. The calls on the display, taken together, never need more burners, pots or hands than are free.
@@ -71,6 +73,8 @@ The owner has settled these:
 - A finished batch of either size may be poured into another of its dish, being served or not. It's
   then gone, and its pot is free. The other keeps its number and size, and has what both had left,
   even if that's more than a full batch, up to 65,535 servings.
+- A mixed pot is as old as its older part, and is all thrown out if either had expired.
+- A pot that's being served counts as what it had left, if a pour puts another ahead of it.
 - A pour makes no pot count as full. If a pot ahead is emptied later, the one that was poured into
   counts as what the two would have counted as together, up to the same limit.
 - A pour is refused for, in this order: a clock that went back, either batch unknown, either not
@@ -118,7 +122,8 @@ And the rest:
   counted from when a full one would first be served.
 - With a crowd booked within the hours, even one that has ended, that size gives way to the other if
   it would be late or out of turn, and the other wouldn't and can be made before closing. It's out
-  of turn if it would be due before a batch that's needed ahead of it was due or begun.
+  of turn if it would be due before a batch that's needed ahead of it was due or begun, or be ready
+  before a late one. No batch is called early while it would be ready before a late one.
 - A dish's new batches come due in the order that they're needed. One that's ahead of a slower batch
   with less time to spare is due a margin before that is, as far as it will keep.
 - How much sooner a batch can be made and still keep goes by how long it takes to eat from when it's

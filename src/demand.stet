@@ -39,6 +39,8 @@ pub data Job {
   needs_preparing: Bool,
   // The most that it may be brought forward to get burners or hands.
   most_early: Int,
+  // Whether it's a new batch that, if it were begun now, would be ready before a late one ahead.
+  would_overtake: Bool = false,
 }
 
 pub spec fn times_planned(work: Work, jobs: [Job]) -> Int {
@@ -160,7 +162,11 @@ pub fn upcoming_jobs(
       burners_to_cook: recipe.burners,
     }
 
-    jobs.push(new_job(call, recipe, true, supply, conditions))
+    jobs.push(Job {
+      ..new_job(call, recipe, true, supply, conditions),
+      would_overtake: lineup.would_overtake(ready_at),
+    })
+
     lineup.add_new(recipe)
   }
 

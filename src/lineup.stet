@@ -14,11 +14,18 @@ pub type Lineup {
   cooking: List<Batch>,
   placed: Size = 0,
   // A new batch that had to be begun before this would be late, or due before one that's ahead.
-  pub readonly next_start: Int,
+  next_start: Int,
+  // When the last batch that's too late will be ready.
+  gap_ends: Int,
 } where placed <= cooking.size
 
 pub spec fn Lineup.line(self) -> Line {
-  Line { lasts: @supply.lasts_until, cooking: @cooking[@placed..], next_start: @next_start }
+  Line {
+    lasts: @supply.lasts_until,
+    cooking: @cooking[@placed..],
+    next_start: @next_start,
+    gap_ends: @gap_ends,
+  }
 }
 
 pub fn Lineup.new(
@@ -36,6 +43,7 @@ pub fn Lineup.new(
     supply: Supply.on_hand(batches, dish, servings_per_100_guests, conditions),
     cooking: batches.filter(batch => batch.dish == dish and batch.stage is :cooking(_)),
     next_start: conditions.now,
+    gap_ends: conditions.now,
   }
 }
 
@@ -56,7 +64,7 @@ pub fn Lineup.add_cooking(edit self, stand_in: Int?) {
     }
 
     @note_start(pot)
-    @supply.add(fresh_amount(pot.recipe), ready_at)
+    @add(pot.recipe, ready_at)
     @placed += 1
   }
 }
@@ -80,8 +88,14 @@ pub fn Lineup.add_new(edit self, recipe: Recipe) {
 
 // Whether a new batch of this recipe would be in time, and in its turn.
 pub fn Lineup.can_be_next(self, recipe: Recipe) -> Bool {
-  @supply.lasts_until - recipe.total_duration() >= @next_start
+  start_by = @supply.lasts_until - recipe.total_duration()
+  due_at = max(start_by - @supply.conditions.margin, @supply.conditions.now)
+  start_by >= @next_start and not @would_overtake(due_at + recipe.total_duration())
 }
+
+// Whether a new batch that's ready then would be eaten ahead of a late one that it's meant to
+// follow, and so be needed again.
+pub fn Lineup.would_overtake(self, ready_at: Int) -> Bool { ready_at < @gap_ends }
 
 // A batch that was begun early counts as having been due then, or it would hold up those behind it.
 fn Lineup.note_start(edit self, batch: Batch) {
@@ -92,5 +106,10 @@ fn Lineup.note_start(edit self, batch: Batch) {
 // Adds a batch that could be finished by `earliest`. If it isn't needed by then, it will wait
 // uncooked, and so its holding time won't start.
 fn Lineup.add_uncooked(edit self, recipe: Recipe, earliest: Int) {
-  @supply.add(fresh_amount(recipe), max(earliest, @supply.lasts_until - @supply.conditions.margin))
+  @add(recipe, max(earliest, @supply.lasts_until - @supply.conditions.margin))
+}
+
+fn Lineup.add(edit self, recipe: Recipe, ready_at: Int) {
+  if ready_at > @supply.lasts_until { @gap_ends = ready_at }
+  @supply.add(fresh_amount(recipe), ready_at)
 }

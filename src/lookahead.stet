@@ -94,6 +94,15 @@ fn keep_turns(edit early: [Int], jobs: [Job], margin: Span) {
     slack = slack_between(jobs[at - 1], jobs[at], margin) else continue
     early[at - 1] = max(early[at - 1], min(early[at] - slack, jobs[at - 1].most_early))
   }
+
+  // And no head start may put a batch ahead of its turn.
+  for at, job in jobs {
+    if job.would_overtake {
+      early[at] = 0
+    } else if at > 0 and slack_between(jobs[at - 1], job, margin) is some(slack) {
+      early[at] = if slack < 0 { 0 } else { min(early[at], early[at - 1] + slack) }
+    }
+  }
 }
 
 // Returns how much more of a head start a job may have than the one ahead of it, or none unless

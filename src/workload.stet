@@ -46,13 +46,15 @@ pub spec fn needed(batches: [Batch], free_pots: Int, setting: Setting) -> [Work]
 
 // How long the batches so far last, and the cooking pots that are still to follow them.
 // `next_start` is the latest that any of them has to be begun, and no earlier than now.
-pub spec data Line { lasts: Int, cooking: List<Batch>, next_start: Int }
+// `gap_ends` is when the last one that's too late is ready.
+pub spec data Line { lasts: Int, cooking: List<Batch>, next_start: Int, gap_ends: Int }
 
 pub spec fn line_of(batches: [Batch], dish: Int, hall: Hall) -> Line {
   Line {
     lasts: on_hand_until(batches, dish, hall),
     cooking: forecast.cooking(batches, dish),
     next_start: hall.conditions.now,
+    gap_ends: hall.conditions.now,
   }
 }
 
@@ -164,15 +166,23 @@ pub spec fn right_size(line: Line, setting: Setting) -> BatchSize {
   usual = usual_size(line.lasts, setting)
   flow = setting.hall().flow()
   booked = arrivals.due_between(conditions.opens_at, conditions.closes_at, flow.crowds, flow.hours)
-  if booked <= 0 or keeps_its_turn(recipe_for(usual, setting.dish), line) { return usual }
+  if booked <= 0 or keeps_its_turn(recipe_for(usual, setting.dish), line, conditions) {
+    return usual
+  }
 
   other: BatchSize = if usual is :half { :full } else { :half }
   recipe = recipe_for(other, setting.dish)
-  if can_be_served(recipe, setting) and keeps_its_turn(recipe, line) { other } else { usual }
+  if can_be_served(recipe, setting) and keeps_its_turn(recipe, line, conditions) {
+    other
+  } else {
+    usual
+  }
 }
 
-spec fn keeps_its_turn(recipe: Recipe, line: Line) -> Bool {
+// It's in time, isn't due before a batch that's ahead, and won't be ready before one that's late.
+spec fn keeps_its_turn(recipe: Recipe, line: Line, conditions: Conditions) -> Bool {
   line.next_start + making_time(recipe) <= line.lasts
+    and max(conditions.now + making_time(recipe), line.lasts - conditions.margin) >= line.gap_ends
 }
 
 spec fn usual_size(lasts: Int, setting: Setting) -> BatchSize {
@@ -208,7 +218,11 @@ spec fn with_uncooked(line: Line, recipe: Recipe, ready: Int, hall: Hall) -> Lin
 }
 
 spec fn with_food(line: Line, recipe: Recipe, done: Int, hall: Hall) -> Line {
-  Line { ..line, lasts: with_pot(line.lasts, Int(recipe.servings) * 100, done, done, hall) }
+  Line {
+    ..line,
+    lasts: with_pot(line.lasts, Int(recipe.servings) * 100, done, done, hall),
+    gap_ends: if line.lasts < done { done } else { line.gap_ends },
+  }
 }
 
 // One that was begun with more than the margin to spare counts as having had just the margin.

@@ -3,7 +3,7 @@
 import random
 import ../langar { Advice, Hours, Kitchen, Setup }
 import ../src/demand { Call }
-import ../src/menu { BatchSize }
+import ../src/menu { BatchSize, Dish, DishId, Recipe, Time }
 import ../src/resources { Resources }
 import ./sample {
   dal, display_menu, display_setup, draw, draw_dish, follow, is_done, minute, time_of,
@@ -57,7 +57,23 @@ test "a crowd's last batch isn't a half that would be eaten before the late pot 
   expect kitchen.advise(now).calls.is_empty()
 }
 
-test "nor is such a half called early for the sake of a burner" {
+// There's no crowd, or a full batch would be late. This is an open question in NOTES.md.
+test "if it has to be a half, it's only called until the gap before that pot is filled" {
+  (walk_ins, now, needed) =
+    each((u16(3000), time_of(14, 29), 4), (u16(150), time_of(14, 33) + 30, 2))
+  var kitchen = with_late_rice(walk_ins), halves = 0
+  kitchen.set_equipment(now, 20, 20)
+  kitchen.set_volunteers(now, 20)
+  while kitchen.advise(now).calls.first() is some(call) {
+    follow(edit kitchen, now, call)
+    halves += 1
+  }
+
+  // Each lasts two minutes, and they cover all but four from the first one until closing.
+  expect halves == needed
+}
+
+test "such a half isn't called early for the sake of a burner" {
   var dishes = [display_menu[2]; 3]
   dishes[0].full.cook_minutes = 60
   dishes[0].full.burners = 0
@@ -73,8 +89,41 @@ test "nor is such a half called early for the sake of a burner" {
   expect kitchen.advise(now).calls.is_empty()
 }
 
+test "a slow half isn't called early until the full batch ahead of it has been begun" {
+  var rice = copy display_menu[2]
+  rice.half.cook_minutes = 50
+  hours = Hours { opens_at: time_of(12, 0), closes_at: time_of(12, 30) }
+  plan = Setup { ..display_setup, expected_guests_per_hour: 600, hours }
+  var kitchen = Kitchen.new(0, plan, [rice, rice])
+  kitchen.set_equipment(0, 1, 8)
+  expect kitchen.advise(time_of(11, 0)).calls.map(call => call.size) == [:full]
+}
+
 fn times_listed(call: Call, advice: Advice) -> Int {
   advice.calls.count(each => each == call) + advice.waiting.count(each => each.call == call)
+}
+
+// It takes that one's place, so the rest are sized afresh, and one of them may look just like it.
+fn passes_other_size(call: Call, advice: Advice) -> Bool {
+  call.batch is none and advice.waiting.any(each => {
+    each.call.dish == call.dish and each.call.batch is none and each.call.size != call.size
+  })
+}
+
+// Work that's due has to be called, even if it would take the place of a batch that's ahead of it,
+// and that's late or not yet cooking. See the open question in NOTES.md.
+fn is_due_behind_another(call: Call, advice: Advice, dish: Dish, now: Time) -> Bool {
+  out_at = advice.dishes[call.dish].runs_out_at else return false
+  call.batch is none
+    and call.spare_seconds <= minute(display_setup.margin_minutes)
+    and out_at < now + dish.recipe(call.size).total_duration() + call.spare_seconds
+}
+
+fn can_be_made(recipe: Recipe, burners: u16, hands: u16, now: Time) -> Bool {
+  total = Resources { burners, hands }
+  total.covers(recipe.needs(:cook))
+    and (recipe.prepare_minutes == 0 or total.covers(recipe.needs(:prepare)))
+    and now + recipe.total_duration() < display_setup.hours.closes_at
 }
 
 test "a call leaves the board when it's followed, in any kitchen, however far behind" (seed: u32) {
@@ -84,9 +133,11 @@ test "a call leaves the board when it's followed, in any kitchen, however far be
     expected_guests_per_hour: draw(edit rng, 0, 30) * draw(edit rng, 1, 30),
   }
 
-  var kitchen = Kitchen.new(now, plan, [draw_dish(edit rng), draw_dish(edit rng)])
-  kitchen.set_equipment(now, draw(edit rng, 1, 10), draw(edit rng, 4, 30))
-  for _ in 0..seed % 4 {
+  dishes = [draw_dish(edit rng), draw_dish(edit rng)]
+  (burners, crowds) = (draw(edit rng, 1, 10), seed % 4)
+  var kitchen = Kitchen.new(now, plan, dishes)
+  kitchen.set_equipment(now, burners, draw(edit rng, 4, 30))
+  for _ in 0..crowds {
     starts_at = time_of(12, 0) + minute(draw(edit rng, 0, 179))
     _ = kitchen.book_crowd(
       now,
@@ -97,7 +148,8 @@ test "a call leaves the board when it's followed, in any kitchen, however far be
   }
 
   while now < plan.hours.closes_at {
-    kitchen.set_volunteers(now, draw(edit rng, 1, 3) * draw(edit rng, 1, 4))
+    hands = draw(edit rng, 1, 3) * draw(edit rng, 1, 4)
+    kitchen.set_volunteers(now, hands)
     for batch in kitchen.advise(now).batches {
       if is_done(batch, now) { kitchen.finish(now, batch.id) }
     }
@@ -106,7 +158,14 @@ test "a call leaves the board when it's followed, in any kitchen, however far be
     while before.calls.first() is some(call) {
       follow(edit kitchen, now, call)
       after = kitchen.advise(now)
+      dish = dishes[call.dish]
+      other = if call.size is :full { dish.half } else { dish.full }
+      has_choice = crowds > 0
+        and can_be_made(other, burners, hands, now)
+        and other.total_duration() <= dish.recipe(call.size).total_duration() + call.spare_seconds
       expect times_listed(call, after) < times_listed(call, before)
+        or passes_other_size(call, before)
+        or (not has_choice and is_due_behind_another(call, before, dish, now))
       before = after
     }
 
