@@ -92,6 +92,7 @@ test "a prepared half waits behind a pot that's just in time" {
 test "a booking only turns a half into a full batch while that would be in time" {
   var kitchen = quiet_afternoon()
   (now, call) = each((time_of(12, 50), "soak full #0, 0"), (time_of(13, 5), "soak half #0, 10"))
+  kitchen.set_volunteers(now, each(6, 0))  // Soaking takes nobody.
   _ = kitchen.book_crowd(now, 200, time_of(15, 30), time_of(15, 40))
   expect calls_at(edit kitchen, now) == [call]
 }
