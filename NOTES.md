@@ -4,7 +4,8 @@
 - **May a new batch that's due be held back until its turn?** Here it isn't, as rule 8 outranks rule
   19. So it can take the place of a batch of the other size ahead of it, and one like it is then
   called. That's if the other has to wait, or if its own size can't give way, as with no crowd. A
-  half behind a late full batch that will be eaten within the margin is called until the gap is filled.
+  half behind a late full batch that will be eaten within the margin is called until the gap is
+  filled.
 - **May the size give way with no crowd, too?** The ticket says no, so rule 17 has two holes there.
   A full batch may not keep if it has to be begun ahead of a far slower half, one that's slower by
   more than the holding limit less two margins. And near closing, a count or an emptied pot that
@@ -121,11 +122,13 @@ And the rest:
   But it's full if only a full one can be made before closing. How long either size takes to eat is
   counted from when a full one would first be served.
 - With a crowd booked within the hours, even one that has ended, that size gives way to the other if
-  it would be late or out of turn, and the other wouldn't and can be made before closing. It's out
-  of turn if it would be due before a batch that's needed ahead of it was due or begun, or be ready
-  before a late one. No batch is called early while it would be ready before a late one.
+  it would be late or out of turn, and the other wouldn't. It's out of turn if it would be due
+  before a batch that's needed ahead of it was due or begun, or be ready before a late one. There
+  have to be the burners for the other size, and the volunteers too if there are enough for this
+  one.
 - A dish's new batches come due in the order that they're needed. One that's ahead of a slower batch
-  with less time to spare is due a margin before that is, as far as it will keep.
+  with less time to spare is due a margin before that is, as far as it will keep. No new batch
+  is called early while it would be ready before a late one.
 - How much sooner a batch can be made and still keep goes by how long it takes to eat from when it's
   needed.
 - If a batch's cooking takes more burners than the whole kitchen has, a step that's due waits, short

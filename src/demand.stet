@@ -200,7 +200,8 @@ fn choose_size(dish: Dish, lineup: Lineup, conditions: Conditions, total: Resour
   other: BatchSize = if usual is :full { :half } else { :full }
   gives_way = not lineup.can_be_next(dish.recipe(usual))
     and lineup.can_be_next(dish.recipe(other))
-    and is_possible(dish.recipe(other), conditions, total)
+    and dish.recipe(other).burners <= total.burners
+    and (can_make(dish.recipe(other), total) or not can_make(dish.recipe(usual), total))
     and conditions.has_crowd()
   if gives_way { other } else { usual }
 }

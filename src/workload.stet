@@ -63,7 +63,7 @@ pub spec fn line_of(batches: [Batch], dish: Int, hall: Hall) -> Line {
 // They follow in turn, up to a gap that a batch which is ready at `stand_in` would be in time for.
 pub spec fn with_pots(line: Line, stand_in: Int?, hall: Hall) -> Line {
   decreases line.cooking.size
-  claim result.lasts >= line.lasts
+  claim result.lasts >= line.lasts and result.next_start >= line.next_start
 
   pot = line.cooking.first() else return line
   done = ready_at(pot, hall.conditions.now)
@@ -101,7 +101,7 @@ pub spec fn started_work(line: Line, batches: [Batch], setting: Setting) -> [Wor
 }
 
 pub spec fn with_started(line: Line, batches: [Batch], setting: Setting) -> Line {
-  claim result.lasts >= line.lasts
+  claim result.lasts >= line.lasts and result.next_start >= line.next_start
 
   last = batches.last() else return line
   ahead = ahead_of(last, with_started(line, batches[..batches.size - 1], setting), setting)
@@ -172,11 +172,13 @@ pub spec fn right_size(line: Line, setting: Setting) -> BatchSize {
 
   other: BatchSize = if usual is :half { :full } else { :half }
   recipe = recipe_for(other, setting.dish)
-  if can_be_served(recipe, setting) and keeps_its_turn(recipe, line, conditions) {
-    other
-  } else {
-    usual
+  if not has_burners(recipe, setting) { return usual }
+  if can_make(recipe_for(usual, setting.dish), setting.total)
+      and not can_make(recipe, setting.total) {
+    return usual
   }
+
+  if keeps_its_turn(recipe, line, conditions) { other } else { usual }
 }
 
 // It's in time, isn't due before a batch that's ahead, and won't be ready before one that's late.
