@@ -69,6 +69,13 @@ for hours in 12:00-14:30 12:00-15:30 14:10-15:10 16:00-14:20; do
   shows 'dal   closed [#2 cooking]' 'sabzi closed, put off' 'rice  serve #1, closed [#1 ready]'
 done
 
+# Neither throwing out an expired pot nor correcting the opening time misleads the next count.
+press '10:30 cook full rice' '10:55 done 1' '11:55 cook half rice' '12:15 done 2' \
+  '12:15 count 110' '12:55 empty 1' '13:00 count 90'
+shows 'rice  serve #2, runs out 13:45 [#2 ready]'
+press '11:30 cook full rice' '11:55 done 1' '12:40 hours 11:55 15:00' '12:46 count 15'
+shows 'rice  serve #1, runs out 13:15 [#1 ready]'
+
 # Crowds are listed under the pace, until they end or are cancelled.
 booked='11:00 expect 600 13:00 13:40
 11:00 expect 65535 9:00 12:05'

@@ -84,10 +84,37 @@ static void run(uint16_t servings, uint16_t appetite, uint16_t minutes, uint16_t
   langar_drop_Kitchen(kitchen);
 }
 
+// Every pot is finished, and some expire and are thrown out before a count or a new opening time.
+static void throw_out(void) {
+  langar_Recipe recipe = {.servings = MOST};
+  langar_Dish dish = {.servings_per_100_guests = MOST, .full = recipe, .half = recipe};
+  langar_Setup setup = {.resources = {.pots = MOST}, .holding_minutes = MOST, .pace_minutes = 1,
+                        .expected_guests_per_hour = MOST, .hours = {.closes_at = UINT32_MAX}};
+  langar_KitchenOrBadSetup made = langar_Kitchen_new(0, &setup, (langar_DishSlice){&dish, 1});
+  assert(made.kind == langar_KitchenOrBadSetup_ok);
+  langar_Kitchen *kitchen = &made.ok;
+
+  for (int id = 1; id <= MOST; id++) {
+    uint32_t now = id < MOST / 2 ? 0 : UINT32_MAX - 1;
+    book(kitchen, now, id, UINT32_MAX);
+    assert(langar_Kitchen_start(kitchen, now, 0, langar_BatchSize_full, langar_Step_cook).ok == id);
+    assert(langar_Kitchen_finish(kitchen, now, id).kind == langar_NothingOrRefusal_ok);
+  }
+  for (int id = 1; id <= 32; id++) {
+    assert(langar_Kitchen_empty_pot(kitchen, UINT32_MAX, id).kind == langar_NothingOrRefusal_ok);
+    langar_Hours hours = {.opens_at = id, .closes_at = UINT32_MAX};
+    langar_NothingOrRefusal result = id % 2 ? langar_Kitchen_set_hours(kitchen, UINT32_MAX, &hours)
+                                            : langar_Kitchen_count_heads(kitchen, UINT32_MAX, MOST);
+    assert(result.kind == langar_NothingOrRefusal_ok);
+  }
+  langar_drop_Kitchen(kitchen);
+}
+
 int main(void) {
+  throw_out();
   for (int ends = 0; ends < 32; ends++) {
     run(ends & 1 ? MOST : 1, ends & 2 ? MOST : 1, ends & 4 ? MOST : 0, ends & 8 ? MOST : 0,
         ends & 16 ? MOST : 0);
   }
-  printf("The 32 largest kitchens took %.1f s.\n", (double)clock() / CLOCKS_PER_SEC);
+  printf("The largest kitchens took %.1f s.\n", (double)clock() / CLOCKS_PER_SEC);
 }
