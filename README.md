@@ -99,6 +99,12 @@ a display can log them and replay them after a restart.
   off the counts, so too little is called for. Cancel it, even if it has ended.
 - **A crowd can't be served faster than a pot a second.** If it's booked so, no number of pots seems
   enough. Book it over the time that serving it will really take.
+- **With a crowd booked, halves may be called in place of full batches.** That's if a full one would
+  be late and a half wouldn't. In a rush, more halves may follow, and each takes a pot.
+- **With no crowd booked, a size never changes just to be in time.** So near closing, a half that's
+  far slower than the full batch, or a shift in the estimates, can still make a call late.
+- **A batch that's due is called even if it will be ready out of turn.** A half that's ready before
+  a late full batch is eaten first, so another half may be called as soon as it's begun.
 
 ## What's proved
 The proofs are about the Stet source, and the calls that return. They take the reports as true.
@@ -202,9 +208,12 @@ not proved.
   when a pot ahead of it is emptied.
 - That a kitchen that never pours answers as it did before there was pouring.
 - Which reason is given for a refusal.
-- How much sooner than the margin work is called when it would queue for burners or hands, and that
-  it then leaves a pot for more urgent work that isn't listed yet, but none for a batch that there
-  are too few burners to cook.
+- How much sooner than the margin work is called when it would queue for burners or hands, or is
+  ahead of a slower batch. It then leaves a pot for more urgent work that isn't listed yet, but none
+  for a batch that there are too few burners to cook.
+- That cooks who follow every call never run out, given ample notice, equipment and volunteers, the
+  true pace, and crowds that come as booked. [timely.tests](tests/timely.tests) draws menus on which
+  either size is up to 90 minutes quicker.
 - That following the calls feeds the hall, with little waste. In simulated meals, the sample
   display's kitchen feeds everyone at a steady 60, 120, 180 or 240 guests an hour, and up to 180
   with four volunteers. That's no promise for every kitchen that could keep up, since the lookahead

@@ -1,4 +1,6 @@
 # Reviews
+The four bugs below have been mended. A new opening time now guesses the uncounted guests, and the
+owner has settled the other questions as built.
 
 ## 2027-01-07, after pouring was added (e3971cf)
 Inputs are lines for the sample display, with its kitchen and menu unless another is given. The
