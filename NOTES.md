@@ -123,12 +123,12 @@ And the rest:
   counted from when a full one would first be served.
 - With a crowd booked within the hours, even one that has ended, that size gives way to the other if
   it would be late or out of turn, and the other wouldn't. It's out of turn if it would be due
-  before a batch that's needed ahead of it was due or begun, or be ready before a late one. There
-  have to be the burners for the other size, and the volunteers too if there are enough for this
-  one.
+  before a batch that's needed ahead of it was due or begun, or be eaten up before a late one is
+  ready. There have to be the burners for the other size, and the volunteers too if there are enough
+  for this one.
 - A dish's new batches come due in the order that they're needed. One that's ahead of a slower batch
-  with less time to spare is due a margin before that is, as far as it will keep. No new batch
-  is called early while it would be ready before a late one.
+  with less time to spare is due a margin before that is, as far as it will keep. No new batch is
+  called early while it could be eaten up before a late one is ready.
 - How much sooner a batch can be made and still keep goes by how long it takes to eat from when it's
   needed.
 - If a batch's cooking takes more burners than the whole kitchen has, a step that's due waits, short

@@ -39,7 +39,7 @@ pub data Job {
   needs_preparing: Bool,
   // The most that it may be brought forward to get burners or hands.
   most_early: Int,
-  // Whether it's a new batch that, if it were begun now, would be ready before a late one ahead.
+  // Whether it's a new batch that, if it were begun now, could be eaten up before a late one ahead.
   would_overtake: Bool = false,
 }
 
@@ -164,7 +164,7 @@ pub fn upcoming_jobs(
 
     jobs.push(Job {
       ..new_job(call, recipe, true, supply, conditions),
-      would_overtake: lineup.would_overtake(ready_at),
+      would_overtake: lineup.would_overtake(recipe, now),
     })
 
     lineup.add_new(recipe)

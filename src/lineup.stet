@@ -90,12 +90,16 @@ pub fn Lineup.add_new(edit self, recipe: Recipe) {
 pub fn Lineup.can_be_next(self, recipe: Recipe) -> Bool {
   start_by = @supply.lasts_until - recipe.total_duration()
   due_at = max(start_by - @supply.conditions.margin, @supply.conditions.now)
-  start_by >= @next_start and not @would_overtake(due_at + recipe.total_duration())
+  start_by >= @next_start and not @would_overtake(recipe, due_at)
 }
 
-// Whether a new batch that's ready then would be eaten ahead of a late one that it's meant to
-// follow, and so be needed again.
-pub fn Lineup.would_overtake(self, ready_at: Int) -> Bool { ready_at < @gap_ends }
+// Whether a new batch that's begun then could be eaten up before a late one that it's meant to
+// follow is ready. It would then be needed again, just as before.
+pub fn Lineup.would_overtake(self, recipe: Recipe, begun_at: Int) -> Bool {
+  ready_at = begun_at + recipe.total_duration()
+  ready_at < @gap_ends
+    and ready_at + @supply.eating_time(fresh_amount(recipe), ready_at) <= @gap_ends
+}
 
 // A batch that was begun early counts as having been due then, or it would hold up those behind it.
 fn Lineup.note_start(edit self, batch: Batch) {

@@ -166,7 +166,7 @@ pub spec fn right_size(line: Line, setting: Setting) -> BatchSize {
   usual = usual_size(line.lasts, setting)
   flow = setting.hall().flow()
   booked = arrivals.due_between(conditions.opens_at, conditions.closes_at, flow.crowds, flow.hours)
-  if booked <= 0 or keeps_its_turn(recipe_for(usual, setting.dish), line, conditions) {
+  if booked <= 0 or keeps_its_turn(recipe_for(usual, setting.dish), line, setting.hall()) {
     return usual
   }
 
@@ -178,13 +178,15 @@ pub spec fn right_size(line: Line, setting: Setting) -> BatchSize {
     return usual
   }
 
-  if keeps_its_turn(recipe, line, conditions) { other } else { usual }
+  if keeps_its_turn(recipe, line, setting.hall()) { other } else { usual }
 }
 
-// It's in time, isn't due before a batch that's ahead, and won't be ready before one that's late.
-spec fn keeps_its_turn(recipe: Recipe, line: Line, conditions: Conditions) -> Bool {
+// It's in time, isn't due before a batch that's ahead, and won't be gone before a late one is
+// ready.
+spec fn keeps_its_turn(recipe: Recipe, line: Line, hall: Hall) -> Bool {
+  done = max(hall.conditions.now + making_time(recipe), line.lasts - hall.conditions.margin)
   line.next_start + making_time(recipe) <= line.lasts
-    and max(conditions.now + making_time(recipe), line.lasts - conditions.margin) >= line.gap_ends
+    and (done >= line.gap_ends or eaten_at(Int(recipe.servings) * 100, done, hall) > line.gap_ends)
 }
 
 spec fn usual_size(lasts: Int, setting: Setting) -> BatchSize {

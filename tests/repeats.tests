@@ -89,6 +89,17 @@ test "such a half isn't called early for the sake of a burner" {
   expect kitchen.advise(now).calls.is_empty()
 }
 
+test "a half that would outlast the gap is still called early" {
+  var kitchen = Kitchen.new(0, display_setup, [display_menu[2]; 3])
+  now = time_of(11, 45)
+  kitchen.set_equipment(now, 1, 8)
+  kitchen.set_hours(now, Hours { ..display_setup.hours, closes_at: time_of(12, 30) })
+  _ = kitchen.book_crowd(now, 300, time_of(12, 0), time_of(12, 30))
+  for dish in 0..3 { _ = kitchen.start(now, dish, :full, :cook) }
+  expect kitchen.advise(now).waiting.map(each => (each.call.size, each.call.spare_seconds / 60))
+    == [(:half, 21); 2]
+}
+
 test "a slow half isn't called early until the full batch ahead of it has been begun" {
   var rice = copy display_menu[2]
   rice.half.cook_minutes = 50
