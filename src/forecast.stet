@@ -153,10 +153,7 @@ pub proof fn first_pot_goes_first(lasts: Int, pots: [Batch], hall: Hall) {
     first_gap(lasts, pots, hall) == first_gap(next, pots[1..], hall)
   }
 
-  if pots.size > 1 {
-    first_pot_goes_first(lasts, pots[..pots.size - 1], hall)
-    prove pots[..pots.size - 1][1..] == pots[1..][..pots.size - 2]
-  }
+  if pots.size > 1 { first_pot_goes_first(lasts, pots[..pots.size - 1], hall) }
 }
 
 proof fn is_eaten_no_later(hundredths: Int, early: Int, busy: Hall, late: Int, quiet: Hall) {

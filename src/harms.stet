@@ -127,8 +127,6 @@ pub proof fn called_batch_counts(batch: Batch, line: Line, setting: Setting) {
   require batch.recipe == recipe_for(workload.right_size(line, setting), setting.dish)
   require setting.conditions.now + making_time(batch.recipe) < setting.conditions.closes_at
   claim not workload.is_stuck(batch, setting)
-
-  unfold workload.right_size(line, setting)
 }
 
 pub proof fn right_work_avoids_them(
