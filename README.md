@@ -213,7 +213,7 @@ not proved.
   for a batch that there are too few burners to cook.
 - That cooks who follow every call never run out, given ample notice, equipment and volunteers, the
   true pace, and crowds that come as booked. [timely.tests](tests/timely.tests) draws menus on which
-  either size is up to 90 minutes quicker.
+  either size is up to 90 minutes quicker. See Limits for the exceptions on a day with no crowd.
 - That following the calls feeds the hall, with little waste. In simulated meals, the sample
   display's kitchen feeds everyone at a steady 60, 120, 180 or 240 guests an hour, and up to 180
   with four volunteers. That's no promise for every kitchen that could keep up, since the lookahead
