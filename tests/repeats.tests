@@ -1,4 +1,5 @@
-// A batch that the cooks began when it was called isn't called for again.
+// A batch that the cooks began when it was called isn't called for again, unless it was due and
+// took the place of another.
 
 import random
 import ../langar { Advice, Hours, Kitchen, Setup }
@@ -57,7 +58,8 @@ test "a crowd's last batch isn't a half that would be eaten before the late pot 
   expect kitchen.advise(now).calls.is_empty()
 }
 
-// There's no crowd, or a full batch would be late. This is an open question in NOTES.md.
+// The size can't give way, since there's no crowd or a full batch would be late. And the half is
+// due, so it isn't held back for its turn.
 test "if it has to be a half, it's only called until the gap before that pot is filled" {
   (walk_ins, now, needed) =
     each((u16(3000), time_of(14, 29), 4), (u16(150), time_of(14, 33) + 30, 2))
@@ -121,8 +123,8 @@ fn passes_other_size(call: Call, advice: Advice) -> Bool {
   })
 }
 
-// Work that's due has to be called, even if it would take the place of a batch that's ahead of it,
-// and that's late or not yet cooking. See the open question in NOTES.md.
+// Work that's due is never held back for its turn, even if it would take the place of a batch
+// that's ahead of it, and that's late or not yet cooking.
 fn is_due_behind_another(call: Call, advice: Advice, dish: Dish, now: Time) -> Bool {
   out_at = advice.dishes[call.dish].runs_out_at else return false
   call.batch is none
