@@ -12,11 +12,18 @@ press() {
   board=$(awk '/^>/ { text = ""; next } { text = text $0 "\n" } END { print text }' dist/board/out)
 }
 
+expected() { cat dist/board/out; echo "Expected: $1"; exit 1; }
+
 shows() {
   for line; do
-    echo "$board" | grep -qxF "  $line" || { cat dist/board/out; echo "Expected: $line"; exit 1; }
+    echo "$board" | grep -qxF "  $line" || expected "$line"
   done
 }
+
+# The lines that match a pattern are just this one, or none if it's empty.
+only() { [ "$(echo "$board" | grep -E "$1" | cut -c3-)" = "$2" ] || expected "for $1, only '$2'"; }
+
+pace_is() { echo "$board" | grep -q "^  $1 guests an hour" || expected "a pace of $1"; }
 
 # A pot that's reported late keeps for two hours from the time that the cooks give.
 press '11:00 cook full rice' '14:00 done 1 11:25'
@@ -127,3 +134,88 @@ for batches in '2' '2 rice' '-2 1' '2 1 1'; do
   press "$halves" "12:20 pour $batches"
   shows "Refused: that line isn't understood."
 done
+
+# A late crowd is taken for walk-ins, until it's cancelled and booked again.
+awaited='11:00 expect 300 12:30 13:00
+12:30 count 75
+12:45 count 38'
+arrived='13:00 count 187
+13:15 count 188'
+press "$awaited"
+pace_is 0
+press "$awaited" "$arrived"
+pace_is 752
+press "$awaited" "$arrived" '13:15 cancel 1' '13:15 expect 300 12:45 13:15'
+pace_is 152
+
+# Counts from two doors have to be added up first.
+press '13:00 count 75' '13:00 count 75'
+pace_is 375
+press '13:00 count 150'
+pace_is 150
+
+# A time that's too far ahead can't be taken back.
+mistyped='11:30 cook full rice
+11:55 done 1
+21:30'
+press "$mistyped"
+shows 'dal   closed' 'sabzi closed' 'rice  closed [#1 ready]' 'THROW OUT #1'
+press "$mistyped" '12:30 count 75'
+shows 'Refused: the clock went back.'
+
+# An overdue pot isn't flagged, and is fresh unless it's reported with its finish time.
+press '11:00 cook full rice' '14:00'
+shows '150 guests an hour. Free: burners 3, pots 7, hands 5'
+only rice 'rice  OUT [#1 cooking]'
+press '11:00 cook full rice' '14:00' '14:00 done 1'
+shows 'rice  serve #1, lasts until closing [#1 ready]'
+only THROW ''
+
+# Only one meal's hours are planned at a time.
+after_closing='14:25 expect 300 16:00 16:30'
+press "$after_closing"
+shows 'crowd 1: 300 guests, 16:00 to 16:30'
+only CALL 'CALL 1: cook half rice, 20 min late'
+press "$after_closing" '14:25 hours 16:00 19:00'
+shows 'dal   runs out 16:00' 'sabzi runs out 16:00' 'rice  runs out 16:00' \
+  'CALL 1: soak full dal, 10 min to spare'
+press "$after_closing" '14:25 hours 16:00 19:00' '14:30 count 10'
+shows "Refused: the hall isn't open yet."
+
+# Emptying a pot only puts right the next one's estimate if it hasn't expired.
+overcounted='11:00 cook half rice
+11:20 done 1
+11:40 cook half rice
+12:00 done 2
+13:15 count 190'
+press "$overcounted" '13:19 empty 1'
+shows 'rice  serve #2, runs out 13:58 [#2 ready]'
+press "$overcounted" '13:20 empty 1'
+shows 'rice  serve #2, about to run out [#2 ready]'
+
+# The clock goes on past midnight.
+night='22:00 hours 23:30 26:00
+23:00 cook full rice
+23:25 done 1
+24:10 count 100'
+press "$night"
+pace_is 150
+shows 'rice  serve #1, runs out 24:50 [#1 ready]'
+press "$night" '0:15'
+shows 'Refused: the clock went back.'
+press "$night" '0:15' '25:25'
+shows 'THROW OUT #1'
+only CALL 'CALL 1: cook half rice, 20 min late'
+
+# Only a call that's on the board can be accepted.
+press '11:00 ok 1'
+shows "Refused: there's no such call."
+press '11:00'
+[ "$(echo "$board" | grep -c CALL)" = 2 ] || expected 'two calls'
+for call in 0 3; do
+  press '11:00' "11:00 ok $call"
+  shows "Refused: there's no such call."
+done
+press '11:00' '11:00 ok 2'
+shows 'sabzi runs out 12:00 [#1 preparing]' '150 guests an hour. Free: burners 4, pots 7, hands 2'
+only CALL 'CALL 1: soak full dal, 25 min late'

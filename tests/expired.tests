@@ -35,6 +35,16 @@ test "a high count shows that it didn't" {
   expect outlook.offered == 2 and outlook.runs_out_at == Int(time_of(13, 0))
 }
 
+test "emptying a pot only puts right the next one's estimate up to the holding limit" {
+  var kitchen = Kitchen.new(0, display_setup, display_menu)
+  kitchen.finish(time_of(11, 20), kitchen.start(time_of(11, 0), rice, :half, :cook))
+  kitchen.finish(time_of(12, 0), kitchen.start(time_of(11, 40), rice, :half, :cook))
+  kitchen.count_heads(time_of(13, 15), 190)
+  (now, left) = each((time_of(13, 19), 60_00), (time_of(13, 20), 6_00))
+  kitchen.empty_pot(now, 1)
+  expect amounts(edit kitchen, now) == [u32(left)]
+}
+
 // Makes any report that bears on what's left in these batches. It may be refused.
 fn report_anything(edit kitchen: Kitchen, edit rng: Rng, now: Time, batches: [Batch]) {
   ids = batches.map(batch => batch.id)
