@@ -4,7 +4,8 @@ import ../langar { Advice, Hours, Kitchen, Setup }
 import ../src/batch { Batch }
 import ../src/crowd { Crowd }
 import ../src/menu { BatchSize, Dish, Step, Time }
-import ./sample { dishes, follow, minute, setup }
+import ./helpers { follow, minute }
+import ./kitchens { small_menu, small_setup }
 
 type Few = u16 where it <= 6
 type Which = Int where 0 <= it <= 1
@@ -38,8 +39,8 @@ fn Day.new() -> Day {
   Day {
     kitchen: Kitchen.new(
       0,
-      Setup { ..setup, holding_minutes: 45, hours: Hours { opens_at: 0, closes_at: closes } },
-      dishes,
+      Setup { ..small_setup, holding_minutes: 45, hours: Hours { opens_at: 0, closes_at: closes } },
+      small_menu,
     ),
   }
 }
@@ -184,7 +185,7 @@ test "the projection agrees with serving the hall second by second" (presses: Li
   for press in presses { day.press(press) }
   advice = day.advice()
   rates = planned_rates(advice.guests_per_hour, day.crowds)
-  for id, dish in dishes {
+  for id, dish in small_menu {
     expect advice.dishes[id].runs_out_at == slow_run_out(advice, rates, id, dish, day.now)
   }
 }

@@ -4,7 +4,8 @@ import ../langar { Advice, Kitchen }
 import ../src/demand { Call }
 import ../src/menu { Dish, Recipe }
 import ../src/resources { Resources }
-import ./sample { dal, display_menu, display_setup, time_of }
+import ./helpers { time_of }
+import ./kitchens { dal, display_kitchen, display_menu, display_setup, rice }
 
 fn describe(call: Call) -> Text {
   "{call.step.name} {call.size.name} {call.dish} #{call.batch else 0}, {call.spare_seconds / 60}"
@@ -16,8 +17,6 @@ fn waiting_dal(advice: Advice) -> List<(Text, Resources)> {
   queue = advice.waiting.filter(each => each.call.dish == dal)
   queue.map(each => (describe(each.call), each.lacks))
 }
-
-fn display_kitchen() -> Kitchen { Kitchen.new(0, display_setup, display_menu) }
 
 test "a batch that has lost its burner isn't called to be prepared, though cooks may" {
   var kitchen = display_kitchen()
@@ -35,7 +34,7 @@ test "a dish that can't be cooked at either size leaves the pot to one that can"
     half: Recipe { ..display_menu[dal].half, burners: 2 },
   }
 
-  var kitchen = Kitchen.new(0, display_setup, [two_burner_dal, display_menu[2]])
+  var kitchen = Kitchen.new(0, display_setup, [two_burner_dal, display_menu[rice]])
   now = time_of(11, 25)
   kitchen.set_equipment(now, 1, 1)
   expect calls(kitchen.advise(now)) == ["cook full 1 #0, 10"]
@@ -61,7 +60,7 @@ test "such a batch is short of just the burners that the kitchen lacks, whatever
   var kitchen = display_kitchen()
   now = time_of(11, 30)
   kitchen.finish(now, kitchen.start(now, dal, :full, :prepare))
-  _ = kitchen.start(now, 2, :full, :cook)
+  _ = kitchen.start(now, rice, :full, :cook)
   kitchen.set_equipment(now, 1, 8)
   kitchen.set_volunteers(now, 1)
   expect waiting_dal(kitchen.advise(now)) == [("cook full 0 #1, -15", Resources { burners: 1 })]
@@ -71,6 +70,6 @@ test "burners that are merely busy don't stop soaking or preparing" {
   var kitchen = display_kitchen()
   now = time_of(11, 0)
   kitchen.set_volunteers(now, 8)
-  for _ in 0..4 { _ = kitchen.start(now, 2, :full, :cook) }
+  for _ in 0..4 { _ = kitchen.start(now, rice, :full, :cook) }
   expect calls(kitchen.advise(now)) == ["soak full 0 #0, -25", "prepare full 1 #0, 10"]
 }

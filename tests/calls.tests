@@ -1,10 +1,11 @@
-// At the sample's 120 guests an hour, a full pot of dal lasts 60 minutes and takes 80 to make.
-// Rice lasts 120 and takes 20. The margin is 5.
+// At the small kitchen's 120 guests an hour, a full pot of dal lasts 60 minutes and takes 80 to
+// make. Pulao lasts 120 and takes 20. The margin is 5.
 
 import ../langar { Hours, Kitchen, Setup }
 import ../src/menu { Dish, DishId, Recipe, Time }
 import ../src/resources { Resources }
-import ./sample { add_food, dal, dishes, minute, new_kitchen, rice, setup }
+import ./helpers { add_food, minute }
+import ./kitchens { dal, pulao, small_kitchen, small_menu, small_setup }
 
 fn calls_for(edit kitchen: Kitchen, now: Time, dish: DishId) -> List<Text> {
   calls = kitchen.advise(now).calls.filter(call => call.dish == dish)
@@ -13,13 +14,13 @@ fn calls_for(edit kitchen: Kitchen, now: Time, dish: DishId) -> List<Text> {
 
 // Leaves both dishes out of food, with a full batch of dal that's ready to cook.
 fn with_prepared_dal() -> Kitchen {
-  var kitchen = new_kitchen()
+  var kitchen = small_kitchen()
   kitchen.finish(0, kitchen.start(0, dal, :full, :prepare))
   kitchen
 }
 
 test "each step is called in time for the opening, and not before" {
-  var kitchen = new_kitchen()
+  var kitchen = small_kitchen()
   kitchen.set_hours(0, Hours { opens_at: minute(100), closes_at: minute(160) })
   expect calls_for(edit kitchen, minute(15) - 1, dal).is_empty()
   expect calls_for(edit kitchen, minute(15), dal) == ["soak full 0"]
@@ -33,31 +34,31 @@ test "each step is called in time for the opening, and not before" {
 }
 
 test "food that's cooking isn't called for again" {
-  var kitchen = new_kitchen()
+  var kitchen = small_kitchen()
   kitchen.count_heads(minute(10), 40)
-  expect calls_for(edit kitchen, minute(10), rice) == ["cook full 0"]
-  _ = kitchen.start(minute(10), rice, :full, :cook)
-  expect calls_for(edit kitchen, minute(10), rice).is_empty()
-  expect calls_for(edit kitchen, minute(99), rice).is_empty()  // Nor is it once it's overdue.
+  expect calls_for(edit kitchen, minute(10), pulao) == ["cook full 0"]
+  _ = kitchen.start(minute(10), pulao, :full, :cook)
+  expect calls_for(edit kitchen, minute(10), pulao).is_empty()
+  expect calls_for(edit kitchen, minute(99), pulao).is_empty()  // Nor is it once it's overdue.
 }
 
 test "a rush calls for several batches at once" {
-  var kitchen = new_kitchen()
-  for _ in 0..2 { _ = add_food(edit kitchen, minute(10), rice) }
+  var kitchen = small_kitchen()
+  for _ in 0..2 { _ = add_food(edit kitchen, minute(10), pulao) }
   _ = add_food(edit kitchen, minute(10), dal)
   kitchen.count_heads(minute(10), 1200)
   advice = kitchen.advise(minute(10))
-  expect advice.calls.map(call => call.dish) == [dal, rice, dal]
+  expect advice.calls.map(call => call.dish) == [dal, pulao, dal]
   expect advice.calls.map(call => call.spare_seconds / 60) == [-79, -16, 1]
   expect not advice.waiting.is_empty() and advice.waiting.all(each => each.lacks.pots == 1)
 }
 
 test "a half is called when a full batch would expire, or outlast the meal" {
-  var quiet = new_kitchen()
+  var quiet = small_kitchen()
   quiet.count_heads(minute(10), 0)
   expect calls_for(edit quiet, minute(10), dal) == ["soak half 0"]
 
-  var late = new_kitchen()
+  var late = small_kitchen()
   late.set_hours(0, Hours { opens_at: 0, closes_at: minute(110) })
   expect calls_for(edit late, 0, dal) == ["soak half 0"]
   late.set_hours(0, Hours { opens_at: 0, closes_at: minute(111) })
@@ -67,7 +68,7 @@ test "a half is called when a full batch would expire, or outlast the meal" {
 }
 
 test "a half is called when there aren't the burners or the volunteers for a full batch" {
-  var kitchen = new_kitchen()
+  var kitchen = small_kitchen()
 
   // Neither two volunteers nor one burner can keep up, so the second batch is brought forward too.
   kitchen.set_volunteers(0, 2)
@@ -79,7 +80,7 @@ test "a half is called when there aren't the burners or the volunteers for a ful
 }
 
 test "the dish with the least time to spare gets the last pot, whatever the menu's order" {
-  var kitchen = Kitchen.new(0, setup, each(dishes, dishes.reversed()))
+  var kitchen = Kitchen.new(0, small_setup, each(small_menu, small_menu.reversed()))
   kitchen.set_equipment(0, 3, 1)
   advice = kitchen.advise(0)
   expect advice.calls.map(call => call.spare_seconds) == [-80 * 60]
@@ -90,7 +91,7 @@ test "a burner is kept for an urgent dish that needs two" {
   var kitchen = with_prepared_dal()
   other = kitchen.start(0, dal, :full, :cook)
   kitchen.count_heads(minute(40), 2400)
-  expect calls_for(edit kitchen, minute(40), rice).is_empty()
+  expect calls_for(edit kitchen, minute(40), pulao).is_empty()
   expect kitchen.advise(minute(40)).waiting.any(each => each.call.batch == 1)
   kitchen.empty_pot(minute(40), other)
   expect calls_for(edit kitchen, minute(40), dal).has("cook full 1")
@@ -101,30 +102,30 @@ test "a batch that the kitchen can no longer cook doesn't hold up the others" {
   kitchen.set_equipment(0, 1, 6)
   waiting = kitchen.advise(0).waiting
   expect waiting.map(each => (each.call.dish, each.lacks.burners)) == [(dal, 1)]
-  expect calls_for(edit kitchen, 0, rice) == ["cook half 0"]
+  expect calls_for(edit kitchen, 0, pulao) == ["cook half 0"]
 }
 
 test "a dish that's waiting for a pot doesn't stop the batch that has one" {
-  var kitchen = new_kitchen()
+  var kitchen = small_kitchen()
   kitchen.set_equipment(0, 2, 2)
   _ = add_food(edit kitchen, 0, dal)
   kitchen.finish(0, kitchen.start(0, dal, :full, :prepare))
-  expect kitchen.advise(minute(15)).waiting[0].call.dish == rice
+  expect kitchen.advise(minute(15)).waiting[0].call.dish == pulao
   expect calls_for(edit kitchen, minute(15), dal) == ["cook full 2"]
 }
 
 test "a dish that's put off leaves its pot to the next, and is called again afterward" {
-  var kitchen = new_kitchen()
+  var kitchen = small_kitchen()
   kitchen.set_equipment(0, 3, 1)
   kitchen.put_off(0, dal, minute(10))
   advice = kitchen.advise(minute(10) - 1)
-  expect advice.calls.map(call => call.dish) == [rice] and advice.waiting.is_empty()
+  expect advice.calls.map(call => call.dish) == [pulao] and advice.waiting.is_empty()
   expect advice.dishes[dal].is_put_off and advice.dishes[dal].runs_out_at == 10 * 60 - 1
   expect kitchen.advise(minute(10)).calls.map(call => call.dish) == [dal]
 }
 
 test "cooks can change their minds about putting a dish off" {
-  var kitchen = new_kitchen()
+  var kitchen = small_kitchen()
   kitchen.put_off(0, dal, minute(999))
   kitchen.put_off(1, dal, 0)
   expect calls_for(edit kitchen, 1, dal) == ["soak full 0"]
@@ -132,7 +133,7 @@ test "cooks can change their minds about putting a dish off" {
 }
 
 test "dishes that need the same burner at once are started early, as far as they'll keep" {
-  var kitchen = Kitchen.new(0, setup, [dishes[rice]; 5])
+  var kitchen = Kitchen.new(0, small_setup, [small_menu[pulao]; 5])
   kitchen.set_equipment(0, 1, 6)
   kitchen.set_hours(0, Hours { opens_at: minute(200), closes_at: minute(250) })
 
@@ -146,7 +147,7 @@ test "dishes that need the same burner at once are started early, as far as they
 }
 
 test "food that a crowd will eat quickly can be started earlier still" {
-  var kitchen = Kitchen.new(0, setup, [dishes[rice]; 7])
+  var kitchen = Kitchen.new(0, small_setup, [small_menu[pulao]; 7])
   kitchen.set_equipment(0, 1, 7)
   kitchen.set_hours(0, Hours { opens_at: minute(200), closes_at: minute(220) })
   _ = kitchen.book_crowd(0, 200, minute(200), minute(220))
@@ -157,7 +158,7 @@ test "food that a crowd will eat quickly can be started earlier still" {
 }
 
 test "dishes that need the same hands at once are started early" {
-  var kitchen = Kitchen.new(0, setup, [dishes[dal]; 2])
+  var kitchen = Kitchen.new(0, small_setup, [small_menu[dal]; 2])
   kitchen.set_equipment(0, 4, 6)
   kitchen.set_volunteers(0, 4)
   kitchen.set_hours(0, Hours { opens_at: minute(200), closes_at: minute(250) })
@@ -168,9 +169,9 @@ test "dishes that need the same hands at once are started early" {
 }
 
 test "a dish that's started early doesn't take the last pot from a more urgent one" {
-  slow = Recipe { ..dishes[rice].full, cook_minutes: 85, cook_hands: 0 }
+  slow = Recipe { ..small_menu[pulao].full, cook_minutes: 85, cook_hands: 0 }
   kheer = Dish { servings_per_100_guests: 100, full: slow, half: slow }
-  var kitchen = Kitchen.new(0, setup, [dishes[dal], dishes[dal], kheer])
+  var kitchen = Kitchen.new(0, small_setup, [small_menu[dal], small_menu[dal], kheer])
   kitchen.set_volunteers(0, 4)
   kitchen.set_hours(0, Hours { opens_at: minute(200), closes_at: minute(250) })
 
@@ -183,7 +184,7 @@ test "a dish that's started early doesn't take the last pot from a more urgent o
 }
 
 test "batches that have been prepared don't queue for those hands again" {
-  var kitchen = Kitchen.new(0, setup, [dishes[dal]; 2])
+  var kitchen = Kitchen.new(0, small_setup, [small_menu[dal]; 2])
   kitchen.set_equipment(0, 4, 6)
   kitchen.set_hours(0, Hours { opens_at: minute(200), closes_at: minute(250) })
   for dish in 0..2 { kitchen.finish(0, kitchen.start(0, dish, :full, :prepare)) }
@@ -192,7 +193,7 @@ test "batches that have been prepared don't queue for those hands again" {
 }
 
 test "a half is called in place of a full batch that has lost its burner" {
-  var kitchen = Kitchen.new(0, setup, [dishes[dal]])
+  var kitchen = Kitchen.new(0, small_setup, [small_menu[dal]])
   kitchen.set_hours(0, Hours { opens_at: 0, closes_at: minute(90) })
   kitchen.finish(0, kitchen.start(0, dal, :full, :prepare))
   expect calls_for(edit kitchen, 0, dal) == ["cook full 1"]
@@ -201,7 +202,7 @@ test "a half is called in place of a full batch that has lost its burner" {
 }
 
 test "that half is called in time, and not only once the full batch is ready to cook" {
-  var kitchen = Kitchen.new(0, setup, [dishes[dal]])
+  var kitchen = Kitchen.new(0, small_setup, [small_menu[dal]])
   kitchen.set_hours(0, Hours { opens_at: minute(85), closes_at: minute(115) })
   _ = kitchen.start(0, dal, :full, each(:soak, :prepare))
   kitchen.set_equipment(minute(1), 1, 6)
@@ -210,22 +211,23 @@ test "that half is called in time, and not only once the full batch is ready to 
 }
 
 test "a half is called when only a half would be ready before closing" {
-  var kitchen = new_kitchen()
+  var kitchen = small_kitchen()
   kitchen.count_heads(minute(10), 600)
   kitchen.set_hours(minute(10), Hours { opens_at: 0, closes_at: minute(85) })
   expect calls_for(edit kitchen, minute(10), dal) == ["soak half 0"; 5]
 }
 
 test "a full batch is called when only that would be ready before closing" {
-  slow_half = Recipe { ..dishes[dal].half, cook_minutes: 70 }  // It has one burner, and not two.
-  var kitchen = Kitchen.new(0, setup, [Dish { ..dishes[dal], half: slow_half }])
+  // It has one burner, and not two.
+  slow_half = Recipe { ..small_menu[dal].half, cook_minutes: 70 }
+  var kitchen = Kitchen.new(0, small_setup, [Dish { ..small_menu[dal], half: slow_half }])
   kitchen.set_hours(0, Hours { opens_at: 0, closes_at: minute(105) })
   expect calls_for(edit kitchen, 0, dal) == ["soak full 0"]
 }
 
 test "a full batch is called when there are only the volunteers for that" {
-  by_hand = Recipe { ..dishes[rice].half, cook_hands: 2 }  // The full batch has a rice cooker.
-  var kitchen = Kitchen.new(0, setup, [Dish { ..dishes[rice], half: by_hand }])
+  by_hand = Recipe { ..small_menu[pulao].half, cook_hands: 2 }  // The full batch has a rice cooker.
+  var kitchen = Kitchen.new(0, small_setup, [Dish { ..small_menu[pulao], half: by_hand }])
   kitchen.set_volunteers(0, 1)
   expect calls_for(edit kitchen, 0, 0) == ["cook full 0"]
 }

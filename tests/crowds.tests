@@ -2,12 +2,8 @@
 
 import ../langar { Hours, Kitchen }
 import ../src/menu { DishId, Time }
-import ./sample { add_food, amounts, display_menu, display_setup, time_of }
-
-const dal: DishId = 0
-const rice: DishId = 2
-
-fn display_kitchen() -> Kitchen { Kitchen.new(0, display_setup, display_menu) }
+import ./helpers { add_food, amounts, time_of }
+import ./kitchens { dal, display_kitchen, rice, with_rice }
 
 fn runs_out(edit kitchen: Kitchen, now: Time, dish: DishId) -> Text {
   time = kitchen.advise(now).dishes[dish].runs_out_at else return "lasts"
@@ -47,15 +43,8 @@ test "a crowd that's booked afterward explains a count, as far as it's within th
 
 // ---- Planning ----
 
-// Without a crowd, this rice runs out at 13:20.
-fn with_rice() -> Kitchen {
-  var kitchen = display_kitchen()
-  kitchen.finish(time_of(11, 25), kitchen.start(time_of(11, 0), rice, :full, :cook))
-  kitchen
-}
-
 test "crowds bring a run-out time forward, even once they've ended, until they're cancelled" {
-  var kitchen = with_rice()
+  var kitchen = with_rice(finished_at: time_of(11, 25))
   expect runs_out(edit kitchen, time_of(11, 25), rice) == "13:20:00"
   _ = kitchen.book_crowd(time_of(11, 30), 75, time_of(12, 20), time_of(12, 30))
   expect runs_out(edit kitchen, time_of(11, 30), rice) == "12:50:00"
@@ -73,7 +62,7 @@ test "crowds bring a run-out time forward, even once they've ended, until they'r
 }
 
 test "only the part of a crowd that's within the current hours is planned for" {
-  var kitchen = with_rice()
+  var kitchen = with_rice(finished_at: time_of(11, 25))
   _ = kitchen.book_crowd(time_of(11, 30), 100, time_of(11, 50), time_of(12, 10))
   expect runs_out(edit kitchen, time_of(11, 30), rice) == "13:00:00"
   kitchen.set_hours(time_of(11, 40), Hours { opens_at: time_of(11, 50), closes_at: time_of(15, 0) })
@@ -173,7 +162,7 @@ test "a late report's guess includes the crowd, and so does the count that repla
 }
 
 test "at a pace of 0, a late report guesses that only the crowds came" {
-  var kitchen = with_rice()
+  var kitchen = with_rice(finished_at: time_of(11, 25))
   late = kitchen.start(time_of(12, 0), rice, :half, :cook)
   kitchen.count_heads(time_of(12, 15), 0)
   is_booked = each(true, false)

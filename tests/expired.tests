@@ -4,13 +4,12 @@ import random { Rng }
 import ../langar { Hours, Kitchen, Setup }
 import ../src/batch { Batch }
 import ../src/menu { DishId, Time }
-import ./sample { amounts, display_menu, display_setup, draw, minute, time_of }
-
-const rice: DishId = 2
+import ./helpers { amounts, draw, minute, time_of }
+import ./kitchens { display_kitchen, display_menu, display_setup, rice }
 
 // Batch 1 expires and is thrown out at 12:55, between counts at 12:15 and 13:00.
 fn thrown_out_between(first_count: u16, second_count: u16) -> Kitchen {
-  var kitchen = Kitchen.new(0, display_setup, display_menu)
+  var kitchen = display_kitchen()
   kitchen.finish(time_of(10, 55), kitchen.start(time_of(10, 30), rice, :full, :cook))
   kitchen.finish(time_of(12, 15), kitchen.start(time_of(11, 55), rice, :half, :cook))
   kitchen.count_heads(time_of(12, 15), first_count)
@@ -36,7 +35,7 @@ test "a high count shows that it didn't" {
 }
 
 test "emptying a pot only puts right the next one's estimate up to the holding limit" {
-  var kitchen = Kitchen.new(0, display_setup, display_menu)
+  var kitchen = display_kitchen()
   kitchen.finish(time_of(11, 20), kitchen.start(time_of(11, 0), rice, :half, :cook))
   kitchen.finish(time_of(12, 0), kitchen.start(time_of(11, 40), rice, :half, :cook))
   kitchen.count_heads(time_of(13, 15), 190)

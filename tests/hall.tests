@@ -3,7 +3,8 @@
 
 import ../langar { Hours, Kitchen, Setup }
 import ../src/batch { BatchId }
-import ./sample { amounts, dal, dishes, minute, setup }
+import ./helpers { amounts, minute }
+import ./kitchens { dal, small_menu, small_setup }
 
 const holding = 90
 
@@ -41,8 +42,8 @@ type Press { after: Gap, button: Button }
 
 fn Hall.new(batches: Size) -> Hall {
   hours = Hours { opens_at: 0, closes_at: u32.max_value() }
-  plan = Setup { ..setup, holding_minutes: holding, hours }
-  var hall = Hall { kitchen: Kitchen.new(0, plan, dishes) }
+  plan = Setup { ..small_setup, holding_minutes: holding, hours }
+  var hall = Hall { kitchen: Kitchen.new(0, plan, small_menu) }
   for _ in 0..batches { hall.cooking.push(hall.kitchen.start(0, dal, :half, :cook)) }
   hall.kitchen.count_heads(minute(hall.now), u16(hall.now) * hall.guests_each_minute)
   hall

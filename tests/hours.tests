@@ -2,15 +2,8 @@
 
 import ../langar { Hours, Kitchen }
 import ../src/menu { DishId, Time }
-import ./sample { amounts, display_menu, display_setup, time_of }
-
-const rice: DishId = 2
-
-fn with_rice() -> Kitchen {
-  var kitchen = Kitchen.new(0, display_setup, display_menu)
-  kitchen.finish(time_of(11, 55), kitchen.start(time_of(11, 30), rice, :full, :cook))
-  kitchen
-}
+import ./helpers { amounts, time_of }
+import ./kitchens { display_setup, rice, with_rice }
 
 fn opening_at(opens_at: Time) -> Hours { Hours { ..display_setup.hours, opens_at } }
 
@@ -23,7 +16,7 @@ fn outlook(edit kitchen: Kitchen, now: Time) -> Text {
 }
 
 test "a new opening time guesses the uncounted guests by the new hours, and that stands" {
-  var kitchen = with_rice()
+  var kitchen = with_rice(finished_at: time_of(11, 55))
   kitchen.set_hours(time_of(12, 40), opening_at(time_of(11, 55)))
   expect outlook(edit kitchen, time_of(12, 40)) == "5250 at 150 until 13:15"
   kitchen.count_heads(time_of(12, 46), 15)
@@ -31,14 +24,14 @@ test "a new opening time guesses the uncounted guests by the new hours, and that
 }
 
 test "the guess goes by the pace from before the change, which then starts over" {
-  var kitchen = with_rice()
+  var kitchen = with_rice(finished_at: time_of(11, 55))
   kitchen.count_heads(time_of(12, 20), 100)
   kitchen.set_hours(time_of(12, 30), opening_at(time_of(11, 55)))
   expect outlook(edit kitchen, time_of(12, 30)) == "3000 at 150 until 12:50"
 }
 
 test "that pace allows for the crowds in the old hours, and the guess for those in the new" {
-  var kitchen = with_rice()
+  var kitchen = with_rice(finished_at: time_of(11, 55))
   _ = kitchen.book_crowd(time_of(12, 0), 50, time_of(12, 0), time_of(12, 25))
   kitchen.count_heads(time_of(12, 10), 45)
   kitchen.set_hours(time_of(12, 30), opening_at(time_of(12, 20)))
@@ -46,13 +39,13 @@ test "that pace allows for the crowds in the old hours, and the guess for those 
 }
 
 test "it guesses nobody if the hall isn't open yet by the new hours" {
-  var kitchen = with_rice()
+  var kitchen = with_rice(finished_at: time_of(11, 55))
   kitchen.set_hours(time_of(12, 20), opening_at(time_of(12, 30)))
   expect outlook(edit kitchen, time_of(12, 20)) == "12000 at 150 until 13:50"
 }
 
 test "a new closing time guesses nothing" {
-  var kitchen = with_rice()
+  var kitchen = with_rice(finished_at: time_of(11, 55))
   kitchen.set_hours(time_of(12, 40), Hours { ..display_setup.hours, closes_at: time_of(16, 0) })
   expect amounts(edit kitchen, time_of(12, 40)) == [120_00]
   kitchen.count_heads(time_of(12, 46), 115)

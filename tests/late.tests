@@ -2,13 +2,12 @@
 
 import ../langar { Hours, Kitchen }
 import ../src/menu { DishId, Time }
-import ./sample { amounts, display_menu, display_setup, time_of }
-
-const rice: DishId = 2
+import ./helpers { amounts, time_of }
+import ./kitchens { display_kitchen, rice }
 
 // Batch 1 is still down as cooking, and batch 2 is served from the opening at 12:00.
 fn with_forgotten_pot() -> Kitchen {
-  var kitchen = Kitchen.new(0, display_setup, display_menu)
+  var kitchen = display_kitchen()
   _ = kitchen.start(time_of(11, 30), rice, :half, :cook)
   kitchen.finish(time_of(11, 55), kitchen.start(time_of(11, 35), rice, :half, :cook))
   kitchen

@@ -6,7 +6,8 @@ import ../src/batch { BatchId }
 import ../src/crowd { Crowd }
 import ../src/menu { Dish, Recipe, Time }
 import ../src/resources { Resources }
-import ./sample { dishes, display_menu, display_setup, follow, is_done, minute, setup }
+import ./helpers { follow, is_done, minute }
+import ./kitchens { display_menu, display_setup, small_menu, small_setup }
 
 const opens = 180
 const closes = 480
@@ -21,7 +22,7 @@ const full_sabzi = Recipe {
   burners: 1,
 }
 
-const three_dishes: List<Dish> = dishes + [
+const three_dishes: List<Dish> = small_menu + [
   Dish {
     servings_per_100_guests: 100,
     full: full_sabzi,
@@ -73,7 +74,7 @@ fn Meal.serve(edit self, now: Time, guests: Int) {
 
 fn run_meal(resources: Resources, percent_counted: Int, arrivals: fn(Int) -> Int) -> Meal {
   plan = Setup {
-    ..setup,
+    ..small_setup,
     resources,
     margin_minutes: 15,
     pace_minutes: 15,

@@ -4,7 +4,8 @@
 import ../langar { Hours, Kitchen, Setup }
 import ../src/menu { Dish, Recipe, Step }
 import ../src/resources { Resources }
-import ./sample { minute, setup }
+import ./helpers { minute }
+import ./kitchens { small_setup }
 
 type Few = u16 where it <= 2
 type Short = u16 where it <= 45
@@ -32,7 +33,7 @@ test "the calls leave a pot for each dish with less time to spare, listed or not
   spare_pots: Few,
 ) {
   plan = Setup {
-    ..setup,
+    ..small_setup,
     resources: Resources { burners: 2, pots: spare_pots + 1, hands: 2 },
     hours: Hours { opens_at: minute(240), closes_at: minute(400) },
   }
@@ -56,7 +57,7 @@ test "a dish that there aren't the burners for changes no other dish's work" (
   begun_with: Step?,
 ) {
   plan = Setup {
-    ..setup,
+    ..small_setup,
     resources: Resources { burners: 1, pots: spare_pots + 1, hands: 2 },
     hours: Hours { opens_at: minute(240), closes_at: minute(400) },
   }

@@ -3,18 +3,13 @@
 import ../langar { Hours, Kitchen }
 import ../src/batch { BatchId }
 import ../src/menu { Dish, DishId, Recipe, Time }
-import ./sample { amounts, display_menu, display_setup, time_of }
-
-const dal: DishId = 0
-const sabzi: DishId = 1
-const rice: DishId = 2
-
-fn new_kitchen() -> Kitchen { Kitchen.new(0, display_setup, display_menu) }
+import ./helpers { amounts, time_of }
+import ./kitchens { dal, display_kitchen, display_menu, display_setup, rice, sabzi }
 
 fn cook_half(edit kitchen: Kitchen, now: Time) -> BatchId { kitchen.start(now, rice, :half, :cook) }
 
 fn two_halves() -> Kitchen {
-  var kitchen = new_kitchen()
+  var kitchen = display_kitchen()
   for minutes in [30, 35] { _ = cook_half(edit kitchen, time_of(11, u32(minutes))) }
   kitchen.finish(time_of(11, 50), 1)
   kitchen.finish(time_of(11, 55), 2)
@@ -76,7 +71,7 @@ test "when the pot ahead is emptied, two that were poured together count as both
 }
 
 test "guests who found none before a pour aren't fed by it" {
-  var kitchen = new_kitchen()
+  var kitchen = display_kitchen()
   for hour in [11, 12] {
     kitchen.finish(time_of(u32(hour), 50), cook_half(edit kitchen, time_of(u32(hour), 30)))
   }
@@ -90,7 +85,7 @@ test "guests who found none before a pour aren't fed by it" {
 }
 
 test "a pot may have more than a full batch" {
-  var kitchen = new_kitchen()
+  var kitchen = display_kitchen()
   _ = kitchen.start(time_of(11, 30), rice, :full, :cook)
   _ = cook_half(edit kitchen, time_of(11, 35))
   kitchen.finish(time_of(11, 55), 1)
@@ -105,7 +100,7 @@ test "a pot may have more than a full batch" {
 }
 
 test "a late pot goes ahead of two that were poured together, which keep their estimate" {
-  var kitchen = new_kitchen()
+  var kitchen = display_kitchen()
   for minutes in [30, 35, 40] { _ = cook_half(edit kitchen, time_of(11, u32(minutes))) }
   kitchen.finish(time_of(11, 55), 2)
   kitchen.finish(time_of(12, 0), 3)
@@ -165,7 +160,7 @@ test "fresh food that's mixed with expired food is thrown out with it" {
 
 // Batches 2 and 3 both finish at 11:50.
 fn with_tied_pots(first_finishes_at: Time) -> Kitchen {
-  var kitchen = new_kitchen()
+  var kitchen = display_kitchen()
   for _ in 0..3 { _ = cook_half(edit kitchen, time_of(11, 30)) }
   for id in [2, 3] { kitchen.finish(time_of(11, 50), id) }
   kitchen.finish(first_finishes_at, 1)

@@ -6,9 +6,8 @@ import ../langar { Advice, Hours, Kitchen, Setup }
 import ../src/demand { Call }
 import ../src/menu { BatchSize, Dish, DishId, Recipe, Time }
 import ../src/resources { Resources }
-import ./sample {
-  dal, display_menu, display_setup, draw, draw_dish, follow, is_done, minute, time_of,
-}
+import ./helpers { draw, draw_dish, follow, is_done, minute, time_of }
+import ./kitchens { dal, display_menu, display_setup, rice, sabzi }
 
 // Two volunteers can prepare a full dal, but not a half.
 fn with_too_few_for_a_half() -> Kitchen {
@@ -25,8 +24,9 @@ test "a half that lacks volunteers still counts, if a full batch wouldn't be rea
   _ = kitchen.start(now, dal, :half, :soak)
   advice = kitchen.advise(now)
   expect advice.calls.map(call => (call.step, call.size, call.dish, call.spare_seconds / 60))
-    == [(:prepare, :half, 1, -40)]
-  expect advice.waiting.map(each => (each.call.dish, each.lacks)) == [(2, Resources { hands: 1 })]
+    == [(:prepare, :half, sabzi, -40)]
+  expect advice.waiting.map(each => (each.call.dish, each.lacks))
+    == [(rice, Resources { hands: 1 })]
 }
 
 test "a full batch is called in its place up to the last second that it could be" {
@@ -40,7 +40,7 @@ test "a full batch is called in its place up to the last second that it could be
 // Rice is out, and batch 1 is ready at 14:54. At 3,000 guests an hour, it lasts until 14:58.
 fn with_late_rice(walk_ins: u16) -> Kitchen {
   plan = Setup { ..display_setup, expected_guests_per_hour: walk_ins }
-  var kitchen = Kitchen.new(0, plan, [display_menu[2]])
+  var kitchen = Kitchen.new(0, plan, [display_menu[rice]])
   if walk_ins < 3000 {
     _ = kitchen.book_crowd(0, 3000 - walk_ins, time_of(14, 0), time_of(15, 0))
   }
@@ -76,7 +76,7 @@ test "if it has to be a half, it's only called until the gap before that pot is 
 }
 
 test "such a half isn't called early for the sake of a burner" {
-  var dishes = [display_menu[2]; 3]
+  var dishes = [display_menu[rice]; 3]
   dishes[0].full.cook_minutes = 60
   dishes[0].full.burners = 0
   var kitchen = Kitchen.new(0, Setup { ..display_setup, expected_guests_per_hour: 1200 }, dishes)
@@ -92,7 +92,7 @@ test "such a half isn't called early for the sake of a burner" {
 }
 
 test "a half that would outlast the gap is still called early" {
-  var kitchen = Kitchen.new(0, display_setup, [display_menu[2]; 3])
+  var kitchen = Kitchen.new(0, display_setup, [display_menu[rice]; 3])
   now = time_of(11, 45)
   kitchen.set_equipment(now, 1, 8)
   kitchen.set_hours(now, Hours { ..display_setup.hours, closes_at: time_of(12, 30) })
@@ -103,11 +103,11 @@ test "a half that would outlast the gap is still called early" {
 }
 
 test "a slow half isn't called early until the full batch ahead of it has been begun" {
-  var rice = copy display_menu[2]
-  rice.half.cook_minutes = 50
+  var dish = copy display_menu[rice]
+  dish.half.cook_minutes = 50
   hours = Hours { opens_at: time_of(12, 0), closes_at: time_of(12, 30) }
   plan = Setup { ..display_setup, expected_guests_per_hour: 600, hours }
-  var kitchen = Kitchen.new(0, plan, [rice, rice])
+  var kitchen = Kitchen.new(0, plan, [dish; 2])
   kitchen.set_equipment(0, 1, 8)
   expect kitchen.advise(time_of(11, 0)).calls.map(call => call.size) == [:full]
 }

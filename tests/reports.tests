@@ -1,10 +1,11 @@
 import ../langar { Hours, Kitchen, Setup }
 import ../src/menu { Dish, Recipe }
 import ../src/resources { Resources }
-import ./sample { dal, dishes, minute, new_kitchen, rice, setup }
+import ./helpers { minute }
+import ./kitchens { dal, pulao, small_kitchen, small_menu, small_setup }
 
 test "a batch holds what its stage needs, and its pot until that's emptied" {
-  var kitchen = new_kitchen()
+  var kitchen = small_kitchen()
   id = kitchen.start(0, dal, :full, :soak)
   expect kitchen.advise(0).free == Resources { burners: 3, pots: 5, hands: 5 }
   kitchen.move_on(minute(30), id, :prepare)
@@ -16,11 +17,11 @@ test "a batch holds what its stage needs, and its pot until that's emptied" {
   kitchen.finish(minute(99), id)
   expect kitchen.advise(minute(99)).free == Resources { burners: 3, pots: 5, hands: 5 }
   kitchen.empty_pot(minute(99), id)
-  expect kitchen.advise(minute(99)).free == setup.resources
+  expect kitchen.advise(minute(99)).free == small_setup.resources
 }
 
 test "cooks may start more than there's room for, and it has to finish before any is free" {
-  var kitchen = new_kitchen()
+  var kitchen = small_kitchen()
   for _ in 0..3 { _ = kitchen.start(0, dal, :full, :cook) }
   kitchen.finish(0, 1)
   expect kitchen.advise(0).free.burners == 0
@@ -29,7 +30,7 @@ test "cooks may start more than there's room for, and it has to finish before an
 }
 
 test "volunteers and equipment come and go" {
-  var kitchen = new_kitchen()
+  var kitchen = small_kitchen()
   _ = kitchen.start(0, dal, :full, :prepare)
   kitchen.set_volunteers(1, 2)
   kitchen.set_equipment(2, 1, 9)
@@ -37,19 +38,19 @@ test "volunteers and equipment come and go" {
 }
 
 test "a second press of a button is refused, and can't reach a newer batch" {
-  var kitchen = new_kitchen()
-  id = kitchen.start(0, rice, :full, :cook)
+  var kitchen = small_kitchen()
+  id = kitchen.start(0, pulao, :full, :cook)
   expect kitchen.move_on(1, id, :cook) fails :wrong_stage
   kitchen.finish(1, id)
   expect kitchen.finish(2, id) fails :wrong_stage
   expect kitchen.move_on(2, id, each(:soak, :prepare, :cook)) fails :wrong_stage
   kitchen.empty_pot(2, id)
-  expect kitchen.start(3, rice, :full, :cook) != id
+  expect kitchen.start(3, pulao, :full, :cook) != id
   expect kitchen.empty_pot(3, id) fails :unknown_batch
 }
 
 test "an unknown dish and an earlier time are refused" {
-  var kitchen = new_kitchen()
+  var kitchen = small_kitchen()
   expect kitchen.start(99, each(-1, 2), :full, :cook) fails :unknown_dish
   _ = kitchen.advise(10)
   expect kitchen.start(9, dal, :full, :cook) fails :clock_went_back
@@ -57,8 +58,8 @@ test "an unknown dish and an earlier time are refused" {
 }
 
 test "a stated time is checked after the clock, the batch and its stage" {
-  var kitchen = new_kitchen()
-  cooking = kitchen.start(100, rice, :full, :cook)
+  var kitchen = small_kitchen()
+  cooking = kitchen.start(100, pulao, :full, :cook)
   other = kitchen.start(100, dal, :full, each(:soak, :prepare))
   before = kitchen.advise(150)
   expect kitchen.finish_at(149, 9, 201) fails :clock_went_back
@@ -72,26 +73,26 @@ test "a stated time is checked after the clock, the batch and its stage" {
 }
 
 test "a menu that makes no sense is refused" {
-  good = dishes[0]
+  good = small_menu[0]
   bad = each(
     Dish { ..good, servings_per_100_guests: 0 },
     Dish { ..good, half: Recipe { ..good.half, servings: 0 } },
     Dish { ..good, half: good.full, full: good.half },
   )
-  expect Kitchen.new(0, setup, [good, bad]) fails :bad_dish(1)
-  expect Kitchen.new(0, setup, []) fails :no_dishes
+  expect Kitchen.new(0, small_setup, [good, bad]) fails :bad_dish(1)
+  expect Kitchen.new(0, small_setup, []) fails :no_dishes
 }
 
 test "hours and an average that take no time are refused" {
   hours = Hours { opens_at: 5, closes_at: 5 }
-  expect Kitchen.new(0, Setup { ..setup, pace_minutes: 0 }, dishes) fails :no_pace_minutes
-  expect Kitchen.new(0, Setup { ..setup, hours }, dishes) fails :bad_hours
-  var kitchen = new_kitchen()
+  expect Kitchen.new(0, Setup { ..small_setup, pace_minutes: 0 }, small_menu) fails :no_pace_minutes
+  expect Kitchen.new(0, Setup { ..small_setup, hours }, small_menu) fails :bad_hours
+  var kitchen = small_kitchen()
   expect kitchen.set_hours(0, hours) fails :bad_hours
 }
 
 test "the pace outlasts a silence and a later closing, but not a new meal" {
-  var kitchen = new_kitchen()
+  var kitchen = small_kitchen()
   kitchen.count_heads(minute(10), 100)
   kitchen.set_hours(minute(60), Hours { opens_at: 0, closes_at: minute(90) })
   expect kitchen.advise(minute(60)).guests_per_hour == 600
@@ -104,11 +105,15 @@ test "the pace outlasts a silence and a later closing, but not a new meal" {
 }
 
 test "a display that's switched on in the middle of a meal counts from then" {
-  var kitchen = Kitchen.new(minute(500), setup, dishes)
+  var kitchen = Kitchen.new(minute(500), small_setup, small_menu)
   kitchen.count_heads(minute(510), 50)
   expect kitchen.advise(minute(510)).guests_per_hour == 300
 }
 
 test "a margin that would let food expire before it's needed is refused" {
-  expect Kitchen.new(0, Setup { ..setup, margin_minutes: 120 }, dishes) fails :margin_too_long
+  expect Kitchen.new(
+    0,
+    Setup { ..small_setup, margin_minutes: 120 },
+    small_menu,
+  ) fails :margin_too_long
 }

@@ -1,14 +1,15 @@
-import ./sample { add_food, amounts, dal, minute, new_kitchen, rice }
+import ./helpers { add_food, amounts, minute }
+import ./kitchens { dal, pulao, small_kitchen }
 
 test "each dish is eaten at its own rate, down to parts of a serving" {
-  var kitchen = new_kitchen()
-  for dish in [dal, rice] { _ = add_food(edit kitchen, 0, dish) }
+  var kitchen = small_kitchen()
+  for dish in [dal, pulao] { _ = add_food(edit kitchen, 0, dish) }
   kitchen.count_heads(minute(5), 21)
   expect amounts(edit kitchen, minute(5)) == [99_00, 109_50]
 }
 
 test "the oldest batch is eaten first, and then the next" {
-  var kitchen = new_kitchen()
+  var kitchen = small_kitchen()
   newer = kitchen.start(0, dal, :full, :cook)
   _ = add_food(edit kitchen, 0, dal)
   kitchen.finish(1, newer)
@@ -17,7 +18,7 @@ test "the oldest batch is eaten first, and then the next" {
 }
 
 test "a batch only feeds those who came after it was finished and before it expired" {
-  var kitchen = new_kitchen()
+  var kitchen = small_kitchen()
   _ = add_food(edit kitchen, minute(30), dal)
   kitchen.count_heads(minute(40), 40)
   expect amounts(edit kitchen, minute(40)) == [110_00]
@@ -26,17 +27,17 @@ test "a batch only feeds those who came after it was finished and before it expi
 }
 
 test "guests who came while a dish was out aren't taken from any later pot" {
-  var kitchen = new_kitchen()
+  var kitchen = small_kitchen()
   for _ in 0..2 { _ = add_food(edit kitchen, minute(5), dal) }
   kitchen.count_heads(minute(10), 300)
   expect amounts(edit kitchen, minute(10)) == [0, 90_00]
 }
 
 test "emptying the pot that's being served puts right a count that was too high" {
-  var kitchen = new_kitchen()
+  var kitchen = small_kitchen()
   first = add_food(edit kitchen, 0, dal)
   _ = add_food(edit kitchen, 0, dal)
-  _ = add_food(edit kitchen, 0, rice)
+  _ = add_food(edit kitchen, 0, pulao)
   kitchen.count_heads(minute(10), 150)
   kitchen.empty_pot(minute(15), first)
   expect amounts(edit kitchen, minute(15)) == [120_00, 45_00]
@@ -47,7 +48,7 @@ test "emptying the pot that's being served puts right a count that was too high"
 }
 
 test "emptying any other pot leaves the estimate alone" {
-  var kitchen = new_kitchen()
+  var kitchen = small_kitchen()
   _ = add_food(edit kitchen, 0, dal)
   spoiled = add_food(edit kitchen, 0, dal)
   kitchen.count_heads(minute(10), 50)
@@ -56,7 +57,7 @@ test "emptying any other pot leaves the estimate alone" {
 }
 
 test "an expired pot keeps its estimate when a later one is emptied" {
-  var kitchen = new_kitchen()
+  var kitchen = small_kitchen()
   _ = add_food(edit kitchen, 0, dal)
   kitchen.count_heads(minute(10), 50)
   later = add_food(edit kitchen, minute(100), dal)
@@ -65,7 +66,7 @@ test "an expired pot keeps its estimate when a later one is emptied" {
 }
 
 test "a pot is still offered when the estimate says it's empty" {
-  var kitchen = new_kitchen()
+  var kitchen = small_kitchen()
   id = add_food(edit kitchen, 0, dal)
   kitchen.count_heads(0, u16.max_value())
   expect amounts(edit kitchen, 0) == [0] and kitchen.advise(0).dishes[dal].offered == id
@@ -78,7 +79,7 @@ type Flow = u16 where it <= 6
 type Spell { guests: Flow, gaps: List<Gap>, last_gap: Gap }
 
 test "the estimates agree with serving the hall minute by minute" (spells: List<Spell>) {
-  var kitchen = new_kitchen(), now: u32 = 0, left = List<u32>(), expiries = List<u32>()
+  var kitchen = small_kitchen(), now: u32 = 0, left = List<u32>(), expiries = List<u32>()
   for spell in spells {
     began = now
     gaps = spell.gaps.first_items(3) + [spell.last_gap]

@@ -1,22 +1,23 @@
-// The sample kitchen expects 120 guests an hour, so a full pot of dal lasts for 60 minutes.
+// The small kitchen expects 120 guests an hour, so a full pot of dal lasts for 60 minutes.
 
 import ../langar { Hours, Kitchen }
 import ../src/menu { Time }
-import ./sample { add_food, dal, minute, new_kitchen, rice }
+import ./helpers { add_food, minute }
+import ./kitchens { dal, pulao, small_kitchen }
 
 fn dal_runs_out(edit kitchen: Kitchen, now: Time) -> Int? {
   kitchen.advise(now).dishes[dal].runs_out_at
 }
 
 test "a dish with no food is out now, or as soon as the hall opens" {
-  var kitchen = new_kitchen()
+  var kitchen = small_kitchen()
   expect dal_runs_out(edit kitchen, 7) == 7
   kitchen.set_hours(7, Hours { opens_at: minute(100), closes_at: minute(200) })
   expect dal_runs_out(edit kitchen, 7) == 100 * 60
 }
 
 test "guests go on eating between counts, and a rush brings the time forward" {
-  var kitchen = new_kitchen()
+  var kitchen = small_kitchen()
   _ = add_food(edit kitchen, 0, dal)
   expect dal_runs_out(edit kitchen, minute(9)) == 60 * 60
   kitchen.count_heads(minute(10), 60)
@@ -24,28 +25,28 @@ test "guests go on eating between counts, and a rush brings the time forward" {
 }
 
 test "food that's cooking counts if it will be ready in time" {
-  var kitchen = new_kitchen()
+  var kitchen = small_kitchen()
   _ = add_food(edit kitchen, 0, dal)
   _ = kitchen.start(minute(20), dal, :full, :cook)
   expect dal_runs_out(edit kitchen, minute(20)) == 120 * 60
 }
 
 test "food that will be ready too late doesn't hide the gap before it" {
-  var kitchen = new_kitchen()
+  var kitchen = small_kitchen()
   _ = add_food(edit kitchen, 0, dal)
   _ = kitchen.start(minute(21), dal, :full, :cook)
   expect dal_runs_out(edit kitchen, minute(21)) == 60 * 60
 }
 
 test "a pot that has overrun its cooking time is expected at any moment" {
-  var kitchen = new_kitchen()
+  var kitchen = small_kitchen()
   _ = kitchen.start(0, dal, :full, :cook)
   _ = add_food(edit kitchen, 0, dal)
   expect dal_runs_out(edit kitchen, minute(60) - 1) == 120 * 60
 }
 
 test "food doesn't count beyond its holding limit, even in an empty hall" {
-  var kitchen = new_kitchen()
+  var kitchen = small_kitchen()
   for _ in 0..3 { _ = add_food(edit kitchen, 0, dal) }
   expect dal_runs_out(edit kitchen, 0) == 120 * 60
   kitchen.count_heads(minute(10), 0)
@@ -53,14 +54,14 @@ test "food doesn't count beyond its holding limit, even in an empty hall" {
 }
 
 test "a dish that lasts until closing doesn't run out" {
-  var kitchen = new_kitchen()
+  var kitchen = small_kitchen()
   _ = add_food(edit kitchen, 0, dal)
   kitchen.set_hours(0, Hours { opens_at: 0, closes_at: minute(60) })
   expect dal_runs_out(edit kitchen, 0) is none
 }
 
 test "a dish that's out stays out until its overdue pot is reported finished" {
-  var kitchen = new_kitchen()
+  var kitchen = small_kitchen()
   kitchen.set_hours(0, Hours { opens_at: 0, closes_at: minute(100) })
   id = kitchen.start(0, dal, :full, :cook)
   now = minute(u32(each(39, 40, 55)))
@@ -70,7 +71,7 @@ test "a dish that's out stays out until its overdue pot is reported finished" {
 }
 
 test "guests who ate from a pot that's thrown out aren't taken from the next one too" {
-  var kitchen = new_kitchen()
+  var kitchen = small_kitchen()
   kitchen.set_hours(0, Hours { opens_at: minute(70), closes_at: minute(300) })
   expired = add_food(edit kitchen, 0, dal)
   _ = add_food(edit kitchen, minute(70), dal)
@@ -86,7 +87,7 @@ test "guests who ate from a pot that's thrown out aren't taken from the next one
 type Minute = u32 where it <= 60
 
 // After this many minutes, a pot of one dish is finished, or else the guests are counted.
-type Report { after: Minute, is_rice: Bool, guests: u8? }
+type Report { after: Minute, is_pulao: Bool, guests: u8? }
 
 test "throwing out expired food, in any order, changes no run-out time" (
   opens: Minute,
@@ -94,7 +95,7 @@ test "throwing out expired food, in any order, changes no run-out time" (
   picks: List<u8>,
   crowds: List<(u8, u8, Minute)>,
 ) {
-  var kitchen = new_kitchen(), now: Time = 0
+  var kitchen = small_kitchen(), now: Time = 0
   kitchen.set_hours(0, Hours { opens_at: minute(opens), closes_at: u32.max_value() })
   for (guests, start, length) in crowds {
     starts_at = minute(u32(start) * 3)
@@ -105,7 +106,7 @@ test "throwing out expired food, in any order, changes no run-out time" (
     now += minute(report.after)
     match report.guests {
       some(guests) => kitchen.count_heads(now, guests / 8) catch :not_open_yet {}
-      none => _ = add_food(edit kitchen, now, if report.is_rice { rice } else { dal })
+      none => _ = add_food(edit kitchen, now, if report.is_pulao { pulao } else { dal })
     }
   }
 

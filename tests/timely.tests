@@ -5,9 +5,8 @@ import ../langar { Hours, Kitchen, Setup }
 import ../src/demand { Call }
 import ../src/menu { Dish, Recipe, Time }
 import ../src/resources { Resources }
-import ./sample {
-  dal, display_menu, display_setup, draw, draw_dish, follow, is_done, minute, time_of,
-}
+import ./helpers { draw, draw_dish, follow, is_done, minute, time_of }
+import ./kitchens { dal, display_menu, display_setup, rice, sabzi }
 
 // Half dal cooks in 20 minutes, and batch 1 lasts until it expires at 14:15.
 fn quiet_afternoon() -> Kitchen {
@@ -15,7 +14,7 @@ fn quiet_afternoon() -> Kitchen {
   dishes[dal].half.cook_minutes = 20
   var kitchen = Kitchen.new(0, display_setup, dishes)
   kitchen.set_hours(time_of(11, 0), Hours { opens_at: time_of(12, 0), closes_at: time_of(18, 0) })
-  for other in [1, 2] { kitchen.put_off(time_of(11, 0), other, time_of(18, 0)) }
+  for other in [sabzi, rice] { kitchen.put_off(time_of(11, 0), other, time_of(18, 0)) }
   kitchen.finish(time_of(12, 15), kitchen.start(time_of(11, 30), dal, :full, :cook))
   kitchen.count_heads(time_of(12, 15), 10)
   kitchen

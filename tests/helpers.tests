@@ -1,0 +1,76 @@
+// How the tests press a kitchen's buttons, read its advice, and draw their inputs.
+
+import random { Rng }
+import ../langar { Kitchen }
+import ../src/batch { Batch, BatchId }
+import ../src/demand { Call }
+import ../src/menu { Dish, DishId, Recipe, Time }
+
+// ---- Times ----
+
+pub fn minute(count: u32) -> Time { count * 60 }
+
+pub fn time_of(hours: u32, minutes: u32) -> Time { minute(hours * 60 + minutes) }
+
+// ---- Reports ----
+
+// Puts a full batch on the serving line.
+pub fn add_food(edit kitchen: Kitchen, now: Time, dish: DishId) -> BatchId {
+  id = kitchen.start(now, dish, :full, :cook)
+  kitchen.finish(now, id)
+  id
+}
+
+pub fn follow(edit kitchen: Kitchen, now: Time, call: Call) {
+  match call.batch {
+    some(id) => kitchen.move_on(now, id, call.step)
+    none => _ = kitchen.start(now, call.dish, call.size, call.step)
+  }
+}
+
+// Whether the time for its preparing or cooking is up.
+pub fn is_done(batch: Batch, now: Time) -> Bool {
+  match batch.stage {
+    :preparing(began) => now >= began + minute(batch.recipe.prepare_minutes)
+    :cooking(began) => now >= began + minute(batch.recipe.cook_minutes)
+    else => false
+  }
+}
+
+// ---- Advice ----
+
+// Returns the hundredths of a serving in each finished batch.
+pub fn amounts(edit kitchen: Kitchen, now: Time) -> List<u32> {
+  kitchen.advise(now).batches.filter_map(batch => {
+    if batch.stage is :ready(food) { some(food.hundredths_left) } else { none }
+  })
+}
+
+// ---- Drawn inputs ----
+
+// Generated numbers lean toward the ends of their ranges, so some tests draw theirs from a seed.
+pub fn draw(edit rng: Rng, least: Int, most: Int) -> u16 {
+  u16(least + rng.below(most - least + 1))
+}
+
+fn draw_recipe(edit rng: Rng, servings: u16) -> Recipe {
+  Recipe {
+    servings,
+    soak_minutes: draw(edit rng, 0, 1) * draw(edit rng, 1, 30),
+    prepare_minutes: draw(edit rng, 0, 1) * draw(edit rng, 1, 15),
+    prepare_hands: draw(edit rng, 1, 3),
+    cook_minutes: draw(edit rng, 5, 50),
+    cook_hands: draw(edit rng, 1, 3),
+    burners: draw(edit rng, 1, 2),
+  }
+}
+
+// Either size may be much the quicker, or the smaller job.
+pub fn draw_dish(edit rng: Rng) -> Dish {
+  servings = draw(edit rng, 30, 120)
+  Dish {
+    servings_per_100_guests: draw(edit rng, 50, 130),
+    full: draw_recipe(edit rng, servings * 2),
+    half: draw_recipe(edit rng, servings),
+  }
+}
