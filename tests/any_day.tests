@@ -4,7 +4,7 @@ import ../langar { Advice, Hours, Kitchen, Setup }
 import ../src/batch { Batch }
 import ../src/crowd { Crowd }
 import ../src/menu { BatchSize, Dish, Step, Time }
-import ./helpers { follow, minute }
+import ./helpers { follow, minute, outlook }
 import ./kitchens { small_menu, small_setup }
 
 type Few = u16 where it <= 6

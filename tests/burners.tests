@@ -4,14 +4,8 @@ import ../langar { Advice, Kitchen }
 import ../src/demand { Call }
 import ../src/menu { Dish, Recipe }
 import ../src/resources { Resources }
-import ./helpers { time_of }
-import ./kitchens { dal, display_kitchen, display_menu, display_setup, rice }
-
-fn describe(call: Call) -> Text {
-  "{call.step.name} {call.size.name} {call.dish} #{call.batch else 0}, {call.spare_seconds / 60}"
-}
-
-fn calls(advice: Advice) -> List<Text> { advice.calls.map(describe) }
+import ./helpers { all_calls, describe, time_of }
+import ./kitchens { dal, display_kitchen, display_menu, display_setup, rice, sabzi }
 
 fn waiting_dal(advice: Advice) -> List<(Text, Resources)> {
   queue = advice.waiting.filter(each => each.call.dish == dal)
@@ -22,10 +16,10 @@ test "a batch that has lost its burner isn't called to be prepared, though cooks
   var kitchen = display_kitchen()
   id = kitchen.start(time_of(10, 25), dal, :full, :soak)
   kitchen.set_equipment(time_of(10, 30), 1, 8)
-  advice = kitchen.advise(time_of(10, 55))
-  expect calls(advice)[0] == "soak half 0 #0, -10"
-  expect waiting_dal(advice) == [("prepare full 0 #1, 10", Resources { burners: 1 })]
-  expect kitchen.move_on(time_of(10, 55), id, :prepare) succeeds
+  now = time_of(10, 55)
+  expect all_calls(edit kitchen, now)[0] == (dal, "soak half, -10 min")
+  expect waiting_dal(kitchen.advise(now)) == [("prepare full #1, 10 min", Resources { burners: 1 })]
+  expect kitchen.move_on(now, id, :prepare) succeeds
 }
 
 test "a dish that can't be cooked at either size leaves the pot to one that can" {
@@ -37,12 +31,12 @@ test "a dish that can't be cooked at either size leaves the pot to one that can"
   var kitchen = Kitchen.new(0, display_setup, [two_burner_dal, display_menu[rice]])
   now = time_of(11, 25)
   kitchen.set_equipment(now, 1, 1)
-  expect calls(kitchen.advise(now)) == ["cook full 1 #0, 10"]
-  expect waiting_dal(kitchen.advise(now)) == [("soak full 0 #0, -50", Resources { burners: 1 })]
+  expect all_calls(edit kitchen, now) == [(1, "cook full, 10 min")]
+  expect waiting_dal(kitchen.advise(now)) == [("soak full, -50 min", Resources { burners: 1 })]
 
   kitchen.set_equipment(now, 2, 1)
   advice = kitchen.advise(now)
-  expect calls(advice) == ["soak full 0 #0, -50"]
+  expect all_calls(edit kitchen, now) == [(dal, "soak full, -50 min")]
   expect advice.waiting.map(each => (each.call.dish, each.lacks)) == [(1, Resources { pots: 1 })]
 }
 
@@ -53,7 +47,7 @@ test "a new batch is the size that there are burners for, even with no volunteer
 
   // Nor does a full batch that can't be cooked stand in for it.
   if each(false, true) { _ = kitchen.start(time_of(10, 25), dal, :full, :soak) }
-  expect calls(kitchen.advise(time_of(10, 35))) == ["soak half 0 #0, 10"]
+  expect all_calls(edit kitchen, time_of(10, 35)) == [(dal, "soak half, 10 min")]
 }
 
 test "such a batch is short of just the burners that the kitchen lacks, whatever is busy" {
@@ -63,7 +57,7 @@ test "such a batch is short of just the burners that the kitchen lacks, whatever
   _ = kitchen.start(now, rice, :full, :cook)
   kitchen.set_equipment(now, 1, 8)
   kitchen.set_volunteers(now, 1)
-  expect waiting_dal(kitchen.advise(now)) == [("cook full 0 #1, -15", Resources { burners: 1 })]
+  expect waiting_dal(kitchen.advise(now)) == [("cook full #1, -15 min", Resources { burners: 1 })]
 }
 
 test "burners that are merely busy don't stop soaking or preparing" {
@@ -71,5 +65,6 @@ test "burners that are merely busy don't stop soaking or preparing" {
   now = time_of(11, 0)
   kitchen.set_volunteers(now, 8)
   for _ in 0..4 { _ = kitchen.start(now, rice, :full, :cook) }
-  expect calls(kitchen.advise(now)) == ["soak full 0 #0, -25", "prepare full 1 #0, 10"]
+  expect all_calls(edit kitchen, now)
+    == [(dal, "soak full, -25 min"), (sabzi, "prepare full, 10 min")]
 }

@@ -4,13 +4,8 @@
 import ../langar { Hours, Kitchen, Setup }
 import ../src/menu { Dish, DishId, Recipe, Time }
 import ../src/resources { Resources }
-import ./helpers { add_food, minute }
+import ./helpers { add_food, calls_for, minute }
 import ./kitchens { dal, pulao, small_kitchen, small_menu, small_setup }
-
-fn calls_for(edit kitchen: Kitchen, now: Time, dish: DishId) -> List<Text> {
-  calls = kitchen.advise(now).calls.filter(call => call.dish == dish)
-  calls.map(call => "{call.step.name} {call.size.name} {call.batch else 0}")
-}
 
 // Leaves both dishes out of food, with a full batch of dal that's ready to cook.
 fn with_prepared_dal() -> Kitchen {
@@ -23,20 +18,20 @@ test "each step is called in time for the opening, and not before" {
   var kitchen = small_kitchen()
   kitchen.set_hours(0, Hours { opens_at: minute(100), closes_at: minute(160) })
   expect calls_for(edit kitchen, minute(15) - 1, dal).is_empty()
-  expect calls_for(edit kitchen, minute(15), dal) == ["soak full 0"]
+  expect calls_for(edit kitchen, minute(15), dal) == ["soak full, 5 min"]
   id = kitchen.start(minute(15), dal, :full, :soak)
   expect calls_for(edit kitchen, minute(45) - 1, dal).is_empty()
-  expect calls_for(edit kitchen, minute(45), dal) == ["prepare full 1"]
+  expect calls_for(edit kitchen, minute(45), dal) == ["prepare full #1, 5 min"]
   kitchen.move_on(minute(45), id, :prepare)
   kitchen.finish(minute(50), id)
   expect calls_for(edit kitchen, minute(55) - 1, dal).is_empty()
-  expect calls_for(edit kitchen, minute(55), dal) == ["cook full 1"]
+  expect calls_for(edit kitchen, minute(55), dal) == ["cook full #1, 5 min"]
 }
 
 test "food that's cooking isn't called for again" {
   var kitchen = small_kitchen()
   kitchen.count_heads(minute(10), 40)
-  expect calls_for(edit kitchen, minute(10), pulao) == ["cook full 0"]
+  expect calls_for(edit kitchen, minute(10), pulao) == ["cook full, -20 min"]
   _ = kitchen.start(minute(10), pulao, :full, :cook)
   expect calls_for(edit kitchen, minute(10), pulao).is_empty()
   expect calls_for(edit kitchen, minute(99), pulao).is_empty()  // Nor is it once it's overdue.
@@ -56,13 +51,13 @@ test "a rush calls for several batches at once" {
 test "a half is called when a full batch would expire, or outlast the meal" {
   var quiet = small_kitchen()
   quiet.count_heads(minute(10), 0)
-  expect calls_for(edit quiet, minute(10), dal) == ["soak half 0"]
+  expect calls_for(edit quiet, minute(10), dal) == ["soak half, -70 min"]
 
   var late = small_kitchen()
   late.set_hours(0, Hours { opens_at: 0, closes_at: minute(110) })
-  expect calls_for(edit late, 0, dal) == ["soak half 0"]
+  expect calls_for(edit late, 0, dal) == ["soak half, -70 min"]
   late.set_hours(0, Hours { opens_at: 0, closes_at: minute(111) })
-  expect calls_for(edit late, 0, dal) == ["soak full 0"]
+  expect calls_for(edit late, 0, dal) == ["soak full, -80 min"]
   late.set_hours(0, Hours { opens_at: 0, closes_at: minute(70) })
   expect calls_for(edit late, 0, dal).is_empty()
 }
@@ -72,11 +67,11 @@ test "a half is called when there aren't the burners or the volunteers for a ful
 
   // Neither two volunteers nor one burner can keep up, so the second batch is brought forward too.
   kitchen.set_volunteers(0, 2)
-  expect calls_for(edit kitchen, 0, dal) == ["soak half 0", "soak half 0"]
+  expect calls_for(edit kitchen, 0, dal) == ["soak half, -70 min", "soak half, 30 min"]
 
   kitchen.set_volunteers(0, 5)
   kitchen.set_equipment(0, 1, 6)
-  expect calls_for(edit kitchen, 0, dal) == ["soak half 0", "soak half 0"]
+  expect calls_for(edit kitchen, 0, dal) == ["soak half, -70 min", "soak half, 30 min"]
 }
 
 test "the dish with the least time to spare gets the last pot, whatever the menu's order" {
@@ -94,7 +89,7 @@ test "a burner is kept for an urgent dish that needs two" {
   expect calls_for(edit kitchen, minute(40), pulao).is_empty()
   expect kitchen.advise(minute(40)).waiting.any(each => each.call.batch == 1)
   kitchen.empty_pot(minute(40), other)
-  expect calls_for(edit kitchen, minute(40), dal).has("cook full 1")
+  expect calls_for(edit kitchen, minute(40), dal).has("cook full #1, -40 min")
 }
 
 test "a batch that the kitchen can no longer cook doesn't hold up the others" {
@@ -102,7 +97,7 @@ test "a batch that the kitchen can no longer cook doesn't hold up the others" {
   kitchen.set_equipment(0, 1, 6)
   waiting = kitchen.advise(0).waiting
   expect waiting.map(each => (each.call.dish, each.lacks.burners)) == [(dal, 1)]
-  expect calls_for(edit kitchen, 0, pulao) == ["cook half 0"]
+  expect calls_for(edit kitchen, 0, pulao) == ["cook half, -20 min"]
 }
 
 test "a dish that's waiting for a pot doesn't stop the batch that has one" {
@@ -111,7 +106,7 @@ test "a dish that's waiting for a pot doesn't stop the batch that has one" {
   _ = add_food(edit kitchen, 0, dal)
   kitchen.finish(0, kitchen.start(0, dal, :full, :prepare))
   expect kitchen.advise(minute(15)).waiting[0].call.dish == pulao
-  expect calls_for(edit kitchen, minute(15), dal) == ["cook full 2"]
+  expect calls_for(edit kitchen, minute(15), dal) == ["cook full #2, 5 min"]
 }
 
 test "a dish that's put off leaves its pot to the next, and is called again afterward" {
@@ -128,7 +123,7 @@ test "cooks can change their minds about putting a dish off" {
   var kitchen = small_kitchen()
   kitchen.put_off(0, dal, minute(999))
   kitchen.put_off(1, dal, 0)
-  expect calls_for(edit kitchen, 1, dal) == ["soak full 0"]
+  expect calls_for(edit kitchen, 1, dal) == ["soak full, -80 min"]
   expect kitchen.put_off(1, each(-1, 2), 5) fails :unknown_dish
 }
 
@@ -196,9 +191,9 @@ test "a half is called in place of a full batch that has lost its burner" {
   var kitchen = Kitchen.new(0, small_setup, [small_menu[dal]])
   kitchen.set_hours(0, Hours { opens_at: 0, closes_at: minute(90) })
   kitchen.finish(0, kitchen.start(0, dal, :full, :prepare))
-  expect calls_for(edit kitchen, 0, dal) == ["cook full 1"]
+  expect calls_for(edit kitchen, 0, dal) == ["cook full #1, -40 min"]
   kitchen.set_equipment(0, 1, 6)
-  expect calls_for(edit kitchen, 0, dal) == ["soak half 0"]
+  expect calls_for(edit kitchen, 0, dal) == ["soak half, -70 min"]
 }
 
 test "that half is called in time, and not only once the full batch is ready to cook" {
@@ -207,14 +202,15 @@ test "that half is called in time, and not only once the full batch is ready to 
   _ = kitchen.start(0, dal, :full, each(:soak, :prepare))
   kitchen.set_equipment(minute(1), 1, 6)
   expect calls_for(edit kitchen, minute(10) - 1, dal).is_empty()
-  expect calls_for(edit kitchen, minute(10), dal) == ["soak half 0"]
+  expect calls_for(edit kitchen, minute(10), dal) == ["soak half, 5 min"]
 }
 
 test "a half is called when only a half would be ready before closing" {
   var kitchen = small_kitchen()
   kitchen.count_heads(minute(10), 600)
   kitchen.set_hours(minute(10), Hours { opens_at: 0, closes_at: minute(85) })
-  expect calls_for(edit kitchen, minute(10), dal) == ["soak half 0"; 5]
+  expect calls_for(edit kitchen, minute(10), dal)
+    == [-70, 1, 2, 3, 4].map(spare => "soak half, {spare} min")
 }
 
 test "a full batch is called when only that would be ready before closing" {
@@ -222,12 +218,12 @@ test "a full batch is called when only that would be ready before closing" {
   slow_half = Recipe { ..small_menu[dal].half, cook_minutes: 70 }
   var kitchen = Kitchen.new(0, small_setup, [Dish { ..small_menu[dal], half: slow_half }])
   kitchen.set_hours(0, Hours { opens_at: 0, closes_at: minute(105) })
-  expect calls_for(edit kitchen, 0, dal) == ["soak full 0"]
+  expect calls_for(edit kitchen, 0, dal) == ["soak full, -80 min"]
 }
 
 test "a full batch is called when there are only the volunteers for that" {
   by_hand = Recipe { ..small_menu[pulao].half, cook_hands: 2 }  // The full batch has a rice cooker.
   var kitchen = Kitchen.new(0, small_setup, [Dish { ..small_menu[pulao], half: by_hand }])
   kitchen.set_volunteers(0, 1)
-  expect calls_for(edit kitchen, 0, 0) == ["cook full 0"]
+  expect calls_for(edit kitchen, 0, 0) == ["cook full, -20 min"]
 }

@@ -2,19 +2,8 @@
 
 import ../langar { Hours, Kitchen }
 import ../src/menu { DishId, Time }
-import ./helpers { add_food, amounts, time_of }
+import ./helpers { add_food, amounts, calls_for, outlook, time_of }
 import ./kitchens { dal, display_kitchen, rice, with_rice }
-
-fn runs_out(edit kitchen: Kitchen, now: Time, dish: DishId) -> Text {
-  time = kitchen.advise(now).dishes[dish].runs_out_at else return "lasts"
-  "{time / 3600}:{(time / 60 % 60).zero_pad(2)}:{(time % 60).zero_pad(2)}"
-}
-
-// Returns each call's step, size and seconds to spare.
-fn calls_for(edit kitchen: Kitchen, now: Time, dish: DishId) -> List<Text> {
-  calls = kitchen.advise(now).calls.filter(call => call.dish == dish)
-  calls.map(call => "{call.step.name} {call.size.name} {call.spare_seconds}")
-}
 
 // ---- The pace ----
 
@@ -45,29 +34,29 @@ test "a crowd that's booked afterward explains a count, as far as it's within th
 
 test "crowds bring a run-out time forward, even once they've ended, until they're cancelled" {
   var kitchen = with_rice(finished_at: time_of(11, 25))
-  expect runs_out(edit kitchen, time_of(11, 25), rice) == "13:20:00"
+  expect outlook(edit kitchen, time_of(11, 25), rice) == "#1, out 13:20"
   _ = kitchen.book_crowd(time_of(11, 30), 75, time_of(12, 20), time_of(12, 30))
-  expect runs_out(edit kitchen, time_of(11, 30), rice) == "12:50:00"
+  expect outlook(edit kitchen, time_of(11, 30), rice) == "#1, out 12:50"
   _ = kitchen.book_crowd(time_of(11, 30), 100, time_of(12, 25), time_of(12, 35))
-  expect runs_out(edit kitchen, time_of(11, 30), rice) == "12:30:00"
+  expect outlook(edit kitchen, time_of(11, 30), rice) == "#1, out 12:30"
   expect kitchen.advise(time_of(11, 30)).crowds.map(crowd => crowd.id) == [1, 2]
 
   kitchen.cancel_crowd(time_of(11, 40), 1)
-  expect runs_out(edit kitchen, time_of(11, 40), rice) == "12:40:00"
+  expect outlook(edit kitchen, time_of(11, 40), rice) == "#1, out 12:40"
   expect kitchen.advise(time_of(12, 34)).crowds.map(crowd => crowd.id) == [2]
   expect kitchen.advise(time_of(12, 35)).crowds.is_empty()
-  expect runs_out(edit kitchen, time_of(12, 35), rice) == "12:40:00"
+  expect outlook(edit kitchen, time_of(12, 35), rice) == "#1, out 12:40"
   kitchen.cancel_crowd(time_of(12, 36), 2)
-  expect runs_out(edit kitchen, time_of(12, 36), rice) == "13:20:00"
+  expect outlook(edit kitchen, time_of(12, 36), rice) == "#1, out 13:20"
 }
 
 test "only the part of a crowd that's within the current hours is planned for" {
   var kitchen = with_rice(finished_at: time_of(11, 25))
   _ = kitchen.book_crowd(time_of(11, 30), 100, time_of(11, 50), time_of(12, 10))
-  expect runs_out(edit kitchen, time_of(11, 30), rice) == "13:00:00"
+  expect outlook(edit kitchen, time_of(11, 30), rice) == "#1, out 13:00"
   kitchen.set_hours(time_of(11, 40), Hours { opens_at: time_of(11, 50), closes_at: time_of(15, 0) })
   expect kitchen.advise(time_of(11, 40)).crowds.size == 1
-  expect runs_out(edit kitchen, time_of(11, 40), rice) == "12:30:00"
+  expect outlook(edit kitchen, time_of(11, 40), rice) == "#1, out 12:30"
 }
 
 test "a crowd's batches are called ahead of it" {
@@ -80,12 +69,14 @@ test "a crowd's batches are called ahead of it" {
   }
 
   _ = kitchen.start(time_of(11, 5), dal, :full, :cook)
-  runs_out_at = runs_out(edit kitchen, time_of(11, 5), dal)
+  shown = outlook(edit kitchen, time_of(11, 5), dal)
   first = calls_for(edit kitchen, time_of(11, 35), dal)
   _ = kitchen.start(time_of(11, 35), dal, :full, :soak)
   second = calls_for(edit kitchen, time_of(11, 40), dal)
   if is_booked {
-    expect runs_out_at == "13:02:51" and first == ["soak full 171"] and second == ["soak full 556"]
+    expect shown == "none, out 13:02:51"
+      and first == ["soak full, 171 s"]
+      and second == ["soak full, 556 s"]
   } else {
     expect first.is_empty() and second.is_empty()
   }
@@ -96,22 +87,22 @@ test "in a quiet hall, a batch is only full if a crowd would eat it in time" {
   now = time_of(12, 15)
   kitchen.count_heads(now, 5)
   expect kitchen.advise(now).guests_per_hour == 20
-  expect calls_for(edit kitchen, now, rice) == ["cook half -1200"]
+  expect calls_for(edit kitchen, now, rice) == ["cook half, -20 min"]
 
   var soon = copy kitchen
   _ = soon.book_crowd(now, 300, time_of(13, 0), time_of(13, 30))
-  expect calls_for(edit soon, now, rice)[0] == "cook full -1500"
+  expect calls_for(edit soon, now, rice)[0] == "cook full, -25 min"
   _ = kitchen.book_crowd(now, 300, time_of(14, 30), time_of(15, 0))
-  expect calls_for(edit kitchen, now, rice) == ["cook half -1200"]
+  expect calls_for(edit kitchen, now, rice) == ["cook half, -20 min"]
 }
 
 // This is an open question in NOTES.md.
 test "no pot lasts through a second in which more is wanted than it holds" {
   var kitchen = display_kitchen()
-  (guests, runs_out_at) = each((199, "13:20:24"), (200, "12:00:00"))
+  (guests, runs_out_at) = each((199, "13:20:24"), (200, "12:00"))
   _ = kitchen.book_crowd(0, u16(guests), time_of(12, 0), time_of(12, 0) + 1)
   for _ in 0..2 { _ = add_food(edit kitchen, time_of(12, 0), dal) }
-  expect runs_out(edit kitchen, time_of(12, 0), dal) == runs_out_at
+  expect outlook(edit kitchen, time_of(12, 0), dal) == "#1, out {runs_out_at}"
 }
 
 // ---- What's left in the pots ----
@@ -127,11 +118,11 @@ test "a count's guests came in proportion to the planned rate, and a cancellatio
   now = time_of(12, 30)
   kitchen.count_heads(now, 150)
   expect amounts(edit kitchen, now) == [90_00] and kitchen.advise(now).guests_per_hour == 150
-  expect runs_out(edit kitchen, now, rice) == "13:30:00"
+  expect outlook(edit kitchen, now, rice) == "#2, out 13:30"
 
   kitchen.cancel_crowd(now, 1)
   expect amounts(edit kitchen, now) == [90_00] and kitchen.advise(now).guests_per_hour == 300
-  expect runs_out(edit kitchen, now, rice) == "13:00:00"
+  expect outlook(edit kitchen, now, rice) == "#2, out 13:00"
 }
 
 test "that rate is the one from before the count, with at least one walk-in an hour" {
@@ -152,13 +143,12 @@ test "a late report's guess includes the crowd, and so does the count that repla
   _ = kitchen.start(time_of(11, 30), rice, :half, :cook)
   kitchen.finish(time_of(11, 55), kitchen.start(time_of(11, 35), rice, :half, :cook))
   kitchen.finish_at(time_of(12, 20), 1, time_of(11, 50))
-  expect kitchen.advise(time_of(12, 20)).dishes[rice].offered == 1
   expect amounts(edit kitchen, time_of(12, 20)) == [60_00, 15_00]
-  expect runs_out(edit kitchen, time_of(12, 20), rice) == "13:10:00"
+  expect outlook(edit kitchen, time_of(12, 20), rice) == "#1, out 13:10"
 
   kitchen.count_heads(time_of(12, 30), 100)
   expect amounts(edit kitchen, time_of(12, 30)) == [45_00, 15_00]
-  expect runs_out(edit kitchen, time_of(12, 30), rice) == "13:10:00"
+  expect outlook(edit kitchen, time_of(12, 30), rice) == "#1, out 13:10"
 }
 
 test "at a pace of 0, a late report guesses that only the crowds came" {

@@ -4,7 +4,7 @@ import random { Rng }
 import ../langar { Hours, Kitchen, Setup }
 import ../src/batch { Batch }
 import ../src/menu { DishId, Time }
-import ./helpers { amounts, draw, minute, time_of }
+import ./helpers { amounts, draw, minute, outlook, time_of }
 import ./kitchens { display_kitchen, display_menu, display_setup, rice }
 
 // Batch 1 expires and is thrown out at 12:55, between counts at 12:15 and 13:00.

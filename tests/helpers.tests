@@ -12,6 +12,12 @@ pub fn minute(count: u32) -> Time { count * 60 }
 
 pub fn time_of(hours: u32, minutes: u32) -> Time { minute(hours * 60 + minutes) }
 
+// Returns "13:20", or "13:20:24" if it isn't on the minute.
+pub fn clock_text(time: Int) -> Text {
+  to_the_minute = "{time / 3600}:{(time / 60 % 60).zero_pad(2)}"
+  if time % 60 == 0 { to_the_minute } else { "{to_the_minute}:{(time % 60).zero_pad(2)}" }
+}
+
 // ---- Reports ----
 
 // Puts a full batch on the serving line.
@@ -38,6 +44,30 @@ pub fn is_done(batch: Batch, now: Time) -> Bool {
 }
 
 // ---- Advice ----
+
+// Returns the step, the size, any batch and the exact time to spare, as in "cook half #3, 10 min".
+pub fn describe(call: Call) -> Text {
+  batch = if call.batch is some(id) { " #{id}" } else { "" }
+  seconds = call.spare_seconds
+  spare = if seconds % 60 == 0 { "{seconds / 60} min" } else { "{seconds} s" }
+  "{call.step.name} {call.size.name}{batch}, {spare}"
+}
+
+pub fn all_calls(edit kitchen: Kitchen, now: Time) -> List<(DishId, Text)> {
+  kitchen.advise(now).calls.map(call => (call.dish, describe(call)))
+}
+
+pub fn calls_for(edit kitchen: Kitchen, now: Time, dish: DishId) -> List<Text> {
+  kitchen.advise(now).calls.filter(call => call.dish == dish).map(describe)
+}
+
+// Returns the batch that's offered, and when the dish runs out, as in "#1, out 13:20".
+pub fn outlook(edit kitchen: Kitchen, now: Time, dish: DishId) -> Text {
+  shown = kitchen.advise(now).dishes[dish]
+  offered = if shown.offered is some(id) { "#{id}" } else { "none" }
+  time = shown.runs_out_at else return "{offered}, lasts"
+  "{offered}, out {clock_text(time)}"
+}
 
 // Returns the hundredths of a serving in each finished batch.
 pub fn amounts(edit kitchen: Kitchen, now: Time) -> List<u32> {

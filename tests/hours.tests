@@ -2,32 +2,30 @@
 
 import ../langar { Hours, Kitchen }
 import ../src/menu { DishId, Time }
-import ./helpers { amounts, time_of }
+import ./helpers { amounts, outlook, time_of }
 import ./kitchens { display_setup, rice, with_rice }
 
 fn opening_at(opens_at: Time) -> Hours { Hours { ..display_setup.hours, opens_at } }
 
-// Returns the hundredths of a serving that are left, the pace, and when the rice runs out.
-fn outlook(edit kitchen: Kitchen, now: Time) -> Text {
-  advice = kitchen.advise(now)
-  time = advice.dishes[rice].runs_out_at else return "lasts"
-  left = amounts(edit kitchen, now)[0]
-  "{left} at {advice.guests_per_hour} until {time / 3600}:{(time / 60 % 60).zero_pad(2)}"
-}
-
 test "a new opening time guesses the uncounted guests by the new hours, and that stands" {
   var kitchen = with_rice(finished_at: time_of(11, 55))
   kitchen.set_hours(time_of(12, 40), opening_at(time_of(11, 55)))
-  expect outlook(edit kitchen, time_of(12, 40)) == "5250 at 150 until 13:15"
+  expect amounts(edit kitchen, time_of(12, 40)) == [52_50]
+  expect kitchen.advise(time_of(12, 40)).guests_per_hour == 150
+  expect outlook(edit kitchen, time_of(12, 40), rice) == "#1, out 13:15"
   kitchen.count_heads(time_of(12, 46), 15)
-  expect outlook(edit kitchen, time_of(12, 46)) == "4350 at 150 until 13:15"
+  expect amounts(edit kitchen, time_of(12, 46)) == [43_50]
+  expect kitchen.advise(time_of(12, 46)).guests_per_hour == 150
+  expect outlook(edit kitchen, time_of(12, 46), rice) == "#1, out 13:15"
 }
 
 test "the guess goes by the pace from before the change, which then starts over" {
   var kitchen = with_rice(finished_at: time_of(11, 55))
   kitchen.count_heads(time_of(12, 20), 100)
   kitchen.set_hours(time_of(12, 30), opening_at(time_of(11, 55)))
-  expect outlook(edit kitchen, time_of(12, 30)) == "3000 at 150 until 12:50"
+  expect amounts(edit kitchen, time_of(12, 30)) == [30_00]
+  expect kitchen.advise(time_of(12, 30)).guests_per_hour == 150
+  expect outlook(edit kitchen, time_of(12, 30), rice) == "#1, out 12:50"
 }
 
 test "that pace allows for the crowds in the old hours, and the guess for those in the new" {
@@ -41,7 +39,9 @@ test "that pace allows for the crowds in the old hours, and the guess for those 
 test "it guesses nobody if the hall isn't open yet by the new hours" {
   var kitchen = with_rice(finished_at: time_of(11, 55))
   kitchen.set_hours(time_of(12, 20), opening_at(time_of(12, 30)))
-  expect outlook(edit kitchen, time_of(12, 20)) == "12000 at 150 until 13:50"
+  expect amounts(edit kitchen, time_of(12, 20)) == [120_00]
+  expect kitchen.advise(time_of(12, 20)).guests_per_hour == 150
+  expect outlook(edit kitchen, time_of(12, 20), rice) == "#1, out 13:50"
 }
 
 test "a new closing time guesses nothing" {
@@ -49,5 +49,7 @@ test "a new closing time guesses nothing" {
   kitchen.set_hours(time_of(12, 40), Hours { ..display_setup.hours, closes_at: time_of(16, 0) })
   expect amounts(edit kitchen, time_of(12, 40)) == [120_00]
   kitchen.count_heads(time_of(12, 46), 115)
-  expect outlook(edit kitchen, time_of(12, 46)) == "5100 at 150 until 13:20"
+  expect amounts(edit kitchen, time_of(12, 46)) == [51_00]
+  expect kitchen.advise(time_of(12, 46)).guests_per_hour == 150
+  expect outlook(edit kitchen, time_of(12, 46), rice) == "#1, out 13:20"
 }

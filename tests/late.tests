@@ -2,7 +2,7 @@
 
 import ../langar { Hours, Kitchen }
 import ../src/menu { DishId, Time }
-import ./helpers { amounts, time_of }
+import ./helpers { amounts, outlook, time_of }
 import ./kitchens { display_kitchen, rice }
 
 // Batch 1 is still down as cooking, and batch 2 is served from the opening at 12:00.
@@ -13,25 +13,18 @@ fn with_forgotten_pot() -> Kitchen {
   kitchen
 }
 
-// Returns the batch that's offered, and when the rice runs out.
-fn outlook(edit kitchen: Kitchen, now: Time) -> Text {
-  dish = kitchen.advise(now).dishes[rice]
-  time = dish.runs_out_at else return "lasts"
-  "#{dish.offered else 0} until {time / 3600}:{(time / 60 % 60).zero_pad(2)}"
-}
-
 test "a late pot goes ahead of one that's partly served, which keeps its estimate" {
   var kitchen = with_forgotten_pot()
   kitchen.finish_at(time_of(12, 20), 1, time_of(11, 50))
-  expect outlook(edit kitchen, time_of(12, 20)) == "#1 until 13:20"
+  expect outlook(edit kitchen, time_of(12, 20), rice) == "#1, out 13:20"
   if each(true, false) {
     kitchen.count_heads(time_of(12, 30), 75)
     expect amounts(edit kitchen, time_of(12, 30)) == [45_00, 30_00]
-    expect outlook(edit kitchen, time_of(12, 30)) == "#1 until 13:20"
+    expect outlook(edit kitchen, time_of(12, 30), rice) == "#1, out 13:20"
   }
 
   kitchen.empty_pot(time_of(13, 0), 1)
-  expect outlook(edit kitchen, time_of(13, 0)) == "#2 until 13:20"
+  expect outlook(edit kitchen, time_of(13, 0), rice) == "#2, out 13:20"
 }
 
 test "emptying the late pot puts right a count that was too high, but refills nothing" {
@@ -49,9 +42,9 @@ test "a pot that had expired when it was reported fed nobody" {
   kitchen.empty_pot(time_of(13, 10), 2)
   kitchen.finish(time_of(13, 10), kitchen.start(time_of(13, 10), rice, :half, :cook))
   kitchen.finish_at(time_of(13, 40), 1, time_of(11, 35))
-  expect outlook(edit kitchen, time_of(13, 40)) == "#3 until 13:50"
+  expect outlook(edit kitchen, time_of(13, 40), rice) == "#3, out 13:50"
   kitchen.empty_pot(time_of(13, 40), 1)
-  expect outlook(edit kitchen, time_of(13, 40)) == "#3 until 13:50"
+  expect outlook(edit kitchen, time_of(13, 40), rice) == "#3, out 13:50"
 }
 
 test "a late report takes no guests from a pot while the hall is closed" {

@@ -3,7 +3,7 @@
 import ../langar { Hours, Kitchen }
 import ../src/batch { BatchId }
 import ../src/menu { Dish, DishId, Recipe, Time }
-import ./helpers { amounts, time_of }
+import ./helpers { all_calls, amounts, outlook, time_of }
 import ./kitchens { dal, display_kitchen, display_menu, display_setup, rice, sabzi }
 
 fn cook_half(edit kitchen: Kitchen, now: Time) -> BatchId { kitchen.start(now, rice, :half, :cook) }
@@ -16,27 +16,19 @@ fn two_halves() -> Kitchen {
   kitchen
 }
 
-// Returns the batch that's offered, and when the rice runs out.
-fn outlook(edit kitchen: Kitchen, now: Time) -> (BatchId?, Int?) {
-  dish = kitchen.advise(now).dishes[rice]
-  (dish.offered, dish.runs_out_at)
-}
-
-fn serving(id: BatchId, until: Time) -> (BatchId?, Int?) { (id, Int(until)) }
-
 test "a pour frees a pot, and loses no food" {
   var kitchen = two_halves()
   now = time_of(12, 20)
   expect kitchen.advise(now).free.pots == 6
-  expect outlook(edit kitchen, now) == serving(1, until: time_of(13, 20))
+  expect outlook(edit kitchen, now, rice) == "#1, out 13:20"
   kitchen.pour(now, 2, 1)
   expect kitchen.advise(now).free.pots == 7
   expect kitchen.advise(now).batches.map(batch => (batch.id, batch.size)) == [(1, :half)]
-  expect outlook(edit kitchen, now) == serving(1, until: time_of(13, 20))
+  expect outlook(edit kitchen, now, rice) == "#1, out 13:20"
 
   kitchen.count_heads(time_of(12, 30), 75)
   expect amounts(edit kitchen, time_of(12, 30)) == [75_00]
-  expect outlook(edit kitchen, time_of(12, 30)) == serving(1, until: time_of(13, 20))
+  expect outlook(edit kitchen, time_of(12, 30), rice) == "#1, out 13:20"
   expect kitchen.empty_pot(time_of(12, 31), 2) fails :unknown_batch
   expect cook_half(edit kitchen, time_of(12, 31)) == 3
 }
@@ -52,9 +44,8 @@ test "the pot that's freed goes to the most urgent work" {
   }
 
   kitchen.pour(now, 2, 1)
-  after = kitchen.advise(now)
-  expect after.calls.map(call => (call.step, call.size, call.dish)) == [(:soak, :full, dal)]
-  expect after.waiting.any(each => each.call.dish == sabzi and each.lacks.pots == 1)
+  expect all_calls(edit kitchen, now) == [(dal, "soak full, -85 min")]
+  expect kitchen.advise(now).waiting.any(each => each.call.dish == sabzi and each.lacks.pots == 1)
 }
 
 test "when the pot ahead is emptied, two that were poured together count as both" {
@@ -67,7 +58,7 @@ test "when the pot ahead is emptied, two that were poured together count as both
   expect amounts(edit kitchen, now) == [0, 105_00]
   kitchen.empty_pot(now, 1)
   expect amounts(edit kitchen, now) == [120_00]
-  expect outlook(edit kitchen, now) == serving(2, until: time_of(13, 18))
+  expect outlook(edit kitchen, now, rice) == "#2, out 13:18"
 }
 
 test "guests who found none before a pour aren't fed by it" {
@@ -77,9 +68,9 @@ test "guests who found none before a pour aren't fed by it" {
   }
 
   now = time_of(12, 55)
-  expect outlook(edit kitchen, now) == serving(1, until: time_of(13, 30))
+  expect outlook(edit kitchen, now, rice) == "#1, out 13:30"
   kitchen.pour(now, 2, 1)
-  expect outlook(edit kitchen, now) == serving(1, until: time_of(13, 30))
+  expect outlook(edit kitchen, now, rice) == "#1, out 13:30"
   kitchen.count_heads(time_of(13, 0), 150)
   expect amounts(edit kitchen, time_of(13, 0)) == [45_00]
 }
@@ -96,7 +87,7 @@ test "a pot may have more than a full batch" {
   now = time_of(12, 30)
   kitchen.count_heads(now, 150)
   expect amounts(edit kitchen, now) == [90_00] and kitchen.advise(now).guests_per_hour == 300
-  expect outlook(edit kitchen, now) == serving(1, until: time_of(13, 0))
+  expect outlook(edit kitchen, now, rice) == "#1, out 13:00"
 }
 
 test "a late pot goes ahead of two that were poured together, which keep their estimate" {
@@ -108,10 +99,10 @@ test "a late pot goes ahead of two that were poured together, which keep their e
   kitchen.finish_at(time_of(12, 20), 1, time_of(11, 50))
   kitchen.count_heads(time_of(12, 30), 100)
   expect amounts(edit kitchen, time_of(12, 30)) == [40_00, 80_00]
-  expect outlook(edit kitchen, time_of(12, 30)) == serving(1, until: time_of(13, 30))
+  expect outlook(edit kitchen, time_of(12, 30), rice) == "#1, out 13:30"
   kitchen.empty_pot(time_of(12, 35), 1)
   expect amounts(edit kitchen, time_of(12, 35)) == [80_00]
-  expect outlook(edit kitchen, time_of(12, 35)) == serving(2, until: time_of(13, 15))
+  expect outlook(edit kitchen, time_of(12, 35), rice) == "#2, out 13:15"
 }
 
 test "a pour is refused for the clock, the batches, their stages, and then the pair" {
@@ -134,7 +125,7 @@ test "food keeps no longer for being poured into a newer pot" {
   var kitchen = two_halves()
   kitchen.count_heads(time_of(12, 20), 0)
   kitchen.pour(time_of(12, 20), 1, 2)
-  expect outlook(edit kitchen, time_of(13, 50) - 1) == serving(2, until: time_of(13, 50))
+  expect outlook(edit kitchen, time_of(13, 50) - 1, rice) == "#2, out 13:50"
   advice = kitchen.advise(time_of(13, 50))
   expect advice.dishes[rice].offered is none and advice.expired == [2]
 }
@@ -145,7 +136,7 @@ test "a pot goes ahead of the others when older food is poured into it" {
   kitchen.pour(time_of(12, 20), 1, 3)
   kitchen.count_heads(time_of(12, 30), 75)
   expect amounts(edit kitchen, time_of(12, 30)) == [60_00, 75_00]
-  expect outlook(edit kitchen, time_of(12, 30)) == serving(3, until: time_of(13, 55))
+  expect outlook(edit kitchen, time_of(12, 30), rice) == "#3, out 13:55"
 }
 
 test "fresh food that's mixed with expired food is thrown out with it" {
@@ -155,7 +146,7 @@ test "fresh food that's mixed with expired food is thrown out with it" {
   (from, into) = each((1, 2), (2, 1))
   kitchen.pour(now, from, into)
   expect kitchen.advise(now).expired == [into]
-  expect outlook(edit kitchen, now) == (none, Int(now))
+  expect outlook(edit kitchen, now, rice) == "none, out 13:50"
 }
 
 // Batches 2 and 3 both finish at 11:50.

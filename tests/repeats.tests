@@ -6,7 +6,7 @@ import ../langar { Advice, Hours, Kitchen, Setup }
 import ../src/demand { Call }
 import ../src/menu { BatchSize, Dish, DishId, Recipe, Time }
 import ../src/resources { Resources }
-import ./helpers { draw, draw_dish, follow, is_done, minute, time_of }
+import ./helpers { all_calls, draw, draw_dish, follow, is_done, minute, time_of }
 import ./kitchens { dal, display_menu, display_setup, rice, sabzi }
 
 // Two volunteers can prepare a full dal, but not a half.
@@ -22,11 +22,9 @@ test "a half that lacks volunteers still counts, if a full batch wouldn't be rea
   var kitchen = with_too_few_for_a_half()
   now = time_of(13, 40)
   _ = kitchen.start(now, dal, :half, :soak)
-  advice = kitchen.advise(now)
-  expect advice.calls.map(call => (call.step, call.size, call.dish, call.spare_seconds / 60))
-    == [(:prepare, :half, sabzi, -40)]
-  expect advice.waiting.map(each => (each.call.dish, each.lacks))
-    == [(rice, Resources { hands: 1 })]
+  expect all_calls(edit kitchen, now) == [(sabzi, "prepare half, -40 min")]
+  waiting = kitchen.advise(now).waiting
+  expect waiting.map(each => (each.call.dish, each.lacks)) == [(rice, Resources { hands: 1 })]
 }
 
 test "a full batch is called in its place up to the last second that it could be" {

@@ -5,7 +5,9 @@ import ../langar { Hours, Kitchen, Setup }
 import ../src/demand { Call }
 import ../src/menu { Dish, Recipe, Time }
 import ../src/resources { Resources }
-import ./helpers { draw, draw_dish, follow, is_done, minute, time_of }
+import ./helpers {
+  all_calls, clock_text, describe, draw, draw_dish, follow, is_done, minute, time_of,
+}
 import ./kitchens { dal, display_menu, display_setup, rice, sabzi }
 
 // Half dal cooks in 20 minutes, and batch 1 lasts until it expires at 14:15.
@@ -27,14 +29,6 @@ fn with_two_crowds() -> Kitchen {
   kitchen
 }
 
-fn describe(call: Call) -> Text {
-  "{call.step.name} {call.size.name} #{call.batch else 0}, {call.spare_seconds / 60}"
-}
-
-fn calls_at(edit kitchen: Kitchen, now: Time) -> List<Text> {
-  kitchen.advise(now).calls.map(describe)
-}
-
 // ---- A pot that will be too late ----
 
 // Batch 2 is cooking until 14:28, and batch 3 is a half that's prepared by 13:45.
@@ -52,7 +46,7 @@ test "a prepared half is called ahead of a pot that will be too late, with or wi
   var kitchen = if each(true, false) { with_two_crowds() } else { quiet_afternoon() }
   cook_too_late(edit kitchen)
   now = time_of(13, 45)
-  expect calls_at(edit kitchen, now) == ["cook half #3, 10"]
+  expect all_calls(edit kitchen, now) == [(dal, "cook half #3, 10 min")]
   expect kitchen.advise(now).dishes[dal].runs_out_at == Int(time_of(14, 15))
 }
 
@@ -62,9 +56,9 @@ test "so it is if that pot would last until closing, and the pot still counts" {
   now = time_of(13, 45)
   kitchen.set_hours(now, Hours { opens_at: time_of(12, 0), closes_at: time_of(16, 0) })
   _ = kitchen.book_crowd(now, 150, time_of(14, 30), time_of(14, 40))
-  expect calls_at(edit kitchen, now) == ["cook half #3, 10"]
+  expect all_calls(edit kitchen, now) == [(dal, "cook half #3, 10 min")]
   kitchen.move_on(now, 3, :cook)
-  expect calls_at(edit kitchen, now).is_empty()
+  expect all_calls(edit kitchen, now).is_empty()
   expect kitchen.advise(now).dishes[dal].runs_out_at is none
 }
 
@@ -72,39 +66,39 @@ test "a soaked half is called ahead of it too, unless there's nobody to finish i
   var kitchen = quiet_afternoon()
   _ = kitchen.start(time_of(13, 0), dal, :half, :soak)
   _ = kitchen.start(time_of(13, 34), dal, :full, :cook)
-  expect calls_at(edit kitchen, time_of(13, 34)).is_empty()
+  expect all_calls(edit kitchen, time_of(13, 34)).is_empty()
   now = time_of(13, 35)
-  expect calls_at(edit kitchen, now) == ["prepare half #2, 10"]
+  expect all_calls(edit kitchen, now) == [(dal, "prepare half #2, 10 min")]
   kitchen.set_volunteers(now, 0)
-  expect calls_at(edit kitchen, now).is_empty() and kitchen.advise(now).waiting.is_empty()
+  expect all_calls(edit kitchen, now).is_empty() and kitchen.advise(now).waiting.is_empty()
 }
 
 test "a prepared half waits behind a pot that's just in time" {
   var kitchen = quiet_afternoon()
   kitchen.finish(time_of(13, 30), kitchen.start(time_of(13, 20), dal, :half, :prepare))
   _ = kitchen.start(time_of(13, 30), dal, :full, :cook)
-  expect calls_at(edit kitchen, time_of(13, 45)).is_empty()
+  expect all_calls(edit kitchen, time_of(13, 45)).is_empty()
 }
 
 // ---- Sizes ----
 
 test "a booking only turns a half into a full batch while that would be in time" {
   var kitchen = quiet_afternoon()
-  (now, call) = each((time_of(12, 50), "soak full #0, 0"), (time_of(13, 5), "soak half #0, 10"))
+  (now, call) = each((time_of(12, 50), "soak full, 0 min"), (time_of(13, 5), "soak half, 10 min"))
   kitchen.set_volunteers(now, each(6, 0))  // Soaking takes nobody.
   _ = kitchen.book_crowd(now, 200, time_of(15, 30), time_of(15, 40))
-  expect calls_at(edit kitchen, now) == [call]
+  expect all_calls(edit kitchen, now) == [(dal, call)]
 }
 
 test "a late full batch only gives way to a half if a crowd is booked within the hours" {
   var kitchen = Kitchen.new(0, display_setup, [display_menu[dal]])
   now = time_of(10, 40)
   _ = kitchen.book_crowd(now, 50, time_of(15, 0), time_of(15, 10))
-  expect calls_at(edit kitchen, now) == ["soak full #0, -5"]
+  expect all_calls(edit kitchen, now) == [(dal, "soak full, -5 min")]
   id = kitchen.book_crowd(now, 50, time_of(14, 0), time_of(14, 10))
-  expect calls_at(edit kitchen, now) == ["soak half #0, 5"]
+  expect all_calls(edit kitchen, now) == [(dal, "soak half, 5 min")]
   kitchen.cancel_crowd(now, id)
-  expect calls_at(edit kitchen, now) == ["soak full #0, -5"]
+  expect all_calls(edit kitchen, now) == [(dal, "soak full, -5 min")]
 }
 
 test "a half that the cooks began early doesn't turn a crowd's batches into halves" {
@@ -113,7 +107,7 @@ test "a half that the cooks began early doesn't turn a crowd's batches into halv
   kitchen.set_volunteers(0, 20)
   _ = kitchen.book_crowd(0, 600, time_of(12, 0), time_of(12, 40))
   _ = kitchen.start(time_of(10, 0), dal, :half, :soak)
-  expect calls_at(edit kitchen, time_of(10, 31)) == ["soak full #0, 9"]
+  expect all_calls(edit kitchen, time_of(10, 31)) == [(dal, "soak full, 582 s")]
 }
 
 // ---- Following the calls ----
@@ -128,7 +122,7 @@ fn follow_calls(edit kitchen: Kitchen, from: Time) -> List<Text> {
     }
 
     advice = kitchen.advise(now)
-    time = "{now / 3600}:{(now / 60 % 60).zero_pad(2)}"
+    time = clock_text(now)
     while advice.calls.first() is some(call) {
       if call.spare_seconds < 0 { faults.push("{time} late: {describe(call)}") }
       follow(edit kitchen, now, call)
@@ -156,8 +150,11 @@ test "a booking for later doesn't make the next call late" {
 
 test "with no booking, that call is for a half, at the margin" {
   var kitchen = quiet_afternoon()
-  for now in time_of(12, 15)..time_of(13, 5) by 60 { expect calls_at(edit kitchen, now).is_empty() }
-  expect calls_at(edit kitchen, time_of(13, 5)) == ["soak half #0, 10"]
+  for now in time_of(12, 15)..time_of(13, 5) by 60 {
+    expect all_calls(edit kitchen, now).is_empty()
+  }
+
+  expect all_calls(edit kitchen, time_of(13, 5)) == [(dal, "soak half, 10 min")]
 }
 
 test "a slow half for the end of the meal doesn't take the place of the full batch before it" {
