@@ -4,8 +4,8 @@ import random { Rng }
 import ../langar { Hours, Kitchen, Setup }
 import ../src/batch { Batch }
 import ../src/menu { DishId, Time }
-import ./helpers { amounts, draw, minute, outlook, time_of }
-import ./kitchens { display_kitchen, display_menu, display_setup, rice }
+import ./helpers { add_food, amounts, draw, minute, outlook, time_of }
+import ./kitchens { dal, display_kitchen, display_menu, display_setup, pulao, rice, small_kitchen }
 
 // Batch 1 expires and is thrown out at 12:55, between counts at 12:15 and 13:00.
 fn thrown_out_between(first_count: u16, second_count: u16) -> Kitchen {
@@ -42,6 +42,55 @@ test "emptying a pot only puts right the next one's estimate up to the holding l
   (now, left) = each((time_of(13, 19), 60_00), (time_of(13, 20), 6_00))
   kitchen.empty_pot(now, 1)
   expect amounts(edit kitchen, now) == [u32(left)]
+}
+
+test "guests who ate from a pot that's thrown out aren't taken from the next one too" {
+  var kitchen = small_kitchen()
+  kitchen.set_hours(0, Hours { opens_at: minute(70), closes_at: minute(300) })
+  expired = add_food(edit kitchen, 0, dal)
+  _ = add_food(edit kitchen, minute(70), dal)
+  expect outlook(edit kitchen, minute(120), dal) == "#2, out 3:00"
+  kitchen.empty_pot(minute(120), expired)
+  expect outlook(edit kitchen, minute(120), dal) == "#2, out 3:00"
+
+  // A hundred of these came while the first pot was being served.
+  kitchen.count_heads(minute(130), 120)
+  expect outlook(edit kitchen, minute(130), dal) == "#2, out 3:00"
+}
+
+type Minute = u32 where it <= 60
+
+// After this many minutes, a pot of one dish is finished, or else the guests are counted.
+type Report { after: Minute, is_pulao: Bool, guests: u8? }
+
+test "throwing out expired food, in any order, changes no run-out time" (
+  opens: Minute,
+  reports: List<Report>,
+  picks: List<u8>,
+  crowds: List<(u8, u8, Minute)>,
+) {
+  var kitchen = small_kitchen(), now: Time = 0
+  kitchen.set_hours(0, Hours { opens_at: minute(opens), closes_at: u32.max_value() })
+  for (guests, start, length) in crowds {
+    starts_at = minute(u32(start) * 3)
+    _ = kitchen.book_crowd(0, u16(guests) + 1, starts_at, starts_at + minute(length + 1))
+  }
+
+  for report in reports {
+    now += minute(report.after)
+    match report.guests {
+      some(guests) => kitchen.count_heads(now, guests / 8) catch :not_open_yet {}
+      none => _ = add_food(edit kitchen, now, if report.is_pulao { pulao } else { dal })
+    }
+  }
+
+  for pick in picks {
+    now += minute(10)
+    before = kitchen.advise(now)
+    if before.expired.is_empty() { continue }
+    kitchen.empty_pot(now, before.expired[Int(pick) % before.expired.size])
+    expect kitchen.advise(now).dishes == before.dishes
+  }
 }
 
 // Makes any report that bears on what's left in these batches. It may be refused.

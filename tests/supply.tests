@@ -3,7 +3,7 @@
 import ../langar { Hours, Kitchen }
 import ../src/menu { Time }
 import ./helpers { add_food, minute }
-import ./kitchens { dal, pulao, small_kitchen }
+import ./kitchens { dal, small_kitchen }
 
 fn dal_runs_out(edit kitchen: Kitchen, now: Time) -> Int? {
   kitchen.advise(now).dishes[dal].runs_out_at
@@ -68,53 +68,4 @@ test "a dish that's out stays out until its overdue pot is reported finished" {
   expect dal_runs_out(edit kitchen, now) == Int(now)
   kitchen.finish(minute(55), id)
   expect dal_runs_out(edit kitchen, minute(55)) is none
-}
-
-test "guests who ate from a pot that's thrown out aren't taken from the next one too" {
-  var kitchen = small_kitchen()
-  kitchen.set_hours(0, Hours { opens_at: minute(70), closes_at: minute(300) })
-  expired = add_food(edit kitchen, 0, dal)
-  _ = add_food(edit kitchen, minute(70), dal)
-  expect dal_runs_out(edit kitchen, minute(120)) == 180 * 60
-  kitchen.empty_pot(minute(120), expired)
-  expect dal_runs_out(edit kitchen, minute(120)) == 180 * 60
-
-  // A hundred of these came while the first pot was being served.
-  kitchen.count_heads(minute(130), 120)
-  expect dal_runs_out(edit kitchen, minute(130)) == 180 * 60
-}
-
-type Minute = u32 where it <= 60
-
-// After this many minutes, a pot of one dish is finished, or else the guests are counted.
-type Report { after: Minute, is_pulao: Bool, guests: u8? }
-
-test "throwing out expired food, in any order, changes no run-out time" (
-  opens: Minute,
-  reports: List<Report>,
-  picks: List<u8>,
-  crowds: List<(u8, u8, Minute)>,
-) {
-  var kitchen = small_kitchen(), now: Time = 0
-  kitchen.set_hours(0, Hours { opens_at: minute(opens), closes_at: u32.max_value() })
-  for (guests, start, length) in crowds {
-    starts_at = minute(u32(start) * 3)
-    _ = kitchen.book_crowd(0, u16(guests) + 1, starts_at, starts_at + minute(length + 1))
-  }
-
-  for report in reports {
-    now += minute(report.after)
-    match report.guests {
-      some(guests) => kitchen.count_heads(now, guests / 8) catch :not_open_yet {}
-      none => _ = add_food(edit kitchen, now, if report.is_pulao { pulao } else { dal })
-    }
-  }
-
-  for pick in picks {
-    now += minute(10)
-    before = kitchen.advise(now)
-    if before.expired.is_empty() { continue }
-    kitchen.empty_pot(now, before.expired[Int(pick) % before.expired.size])
-    expect kitchen.advise(now).dishes == before.dishes
-  }
 }
