@@ -5,24 +5,26 @@ import ./src/arrivals { Limits, came_as_booked }
 import ./src/batch {
   Batch, BatchId, Food, can_move_on, fresh_amount, left_free, soonest_first, stage_of,
 }
+import ./src/clock { Minutes, Time, seconds }
 import ./src/crowd { Crowd, CrowdId }
 import ./src/demand { Call, Job, times_planned, upcoming_jobs }
 import ./src/dispatch { Waiting, dispatch }
 import ./src/forecast { Hall }
 import ./src/harms
 import ./src/lookahead
-import ./src/menu { BatchSize, Dish, DishId, Minutes, Step, Time, seconds }
+import ./src/menu { BatchSize, Dish, DishId, Step }
 import ./src/pace { Pace, Spread }
 import ./src/recount { Pour, Recount }
 import ./src/resources { Resources }
 import ./src/rules { Thing }
 import ./src/schedule { Schedule }
+import ./src/service { Conditions, Service }
 import ./src/serving
 import ./src/stock
-import ./src/supply { Conditions, Supply }
+import ./src/supply { Supply }
 import ./src/workload { Setting, Work }
 
-pub type Hours = menu.Hours
+pub type Hours = clock.Hours
 
 pub data Setup {
   // The burners and pots that can be used, and the volunteers on hand.
@@ -241,8 +243,8 @@ export fn Kitchen.set_hours(edit self, now: Time, hours: Hours) fails Refusal {
   // Counting starts over, so the guests so far will never be counted.
   @pace = new_pace(@setup, now)
   conditions = Conditions { ..@conditions(), guests_per_hour: earlier_pace }
-  for id, dish in @dishes {
-    @recount.feed_uncounted(edit @batches, id, dish.servings_per_100_guests, conditions)
+  for id in 0..@dishes.size {
+    @recount.feed_uncounted(edit @batches, @service(id, conditions))
     @recount.keep_guesses(edit @batches, id)
   }
 }
@@ -446,7 +448,7 @@ export fn Kitchen.finish_at(edit self, now: Time, id: BatchId, finished_at: Time
   dish = @batches[at].dish
   if finished_at < now {
     conditions = @conditions()
-    @recount.feed_uncounted(edit @batches, dish, @dishes[dish].servings_per_100_guests, conditions)
+    @recount.feed_uncounted(edit @batches, @service(dish, conditions))
     stock.mark_partly_served(edit @batches, dish, now, conditions.holding)
   }
 
@@ -482,7 +484,7 @@ export fn Kitchen.empty_pot(edit self, now: Time, id: BatchId) fails Refusal {
   holding = conditions.holding
   if serving.is_expired(@batches[at], now, holding) {
     @recount.begin(dish, @batches)
-    stock.allow_for_expired(edit @batches, dish, @dishes[dish].servings_per_100_guests, conditions)
+    stock.allow_for_expired(edit @batches, @service(dish, conditions))
   } else if @batches[at].stage is :ready(_) {
     @recount.note(dish, now, :emptied(id), holding)
   }
@@ -535,7 +537,7 @@ export fn Kitchen.pour(edit self, now: Time, from: BatchId, into: BatchId) fails
 
   // The guests so far ate from the pots as they stood.
   conditions = @conditions()
-  @recount.feed_uncounted(edit @batches, dish, @dishes[dish].servings_per_100_guests, conditions)
+  @recount.feed_uncounted(edit @batches, @service(dish, conditions))
 
   stock.pour(edit @batches, from_at, into_at, now, conditions.holding)
   @recount.note(dish, now, :poured(Pour { from, into }), conditions.holding)
@@ -777,7 +779,7 @@ export fn Kitchen.advise(edit self, now: Time) -> Advice fails Refusal {
   }
 
   prove every id, dish in @dishes {
-    if conditions.opens_at <= now < conditions.closes_at
+    if conditions.hours.opens_at <= now < conditions.hours.closes_at
         and rules.is_right_offer(none, id, @batches, now, holding) {
       forecast.runs_out_at(in_order, id, Hall {
         conditions,
@@ -797,8 +799,7 @@ export fn Kitchen.advise(edit self, now: Time) -> Advice fails Refusal {
     guests_per_hour: conditions.guests_per_hour,
     dishes: List.filled_by(@dishes.size, dish => Outlook {
       offered: serving.offered(@batches, dish, now, holding),
-      runs_out_at: Supply(in_order, dish, @dishes[dish].servings_per_100_guests, conditions)
-        .runs_out_at(),
+      runs_out_at: Supply(in_order, @service(dish, conditions)).runs_out_at(),
       is_put_off: @is_put_off(dish),
     }),
     expired: @batches
@@ -806,7 +807,7 @@ export fn Kitchen.advise(edit self, now: Time) -> Advice fails Refusal {
       .map(batch => batch.id),
     batches: @batches,
     free,
-    has_closed: now >= conditions.closes_at,
+    has_closed: now >= conditions.hours.closes_at,
     crowds: @crowds.filter(crowd => now < crowd.ends_at),
   }
 }
@@ -860,8 +861,7 @@ pub fn advise_around_booking(
 spec fn Kitchen.conditions_of(self, advice: Advice) -> Conditions {
   Conditions {
     now: @clock,
-    opens_at: @setup.hours.opens_at,
-    closes_at: @setup.hours.closes_at,
+    hours: @setup.hours,
     holding: @setup.holding_minutes * 60,
     margin: @setup.margin_minutes * 60,
     guests_per_hour: advice.guests_per_hour,
@@ -905,7 +905,7 @@ fn Kitchen.due_calls(self, batches: [Batch], conditions: Conditions, free_pots: 
   claim every call in result { call.spare_seconds <= conditions.holding }
 
   var jobs = List<Job>()
-  for id, dish in @dishes {
+  for id in 0..@dishes.size {
     invariant every job in jobs {
       if job.call is some(call) {
         rules.states_its_needs(call, @dishes, batches)
@@ -928,7 +928,7 @@ fn Kitchen.due_calls(self, batches: [Batch], conditions: Conditions, free_pots: 
     }
 
     if @is_put_off(id) { continue }
-    jobs.append(upcoming_jobs(id, dish, batches, conditions, @setup.resources, free_pots))
+    jobs.append(upcoming_jobs(batches, @service(id, conditions), @setup.resources, free_pots))
   }
 
   prove every named: BatchId { batches.count(batch => batch.id == named) <= 1 }
@@ -944,13 +944,16 @@ fn Kitchen.is_put_off(self, dish: DishId) -> Bool {
 fn Kitchen.conditions(self) -> Conditions {
   Conditions {
     now: @clock,
-    opens_at: @setup.hours.opens_at,
-    closes_at: @setup.hours.closes_at,
+    hours: @setup.hours,
     holding: seconds(@setup.holding_minutes),
     margin: seconds(@setup.margin_minutes),
     guests_per_hour: @pace.guests_per_hour(@crowds, @setup.hours),
     schedule: Frozen.of(Schedule(@crowds, @setup.hours)),
   }
+}
+
+fn Kitchen.service(self, dish: DishId, conditions: Conditions) -> Service {
+  Service { dish_id: dish, dish: @dishes[dish], conditions }
 }
 
 fn Kitchen.check_clock(self, now: Time) fails Refusal {

@@ -1,8 +1,8 @@
 // The guests who are planned for, in 3600ths of a guest, as the claims use them.
 // Like rules.stet, this calls none of the library's code.
 
+import ./clock { Hours, seconds }
 import ./crowd { Crowd }
-import ./menu { Hours }
 
 // A crowd's rate is in whole guests an hour, rounded up.
 pub spec fn rate_of(crowd: Crowd) -> Int {

@@ -1,7 +1,8 @@
 // A batch's way from soaking to the serving line.
 
+import ./clock { Time }
 import ./forecast
-import ./menu { BatchSize, DishId, Recipe, Step, Time }
+import ./menu { BatchSize, DishId, Recipe, Step }
 import ./resources { Resources }
 import ./rules
 

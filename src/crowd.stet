@@ -2,7 +2,7 @@
 // counted in 3600ths of a guest, so that an hourly rate times some seconds loses no fraction.
 
 import ./arrivals
-import ./menu { Hours, Time }
+import ./clock { Hours, Time }
 
 // Crowds are numbered from 1, apart from the batches, and no number is used twice.
 pub type CrowdId = Int

@@ -6,8 +6,9 @@ import ./lineup { Lineup }
 import ./menu { BatchSize, Dish, DishId, Recipe, Step }
 import ./resources { Resources }
 import ./rules
-import ./supply { Conditions, Supply }
-import ./workload { Setting, Work }
+import ./service { Conditions, Service }
+import ./supply { Supply }
+import ./workload { Work }
 
 // One step that the cooks should begin.
 pub data Call {
@@ -50,48 +51,46 @@ pub spec fn times_planned(work: Work, jobs: [Job]) -> Int {
 // Returns the batches that the dish needs before closing, first those that have a pot, and then
 // new ones. There could be any number of those, so they stop at the first that there's no pot for.
 pub fn upcoming_jobs(
-  id: DishId,
-  dish: Dish,
   batches: [Batch],
-  conditions: Conditions,
+  service: Service,
   total: Resources,
   free_pots: u16,
 ) -> List<Job> {
-  spec setting = Setting { id, dish, conditions, total }
+  spec setting = service.setting(total)
 
-  proved require forecast.is_soonest_first(batches, conditions.now)
+  proved require forecast.is_soonest_first(batches, service.conditions.now)
   claim every job in result {
     if job.call is some(call) {
-      call.dish == id
-        and rules.has_right_needs(call, dish, batches)
-        and rules.can_be_taken(call, dish, batches, conditions.now)
+      call.dish == service.dish_id
+        and rules.has_right_needs(call, service.dish, batches)
+        and rules.can_be_taken(call, service.dish, batches, service.conditions.now)
     }
   }
 
   claim every named: BatchId {
     result.count(job => job.call is some(call) and call.batch == named)
-      <= batches.count(batch => batch.id == named and batch.dish == id)
+      <= batches.count(batch => batch.id == named and batch.dish == service.dish_id)
   }
 
   claim every work: Work {
     times_planned(work, result) == workload.needed(batches, free_pots, setting).count_of(work)
   }
 
-  claim if conditions.margin < conditions.holding {
+  claim if service.conditions.margin < service.conditions.holding {
     every job in result {
-      0 <= job.most_early <= conditions.holding - conditions.margin
+      0 <= job.most_early <= service.conditions.holding - service.conditions.margin
     }
   }
 
-  now = conditions.now
-  var lineup = Lineup(batches, id, dish.servings_per_100_guests, conditions)
+  (dish, conditions, now) = (service.dish, service.conditions, service.conditions.now)
+  var lineup = Lineup(batches, service)
   var jobs = List<Job>()
 
-  queue = batches.filter(batch => batch.dish == id and batch.is_uncooked())
+  queue = batches.filter(batch => batch.dish == service.dish_id and batch.is_uncooked())
   spec food = lineup.line()
-  prove queue == workload.uncooked(batches, id)
+  prove queue == workload.uncooked(batches, service.dish_id)
   for at, batch in queue {
-    invariant lineup.supply.hall() == setting.hall()
+    invariant lineup.supply.service == service
     invariant lineup.line() == workload.with_started(food, queue[..at], setting)
     invariant every work: Work {
       times_planned(work, jobs) == workload.started_work(food, queue[..at], setting).count_of(work)
@@ -110,7 +109,7 @@ pub fn upcoming_jobs(
 
     spare_seconds = supply.lasts_until - ready_at
     call = batch.next_step(now).map(step => Call {
-      dish: id,
+      dish: service.dish_id,
       batch: batch.id,
       step,
       size: batch.size,
@@ -130,7 +129,7 @@ pub fn upcoming_jobs(
 
   lineup.add_cooking(stand_in: none)
   for planned in 0..Int(free_pots) + 1 {
-    invariant lineup.supply.hall() == setting.hall()
+    invariant lineup.supply.service == service
 
     // The jobs so far and the new batches that are still to come make up all that's needed.
     invariant every work: Work {
@@ -153,7 +152,7 @@ pub fn upcoming_jobs(
 
     step = recipe.first_step()
     call = Call {
-      dish: id,
+      dish: service.dish_id,
       batch: none,
       step,
       size,
@@ -183,7 +182,8 @@ fn new_job(
 ) -> Job {
   // It has to keep until it's eaten, or in a quiet hall for at least half of its time.
   keeps = conditions.holding - conditions.margin
-  most_early = keeps - min(supply.eating_time(fresh_amount(recipe), supply.lasts_until), keeps / 2)
+  most_early =
+    keeps - min(supply.service.eating_time(fresh_amount(recipe), supply.lasts_until), keeps / 2)
   Job {
     call,
     needed_at: supply.lasts_until,
@@ -217,9 +217,9 @@ fn usual_size(dish: Dish, supply: Supply, conditions: Conditions, total: Resourc
 
   // A full batch may take longer, so near closing less of it may be served than of a half.
   served_from = max(supply.lasts_until, Int(conditions.now) + dish.full.total_duration())
-  half_is_enough =
-    served_from + supply.eating_time(fresh_amount(dish.half), served_from) >= conditions.closes_at
-  full_would_expire = supply.eating_time(fresh_amount(dish.full), served_from)
+  half_is_enough = served_from + supply.service.eating_time(fresh_amount(dish.half), served_from)
+    >= conditions.hours.closes_at
+  full_would_expire = supply.service.eating_time(fresh_amount(dish.full), served_from)
     > conditions.holding - conditions.margin
   only_half_fits = can_make(dish.half, total) and not can_make(dish.full, total)
   if half_is_enough or full_would_expire or only_half_fits { :half } else { :full }
@@ -233,7 +233,8 @@ fn only_size_with_burners(dish: Dish, total: Resources) -> BatchSize? {
 }
 
 fn is_possible(recipe: Recipe, conditions: Conditions, total: Resources) -> Bool {
-  can_make(recipe, total) and Int(conditions.now) + recipe.total_duration() < conditions.closes_at
+  can_make(recipe, total)
+    and Int(conditions.now) + recipe.total_duration() < conditions.hours.closes_at
 }
 
 fn can_make(recipe: Recipe, total: Resources) -> Bool {

@@ -4,7 +4,7 @@
 import ./arrivals { Flow }
 import ./batch { Batch }
 import ./rules
-import ./supply { Conditions }
+import ./service { Conditions }
 
 // What one dish's forecast takes as given. `appetite` is its servings for each 100 guests.
 pub spec data Hall { conditions: Conditions, appetite: Int }
@@ -79,7 +79,10 @@ pub spec fn cooking(batches: [Batch], dish: Int) -> [Batch] {
 
 // When the last of a dish's finished food is gone.
 pub spec fn on_hand_until(batches: [Batch], dish: Int, hall: Hall) -> Int {
-  max(with_finished(hall.conditions.opens_at, finished(batches, dish), hall), hall.conditions.now)
+  max(
+    with_finished(hall.conditions.hours.opens_at, finished(batches, dish), hall),
+    hall.conditions.now,
+  )
 }
 
 // When the food that's cooking is gone too.
@@ -104,7 +107,7 @@ pub spec fn first_gap(lasts: Int, pots: [Batch], hall: Hall) -> Int? {
 pub spec fn runs_out_at(batches: [Batch], dish: Int, hall: Hall) -> Int? {
   gap = first_gap(on_hand_until(batches, dish, hall), cooking(batches, dish), hall)
   time = gap else food_lasts_until(batches, dish, hall)
-  if time < hall.conditions.closes_at { time } else { none }
+  if time < hall.conditions.hours.closes_at { time } else { none }
 }
 
 // When all of these pots would be eaten, if they were served one after another from this time.
@@ -166,12 +169,12 @@ proof fn is_eaten_no_later(hundredths: Int, early: Int, busy: Hall, late: Int, q
 
 // No food is counted on once it has expired. So a dish with no batches is needed at once.
 pub proof fn expired_food_does_not_count(batches: [Batch], dish: Int, hall: Hall, time: Int) {
-  require time >= hall.conditions.now and time >= hall.conditions.opens_at
+  require time >= hall.conditions.now and time >= hall.conditions.hours.opens_at
   require have_expired_by(time, finished(batches, dish), hall)
   require have_expired_by(time, cooking(batches, dish), hall)
   claim food_lasts_until(batches, dish, hall) <= time
 
-  pots_end_by(time, hall.conditions.opens_at, finished(batches, dish), hall)
+  pots_end_by(time, hall.conditions.hours.opens_at, finished(batches, dish), hall)
 
   // The cooking pots then start from a time that meets the same bound.
   pots_end_by(time, on_hand_until(batches, dish, hall), cooking(batches, dish), hall)
@@ -181,14 +184,14 @@ pub proof fn expired_food_does_not_count(batches: [Batch], dish: Int, hall: Hall
 pub proof fn unserved_dish_is_out(batches: [Batch], dish: Int, hall: Hall) {
   spec now = hall.conditions.now
 
-  require hall.conditions.opens_at <= now < hall.conditions.closes_at
+  require hall.conditions.hours.opens_at <= now < hall.conditions.hours.closes_at
   require every batch in batches {
     not rules.may_serve(batch, dish, now, hall.conditions.holding)
   }
 
   claim runs_out_at(batches, dish, hall) == Int(now)
 
-  pots_end_by(now, hall.conditions.opens_at, finished(batches, dish), hall)
+  pots_end_by(now, hall.conditions.hours.opens_at, finished(batches, dish), hall)
 }
 
 pub spec fn have_expired_by(time: Int, pots: [Batch], hall: Hall) -> Bool {
@@ -235,7 +238,7 @@ pub proof fn crowds_add_no_time(batches: [Batch], dish: Int, busy: Hall, quiet: 
   require only_adds_crowds(busy, quiet)
   claim is_no_later(runs_out_at(batches, dish, busy), runs_out_at(batches, dish, quiet))
 
-  opens_at = busy.conditions.opens_at
+  opens_at = busy.conditions.hours.opens_at
   pots_end_no_later(finished(batches, dish), opens_at, busy, opens_at, quiet)
 
   (early, late) = (on_hand_until(batches, dish, busy), on_hand_until(batches, dish, quiet))

@@ -19,7 +19,7 @@ pub spec fn is_beyond_the_food(work: Work, batches: [Batch], setting: Setting) -
 
 spec fn is_beyond(work: Work, gone_at: Int, setting: Setting) -> Bool {
   ready = setting.conditions.now + making_time(recipe_for(work.size, setting.dish))
-  gone_at < setting.conditions.closes_at
+  gone_at < setting.conditions.hours.closes_at
     and (work.batch is not none or ready + work.spare_seconds >= gone_at)
 }
 
@@ -31,7 +31,7 @@ pub spec fn is_running_out(batches: [Batch], setting: Setting) -> Bool {
   (full, half) = (making_time(setting.dish.full), making_time(setting.dish.half))
   workload.uncooked(batches, setting.id).size == 0
     and gone_at <= conditions.now + min(full, half) + conditions.margin
-    and max(gone_at, conditions.now + max(full, half)) < conditions.closes_at
+    and max(gone_at, conditions.now + max(full, half)) < conditions.hours.closes_at
 }
 
 // **Nobody waits for food that can't come.** The kitchen is too small to finish any of this dish's
@@ -43,7 +43,7 @@ pub spec fn needs_new_batch(batches: [Batch], setting: Setting) -> Bool {
   (full, half) = (setting.dish.full, setting.dish.half)
   (every batch in workload.uncooked(batches, setting.id) { is_beyond_the_kitchen(batch, setting) })
     and gone_at <= conditions.now + min(making_time(full), making_time(half)) + conditions.margin
-    and gone_at < conditions.closes_at
+    and gone_at < conditions.hours.closes_at
     and (could_be_served(full, setting) or could_be_served(half, setting))
 }
 
@@ -57,7 +57,7 @@ spec fn needs_size(size: BatchSize, batches: [Batch], setting: Setting) -> Bool 
   recipe.burners <= burners < max(setting.dish.full.burners, setting.dish.half.burners)
     and (every batch in workload.uncooked(batches, setting.id) { batch.recipe.burners > burners })
     and gone_at <= ready + conditions.margin
-    and max(gone_at, ready) < conditions.closes_at
+    and max(gone_at, ready) < conditions.hours.closes_at
 }
 
 spec fn lists_size_if_needed(
@@ -89,7 +89,7 @@ spec fn lists_soonest_if_due(listed: [Call], batches: [Batch], setting: Setting)
 
 spec fn could_be_served(recipe: Recipe, setting: Setting) -> Bool {
   has_room_for(recipe, setting)
-    and setting.conditions.now + making_time(recipe) < setting.conditions.closes_at
+    and setting.conditions.now + making_time(recipe) < setting.conditions.hours.closes_at
 }
 
 spec fn is_beyond_the_kitchen(batch: Batch, setting: Setting) -> Bool {
@@ -125,7 +125,7 @@ pub spec fn are_avoided(listed: [Call], batches: [Batch], setting: Setting) -> B
 // it as soon as it's begun, and call for another in its place.
 pub proof fn called_batch_counts(batch: Batch, line: Line, setting: Setting) {
   require batch.recipe == recipe_for(workload.right_size(line, setting), setting.dish)
-  require setting.conditions.now + making_time(batch.recipe) < setting.conditions.closes_at
+  require setting.conditions.now + making_time(batch.recipe) < setting.conditions.hours.closes_at
   claim not workload.is_stuck(batch, setting)
 }
 

@@ -2,8 +2,9 @@
 // needed together would queue for burners or hands, and all but the first would be late.
 
 import ./batch { BatchId }
+import ./clock { Span }
 import ./demand { Call, Job, times_planned }
-import ./menu { Span, Step }
+import ./menu { Step }
 import ./resources { Resources }
 import ./workload { Work }
 

@@ -1,16 +1,7 @@
 // The dishes, and what each step of making one takes.
 
+import ./clock { Minutes, Span, seconds }
 import ./resources { Resources }
-
-// Seconds on the display's clock, which must never go back.
-pub type Time = u32
-pub type Minutes = u16
-
-// Any number of Minutes, in seconds.
-pub type Span = Int where 0 <= it <= 65_535 * 60
-
-// When guests are served. A kitchen that never closes can give the largest Time.
-pub data Hours { opens_at: Time, closes_at: Time }
 
 // A dish's position in the menu, from 0.
 pub type DishId = Int
@@ -38,14 +29,6 @@ pub data Dish {
   servings_per_100_guests: u16,
   full: Recipe,
   half: Recipe,
-}
-
-pub fn seconds(minutes: Minutes) -> Span { Int(minutes) * 60 }
-
-// The part of the hours that's between two times. If there's none, it doesn't open before it
-// closes.
-pub fn Hours.between(self, from: Time, to: Time) -> Hours {
-  Hours { opens_at: max(@opens_at, from), closes_at: min(@closes_at, to) }
 }
 
 pub fn Dish.recipe(self, size: BatchSize) -> Recipe {

@@ -1,8 +1,8 @@
 // The pace of walk-ins, as a moving average of the head counts, less the crowds that were due.
 
 import ./arrivals { Limits, came_as_booked }
+import ./clock { Hours, Span, Time }
 import ./crowd { Crowd, due_between }
-import ./menu { Hours, Span, Time }
 import ./schedule { Schedule }
 
 // The guests of one head count, whether they were booked or walked in.

@@ -3,11 +3,12 @@
 // log again with the real number. An expired pot stays in the log, just as if it had been kept.
 
 import ./batch { Batch, BatchId, Food }
-import ./menu { DishId, Span, Time }
+import ./clock { Span, Time }
+import ./menu { DishId }
 import ./pace { Spread }
 import ./rules
+import ./service { Service }
 import ./stock
-import ./supply { Conditions }
 
 pub type Change = finished(Batch) | emptied(BatchId) | poured(Pour)
 
@@ -42,25 +43,19 @@ pub fn Recount.note(edit self, dish: DishId, now: Time, change: Change, holding:
 }
 
 // Takes a guess at what the uncounted guests ate out of a dish's batches.
-pub fn Recount.feed_uncounted(
-  edit self,
-  edit batches: [Batch],
-  dish: DishId,
-  servings_per_100_guests: u16,
-  conditions: Conditions,
-) {
+pub fn Recount.feed_uncounted(edit self, edit batches: [Batch], service: Service) {
   claim rules.are_same_batches(batches, old batches)
   claim every id: DishId {
-    (now, holding) = (conditions.now, conditions.holding)
+    (now, holding) = (service.conditions.now, service.conditions.holding)
     rules.food_of(id, batches) <= rules.food_of(id, old batches)
       and rules.food_to_serve(id, batches, now, holding)
         <= rules.food_to_serve(id, old batches, now, holding)
   }
 
-  @begin(dish, batches)
-  edit log = @logs.get(dish) else panic("the log has just been begun")
-  stock.feed_uncounted(edit log.guessed, dish, servings_per_100_guests, conditions)
-  stock.feed_uncounted(edit batches, dish, servings_per_100_guests, conditions)
+  @begin(service.dish_id, batches)
+  edit log = @logs.get(service.dish_id) else panic("the log has just been begun")
+  stock.feed_uncounted(edit log.guessed, service)
+  stock.feed_uncounted(edit batches, service)
 }
 
 // Ends a dish's log without a count, so that its guesses stand.

@@ -2,8 +2,8 @@
 // a binary search, however many crowds there are. Guests are in 3600ths, as in crowd.stet.
 
 import ./arrivals { Flow }
+import ./clock { Hours, Time }
 import ./crowd { Crowd }
-import ./menu { Hours, Time }
 
 // The crowds come at this rate from this time, until the next stretch begins.
 type Stretch { from: Time = 0, per_hour: Int = 0, due_earlier: Int = 0 }

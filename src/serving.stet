@@ -1,7 +1,8 @@
 // Which batch goes out to the hall. `holding` is the kitchen's holding limit, in seconds.
 
 import ./batch { Batch, BatchId, Food }
-import ./menu { DishId, Span, Time }
+import ./clock { Span, Time }
+import ./menu { DishId }
 import ./rules
 
 pub fn expires_at(food: Food, holding: Span) -> Int { Int(food.finished_at) + holding }

@@ -1,11 +1,13 @@
 // The estimate of what's left in each pot. Head counts wear it down, and emptied pots correct it.
 
 import ./batch { Batch, Food }
-import ./menu { DishId, Span, Time }
+import ./clock { Span, Time }
+import ./menu { DishId }
 import ./pace { Spread }
 import ./rules
+import ./service { Service }
 import ./serving { expires_at, is_expired }
-import ./supply { Conditions, served_until }
+import ./supply { served_until }
 
 // Takes what the guests of one count ate out of a dish's batches, or just those before `until`.
 pub fn feed_counted(
@@ -22,19 +24,16 @@ pub fn feed_counted(
 }
 
 // Does the same for the guests who haven't been counted yet, going by the pace and the crowds.
-pub fn feed_uncounted(
-  edit batches: [Batch],
-  dish: DishId,
-  servings_per_100_guests: u16,
-  conditions: Conditions,
-) {
+pub fn feed_uncounted(edit batches: [Batch], service: Service) {
+  (conditions, servings_per_100_guests) = (service.conditions, service.dish.servings_per_100_guests)
   (schedule, pace) = (conditions.schedule, conditions.guests_per_hour)
-  open_until = max(min(conditions.now, conditions.closes_at), conditions.opens_at)
-  guests = schedule.guests_between(pace, conditions.opens_at, open_until)
+  open_until = max(min(conditions.now, conditions.hours.closes_at), conditions.hours.opens_at)
+  guests = schedule.guests_between(pace, conditions.hours.opens_at, open_until)
 
   // This works back from the present, so that rounding never brings a run-out time forward.
-  feed(edit batches, dish, conditions.now, conditions.holding, time => {
-    since = schedule.guests_between(pace, time.clamp(conditions.opens_at, open_until), open_until)
+  feed(edit batches, service.dish_id, conditions.now, conditions.holding, time => {
+    since =
+      schedule.guests_between(pace, time.clamp(conditions.hours.opens_at, open_until), open_until)
     guests * servings_per_100_guests / 3600 - since * servings_per_100_guests / 3600
   })
 }
@@ -139,19 +138,14 @@ pub fn pour(edit batches: List<Batch>, from: Size, into: Size, now: Time, holdin
 
 // A dish's expired pots may have fed guests who haven't been counted yet. Call this before one is
 // removed, or those guests would be taken from the pots behind it.
-pub fn allow_for_expired(
-  edit batches: [Batch],
-  dish: DishId,
-  servings_per_100_guests: u16,
-  conditions: Conditions,
-) {
+pub fn allow_for_expired(edit batches: [Batch], service: Service) {
   claim rules.are_same_batches(batches, old batches)
 
-  (now, holding) = (conditions.now, conditions.holding)
+  (dish, now, holding) = (service.dish_id, service.conditions.now, service.conditions.holding)
   expired = batches
     .filter(batch => batch.dish == dish and is_expired(batch, now, holding))
     .sorted_by(batch => batch.finished_at())
-  fed_until = Time(min(served_until(expired, servings_per_100_guests, conditions), now))
+  fed_until = Time(min(served_until(expired, service), now))
   for edit batch in batches {
     if batch.dish == dish and batch.stage is :ready(food) and now < expires_at(food, holding) {
       batch.stage = :ready(Food { ..food, as_of: max(food.as_of, fed_until) })

@@ -7,7 +7,7 @@ import ./demand { Call }
 import ./forecast { Hall, eaten_at, on_hand_until, ready_at, with_pot }
 import ./menu { BatchSize, Dish, Recipe }
 import ./resources { Resources }
-import ./supply { Conditions }
+import ./service { Conditions }
 
 // A batch that could take a step now. `batch` is none for a new one.
 pub spec data Work { dish: Int, batch: Int?, size: BatchSize, spare_seconds: Int }
@@ -165,7 +165,9 @@ pub spec fn right_size(line: Line, setting: Setting) -> BatchSize {
   conditions = setting.conditions
   usual = usual_size(line.lasts, setting)
   flow = setting.hall().flow()
-  booked = arrivals.due_between(conditions.opens_at, conditions.closes_at, flow.crowds, flow.hours)
+  booked = arrivals.due_between(
+    conditions.hours.opens_at, conditions.hours.closes_at, flow.crowds, flow.hours,
+  )
   if booked <= 0 or keeps_its_turn(recipe_for(usual, setting.dish), line, setting.hall()) {
     return usual
   }
@@ -198,11 +200,11 @@ spec fn usual_size(lasts: Int, setting: Setting) -> BatchSize {
 
   if can_be_served(full, setting) {
     if not can_make(half, setting.total) { return :full }
-    if conditions.now + making_time(half) >= conditions.closes_at { return :full }
+    if conditions.now + making_time(half) >= conditions.hours.closes_at { return :full }
   }
 
   from = max(lasts, conditions.now + making_time(full))
-  if eaten_at(Int(half.servings) * 100, from, setting.hall()) >= conditions.closes_at {
+  if eaten_at(Int(half.servings) * 100, from, setting.hall()) >= conditions.hours.closes_at {
     return :half
   }
 
@@ -240,7 +242,7 @@ spec fn after_start(line: Line, start_by: Int) -> Line {
 }
 
 pub spec fn is_too_late(needed_at: Int, ready: Int, setting: Setting) -> Bool {
-  needed_at >= setting.conditions.closes_at or ready >= setting.conditions.closes_at
+  needed_at >= setting.conditions.hours.closes_at or ready >= setting.conditions.hours.closes_at
 }
 
 pub spec fn recipe_for(size: BatchSize, dish: Dish) -> Recipe {
@@ -269,5 +271,5 @@ spec fn can_make(recipe: Recipe, total: Resources) -> Bool {
 
 spec fn can_be_served(recipe: Recipe, setting: Setting) -> Bool {
   can_make(recipe, setting.total)
-    and setting.conditions.now + making_time(recipe) < setting.conditions.closes_at
+    and setting.conditions.now + making_time(recipe) < setting.conditions.hours.closes_at
 }

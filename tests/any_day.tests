@@ -2,8 +2,9 @@
 
 import ../langar { Advice, Hours, Kitchen, Setup }
 import ../src/batch { Batch }
+import ../src/clock { Time }
 import ../src/crowd { Crowd }
-import ../src/menu { BatchSize, Dish, Step, Time }
+import ../src/menu { BatchSize, Dish, Step }
 import ./helpers { follow, minute, outlook }
 import ./kitchens { small_menu, small_setup }
 

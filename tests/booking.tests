@@ -1,8 +1,8 @@
 // Booking and cancelling crowds.
 
 import ../langar { Hours, Kitchen }
+import ../src/clock { Time }
 import ../src/crowd { Crowd }
-import ../src/menu { Time }
 import ./helpers { time_of }
 import ./kitchens { dal, small_kitchen }
 

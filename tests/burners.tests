@@ -1,7 +1,6 @@
 // Batches whose cooking takes more burners than the whole kitchen has.
 
 import ../langar { Advice, Kitchen }
-import ../src/demand { Call }
 import ../src/menu { Dish, Recipe }
 import ../src/resources { Resources }
 import ./helpers { all_calls, describe, time_of }

@@ -1,8 +1,8 @@
 // At the small kitchen's 120 guests an hour, a full pot of dal lasts 60 minutes and takes 80 to
 // make. Pulao lasts 120 and takes 20. The margin is 5.
 
-import ../langar { Hours, Kitchen, Setup }
-import ../src/menu { Dish, DishId, Recipe, Time }
+import ../langar { Hours, Kitchen }
+import ../src/menu { Dish, Recipe }
 import ../src/resources { Resources }
 import ./helpers { add_food, calls_for, minute }
 import ./kitchens { dal, pulao, small_kitchen, small_menu, small_setup }

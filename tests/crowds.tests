@@ -1,7 +1,6 @@
 // Booked crowds, in the sample display's kitchen.
 
-import ../langar { Hours, Kitchen }
-import ../src/menu { DishId, Time }
+import ../langar { Hours }
 import ./helpers { add_food, amounts, calls_for, outlook, time_of }
 import ./kitchens { dal, display_kitchen, rice, with_rice }
 

@@ -3,7 +3,7 @@
 import random { Rng }
 import ../langar { Hours, Kitchen, Setup }
 import ../src/batch { Batch }
-import ../src/menu { DishId, Time }
+import ../src/clock { Time }
 import ./helpers { add_food, amounts, draw, minute, outlook, time_of }
 import ./kitchens { dal, display_kitchen, display_menu, display_setup, pulao, rice, small_kitchen }
 

@@ -3,8 +3,9 @@
 import random { Rng }
 import ../langar { Kitchen }
 import ../src/batch { Batch, BatchId }
+import ../src/clock { Time }
 import ../src/demand { Call }
-import ../src/menu { Dish, DishId, Recipe, Time }
+import ../src/menu { Dish, DishId, Recipe }
 
 // ---- Times ----
 

@@ -1,7 +1,7 @@
 // Changing the hours in the middle of a meal. The display's guests eat 90 servings of rice an hour.
 
-import ../langar { Hours, Kitchen }
-import ../src/menu { DishId, Time }
+import ../langar { Hours }
+import ../src/clock { Time }
 import ./helpers { amounts, outlook, time_of }
 import ./kitchens { display_setup, rice, with_rice }
 

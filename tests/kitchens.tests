@@ -1,10 +1,8 @@
 // The two kitchens that the tests share.
 
-import random { Rng }
 import ../langar { Hours, Kitchen, Setup }
-import ../src/batch { Batch, BatchId }
-import ../src/demand { Call }
-import ../src/menu { Dish, DishId, Recipe, Time }
+import ../src/clock { Time }
+import ../src/menu { Dish, DishId, Recipe }
 import ../src/resources { Resources }
 import ./helpers { minute, time_of }
 

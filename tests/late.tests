@@ -1,7 +1,6 @@
 // Pots that are reported late. The display's guests eat a half pot of rice in 40 minutes.
 
 import ../langar { Hours, Kitchen }
-import ../src/menu { DishId, Time }
 import ./helpers { amounts, outlook, time_of }
 import ./kitchens { display_kitchen, rice }
 

@@ -3,8 +3,9 @@
 
 import ../langar { Hours, Kitchen, Setup }
 import ../src/batch { BatchId }
+import ../src/clock { Time }
 import ../src/crowd { Crowd }
-import ../src/menu { Dish, Recipe, Time }
+import ../src/menu { Dish, Recipe }
 import ../src/resources { Resources }
 import ./helpers { follow, is_done, minute }
 import ./kitchens { display_menu, display_setup, small_menu, small_setup }

@@ -2,7 +2,8 @@
 
 import ../langar { Hours, Kitchen }
 import ../src/batch { BatchId }
-import ../src/menu { Dish, DishId, Recipe, Time }
+import ../src/clock { Time }
+import ../src/menu { Dish, Recipe }
 import ./helpers { all_calls, amounts, outlook, time_of }
 import ./kitchens { dal, display_kitchen, display_menu, display_setup, rice, sabzi }
 

@@ -3,8 +3,9 @@
 
 import random
 import ../langar { Advice, Hours, Kitchen, Setup }
+import ../src/clock { Time }
 import ../src/demand { Call }
-import ../src/menu { BatchSize, Dish, DishId, Recipe, Time }
+import ../src/menu { BatchSize, Dish, Recipe }
 import ../src/resources { Resources }
 import ./helpers { all_calls, draw, draw_dish, follow, is_done, minute, time_of }
 import ./kitchens { dal, display_menu, display_setup, rice, sabzi }

@@ -1,7 +1,7 @@
 // The small kitchen expects 120 guests an hour, so a full pot of dal lasts for 60 minutes.
 
 import ../langar { Hours, Kitchen }
-import ../src/menu { Time }
+import ../src/clock { Time }
 import ./helpers { add_food, minute }
 import ./kitchens { dal, small_kitchen }
 

@@ -2,8 +2,8 @@
 
 import random { Rng }
 import ../langar { Hours, Kitchen, Setup }
-import ../src/demand { Call }
-import ../src/menu { Dish, Recipe, Time }
+import ../src/clock { Time }
+import ../src/menu { Dish, Recipe }
 import ../src/resources { Resources }
 import ./helpers {
   all_calls, clock_text, describe, draw, draw_dish, follow, is_done, minute, time_of,
