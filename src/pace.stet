@@ -2,7 +2,7 @@
 
 import ./arrivals { Limits, came_as_booked }
 import ./clock { Hours, Span, Time }
-import ./crowd { Crowd, due_between }
+import ./crowd { Crowd, due_between, parts_per_guest }
 import ./schedule { Schedule }
 
 // The guests of one head count, whether they were booked or walked in.
@@ -88,10 +88,10 @@ pub fn Pace.guests_per_hour(self, crowds: [Crowd], hours: Hours) -> Size {
   start = Int(@counted_until) - @window
   var total = Int(@expected_per_hour) * max(@began - start, 0)
   if @counts.first() is some(oldest) {
-    total += @guests * 3600 - due_between(oldest.from, @counted_until, crowds, hours)
+    total += @guests * parts_per_guest - due_between(oldest.from, @counted_until, crowds, hours)
 
     // Only the oldest count can be partly out of the window.
-    if oldest.from < start { total -= oldest.walk_ins_before(start, crowds, hours) }
+    if oldest.from < start { total -= oldest.walk_in_parts_before(start, crowds, hours) }
   }
 
   prove every limits: Limits {
@@ -156,9 +156,9 @@ proof fn counts_add_up(end: Int, counts: [Count], limits: Limits, crowds: [Crowd
   if counts.size > 1 { counts_add_up(end, counts[1..], limits, crowds, hours) }
 }
 
-// Returns the 3600ths of a walk-in before a time within the count, when they're spread evenly over
+// Returns the walk-ins' guest parts before a time within the count, when they're spread evenly over
 // it. That's negative if fewer guests came than the crowds were due to bring.
-fn Count.walk_ins_before(self, time: Int, crowds: [Crowd], hours: Hours) -> Int {
+fn Count.walk_in_parts_before(self, time: Int, crowds: [Crowd], hours: Hours) -> Int {
   spec in_all = @guests * 3600 - arrivals.due_between(@from, @to, crowds, hours)
 
   proved require @from < time < @to
@@ -168,9 +168,8 @@ fn Count.walk_ins_before(self, time: Int, crowds: [Crowd], hours: Hours) -> Int 
     rest_is_in_proportion(in_all, @to - @from, result, time - @from, limits)
   }
 
-  walk_ins = Int(@guests) * 3600 - due_between(@from, @to, crowds, hours)
-  walk_ins.mul_div(time - @from, @to - @from, :floor)
-    else panic("a part is no larger than the whole")
+  parts = Int(@guests) * parts_per_guest - due_between(@from, @to, crowds, hours)
+  parts.mul_div(time - @from, @to - @from, :floor) else panic("a part is no larger than the whole")
 }
 
 proof fn rest_is_in_proportion(whole: Int, length: Int, part: Int, passed: Int, limits: Limits) {
@@ -204,7 +203,7 @@ pub fn Spread.part_before(self, time: Int, whole: u32) -> u32 {
   if time <= from { return 0 }
   if time >= to { return whole }
   u32(
-    i128(whole) * @schedule.guests_between(@pace, from, time)
-      / @schedule.guests_between(@pace, from, to)
+    i128(whole) * @schedule.guest_parts_between(@pace, from, time)
+      / @schedule.guest_parts_between(@pace, from, to)
   )
 }

@@ -1,5 +1,5 @@
 // The crowds' rates, added up along the clock. A projection asks about every pot, so each answer is
-// a binary search, however many crowds there are. Guests are in 3600ths, as in crowd.stet.
+// a binary search, however many crowds there are.
 
 import ./arrivals { Flow }
 import ./clock { Hours, Time }
@@ -60,27 +60,27 @@ pub fn Schedule.new(crowds: [Crowd], hours: Hours) -> Schedule {
   Schedule { stretches, crowds: proof_only(crowds), hours: proof_only(hours) }
 }
 
-// Returns the guests who are planned between two times: the walk-ins at `pace`, and the crowds.
-pub fn Schedule.guests_between(self, pace: Size, from: Int, to: Int) -> i128 {
+// Returns what's planned between two times: the walk-ins at `pace`, and the crowds.
+pub fn Schedule.guest_parts_between(self, pace: Size, from: Int, to: Int) -> i128 {
   i128(pace) * (to - from) + @due_before(to) - @due_before(from)
 }
 
-// Returns the last whole second by which no more than `guests` are planned, counting from `from`.
-pub fn Schedule.last_second(self, pace: Size, from: Int, guests: Size) -> Int {
+// Returns the last whole second by which no more than `guest_parts` are planned since `from`.
+pub fn Schedule.last_second(self, pace: Size, from: Int, guest_parts: Size) -> Int {
   spec flow = Flow { pace, crowds: @crowds, hours: @hours }
 
   require pace > 0
-  claim result == arrivals.last_second(from, guests, flow)
+  claim result == arrivals.last_second(from, guest_parts, flow)
 
   due_earlier = @due_before(from)
   reached = @stretches.partition_point(
     stretch => stretch.from <= from
-      or i128(pace) * (stretch.from - from) + stretch.due_earlier - due_earlier <= guests
+      or i128(pace) * (stretch.from - from) + stretch.due_earlier - due_earlier <= guest_parts
   )
 
   stretch = last_of(@stretches, reached)
   start = if reached > 0 { max(from, stretch.from) } else { from }
-  left = guests - pace * (start - from) - (stretch.due_before(start) - due_earlier)
+  left = guest_parts - pace * (start - from) - (stretch.due_before(start) - due_earlier)
   last = start + left / (pace + stretch.per_hour)
 
   prove if @stretches.get(reached) is some(next) {
@@ -93,8 +93,8 @@ pub fn Schedule.last_second(self, pace: Size, from: Int, guests: Size) -> Int {
   proof arrivals.more_are_due_later(start, start + 1, @crowds, @hours)
   prove stretch.per_hour >= 0 and left >= 0
   prove is_in_last_of(@stretches, reached, last) and is_in_last_of(@stretches, reached, last + 1)
-  proof arrivals.last_second_reaches(last, from, guests, flow)
-  proof arrivals.last_second_reaches(last + 1, from, guests, flow)
+  proof arrivals.last_second_reaches(last, from, guest_parts, flow)
+  proof arrivals.last_second_reaches(last + 1, from, guest_parts, flow)
   last
 }
 

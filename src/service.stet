@@ -2,6 +2,7 @@
 // there.
 
 import ./clock { Hours, Span, Time }
+import ./crowd { parts_per_guest }
 import ./forecast { Hall }
 import ./menu { Dish, DishId }
 import ./pace { planned_pace }
@@ -22,7 +23,7 @@ pub data Conditions {
 
 // Whether any crowd is booked within the hours, even one that has ended.
 pub fn Conditions.has_crowd(self) -> Bool {
-  @schedule.guests_between(pace: 0, from: @hours.opens_at, to: @hours.closes_at) > 0
+  @schedule.guest_parts_between(pace: 0, from: @hours.opens_at, to: @hours.closes_at) > 0
 }
 
 // The serving of one dish, in those conditions.
@@ -40,6 +41,14 @@ pub spec fn Service.setting(self, total: Resources) -> Setting {
 pub fn Service.eating_time(self, hundredths: u32, from: Int) -> Int {
   claim from + result == forecast.eaten_at(hundredths, from, @hall())
 
-  guests = Int(hundredths) * 3600 / @dish.servings_per_100_guests
-  @conditions.schedule.last_second(planned_pace(@conditions.guests_per_hour), from, guests) - from
+  guest_parts = Int(hundredths) * parts_per_guest / @dish.servings_per_100_guests
+  pace = planned_pace(@conditions.guests_per_hour)
+  @conditions.schedule.last_second(pace, from, guest_parts) - from
+}
+
+// Returns the hundredths of a serving that are wanted between two times, going by the pace and the
+// crowds. This is for a guess and not a plan, so a pace of 0 is taken as 0.
+pub fn Service.wanted_between(self, from: Int, to: Int) -> i128 {
+  guest_parts = @conditions.schedule.guest_parts_between(@conditions.guests_per_hour, from, to)
+  guest_parts * @dish.servings_per_100_guests / parts_per_guest
 }

@@ -25,16 +25,13 @@ pub fn feed_counted(
 
 // Does the same for the guests who haven't been counted yet, going by the pace and the crowds.
 pub fn feed_uncounted(edit batches: [Batch], service: Service) {
-  (conditions, servings_per_100_guests) = (service.conditions, service.dish.servings_per_100_guests)
-  (schedule, pace) = (conditions.schedule, conditions.guests_per_hour)
-  open_until = max(min(conditions.now, conditions.hours.closes_at), conditions.hours.opens_at)
-  guests = schedule.guests_between(pace, conditions.hours.opens_at, open_until)
+  (now, hours) = (service.conditions.now, service.conditions.hours)
+  open_until = max(min(now, hours.closes_at), hours.opens_at)
+  demand = service.wanted_between(hours.opens_at, open_until)
 
   // This works back from the present, so that rounding never brings a run-out time forward.
-  feed(edit batches, service.dish_id, conditions.now, conditions.holding, time => {
-    since =
-      schedule.guests_between(pace, time.clamp(conditions.hours.opens_at, open_until), open_until)
-    guests * servings_per_100_guests / 3600 - since * servings_per_100_guests / 3600
+  feed(edit batches, service.dish_id, now, service.conditions.holding, time => {
+    demand - service.wanted_between(time.clamp(hours.opens_at, open_until), open_until)
   })
 }
 
