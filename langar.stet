@@ -2,9 +2,8 @@
 // buttons. It reports what happens to a Kitchen, and asks it for advice.
 
 import ./src/arrivals { Limits, came_as_booked }
-import ./src/batch {
-  Batch, BatchId, Food, can_move_on, fresh_amount, left_free, soonest_first, stage_of,
-}
+import ./src/batch { Batch, BatchId, can_move_on, left_free, position, soonest_first, stage_of }
+import ./src/change { Change, Event, Pour }
 import ./src/clock { Minutes, Time, seconds }
 import ./src/crowd { Crowd, CrowdId }
 import ./src/demand { Call, Job, times_planned, upcoming_jobs }
@@ -14,13 +13,12 @@ import ./src/harms
 import ./src/lookahead
 import ./src/menu { BatchSize, Dish, DishId, Step }
 import ./src/pace { Pace, Spread }
-import ./src/recount { Pour, Recount }
+import ./src/recount { Recount }
 import ./src/resources { Resources }
 import ./src/rules { Thing }
 import ./src/schedule { Schedule }
 import ./src/service { Conditions, Service }
 import ./src/serving
-import ./src/stock
 import ./src/supply { Supply }
 import ./src/workload { Setting, Work }
 
@@ -128,8 +126,9 @@ pub type Kitchen {
     }
   }
 
-  // Only a pour shortens it.
-  claim every method except [pour] {
+  // Only a pour shortens it. That goes through `change_pots`, whose other callers have to prove
+  // this.
+  claim every method except [pour, change_pots] {
     every before in old @batches {
       every after in @batches {
         if after.id == before.id and before.stage is :ready(_) {
@@ -200,7 +199,7 @@ export fn Kitchen.count_heads(edit self, now: Time, guests: u16) fails Refusal {
   spread = Spread(count, earlier_pace, @crowds, @setup.hours)
   holding = seconds(@setup.holding_minutes)
   for id, dish in @dishes {
-    @recount.feed_counted(edit @batches, id, dish.servings_per_100_guests, spread, holding)
+    @recount.settle(edit @batches, id, dish.servings_per_100_guests, spread, holding)
   }
 
   @clock = now
@@ -244,7 +243,7 @@ export fn Kitchen.set_hours(edit self, now: Time, hours: Hours) fails Refusal {
   @pace = new_pace(@setup, now)
   conditions = Conditions { ..@conditions(), guests_per_hour: earlier_pace }
   for id in 0..@dishes.size {
-    @recount.feed_uncounted(edit @batches, @service(id, conditions))
+    @recount.guess(edit @batches, @service(id, conditions))
     @recount.keep_guesses(edit @batches, id)
   }
 }
@@ -337,7 +336,7 @@ export fn Kitchen.move_on(edit self, now: Time, id: BatchId, step: Step) fails R
   }
 
   @check_clock(now)
-  at = @position(id)
+  at = @find_batch(id)
   if not can_move_on(@batches[at].stage, step) { fail :wrong_stage }
 
   @batches[at].stage = stage_of(step, now)
@@ -371,20 +370,15 @@ export fn Kitchen.finish(edit self, now: Time, id: BatchId) fails Refusal {
   }
 
   @check_clock(now)
-  at = @position(id)
-
-  @batches[at].stage = match @batches[at].stage {
-    :preparing(_) => :prepared
-    :cooking(_) => :ready(Food(@batches[at].recipe, now, now))
-    :soaking(_) | :prepared | :ready(_) => fail :wrong_stage
-  }
-
-  batch = @batches[at]
-  if batch.stage is :ready(_) {
-    @recount.note(batch.dish, now, :finished(batch), seconds(@setup.holding_minutes))
-  }
+  at = @find_batch(id)
+  if @batches[at].stage is not :preparing(_) | :cooking(_) { fail :wrong_stage }
 
   @clock = now
+  if @batches[at].stage is :preparing(_) {
+    @batches[at].stage = :prepared
+  } else {
+    @change_pots(@batches[at].dish, :finished(@batches[at].cooked(now, now)))
+  }
 }
 
 // Reports that a batch's cooking finished at a stated time, from when that began up to now. Its age
@@ -438,22 +432,12 @@ export fn Kitchen.finish_at(edit self, now: Time, id: BatchId, finished_at: Time
   }
 
   @check_clock(now)
-  at = @position(id)
+  at = @find_batch(id)
   :cooking(began) = @batches[at].stage else fail :wrong_stage
   if not began <= finished_at <= now { fail :bad_finish_time }
 
   @clock = now
-
-  // The guests so far ate from the pots that were there before this one.
-  dish = @batches[at].dish
-  if finished_at < now {
-    conditions = @conditions()
-    @recount.feed_uncounted(edit @batches, @service(dish, conditions))
-    stock.mark_partly_served(edit @batches, dish, now, conditions.holding)
-  }
-
-  @batches[at].stage = :ready(Food(@batches[at].recipe, finished_at, now))
-  @recount.note(dish, now, :finished(@batches[at]), seconds(@setup.holding_minutes))
+  @change_pots(@batches[at].dish, :finished(@batches[at].cooked(finished_at, now)))
 }
 
 // Reports that a batch's pot is empty, whether it was eaten or thrown out, at any stage.
@@ -476,20 +460,17 @@ export fn Kitchen.empty_pot(edit self, now: Time, id: BatchId) fails Refusal {
   }
 
   @check_clock(now)
-  at = @position(id)
+  at = @find_batch(id)
   @clock = now
 
   dish = @batches[at].dish
-  conditions = @conditions()
-  holding = conditions.holding
-  if serving.is_expired(@batches[at], now, holding) {
-    @recount.begin(dish, @batches)
-    stock.allow_for_expired(edit @batches, @service(dish, conditions))
-  } else if @batches[at].stage is :ready(_) {
-    @recount.note(dish, now, :emptied(id), holding)
+  if @batches[at].stage is not :ready(_) {
+    _ = @batches.remove(at)
+  } else if serving.is_expired(@batches[at], now, seconds(@setup.holding_minutes)) {
+    @recount.throw_out(edit @batches, at, @service(dish, @conditions()))
+  } else {
+    @change_pots(dish, :emptied(id))
   }
-
-  stock.remove(edit @batches, at, now, holding)
 }
 
 // Reports that all of one finished batch was poured into another of its dish, which frees its pot.
@@ -525,7 +506,7 @@ export fn Kitchen.pour(edit self, now: Time, from: BatchId, into: BatchId) fails
   }
 
   @check_clock(now)
-  (from_at, into_at) = (@position(from), @position(into))
+  (from_at, into_at) = (@find_batch(from), @find_batch(into))
   if @batches[from_at].stage is not :ready(_) or @batches[into_at].stage is not :ready(_) {
     fail :wrong_stage
   }
@@ -534,13 +515,7 @@ export fn Kitchen.pour(edit self, now: Time, from: BatchId, into: BatchId) fails
   if from == into or @batches[from_at].dish != dish { fail :bad_pour }
 
   @clock = now
-
-  // The guests so far ate from the pots as they stood.
-  conditions = @conditions()
-  @recount.feed_uncounted(edit @batches, @service(dish, conditions))
-
-  stock.pour(edit @batches, from_at, into_at, now, conditions.holding)
-  @recount.note(dish, now, :poured(Pour { from, into }), conditions.holding)
+  @change_pots(dish, :poured(Pour { from, into }))
 }
 
 // Turns down a dish's calls until a time, and lets the other dishes have what they would take. A
@@ -935,6 +910,16 @@ fn Kitchen.due_calls(self, batches: [Batch], conditions: Conditions, free_pots: 
   lookahead.due_calls(jobs, @setup.resources, free_pots, conditions.margin)
 }
 
+// Changes a dish's finished pots now. The guests since the last count are only guessed at if the
+// change needs that.
+fn Kitchen.change_pots(edit self, dish: DishId, event: Event) {
+  proved require event.can_happen_to(@batches)
+
+  change = Change { dish, time: @clock, event }
+  if change.may_reorder() { @recount.guess(edit @batches, @service(dish, @conditions())) }
+  @recount.record(edit @batches, change, seconds(@setup.holding_minutes))
+}
+
 fn Kitchen.is_put_off(self, dish: DishId) -> Bool {
   claim result == ((@put_off_until.get(dish) else 0) > @clock)
 
@@ -960,9 +945,8 @@ fn Kitchen.check_clock(self, now: Time) fails Refusal {
   if now < @clock { fail :clock_went_back }
 }
 
-// The batches are in the order of their numbers.
-fn Kitchen.position(self, id: BatchId) -> Size fails Refusal {
-  at = @batches.partition_point(batch => batch.id < id)
+fn Kitchen.find_batch(self, id: BatchId) -> Size fails Refusal {
+  at = position(@batches, id)
   if @batches.get(at) is some(batch) and batch.id == id { at } else { fail :unknown_batch }
 }
 

@@ -22,7 +22,7 @@ pub data Food {
 }
 
 // A pot is full when it's reported, however long ago it finished.
-pub fn Food.new(recipe: Recipe, finished_at: Time, now: Time) -> Food {
+fn Food.new(recipe: Recipe, finished_at: Time, now: Time) -> Food {
   whole = fresh_amount(recipe)
   Food { finished_at, hundredths_left: whole, as_of: now, hundredths_at_most: whole }
 }
@@ -47,6 +47,11 @@ fn added(first: u32, second: u32) -> u32 { u32(min(Int(first) + second, most_hun
 pub type Stage = soaking(Time) | preparing(Time) | prepared | cooking(Time) | ready(Food)
 
 pub data Batch { id: BatchId, dish: DishId, size: BatchSize, recipe: Recipe, stage: Stage }
+
+// Returns where this batch is, or would go, among batches that are in the order of their numbers.
+pub fn position(batches: [Batch], id: BatchId) -> Size {
+  batches.partition_point(batch => batch.id < id)
+}
 
 // A whole batch, in hundredths of a serving.
 pub fn fresh_amount(recipe: Recipe) -> u32 { u32(recipe.servings) * 100 }
@@ -75,6 +80,11 @@ claim every stage: Stage {
 // This is later than any Time if the batch isn't finished, so that such batches sort last.
 pub fn Batch.finished_at(self) -> Int {
   if @stage is :ready(food) { food.finished_at } else { Int.max_value() }
+}
+
+// Returns the batch as it is once its cooking has been reported finished.
+pub fn Batch.cooked(self, finished_at: Time, now: Time) -> Batch {
+  Batch { ..self, stage: :ready(Food(@recipe, finished_at, now)) }
 }
 
 pub fn Batch.is_uncooked(self) -> Bool { @stage is :soaking(_) | :preparing(_) | :prepared }

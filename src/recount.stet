@@ -2,24 +2,21 @@
 // the last count. So the dish's pots are logged from then on, and the next count goes through the
 // log again with the real number. An expired pot stays in the log, just as if it had been kept.
 
-import ./batch { Batch, BatchId, Food }
-import ./clock { Span, Time }
+import ./batch { Batch, Food, position }
+import ./change { Change }
+import ./clock { Span }
 import ./menu { DishId }
 import ./pace { Spread }
 import ./rules
 import ./service { Service }
 import ./stock
 
-pub type Change = finished(Batch) | emptied(BatchId) | poured(Pour)
-
-pub data Pour { from: BatchId, into: BatchId }
-
 // One dish's finished batches. Like the kitchen's, they're kept in the order of their numbers.
 type Log {
   // As they were before the first guess, and what has happened to them since.
   before: List<Batch>,
-  changes: List<(Time, Change)> = [],
-  // As they are now, going by the guesses.
+  changes: List<Change> = [],
+  // As they are now, going by the guesses. This stands if a new opening time comes before a count.
   guessed: List<Batch>,
 }
 
@@ -28,22 +25,8 @@ pub type Recount { logs: Map<DishId, Log> }
 
 pub fn Recount.new() -> Recount { Recount { logs: Map() } }
 
-// Call this before guessing at what a dish's guests ate.
-pub fn Recount.begin(edit self, dish: DishId, batches: [Batch]) {
-  if @logs.has(dish) { return }
-  before = batches.filter(batch => batch.dish == dish and batch.stage is :ready(_))
-  @logs[dish] = Log { before, guessed: before }
-}
-
-// Call this whenever a finished batch comes or goes, unless it's thrown out once it has expired.
-pub fn Recount.note(edit self, dish: DishId, now: Time, change: Change, holding: Span) {
-  edit log = @logs.get(dish) else return
-  log.changes.push((now, change))
-  apply(edit log.guessed, now, change, holding)
-}
-
 // Takes a guess at what the uncounted guests ate out of a dish's batches.
-pub fn Recount.feed_uncounted(edit self, edit batches: [Batch], service: Service) {
+pub fn Recount.guess(edit self, edit batches: [Batch], service: Service) {
   claim rules.are_same_batches(batches, old batches)
   claim every id: DishId {
     (now, holding) = (service.conditions.now, service.conditions.holding)
@@ -52,10 +35,30 @@ pub fn Recount.feed_uncounted(edit self, edit batches: [Batch], service: Service
         <= rules.food_to_serve(id, old batches, now, holding)
   }
 
-  @begin(service.dish_id, batches)
+  @begin_log(service.dish_id, batches)
   edit log = @logs.get(service.dish_id) else panic("the log has just been begun")
   stock.feed_uncounted(edit log.guessed, service)
   stock.feed_uncounted(edit batches, service)
+}
+
+// Makes a change to the batches, and to its dish's log if there is one.
+pub fn Recount.record(edit self, edit batches: List<Batch>, change: Change, holding: Span) {
+  change.apply(edit batches, holding)
+  if edit @logs.get(change.dish) is some(log) {
+    change.apply(edit log.guessed, holding)
+    log.changes.push(change)
+  }
+}
+
+// Removes the expired batch at this position. It may have fed guests who haven't been counted yet,
+// and they mustn't be taken from the pots behind it, either before the next count or by it.
+pub fn Recount.throw_out(edit self, edit batches: List<Batch>, at: Size, service: Service) {
+  // The count goes through the log, so that keeps the pot, and is never told that it went.
+  @begin_log(service.dish_id, batches)
+
+  // Until then, advice goes by the batches alone, so those need a guess in its place.
+  stock.allow_for_expired(edit batches, service)
+  _ = batches.remove(at)
 }
 
 // Ends a dish's log without a count, so that its guesses stand.
@@ -65,7 +68,7 @@ pub fn Recount.keep_guesses(edit self, edit batches: [Batch], dish: DishId) {
 
 // Takes what a count's guests ate out of a dish's batches, in place of any guesses, and ends its
 // log.
-pub fn Recount.feed_counted(
+pub fn Recount.settle(
   edit self,
   edit batches: [Batch],
   dish: DishId,
@@ -81,32 +84,22 @@ pub fn Recount.feed_counted(
   }
 
   var pots = copy log.before
-  for (time, change) in log.changes {
-    if change is :poured(_) or (change is :finished(batch) and batch.finished_at() < time) {
-      stock.feed_counted(edit pots, dish, servings_per_100_guests, spread, holding, until: time)
+  for change in log.changes {
+    if change.may_reorder() {
+      stock.feed_counted(edit pots, dish, servings_per_100_guests, spread, holding, change.time)
     }
 
-    apply(edit pots, time, change, holding)
+    change.apply(edit pots, holding)
   }
 
   stock.feed_counted(edit pots, dish, servings_per_100_guests, spread, holding)
   copy_estimates(edit batches, dish, pots)
 }
 
-// For a late report or a pour, the estimates have to be up to `time` already.
-fn apply(edit pots: List<Batch>, time: Time, change: Change, holding: Span) {
-  match change {
-    :finished(batch) => {
-      if batch.finished_at() < time {
-        stock.mark_partly_served(edit pots, batch.dish, time, holding)
-      }
-
-      pots.insert(position(pots, batch.id), batch)
-    }
-    :emptied(id) => stock.remove(edit pots, position(pots, id), time, holding)
-    :poured(pour) =>
-      stock.pour(edit pots, position(pots, pour.from), position(pots, pour.into), time, holding)
-  }
+fn Recount.begin_log(edit self, dish: DishId, batches: [Batch]) {
+  if @logs.has(dish) { return }
+  before = batches.filter(batch => batch.dish == dish and batch.stage is :ready(_))
+  @logs[dish] = Log { before, guessed: before }
 }
 
 // `pots` has all of the dish's finished batches, and any expired ones that were thrown out.
@@ -120,8 +113,4 @@ fn copy_estimates(edit batches: [Batch], dish: DishId, pots: [Batch]) {
       batch.stage = :ready(Food { ..estimate, finished_at: food.finished_at })
     }
   }
-}
-
-fn position(batches: [Batch], id: BatchId) -> Size {
-  batches.partition_point(batch => batch.id < id)
 }

@@ -65,76 +65,8 @@ fn feed(
   }
 }
 
-// Call this before a pot may go ahead of the one that's being served, so that emptying it later
-// won't refill that one.
-pub fn mark_partly_served(edit batches: [Batch], dish: DishId, now: Time, holding: Span) {
-  claim rules.are_same_batches(batches, old batches)
-  claim every at, batch in batches { rules.food_left(batch) == rules.food_left((old batches)[at]) }
-
-  offered = serving.offered(batches, dish, now, holding)
-  for edit batch in batches {
-    if offered == batch.id and batch.stage is :ready(food) {
-      batch.stage = :ready(Food { ..food, hundredths_at_most: food.hundredths_left })
-    }
-  }
-}
-
-// Removes a batch. If it was being served, those behind it haven't been touched since they were
-// last offered, whatever the counts implied. Without this, a counter who always guesses high would
-// drain every new pot.
-pub fn remove(edit batches: List<Batch>, at: Size, now: Time, holding: Span) {
-  claim rules.are_same_batches(batches, (old batches).without(at))
-
-  dish = batches[at].dish
-  was_offered = serving.offered(batches, dish, now, holding) == batches[at].id
-  _ = batches.remove(at)
-  if not was_offered { return }
-
-  for edit batch in batches {
-    if batch.dish == dish and batch.stage is :ready(food) and now < expires_at(food, holding) {
-      batch.stage = :ready(Food { ..food, hundredths_left: food.hundredths_at_most, as_of: now })
-    }
-  }
-}
-
-// Pours the finished batch at one position into that at another, and removes it. Their dish's
-// estimates have to be up to `now` already.
-pub fn pour(edit batches: List<Batch>, from: Size, into: Size, now: Time, holding: Span) {
-  require from != into
-
-  // **No food is lost,** short of the limit.
-  claim rules.food_left(batches[if from < into { into - 1 } else { into }])
-    == min(rules.food_left((old batches)[from]) + rules.food_left((old batches)[into]), 6_553_500)
-
-  // Nor is any made, or made fresher.
-  claim batches.size == (old batches).size - 1 and every at, before in (old batches).without(from) {
-    if at == (if from < into { into - 1 } else { into }) {
-      rules.is_mix_of(batches[at], before, (old batches)[from])
-    } else {
-      rules.is_same_batch(batches[at], before)
-        and rules.food_left(batches[at]) == rules.food_left(before)
-    }
-  }
-
-  claim every dish: DishId {
-    if (old batches)[from].dish == (old batches)[into].dish {
-      rules.food_of(dish, batches) <= rules.food_of(dish, old batches)
-        and rules.food_to_serve(dish, batches, now, holding)
-          <= rules.food_to_serve(dish, old batches, now, holding)
-    }
-  }
-
-  // Pots of the same age are offered by number, so a pour can put another ahead of the offered one.
-  mark_partly_served(edit batches, batches[into].dish, now, holding)
-
-  :ready(poured) = batches[from].stage else panic("only a finished batch is poured")
-  :ready(food) = batches[into].stage else panic("only a finished batch is poured into")
-  batches[into].stage = :ready(food.mixed_with(poured))
-  _ = batches.remove(from)
-}
-
-// A dish's expired pots may have fed guests who haven't been counted yet. Call this before one is
-// removed, or those guests would be taken from the pots behind it.
+// Guesses until when a dish's expired pots fed the uncounted guests, and has the pots behind them
+// start from then. Those pots then last just as long without the expired ones as with them.
 pub fn allow_for_expired(edit batches: [Batch], service: Service) {
   claim rules.are_same_batches(batches, old batches)
 
