@@ -3,10 +3,11 @@
 import ./batch { Batch, BatchId, fresh_amount }
 import ./forecast
 import ./lineup { Lineup }
-import ./menu { BatchSize, Dish, DishId, Recipe, Step }
+import ./menu { BatchSize, DishId, Recipe, Step }
 import ./resources { Resources }
 import ./rules
 import ./service { Conditions, Service }
+import ./sizing { choose_size, remaining_steps_fit, should_replace }
 import ./supply { Supply }
 import ./workload { Work }
 
@@ -103,7 +104,7 @@ pub fn upcoming_jobs(
 
     prove queue[..at + 1][..at] == queue[..at]
     ready_at = batch.earliest_ready(now)
-    lineup.add_cooking(stand_in: if can_finish(batch, total) { ready_at } else { none })
+    lineup.add_cooking(stand_in: if remaining_steps_fit(batch, total) { ready_at } else { none })
     supply = lineup.supply
     if not supply.has_use_for(ready_at) { continue }
 
@@ -122,7 +123,7 @@ pub fn upcoming_jobs(
 
     // A batch may have lost its burner or its volunteers. If it counted, the other size wouldn't
     // be called in its place, and the dish would stay out.
-    is_stuck = should_replace(batch, dish, conditions, total)
+    is_stuck = should_replace(batch, service, total)
     prove is_stuck == workload.is_stuck(batch, setting)
     if not is_stuck { lineup.add_begun(batch) }
   }
@@ -144,7 +145,7 @@ pub fn upcoming_jobs(
     }
 
     supply = lineup.supply
-    size = choose_size(dish, lineup, conditions, total)
+    size = choose_size(lineup, total)
     prove size == workload.right_size(lineup.line(), setting)
     recipe = dish.recipe(size)
     ready_at = Int(now) + recipe.total_duration()
@@ -191,69 +192,4 @@ fn new_job(
     needs_preparing: is_raw and recipe.prepare_minutes > 0,
     most_early,
   }
-}
-
-// Around a crowd, the usual size can change from one batch, or one minute, to the next. So it gives
-// way if it would be late, or be called out of turn and take the place of the batch ahead of it.
-fn choose_size(dish: Dish, lineup: Lineup, conditions: Conditions, total: Resources) -> BatchSize {
-  usual = usual_size(dish, lineup.supply, conditions, total)
-  other: BatchSize = if usual is :full { :half } else { :full }
-  gives_way = not lineup.can_be_next(dish.recipe(usual))
-    and lineup.can_be_next(dish.recipe(other))
-    and dish.recipe(other).burners <= total.burners
-    and (can_make(dish.recipe(other), total) or not can_make(dish.recipe(usual), total))
-    and conditions.has_crowd()
-  if gives_way { other } else { usual }
-}
-
-// A batch is full unless that would be wasted, or the kitchen can only manage a half.
-fn usual_size(dish: Dish, supply: Supply, conditions: Conditions, total: Resources) -> BatchSize {
-  if only_size_with_burners(dish, total) is some(size) { return size }
-
-  // Nothing says that a half is the quicker or the smaller job.
-  if is_possible(dish.full, conditions, total) and not is_possible(dish.half, conditions, total) {
-    return :full
-  }
-
-  // A full batch may take longer, so near closing less of it may be served than of a half.
-  served_from = max(supply.lasts_until, Int(conditions.now) + dish.full.total_duration())
-  half_is_enough = served_from + supply.service.eating_time(fresh_amount(dish.half), served_from)
-    >= conditions.hours.closes_at
-  full_would_expire = supply.service.eating_time(fresh_amount(dish.full), served_from)
-    > conditions.holding - conditions.margin
-  only_half_fits = can_make(dish.half, total) and not can_make(dish.full, total)
-  if half_is_enough or full_would_expire or only_half_fits { :half } else { :full }
-}
-
-// Returns none if the kitchen has the burners for both sizes, or for neither.
-fn only_size_with_burners(dish: Dish, total: Resources) -> BatchSize? {
-  if dish.half.burners <= total.burners < dish.full.burners { return :half }
-  if dish.full.burners <= total.burners < dish.half.burners { return :full }
-  none
-}
-
-fn is_possible(recipe: Recipe, conditions: Conditions, total: Resources) -> Bool {
-  can_make(recipe, total)
-    and Int(conditions.now) + recipe.total_duration() < conditions.hours.closes_at
-}
-
-fn can_make(recipe: Recipe, total: Resources) -> Bool {
-  total.covers(recipe.needs(:cook))
-    and (recipe.prepare_minutes == 0 or total.covers(recipe.needs(:prepare)))
-}
-
-// Volunteers come and go, so a batch that lacks burners is replaced however few of them there are.
-fn should_replace(batch: Batch, dish: Dish, conditions: Conditions, total: Resources) -> Bool {
-  if batch.recipe.burners > total.burners {
-    return min(dish.half.burners, dish.full.burners) <= total.burners
-  }
-
-  not can_finish(batch, total)
-    and (is_possible(dish.half, conditions, total) or is_possible(dish.full, conditions, total))
-}
-
-// Whether the kitchen is large enough for the steps that an uncooked batch has yet to begin.
-fn can_finish(batch: Batch, total: Resources) -> Bool {
-  if batch.stage is :soaking(_) { return can_make(batch.recipe, total) }
-  total.covers(batch.recipe.needs(:cook))
 }
