@@ -164,7 +164,7 @@ pub fn upcoming_jobs(
 
     jobs.push(Job {
       ..new_job(call, recipe, true, supply, conditions),
-      would_overtake: lineup.would_overtake(recipe, now),
+      would_overtake: lineup.turns.would_overtake(recipe, now, service),
     })
 
     lineup.add_new(recipe)

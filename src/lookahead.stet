@@ -1,11 +1,14 @@
 // Decides which work is due. If every dish waited until its own last moment, dishes that are
-// needed together would queue for burners or hands, and all but the first would be late.
+// needed together would queue for burners or hands, and all but the first would be late. So some
+// work gets a head start, which is then corrected to keep each dish's batches in turn (see
+// turns.stet).
 
 import ./batch { BatchId }
 import ./clock { Span }
 import ./demand { Call, Job, times_planned }
 import ./menu { Step }
 import ./resources { Resources }
+import ./turns { keep_turns }
 import ./workload { Work }
 
 // Returns the calls that have no more than the margin to spare, once their queue is allowed for.
@@ -82,41 +85,6 @@ fn head_starts(jobs: [Job], total: Resources, free_pots: u16, margin: Span) -> L
   keep_turns(edit early, jobs, margin)
   for at in without_pots(jobs, total, free_pots) { early[at] = 0 }
   early
-}
-
-// Whichever of a dish's new batches is begun takes the place of the first. So they have to come due
-// in the order that they're needed.
-fn keep_turns(edit early: [Int], jobs: [Job], margin: Span) {
-  proved require early.size == jobs.size
-    and every at, job in jobs { 0 <= early[at] <= job.most_early }
-  claim every at, job in jobs { 0 <= early[at] <= job.most_early }
-
-  for at in reverse 1..jobs.size {
-    slack = slack_between(jobs[at - 1], jobs[at], margin) else continue
-    early[at - 1] = max(early[at - 1], min(early[at] - slack, jobs[at - 1].most_early))
-  }
-
-  // And no head start may put a batch ahead of its turn.
-  for at, job in jobs {
-    if job.would_overtake {
-      early[at] = 0
-    } else if at > 0 and slack_between(jobs[at - 1], job, margin) is some(slack) {
-      early[at] = if slack < 0 { 0 } else { min(early[at], early[at - 1] + slack) }
-    }
-  }
-}
-
-// Returns how much more of a head start a job may have than the one ahead of it, or none unless
-// they're new batches of one dish. If it has less time to spare, it would be listed first, so the
-// one ahead has to be due a whole margin sooner.
-fn slack_between(ahead: Job, behind: Job, margin: Span) -> Int? {
-  (first, second) = (try ahead.call, try behind.call)
-  if first.dish != second.dish or first.batch is not none or second.batch is not none {
-    return none
-  }
-
-  slack = second.spare_seconds - first.spare_seconds
-  if slack < 0 { slack - margin } else { slack }
 }
 
 // Returns the positions of the new batches that have no pot, once the more urgent ones have theirs.

@@ -13,8 +13,8 @@ pub fn choose_size(lineup: Lineup, total: Resources) -> BatchSize {
   dish = lineup.supply.service.dish
   usual = usual_size(lineup.supply, total)
   other: BatchSize = if usual is :full { :half } else { :full }
-  gives_way = not lineup.can_be_next(dish.recipe(usual))
-    and lineup.can_be_next(dish.recipe(other))
+  gives_way = not lineup.turns.can_be_next(dish.recipe(usual), lineup.supply)
+    and lineup.turns.can_be_next(dish.recipe(other), lineup.supply)
     and dish.recipe(other).burners <= total.burners
     and (all_steps_fit(dish.recipe(other), total) or not all_steps_fit(dish.recipe(usual), total))
     and lineup.supply.service.conditions.has_crowd()
