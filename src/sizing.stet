@@ -6,10 +6,13 @@ import ./menu { BatchSize, Dish, Recipe }
 import ./resources { Resources }
 import ./service { Conditions, Service }
 import ./supply { Supply }
+import ./workload
 
 // Around a crowd, the usual size can change from one batch, or one minute, to the next. So it gives
 // way if it would be late, or be called out of turn and take the place of the batch ahead of it.
 pub fn choose_size(lineup: Lineup, total: Resources) -> BatchSize {
+  claim result == workload.right_size(lineup.line(), lineup.supply.service.setting(total))
+
   dish = lineup.supply.service.dish
   usual = usual_size(lineup.supply, total)
   other: BatchSize = if usual is :full { :half } else { :full }
@@ -54,6 +57,8 @@ fn only_size_with_burners(dish: Dish, total: Resources) -> BatchSize? {
 // place. Volunteers come and go, so one that lacks burners is replaced however few of them there
 // are.
 pub fn should_replace(batch: Batch, service: Service, total: Resources) -> Bool {
+  claim result == workload.is_stuck(batch, service.setting(total))
+
   (dish, conditions) = (service.dish, service.conditions)
   if batch.recipe.burners > total.burners {
     return min(dish.half.burners, dish.full.burners) <= total.burners
