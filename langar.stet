@@ -10,6 +10,7 @@ import ./src/demand { Call, Job, times_planned, upcoming_jobs }
 import ./src/dispatch { Waiting, dispatch }
 import ./src/forecast { Hall }
 import ./src/harms
+import ./src/lineup { supply_shown }
 import ./src/lookahead
 import ./src/menu { BatchSize, Dish, DishId, Step }
 import ./src/pace { Pace, Spread }
@@ -19,7 +20,6 @@ import ./src/rules { Thing }
 import ./src/schedule { Schedule }
 import ./src/service { Conditions, Service }
 import ./src/serving
-import ./src/supply { Supply }
 import ./src/workload { Setting, Work }
 
 pub type Hours = clock.Hours
@@ -774,7 +774,7 @@ export fn Kitchen.advise(edit self, now: Time) -> Advice fails Refusal {
     guests_per_hour: conditions.guests_per_hour,
     dishes: List.filled_by(@dishes.size, dish => Outlook {
       offered: serving.offered(@batches, dish, now, holding),
-      runs_out_at: Supply(in_order, @service(dish, conditions)).runs_out_at(),
+      runs_out_at: supply_shown(in_order, @service(dish, conditions)).runs_out_at(),
       is_put_off: @is_put_off(dish),
     }),
     expired: @batches

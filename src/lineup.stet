@@ -3,7 +3,7 @@
 
 import ./batch { Batch, fresh_amount }
 import ./clock { Time }
-import ./forecast
+import ./forecast { Hall }
 import ./menu { Recipe }
 import ./service { Service }
 import ./supply { Supply }
@@ -19,6 +19,8 @@ pub type Lineup {
   pub readonly turns: Turns,
 } where placed <= cooking.size
 
+spec fn Lineup.hall(self) -> Hall { @supply.service.hall() }
+
 pub spec fn Lineup.line(self) -> Line {
   Line {
     lasts: @supply.lasts_until,
@@ -26,6 +28,27 @@ pub spec fn Lineup.line(self) -> Line {
     next_start: @turns.next_start,
     gap_ends: @turns.gap_ends,
   }
+}
+
+// When the food is gone, and its first gap, once the rest of the cooking pots have followed.
+spec fn Lineup.outcome(self) -> (Int, Int?) {
+  (lasts, rest, hall) = (@supply.lasts_until, @cooking[@placed..], @hall())
+  gap = @supply.first_gap else forecast.first_gap(lasts, rest, hall)
+  (forecast.with_cooking(lasts, rest, hall), gap)
+}
+
+// Returns the supply that the board goes by: the finished batches, and then those that are cooking.
+pub fn supply_shown(batches: [Batch], service: Service) -> Supply {
+  spec hall = service.hall()
+
+  proved require forecast.is_soonest_first(batches, service.conditions.now)
+  claim result.service == service
+  claim result.lasts_until == forecast.food_lasts_until(batches, service.dish_id, hall)
+  claim result.runs_out_at() == forecast.runs_out_at(batches, service.dish_id, hall)
+
+  var lineup = Lineup(batches, service)
+  lineup.add_cooking(stand_in: none)
+  lineup.supply
 }
 
 pub fn Lineup.new(batches: [Batch], service: Service) -> Lineup {
@@ -46,13 +69,17 @@ pub fn Lineup.new(batches: [Batch], service: Service) -> Lineup {
 // first pot that will be too late where that batch wouldn't.
 pub fn Lineup.add_cooking(edit self, stand_in: Int?) {
   claim @supply.service == old @supply.service
-  claim @line() == workload.with_pots((old self).line(), stand_in, @supply.service.hall())
+  claim @line() == workload.with_pots((old self).line(), stand_in, @hall())
+  claim @outcome() == (old self).outcome()
+  claim if stand_in is none { @placed == @cooking.size }
 
   while @cooking.get(@placed) is some(pot) {
     invariant @supply.service == old @supply.service
-    invariant workload.with_pots(@line(), stand_in, @supply.service.hall())
-      == workload.with_pots((old self).line(), stand_in, @supply.service.hall())
+    invariant workload.with_pots(@line(), stand_in, @hall())
+      == workload.with_pots((old self).line(), stand_in, @hall())
+    invariant @outcome() == (old self).outcome()
 
+    proof forecast.first_pot_goes_first(@supply.lasts_until, @cooking[@placed..], @hall())
     ready_at = pot.earliest_ready(@now())
     if not @supply.lasts_to(ready_at) and stand_in is some(time) and time <= @supply.lasts_until {
       return
@@ -67,7 +94,7 @@ pub fn Lineup.add_cooking(edit self, stand_in: Int?) {
 // Adds a batch that has been begun, but isn't cooking yet.
 pub fn Lineup.add_begun(edit self, batch: Batch) {
   claim @supply.service == old @supply.service
-  claim @line() == workload.with_begun((old self).line(), batch, @supply.service.hall())
+  claim @line() == workload.with_begun((old self).line(), batch, @hall())
 
   earliest = batch.earliest_ready(@now())
   @turns.note_begun(batch.recipe, earliest, @supply)
@@ -76,7 +103,7 @@ pub fn Lineup.add_begun(edit self, batch: Batch) {
 
 pub fn Lineup.add_new(edit self, recipe: Recipe) {
   claim @supply.service == old @supply.service
-  claim @line() == workload.with_new((old self).line(), recipe, @supply.service.hall())
+  claim @line() == workload.with_new((old self).line(), recipe, @hall())
 
   earliest = Int(@now()) + recipe.total_duration()
   @turns.note_new(recipe, earliest, @supply)

@@ -1,6 +1,6 @@
 // Projects how long a dish's food will last.
 
-import ./batch { Batch, fresh_amount }
+import ./batch { Batch }
 import ./forecast
 import ./service { Service }
 import ./serving { expires_at }
@@ -11,34 +11,10 @@ pub type Supply {
   // When the last batch is eaten up or expires, which is when another is needed.
   pub readonly lasts_until: Int,
   // The first time that there's nothing to serve while a later batch is on its way.
-  first_gap: Int? = none,
+  pub readonly first_gap: Int? = none,
 }
 
-// Returns the supply from a dish's finished batches, followed by those that are cooking.
-pub fn Supply.new(batches: [Batch], service: Service) -> Supply {
-  spec hall = service.hall()
-
-  proved require forecast.is_soonest_first(batches, service.conditions.now)
-  claim result.service == service
-  claim result.lasts_until == forecast.food_lasts_until(batches, service.dish_id, hall)
-  claim result.runs_out_at() == forecast.runs_out_at(batches, service.dish_id, hall)
-
-  var supply = Supply.on_hand(batches, service)
-  cooking = batches.filter(batch => batch.dish == service.dish_id and batch.stage is :cooking(_))
-  spec on_hand = supply.lasts_until
-  for at, batch in cooking {
-    invariant supply.service == service
-    invariant supply.lasts_until == forecast.with_cooking(on_hand, cooking[..at], hall)
-    invariant supply.first_gap == forecast.first_gap(on_hand, cooking[..at], hall)
-
-    prove cooking[..at + 1][..at] == cooking[..at]
-    supply.add(fresh_amount(batch.recipe), batch.earliest_ready(service.conditions.now))
-  }
-
-  supply
-}
-
-// Returns the supply from just the finished batches.
+// Returns the supply from a dish's finished batches. lineup.stet adds the rest.
 pub fn Supply.on_hand(batches: [Batch], service: Service) -> Supply {
   finished = batches.filter(batch => batch.dish == service.dish_id and batch.stage is :ready(_))
   lasts_until = max(served_until(finished, service), service.conditions.now)
