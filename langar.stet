@@ -912,7 +912,7 @@ fn Kitchen.due_calls(self, batches: [Batch], conditions: Conditions, free_pots: 
 
 // Changes a dish's finished pots now. The guests since the last count are only guessed at if the
 // change needs that.
-fn Kitchen.change_pots(edit self, dish: DishId, event: Event) {
+inline fn Kitchen.change_pots(edit self, dish: DishId, event: Event) {
   proved require event.can_happen_to(@batches)
 
   change = Change { dish, time: @clock, event }

@@ -37,7 +37,7 @@ pub fn Change.may_reorder(self) -> Bool {
   }
 }
 
-pub fn Change.apply(self, edit batches: List<Batch>, holding: Span) {
+pub inline fn Change.apply(self, edit batches: List<Batch>, holding: Span) {
   if @may_reorder() { mark_partly_served(edit batches, @dish, @time, holding) }
 
   match @event {

@@ -42,7 +42,7 @@ pub fn Recount.guess(edit self, edit batches: [Batch], service: Service) {
 }
 
 // Makes a change to the batches, and to its dish's log if there is one.
-pub fn Recount.record(edit self, edit batches: List<Batch>, change: Change, holding: Span) {
+pub inline fn Recount.record(edit self, edit batches: List<Batch>, change: Change, holding: Span) {
   change.apply(edit batches, holding)
   if edit @logs.get(change.dish) is some(log) {
     change.apply(edit log.guessed, holding)

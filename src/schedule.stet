@@ -61,7 +61,7 @@ pub fn Schedule.new(crowds: [Crowd], hours: Hours) -> Schedule {
 }
 
 // Returns what's planned between two times: the walk-ins at `pace`, and the crowds.
-pub fn Schedule.guest_parts_between(self, pace: Size, from: Int, to: Int) -> i128 {
+pub inline fn Schedule.guest_parts_between(self, pace: Size, from: Int, to: Int) -> i128 {
   i128(pace) * (to - from) + @due_before(to) - @due_before(from)
 }
 

@@ -16,22 +16,26 @@ pub type Supply {
 
 // Returns the supply from a dish's finished batches. lineup.stet adds the rest.
 pub fn Supply.on_hand(batches: [Batch], service: Service) -> Supply {
-  finished = batches.filter(batch => batch.dish == service.dish_id and batch.stage is :ready(_))
-  lasts_until = max(served_until(finished, service), service.conditions.now)
-  Supply { service, lasts_until }
+  Supply { service, lasts_until: max(served_until(batches, service), service.conditions.now) }
 }
 
-// Returns when the last of these finished batches is eaten up or expires, which may be in the past.
-// They're all of one dish, with the oldest first.
-pub fn served_until(finished: [Batch], service: Service) -> Int {
+// Returns when the last of a dish's finished batches is eaten up or expires, which may be in the
+// past. They have to come oldest first.
+pub fn served_until(batches: [Batch], service: Service) -> Int {
   spec hall = service.hall()
+  spec opens_at = service.conditions.hours.opens_at
 
-  claim result == forecast.with_finished(service.conditions.hours.opens_at, finished, hall)
+  claim result
+    == forecast.with_finished(opens_at, forecast.finished(batches, service.dish_id), hall)
 
   // Guests have gone on eating since each estimate was made, so these start in the past.
   var supply = Supply { service, lasts_until: service.conditions.hours.opens_at }
-  for batch in finished {
-    if batch.stage is :ready(food) {
+  for at, batch in batches {
+    invariant supply.service == service
+    invariant supply.lasts_until
+      == forecast.with_finished(opens_at, forecast.finished(batches[..at], service.dish_id), hall)
+
+    if batch.dish == service.dish_id and batch.stage is :ready(food) {
       supply.serve(food.hundredths_left, food.as_of, expires_at(food, service.conditions.holding))
     }
   }
