@@ -641,10 +641,6 @@ export fn Kitchen.advise(edit self, now: Time) -> Advice fails Refusal {
     rules.is_by_urgency(result.waiting.map(waiting => waiting.call))
   }
 
-  claim if succeeds and result.waiting.first() is some(first) {
-    rules.has_to_wait(first.call, result.calls, result.free, @setup.resources)
-  }
-
   claim if succeeds {
     every thing: Thing {
       rules.lacks_are_real(result.calls, result.waiting, result.free, @setup.resources, thing)

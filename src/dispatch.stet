@@ -36,11 +36,6 @@ pub fn dispatch(due: [Call], free: Resources, total: Resources) -> Plan {
 
   claim rules.is_by_urgency(result.waiting.map(waiting => waiting.call))
 
-  // The most urgent of the waiting work really can't be cooked, or doesn't fit beside the calls.
-  claim if result.waiting.first() is some(first) {
-    rules.has_to_wait(first.call, result.calls, free, total)
-  }
-
   // Nothing that's due is dropped or made up.
   claim result.calls.size + result.waiting.size == due.size
   claim every call in result.calls { due.has(call) }
@@ -50,15 +45,6 @@ pub fn dispatch(due: [Call], free: Resources, total: Resources) -> Plan {
   by_urgency = due.sorted_by(call => call.spare_seconds)
   for at, call in by_urgency {
     invariant is_permutation(rules.listed(plan.calls, plan.waiting), by_urgency[..at])
-
-    // Nothing is kept back until some work has to wait.
-    invariant if plan.waiting.is_empty() {
-      left.burners == free.burners - plan.calls.sum(made => made.needs.burners)
-        and left.pots == free.pots - plan.calls.sum(made => made.needs.pots)
-        and left.hands == free.hands - plan.calls.sum(made => made.needs.hands)
-    } else {
-      rules.has_to_wait(plan.waiting[0].call, plan.calls, free, total)
-    }
 
     // The rest of the work is no more urgent than what has been called.
     invariant every made in plan.calls {

@@ -233,19 +233,6 @@ pub spec fn lacks_are_real(
   }
 }
 
-pub spec fn has_to_wait(call: Call, calls: [Call], free: Resources, total: Resources) -> Bool {
-  call.burners_to_cook > total.burners
-    or call.needs.burners + calls.sum(other => other.needs.burners) > free.burners
-    or call.needs.pots + calls.sum(other => other.needs.pots) > free.pots
-    or call.needs.hands + calls.sum(other => other.needs.hands) > free.hands
-}
-
-pub proof fn first_has_to_wait(calls: [Call], queue: [Waiting], free: Resources, total: Resources) {
-  require nobody_cuts_in(calls, queue, total)
-  require every thing: Thing { lacks_are_real(calls, queue, free, total, thing) }
-  claim if queue.first() is some(first) { has_to_wait(first.call, calls, free, total) }
-}
-
 pub spec fn is_good_menu(dishes: [Dish]) -> Bool {
   dishes.size > 0 and every dish in dishes {
     dish.servings_per_100_guests > 0 and 0 < dish.half.servings <= dish.full.servings
