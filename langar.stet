@@ -6,8 +6,8 @@ import ./src/batch { Batch, BatchId, can_move_on, left_free, position, soonest_f
 import ./src/change { Change, Event, Pour }
 import ./src/clock { Minutes, Time, seconds }
 import ./src/crowd { Crowd, CrowdId }
-import ./src/demand { Call, Job, times_planned, upcoming_jobs }
-import ./src/dispatch { Waiting, dispatch }
+import ./src/demand { Call, Job, times_named, times_planned, upcoming_jobs }
+import ./src/dispatch { Plan, Waiting, dispatch }
 import ./src/forecast { Hall }
 import ./src/harms
 import ./src/lineup { supply_shown }
@@ -21,6 +21,8 @@ import ./src/schedule { Schedule }
 import ./src/service { Conditions, Service }
 import ./src/serving
 import ./src/workload { Setting, Work }
+
+part src/advising, src/promises
 
 pub type Hours = clock.Hours
 
@@ -729,52 +731,16 @@ export fn Kitchen.advise(edit self, now: Time) -> Advice fails Refusal {
   @clock = now
 
   conditions = @conditions()
-  holding = conditions.holding
   free = left_free(@setup.resources, @batches)
   in_order = soonest_first(@batches, now)
-  plan = dispatch(@due_calls(in_order, conditions, free.pots), free, @setup.resources)
-
-  spec listed = rules.listed(plan.calls, plan.waiting)
-  spec total = @setup.resources
-  prove every id, dish in @dishes {
-    if not @is_put_off(id) {
-      harms.are_avoided(listed, in_order, Setting { id, dish, conditions, total })
-    }
-  } by {
-    harms.right_work_avoids_them(listed, in_order, free.pots, Setting {
-      id,
-      dish,
-      conditions,
-      total,
-    })
-  }
-
-  prove every id, dish in @dishes {
-    if conditions.hours.opens_at <= now < conditions.hours.closes_at
-        and rules.is_right_offer(none, id, @batches, now, holding) {
-      forecast.runs_out_at(in_order, id, Hall {
-        conditions,
-        appetite: dish.servings_per_100_guests,
-      }) == Int(now)
-    }
-  } by {
-    forecast.unserved_dish_is_out(in_order, id, Hall {
-      conditions,
-      appetite: dish.servings_per_100_guests,
-    })
-  }
-
+  plan = @plan(in_order, conditions, free)
   Advice {
     calls: plan.calls,
     waiting: plan.waiting,
     guests_per_hour: conditions.guests_per_hour,
-    dishes: List.filled_by(@dishes.size, dish => Outlook {
-      offered: serving.offered(@batches, dish, now, holding),
-      runs_out_at: supply_shown(in_order, @service(dish, conditions)).runs_out_at(),
-      is_put_off: @is_put_off(dish),
-    }),
+    dishes: List.filled_by(@dishes.size, dish => @outlook(dish, in_order, conditions)),
     expired: @batches
-      .filter(batch => serving.is_expired(batch, now, holding))
+      .filter(batch => serving.is_expired(batch, now, conditions.holding))
       .map(batch => batch.id),
     batches: @batches,
     free,
@@ -783,128 +749,7 @@ export fn Kitchen.advise(edit self, now: Time) -> Advice fails Refusal {
   }
 }
 
-// **Booking a crowd that's still to come never makes a dish seem to last longer.** This is only
-// here for its claim. It returns the advice from just before a booking, and from just after.
-pub fn advise_around_booking(
-  edit kitchen: Kitchen,
-  now: Time,
-  guests: u16,
-  starts_at: Time,
-  ends_at: Time,
-) -> (Advice, Advice) fails Refusal {
-  claim if succeeds and starts_at >= now {
-    (before, after) = result
-    after.dishes.size == before.dishes.size and every id, outlook in before.dishes {
-      forecast.is_no_later(after.dishes[id].runs_out_at, outlook.runs_out_at)
-    }
-  }
-
-  before = kitchen.advise(now)
-  spec unbooked = kitchen
-  _ = kitchen.book_crowd(now, guests, starts_at, ends_at)
-  after = kitchen.advise(now)
-
-  prove if starts_at >= now { after.guests_per_hour == before.guests_per_hour } by {
-    pace.later_crowd_is_ignored(
-      kitchen.pace,
-      unbooked.crowds,
-      kitchen.crowds[unbooked.crowds.size],
-      kitchen.setup.hours,
-    )
-  }
-
-  prove every id, dish in kitchen.dishes {
-    if starts_at >= now {
-      forecast.is_no_later(after.dishes[id].runs_out_at, before.dishes[id].runs_out_at)
-    }
-  } by {
-    appetite = dish.servings_per_100_guests
-    busy = Hall { conditions: kitchen.conditions_of(after), appetite }
-    quiet = Hall { conditions: unbooked.conditions_of(before), appetite }
-    forecast.crowds_add_no_time(soonest_first(kitchen.batches, now), id, busy, quiet)
-  }
-
-  (before, after)
-}
-
-// The conditions that an advice is judged by: the kitchen's setup and crowds, and the pace that it
-// shows.
-spec fn Kitchen.conditions_of(self, advice: Advice) -> Conditions {
-  Conditions {
-    now: @clock,
-    hours: @setup.hours,
-    holding: @setup.holding_minutes * 60,
-    margin: @setup.margin_minutes * 60,
-    guests_per_hour: advice.guests_per_hour,
-    schedule: Frozen.of(Schedule(@crowds, @setup.hours)),
-  }
-}
-
-// A dish that has been put off needs no work.
-spec fn Kitchen.times_needed(
-  self,
-  work: Work,
-  batches: [Batch],
-  conditions: Conditions,
-  free_pots: Int,
-) -> Int {
-  dish = @dishes.get(work.dish) else return 0
-  if @put_off_until.get(work.dish) is some(until) and until > @clock { return 0 }
-  setting = Setting { id: work.dish, dish, conditions, total: @setup.resources }
-  workload.needed(batches, free_pots, setting).count_of(work)
-}
-
-fn Kitchen.due_calls(self, batches: [Batch], conditions: Conditions, free_pots: u16) -> List<Call> {
-  proved require conditions.margin < conditions.holding
-  proved require is_permutation(batches, @batches)
-  proved require forecast.is_soonest_first(batches, conditions.now)
-  claim every call in result {
-    rules.states_its_needs(call, @dishes, batches)
-      and rules.can_be_taken(call, @dishes[call.dish], batches, conditions.now)
-  }
-
-  claim every named: BatchId { result.count(call => call.batch == named) <= 1 }
-  claim every work: Work {
-    workload.is_rightly_listed(
-      work,
-      result,
-      @times_needed(work, batches, conditions, free_pots),
-      conditions.margin,
-    )
-  }
-
-  claim every call in result { call.spare_seconds <= conditions.holding }
-
-  var jobs = List<Job>()
-  for id in 0..@dishes.size {
-    invariant every job in jobs {
-      if job.call is some(call) {
-        rules.states_its_needs(call, @dishes, batches)
-          and rules.can_be_taken(call, @dishes[call.dish], batches, conditions.now)
-      }
-    }
-
-    invariant every named: BatchId {
-      jobs.count(job => job.call is some(call) and call.batch == named)
-        <= batches.count(batch => batch.id == named and batch.dish < id)
-    }
-
-    invariant every job in jobs {
-      0 <= job.most_early <= conditions.holding - conditions.margin
-    }
-
-    invariant every work: Work {
-      times_planned(work, jobs)
-        == if work.dish < id { @times_needed(work, batches, conditions, free_pots) } else { 0 }
-    }
-
-    if @is_put_off(id) { continue }
-    jobs.append(upcoming_jobs(batches, @service(id, conditions), @setup.resources, free_pots))
-  }
-
-  prove every named: BatchId { batches.count(batch => batch.id == named) <= 1 }
-  lookahead.due_calls(jobs, @setup.resources, free_pots, conditions.margin)
-}
+// ---- What the reports share ----
 
 // Changes a dish's finished pots now. The guests since the last count are only guessed at if the
 // change needs that.
@@ -914,12 +759,6 @@ inline fn Kitchen.change_pots(edit self, dish: DishId, event: Event) {
   change = Change { dish, time: @clock, event }
   if change.may_reorder() { @recount.guess(edit @batches, @service(dish, @conditions())) }
   @recount.record(edit @batches, change, seconds(@setup.holding_minutes))
-}
-
-fn Kitchen.is_put_off(self, dish: DishId) -> Bool {
-  claim result == ((@put_off_until.get(dish) else 0) > @clock)
-
-  @put_off_until.get(dish) is some(until) and @clock < until
 }
 
 fn Kitchen.conditions(self) -> Conditions {
