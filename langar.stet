@@ -592,140 +592,29 @@ export fn Kitchen.advise(edit self, now: Time) -> Advice fails Refusal {
   claim fails == (now < old @clock)
   claim identical(self, Kitchen { ..old self, clock: max(now, old @clock) })
 
-  // **The calls fit.**
-  claim if succeeds {
-    result.batches == @batches and rules.is_left_free(result.free, @batches, @setup.resources)
-  }
-
-  claim if succeeds { rules.calls_fit(result.calls, @batches, @setup.resources) }
-  claim if succeeds {
-    every call in result.calls { rules.states_its_needs(call, @dishes, @batches) }
-  }
-
-  // **Every call can be followed,** and no two are for the same batch.
-  claim if succeeds {
-    every call in result.calls {
-      0 <= call.dish < @dishes.size and rules.can_be_taken(call, @dishes[call.dish], @batches, now)
-    }
-  }
-
-  claim if succeeds {
-    every id: BatchId {
-      rules.listed(result.calls, result.waiting).count(call => call.batch == id) <= 1
-    }
-  }
-
-  // **No food is called for that there aren't the burners to cook.**
-  claim if succeeds {
-    every call in result.calls {
-      rules.can_be_cooked(call, @dishes[call.dish], @batches, @setup.resources)
-    }
-  }
-
-  // **Least time to spare goes first.**
-  claim if succeeds { rules.is_by_urgency(result.calls) }
-  claim if succeeds {
-    rules.nobody_cuts_in(result.calls, result.waiting, @setup.resources)
-  }
-
-  claim if succeeds {
-    every thing: Thing {
-      every waiting in result.waiting {
-        if rules.is_kept_for(waiting, @setup.resources, thing) {
-          rules.leave_enough(result.calls, waiting.call, result.free, thing)
-        }
-      }
-    }
-  }
-
-  // **Work only waits if it has to.**
-  claim if succeeds {
-    rules.is_by_urgency(result.waiting.map(waiting => waiting.call))
-  }
-
-  claim if succeeds {
-    every thing: Thing {
-      rules.lacks_are_real(result.calls, result.waiting, result.free, @setup.resources, thing)
-    }
-  }
-
-  // **The work follows from the food,** and so does its time to spare. None that's due is left out.
-  claim if succeeds {
-    in_order = soonest_first(@batches, now)
-    every work: Work {
-      workload.is_rightly_listed(
-        work,
-        rules.listed(result.calls, result.waiting),
-        @times_needed(work, in_order, @conditions_of(result), result.free.pots),
-        @setup.margin_minutes * 60,
-      )
-    }
-  }
-
-  claim if succeeds {
-    every call in result.calls { call.spare_seconds <= @setup.holding_minutes * 60 }
-  }
-
-  // **Nothing is cooked twice,** and **no dish is forgotten,** unless the cooks have put it off.
-  claim if succeeds {
-    in_order = soonest_first(@batches, now)
-    every id, dish in @dishes {
-      setting = Setting { id, dish, conditions: @conditions_of(result), total: @setup.resources }
-      @is_put_off(id)
-        or harms.are_avoided(rules.listed(result.calls, result.waiting), in_order, setting)
-    }
-  }
-
-  claim if succeeds {
-    every id, outlook in result.dishes { outlook.is_put_off == @is_put_off(id) }
-  }
-
-  // **No crowd is cooked for twice.** If the crowds came as booked, the pace is the walk-ins'.
-  claim every limits: Limits {
-    if succeeds and @pace.is_as_booked(limits, @crowds, @setup.hours) {
-      limits.low <= result.guests_per_hour <= limits.high
-    }
-  }
-
+  // src/promises.stet spells out each of these.
+  claim if succeeds { @shows_how_things_stand(result) }
+  claim if succeeds { @offers_oldest_that_keeps(result) }
   claim if succeeds {
     result.guests_per_hour == @pace.guests_per_hour(@crowds, @setup.hours)
   }
 
-  // **Food that's cooking counts.**
+  claim if succeeds { @pace_leaves_out_crowds(result) }
   claim if succeeds {
-    result.dishes.size == @dishes.size and every dish, outlook in result.dishes {
-      outlook.runs_out_at == forecast.runs_out_at(soonest_first(@batches, now), dish, Hall {
-        conditions: @conditions_of(result),
-        appetite: @dishes[dish].servings_per_100_guests,
-      })
-    }
+    @counts_food_that_is_cooking(result, soonest_first(@batches, now))
   }
 
-  // **The board doesn't hide a dish that's out,** whatever is on its way.
-  claim if succeeds and @setup.hours.opens_at <= now < @setup.hours.closes_at {
-    every outlook in result.dishes {
-      if outlook.offered is none { outlook.runs_out_at == Int(now) }
-    }
+  claim if succeeds { @hides_no_dish_that_is_out(result) }
+  claim if succeeds {
+    @work_follows_from_food(result, soonest_first(@batches, now))
   }
 
-  claim if succeeds { result.has_closed == (now >= @setup.hours.closes_at) }
-  claim if succeeds {
-    result.crowds == @crowds.filter(crowd => now < crowd.ends_at)
-  }
-
-  // **Holding limit** and **oldest first.**
-  claim if succeeds {
-    result.dishes.size == @dishes.size and every dish, outlook in result.dishes {
-      rules.is_right_offer(outlook.offered, dish, @batches, now, @setup.holding_minutes * 60)
-    }
-  }
-
-  claim if succeeds {
-    result.expired
-      == @batches
-        .filter(batch => rules.has_expired(batch, now, @setup.holding_minutes * 60))
-        .map(batch => batch.id)
-  }
+  claim if succeeds { @calls_nothing_too_early(result) }
+  claim if succeeds { @avoids_harms(result, soonest_first(@batches, now)) }
+  claim if succeeds { @calls_fit(result) }
+  claim if succeeds { @calls_can_be_followed(result) }
+  claim if succeeds { @most_urgent_goes_first(result) }
+  claim if succeeds { @only_waits_if_it_has_to(result) }
 
   @check_clock(now)
   @clock = now
