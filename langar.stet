@@ -42,7 +42,7 @@ pub data Setup {
 
 pub type BadSetup = no_dishes | bad_dish(Size) | margin_too_long | no_pace_minutes | bad_hours
 
-// Why a call was refused. The kitchen is then just as it was.
+// Why a report, or a request for advice, was refused. The kitchen is then just as it was.
 pub type Refusal =
   | clock_went_back
   | unknown_dish
@@ -128,8 +128,7 @@ pub type Kitchen {
     }
   }
 
-  // Only a pour shortens it. That goes through `change_pots`, whose other callers have to prove
-  // this.
+  // Only a pour shortens it. It does so by `change_pots`, whose other callers prove this.
   claim every method except [pour, change_pots] {
     every before in old @batches {
       every after in @batches {

@@ -1,4 +1,4 @@
-// The guests who are planned for, in 3600ths of a guest, as the claims use them.
+// The guests who are planned for, in guest parts (3600ths of a guest), as the claims use them.
 // Like rules.stet, this calls none of the library's code.
 
 import ./clock { Hours, seconds }

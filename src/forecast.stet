@@ -1,5 +1,5 @@
-// How long the food lasts, and what work that leaves, as the claims use them. Like rules.stet, this
-// calls none of the library's code.
+// How long the food lasts, as the claims use it. workload.stet has the work that this leaves. Like
+// rules.stet, this calls none of the library's code.
 
 import ./arrivals { Flow }
 import ./batch { Batch }
@@ -9,7 +9,7 @@ import ./service { Conditions }
 // What one dish's forecast takes as given. `appetite` is its servings for each 100 guests.
 pub spec data Hall { conditions: Conditions, appetite: Int }
 
-// How many 3600ths of a guest this much is enough for.
+// How many guest parts this much is enough for.
 spec fn enough_for(hundredths: Int, hall: Hall) -> Int {
   max(hundredths, 0) * 3600 / max(hall.appetite, 1)
 }
@@ -215,9 +215,9 @@ pub proof fn walk_ins_eat_evenly(hundredths: Int, from: Int, hall: Hall) {
 
   claim eaten_at(hundredths, from, hall) == from + hundredths * 3600 / hall.appetite / pace
 
-  guests = enough_for(hundredths, hall)
-  arrivals.last_second_reaches(from + guests / pace, from, guests, hall.flow())
-  arrivals.last_second_reaches(from + guests / pace + 1, from, guests, hall.flow())
+  parts = enough_for(hundredths, hall)
+  arrivals.last_second_reaches(from + parts / pace, from, parts, hall.flow())
+  arrivals.last_second_reaches(from + parts / pace + 1, from, parts, hall.flow())
 }
 
 // A dish that had a run-out time still has one, and it's no later.

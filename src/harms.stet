@@ -1,5 +1,7 @@
 // What must never happen to the cooks or the guests. workload.stet restates how work is planned, so
-// it could share a mistake with the code. These only depend on how long the food lasts.
+// it could share a mistake with the code. The harms in `are_avoided` don't follow that plan. They
+// go by how long the food lasts, the uncooked batches, the recipes and the kitchen's size, and only
+// borrow workload.stet's terms for those. The proofs below are about the plan itself.
 
 import ./batch { Batch }
 import ./demand { Call }

@@ -95,7 +95,7 @@ test "in a quiet hall, a batch is only full if a crowd would eat it in time" {
   expect calls_for(edit kitchen, now, rice) == ["cook half, -20 min"]
 }
 
-// This is an open question in NOTES.md.
+// Pots don't share one second's guests. README.md lists this among the limits.
 test "no pot lasts through a second in which more is wanted than it holds" {
   var kitchen = display_kitchen()
   (guests, runs_out_at) = each((199, "13:20:24"), (200, "12:00"))
