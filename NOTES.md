@@ -72,9 +72,9 @@ There are none.
   guests an hour, rounded up, and only applies within the current hours. What it's due to bring goes
   by that rate, so those who are counted after closing are all walk-ins.
 - Crowds add up, and outlast a change of hours. Run-out times, calls and the pace ignore one that's
-  cancelled.
-- Crowds are numbered from 1, apart from the batches, and no number is used twice. A crowd is listed
-  as it was booked, even if it's outside the hours.
+  cancelled. Neither booking nor cancelling changes a batch or its estimate.
+- Crowds are numbered from 1, apart from the batches, and no number is used twice. The advice lists
+  those whose end is still to come, by number and as they were booked, even outside the hours.
 - The pace is averaged over `pace_minutes`, up to the last count, and is never below zero. The
   expected pace stands in for the time before counting began.
 - A count's walk-ins are its guests, less those that the crowds now booked were due to bring in its

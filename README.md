@@ -1,16 +1,75 @@
 # langar
-A library, called from C, that tells a gurdwara's volunteer cooks when to start each pot. The
-display program keeps the clock and the buttons, and reports head counts, emptied or poured
-pots, finished batches and volunteers. The library projects when each dish will run out, and calls
-for soaking, preparing or cooking a full or half batch. [NOTES.md](NOTES.md) has the finer rules.
+A gurdwara's langar serves a free meal to everyone who comes, and nobody knows how many will. This
+library tells the volunteer cooks when to start each pot.
+
+It's called from a kitchen display that's written in C. The display keeps the clock and the buttons,
+and reports head counts, finished batches, emptied pots and the volunteers on hand. The library
+works out when each dish will run out, and calls for soaking, preparing or cooking a full or half
+batch. The cooks can overrule any call. [NOTES.md](NOTES.md) has the finer rules.
+
+## The words that it uses
+- A **report** is something that the cooks tell the library. A **call** is a step that the library
+  asks them to begin now. Its **advice** is all that the display shows, including the calls.
+- The **pace** is how many guests walk in each hour, apart from any booked crowds. It's an average
+  of the recent head counts. Until there are some, the library goes by the pace that you expect.
+- A step's **time to spare** is how long it could wait and still have its batch ready when needed.
+- The **margin** is how long before it's needed a batch should be ready. A step is **due** once it
+  has no more than the margin to spare, or sooner if it would have to queue for burners or hands.
+- The **holding limit** is how long cooked food may be served for. After that it has expired, and
+  the cooks are told to throw it out.
+
+## The sample kitchen
+The sample display, [display.c](hosts/c/display.c), has a kitchen with 4 burners, 8 pots and 6
+volunteers, who are counted as 6 hands. Its hall is open from 12:00 to 15:00, and expects 150 guests
+an hour. The pace is averaged over 15 minutes, the margin is 10 minutes, and the holding limit is
+two hours. There are three dishes, and 100 guests eat 100 servings of dal (lentils), 90 of sabzi
+(vegetables) and 60 of rice. A batch stays in one pot from its first step until it's eaten.
+
+| Batch | Servings | Soaking | Preparing | Cooking, with one volunteer |
+|-|-|-|-|-|
+| Full dal | 200 | 30 min | 10 min, 2 volunteers | 45 min, 2 burners |
+| Half dal | 100 | 30 min | 10 min, 1 volunteer | 35 min, 1 burner |
+| Full sabzi | 160 | | 20 min, 4 volunteers | 30 min, 1 burner |
+| Half sabzi | 80 | | 15 min, 2 volunteers | 25 min, 1 burner |
+| Full rice | 120 | | | 25 min, 1 burner |
+| Half rice | 60 | | | 20 min, 1 burner |
 
 ## Try it
+You need Stet and a C compiler. Build the library and the sample display from this folder.
 ```sh
 stet release --lib c langar.stet -o out
 cc -O2 -iquote out hosts/c/display.c out/liblangar.a -pthread -o out/display
-out/display < hosts/c/lunch.txt
 ```
-Part of what that prints:
+Each line of the display's input is a time, and then at most one button. It draws the board after
+each line that it accepts. Here the cooks look at the board at 10:25, and begin its first call.
+```sh
+out/display <<END
+10:25
+10:25 ok 1
+END
+```
+```text
+> 10:25
+  150 guests an hour. Free: burners 4, pots 8, hands 6
+  dal   runs out 12:00
+  sabzi runs out 12:00
+  rice  runs out 12:00
+  CALL 1: soak full dal, 10 min to spare
+> 10:25 ok 1
+  150 guests an hour. Free: burners 4, pots 7, hands 6
+  dal   runs out 12:00 [#1 soaking]
+  sabzi runs out 12:00
+  rice  runs out 12:00
+```
+A full dal takes 85 minutes, so it's called at 10:25, to be ready a margin before the hall opens. It
+becomes batch #1. Each dish still runs out at 12:00, since that time only goes by food that's
+finished or cooking.
+
+[lunch.txt](hosts/c/lunch.txt) is a whole lunch. In this part, two buses have come unannounced, and
+some of the volunteers have gone to serve. Work that's due, but short of something, is `waiting`.
+```sh
+out/display < hosts/c/lunch.txt | grep -A 8 'volunteers 4'
+```
 ```text
 > 12:10 volunteers 4
   410 guests an hour. Free: burners 4, pots 5, hands 4
@@ -22,7 +81,7 @@ Part of what that prints:
   CALL 3: soak full dal, 29 min to spare
   waiting: cook full rice, 8 min late, short of hands
 ```
-Each line of input is a time, and then at most one button.
+These are all the buttons. After midnight, go on counting the hours, as in `24:10`.
 
 | Button | It means | It calls `langar_Kitchen_…` |
 |-|-|-|
@@ -42,7 +101,16 @@ Each line of input is a time, and then at most one button.
 | `cancel 1` | Crowd 1 isn't coming, or didn't come | `cancel_crowd` |
 
 ## Booking a crowd
-If you know that a crowd is coming, book it, and its batches are called ahead of it.
+If you know that a crowd is coming, book it, and its batches are called ahead of it. This example
+starts a pot of each dish, books 600 guests, and shows the last board.
+```sh
+out/display <<END | tail -n 11
+11:05 cook full dal
+11:20 cook full sabzi
+11:25 cook full rice
+11:35 expect 600 13:00 13:40
+END
+```
 ```text
 > 11:35 expect 600 13:00 13:40
   150 guests an hour. Free: burners 0, pots 5, hands 3
@@ -61,8 +129,8 @@ that a crowd was due to bring are taken off each count. You can book a crowd aft
 that an unannounced coach isn't taken for the day's pace.
 
 ## Changing the hours
-**Count just before you change the opening time.** Guests who haven't been counted by then are
-guessed, as for a late report, by the new hours and the pace just before the change. That guess
+**Count just before you change the opening time.** Otherwise the library guesses how many guests
+have come since the last count, by the new hours and the pace just before the change, and that guess
 stands. The pace starts over from the expected one, and the next count is of those who came since
 the change. Changing only the closing time guesses nothing.
 
@@ -81,10 +149,22 @@ memory, aborts the process. Nothing is saved, but the same reports always give t
 a display can log them and replay them after a restart.
 
 ## Limits
+### Counts and the clock
+- **Counts from two doors have to be added up before they're entered.** Each count is taken to be
+  everybody who came since the last one, so a second count at the same time looks like a rush.
+- **A time that's entered too far ahead can't be taken back.** Food may be shown as expired, and
+  reports at the true time are refused. Restart the display, and enter the reports again with their
+  right times.
+- **Only one meal's hours are planned at a time.** Nothing is called for a meal or a crowd that
+  comes after closing. Start the next meal's first batches yourselves, or change the hours. Once you
+  change them, counts are refused until the new opening time.
+
+### Pots
+- **An overdue pot isn't flagged.** It's expected at any moment, so its dish may be out with no call
+  for it, and a plain `done 1` offers it as fresh. Report it with its real finish time, as in
+  `done 1 11:25`.
 - **The holding limit is only for cooked food.** A batch that was soaked or prepared yesterday is
   still called to be cooked. Judge such food yourselves, and report its pot empty to discard it.
-- **Time spent out doesn't move a dish up.** A kitchen that can't keep up may never be told to cook
-  its quickest dish. Start that dish anyway, as with `cook full rice`, or put the others off.
 - **A dish is served from one pot at a time.** If you serve from two, or report a pot empty late,
   the next is thought to be fuller than it is, and the next call may be late. Serve from the pot
   that's offered, and report it as soon as it's empty.
@@ -93,12 +173,21 @@ a display can log them and replay them after a restart.
 - **Queues for pots aren't foreseen.** Work isn't called sooner because pots will be short. Throw
   out expired food and report empty pots promptly, or bring more pots and report them with
   `equipment`.
+
+### Crowds
 - **A booking is no promise that the kitchen has the pots or burners to feed it.** A crowd is
   accepted however small the kitchen is. Work that doesn't fit only shows once it's due.
 - **A crowd that doesn't come lowers the pace, unless it's cancelled.** Its guests are still taken
   off the counts, so too little is called for. Cancel it, even if it has ended.
+- **A late crowd is taken for walk-ins.** The pace falls while it's awaited, and is far too high
+  once it has come. Cancel it, and book it again for the time that it really comes.
 - **A crowd can't be served faster than a pot a second.** If it's booked so, no number of pots seems
   enough. Book it over the time that serving it will really take.
+
+### Calls
+- **Time spent out doesn't move a dish up.** It's only as late as it takes to make, so a kitchen
+  that can't keep up may never be told to cook its quickest dish. Start that dish anyway, as with
+  `cook full rice`, or put the others off.
 - **With a crowd booked, halves may be called in place of full batches.** That's if a full one would
   be late and a half wouldn't. In a rush, more halves may follow, and each takes a pot.
 - **With no crowd booked, a size never changes just to be in time.** So near closing, a half that's
@@ -107,121 +196,77 @@ a display can log them and replay them after a restart.
   a late full batch is eaten first, so another half may be called as soon as it's begun.
 
 ## What's proved
-The proofs are about the Stet source, and the calls that return. They take the reports as true.
+These are proved of the Stet source, for every function call that returns. They take the reports as
+true. `stet prove --list-claims` prints the exact claims, which say more than this summary does.
 
-**Reports**
-- A report is refused only for the reasons in `Refusal`, and then changes nothing.
-- One that's accepted records what it says, and leaves the other settings and batches alone. But a
-  head count, an emptied pot, a pour, a late report or a new opening time may change the estimates
-  of what's left, and a head count, new hours, a booking or a cancellation may change the pace. How
-  much they change is only tested, apart from what's under Pouring and Crowds.
-- A stated finish time is accepted for a batch that's cooking, from when that began up to the
-  report. The pot is full at the report, which raises no other pot's estimate.
-- If a late pot goes ahead of the one being served, emptying it doesn't refill that one. That's
-  proved unless two pots tied for oldest, or a head count, a pour or another late report comes
-  between. Those cases are only tested.
+### Reports
+- A report is refused only for the reasons in `Refusal`, and then changes nothing. One that's
+  accepted records what it says. It leaves the other settings and batches alone, though it may
+  change the pace and the estimates of what's left in the pots.
 - Cooks can start a batch or move one forward, whatever was called and whatever is free.
+- A pot that's reported late raises no other pot's estimate. Just after a pour, a dish's estimates
+  add up to no more than just before. A later head count may raise either.
 
-**Pouring**
-- Any finished batch can be poured into any other finished one of its dish, and is then gone. The
-  other keeps its number and size, and takes the earlier of their finish times.
-- A pour changes no other batch's finish time, and nothing about the other dishes' batches, the pace
-  or the crowds.
-- Pouring makes no food. Just after a pour, a dish's estimates add up to no more than just before,
-  whether you count all its pots or just those that may be served. The pot that was poured into has
-  no more than the two had, or than 65,535 servings, and no other pot's estimate rises.
-- That's about servings, and not run-out times. A pour can make a dish seem to last longer, even by
-  many minutes if the pace is 0. The next head count may also raise the estimates that it left.
+### Serving
+- A batch that has reached the holding limit is never offered, and just those batches are listed to
+  be thrown out. The limit runs from the stated finish time, or else from the report, and nothing
+  restarts it. Two pots that are poured together take the earlier of their times.
+- If a dish has batches that may be served, one is offered, and none of the others is older. While
+  the hall is open, a dish that has none is shown as out.
 
-**Crowds**
-- Each booking gets the next number. A cancellation removes just that crowd, and neither changes a
-  batch or its estimate. The advice lists just the crowds whose end is still to come, by number.
-- Guests who come as booked don't raise the pace. If each count in the average has the booked guests
-  plus, say, 100 to 200 walk-ins an hour, the pace is 100 to 200 too. Early in a meal, while the
-  expected pace is still part of the average, that has to be in the same range.
-- Just after a crowd that's still to come is booked, no dish is shown to run out later than it was
-  just before, or to last until closing if it didn't.
-- With no crowds, a pot takes as long to eat as the pace alone says. That the other answers are as
-  they were before there were bookings is only tested.
+### Planning
+These take the pace and the estimates as given.
 
-**Serving**
-- A batch that has reached the holding limit is never offered, and is listed to be thrown out. No
-  other batch is listed. The limit runs from the stated finish time, or else from the report, and no
-  later report restarts it. Only a pour can shorten it.
-- If a dish has batches that may be served, one is offered, and none of them is older by that time.
-
-**What's needed,** given the pace and the estimates of what's left in each pot
 - A dish is shown to run out when its finished food is eaten or expires, followed by each cooking
-  pot that will be ready in time. Every pot that's cooking counts, up to the holding limit.
-- A pot is eaten at the pace, or one guest an hour if that's 0, plus the rates of the crowds that
-  are due within the hours. It lasts to the last whole second that it has enough for, or until it
-  expires.
-- While the hall is open, a dish with nothing to offer is shown as out, whatever is cooking. The
-  advice says that the hall has closed from the closing time on, and never before.
-- Each piece of work's size and time to spare follow from that food, and from the batches ahead of
-  it. [workload.stet](src/workload.stet) says exactly how.
-- Work with no more than the margin to spare is called or shown as waiting, unless its dish is put
-  off. A dish's new batches stop at the first that there's no pot for. No work is listed more often
-  than it's needed, and none is called with more than the holding limit to spare.
+  pot that will be ready in time.
 - Food that's finished or cooking isn't called for again. A new batch is planned to follow it, and a
   dish has no work if that food lasts until closing with no gap.
-- A new batch that's called is never one that the kitchen would stop counting as soon as it's begun,
-  for lack of volunteers or burners. That its call then leaves the board is only tested.
-- If a dish's soonest uncooked batch is soaked or prepared, and the kitchen could finish it by the
-  run-out time, it's called or shown as waiting once it has no more than the margin to spare. That's
-  so whatever is cooking, unless the dish is put off.
-- A batch that the kitchen is too small to finish doesn't hold up its dish. If all of a dish's
-  uncooked batches are like that, and both sizes are due, a new batch that the kitchen can make
-  before closing is called or shown as waiting. There has to be such a size, and the dish mustn't be
-  put off.
-- If the kitchen has the burners for only one size, a new batch is that size, however few volunteers
-  there are.
+- Work with no more than the margin to spare is called or shown as waiting, unless its dish is put
+  off. A dish's new batches stop at the first that there's no pot for.
+  [workload.stet](src/workload.stet) says how each size and time to spare follow from the food.
 
-**Calls**
-- No step is called for a batch, new or begun, that the whole kitchen has too few burners to cook.
-  A step may be called though there are too few volunteers for a later one.
+### Calls
 - The calls in one advice, taken together, need no more burners, pots or hands than the recorded
-  batches leave free. Each call asks for all that its step takes.
+  batches leave free. None is for a batch that the whole kitchen has too few burners to cook.
 - Each call's step is the one that its batch can take now, and no batch is listed twice.
 - Calls, and waiting work, are listed with the least time to spare first. A call only takes burners,
   pots or hands if each piece of waiting work with less time to spare would still have enough of
-  them.
+  them. But work that has no pot keeps only a pot, and work that the whole kitchen is too small for
+  keeps nothing.
 - Work only waits if it doesn't fit beside the calls and the waiting work ahead of it, or if the
-  whole kitchen has too few burners to cook its batch. Such a batch is shown as short of just the
-  burners that the kitchen lacks.
-- Waiting work that has no pot keeps only a pot from other work. Nothing is kept for a step that the
-  whole kitchen is too small for, or for a batch that there are too few burners to cook.
+  whole kitchen has too few burners to cook its batch.
+
+### Crowds
+- Guests who come as booked don't raise the pace. If each count in the average has the booked guests
+  plus, say, 100 to 200 walk-ins an hour, the pace is 100 to 200 too. While the expected pace is
+  still part of the average, that has to be in the same range.
+- Just after a crowd that's still to come is booked, no dish is shown to last longer than it was
+  just before.
 
 The langar.h from `stet release` lists Kitchen's three `every method` claims as "not proved". They
-are proved, once for each method: `stet prove --list-claims` gives those verdicts, and `stet prove`
-refuses a method that restarts a holding time. The header from `stet build` lists every claim as
-not proved.
+are proved once for each method, as `stet prove --list-claims` shows. The header from `stet build`
+lists every claim as not proved.
 
 ## What's only tested
-- The exact pace, and the estimate of what's left in each pot. That includes how a count's guests
-  are spread over its time, that a guess includes the crowds, and that throwing out an expired pot
-  changes no run-out time, at once or after a count.
-- That guests who came before a late report, a pour or a new opening time, counted yet or not, are
-  taken from the pots that were offered at the time. [hall.tests](tests/hall.tests) compares that
-  with a slow model of the line.
-- That a pot that was poured into has all that those guests left in the two, and what it counts as
-  when a pot ahead of it is emptied.
-- That a kitchen that never pours answers as it did before there was pouring.
-- Which reason is given for a refusal.
-- How much sooner than the margin work is called when it would queue for burners or hands, or is
-  ahead of a slower batch. It then leaves a pot for more urgent work that isn't listed yet, but none
-  for a batch that there are too few burners to cook.
-- That cooks who follow every call never run out, given ample notice, equipment and volunteers, the
-  true pace, and crowds that come as booked. [timely.tests](tests/timely.tests) draws menus on which
+None of these is proved. `stet test --scripts` runs the tests that check them.
+
+- The pace, and the estimate of what's left in each pot, are as NOTES.md says. That includes the
+  guesses at uncounted guests, what two pots count as once they're poured together, and that
+  throwing out an expired pot changes no run-out time. [hall.tests](tests/hall.tests) compares the
+  estimates with a slow model of the serving line.
+- Work is called sooner than the margin when it would queue, or is ahead of a slower batch, and it
+  then leaves a pot for more urgent work.
+- A call leaves the board once it's followed, unless its batch is out of turn (see Limits).
+- Cooks who follow every call never run out, given ample notice, equipment and volunteers, the true
+  pace, and crowds that come as booked. [timely.tests](tests/timely.tests) draws menus on which
   either size is up to 90 minutes quicker. See Limits for the exceptions on a day with no crowd.
-- That following the calls feeds the hall, with little waste. In simulated meals, the sample
-  display's kitchen feeds everyone at a steady 60, 120, 180 or 240 guests an hour, and up to 180
-  with four volunteers. That's no promise for every kitchen that could keep up, since the lookahead
-  is a rule of thumb and doesn't foresee queues for pots. At 300 an hour, that kitchen leaves under
-  1% of the portions unserved with its 8 pots, and none with 12. In all of those, the setup's
-  expected pace is the true one. A rush that isn't booked goes short until the batches called for it
-  are ready. With 10 burners, 24 pots and 20 volunteers, a booked crowd of 600 in forty minutes is
-  all fed, as are the walk-ins, and under 4% of the food is wasted.
-- The C display, and the code that passes values to and from C.
-- That the projection's arithmetic doesn't overflow. It's checked at run time, and
-  [largest.c](hosts/c/largest.c) tries the ends of the ranges.
+- In simulated meals where the expected pace is the true one, the sample kitchen feeds everyone at a
+  steady 60, 120, 180 or 240 guests an hour, and at 300 if it has 12 pots. With 10 burners, 24 pots
+  and 20 volunteers, it feeds a booked crowd of 600 in forty minutes, and wastes under 4% of the
+  food. That's no promise for every kitchen that could keep up, since calling work early is a rule
+  of thumb. A rush that isn't booked goes short until the batches called for it are ready.
+- Each refusal gives the right reason.
+- The C display works, as does the code that passes values to and from C, and the examples on this
+  page print what's shown.
+- The arithmetic doesn't overflow. It's checked at run time, and [largest.c](hosts/c/largest.c)
+  tries the ends of the ranges.
