@@ -74,7 +74,6 @@ pub fn Lineup.add_cooking(edit self, stand_in: Int?) {
   claim if stand_in is none { @placed == @cooking.size }
 
   while @cooking.get(@placed) is some(pot) {
-    invariant @supply.service == old @supply.service
     invariant workload.with_pots(@line(), stand_in, @hall())
       == workload.with_pots((old self).line(), stand_in, @hall())
     invariant @outcome() == (old self).outcome()

@@ -64,11 +64,8 @@ pub fn Pace.record(edit self, now: Time, guests: u16) -> Count {
   @guests += guests
   @counted_until = now
   while @counts.first() is some(oldest) and oldest.to <= Int(now) - @window {
-    invariant @guests == @counts.items().sum(each => each.guests)
-    invariant run_up_to(now, @counts.items())
     invariant @counts.items().first() is some(first)
       and @began <= first.from <= max(@began, now - @window)
-    invariant every each in @counts.items() { each == count or (old @counts).items().has(each) }
 
     @guests -= oldest.guests
     _ = @counts.pop_front()

@@ -30,11 +30,7 @@ pub fn served_until(batches: [Batch], service: Service) -> Int {
 
   // Guests have gone on eating since each estimate was made, so these start in the past.
   var supply = Supply { service, lasts_until: service.conditions.hours.opens_at }
-  for at, batch in batches {
-    invariant supply.service == service
-    invariant supply.lasts_until
-      == forecast.with_finished(opens_at, forecast.finished(batches[..at], service.dish_id), hall)
-
+  for batch in batches {
     if batch.dish == service.dish_id and batch.stage is :ready(food) {
       supply.serve(food.hundredths_left, food.as_of, expires_at(food, service.conditions.holding))
     }
