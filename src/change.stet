@@ -59,6 +59,18 @@ fn mark_partly_served(edit batches: [Batch], dish: DishId, now: Time, holding: S
   claim rules.are_same_batches(batches, old batches)
   claim every at, batch in batches { rules.food_left(batch) == rules.food_left((old batches)[at]) }
 
+  // It caps that pot, and touches no other dish's. These keep the reports' proofs short.
+  claim every at, before in old batches {
+    if rules.is_next_to_serve(before, dish, old batches, now, holding) {
+      rules.food_at_most(batches[at]) == rules.food_left(batches[at])
+    }
+  }
+
+  claim every at, before in old batches {
+    batches[at] == before
+      or any other in old batches { other.id == before.id and other.dish == dish }
+  }
+
   offered = serving.offered(batches, dish, now, holding)
   for edit batch in batches {
     if offered == batch.id and batch.stage is :ready(food) {
