@@ -1,5 +1,6 @@
 // What a report does to a dish's finished pots. The kitchen's own batches and the copies in
-// recount.stet's log are all changed by `Change.apply`.
+// recount.stet's log are all changed by `Change.apply`. Throwing out an expired pot isn't a Change,
+// since the log keeps that pot.
 
 import ./batch { Batch, BatchId, Food, position }
 import ./clock { Span, Time }
