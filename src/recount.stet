@@ -28,6 +28,7 @@ pub fn Recount.new() -> Recount { Recount { logs: Map() } }
 // Takes a guess at what the uncounted guests ate out of a dish's batches.
 pub fn Recount.guess(edit self, edit batches: [Batch], service: Service) {
   claim rules.are_same_batches(batches, old batches)
+  claim every at, before in old batches { before.dish == service.dish_id or batches[at] == before }
   claim every id: DishId {
     (now, holding) = (service.conditions.now, service.conditions.holding)
     rules.food_of(id, batches) <= rules.food_of(id, old batches)
